@@ -1,0 +1,129 @@
+// A home as someone has measured it. Every length here is in centimeters.
+import json { Json }
+import ./rect { Rect, Side }
+
+pub const usual_wall = 12
+
+// Rooms that are further apart than this can't have a doorway between them.
+pub const thickest_wall = 80
+pub const leaf_thickness = 4
+
+pub const farthest = 3000
+pub const longest = 2000
+
+pub type Position = Int
+  where -farthest <= it <= farthest, "Enter a whole number from -3000 to 3000."
+
+pub type Length = Int where 1 <= it <= longest, "Enter a whole number from 1 to 2000."
+pub type Offset = Int where 0 <= it <= longest, "Enter a whole number from 0 to 2000."
+
+// A room measured from wall to wall and up to its ceiling, or an obstacle that stands on the floor.
+pub data Area { name: Text, x: Position, y: Position, width: Length, depth: Length, height: Length }
+
+pub fn Area.rect(self) -> Rect {
+  Rect { left: @x, top: @y, right: @x + @width, bottom: @y + @depth }
+}
+
+// Which end of the doorway a door hangs from. The near end is the northern or western one.
+pub type Hinge = near | far
+
+// A doorway in one wall of a room. `hinge` is none if no door hangs in it.
+pub data Door {
+  name: Text,
+  room: Size,
+  side: Side,
+  offset: Offset,
+  width: Length,
+  height: Length,
+  hinge: Hinge? = none,
+  opens_inward: Bool = false,
+}
+
+// Rooms that touch or overlap are one open space, and all that lies between the others is wall.
+// The sofa is to go from the room `start` to the room `goal`.
+pub data Home {
+  rooms: List<Area>,
+  doors: List<Door> = [],
+  obstacles: List<Area> = [],
+  start: Size,
+  goal: Size,
+} where start < rooms.size and goal < rooms.size and every door in doors { door.room < rooms.size }
+
+Area is Json
+Hinge is Json
+Door is Json
+Home is Json
+
+// The hole that a doorway makes in its wall, and the room that it leads to.
+pub data Opening { door: Size, beyond: Size, rect: Rect }
+
+// This is none unless there's a room behind the whole width of the doorway.
+pub fn Home.opening(self, index: Size) -> Opening? {
+  door = @doors[index]
+  (room, side) = (@rooms[door.room].rect(), door.side)
+  from = room.span(side).0 + door.offset
+  along = (from, from + door.width)
+  beyond = try @room_beyond(room, side, along)
+  through = (room.edge(side), @rooms[beyond].rect().edge(side.opposite()))
+  Opening { door: index, beyond, rect: Rect.on_wall(side, along, through) }
+}
+
+pub fn Home.openings(self) -> List<Opening> {
+  var openings = List<Opening>()
+  for index, _ in @doors {
+    if @opening(index) is some(opening) { openings.push(opening) }
+  }
+
+  openings
+}
+
+// The nearest room that lies behind all of this stretch of a wall.
+pub fn Home.room_beyond(self, room: Rect, side: Side, along: (Int, Int)) -> Size? {
+  var nearest: Size? = none, least = thickest_wall + 1
+  for index, other in @rooms {
+    (from, to) = other.rect().span(side)
+    thickness = (other.rect().edge(side.opposite()) - room.edge(side)) * side.outward()
+    if 0 < thickness < least and from <= along.0 and along.1 <= to {
+      nearest = index
+      least = thickness
+    }
+  }
+
+  nearest
+}
+
+// Where a door stands when it's open, which is at a right angle to its wall and inside its frame.
+pub fn Home.leaf(self, index: Size) -> Rect? {
+  door = @doors[index]
+  hinge = try door.hinge
+  hole = (try @opening(index)).rect
+  (from, to) = hole.span(door.side)
+  along = if hinge == :near { (from, from + leaf_thickness) } else { (to - leaf_thickness, to) }
+  face = hole.edge(door.swing())
+  Rect.on_wall(door.side, along, (face, face + door.width * door.swing().outward()))
+}
+
+// The way that a door points when it's open.
+pub fn Door.swing(self) -> Side {
+  if @opens_inward { @side.opposite() } else { @side }
+}
+
+pub fn Home.bounds(self) -> Rect {
+  var bounds = @rooms[0].rect()
+  for room in @rooms { bounds = bounds.joined(room.rect()) }
+  bounds
+}
+
+pub fn Home.room_name(self, index: Size) -> Text { label(@rooms.map(it => it.name), index, "Room") }
+pub fn Home.door_name(self, index: Size) -> Text { label(@doors.map(it => it.name), index, "Door") }
+
+pub fn Home.obstacle_name(self, index: Size) -> Text {
+  label(@obstacles.map(it => it.name), index, "Obstacle")
+}
+
+// A name that's blank or shared gets a number, so that two doors don't read as one listed twice.
+fn label(names: [Text], index: Size, fallback: Str) -> Text {
+  name = names[index].trim()
+  if name.is_empty() { return "{fallback} #{index + 1}" }
+  if names.count(other => other.trim() == name) > 1 { "{name} #{index + 1}" } else { name }
+}
