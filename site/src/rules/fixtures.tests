@@ -1,4 +1,5 @@
 import ./home { Area, Door, Hinge, Home, Length }
+import ./sofa { Shape, Sofa }
 
 // Two rooms, west and east of a wall that runs from x = 250 to 260. The doorway begins at y = 30,
 // and a door opens into the eastern room.
@@ -23,3 +24,14 @@ pub fn two_rooms(door_width: Length, hinge: Hinge? = none, ceiling: Length = 250
     goal: 1,
   }
 }
+
+pub const loveseat = Sofa {
+  length: 160,
+  depth: 90,
+  height: 80,
+  height_without_legs: 70,
+  arm_height: 55,
+  back_thickness: 20,
+}
+
+pub fn with_legs(sofa: Sofa) -> Shape { sofa.shape(:on) else panic("the sofa is possible") }

@@ -7,6 +7,13 @@ pub data Point { x: Int, y: Int, z: Int }
 // A box that's square to the walls. Its faces count as part of it.
 pub data Cuboid { low: Point, high: Point }
 
+pub fn Cuboid.grown(self, by: Int) -> Cuboid {
+  Cuboid {
+    low: Point { x: @low.x - by, y: @low.y - by, z: @low.z - by },
+    high: Point { x: @high.x + by, y: @high.y + by, z: @high.z + by },
+  }
+}
+
 spec fn along(direction: Point, point: Point) -> Int {
   direction.x * point.x + direction.y * point.y + direction.z * point.z
 }

@@ -1,0 +1,96 @@
+// Where the sofa is, and how it's being held.
+import ./vector { Frame, Vector }
+
+// Angles are counted in notches.
+pub const degrees_per_notch = 3
+pub const quarter_turn = 90 / degrees_per_notch
+pub const full_turn = 4 * quarter_turn
+
+// The most centimeters that one step moves the sofa along each axis.
+pub const longest_step = 3
+
+pub table Stance | label: Str    | phrase: Str {
+  flat           | "Flat"        | "flat"
+  on_back        | "On its back" | "on its back"
+  on_end         | "On end"      | "on end"
+}
+
+// The sofa is rolled toward its back, then one end is tipped up, and then it's turned clockwise.
+pub data Attitude { turn: Int = 0, tip: Int = 0, roll: Int = 0 }
+
+pub type Rotation = turn | tip | roll
+
+// This is none if it would go past standing on end, lying flat or lying on its back.
+pub fn Attitude.rotated(self, rotation: Rotation, notches: Int) -> Attitude? {
+  next = match rotation {
+    :turn => Attitude { ..self, turn: (@turn + notches).floor_mod(full_turn) }
+    :tip => Attitude { ..self, tip: @tip + notches }
+    :roll => Attitude { ..self, roll: @roll + notches }
+  }
+
+  if next.tip.abs() <= quarter_turn and 0 <= next.roll <= quarter_turn { next } else { none }
+}
+
+// How far it is to another attitude in one respect, by the shorter way round.
+pub fn Attitude.notches_to(self, other: Attitude, rotation: Rotation) -> Int {
+  match rotation {
+    :turn => (other.turn - @turn + full_turn / 2).floor_mod(full_turn) - full_turn / 2
+    :tip => other.tip - @tip
+    :roll => other.roll - @roll
+  }
+}
+
+pub fn Attitude.distance(self, other: Attitude) -> Int {
+  @notches_to(other, :turn).abs() + @notches_to(other, :tip).abs() + @notches_to(other, :roll).abs()
+}
+
+// This is none while the sofa is tilted between two stances.
+pub fn Attitude.stance(self) -> Stance? {
+  if @tip.abs() == quarter_turn { return :on_end }
+  if @tip != 0 { return none }
+  if @roll == 0 { :flat } else if @roll == quarter_turn { :on_back } else { none }
+}
+
+// On end, a roll is the same as a turn. Trading one for the other doesn't move the sofa, but
+// changes which side it will lie on when it's lowered.
+pub fn Attitude.regripped(self, roll: Int) -> Attitude? {
+  if @stance() != :on_end { return none }
+  traded = if @tip > 0 { @roll - roll } else { roll - @roll }
+  Attitude { turn: (@turn + traded).floor_mod(full_turn), tip: @tip, roll }
+}
+
+pub fn Attitude.frame(self) -> Frame {
+  level = Frame {}
+  Frame { x: @rotate(level.x), y: @rotate(level.y), z: @rotate(level.z) }
+}
+
+fn Attitude.rotate(self, vector: Vector) -> Vector {
+  (rolled_y, rolled_z) = spin(vector.y, vector.z, @roll)
+  (tipped_x, z) = spin(vector.x, rolled_z, @tip)
+  (x, y) = spin(tipped_x, rolled_y, @turn)
+  Vector(x, y, z)
+}
+
+fn spin(a: F64, b: F64, notches: Int) -> (F64, F64) {
+  angle = F64(notches * degrees_per_notch).to_radians()
+  (a * angle.cos() - b * angle.sin(), a * angle.sin() + b * angle.cos())
+}
+
+// The sofa's middle is over (x, y), in centimeters, and its lowest point is at the floor.
+pub data Pose { x: Int, y: Int, attitude: Attitude = Attitude {} }
+
+pub fn Pose.slid(self, east: Int, south: Int) -> Pose {
+  Pose { ..self, x: @x + east, y: @y + south }
+}
+
+pub fn Pose.rotated(self, rotation: Rotation, notches: Int) -> Pose? {
+  Pose { ..self, attitude: try @attitude.rotated(rotation, notches) }
+}
+
+// A step is a short slide, with a rotation of at most one notch.
+pub fn is_one_step(from: Pose, to: Pose) -> Bool {
+  (before, after) = (from.attitude, to.attitude)
+  (to.x - from.x).abs() <= longest_step
+    and (to.y - from.y).abs() <= longest_step
+    and (before.distance(after) <= 1 or before.regripped(after.roll) == after)
+}

@@ -1,0 +1,98 @@
+// A sofa's measurements, and the shape that they make.
+import json { Json }
+import ./blocks { mm_per_cm }
+import ./pose { Pose }
+import ./rect { Rect }
+import ./solid { Cuboid, Point }
+import ./vector { Frame, Vector, corners_of }
+
+// The sofa is checked as if it were this many millimeters larger all round. That covers rounding
+// its corners, and the slight arc that a corner follows during a step.
+const padding = 2
+
+pub type Measure = Int where 1 <= it <= 400, "Enter a whole number from 1 to 400."
+
+// These are in centimeters. `height` and `arm_height` are from the floor, with the legs on.
+pub data Sofa {
+  length: Measure,
+  depth: Measure,
+  height: Measure,
+  height_without_legs: Measure,
+  arm_height: Measure,
+  back_thickness: Measure,
+}
+
+Sofa is Json
+
+pub type Legs = on | off
+
+pub fn Sofa.leg_height(self) -> Int { @height - @height_without_legs }
+
+// Says why these can't be the measurements of a sofa, if they can't.
+pub fn Sofa.problem(self) -> Text? {
+  if @leg_height() < 0 { return "It can't be taller without its legs than with them." }
+  if @arm_height > @height { return "The arms can't be higher than the whole sofa." }
+  if @arm_height <= @leg_height() { return "The arms have to be higher than the legs." }
+  if @back_thickness > @depth { return "The back can't be thicker than the sofa is deep." }
+  none
+}
+
+// A sofa as it's carried, in millimeters from its middle: a base as high as the arms, with the back
+// standing on it. The hollow between the two is what lets it hook round a door frame. x runs along
+// it, y from back to front and z up. The space between the legs counts as solid.
+pub data Shape { base: Cuboid, back: Cuboid, leg_height: Int }
+
+pub fn Sofa.shape(self, legs: Legs) -> Shape? {
+  if @problem() is not none { return none }
+  height = if legs == :on { @height } else { @height_without_legs }
+  (x, y, z) = (@length * mm_per_cm / 2, @depth * mm_per_cm / 2, height * mm_per_cm / 2)
+  low = Point { x: -x, y: -y, z: -z }
+  Shape {
+    base: Cuboid { low, high: Point { x, y, z: z - (@height - @arm_height) * mm_per_cm } },
+    back: Cuboid { low, high: Point { x, y: @back_thickness * mm_per_cm - y, z } },
+    leg_height: (height - @height_without_legs) * mm_per_cm,
+  }
+}
+
+pub fn Shape.parts(self) -> List<Cuboid> { [@base, @back] }
+
+pub fn Shape.frame(self, pose: Pose) -> Frame {
+  frame = pose.attitude.frame()
+  var lowest = 0.0
+  for corner in @parts().flat_map(corners_of) { lowest = min(lowest, frame.place(corner).z) }
+  Frame { ..frame, origin: Vector(F64(pose.x * mm_per_cm), F64(pose.y * mm_per_cm), -lowest) }
+}
+
+// The padded boxes that are checked. A step is checked by wrapping a box's two positions in one
+// convex outline, which would bulge at the sofa's waist as it turns. So each part is cut in two
+// there.
+pub fn Shape.pieces(self) -> List<Cuboid> {
+  var pieces = List<Cuboid>()
+  for part in @parts() {
+    Cuboid { low, high } = part.grown(padding)
+    pieces.push(Cuboid { low, high: Point { ..high, x: padding } })
+    pieces.push(Cuboid { low: Point { ..low, x: -padding }, high })
+  }
+
+  pieces
+}
+
+pub fn Shape.corners(self, piece: Cuboid, pose: Pose) -> List<Point> {
+  // Rounding comes before the move, so that the outline is the same wherever the sofa is.
+  frame = @frame(Pose { ..pose, x: 0, y: 0 })
+  corners_of(piece).map(corner => {
+    point = frame.place(corner).rounded()
+    Point { ..point, x: point.x + pose.x * mm_per_cm, y: point.y + pose.y * mm_per_cm }
+  })
+}
+
+// The whole centimeters of floor that the sofa is over.
+pub fn Shape.footprint(self, pose: Pose) -> Rect {
+  var footprint = Rect.between((pose.x, pose.y), (pose.x, pose.y))
+  for corner in @pieces().flat_map(piece => @corners(piece, pose)) {
+    (x, y) = (corner.x.floor_div(mm_per_cm), corner.y.floor_div(mm_per_cm))
+    footprint = footprint.joined(Rect.between((x, y), (x + 1, y + 1)))
+  }
+
+  footprint
+}
