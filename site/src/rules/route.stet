@@ -1,0 +1,111 @@
+// The page can only replay a Route, and only this file can make one. So these claims cover the
+// search and steering by hand alike.
+import ./blocks { Block, Cause, blocks_of }
+import ./home { Home }
+import ./pose { Pose, is_one_step }
+import ./sofa { Shape }
+import ./sweep { misses, obstructions }
+
+spec fn is_clear(blocks: [Block], doors_off: [Size], shape: Shape, from: Pose, to: Pose) -> Bool {
+  opaque
+  every block in blocks {
+    block.is_removed(doors_off) or misses(shape, from, to, block)
+  }
+}
+
+// A door is only blamed if taking doors off would be enough.
+fn blocker(blocks: [Block], doors_off: [Size], shape: Shape, from: Pose, to: Pose) -> Cause? {
+  claim if result is none { is_clear(blocks, doors_off, shape, from, to) }
+
+  touched = obstructions(blocks, shape, from, to).filter(block => not block.is_removed(doors_off))
+  first = try touched.first()
+  (touched.first_where(block => block.cause is not :leaf(_)) else first).cause
+}
+
+pub type Route {
+  pub readonly home: Home,
+  pub readonly shape: Shape,
+  pub readonly poses: List<Pose>,
+  pub readonly doors_off: List<Size>,
+  blocks: List<Block>,
+}
+  claim @blocks == blocks_of(@home)
+  // The sofa touches nothing but the doors that are listed, where it starts or during any step.
+  claim @poses.size > 0 and is_clear(@blocks, @doors_off, @shape, @poses[0], @poses[0])
+  claim every i in 1..@poses.size {
+    is_clear(@blocks, @doors_off, @shape, @poses[i - 1], @poses[i])
+  }
+  // It never jumps or flips.
+  claim every i in 1..@poses.size { is_one_step(@poses[i - 1], @poses[i]) }
+  // No door is listed twice.
+  claim every later in 0..@doors_off.size {
+    every earlier in 0..later { @doors_off[earlier] != @doors_off[later] }
+  }
+
+pub type Refusal = too_far | blocked(Cause)
+
+// A route that hasn't moved yet, with every door on.
+pub fn Route.new(home: Home, shape: Shape, start: Pose) -> Route {
+  claim if succeeds {
+    result.home == home
+      and result.shape == shape
+      and result.poses == [start]
+      and result.doors_off.is_empty()
+  }
+
+  blocks = blocks_of(home)
+  if blocker(blocks, [], shape, start, start) is some(cause) { fail Refusal.blocked(cause) }
+  Route { home, shape, poses: [start], doors_off: [], blocks }
+}
+
+pub fn Route.last(self) -> Pose { @poses[@poses.size - 1] }
+
+pub fn Route.step(edit self, to: Pose) {
+  claim if fails { identical(self, old self) } else { @poses == old @poses + [to] }
+  claim @doors_off == old @doors_off
+
+  if not is_one_step(@last(), to) { fail Refusal.too_far }
+  if blocker(@blocks, @doors_off, @shape, @last(), to) is some(cause) {
+    fail Refusal.blocked(cause)
+  }
+
+  @poses.push(to)
+}
+
+pub fn Route.take_off(edit self, door: Size) {
+  claim every other: Size {
+    @doors_off.has(other) == (other == door or (old @doors_off).has(other))
+  }
+
+  claim @poses == old @poses
+
+  if not @doors_off.has(door) { @doors_off.push(door) }
+}
+
+// Follows the poses, and takes off just the doors that turn out to be in the way.
+pub fn Route.along(home: Home, shape: Shape, poses: [Pose]) -> Route? {
+  claim if result is some(found) {
+    found.home == home and found.shape == shape and found.poses == poses
+  }
+
+  var route = Route(home, shape, try poses.first()) catch _ { return none }
+  while route.poses.size < poses.size {
+    route.step(poses[route.poses.size]) catch refusal {
+      :blocked(:leaf(door)) = refusal else return none
+      route.take_off(door)
+    }
+  }
+
+  route
+}
+
+// The blocks that are still there once the doors are off.
+pub fn Route.standing(self) -> List<Block> {
+  @blocks.filter(block => not block.is_removed(@doors_off))
+}
+
+// The sofa has arrived when it's flat on the floor, and wholly inside the room that it's meant for.
+pub fn Route.has_arrived(self) -> Bool {
+  room = @home.rooms[@home.goal].rect()
+  @last().attitude.stance() == :flat and room.joined(@shape.footprint(@last())) == room
+}

@@ -1,0 +1,55 @@
+// The space that the sofa passes through in one step, and what's in it.
+import ./blocks { Block }
+import ./pose { Attitude, Pose }
+import ./sofa { Shape }
+import ./solid { Cuboid, Point, is_apart, is_separated }
+import ./vector { Frame, Vector }
+
+// A direction is a vector of about this length, rounded.
+pub const direction_length = 4096
+
+pub fn swept_corners(shape: Shape, piece: Cuboid, from: Pose, to: Pose) -> List<Point> {
+  shape.corners(piece, from) + shape.corners(piece, to)
+}
+
+// No piece of the sofa touches the block at any instant of the step.
+pub spec fn misses(shape: Shape, from: Pose, to: Pose, block: Block) -> Bool {
+  every piece in shape.pieces() {
+    is_apart(swept_corners(shape, piece, from, to), block.cuboid)
+  }
+}
+
+// Everything that the step might touch.
+pub fn obstructions(blocks: [Block], shape: Shape, from: Pose, to: Pose) -> List<Block> {
+  claim every block in blocks { result.has(block) or misses(shape, from, to, block) }
+
+  axes = likely_axes(from.attitude, to.attitude)
+  directions = axes.flat_map(axis => [axis, Point { x: -axis.x, y: -axis.y, z: -axis.z }])
+  outlines = shape.pieces().map(piece => swept_corners(shape, piece, from, to))
+  blocks.filter(
+    block => not outlines.all(corners => is_separated(corners, block.cuboid, directions))
+  )
+}
+
+// If two boxes are apart, the gap shows along an axis of one of them, or at right angles to an axis
+// of each. The home's own axes come first, since they settle most blocks.
+pub fn likely_axes(from: Attitude, to: Attitude) -> List<Point> {
+  (square, before, after) = (Frame {}, from.frame(), to.frame())
+  var axes = List<Point>()
+  for frame in [square, before, after, before.toward(after, 0.5)] {
+    for axis in frame.axes() { add_axis(edit axes, axis) }
+    for axis in frame.axes() {
+      for other in square.axes() { add_axis(edit axes, axis.cross(other)) }
+    }
+  }
+
+  axes
+}
+
+fn add_axis(edit axes: List<Point>, vector: Vector) {
+  if vector.length() < 0.001 { return }
+  scaled = vector.times(F64(direction_length) / vector.length())
+  if not axes.has(scaled.rounded()) and not axes.has(scaled.times(-1.0).rounded()) {
+    axes.push(scaled.rounded())
+  }
+}
