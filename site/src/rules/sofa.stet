@@ -56,6 +56,8 @@ pub fn Sofa.shape(self, legs: Legs) -> Shape? {
 
 pub fn Shape.parts(self) -> List<Cuboid> { [@base, @back] }
 
+pub fn Shape.padded_parts(self) -> List<Cuboid> { @parts().map(part => part.grown(padding)) }
+
 pub fn Shape.frame(self, pose: Pose) -> Frame {
   frame = pose.attitude.frame()
   var lowest = 0.0
@@ -68,8 +70,8 @@ pub fn Shape.frame(self, pose: Pose) -> Frame {
 // there.
 pub fn Shape.pieces(self) -> List<Cuboid> {
   var pieces = List<Cuboid>()
-  for part in @parts() {
-    Cuboid { low, high } = part.grown(padding)
+  for part in @padded_parts() {
+    Cuboid { low, high } = part
     pieces.push(Cuboid { low, high: Point { ..high, x: padding } })
     pieces.push(Cuboid { low: Point { ..low, x: -padding }, high })
   }

@@ -1,0 +1,47 @@
+import ../rules/blocks { blocks_of }
+import ../rules/fixtures { loveseat, two_rooms, with_legs }
+import ../rules/pose { Pose, Rotation, full_turn, quarter_turn }
+import ../rules/sweep { obstructions }
+
+const whole_row = Run { first: 0, last: 590 }
+
+fn space(margin: Int = 0) -> Space {
+  Space { blocks: blocks_of(two_rooms(92)), shape: with_legs(loveseat), margin }
+}
+
+fn flat_runs(y: Int, margin: Int = 0) -> List<(Int, Int)> {
+  barriers = space(margin: margin).barriers(Attitude {}, Attitude {})
+  free_runs(barriers, y, whole_row).map(run => (run.first, run.last)).sorted()
+}
+
+test "just one row leads through a doorway with two centimeters to spare" {
+  expect flat_runs(76) == [(81, 509)]
+  expect flat_runs(each(75, 77)) == [(81, 169), (341, 509)]
+  expect flat_runs(45).is_empty()
+}
+
+test "a margin closes that row" { expect flat_runs(76, margin: 20) == [(83, 167), (343, 507)] }
+
+test "a route's own check agrees with both ends of each run" (
+  turn: u8,
+  tip: u8,
+  roll: u8,
+  rotation: Rotation,
+  row: u8,
+) {
+  Space { blocks, shape, .. } = space()
+  from = Attitude {
+    turn: Int(turn) % full_turn,
+    tip: Int(tip) % quarter_turn,
+    roll: Int(roll) % quarter_turn,
+  }
+
+  to = from.rotated(rotation, 1) else panic("it's within its limits")
+  y = 50 + Int(row) % 50
+  for run in free_runs(space().barriers(from, to), y, whole_row) {
+    for x in [run.first, run.last] {
+      expect obstructions(blocks, shape, Pose { x, y, attitude: from }, Pose { x, y, attitude: to })
+        .is_empty()
+    }
+  }
+}
