@@ -18,6 +18,14 @@ pub table Stance | label: Str    | phrase: Str {
 // The sofa is rolled toward its back, then one end is tipped up, and then it's turned clockwise.
 pub data Attitude { turn: Int = 0, tip: Int = 0, roll: Int = 0 }
 
+pub fn Stance.attitude(self) -> Attitude {
+  match self {
+    :flat => Attitude {}
+    :on_back => Attitude { roll: quarter_turn }
+    :on_end => Attitude { tip: quarter_turn }
+  }
+}
+
 pub type Rotation = turn | tip | roll
 
 // This is none if it would go past standing on end, lying flat or lying on its back.
@@ -93,4 +101,39 @@ pub fn is_one_step(from: Pose, to: Pose) -> Bool {
   (to.x - from.x).abs() <= longest_step
     and (to.y - from.y).abs() <= longest_step
     and (before.distance(after) <= 1 or before.regripped(after.roll) == after)
+}
+
+// The even steps that lead from one pose to another, ending with the second. This is none if that
+// takes more than one kind of rotation.
+pub fn steps_between(from: Pose, to: Pose) -> List<Pose>? {
+  if from == to { return some([]) }
+  if is_one_step(from, to) { return some([to]) }
+  rotation =
+    Rotation.all.first_where(it => from.attitude.notches_to(to.attitude, it) != 0) else :turn
+  notches = from.attitude.notches_to(to.attitude, rotation)
+  if notches.abs() != from.attitude.distance(to.attitude) { return none }
+
+  (east, south) = (to.x - from.x, to.y - from.y)
+  count = max(notches.abs(), max(east.abs(), south.abs()).ceil_div(longest_step))
+  var steps = List<Pose>()
+  for done in 1..=count {
+    slid = from.slid(share(east, done, count), share(south, done, count))
+    steps.push(try slid.rotated(rotation, share(notches, done, count)))
+  }
+
+  steps
+}
+
+fn share(amount: Int, done: Int, count: Int) -> Int {
+  (2 * amount * done + count).floor_div(2 * count)
+}
+
+// The first waypoint, and then the steps that lead through the rest.
+pub fn steps_through(waypoints: [Pose]) -> List<Pose>? {
+  var poses: List<Pose> = [try waypoints.first()]
+  for i in 1..waypoints.size {
+    poses.append(try steps_between(waypoints[i - 1], waypoints[i]))
+  }
+
+  poses
 }
