@@ -43,16 +43,15 @@ fn nearest_middle(space: Space, room: Rect, attitude: Attitude) -> Pose? {
 // The ways that the sofa can wait in the first room, square to its walls. It's flat if there's room
 // for that, and otherwise in the first of the stances for which there is.
 pub fn starting_poses(home: Home, shape: Shape, stances: [Stance]) -> List<Pose> {
-  space = Space { blocks: blocks_of(home), shape }
+  var space = Space { blocks: blocks_of(home), shape }
   room = home.rooms[home.start].rect()
   for stance in stances {
     for margin in [elbow_room, 0] {
+      space.margin = margin
       var poses = List<Pose>()
       for turn in 0..full_turn by quarter_turn {
         attitude = Attitude { ..stance.attitude(), turn }
-        if nearest_middle(Space { ..space, margin }, room, attitude) is some(pose) {
-          poses.push(pose)
-        }
+        if nearest_middle(space, room, attitude) is some(pose) { poses.push(pose) }
       }
 
       if not poses.is_empty() { return poses }

@@ -43,3 +43,5 @@ pub fn piece_shadows(
 pub fn Shadow.joined(self, other: Shadow) -> Shadow {
   Shadow { low: min(@low, other.low), high: max(@high, other.high) }
 }
+
+pub fn Shadow.moved(self, by: F64) -> Shadow { Shadow { low: @low + by, high: @high + by } }

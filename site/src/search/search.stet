@@ -1,0 +1,90 @@
+// Decides what has to come off, and proposes a way in. Nothing in this folder is trusted, since a
+// proposal is only shown if it passes as a Route.
+import ../rules/home { Home }
+import ../rules/pose { Pose, Stance, steps_through }
+import ../rules/route { Route }
+import ../rules/sofa { Legs, Sofa }
+import ./effort { Judge }
+import ./explore { Quest }
+import ./places { resting_place }
+import ./polish { polished }
+
+// Once there's a way, the search tries for one with this many millimeters to spare.
+const margins = [10, 25, 50]
+
+// What the movers are willing to do.
+pub data Allowed {
+  on_back: Bool = true,
+  on_end: Bool = true,
+  legs_off: Bool = true,
+  doors_off: Bool = true,
+}
+
+pub data Proposal { legs: Legs, poses: List<Pose> }
+
+data Job { home: Home, sofa: Sofa, stances: List<Stance> }
+
+// A path that works with these legs, and the doors that are in its way.
+data Find { legs: Legs, doors_off: List<Size>, path: List<Pose> }
+
+// This starts with everything off that may come off, and puts back what it can. Doors go back
+// first, since they're more trouble than legs.
+export fn propose(home: Home, sofa: Sofa, allowed: Allowed) -> Proposal? {
+  job = Job { home, sofa, stances: allowed.stances() }
+  legs: Legs = if allowed.legs_off and sofa.leg_height() > 0 { :off } else { :on }
+  var removable = List<Size>()
+  for door, _ in home.doors {
+    if allowed.doors_off { removable.push(door) }
+  }
+
+  var best = try job.find(legs, removable)
+  for door, _ in home.doors {
+    others = removable.filter(other => other != door)
+    if best.doors_off.has(door) { best = job.find(legs, others) else continue }
+    removable = others
+  }
+
+  if legs == :off and job.find(:on, best.doors_off) is some(with_legs) { best = with_legs }
+  quest = try job.quest(best.legs, best.doors_off)
+  Proposal { legs: best.legs, poses: try steps_through(roomiest(quest, best.path)) }
+}
+
+fn Allowed.stances(self) -> List<Stance> {
+  var stances: List<Stance> = [:flat]
+  if @on_back { stances.push(:on_back) }
+  if @on_end { stances.push(:on_end) }
+  stances
+}
+
+fn Job.quest(self, legs: Legs, doors_off: [Size]) -> Quest? {
+  Quest(@home, try @sofa.shape(legs), @stances, doors_off)
+}
+
+fn Job.find(self, legs: Legs, removable: [Size]) -> Find? {
+  quest = try @quest(legs, removable)
+  path = try quest.any_path()
+  route = try Route.along(@home, quest.space.shape, try steps_through(path))
+  Find { legs, doors_off: route.doors_off, path }
+}
+
+// A polished path, with the widest of the margins for which there's any.
+fn roomiest(take quest: Quest, take path: List<Pose>) -> List<Pose> {
+  for margin in margins {
+    var wider = quest
+    wider.space.margin = margin
+    path = wider.any_path() else break
+    quest = wider
+  }
+
+  if quest.good_path() is some(better) { path = better }
+  settle(edit path, quest)
+  polished(path, quest.space)
+}
+
+// A path ends as soon as the sofa is inside the room. This carries it on to the middle, if it can.
+fn settle(edit path: List<Pose>, quest: Quest) {
+  last = path[path.size - 1]
+  place = resting_place(quest.space, quest.goal, last.attitude) else return
+  var judge = Judge(quest.space)
+  if judge.effort([last, place]).is_finite() { path.push(place) }
+}

@@ -1,0 +1,131 @@
+import random
+import ../rules/examples { HomeExample, SofaExample }
+import ../rules/fixtures { loveseat, two_rooms }
+import ../rules/home { Area, Door, Length }
+import ./plain_model { stays_in_open_air }
+
+// Searches, checks any route that's found, and says what it takes.
+fn outcome(home: Home, sofa: Sofa, allowed: Allowed = Allowed {}) -> Text {
+  Proposal { legs, poses } = propose(home, sofa, allowed) else return "none"
+  route =
+    Route.along(home, sofa.shape(legs) else panic("it has a shape"), poses) else return "invalid"
+  if not route.has_arrived() { return "invalid" }
+  if not stays_in_open_air(home, sofa, legs, route.doors_off, poses) { return "invalid" }
+  "legs {legs.name}, doors [{route.doors_off.map(door => home.door_name(door)).join(", ")}]"
+}
+
+const never_upended = Allowed { on_end: false }
+
+test "the plain model notices a wall" {
+  poses = List.filled_by(100, i => Pose { x: 100 + 3 * i, y: 76 })
+  expect stays_in_open_air(two_rooms(92), loveseat, :on, [], poses)
+  expect not stays_in_open_air(two_rooms(90), loveseat, :on, [], poses)
+}
+
+test "as a doorway narrows, first the legs come off and then the door" {
+  set_time_limit(120s)
+  expect outcome(two_rooms(86, hinge: :near), loveseat, allowed: never_upended)
+    == "legs on, doors []"
+  expect outcome(two_rooms(76, hinge: :near), loveseat, allowed: never_upended)
+    == "legs off, doors []"
+  expect outcome(two_rooms(72, hinge: :near), loveseat, allowed: never_upended)
+    == "legs off, doors [Den door]"
+  expect outcome(two_rooms(69, hinge: :near), loveseat, allowed: never_upended) == "none"
+}
+
+test "nothing comes off that isn't allowed to" {
+  set_time_limit(120s)
+  home = two_rooms(82, hinge: :near)
+  keep_legs = Allowed { ..never_upended, legs_off: false }
+  expect outcome(home, loveseat, allowed: keep_legs) == "legs on, doors [Den door]"
+  expect outcome(home, loveseat, allowed: Allowed { ..keep_legs, doors_off: false }) == "none"
+}
+
+test "on end, the sofa hooks through a doorway that's narrower than any of its sides" {
+  set_time_limit(120s)
+
+  // From the crook of the seat to the back feet is only 59 cm.
+  expect outcome(two_rooms(66), loveseat) == "legs on, doors []"
+}
+
+test "it isn't upended under a ceiling that clears its length but not its diagonal" {
+  set_time_limit(120s)
+  expect outcome(two_rooms(66, ceiling: 170), loveseat) == "none"
+}
+
+test "the first example needs its legs and one door off" {
+  set_time_limit(300s)
+  expect outcome(HomeExample.apartment.home(), SofaExample.three_seater.sofa())
+    == "legs off, doors [Living room door]"
+}
+
+fn between(edit rng: random.Rng, low: Int, high: Int) -> Length { low + rng.below(high - low + 1) }
+
+// A porch, a hall, and a room that's through the hall's side.
+fn random_home(seed: u64) -> Home {
+  var rng = random.new(seed)
+  hall = between(edit rng, 95, 130)
+  Home {
+    rooms: [
+      Area {
+        name: "Porch",
+        x: -200,
+        y: -20,
+        width: 190,
+        depth: 150,
+        height: between(edit rng, 170, 240),
+      },
+      Area {
+        name: "Hall",
+        x: 0,
+        y: 0,
+        width: 240,
+        depth: hall,
+        height: between(edit rng, 170, 240),
+      },
+      Area {
+        name: "Den",
+        x: 40,
+        y: hall + between(edit rng, 5, 30),
+        width: 220,
+        depth: 200,
+        height: 230,
+      },
+    ],
+    doors: [
+      Door {
+        name: "Front",
+        room: 1,
+        side: :west,
+        offset: 4,
+        width: between(edit rng, 70, 90),
+        height: 200,
+        hinge: :near,
+      },
+      Door {
+        name: "Inner",
+        room: 1,
+        side: :south,
+        offset: 120,
+        width: between(edit rng, 66, 86),
+        height: between(edit rng, 150, 200),
+        hinge: :far,
+        opens_inward: rng.below(2) == 0,
+      },
+    ],
+    obstacles: [
+      Area { name: "Pipe", x: between(edit rng, 20, 200), y: 0, width: 6, depth: 6, height: 90 },
+    ],
+    start: 0,
+    goal: 2,
+  }
+}
+
+test "routes through cramped homes stay in open air" {
+  set_time_limit(300s)
+  seed = each(0..8)
+  found = outcome(random_home(u64(seed)), loveseat)
+
+  // Two of these homes are too tight for the search, which is a fair answer.
+  expect found.starts_with("legs") or (found == "none" and seed is 1 | 6)
+}
