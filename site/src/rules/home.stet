@@ -108,6 +108,10 @@ pub fn Door.swing(self) -> Side {
   if @opens_inward { @side.opposite() } else { @side }
 }
 
+pub fn Home.room_at(self, x: Int, y: Int) -> Size? {
+  @rooms.find_last_where(room => room.rect().has(x, y))
+}
+
 pub fn Home.bounds(self) -> Rect {
   var bounds = @rooms[0].rect()
   for room in @rooms { bounds = bounds.joined(room.rect()) }

@@ -26,6 +26,10 @@ pub fn Vector.toward(self, other: Vector, share: F64) -> Vector {
   @plus(other.minus(self).times(share))
 }
 
+pub fn Vector.clamped(self, low: Vector, high: Vector) -> Vector {
+  Vector(@x.clamp(low.x, high.x), @y.clamp(low.y, high.y), @z.clamp(low.z, high.z))
+}
+
 pub fn Vector.rounded(self) -> Point { Point { x: whole(@x), y: whole(@y), z: whole(@z) } }
 
 pub fn whole(number: F64) -> Int { number.round().to_int() else panic("a length is finite") }

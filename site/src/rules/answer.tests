@@ -1,0 +1,51 @@
+import ./blocks { Cause, blocks_of }
+import ./fixtures { loveseat, two_rooms, with_legs }
+import ./home { Area }
+import ./pose { Attitude, Stance, steps_through }
+
+fn held(stance: Stance, x: Int, y: Int) -> Pose { Pose { x, y, attitude: stance.attitude() } }
+
+fn answer_for(home: Home, waypoints: [Pose]) -> Answer {
+  Answer.check(home, loveseat, :on, steps_through(waypoints) else []) else panic("it arrives")
+}
+
+test "the tightest moment is where the sofa first reaches the nearer side of the frame" {
+  answer = answer_for(two_rooms(100), [held(:flat, 122, 78), held(:flat, 422, 78)])
+  expect answer.gaps[0].millimeters == 270
+  expect answer.gaps[answer.tightest].millimeters == 30
+  expect answer.route.poses[answer.tightest].x == 170
+  expect answer.directions.map(it => it.text) == ["Carry it flat through Den door."]
+  expect answer.frame_at(1.5).origin.x == 1265.0
+}
+
+test "the tightest moment can be under the ceiling" {
+  answer = answer_for(two_rooms(110, ceiling: 182), [
+    held(:flat, 125, 85), held(:on_end, 125, 85), held(:on_end, 425, 85), held(:flat, 425, 85),
+  ])
+
+  // The diagonal of 160 and 80 is 178.9.
+  expect answer.gaps[answer.tightest].millimeters == 31
+  expect answer.gaps[answer.tightest].cause == Cause.ceiling(0)
+  expect answer.directions.map(it => "{it.start}: {it.text}") == [
+    "0: Stand it on end in Porch.",
+    "30: Carry it on end through Den door.",
+    "130: Lower it flat in Den.",
+  ]
+}
+
+test "a gap from corner to corner is measured on the slant" {
+  var home = two_rooms(100)
+  home.obstacles.push(Area { name: "Post", x: 208, y: 124, width: 5, depth: 5, height: 200 })
+  expect gap_at(blocks_of(home), with_legs(loveseat), held(:flat, 125, 75)).millimeters == 50
+}
+
+test "a route that stops short is no answer" {
+  expect Answer.check(two_rooms(100), loveseat, :on, [held(:flat, 125, 75)]) is none
+}
+
+test "directions give slides and turns, and leave out a door that's only looked into" {
+  turned = Pose { x: 200, y: 75, attitude: Attitude { turn: 105 } }
+  poses = steps_through([held(:flat, 100, 75), held(:flat, 300, 75), turned]) else []
+  expect directions_for(two_rooms(100), poses).map(it => it.text)
+    == ["Slide it 100 cm, flat, turning it 45° counterclockwise."]
+}
