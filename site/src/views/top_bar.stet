@@ -1,0 +1,40 @@
+import icons { Icon }
+import widgets/menus
+import ../rules/examples { HomeExample }
+import ../state/project
+import ./plan
+
+fn open_example(example: HomeExample) {
+  project.set_home(example.home())
+  plan.show_all()
+}
+
+pub view TopBar() {
+  <header class="top-bar">
+    <h1><Icon name={icons.sofa}/>"Will the Sofa Fit"</h1>
+    <button
+      class="ghost icon"
+      aria-label="Undo"
+      data-tip="Undo"
+      disabled={not project.can_undo}
+      on.click={project.step_back()}
+    >
+      <Icon name={icons.undo_2}/>
+    </button>
+    <button
+      class="ghost icon"
+      aria-label="Redo"
+      data-tip="Redo"
+      disabled={not project.can_redo}
+      on.click={project.step_forward()}
+    >
+      <Icon name={icons.redo_2}/>
+    </button>
+    <menus.Menu class="ghost">
+      view label() { "Examples" }
+      for example in HomeExample.all {
+        <menus.MenuItem on.click={open_example(example)}>{example.label}</menus.MenuItem>
+      }
+    </menus.Menu>
+  </header>
+}
