@@ -25,24 +25,30 @@
 
 .app > main {
   display: grid;
-  grid-template: "panel pictures" minmax(0, 1fr) "panel strip" auto / 23rem minmax(0, 1fr);
+  grid-template:
+    "panel large large" minmax(0, 1fr)
+    "panel small strip" 13.5rem
+    / 23rem minmax(12rem, 1fr) 2.3fr;
+  gap: 1px;
+  background: var(--border);
 }
 
-.pictures { grid-area: pictures; display: grid; grid-template: minmax(0, 1fr) / 1fr 1fr; gap: 1px; background: var(--border) }
-.picture { position: relative; margin: 0; min-width: 0; background: var(--paper); user-select: none }
+.picture { grid-area: small; position: relative; margin: 0; background: var(--paper); user-select: none }
+.picture.large { grid-area: large }
 .picture > svg { position: absolute; inset: 0; width: 100%; height: 100%; touch-action: none; cursor: grab }
-.picture figcaption { position: absolute; top: .75rem; left: 1rem; margin: 0; color: var(--foreground); font-weight: 600; pointer-events: none }
+.picture figcaption { position: absolute; top: .6rem; left: .9rem; margin: 0; color: var(--foreground); font-weight: 600; pointer-events: none }
 .picture figcaption small { margin-left: .6rem; color: var(--muted-foreground); font-weight: 400 }
+.picture:not(.large) figcaption small { display: none }
+.picture .swap { position: absolute; top: .2rem; right: .2rem }
+.picture .orbit { position: absolute; right: .6rem; bottom: .6rem }
 .picture .grid { fill: none; stroke: var(--wall-cut); stroke-opacity: .16; stroke-width: 1.5 }
+.ground { fill: var(--floor) }
+.ground.start { fill: var(--floor-start) }
+.ground.goal { fill: var(--floor-goal) }
 
-@media (max-width: 70rem) {
-  .pictures { grid-template: 1fr 1fr / minmax(0, 1fr) }
-}
-
-@media (max-width: 48rem) {
+@media (max-width: 60rem) {
   .app { height: auto }
   .top-bar { gap: 0; padding-inline: .75rem .25rem }
   .top-bar h1 { font-size: 1rem }
-  .app > main { grid-template: "strip" auto "pictures" auto "panel" auto / minmax(0, 1fr) }
-  .pictures { grid-template-rows: 15rem 19rem }
+  .app > main { grid-template: "large" min(85vw, 45dvh) "strip" auto "panel" auto "small" 14rem / minmax(0, 1fr) }
 }

@@ -1,4 +1,5 @@
 import widgets/tooltips
+import ./views/model { Model }
 import ./views/plan { Plan }
 import ./views/top_bar { TopBar }
 
@@ -6,7 +7,8 @@ view Page() {
   <div class="app">
     <TopBar/>
     <main>
-      <div class="pictures"><Plan/></div>
+      <Plan/>
+      <Model/>
     </main>
     <tooltips.Tooltips/>
   </div>

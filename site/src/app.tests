@@ -21,3 +21,15 @@ test "opening an example can be undone and redone, and outlasts a reload" {
   tab.reload()
   expect tab.texts(css(".room-name")) == ["Garden", "Kitchen", "Parlor"]
 }
+
+test "dragging the 3D view turns it, until the pointer is lifted" {
+  tab = open_tab("/")
+  before = tab.attribute(css("#model"), "viewBox")
+  tab.point_at(css("#model"), 100, 100)
+  tab.pointer_down()
+  tab.point_at(css("#model"), 160, 100)
+  tab.pointer_up()
+  after = tab.attribute(css("#model"), "viewBox")
+  tab.point_at(css("#model"), 200, 100)
+  expect after != before and tab.attribute(css("#model"), "viewBox") == after
+}

@@ -19,10 +19,16 @@ pub type Cause =
 
 pub data Block { cause: Cause, cuboid: Cuboid }
 
+// The space over a rectangle of the plan, between two heights in centimeters.
+pub fn column(rect: Rect, from: Int, to: Int) -> Cuboid {
+  Cuboid {
+    low: Point { x: rect.left * mm_per_cm, y: rect.top * mm_per_cm, z: from * mm_per_cm },
+    high: Point { x: rect.right * mm_per_cm, y: rect.bottom * mm_per_cm, z: to * mm_per_cm },
+  }
+}
+
 fn Block.new(cause: Cause, rect: Rect, from: Int, to: Int) -> Block {
-  low = Point { x: rect.left * mm_per_cm, y: rect.top * mm_per_cm, z: from * mm_per_cm }
-  high = Point { x: rect.right * mm_per_cm, y: rect.bottom * mm_per_cm, z: to * mm_per_cm }
-  Block { cause, cuboid: Cuboid { low, high } }
+  Block { cause, cuboid: column(rect, from, to) }
 }
 
 // Only a door's leaf can be taken away. Its frame stays.

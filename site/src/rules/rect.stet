@@ -59,6 +59,10 @@ pub fn Rect.grown(self, by: Int) -> Rect {
   Rect { left: @left - by, top: @top - by, right: @right + by, bottom: @bottom + by }
 }
 
+pub fn Rect.moved(self, east: Int, south: Int) -> Rect {
+  Rect { left: @left + east, top: @top + south, right: @right + east, bottom: @bottom + south }
+}
+
 // The smallest rectangle that covers both.
 pub fn Rect.joined(self, other: Rect) -> Rect {
   Rect {

@@ -3,7 +3,13 @@ import extra/gestures { Motion }
 import extra/zoomable/buttons
 import ../drawing/viewport { Viewport }
 import ../state/project
+import ../drawing/bricks { camera_at, faces_of }
+import ../state/stage
+import ./faces { Faces }
 import ./floor_plan { FloorPlan }
+import ./picture { Picture }
+
+const from_above = camera_at(0.0, 90.0)
 
 // This is none while the view follows the home.
 var chosen_view: Viewport? = none
@@ -13,12 +19,16 @@ live viewport = @chosen_view else Viewport.around(project.home.bounds().grown(50
 
 pub fn show_all() { @chosen_view = none }
 
+fn zoom(by: F64) {
+  if by == 0.0 { show_all() } else { @chosen_view = @viewport.zoomed(by.sqrt()) }
+}
+
 fn follow(motion: Motion, event: PointerEvent) {
   @chosen_view = @viewport.following(motion, (event.width, event.height))
 }
 
 pub view Plan() {
-  <figure class="picture plan">
+  <Picture title="Plan" hint="Each square is 50 cm" is_large={stage.is_plan_large}>
     <svg
       id="plan"
       viewBox={@viewport.view_box()}
@@ -34,15 +44,15 @@ pub view Plan() {
         <path class="grid" d="M50 0H0V50"/>
       </pattern>
       <rect x="-9000" y="-9000" width="18000" height="18000" fill="url(#grid)"/>
-      <FloorPlan home={project.home} doors_off={[]} em={@viewport.em()}/>
+      <FloorPlan home={project.home} doors_off={stage.scene.doors_off} em={@viewport.em()}/>
+      <g class="sofa"><Faces faces={faces_of(stage.scene.sofa, from_above)}/></g>
     </svg>
-    <figcaption>"Plan" <small>"Each square is 50 cm"</small></figcaption>
-    <buttons.Buttons
-      can_zoom_in={@viewport.can_zoom_in()}
-      can_zoom_out={true}
-      on.zoom={
-        if value == 0.0 { show_all() } else { @chosen_view = @viewport.zoomed(value.sqrt()) }
-      }
-    />
-  </figure>
+    if stage.is_plan_large {
+      <buttons.Buttons
+        can_zoom_in={@viewport.can_zoom_in()}
+        can_zoom_out={true}
+        on.zoom={zoom(value)}
+      />
+    }
+  </Picture>
 }
