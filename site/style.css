@@ -39,12 +39,28 @@
 .picture figcaption { position: absolute; top: .6rem; left: .9rem; margin: 0; color: var(--foreground); font-weight: 600; pointer-events: none }
 .picture figcaption small { margin-left: .6rem; color: var(--muted-foreground); font-weight: 400 }
 .picture:not(.large) figcaption small { display: none }
-.picture .swap { position: absolute; top: .2rem; right: .2rem }
+.picture:not(.large) > svg { top: 1.5rem; height: calc(100% - 1.5rem) }
+.picture:not(.large) .grid { stroke: none }
+.picture .swap { position: absolute; top: .35rem; right: .35rem }
 .picture .orbit { position: absolute; right: .6rem; bottom: .6rem }
 .picture .grid { fill: none; stroke: var(--wall-cut); stroke-opacity: .16; stroke-width: 1.5 }
 .ground { fill: var(--floor) }
 .ground.start { fill: var(--floor-start) }
 .ground.goal { fill: var(--floor-goal) }
+
+.strip { grid-area: strip; display: grid; align-content: center; gap: 1rem; padding: 1rem 1.5rem; background: var(--background); outline: none }
+.strip .row { min-height: 2.75rem }
+.strip .find { height: 2.75rem; padding-inline: 1.25rem; font-size: 1rem }
+.question { margin: 0; font: 1.45rem / 1.25 var(--font-heading); overflow-wrap: anywhere }
+
+.panel { grid-area: panel; display: grid; grid-template: auto minmax(0, 1fr) / minmax(0, 1fr); background: var(--background) }
+.panel [role=tablist] { margin: 0; padding: .25rem 1.25rem 0 }
+.panel [role=tab] { flex: 1 }
+.panel [role=tabpanel] { display: grid; grid-template-columns: minmax(0, 1fr); align-content: start; gap: 1.25rem; margin: 0; padding: 1.25rem; overflow-y: auto }
+.panel section { display: grid; grid-template-columns: minmax(0, 1fr); gap: .55rem }
+.panel h3 { margin: 0; color: var(--muted-foreground); font: 600 .72rem var(--font-sans); letter-spacing: .07em; text-transform: uppercase }
+.panel p { margin: 0 }
+.panel small { color: var(--muted-foreground) }
 
 @media (max-width: 60rem) {
   .app { height: auto }

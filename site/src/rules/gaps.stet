@@ -8,6 +8,8 @@ import ./vector { Frame, Vector, corners_of, whole }
 // `spot` is the point of the block that's nearest to the sofa.
 pub data Gap { millimeters: Int, cause: Cause, spot: Vector }
 
+pub fn Gap.width(self) -> Text { "{@millimeters / 10}.{@millimeters % 10} cm" }
+
 data Contact { distance: F64, spot: Vector }
 
 pub fn gap_at(blocks: [Block], shape: Shape, pose: Pose) -> Gap {

@@ -25,6 +25,13 @@ pub live sofa = @current.sofa
 pub live can_undo = @history.can_undo()
 pub live can_redo = @history.can_redo()
 
+// Why there's nothing to search for yet.
+pub live problem: Text? = if @home.start == @home.goal {
+  "Choose two different rooms to go from and to."
+} else {
+  @sofa.problem()
+}
+
 pub fn set(project: Project) {
   if project == @current { return }
   @history.record(@current)

@@ -1,20 +1,45 @@
-// What the two pictures show.
+// Which part of the page is open, and what the two pictures show.
 import ../drawing/bricks { Brick }
 import ../drawing/upholstery { sofa_bricks }
-import ../rules/pose { Stance }
+import ../rules/pose { Pose, Stance }
+import ../rules/vector { Vector }
 import ../search/places { starting_poses }
-import ./project
+import ./finder
+import ./project { Project }
+import ./replay
 
-pub data Scene { sofa: List<Brick> = [], doors_off: List<Size> = [] }
+pub table Section | label: Str {
+  search          | "Search"
+}
 
+// A spot to draw attention to.
+pub data Mark { spot: Vector, label: Text }
+
+// All that's drawn of a route but the sofa itself, which changes with every frame.
+pub data Overlay { doors_off: List<Size> = [], trail: List<Pose> = [], mark: Mark? = none }
+
+pub var section = Section.search
 pub var is_plan_large = false
 
-pub live scene = waiting_scene(project.current)
+pub live sofa: List<Brick> = if finder.found is some(answer) {
+  sofa_bricks(answer.route.shape, answer.frame_at(replay.position))
+} else {
+  waiting_sofa(project.current)
+}
 
+pub live overlay = if finder.found is some(answer) {
+  gap = answer.gaps[answer.tightest]
+  mark = Mark { spot: gap.spot, label: "Tightest: {gap.width()}" }
+  Overlay { doors_off: answer.route.doors_off, trail: answer.route.poses, mark }
+} else {
+  Overlay {}
+}
+
+pub fn open(chosen: Section) { @section = chosen }
 pub fn swap_pictures() { @is_plan_large = not @is_plan_large }
 
-fn waiting_scene(current: project.Project) -> Scene {
-  shape = current.sofa.shape(:on) else return Scene {}
-  pose = starting_poses(current.home, shape, Stance.all).first() else return Scene {}
-  Scene { sofa: sofa_bricks(shape, shape.frame(pose)) }
+fn waiting_sofa(current: Project) -> List<Brick> {
+  shape = current.sofa.shape(:on) else return []
+  pose = starting_poses(current.home, shape, Stance.all).first() else return []
+  sofa_bricks(shape, shape.frame(pose))
 }

@@ -8,6 +8,7 @@ import ../rules/blocks { floors }
 import ../state/project
 import ../state/stage
 import ./faces { Faces }
+import ./overlay { Marker, Trail }
 import ./picture { Picture }
 
 var bearing = -24.0
@@ -16,7 +17,7 @@ var pointers = gestures.Pointers.new()
 
 live camera = camera_at(@bearing, @elevation)
 live house = home_bricks(project.home, @doors_off, @camera)
-live doors_off = stage.scene.doors_off
+live doors_off = stage.overlay.doors_off
 live viewport = Viewport.around(picture_bounds(project.home, @camera).grown(36))
 
 fn orbit(degrees_round: F64, degrees_up: F64) {
@@ -46,7 +47,9 @@ pub view Model() {
           points={floor_outline(rect, @camera)}
         />
       }
-      <Faces faces={faces_of(@house + stage.scene.sofa, @camera)}/>
+      <Trail camera={@camera} em={@viewport.em()}/>
+      <Faces faces={faces_of(@house + stage.sofa, @camera)}/>
+      <Marker camera={@camera} em={@viewport.em()}/>
     </svg>
     if not stage.is_plan_large {
       <button class="orbit small" on.click={orbit(90.0, 0.0)}>

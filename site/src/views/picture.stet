@@ -8,7 +8,7 @@ pub view Picture(title: Str, hint: Str, is_large: Bool, children: view()) {
     <figcaption>{title} <small>{hint}</small></figcaption>
     if not is_large {
       <button
-        class="swap ghost icon"
+        class="swap small icon"
         aria-label="Enlarge: {title}"
         data-tip="Enlarge"
         on.click={stage.swap_pictures()}

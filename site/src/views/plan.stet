@@ -7,6 +7,7 @@ import ../drawing/bricks { camera_at, faces_of }
 import ../state/stage
 import ./faces { Faces }
 import ./floor_plan { FloorPlan }
+import ./overlay { Marker, Trail }
 import ./picture { Picture }
 
 const from_above = camera_at(0.0, 90.0)
@@ -44,8 +45,10 @@ pub view Plan() {
         <path class="grid" d="M50 0H0V50"/>
       </pattern>
       <rect x="-9000" y="-9000" width="18000" height="18000" fill="url(#grid)"/>
-      <FloorPlan home={project.home} doors_off={stage.scene.doors_off} em={@viewport.em()}/>
-      <g class="sofa"><Faces faces={faces_of(stage.scene.sofa, from_above)}/></g>
+      <FloorPlan home={project.home} doors_off={stage.overlay.doors_off} em={@viewport.em()}/>
+      <Trail camera={from_above} em={@viewport.em()}/>
+      <g class="sofa"><Faces faces={faces_of(stage.sofa, from_above)}/></g>
+      <Marker camera={from_above} em={@viewport.em()}/>
     </svg>
     if stage.is_plan_large {
       <buttons.Buttons

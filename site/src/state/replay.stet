@@ -1,0 +1,42 @@
+// Plays the route that was found.
+import ./finder
+
+const steps_per_second = 26.0
+
+var steps_done = 0.0
+var wants_to_play = false
+
+live last_step = F64(finder.found?.last_step() else 0)
+pub live position = min(@steps_done, @last_step)
+pub live step = @position.round().to_int_clamped()
+pub live is_playing = @wants_to_play and @position < @last_step
+
+// Someone who has asked for less motion is shown the tightest moment instead.
+pub fn begin() {
+  seek(0)
+  if Window.matches_media("(prefers-reduced-motion: reduce)") { show_tightest() } else { toggle() }
+}
+
+pub fn seek(to: Int) {
+  @steps_done = F64(to)
+  @wants_to_play = false
+}
+
+pub fn show_tightest() { seek(finder.found?.tightest else 0) }
+
+pub fn toggle() {
+  if @is_playing { return seek(@step) }
+  if @position >= @last_step { seek(0) }
+  @wants_to_play = true
+}
+
+task play {
+  run while @is_playing
+
+  var last_frame = await Window.next_frame()
+  loop {
+    now = await Window.next_frame()
+    @steps_done += min(now - last_frame, 250.0) / 1000.0 * steps_per_second
+    last_frame = now
+  }
+}

@@ -1,0 +1,28 @@
+// What both pictures draw of a route.
+import ../drawing/bricks { outline }
+import ../rules/blocks { mm_per_cm }
+import ../rules/vector { Frame, Vector }
+import ../state/stage
+
+pub view Trail(camera: Frame, em: F64) {
+  spots =
+    stage.overlay.trail.map(pose => Vector(F64(pose.x * mm_per_cm), F64(pose.y * mm_per_cm), 0.0))
+
+  if spots.size < 2 { return }
+  <polyline
+    class="trail"
+    points={outline(camera, spots)}
+    stroke-width={em / 6.0}
+    stroke-dasharray="0 {em / 2.5}"
+  />
+}
+
+pub view Marker(camera: Frame, em: F64) {
+  mark = stage.overlay.mark else return
+  at = camera.local(mark.spot).times(0.1).rounded()
+
+  <g class="mark" transform="translate({at.x} {at.y})" font-size={em * 0.8} stroke-width={em / 7.0}>
+    <circle r={em * 0.6}/>
+    <text y={-em}>{mark.label}</text>
+  </g>
+}

@@ -1,0 +1,22 @@
+import widgets/tabs
+import ../state/stage { Section }
+import ./search_panel { SearchPanel }
+
+pub view Panel() {
+  <div class="panel">
+    <tabs.Tabs
+      id="sections"
+      aria-label="Sections"
+      items={Section.all}
+      selected={stage.section}
+      on.select={stage.open(value)}
+    >
+      view label(section) { {section.label} }
+    </tabs.Tabs>
+    <tabs.Panel id="sections" key={stage.section.name}>
+      match stage.section {
+        :search => <SearchPanel/>
+      }
+    </tabs.Panel>
+  </div>
+}

@@ -1,0 +1,75 @@
+import test_tabs { BrowserTab, css, wait }
+import ../rules/fixtures { two_rooms }
+import ../visits { drawn_sofa, find_a_way, open_with, save_from_another_tab, text_of }
+
+with test_tabs
+
+// The sofa is 90 deep, so it can only pass flat with the door off, and 1 cm from each side.
+fn open_flat_squeeze() -> BrowserTab {
+  tab = open_with(two_rooms(92, hinge: :near))
+  for option in ["Carry it on its back", "Stand it on end", "Unscrew the legs"] {
+    tab.click(option)
+  }
+
+  find_a_way(tab)
+  tab
+}
+
+test "the answer lists the door once, and marks the tightest moment" {
+  tab = open_flat_squeeze()
+  expect text_of(tab, "#verdict") == "It fits."
+  expect text_of(tab, "#preparations li") == "Nothing comes off the sofa | Take off Den door"
+  expect text_of(tab, "#directions li") == "Carry it flat through Den door."
+  expect text_of(tab, "#tightest strong") == "1.0 cm"
+  expect text_of(tab, ".mark") == "Tightest: 1.0 cm | Tightest: 1.0 cm"
+  expect tab.count(css(".door.off")) == 1 and tab.count(css(".made-of-door")) == 0
+
+  tab.click("Go to the tightest moment")
+  expect text_of(tab, "#spare") == "1.0 cm from the wall"
+  step = tab.value("Replay position")
+  expect tab.attribute(css("#tightest-line"), "x1") == step
+  expect tab.attribute(css("#gaps"), "points")?.contains(" {step},140 ") == true
+  [_, top, right, bottom] = drawn_sofa(tab) else panic("the sofa is drawn")
+  expect (top, bottom) == (31.0, 121.0) and 250.0 <= right < 253.0
+}
+
+test "the replay runs from one room to the other, and can be paused and played again" {
+  tab = open_flat_squeeze()
+  wait(10s)
+  expect drawn_sofa(tab) == [345.0, 30.0, 505.0, 120.0]
+  tab.click("Play")
+  wait(1s)
+  tab.click("Pause")
+  paused = drawn_sofa(tab)
+  wait(1s)
+  expect drawn_sofa(tab) == paused and 45.0 < paused[0] < 345.0
+  tab.type("Replay position", "0")
+  expect drawn_sofa(tab) == [45.0, 30.0, 205.0, 120.0]
+}
+
+test "a failed search says only that no route was found" {
+  tab = open_flat_squeeze()
+  tab.click("Take doors off their hinges")
+  expect not tab.is_visible("It fits.")
+  find_a_way(tab)
+  expect text_of(tab, "#verdict") == "No route was found."
+  expect tab.count(css("#preparations, #directions, .mark, .trail, .timeline, .door.off")) == 0
+}
+
+test "a route goes when the home changes, and comes back with Undo" {
+  tab = open_flat_squeeze()
+  tab.click("Examples")
+  tab.click("Cottage with low ceilings")
+  expect not tab.is_visible("It fits.") and tab.count(css(".trail")) == 0
+  tab.click("Undo")
+  expect tab.is_visible("It fits.") and tab.count(css(".trail")) == 2
+}
+
+test "a search that's stopped, or overtaken by an edit, gives no verdict" {
+  tab = open_with(two_rooms(110))
+  tab.click("Find a way in")
+  if each(true, false) { tab.click("Stop") } else { save_from_another_tab(tab, two_rooms(50)) }
+
+  wait(1s)
+  expect text_of(tab, "#verdict") == "Find out before you pay for it."
+}

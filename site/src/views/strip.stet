@@ -1,0 +1,39 @@
+// The strip under the large picture, which asks the question and then plays the answer.
+import icons { Icon }
+import ../state/finder
+import ../state/project
+import ../state/stage
+import ./timeline { Timeline }
+
+pub view Strip() {
+  <section class="strip" aria-label="Search and replay" tabindex="-1">
+    if finder.found is some(answer) { <Timeline answer={answer}/> } else { <Question/> }
+  </section>
+}
+
+view Question() {
+  (home, sofa) = (project.home, project.sofa)
+
+  <p class="question">
+    "Will a {sofa.length} × {sofa.depth} × {sofa.height} cm sofa get from {home.room_name(home.start)} to {home.room_name(home.goal)}?"
+  </p>
+  <div class="row">
+    if finder.status == :searching {
+      <span class="spinner"></span>
+      "Sliding, turning and upending…"
+      <button on.click={finder.cancel()}>"Stop"</button>
+    } else {
+      <button
+        class="primary find"
+        disabled={project.problem is not none}
+        on.click={
+          stage.open(:search)
+          finder.start()
+        }
+      >
+        <Icon name={icons.route}/>"Find a way in"
+      </button>
+      if project.problem is some(problem) { <span id="problem" class="danger">{problem}</span> }
+    }
+  </div>
+}

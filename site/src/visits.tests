@@ -1,0 +1,40 @@
+// Helpers for the page tests.
+import json
+import test_tabs { BrowserTab, becomes_true, css, open_tab }
+import ./rules/fixtures { loveseat }
+import ./rules/home { Home }
+import ./state/project { Project }
+
+// Opens the page on this home and the loveseat.
+pub fn open_with(home: Home) -> BrowserTab {
+  tab = open_tab("/")
+  tab.set_frame_rate(5)
+  save_from_another_tab(tab, home)
+  tab
+}
+
+pub fn save_from_another_tab(tab: BrowserTab, home: Home) {
+  tab.store(:local, "project", json.encode(Project { home, sofa: loveseat }))
+}
+
+pub fn find_a_way(tab: BrowserTab) {
+  tab.click("Find a way in")
+  expect becomes_true(60s, () => not tab.is_visible("Stop"))
+}
+
+pub fn text_of(tab: BrowserTab, selector: Str) -> Text { tab.texts(css(selector)).join(" | ") }
+
+// The left, top, right and bottom of the sofa as it's drawn on the plan.
+pub fn drawn_sofa(tab: BrowserTab) -> List<F64> {
+  var xs = List<F64>(), ys = List<F64>()
+  for n in 1..=tab.count(css("#plan .sofa polygon")) {
+    points = tab.attribute(css("#plan .sofa polygon:nth-of-type({n})"), "points") else ""
+    for point in points.split(' ') {
+      (x, y) = point.cut(',')
+      xs.push(x.to_float() else panic("x is a number"))
+      ys.push(y?.to_float() else panic("y is a number"))
+    }
+  }
+
+  [xs.min(), ys.min(), xs.max(), ys.max()].filter_map(it => it)
+}
