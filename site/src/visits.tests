@@ -22,6 +22,11 @@ pub fn find_a_way(tab: BrowserTab) {
   expect becomes_true(60s, () => not tab.is_visible("Stop"))
 }
 
+pub fn enter(tab: BrowserTab, field: Str, text: Str) {
+  tab.type(field, text)
+  tab.press("enter")
+}
+
 pub fn text_of(tab: BrowserTab, selector: Str) -> Text { tab.texts(css(selector)).join(" | ") }
 
 // The left, top, right and bottom of the sofa as it's drawn on the plan.

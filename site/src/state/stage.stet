@@ -9,6 +9,7 @@ import ./project { Project }
 import ./replay
 
 pub table Section | label: Str {
+  sofa            | "Sofa"
   search          | "Search"
 }
 

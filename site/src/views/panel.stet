@@ -1,6 +1,7 @@
 import widgets/tabs
 import ../state/stage { Section }
 import ./search_panel { SearchPanel }
+import ./sofa_panel { SofaPanel }
 
 pub view Panel() {
   <div class="panel">
@@ -15,6 +16,7 @@ pub view Panel() {
     </tabs.Tabs>
     <tabs.Panel id="sections" key={stage.section.name}>
       match stage.section {
+        :sofa => <SofaPanel/>
         :search => <SearchPanel/>
       }
     </tabs.Panel>
