@@ -57,12 +57,13 @@ Home is Json
 // The hole that a doorway makes in its wall, and the room that it leads to.
 pub data Opening { door: Size, beyond: Size, rect: Rect }
 
-// This is none unless there's a room behind the whole width of the doorway.
+// This is none unless there's a room on both sides of the whole width of the doorway.
 pub fn Home.opening(self, index: Size) -> Opening? {
   door = @doors[index]
   (room, side) = (@rooms[door.room].rect(), door.side)
   from = room.span(side).0 + door.offset
   along = (from, from + door.width)
+  if along.1 > room.span(side).1 { return none }
   beyond = try @room_beyond(room, side, along)
   through = (room.edge(side), @rooms[beyond].rect().edge(side.opposite()))
   Opening { door: index, beyond, rect: Rect.on_wall(side, along, through) }
@@ -78,7 +79,7 @@ pub fn Home.openings(self) -> List<Opening> {
 }
 
 // The nearest room that lies behind all of this stretch of a wall.
-pub fn Home.room_beyond(self, room: Rect, side: Side, along: (Int, Int)) -> Size? {
+fn Home.room_beyond(self, room: Rect, side: Side, along: (Int, Int)) -> Size? {
   var nearest: Size? = none, least = thickest_wall + 1
   for index, other in @rooms {
     (from, to) = other.rect().span(side)

@@ -11,6 +11,12 @@ test "a doorway isn't cut unless a room lies behind all of it" {
   expect home.opening(0) is none and home.leaf(0) is none
 }
 
+test "nor is one that runs past the end of its own room" {
+  var home = two_rooms(80)
+  home.rooms[0].depth = 109
+  expect home.opening(0) is none
+}
+
 test "an open door stands inside its frame, on the side that it opens to" {
   expect two_rooms(80).leaf(0) is none
   expect two_rooms(80, hinge: :near).leaf(0) == Rect.between((260, 30), (340, 34))

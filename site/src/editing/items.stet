@@ -1,0 +1,154 @@
+// Finding, placing and removing the things on a plan.
+import ../rules/home { Area, Door, Home, Length, Position, longest, usual_wall }
+import ../rules/rect { Rect }
+
+pub type Item = room(Size) | door(Size) | obstacle(Size)
+
+// Those that are drawn on top come last.
+pub fn all_items(home: Home) -> List<Item> {
+  var items = List<Item>()
+  for index, _ in home.rooms { items.push(:room(index)) }
+  for index, _ in home.obstacles { items.push(:obstacle(index)) }
+  for index, _ in home.doors { items.push(:door(index)) }
+  items
+}
+
+pub fn Item.name(self, home: Home) -> Text {
+  match self {
+    :room(index) => home.room_name(index)
+    :door(index) => home.door_name(index)
+    :obstacle(index) => home.obstacle_name(index)
+  }
+}
+
+pub fn Item.rect(self, home: Home) -> Rect {
+  match self {
+    :room(index) => home.rooms[index].rect()
+    :obstacle(index) => home.obstacles[index].rect()
+    :door(index) => home.opening(index)?.rect else blind_doorway(home, index)
+  }
+}
+
+// Where a doorway would be, if there were a room behind it.
+fn blind_doorway(home: Home, index: Size) -> Rect {
+  door = home.doors[index]
+  room = home.rooms[door.room].rect()
+  (from, face) = (room.span(door.side).0 + door.offset, room.edge(door.side))
+  Rect.on_wall(
+    door.side,
+    (from, from + door.width),
+    (face, face + usual_wall * door.side.outward()),
+  )
+}
+
+// `slack` makes thin things easier to hit.
+pub fn item_at(home: Home, x: Int, y: Int, slack: Int) -> Item? {
+  all_items(home)
+    .last_where(item => item.rect(home).grown(if item is :room(_) { 0 } else { slack }).has(x, y))
+}
+
+// This is none if the rectangle is empty, too large or off the edge of the plan.
+fn placed(area: Area, rect: Rect) -> Area? {
+  Area {
+    ..area,
+    x: try Position.of(rect.left),
+    y: try Position.of(rect.top),
+    width: try Length.of(rect.width()),
+    depth: try Length.of(rect.depth()),
+  }
+}
+
+pub fn with_room(take home: Home, rect: Rect) -> (Home, Item)? {
+  index = home.rooms.size
+  room = Area { name: "Room {index + 1}", x: 0, y: 0, width: 1, depth: 1, height: 240 }
+  home.rooms.push(try placed(room, rect))
+  (home, :room(index))
+}
+
+pub fn with_obstacle(take home: Home, rect: Rect) -> (Home, Item)? {
+  index = home.obstacles.size
+  obstacle = Area { name: "Obstacle {index + 1}", x: 0, y: 0, width: 1, depth: 1, height: 90 }
+  home.obstacles.push(try placed(obstacle, rect))
+  (home, :obstacle(index))
+}
+
+// A room's doorways stay where they are on the plan while its walls are stretched.
+pub fn stretched(take home: Home, item: Item, rect: Rect) -> Home? {
+  before = item.rect(home)
+  match item {
+    :door(_) => return none
+    :obstacle(index) => home.obstacles[index] = try placed(home.obstacles[index], rect)
+    :room(index) => {
+      home.rooms[index] = try placed(home.rooms[index], rect)
+      for i in 0..home.doors.size {
+        door = home.doors[i]
+        offset = door.offset + before.span(door.side).0 - rect.span(door.side).0
+        if door.room == index { home.doors[i].offset = offset.clamp(0, longest) }
+      }
+    }
+  }
+
+  home
+}
+
+fn shifted(area: Area, east: Int, south: Int) -> Area? {
+  placed(area, area.rect().moved(east, south))
+}
+
+// Rooms take their doorways and obstacles with them.
+pub fn with_rooms_moved(home: Home, rooms: [Size], east: Int, south: Int) -> Home? {
+  var moved = home
+  for index in rooms {
+    moved.rooms[index] = try shifted(home.rooms[index], east, south)
+  }
+
+  for index, obstacle in home.obstacles {
+    (x, y) = obstacle.rect().middle()
+    if home.room_at(x, y) is some(room) and rooms.has(room) {
+      moved.obstacles[index] = try shifted(obstacle, east, south)
+    }
+  }
+
+  moved
+}
+
+// There has to be a room to go from and one to go to.
+pub fn Item.can_remove(self, home: Home) -> Bool { self is not :room(_) or home.rooms.size > 2 }
+
+pub fn without(take home: Home, item: Item) -> Home {
+  match item {
+    :room(index) => return without_room(home, index)
+    :door(index) => _ = home.doors.remove(index)
+    :obstacle(index) => _ = home.obstacles.remove(index)
+  }
+
+  home
+}
+
+// The doorways that lead into or out of the room go with it, and so does what stands in it.
+fn without_room(home: Home, gone: Size) -> Home {
+  var rooms = home.rooms, doors = List<Door>()
+  _ = rooms.remove(gone)
+  for index, door in home.doors {
+    if door.room == gone or home.opening(index)?.beyond == gone { continue }
+    doors.push(Door { ..door, room: renumbered(door.room, gone) })
+  }
+
+  obstacles = home.obstacles.filter(obstacle => {
+    (x, y) = obstacle.rect().middle()
+    home.room_at(x, y) != gone
+  })
+
+  Home {
+    rooms,
+    doors,
+    obstacles,
+    start: renumbered(home.start, gone),
+    goal: renumbered(home.goal, gone),
+  }
+}
+
+// A room's position once another has gone. The one that's gone gives way to a neighbor in the list.
+fn renumbered(room: Size, gone: Size) -> Size {
+  if room >= gone and room > 0 { room - 1 } else { room }
+}
