@@ -61,9 +61,9 @@
 .panel h3 { margin: 0; color: var(--muted-foreground); font: 600 .72rem var(--font-sans); letter-spacing: .07em; text-transform: uppercase }
 .panel .segmented { display: flex; width: 100% }
 .panel .segmented > button { flex: 1 1 auto; padding-inline: .4rem }
-.fields { display: grid; grid-template-columns: repeat(2, minmax(0, 1fr)); gap: .7rem }
+.fields { display: grid; grid-template-columns: repeat(2, minmax(0, 1fr)); align-items: end; gap: .7rem }
 .fields .whole { grid-column: 1 / -1 }
-.fields input, .fields select { min-width: 0; width: 100% }
+.fields input:not([type=checkbox]), .fields select { min-width: 0; width: 100% }
 .panel p { margin: 0 }
 .panel small { color: var(--muted-foreground) }
 

@@ -1,10 +1,11 @@
 // Puts doorways where there's a room on both sides of them.
-import ../rules/home { Door, Home, thickest_wall }
+import ../rules/home { Door, Home, thickest_wall, usual_wall }
 import ../rules/rect { Rect, Side }
-import ./items { Item }
+import ./items { Item, with_room }
 
 const usual_width = 80
 const usual_height = 203
+const usual_room = 300
 
 // A stretch of one room's wall that has another room behind it.
 pub data SharedWall { room: Size, side: Side, beyond: Size, rect: Rect }
@@ -60,4 +61,15 @@ pub fn with_doorway_at(take home: Home, index: Size, offset: Int) -> Home? {
   offsets = walls.filter_map(wall => wall.fit(home, offset, door.width))
   home.doors[index].offset = try offsets.min_by(it => (it - offset).abs())
   home
+}
+
+// Adds a room behind one wall, with a doorway into it. This is none if there's one in the way.
+pub fn with_room_beside(home: Home, room: Size, side: Side) -> (Home, Item)? {
+  near = home.rooms[room].rect()
+  face = near.edge(side) + usual_wall * side.outward()
+  rect = Rect.on_wall(side, near.span(side), (face, face + usual_room * side.outward()))
+  if home.rooms.any(other => other.rect().grown(1).overlaps(rect)) { return none }
+  (larger, added) = try with_room(home, rect)
+  (x, y) = (try wall_between(near, side, rect)).middle()
+  ((try with_doorway(larger, x, y, 0)).0, added)
 }

@@ -13,6 +13,14 @@ pub fn all_items(home: Home) -> List<Item> {
   items
 }
 
+pub fn Item.id(self) -> Text {
+  match self {
+    :room(index) => "room {index}"
+    :door(index) => "door {index}"
+    :obstacle(index) => "obstacle {index}"
+  }
+}
+
 pub fn Item.name(self, home: Home) -> Text {
   match self {
     :room(index) => home.room_name(index)

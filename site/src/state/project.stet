@@ -25,10 +25,17 @@ pub live sofa = @current.sofa
 pub live can_undo = @history.can_undo()
 pub live can_redo = @history.can_redo()
 
+pub live problem = @current.problem()
+
 // Why there's nothing to search for yet.
-pub live problem: Text? = if @home.start == @home.goal {
-  "Choose two different rooms to go from and to."
-} else {
+fn Project.problem(self) -> Text? {
+  if @home.start == @home.goal { return "Choose two different rooms to go from and to." }
+  for index, _ in @home.doors {
+    if @home.opening(index) is none {
+      return "{@home.door_name(index)} doesn't have a room on both sides."
+    }
+  }
+
   @sofa.problem()
 }
 

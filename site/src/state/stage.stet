@@ -9,6 +9,7 @@ import ./project { Project }
 import ./replay
 
 pub table Section | label: Str {
+  home            | "Home"
   sofa            | "Sofa"
   search          | "Search"
 }
@@ -36,7 +37,11 @@ pub live overlay = if finder.found is some(answer) {
   Overlay {}
 }
 
-pub fn open(chosen: Section) { @section = chosen }
+pub fn open(chosen: Section) {
+  @section = chosen
+  @is_plan_large = chosen == :home
+}
+
 pub fn swap_pictures() { @is_plan_large = not @is_plan_large }
 
 fn waiting_sofa(current: Project) -> List<Brick> {

@@ -6,6 +6,7 @@
 .wall { fill: var(--wall-cut); stroke: var(--wall-cut); stroke-width: .6px; vector-effect: non-scaling-stroke }
 .obstacle { fill: var(--obstacle) }
 
+.blind { fill: var(--alarm) }
 .leaf { fill: var(--wood) }
 .door path { fill: var(--wood); fill-opacity: .1; stroke: var(--wood); vector-effect: non-scaling-stroke }
 .door.off path { fill: none; stroke: var(--alarm); stroke-dasharray: 2 4 }

@@ -1,5 +1,6 @@
 // The home as it's drawn on the plan.
 import ../drawing/walls { walls_of }
+import ../editing/items { Item }
 import ../rules/home { Area, Home, Opening }
 import ../rules/rect { Rect }
 import ../rules/vector { whole }
@@ -21,6 +22,9 @@ pub view FloorPlan(home: Home, doors_off: List<Size>, em: F64) {
     for index, wall in walls_of(home) key index { <Patch area={wall.rect} class="wall"/> }
     for index, obstacle in home.obstacles key index {
       <Patch area={obstacle.rect()} class="obstacle" rx="2"/>
+    }
+    for index, _ in home.doors key index {
+      if home.opening(index) is none { <Patch area={Item.door(index).rect(home)} class="blind"/> }
     }
     for opening in home.openings() key opening.door {
       <Doorway home={home} opening={opening} is_off={doors_off.has(opening.door)}/>

@@ -1,5 +1,6 @@
 import widgets/tabs
 import ../state/stage { Section }
+import ./home_panel { HomePanel }
 import ./search_panel { SearchPanel }
 import ./sofa_panel { SofaPanel }
 
@@ -16,6 +17,7 @@ pub view Panel() {
     </tabs.Tabs>
     <tabs.Panel id="sections" key={stage.section.name}>
       match stage.section {
+        :home => <HomePanel/>
         :sofa => <SofaPanel/>
         :search => <SearchPanel/>
       }

@@ -1,0 +1,73 @@
+import test_tabs { BrowserTab, css, open_tab, role }
+import ../visits { enter, text_of }
+
+with test_tabs
+
+fn open_item(name: Str) -> BrowserTab {
+  tab = open_tab("/")
+  tab.click("Home")
+  tab.click(role(:button, name))
+  tab
+}
+
+test "a room's measurements reach the list and the plan, and the next rooms make way" {
+  tab = open_item("Landing")
+  enter(tab, "Name", "Stairwell")
+  enter(tab, "Left to right", "300")
+  enter(tab, "Top to bottom", "260")
+  enter(tab, "Ceiling height", "231")
+  expect text_of(tab, "li.open > button > :not(svg)") == "Stairwell | 300 × 260, 231 high"
+  expect text_of(tab, ".room-size") == "300 × 260 | 420 × 108 | 420 × 310"
+  expect tab.attribute(css(".floor.goal"), "x") == "312"
+}
+
+test "a door is drawn where its fields put it" {
+  tab = open_item("Front door")
+  tab.type("Hinges", "No door")
+  tab.click("Living room door")
+  enter(tab, "Width in the frame", "90")
+  enter(tab, "Height in the frame", "199")
+  enter(tab, "From left of Hall", "100")
+  tab.type("Hinges", "At the left")
+  tab.click("Opens into Hall")
+  expect text_of(tab, "li.open > button small") == "90 wide, 199 high"
+  drawn = ["x", "y", "width", "height"].filter_map(name => tab.attribute(css(".leaf"), name))
+  expect drawn == ["392", "322", "4", "90"]
+}
+
+test "a doorway that runs into a wall is pointed out, and can be slid to fit" {
+  tab = open_item("Front door")
+  enter(tab, "Width in the frame", "104")
+  expect text_of(tab, "#problem") == "Front door doesn't have a room on both sides."
+  expect tab.is_disabled("Find a way in") and tab.count(css(".blind")) == 1
+  tab.click("Slide it to where it fits")
+  expect tab.value("From top of Landing") == "126" and not tab.is_disabled("Find a way in")
+}
+
+test "a half-entered measurement stays with its own room" {
+  tab = open_item("Landing")
+  tab.type("Ceiling height", "222")
+  tab.click(role(:button, "Hall"))
+  expect tab.value("Ceiling height") == "250" and tab.is_visible("280 × 240, 222 high")
+}
+
+test "a room that's added next door has a doorway, and can be the destination" {
+  tab = open_item("Hall")
+  expect tab.is_disabled("Above")
+  tab.click("Below")
+  expect tab.is_visible("Room 4 door")
+  tab.type("Carry it to", "Room 4")
+  expect text_of(tab, ".question").ends_with("from Landing to Room 4?")
+  tab.click("Undo")
+  tab.click("Undo")
+  expect tab.count(css("#items li")) == 6 and tab.count(css("#inspector")) == 0
+}
+
+test "rooms can be removed until two are left, and the sofa has to go somewhere" {
+  tab = open_item("Landing")
+  tab.click("Remove from the plan")
+  tab.click(role(:button, "Hall"))
+  expect tab.is_disabled("Remove from the plan")
+  tab.type("Carry it from", "Living room")
+  expect text_of(tab, "#problem") == "Choose two different rooms to go from and to."
+}
