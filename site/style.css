@@ -36,6 +36,7 @@
 .picture { grid-area: small; position: relative; margin: 0; background: var(--paper); user-select: none }
 .picture.large { grid-area: large }
 .picture > svg { position: absolute; inset: 0; width: 100%; height: 100%; touch-action: none; cursor: grab }
+.picture > svg.drawing { cursor: crosshair }
 .picture figcaption { position: absolute; top: .6rem; left: .9rem; margin: 0; color: var(--foreground); font-weight: 600; pointer-events: none }
 .picture figcaption small { margin-left: .6rem; color: var(--muted-foreground); font-weight: 400 }
 .picture:not(.large) figcaption small { display: none }

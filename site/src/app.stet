@@ -1,5 +1,7 @@
 import site
+import widgets/toasts
 import widgets/tooltips
+import ./state/keys
 import ./views/model { Model }
 import ./views/panel { Panel }
 import ./views/plan { Plan }
@@ -9,7 +11,7 @@ import ./views/top_bar { TopBar }
 const config = site.Config { base: "./", wasm: ["site/src/search/search"] }
 
 view Page() {
-  <div class="app">
+  <div class="app" on.keydown={keys.press(event)}>
     <TopBar/>
     <main>
       <Panel/>
@@ -17,6 +19,7 @@ view Page() {
       <Plan/>
       <Model/>
     </main>
+    <toasts.ToastList/>
     <tooltips.Tooltips/>
   </div>
 }

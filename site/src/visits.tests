@@ -43,3 +43,15 @@ pub fn drawn_sofa(tab: BrowserTab) -> List<F64> {
 
   [xs.min(), ys.min(), xs.max(), ys.max()].filter_map(it => it)
 }
+
+// The spots are in the plan's centimeters.
+pub fn hold_on_plan(tab: BrowserTab, from: (Int, Int), to: (Int, Int)) {
+  tab.point_at(css("#plan"), F64(from.0), F64(from.1))
+  tab.pointer_down()
+  tab.point_at(css("#plan"), F64(to.0), F64(to.1))
+}
+
+pub fn drag_on_plan(tab: BrowserTab, from: (Int, Int), to: (Int, Int)) {
+  hold_on_plan(tab, from, to)
+  tab.pointer_up()
+}

@@ -41,6 +41,12 @@ pub fn Viewport.spot(self, event: PointerEvent) -> (Int, Int) {
   (whole(x), whole(y))
 }
 
+// How many centimeters a pointer may miss by. A finger is less exact than a mouse.
+pub fn Viewport.slack(self, event: PointerEvent) -> Int {
+  beside = PointerEvent { ..event, x: event.x + if event.touch { 14.0 } else { 9.0 } }
+  @spot(beside).0 - @spot(event).0
+}
+
 // Pans and zooms so that what was under the gesture stays under it.
 pub fn Viewport.following(self, motion: Motion, frame: (F64, F64)) -> Viewport {
   held = @under(motion.x - motion.dx, motion.y - motion.dy, frame)

@@ -1,0 +1,69 @@
+import test_tabs { BrowserTab, css }
+import ../rules/fixtures { two_rooms }
+import ../visits { drag_on_plan, hold_on_plan, open_with, save_from_another_tab, text_of }
+
+with test_tabs
+
+fn open_editor() -> BrowserTab {
+  tab = open_with(two_rooms(80))
+  tab.resize(1400, 900)
+  tab.click("Home")
+  tab
+}
+
+fn selection(tab: BrowserTab) -> List<Text> {
+  ["x", "y", "width", "height"].filter_map(name => tab.attribute(css(".selection"), name))
+}
+
+test "a room that's drawn beside another leaves a wall, in which a click makes a doorway" {
+  tab = open_editor()
+  tab.click("Room")
+  drag_on_plan(tab, (263, 153), (460, 300))
+  expect selection(tab) == ["260", "162", "200", "138"]
+  tab.click("Doorway")
+  drag_on_plan(tab, (100, 156), (100, 156))
+  expect tab.is_visible("A doorway goes in a wall that has a room on each side.")
+  drag_on_plan(tab, (450, 156), (450, 156))
+  expect selection(tab) == ["380", "150", "80", "12"] and tab.value("Name") == "Room 3 door"
+}
+
+test "a room that's drawn into another joins it" {
+  tab = open_editor()
+  tab.click("Room")
+  drag_on_plan(tab, (490, 135), (590, 300))
+  expect selection(tab) == ["490", "150", "100", "150"]
+}
+
+test "a click selects without moving, and a corner resizes along the way that it's dragged" {
+  tab = open_editor()
+  drag_on_plan(tab, (400, 70), (400, 70))
+  expect selection(tab) == ["260", "0", "330", "150"] and tab.is_disabled("Undo")
+  drag_on_plan(tab, (590, 150), (540, 152))
+  expect text_of(tab, ".room-size") == "250 × 150 | 280 × 150"
+  tab.click("Undo")
+  expect tab.is_disabled("Undo")
+}
+
+test "a doorway slides no further than the end of its wall" {
+  tab = open_editor()
+  drag_on_plan(tab, (255, 70), (300, 190))
+  expect selection(tab) == ["250", "70", "10", "80"]
+}
+
+test "an obstacle is drawn, and removed with the Delete key" {
+  tab = open_editor()
+  tab.click("Obstacle")
+  drag_on_plan(tab, (400, 10), (460, 30))
+  expect tab.count(css("rect.obstacle")) == 1
+  tab.press("delete")
+  expect tab.count(css("rect.obstacle")) == 0
+}
+
+test "a drag that's interrupted changes nothing" {
+  tab = open_editor()
+  hold_on_plan(tab, (400, 70), (450, 120))
+  expect selection(tab)[0] != "260"
+  if each(true, false) { tab.press("escape") } else { save_from_another_tab(tab, two_rooms(81)) }
+  tab.pointer_up()
+  expect tab.attribute(css(".floor.goal"), "x") == "260" and tab.is_disabled("Undo")
+}
