@@ -2,16 +2,20 @@
 import ../drawing/bricks { Brick }
 import ../drawing/upholstery { sofa_bricks }
 import ../rules/pose { Pose, Stance }
+import ../rules/gaps { Gap, gap_at }
+import ../rules/route { Route }
 import ../rules/vector { Vector }
 import ../search/places { starting_poses }
 import ./finder
+import ./hands
 import ./project { Project }
 import ./replay
 
 pub table Section | label: Str {
   home            | "Home"
   sofa            | "Sofa"
-  search          | "Search"
+  search          | "Route"
+  by_hand         | "By hand"
 }
 
 // A spot to draw attention to.
@@ -23,23 +27,31 @@ pub data Overlay { doors_off: List<Size> = [], trail: List<Pose> = [], mark: Mar
 pub var section = Section.search
 pub var is_plan_large = false
 
-pub live sofa: List<Brick> = if finder.found is some(answer) {
+pub live sofa: List<Brick> = if @section == :by_hand {
+  hands.attempt.map(it => sofa_bricks(it.shape, it.shape.frame(it.last()))) else []
+} else if finder.found is some(answer) {
   sofa_bricks(answer.route.shape, answer.frame_at(replay.position))
 } else {
   waiting_sofa(project.current)
 }
 
-pub live overlay = if finder.found is some(answer) {
-  gap = answer.gaps[answer.tightest]
-  mark = Mark { spot: gap.spot, label: "Tightest: {gap.width()}" }
-  Overlay { doors_off: answer.route.doors_off, trail: answer.route.poses, mark }
+pub live overlay = if @section == :by_hand {
+  hands.attempt.map(it => overlay_of(it, gap_at(it.standing(), it.shape, it.last()), ""))
+    else Overlay {}
+} else if finder.found is some(answer) {
+  overlay_of(answer.route, answer.gaps[answer.tightest], "Tightest: ")
 } else {
   Overlay {}
 }
 
+fn overlay_of(route: Route, gap: Gap, prefix: Str) -> Overlay {
+  mark = Mark { spot: gap.spot, label: "{prefix}{gap.width()}" }
+  Overlay { doors_off: route.doors_off, trail: route.poses, mark }
+}
+
 pub fn open(chosen: Section) {
   @section = chosen
-  @is_plan_large = chosen == :home
+  @is_plan_large = chosen is :home | :by_hand
 }
 
 pub fn swap_pictures() { @is_plan_large = not @is_plan_large }

@@ -1,5 +1,6 @@
 import widgets/tabs
 import ../state/stage { Section }
+import ./hand_panel { HandPanel }
 import ./home_panel { HomePanel }
 import ./search_panel { SearchPanel }
 import ./sofa_panel { SofaPanel }
@@ -20,6 +21,7 @@ pub view Panel() {
         :home => <HomePanel/>
         :sofa => <SofaPanel/>
         :search => <SearchPanel/>
+        :by_hand => <HandPanel/>
       }
     </tabs.Panel>
   </div>

@@ -3,6 +3,7 @@ import extra/gestures { Motion }
 import extra/zoomable/buttons
 import ../drawing/viewport { Viewport }
 import ../state/editor
+import ../state/hands
 import ../state/project
 import ../drawing/bricks { camera_at, faces_of }
 import ../state/stage
@@ -43,11 +44,14 @@ fn press(event: PointerEvent) {
   // A second finger turns whatever the first was doing into a pinch.
   if @pointers.count() > 1 { return let_go() }
   if @is_editing { editor.grab(@viewport.spot(event), @viewport.slack(event)) }
+  if stage.section == :by_hand { hands.grab(@viewport.spot(event)) }
 }
 
 fn move(event: PointerEvent) {
   motion = @pointers.move(event) else return
-  if editor.is_dragging { editor.drag_to(@viewport.spot(event)) } else { follow(motion, event) }
+  if editor.is_dragging { return editor.drag_to(@viewport.spot(event)) }
+  if hands.is_dragging { return hands.drag_to(@viewport.spot(event)) }
+  follow(motion, event)
 }
 
 fn lift(event: PointerEvent) {
@@ -56,10 +60,17 @@ fn lift(event: PointerEvent) {
   let_go()
 }
 
-fn let_go() { editor.let_go() }
+fn let_go() {
+  editor.let_go()
+  hands.let_go()
+}
 
 pub view Plan() {
-  hint = if @is_editing { editor.tool.hint } else { "Each square is 50 cm" }
+  hint = match stage.section {
+    :home => editor.tool.hint
+    :by_hand => "Drag the sofa, or use the keys"
+    :sofa | :search => "Each square is 50 cm"
+  }
 
   <Picture title="Plan" hint={hint} is_large={stage.is_plan_large}>
     <svg
@@ -82,9 +93,13 @@ pub view Plan() {
       </pattern>
       <rect x="-9000" y="-9000" width="18000" height="18000" fill="url(#grid)"/>
       <FloorPlan home={@shown_home} doors_off={stage.overlay.doors_off} em={@viewport.em()}/>
-      <Trail camera={from_above} em={@viewport.em()}/>
-      <g class="sofa"><Faces faces={faces_of(stage.sofa, from_above)}/></g>
-      <Marker camera={from_above} em={@viewport.em()}/>
+
+      // A route is never drawn over walls that it wasn't checked against.
+      if @shown_home == project.home {
+        <Trail camera={from_above} em={@viewport.em()}/>
+        <g class="sofa"><Faces faces={faces_of(stage.sofa, from_above)}/></g>
+        <Marker camera={from_above} em={@viewport.em()}/>
+      }
       if @is_editing and @highlighted is some(item) {
         <Selection home={@shown_home} item={item} em={@viewport.em()}/>
       }

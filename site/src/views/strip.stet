@@ -3,11 +3,18 @@ import icons { Icon }
 import ../state/finder
 import ../state/project
 import ../state/stage
+import ./progress { Progress }
 import ./timeline { Timeline }
 
 pub view Strip() {
   <section class="strip" aria-label="Search and replay" tabindex="-1">
-    if finder.found is some(answer) { <Timeline answer={answer}/> } else { <Question/> }
+    if stage.section == :by_hand and project.problem is none {
+      <Progress/>
+    } else if finder.found is some(answer) {
+      <Timeline answer={answer}/>
+    } else {
+      <Question/>
+    }
   </section>
 }
 
@@ -33,7 +40,13 @@ view Question() {
       >
         <Icon name={icons.route}/>"Find a way in"
       </button>
-      if project.problem is some(problem) { <span id="problem" class="danger">{problem}</span> }
+      if project.problem is some(problem) {
+        <span id="problem" class="danger">{problem}</span>
+      } else {
+        <button class="find" on.click={stage.open(:by_hand)}>
+          <Icon name={icons.hand}/>"Steer it myself"
+        </button>
+      }
     }
   </div>
 }

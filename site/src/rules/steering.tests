@@ -1,0 +1,39 @@
+import ../search/plain_model { stays_in_open_air }
+import ./fixtures { loveseat, two_rooms, with_legs }
+import ./route { Refusal }
+import ./sofa { Sofa }
+
+fn on_the_porch() -> Route {
+  Route(two_rooms(92, hinge: :near, ceiling: 175), with_legs(loveseat), Pose { x: 125, y: 75 })
+}
+
+test "a sofa that's pulled into a corner stops a centimeter from both walls" {
+  var route = on_the_porch()
+  expect slide_to(edit route, -500, -20) fails Refusal.blocked(:wall)
+  expect route.last() == Pose { x: 81, y: 46 }
+}
+
+test "any stance can be reached from any other, where there's room" (
+  stances: (Stance, Stance, Stance),
+) {
+  var route =
+    Route(two_rooms(92), with_legs(Sofa { ..loveseat, length: 100 }), Pose { x: 125, y: 75 })
+  for stance in [stances.0, stances.1, stances.2] {
+    while step_toward(route.last(), stance) is some(next) { route.step(next) }
+    expect route.last().attitude.stance() == stance
+  }
+}
+
+test "no amount of shoving gets the sofa into a wall or the ceiling" (
+  shoves: [(i8, i8, Rotation, Bool); 5],
+) {
+  set_time_limit(120s)
+  var route = on_the_porch()
+  for (east, south, rotation, is_forward) in shoves {
+    for move in [Move.slide(east, south), Move.rotate(rotation, if is_forward { 1 } else { -1 })] {
+      make(edit route, move, Stride { centimeters: 1, notches: 20 }) catch _ {}
+    }
+  }
+
+  expect stays_in_open_air(route.home, loveseat, :on, [], route.poses)
+}

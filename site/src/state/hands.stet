@@ -1,0 +1,102 @@
+// Steering the sofa by hand.
+import ../rules/answer { Answer }
+import ../rules/blocks { Cause }
+import ../rules/pose { Stance }
+import ../rules/route { Refusal, Route }
+import ../rules/sofa { Legs }
+import ../rules/steering { Move, Stride, make, slide_to, step_toward }
+import ../search/places { starting_poses }
+import ./finder
+import ./project { Project }
+
+pub var legs = Legs.on
+
+// Which of the starting poses to begin from.
+var facing: Size = 0
+
+// The moves so far, and what stopped the latest one. They only count for the measurements that they
+// were made with.
+var steered: Route? = none
+var stopped_by: Cause? = none
+var steered_for: Project? = none
+
+// While the sofa is being dragged, this is how far its middle is from the pointer.
+var grip: (Int, Int)? = none
+
+live is_current = @steered_for == project.current
+live unmoved = route_from_start(project.current, @legs, @facing)
+pub live attempt = if @is_current { @steered } else { @unmoved }
+pub live obstruction: Cause? = if @is_current { @stopped_by } else { none }
+pub live is_dragging = @grip is not none
+
+fn route_from_start(current: Project, wanted_legs: Legs, choice: Size) -> Route? {
+  shape = try current.sofa.shape(wanted_legs)
+  starts = starting_poses(current.home, shape, Stance.all)
+  if starts.is_empty() { return none }
+  Route(current.home, shape, starts[choice % starts.size]) catch _ { return none }
+}
+
+fn change(extend: fn(edit Route) fails Refusal) {
+  var changed = @attempt else return
+  @stopped_by = none
+  extend(edit changed) catch refusal {
+    if refusal is :blocked(cause) { @stopped_by = cause }
+  }
+
+  @steered = changed
+  @steered_for = project.current
+}
+
+pub fn steer(move: Move, stride: Stride) {
+  carry.stop()
+  change((edit it) => make(edit it, move, stride))
+}
+
+pub action carry(stance: Stance) {
+  restart if running
+
+  while @attempt is some(so_far) and step_toward(so_far.last(), stance) is some(next) {
+    change((edit it) => it.step(next))
+    await sleep(25ms)
+    if @obstruction is not none or not @is_current { return }
+  }
+}
+
+pub fn take_off(door: Size) { change((edit it) => it.take_off(door)) }
+
+pub fn grab(spot: (Int, Int)) {
+  so_far = @attempt else return
+  pose = so_far.last()
+  if so_far.shape.footprint(pose).has(spot.0, spot.1) { @grip = (pose.x - spot.0, pose.y - spot.1) }
+}
+
+pub fn drag_to(spot: (Int, Int)) {
+  (east, south) = @grip else return
+  change((edit it) => slide_to(edit it, spot.0 + east, spot.1 + south))
+}
+
+pub fn let_go() { @grip = none }
+
+pub fn start_over() {
+  carry.stop()
+  @steered_for = none
+}
+
+pub fn face_another_way() {
+  @facing += 1
+  start_over()
+}
+
+pub fn set_legs(chosen: Legs) {
+  @legs = chosen
+  start_over()
+}
+
+// Turns the moves into an answer, just as if the search had found them.
+pub fn finish() {
+  poses = @attempt?.poses else return
+  finder.present(
+    Answer.check(project.home, project.sofa, @legs, poses) else return,
+    project.current,
+  )
+}

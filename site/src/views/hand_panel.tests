@@ -1,0 +1,78 @@
+import test_tabs { BrowserTab, css, wait }
+import ../rules/fixtures { two_rooms }
+import ../rules/home { Home }
+import ../visits { drag_on_plan, drawn_sofa, open_with, save_from_another_tab, text_of }
+
+with test_tabs
+
+const at_the_start: List<F64> = [45.0, 30.0, 205.0, 120.0]
+
+fn open_by_hand(home: Home) -> BrowserTab {
+  tab = open_with(home)
+  tab.click("Steer it myself")
+  tab
+}
+
+test "the buttons and keys move the sofa as far as they say" {
+  tab = open_by_hand(two_rooms(100))
+  expect text_of(tab, "#plan .mark") == "30.0 cm"
+  tab.click("Left")
+  tab.press("down")
+  tab.click("Small moves, of 1 cm or 3°")
+  tab.click("Up")
+  expect drawn_sofa(tab) == [33.0, 32.0, 193.0, 122.0]
+  expect text_of(tab, "#plan .mark") == "28.0 cm"
+  tab.click("Start over")
+  expect drawn_sofa(tab) == at_the_start
+}
+
+test "it's carried on its back and on end, with or without its legs" {
+  tab = open_by_hand(two_rooms(100))
+  tab.click("On its back")
+  wait(2s)
+  expect drawn_sofa(tab) == [45.0, 35.0, 205.0, 115.0]
+  tab.click("Start with the legs off")
+  tab.click("On end")
+  wait(2s)
+  expect drawn_sofa(tab) == [90.0, 30.0, 160.0, 120.0]
+  expect text_of(tab, "#progress") == "It’s on end in Porch."
+}
+
+test "a low ceiling stops it from being upended" {
+  tab = open_by_hand(two_rooms(100, ceiling: 170))
+  tab.click("On end")
+  wait(2s)
+  expect text_of(tab, "#progress") == "Stopped by the ceiling of Porch."
+  expect tab.attribute("On end", "aria-pressed") == "false"
+}
+
+test "it's dragged up to a door, which comes off and is listed once in the replay" {
+  tab = open_by_hand(two_rooms(92, hinge: :near))
+  tab.press("down")
+  drag_on_plan(tab, (125, 78), (150, 76))
+  for _ in 0..4 { tab.click("Right") }
+  expect text_of(tab, "#progress") == "Stopped by Den door."
+  tab.click("Take off Den door")
+  expect text_of(tab, "#doors-off li") == "Den door"
+  drag_on_plan(tab, (200, 76), (450, 76))
+  expect text_of(tab, "#progress") == "You got it into Den!"
+  tab.click("Replay my route")
+  expect text_of(tab, "#preparations li") == "Nothing comes off the sofa | Take off Den door"
+  expect text_of(tab, "#tightest strong") == "1.0 cm"
+}
+
+test "a change to the home starts it over, even in the middle of upending" {
+  tab = open_by_hand(two_rooms(100))
+  tab.click("On end")
+  wait(200ms)
+  save_from_another_tab(tab, two_rooms(60))
+  wait(2s)
+  expect drawn_sofa(tab) == at_the_start
+}
+
+test "it says so if the sofa has nowhere to start" {
+  tab = open_by_hand(two_rooms(100, ceiling: 60))
+  expect tab.is_visible("No place was found to set the sofa down in Porch.")
+  tab.click("Right")
+  expect tab.count(css(".made-of-fabric")) == 0
+}
