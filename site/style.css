@@ -45,6 +45,7 @@
 .picture .swap { position: absolute; top: .35rem; right: .35rem }
 .picture .orbit { position: absolute; right: .6rem; bottom: .6rem }
 .picture .grid { fill: none; stroke: var(--wall-cut); stroke-opacity: .16; stroke-width: 1.5 }
+.sofa.faint { opacity: .45; pointer-events: none }
 .ground { fill: var(--floor) }
 .ground.start { fill: var(--floor-start) }
 .ground.goal { fill: var(--floor-goal) }
@@ -72,5 +73,11 @@
   .app { height: auto }
   .top-bar { gap: 0; padding-inline: .75rem .25rem }
   .top-bar h1 { font-size: 1rem }
+  .question { font-size: 1.15rem }
+
+  /* The picture stays in sight while the controls under it are used. */
+  html { scroll-padding-top: min(85vw, 45dvh) }
+  .picture.large { position: sticky; top: 0; z-index: 2; box-shadow: 0 1px var(--border) }
+  .picture .mark text { font-size: 1.5em }
   .app > main { grid-template: "large" min(85vw, 45dvh) "strip" auto "panel" auto "small" 14rem / minmax(0, 1fr) }
 }

@@ -33,3 +33,12 @@ test "dragging the 3D view turns it, until the pointer is lifted" {
   tab.point_at(css("#model"), 200, 100)
   expect after != before and tab.attribute(css("#model"), "viewBox") == after
 }
+
+test "every section fits a phone" {
+  tab = open_tab("/")
+  tab.resize(360, 740)
+  for section in ["Home", "Sofa", "Route", "By hand"] {
+    tab.click(section)
+    expect not tab.overflows_horizontally(css("html"))
+  }
+}

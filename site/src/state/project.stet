@@ -22,6 +22,7 @@ live saved = storage.slot("project", first_project, on.outside_change: @history.
 pub live current = @saved.value
 pub live home = @current.home
 pub live sofa = @current.sofa
+pub live is_untouched = @current == first_project
 pub live can_undo = @history.can_undo()
 pub live can_redo = @history.can_redo()
 

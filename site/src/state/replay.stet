@@ -3,6 +3,9 @@ import ./finder
 
 const steps_per_second = 26.0
 
+// A long route, such as one that wandered under someone's hand, is played faster.
+const most_seconds = 25.0
+
 var steps_done = 0.0
 var wants_to_play = false
 
@@ -36,7 +39,8 @@ task play {
   var last_frame = await Window.next_frame()
   loop {
     now = await Window.next_frame()
-    @steps_done += min(now - last_frame, 250.0) / 1000.0 * steps_per_second
+    @steps_done += min(now - last_frame, 250.0) / 1000.0
+      * max(steps_per_second, @last_step / most_seconds)
     last_frame = now
   }
 }

@@ -2,7 +2,7 @@
 import ../drawing/walls { walls_of }
 import ../editing/items { Item }
 import ../rules/home { Area, Home, Opening }
-import ../rules/rect { Rect }
+import ../rules/rect { Rect, Side }
 import ../rules/vector { whole }
 
 pub view Patch(area: Rect, ...rect) {
@@ -66,7 +66,10 @@ fn clearest_corner(room: Rect, width: Int, depth: Int, clutter: [Rect]) -> Rect 
 
 view Doorway(home: Home, opening: Opening, is_off: Bool) {
   door = home.doors.get(opening.door) else return
-  (x, y) = opening.rect.middle()
+
+  // The width is written on the side that the door doesn't swing to.
+  behind = door.swing().opposite()
+  (x, y) = label_spot(opening.rect, behind)
 
   <Patch area={opening.rect} class="threshold"/>
   if home.leaf(opening.door) is some(leaf) {
@@ -81,6 +84,11 @@ view Doorway(home: Home, opening: Opening, is_off: Bool) {
   >
     "{door.width}"
   </text>
+}
+
+fn label_spot(doorway: Rect, side: Side) -> (Int, Int) {
+  line = doorway.edge(side) + 6 * side.outward()
+  Rect.on_wall(side, doorway.span(side), (line, line)).middle()
 }
 
 // The quarter circle that a door sweeps as it opens.

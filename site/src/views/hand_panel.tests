@@ -57,8 +57,10 @@ test "it's dragged up to a door, which comes off and is listed once in the repla
   drag_on_plan(tab, (200, 76), (450, 76))
   expect text_of(tab, "#progress") == "You got it into Den!"
   tab.click("Replay my route")
-  expect text_of(tab, "#preparations li") == "Nothing comes off the sofa | Take off Den door"
+  expect text_of(tab, "#preparations li") == "The legs stay on | Take off Den door"
   expect text_of(tab, "#tightest strong") == "1.0 cm"
+  tab.click("Search again")
+  expect tab.is_visible("Stop")
 }
 
 test "a change to the home starts it over, even in the middle of upending" {
@@ -75,4 +77,12 @@ test "it says so if the sofa has nowhere to start" {
   expect tab.is_visible("No place was found to set the sofa down in Porch.")
   tab.click("Right")
   expect tab.count(css(".made-of-fabric")) == 0
+}
+
+test "the arrow keys steer straight after the tab is clicked" {
+  tab = open_with(two_rooms(100))
+  tab.click("By hand")
+  wait(300ms)
+  tab.press("right")
+  expect drawn_sofa(tab) == [48.0, 30.0, 208.0, 120.0]
 }

@@ -92,12 +92,14 @@ pub view Plan() {
         <path class="grid" d="M50 0H0V50"/>
       </pattern>
       <rect x="-9000" y="-9000" width="18000" height="18000" fill="url(#grid)"/>
-      <FloorPlan home={@shown_home} doors_off={stage.overlay.doors_off} em={@viewport.em()}/>
+      <FloorPlan home={@shown_home} doors_off={stage.overlay.doors_off} em={@viewport.em() * 0.85}/>
 
       // A route is never drawn over walls that it wasn't checked against.
       if @shown_home == project.home {
         <Trail camera={from_above} em={@viewport.em()}/>
-        <g class="sofa"><Faces faces={faces_of(stage.sofa, from_above)}/></g>
+        <g class="sofa" class.faint={@is_editing}>
+          <Faces faces={faces_of(stage.sofa, from_above)}/>
+        </g>
         <Marker camera={from_above} em={@viewport.em()}/>
       }
       if @is_editing and @highlighted is some(item) {

@@ -4,6 +4,8 @@
 ul, ol { display: grid; margin: 0; padding: 0; list-style: none }
 li { margin: 0 }
 
+.introduction { gap: .6rem; padding-left: 1.25rem; list-style: decimal }
+
 #preparations { gap: .35rem }
 #preparations li { display: flex; align-items: center; gap: .6rem }
 #preparations .chore { font-weight: 600 }

@@ -4,6 +4,7 @@ import ../rules/directions { place_of }
 import ../search/search { Allowed }
 import ../state/finder
 import ../state/replay
+import ../state/stage { Section }
 
 pub view SearchPanel() {
   <div role="status" id="verdict" class="verdict verdict-{finder.status.name}">
@@ -20,7 +21,32 @@ pub view SearchPanel() {
     <TightestMoment answer={answer}/>
     <Directions answer={answer}/>
   }
+  if finder.status is :unasked | :searching { <Introduction/> }
   <Options/>
+  if finder.status == :found { <button on.click={finder.start()}>"Search again"</button> }
+}
+
+view Introduction() {
+  <ol class="introduction">
+    <li>
+      <SectionLink section={:home}>"Draw your home"</SectionLink>
+      " with its hallway, doorways and their heights."
+    </li>
+    <li>
+      <SectionLink section={:sofa}>"Measure the sofa"</SectionLink> " with and without its legs."
+    </li>
+    <li>
+      "Let the page search for a way in, or "
+      <SectionLink section={:by_hand}>"steer it by hand"</SectionLink> "."
+    </li>
+  </ol>
+  <small>
+    "Or just press “Find a way in”, to try the home that’s shown. Your measurements stay in this browser."
+  </small>
+}
+
+view SectionLink(section: Section, children: view()) {
+  <button class="link" on.click={stage.open(section)}>children()</button>
 }
 
 view Preparations(answer: Answer) {
@@ -31,8 +57,8 @@ view Preparations(answer: Answer) {
     <ul id="preparations">
       if answer.legs == :off {
         <li class="chore"><Icon name={icons.wrench}/>"Take the legs off"</li>
-      } else {
-        <li><Icon name={icons.check}/>"Nothing comes off the sofa"</li>
+      } else if route.shape.leg_height > 0 {
+        <li><Icon name={icons.check}/>"The legs stay on"</li>
       }
       for door in route.doors_off {
         <li class="chore"><Icon name={icons.door_open}/>"Take off {route.home.door_name(door)}"</li>

@@ -18,7 +18,7 @@ fn open_flat_squeeze() -> BrowserTab {
 test "the answer lists the door once, and marks the tightest moment" {
   tab = open_flat_squeeze()
   expect text_of(tab, "#verdict") == "It fits."
-  expect text_of(tab, "#preparations li") == "Nothing comes off the sofa | Take off Den door"
+  expect text_of(tab, "#preparations li") == "The legs stay on | Take off Den door"
   expect text_of(tab, "#directions li") == "Carry it flat through Den door."
   expect text_of(tab, "#tightest strong") == "1.0 cm"
   expect text_of(tab, ".mark") == "Tightest: 1.0 cm | Tightest: 1.0 cm"

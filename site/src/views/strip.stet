@@ -7,7 +7,7 @@ import ./progress { Progress }
 import ./timeline { Timeline }
 
 pub view Strip() {
-  <section class="strip" aria-label="Search and replay" tabindex="-1">
+  <section id="strip" class="strip" aria-label="Search and replay" tabindex="-1">
     if stage.section == :by_hand and project.problem is none {
       <Progress/>
     } else if finder.found is some(answer) {

@@ -2,6 +2,7 @@ import icons { Icon }
 import widgets/menus
 import ../rules/examples { HomeExample }
 import ../state/project
+import ../state/sharing
 import ./plan
 
 fn open_example(example: HomeExample) {
@@ -29,6 +30,14 @@ pub view TopBar() {
       on.click={project.step_forward()}
     >
       <Icon name={icons.redo_2}/>
+    </button>
+    <button
+      class="ghost icon"
+      aria-label="Copy a link"
+      data-tip="Copy a link"
+      on.click={sharing.copy_link()}
+    >
+      <Icon name={icons.link}/>
     </button>
     <menus.Menu class="ghost">
       view label() { "Examples" }
