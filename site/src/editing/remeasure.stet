@@ -1,6 +1,6 @@
 // Typing a room's size shouldn't knock it through into the next room, or thicken the wall between
 // them. So the rooms beyond its far wall move along with that wall.
-import ../rules/home { Home, Length }
+import ../rules/home { Home, Length, thickest_wall }
 import ../rules/rect { Side }
 import ./items { with_rooms_moved }
 
@@ -24,14 +24,35 @@ fn with_size(take home: Home, room: Size, width: Length, depth: Length) -> Home 
   home
 }
 
+pub type Thickness = Int where 1 <= it <= thickest_wall, "Enter a whole number from 1 to 80."
+
+// Sets the thickness of the wall that a doorway goes through. This is none if that would join rooms
+// or part them.
+pub fn with_wall_thickness(home: Home, index: Size, thickness: Thickness) -> Home? {
+  door = home.doors[index]
+  changed = push(home, door.room, door.side, thickness - try wall_thickness(home, index))
+  if joins(changed) == joins(home) { changed } else { none }
+}
+
+pub fn wall_thickness(home: Home, door: Size) -> Thickness? {
+  (hole, side) = ((try home.opening(door)).rect, home.doors[door].side)
+  Thickness.of(if side.is_horizontal() { hole.depth() } else { hole.width() })
+}
+
+// Moves the rooms that lie beyond one wall further out, or further in if `by` is negative.
 fn push(home: Home, room: Size, side: Side, by: Int) -> Home {
   wall = home.rooms[room].rect().edge(side)
   var beyond = List<Size>()
   for index, other in home.rooms {
-    if other.rect().edge(side.opposite()) >= wall { beyond.push(index) }
+    if (other.rect().edge(side.opposite()) - wall) * side.outward() >= 0 { beyond.push(index) }
   }
 
-  (east, south) = if side == :east { (by, 0) } else { (0, by) }
+  (east, south) = if side.is_horizontal() {
+    (0, by * side.outward())
+  } else {
+    (by * side.outward(), 0)
+  }
+
   with_rooms_moved(home, beyond, east, south) else home
 }
 

@@ -71,3 +71,10 @@ test "rooms can be removed until two are left, and the sofa has to go somewhere"
   tab.type("Carry it from", "Living room")
   expect text_of(tab, "#problem") == "Choose two different rooms to go from and to."
 }
+
+test "a thicker wall moves the room behind it" {
+  tab = open_item("Living room door")
+  expect tab.value("Wall thickness") == "12"
+  enter(tab, "Wall thickness", "30")
+  expect tab.attribute(css(".floor.goal"), "y") == "-18"
+}

@@ -1,7 +1,8 @@
 // The fields of the room, doorway or obstacle that's selected.
+import widgets/toasts
 import ../editing/doorways { with_doorway_at, with_room_beside }
 import ../editing/items { Item }
-import ../editing/remeasure { remeasured }
+import ../editing/remeasure { Thickness, remeasured, wall_thickness, with_wall_thickness }
 import ../rules/home { Area, Door, Hinge, Home, Length, leaf_thickness }
 import ../rules/rect { Side }
 import ../state/editor
@@ -26,6 +27,14 @@ fn set_door(index: Size, door: Door) {
   project.set_home(home)
 }
 
+fn set_wall_thickness(door: Size, thickness: Thickness) {
+  if with_wall_thickness(project.home, door, thickness) is some(home) {
+    project.set_home(home)
+  } else {
+    toasts.show("That would join or part other rooms. Move those first.")
+  }
+}
+
 pub view Inspector(item: Item, home: Home) {
   <div id="inspector" class="fields">
     match item {
@@ -48,7 +57,18 @@ pub view Inspector(item: Item, home: Home) {
           room={home.room_name(home.doors[index].room)}
           on.enter={set_door(index, value)}
         />
-        if home.opening(index) is none { <BlindDoorway index={index} home={home}/> }
+        if wall_thickness(home, index) is some(thickness) {
+          <Field label="Wall thickness">
+            <input
+              inputmode="numeric"
+              aria-label="Wall thickness"
+              value={thickness}
+              on.change={set_wall_thickness(index, value)}
+            />
+          </Field>
+        } else {
+          <BlindDoorway index={index} home={home}/>
+        }
       }
     }
     <button
