@@ -1,4 +1,6 @@
 import test_tabs { css, open_tab }
+import ./rules/fixtures { two_rooms }
+import ./visits
 
 with test_tabs
 
@@ -41,4 +43,11 @@ test "every section fits a phone" {
     tab.click(section)
     expect not tab.overflows_horizontally(css("html"))
   }
+}
+
+test "clicking and typing at random breaks nothing" {
+  set_time_limit(300s)
+  tab = visits.open_with(two_rooms(100, hinge: :near))
+  tab.click(each("Home", "Sofa", "Route", "By hand"))
+  tab.run_random_steps(25)
 }

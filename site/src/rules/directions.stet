@@ -37,7 +37,7 @@ fn is_tilted(pose: Pose) -> Bool { pose.attitude.stance() is none }
 
 fn describe(home: Home, stretch: [Pose]) -> Text? {
   (first, last) = (stretch[0], stretch[stretch.size - 1])
-  doors = doors_passed(home, stretch).map(door => home.door_name(door)).join(" and ")
+  doors = listed(doors_passed(home, stretch).map(door => home.door_name(door)))
   if is_tilted(stretch[1]) {
     verb = tilting(first.attitude.stance(), last.attitude.stance())
     return if doors.is_empty() {
@@ -55,6 +55,13 @@ fn describe(home: Home, stretch: [Pose]) -> Text? {
   if distance >= F64(least_distance) { return "Slide it {distance.to_fixed(0)} cm, {held}{ending}" }
   "Turn it {try turn}, {held}."
 }
+
+fn listed(names: [Text]) -> Text {
+  last = names.size - 1
+  if last < 2 { names.join(" and ") } else { "{names[..last].join(", ")} and {names[last]}" }
+}
+
+expect listed(["Gate", "Front door", "Arch"]) == "Gate, Front door and Arch"
 
 table tilting(from: Stance?, to: Stance?) -> Str {
   _                             | none           => "Tilt it"

@@ -16,6 +16,9 @@ spec fn is_clear(blocks: [Block], doors_off: [Size], shape: Shape, from: Pose, t
 // A door is only blamed if taking doors off would be enough.
 fn blocker(blocks: [Block], doors_off: [Size], shape: Shape, from: Pose, to: Pose) -> Cause? {
   claim if result is none { is_clear(blocks, doors_off, shape, from, to) }
+  claim if result is some(cause) {
+    any block in blocks { block.cause == cause }
+  }
 
   touched = obstructions(blocks, shape, from, to).filter(block => not block.is_removed(doors_off))
   first = try touched.first()
@@ -86,6 +89,12 @@ pub fn Route.take_off(edit self, door: Size) {
 pub fn Route.along(home: Home, shape: Shape, poses: [Pose]) -> Route? {
   claim if result is some(found) {
     found.home == home and found.shape == shape and found.poses == poses
+  }
+
+  claim if result is some(found) {
+    every door in found.doors_off {
+      any block in found.blocks { block.cause == :leaf(door) }
+    }
   }
 
   var route = Route(home, shape, try poses.first()) catch _ { return none }

@@ -129,3 +129,12 @@ test "routes through cramped homes stay in open air" {
   // Two of these homes are too tight for the search, which is a fair answer.
   expect found.starts_with("legs") or (found == "none" and seed is 1 | 6)
 }
+
+test "two doors that both have to come off are each listed once" {
+  set_time_limit(120s)
+  var home = two_rooms(72, hinge: :near)
+  home.rooms.push(Area { ..home.rooms[1], name: "Study", x: 600 })
+  home.doors.push(Door { ..home.doors[0], name: "Study door", room: 1 })
+  home.goal = 2
+  expect outcome(home, loveseat, allowed: never_upended) == "legs off, doors [Den door, Study door]"
+}

@@ -95,8 +95,9 @@ pub fn set_legs(chosen: Legs) {
 // Turns the moves into an answer, just as if the search had found them.
 pub fn finish() {
   poses = @attempt?.poses else return
+  carried_with: Legs = if project.sofa.leg_height() > 0 { @legs } else { :on }
   finder.present(
-    Answer.check(project.home, project.sofa, @legs, poses) else return,
+    Answer.check(project.home, project.sofa, carried_with, poses) else return,
     project.current,
   )
 }

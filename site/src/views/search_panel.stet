@@ -21,7 +21,10 @@ pub view SearchPanel() {
     <TightestMoment answer={answer}/>
     <Directions answer={answer}/>
   }
-  if finder.status is :unasked | :searching { <Introduction/> }
+  if finder.status == :unasked { <Introduction/> }
+  if finder.status == :searching {
+    <small>"A few rooms take seconds. A whole house can take a minute."</small>
+  }
   <Options/>
   if finder.status == :found { <button on.click={finder.start()}>"Search again"</button> }
 }
