@@ -39,7 +39,7 @@ The proofs are about calls that return. They don't rule out a panic, after which
 - The sofa is rigid: a base as high as its arms, with a back on it. The space between its legs counts as solid. It needs more than 2 mm all round, so an exact fit is refused.
 - Its lowest point stays at the floor, so it isn't lifted over things. It has arrived once it's flat and wholly inside the last room.
 - A door that's on is 4 cm thick, and stands open at a right angle inside its frame.
-- The search works in steps of 1 cm and 3°, tips and rolls the sofa only while it's square to the walls, and gives up on a very large plan. So it can miss a route. It would rather take off legs than doors, and neither than have more room. It took 3 seconds on the first example, and about 40 on a cramped house of nine rooms.
+- The search works in steps of 1 cm and 3°, tips and rolls the sofa only while it's square to the walls, and gives up on a very large plan. So it can miss a route. It takes off legs before doors, and takes nothing off just to gain room. It took 3 seconds on the first example, and about 40 on a cramped house of nine rooms.
 
 ## The code
 

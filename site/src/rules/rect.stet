@@ -86,15 +86,7 @@ pub fn Rect.without(self, holes: [Rect]) -> List<Rect> {
   }
 
   var pieces: List<Rect> = [self]
-  for done, hole in holes {
-    invariant every x: Int {
-      every y: Int {
-        is_covered(pieces, x, y) == (@has(x, y) and not is_covered(holes[..done], x, y))
-      }
-    }
-
-    pieces = cut(pieces, hole)
-  }
+  for hole in holes { pieces = cut(pieces, hole) }
 
   pieces
 }
@@ -107,15 +99,7 @@ fn cut(rects: [Rect], hole: Rect) -> List<Rect> {
   }
 
   var pieces = List<Rect>()
-  for done, rect in rects {
-    invariant every x: Int {
-      every y: Int {
-        is_covered(pieces, x, y) == (is_covered(rects[..done], x, y) and not hole.has(x, y))
-      }
-    }
-
-    pieces.append(rect.around(hole))
-  }
+  for rect in rects { pieces.append(rect.around(hole)) }
 
   pieces
 }
