@@ -37,7 +37,7 @@
 .picture.large { grid-area: large }
 .picture > svg { position: absolute; inset: 0; width: 100%; height: 100%; touch-action: none; cursor: grab }
 .picture > svg.drawing { cursor: crosshair }
-.picture figcaption { position: absolute; top: .6rem; left: .9rem; margin: 0; color: var(--foreground); font-weight: 600; pointer-events: none }
+.picture figcaption { position: absolute; top: .6rem; inset-inline: .9rem; margin: 0; color: var(--foreground); font-weight: 600; pointer-events: none }
 .picture figcaption small { margin-left: .6rem; color: var(--muted-foreground); font-weight: 400 }
 .picture:not(.large) figcaption small { display: none }
 .picture:not(.large) > svg { top: 1.5rem; height: calc(100% - 1.5rem) }

@@ -86,3 +86,19 @@ test "the arrow keys steer straight after the tab is clicked" {
   tab.press("right")
   expect drawn_sofa(tab) == [48.0, 30.0, 208.0, 120.0]
 }
+
+test "each rotation goes the way that its button says" {
+  var home = two_rooms(100)
+  home.rooms[0].depth = 250
+  tab = open_by_hand(home)
+  (button, material, bounds) = each(
+    ("Turn left", "cushion", [90.0, 61.0, 170.0, 189.0]),
+    ("Turn right", "cushion", [80.0, 61.0, 160.0, 189.0]),
+    ("Tip left", "wood", [155.0, 80.0, 165.0, 170.0]),
+    ("Tip right", "wood", [85.0, 80.0, 95.0, 170.0]),
+    ("Roll back", "wood", [45.0, 155.0, 205.0, 165.0]),
+  )
+
+  for _ in 0..6 { tab.click(button) }
+  expect drawn_sofa(tab, material: material) == bounds
+}

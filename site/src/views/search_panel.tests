@@ -73,3 +73,23 @@ test "a search that's stopped, or overtaken by an edit, gives no verdict" {
   wait(1s)
   expect text_of(tab, "#verdict") == "Find out before you pay for it."
 }
+
+test "the mark is on the frame beside the sofa's corner, and the trail follows its middle" {
+  tab = open_flat_squeeze()
+  tab.click("Go to the tightest moment")
+  leading_end = drawn_sofa(tab)[2].to_fixed(0)
+  expect tab.attribute(css("#plan .mark"), "transform") == "translate({leading_end} 30)"
+  trail = tab.attribute(css("#plan .trail"), "points") else ""
+  expect trail.starts_with("125,75 ") and trail.contains(",76 ") and trail.ends_with(" 425,75")
+}
+
+test "legs that have to come off are listed, and aren't drawn" {
+  tab = open_with(two_rooms(74))
+  expect not drawn_sofa(tab, material: "wood").is_empty()
+  tab.click("Stand it on end")
+  find_a_way(tab)
+  expect text_of(tab, "#preparations li") == "Take the legs off | No door comes off"
+  expect drawn_sofa(tab, material: "wood").is_empty()
+  tab.click("Roll it upright in Den.")
+  expect text_of(tab, "#caption") == "Roll it upright in Den."
+}
