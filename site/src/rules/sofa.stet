@@ -10,7 +10,9 @@ import ./vector { Frame, Vector, corners_of }
 // its corners, and the slight arc that a corner follows during a step.
 const padding = 2
 
-pub type Measure = Int where 1 <= it <= 400, "Enter a whole number from 1 to 400."
+pub const largest_measure = 400
+
+pub type Measure = Int where 1 <= it <= largest_measure, "Enter a whole number from 1 to 400."
 
 // These are in centimeters. `height` and `arm_height` are from the floor, with the legs on.
 pub data Sofa {

@@ -1,0 +1,149 @@
+// The numbers that can be typed, and what a new one does to the home or the sofa.
+import ../rules/home { Area, Home, Length, longest, thickest_wall }
+import ../rules/sofa { largest_measure }
+import ../state/project { Project }
+import ./items { Item }
+import ./remeasure { Thickness, remeasured, wall_thickness, with_wall_thickness }
+
+pub table SofaPart    | label: Str {
+  length              | "Length"
+  depth               | "Depth"
+  height              | "Height with legs"
+  height_without_legs | "Height without legs"
+  arm_height          | "Arm height with legs"
+  back_thickness      | "Back thickness"
+}
+
+pub type AreaPart = height | width | depth
+pub type DoorPart = width | height | offset | wall
+
+pub type Measurement =
+  | sofa(SofaPart)
+  | room(Size, AreaPart)
+  | obstacle(Size, AreaPart)
+  | door(Size, DoorPart)
+
+// Why a number can't be taken. Only a wall's thickness can be in range and still be refused.
+pub type Objection = not_in_range | no_wall | rooms_in_the_way | off_the_plan
+
+// This is none for the sofa's.
+pub fn Measurement.item(self) -> Item? {
+  match self {
+    :sofa(_) => none
+    :room(index, _) => :room(index)
+    :obstacle(index, _) => :obstacle(index)
+    :door(index, _) => :door(index)
+  }
+}
+
+pub fn Measurement.label(self, home: Home) -> Text {
+  match self {
+    :sofa(part) => part.label
+    :room(_, :height) => "Ceiling height"
+    :obstacle(_, :height) => "Height"
+    :room(_, :width) | :obstacle(_, :width) => "Left to right"
+    :room(_, :depth) | :obstacle(_, :depth) => "Top to bottom"
+    :door(_, :width) => "Width in the frame"
+    :door(_, :height) => "Height in the frame"
+    :door(_, :wall) => "Wall thickness"
+    :door(index, :offset) => {
+      door = home.doors[index]
+      "From {if door.side.is_horizontal() { "left" } else { "top" }} of {home.room_name(door.room)}"
+    }
+  }
+}
+
+// The least and the most that it can be.
+pub fn Measurement.range(self) -> (Int, Int) {
+  match self {
+    :sofa(_) => (1, largest_measure)
+    :door(_, :offset) => (0, longest)
+    :door(_, :wall) => (1, thickest_wall)
+    :door(_, :width | :height) | :room(_, _) | :obstacle(_, _) => (1, longest)
+  }
+}
+
+pub fn Measurement.explain(self, objection: Objection) -> Text {
+  match objection {
+    :not_in_range => "Enter a whole number from {@range().0} to {@range().1}."
+    :no_wall => "Give this doorway a room on both sides first."
+    :rooms_in_the_way => "That would join or part other rooms. Move those first."
+    :off_the_plan => "That would push a room off the edge of the plan."
+  }
+}
+
+// This is none for the wall of a doorway that leads nowhere.
+pub fn Measurement.amount(self, within: Project) -> Int? {
+  (home, sofa) = (within.home, within.sofa)
+  match self {
+    :sofa(:length) => sofa.length
+    :sofa(:depth) => sofa.depth
+    :sofa(:height) => sofa.height
+    :sofa(:height_without_legs) => sofa.height_without_legs
+    :sofa(:arm_height) => sofa.arm_height
+    :sofa(:back_thickness) => sofa.back_thickness
+    :room(index, part) => part.amount(home.rooms[index])
+    :obstacle(index, part) => part.amount(home.obstacles[index])
+    :door(index, :width) => home.doors[index].width
+    :door(index, :height) => home.doors[index].height
+    :door(index, :offset) => home.doors[index].offset
+    :door(index, :wall) => try wall_thickness(home, index)
+  }
+}
+
+fn AreaPart.amount(self, area: Area) -> Int {
+  match self {
+    :height => area.height
+    :width => area.width
+    :depth => area.depth
+  }
+}
+
+pub fn Measurement.set_to(self, number: Int, before: Project) -> Project fails Objection {
+  // A number is never dropped or altered on the quiet.
+  claim if succeeds { @amount(result) == number }
+  spec is_in_range = @range().0 <= number <= @range().1
+  claim if self is :door(_, :wall) { is_in_range or fails } else { succeeds == is_in_range }
+
+  (least, most) = @range()
+  if not (least <= number <= most) { fail Objection.not_in_range }
+  var changed = before
+  match self {
+    :sofa(:length) => changed.sofa.length = number
+    :sofa(:depth) => changed.sofa.depth = number
+    :sofa(:height) => changed.sofa.height = number
+    :sofa(:height_without_legs) => changed.sofa.height_without_legs = number
+    :sofa(:arm_height) => changed.sofa.arm_height = number
+    :sofa(:back_thickness) => changed.sofa.back_thickness = number
+    :room(index, part) => {
+      room = part.set_to(number, before.home.rooms[index])
+      changed.home = remeasured(before.home, index, room.width, room.depth)
+      changed.home.rooms[index] = room
+    }
+    :obstacle(index, part) =>
+      changed.home.obstacles[index] = part.set_to(number, before.home.obstacles[index])
+    :door(index, :width) => changed.home.doors[index].width = number
+    :door(index, :height) => changed.home.doors[index].height = number
+    :door(index, :offset) => changed.home.doors[index].offset = number
+    :door(index, :wall) => changed.home = with_wall(before.home, index, number)
+  }
+
+  changed
+}
+
+fn AreaPart.set_to(self, length: Length, area: Area) -> Area {
+  match self {
+    :height => Area { ..area, height: length }
+    :width => Area { ..area, width: length }
+    :depth => Area { ..area, depth: length }
+  }
+}
+
+fn with_wall(home: Home, door: Size, thickness: Thickness) -> Home {
+  if wall_thickness(home, door) is none { fail Objection.no_wall }
+  changed = with_wall_thickness(home, door, thickness) else fail Objection.rooms_in_the_way
+
+  // Rooms stay where they are if there's no plan left to push them onto.
+  if wall_thickness(changed, door) != thickness { fail Objection.off_the_plan }
+  changed
+}
