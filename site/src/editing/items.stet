@@ -133,19 +133,30 @@ pub fn without(take home: Home, item: Item) -> Home {
   home
 }
 
-// The doorways that lead into or out of the room go with it, and so does what stands in it.
+// The doorways that lead into or out of a room go with it, and so does what stands in it.
+fn Item.goes_with(self, gone: Item, home: Home) -> Bool {
+  match (self, gone) {
+    (:door(index), :room(room)) =>
+      home.doors[index].room == room or home.opening(index)?.beyond == room
+    (:obstacle(_), :room(room)) => {
+      (x, y) = @rect(home).middle()
+      home.room_at(x, y) == room
+    }
+    else => self == gone
+  }
+}
+
 fn without_room(home: Home, gone: Size) -> Home {
-  var rooms = home.rooms, doors = List<Door>()
+  var rooms = home.rooms, doors = List<Door>(), obstacles = List<Area>()
   _ = rooms.remove(gone)
   for index, door in home.doors {
-    if door.room == gone or home.opening(index)?.beyond == gone { continue }
+    if Item.door(index).goes_with(:room(gone), home) { continue }
     doors.push(Door { ..door, room: renumbered(door.room, gone) })
   }
 
-  obstacles = home.obstacles.filter(obstacle => {
-    (x, y) = obstacle.rect().middle()
-    home.room_at(x, y) != gone
-  })
+  for index, obstacle in home.obstacles {
+    if not Item.obstacle(index).goes_with(:room(gone), home) { obstacles.push(obstacle) }
+  }
 
   Home {
     rooms,
@@ -159,4 +170,23 @@ fn without_room(home: Home, gone: Size) -> Home {
 // A room's position once another has gone. The one that's gone gives way to a neighbor in the list.
 fn renumbered(room: Size, gone: Size) -> Size {
   if room >= gone and room > 0 { room - 1 } else { room }
+}
+
+// An item is only a position in a list, so it changes when an earlier one is removed. This is none
+// if it's removed too.
+pub fn Item.after_removing(self, gone: Item, home: Home) -> Item? {
+  kept = all_items(home).filter(item => not item.goes_with(gone, home))
+  all_items(without(home, gone))[try kept.find(self)]
+}
+
+// Finds an item again after a change that wasn't made here, by its place or else by its name.
+pub fn Item.counterpart(self, before: Home, after: Home) -> Item? {
+  alike = all_items(after).filter(other => @is_same_kind(other))
+  in_place = alike.filter(other => other.rect(after) == @rect(before))
+  namesake = alike.first_where(other => other.name(after) == @name(before))
+  if in_place.size == 1 { in_place[0] } else { namesake else try in_place.first() }
+}
+
+fn Item.is_same_kind(self, other: Item) -> Bool {
+  (self, other) is (:room(_), :room(_)) | (:door(_), :door(_)) | (:obstacle(_), :obstacle(_))
 }

@@ -43,3 +43,27 @@ test "a doorway goes only where there's a room on both sides" {
   expect door.rect(home) == Rect.between((280, 230), (292, 310))
   expect with_doorway_at(apartment, 1, 900)?.doors[1].offset == 420 - 76
 }
+
+test "whatever is removed, each thing that's left is found again, and no other" {
+  home = each(HomeExample.apartment, HomeExample.bungalow, HomeExample.cottage).home()
+  for gone in all_items(home) {
+    rest = without(home, gone)
+    for item in all_items(home) {
+      same = all_items(rest).first_where(it => it.name(rest) == item.name(home))
+      expect item.after_removing(gone, home) == same and item.counterpart(home, rest) == same
+    }
+  }
+}
+
+test "of two obstacles that are just alike, only the one that's removed goes" {
+  twins = Home { ..apartment, obstacles: apartment.obstacles + apartment.obstacles }
+  expect Item.obstacle(0).after_removing(:obstacle(0), twins) is none
+  expect Item.obstacle(1).after_removing(:obstacle(0), twins) == Item.obstacle(0)
+  expect Item.obstacle(1).counterpart(twins, twins) == Item.obstacle(1)
+}
+
+test "a room is found again after it's renamed or resized" {
+  var changed = apartment
+  if each(true, false) { changed.rooms[1].name = "Lobby" } else { changed.rooms[1].depth = 120 }
+  expect Item.room(1).counterpart(apartment, changed) == Item.room(1)
+}
