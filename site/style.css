@@ -65,6 +65,13 @@
 .panel .segmented > button { flex: 1 1 auto; padding-inline: .4rem }
 .fields { display: grid; grid-template-columns: repeat(2, minmax(0, 1fr)); align-items: end; gap: .7rem }
 .fields .whole { grid-column: 1 / -1 }
+
+/* Two fields in a row stay level, even if one has a long label above it or a refusal below. */
+.fields > label:not(.whole) { display: grid; grid-row: span 2; grid-template: subgrid / minmax(0, 1fr); align-items: end; gap: .3rem }
+.fields > label:not(.whole) > * { align-self: start }
+.entry { display: grid; gap: .3rem }
+.entry .input:has([aria-invalid=true]) { border-color: var(--alarm); outline-color: var(--alarm); background: color-mix(in srgb, var(--alarm) 8%, transparent) }
+.entry .field-error { color: var(--alarm) }
 .fields input:not([type=checkbox]), .fields select { min-width: 0; width: 100% }
 .panel p { margin: 0 }
 .panel small { color: var(--muted-foreground) }

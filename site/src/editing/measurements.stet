@@ -36,6 +36,18 @@ pub fn Measurement.item(self) -> Item? {
   }
 }
 
+// The same measurement, of the item that `find_again` gives for this one's.
+pub fn Measurement.following(self, find_again: fn(Item) -> Item?) -> Measurement? {
+  item = @item() else return self
+  :room(index) | :obstacle(index) | :door(index) = try find_again(item)
+  match self {
+    :sofa(_) => self
+    :room(_, part) => :room(index, part)
+    :obstacle(_, part) => :obstacle(index, part)
+    :door(_, part) => :door(index, part)
+  }
+}
+
 pub fn Measurement.label(self, home: Home) -> Text {
   match self {
     :sofa(part) => part.label

@@ -1,7 +1,7 @@
 // What's being changed on the plan.
 import widgets/toasts
 import ../editing/drag { Drag, Tool }
-import ../editing/items { Item, all_items, without }
+import ../editing/items { Item, all_items }
 import ../rules/home { Home }
 import ./project
 
@@ -40,7 +40,7 @@ pub fn remove_selected() {
   item = @selected else return
   if not item.can_remove(project.home) { return }
   select(none)
-  project.set_home(without(project.home, item))
+  project.remove(item)
 }
 
 pub fn use_tool(picked: Tool) {

@@ -2,6 +2,7 @@
 import worker
 import ../rules/answer { Answer }
 import ../search/search { Allowed }
+import ./entries
 import ./project { Project }
 import ./replay
 
@@ -14,8 +15,9 @@ var latest_status = Status.unasked
 var latest_answer: Answer? = none
 
 // An outcome is only shown beside the very measurements that it's about. So no edit, from this tab
-// or another, can leave a route running through a wall that has moved.
-live is_current = @asked_about == project.current
+// or another, can leave a route running through a wall that has moved, and no field can say
+// one thing while the verdict is about another.
+live is_current = @asked_about == project.current and entries.agree
 pub live status: Status = if @is_current { @latest_status } else { :unasked }
 pub live found: Answer? = if @status == :found { @latest_answer } else { none }
 

@@ -6,6 +6,7 @@ import ../rules/route { Refusal, Route }
 import ../rules/sofa { Legs }
 import ../rules/steering { Move, Stride, make, slide_to, step_toward }
 import ../search/places { starting_poses }
+import ./entries
 import ./finder
 import ./project { Project }
 
@@ -25,7 +26,7 @@ var grip: (Int, Int)? = none
 
 live is_current = @steered_for == project.current
 live unmoved = route_from_start(project.current, @legs, @facing)
-pub live attempt = if @is_current { @steered } else { @unmoved }
+pub live attempt: Route? = if not entries.agree { none } else if @is_current { @steered } else { @unmoved }
 pub live obstruction: Cause? = if @is_current { @stopped_by } else { none }
 pub live is_dragging = @grip is not none
 

@@ -2,9 +2,11 @@
 import json { Json }
 import storage
 import extra/undo
+import ../editing/items { Item, without }
 import ../rules/examples { HomeExample, SofaExample }
 import ../rules/home { Home }
 import ../rules/sofa { Sofa }
+import ./entries
 
 pub data Project { home: Home, sofa: Sofa }
 Project is Json
@@ -16,8 +18,7 @@ const first_project = Project {
 
 var history = undo.History<Project>.new(max_steps: 200)
 
-// Undo mustn't erase what was done in another tab.
-live saved = storage.slot("project", first_project, on.outside_change: @history.clear())
+live saved = storage.slot("project", first_project, on.outside_change: follow_other_tab())
 
 pub live current = @saved.value
 pub live home = @current.home
@@ -25,6 +26,9 @@ pub live sofa = @current.sofa
 pub live is_untouched = @current == first_project
 pub live can_undo = @history.can_undo()
 pub live can_redo = @history.can_redo()
+
+// The home before the latest change from another tab, which doesn't say what it removed.
+var known_home = @home
 
 pub live problem = @current.problem()
 
@@ -40,21 +44,55 @@ fn Project.problem(self) -> Text? {
   @sofa.problem()
 }
 
+fn save(project: Project) {
+  @saved.set(project)
+  @known_home = project.home
+}
+
+fn follow_other_tab() {
+  // Undo mustn't erase what was done there.
+  @history.clear()
+  entries.follow_items(item => item.counterpart(@known_home, @home))
+  @known_home = @home
+}
+
 pub fn set(project: Project) {
   if project == @current { return }
   @history.record(@current)
-  @saved.set(project)
+  save(project)
 }
 
+// Every item has to keep its position in its list. Otherwise use `remove` or `replace_home`.
 pub fn set_home(changed: Home) { set(Project { home: changed, sofa: @sofa }) }
-pub fn set_sofa(changed: Sofa) { set(Project { home: @home, sofa: changed }) }
+
+pub fn remove(gone: Item) {
+  entries.follow_items(item => item.after_removing(gone, @home))
+  set_home(without(@home, gone))
+}
+
+pub fn replace_home(other: Home) {
+  entries.drop_for_home()
+  set_home(other)
+}
+
+pub fn replace_sofa(other: Sofa) {
+  entries.drop_for_sofa()
+  set(Project { home: @home, sofa: other })
+}
+
+pub fn replace_all(other: Project) {
+  entries.drop_all()
+  set(other)
+}
 
 pub fn step_back() {
+  entries.drop_all()
   var project = copy @current
-  if @history.undo(edit project) { @saved.set(project) }
+  if @history.undo(edit project) { save(project) }
 }
 
 pub fn step_forward() {
+  entries.drop_all()
   var project = copy @current
-  if @history.redo(edit project) { @saved.set(project) }
+  if @history.redo(edit project) { save(project) }
 }

@@ -46,6 +46,6 @@ task open_link {
 }
 
 pub fn answer_offer(is_accepted: Bool) {
-  if is_accepted and @offered is some(shared) { project.set(shared) }
+  if is_accepted and @offered is some(shared) { project.replace_all(shared) }
   @offered = none
 }

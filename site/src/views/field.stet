@@ -1,4 +1,52 @@
-// The label and the unit that go round a measurement's input.
-pub view Field(label: Str, children: view()) {
-  <label>{label} <span class="input">children() <span aria-hidden="true">"cm"</span></span></label>
+import ../editing/measurements { Measurement }
+import ../state/entries
+import ../state/project
+
+// Every measurement is typed here. An input that's tied to a number would keep bad text to itself,
+// and the page would go on with the old number.
+pub view Field(of: Measurement) {
+  // A field can go without losing the focus first, as when a finger picks another room.
+  task take_on_leaving {
+    on_exit(() => entries.take_waiting())
+    await sleep(forever)
+  }
+
+  (entry, label) = (entries.of(of), of.label(project.home))
+  text = entry?.text else of.amount(project.current).map(it => "{it}") else return
+  refusal = if entry?.reading is some(:refused(objection)) {
+    some(of.explain(objection))
+  } else {
+    none
+  }
+
+  refusal_id: HtmlName = "refusal-{label.replace(" ", "-")}"
+
+  <label>
+    {label}
+    <span class="entry">
+      <span class="input">
+        <input
+          id={if entries.first_refused == of { some("refused") } else { none }}
+          inputmode="numeric"
+          aria-label={label}
+          aria-invalid={refusal is not none}
+          aria-describedby={refusal.map(_ => refusal_id)}
+          value={text}
+          on.input={entries.type_in(of, value)}
+          on.change={entries.take_waiting()}
+          on.blur={entries.take_waiting()}
+          on.keydown.enter={
+            // A wall that was refused is tried again, as the rooms in its way may have been moved.
+            entries.type_in(of, value)
+            entries.take_waiting()
+          }
+          on.keydown.escape={entries.drop(of)}
+        />
+        <span aria-hidden="true">"cm"</span>
+      </span>
+      if refusal is some(sentence) {
+        <small id={refusal_id} class="field-error" role="alert">{sentence}</small>
+      }
+    </span>
+  </label>
 }

@@ -47,8 +47,6 @@ test "a wall that can't be made that thick gets no verdict" {
   expect tab.value("Wall thickness") == "40"
 }
 
-const measurements = ".panel input[inputmode]"
-
 fn furnished_rooms() -> Home {
   chest = Area { name: "Chest", x: 570, y: 0, width: 20, depth: 25, height: 60 }
   Home { ..two_rooms(110), obstacles: [chest] }
@@ -62,7 +60,7 @@ fn labels_shown(tab: BrowserTab) -> List<Text> {
     if tab.count(input) == 1 { labels.push(tab.name_of(input)) }
   }
 
-  expect labels.size == tab.count(css(measurements)) and labels.size >= 3
+  expect labels.size == tab.count(css("input[inputmode]")) and labels.size >= 3
   labels
 }
 

@@ -1,23 +1,22 @@
 // The fields of the room, doorway or obstacle that's selected.
-import widgets/toasts
 import ../editing/doorways { with_doorway_at, with_room_beside }
 import ../editing/items { Item }
-import ../editing/remeasure { Thickness, remeasured, wall_thickness, with_wall_thickness }
-import ../rules/home { Area, Door, Hinge, Home, Length, leaf_thickness }
+import ../editing/measurements { AreaPart }
+import ../rules/home { Door, Hinge, Home, leaf_thickness }
 import ../rules/rect { Side }
 import ../state/editor
 import ../state/project
 import ./field { Field }
 
-fn set_room(index: Size, room: Area) {
-  var home = remeasured(project.home, index, room.width, room.depth)
-  home.rooms[index] = room
+fn rename_room(index: Size, name: Str) {
+  var home = copy project.home
+  home.rooms[index].name = name
   project.set_home(home)
 }
 
-fn set_obstacle(index: Size, obstacle: Area) {
+fn rename_obstacle(index: Size, name: Str) {
   var home = copy project.home
-  home.obstacles[index] = obstacle
+  home.obstacles[index].name = name
   project.set_home(home)
 }
 
@@ -27,48 +26,27 @@ fn set_door(index: Size, door: Door) {
   project.set_home(home)
 }
 
-fn set_wall_thickness(door: Size, thickness: Thickness) {
-  if with_wall_thickness(project.home, door, thickness) is some(home) {
-    project.set_home(home)
-  } else {
-    toasts.show("That would join or part other rooms. Move those first.")
-  }
-}
-
 pub view Inspector(item: Item, home: Home) {
   <div id="inspector" class="fields">
     match item {
       :room(index) => {
-        <AreaFields
-          area={home.rooms[index]}
-          height_label="Ceiling height"
-          on.enter={set_room(index, value)}
-        />
+        <NameField name={home.rooms[index].name} on.enter={rename_room(index, value)}/>
+        for part in AreaPart.all { <Field of={:room(index, part)}/> }
         <Extensions room={index} home={home}/>
       }
-      :obstacle(index) => <AreaFields
-        area={home.obstacles[index]}
-        height_label="Height"
-        on.enter={set_obstacle(index, value)}
-      />
+      :obstacle(index) => {
+        <NameField name={home.obstacles[index].name} on.enter={rename_obstacle(index, value)}/>
+        for part in AreaPart.all { <Field of={:obstacle(index, part)}/> }
+      }
       :door(index) => {
         <DoorFields
+          index={index}
           door={home.doors[index]}
           room={home.room_name(home.doors[index].room)}
           on.enter={set_door(index, value)}
         />
-        if wall_thickness(home, index) is some(thickness) {
-          <Field label="Wall thickness">
-            <input
-              inputmode="numeric"
-              aria-label="Wall thickness"
-              value={thickness}
-              on.change={set_wall_thickness(index, value)}
-            />
-          </Field>
-        } else {
-          <BlindDoorway index={index} home={home}/>
-        }
+        <Field of={:door(index, :wall)}/>
+        if home.opening(index) is none { <BlindDoorway index={index} home={home}/> }
       }
     }
     <button
@@ -81,32 +59,8 @@ pub view Inspector(item: Item, home: Home) {
   </div>
 }
 
-view LengthField(label: Str, length: Length, on.enter: Length) {
-  <Field label={label}>
-    <input inputmode="numeric" aria-label={label} value={length} on.change={on.enter(value)}/>
-  </Field>
-}
-
-view AreaFields(area: Area, height_label: Str, on.enter: Area) {
-  <label>
-    "Name"
-    <input maxlength="40" value={area.name} on.change={on.enter(Area { ..area, name: value })}/>
-  </label>
-  <LengthField
-    label={height_label}
-    length={area.height}
-    on.enter={on.enter(Area { ..area, height: value })}
-  />
-  <LengthField
-    label="Left to right"
-    length={area.width}
-    on.enter={on.enter(Area { ..area, width: value })}
-  />
-  <LengthField
-    label="Top to bottom"
-    length={area.depth}
-    on.enter={on.enter(Area { ..area, depth: value })}
-  />
+view NameField(name: Text, on.enter: Text) {
+  <label>"Name" <input maxlength="40" value={name} on.change={on.enter(value)}/></label>
 }
 
 table direction(side: Side) -> Str {
@@ -132,31 +86,16 @@ view Extensions(room: Size, home: Home) {
   </div>
 }
 
-view DoorFields(door: Door, room: Str, on.enter: Door) {
+view DoorFields(index: Size, door: Door, room: Str, on.enter: Door) {
   (near, far) = if door.side.is_horizontal() { ("left", "right") } else { ("top", "bottom") }
 
   <label class="whole">
     "Name"
     <input maxlength="40" value={door.name} on.change={on.enter(Door { ..door, name: value })}/>
   </label>
-  <LengthField
-    label="Width in the frame"
-    length={door.width}
-    on.enter={on.enter(Door { ..door, width: value })}
-  />
-  <LengthField
-    label="Height in the frame"
-    length={door.height}
-    on.enter={on.enter(Door { ..door, height: value })}
-  />
-  <Field label="From {near} of {room}">
-    <input
-      inputmode="numeric"
-      aria-label="From {near} of {room}"
-      value={door.offset}
-      on.change={on.enter(Door { ..door, offset: value })}
-    />
-  </Field>
+  <Field of={:door(index, :width)}/>
+  <Field of={:door(index, :height)}/>
+  <Field of={:door(index, :offset)}/>
   <label>
     "Hinges"
     <select

@@ -1,14 +1,35 @@
 // The strip under the large picture, which asks the question and then plays the answer.
 import icons { Icon }
+import ../state/editor
+import ../state/entries
 import ../state/finder
 import ../state/project
 import ../state/stage
 import ./progress { Progress }
 import ./timeline { Timeline }
 
+live problem: Text? = if entries.first_refused is some(refused) {
+  owner = refused.item()?.name(project.home) else "the sofa"
+  "Check “{refused.label(project.home)}” for {owner}."
+} else {
+  project.problem
+}
+
+// While a field is refused, the button leads to that field instead.
+fn find_a_way() {
+  if entries.first_refused is some(refused) {
+    if refused.item() is some(item) { editor.select(item) }
+    stage.open(if refused is :sofa(_) { :sofa } else { :home })
+    Window.focus("refused")
+  } else {
+    stage.open(:search)
+    finder.start()
+  }
+}
+
 pub view Strip() {
   <section id="strip" class="strip" aria-label="Search and replay" tabindex="-1">
-    if stage.section == :by_hand and project.problem is none {
+    if stage.section == :by_hand and @problem is none {
       <Progress/>
     } else if finder.found is some(answer) {
       <Timeline answer={answer}/>
@@ -33,14 +54,11 @@ view Question() {
       <button
         class="primary find"
         disabled={project.problem is not none}
-        on.click={
-          stage.open(:search)
-          finder.start()
-        }
+        on.click={find_a_way()}
       >
         <Icon name={icons.route}/>"Find a way in"
       </button>
-      if project.problem is some(problem) {
+      if @problem is some(problem) {
         <span id="problem" class="danger">{problem}</span>
       } else {
         <button class="find" on.click={stage.open(:by_hand)}>

@@ -6,7 +6,7 @@ import ../state/sharing
 import ./plan
 
 fn open_example(example: HomeExample) {
-  project.set_home(example.home())
+  project.replace_home(example.home())
   plan.show_all()
 }
 
