@@ -57,6 +57,7 @@ test "it's dragged up to a door, which comes off and is listed once in the repla
   drag_on_plan(tab, (200, 76), (450, 76))
   expect text_of(tab, "#progress") == "You got it into Den!"
   tab.click("Replay my route")
+  expect text_of(tab, "#checked") == "A 160 × 90 × 80 cm sofa, from Porch to Den."
   expect text_of(tab, "#preparations li") == "The legs stay on | Take off Den door"
   expect text_of(tab, "#tightest strong") == "1.0 cm"
   tab.click("Search again")

@@ -1,5 +1,6 @@
 .verdict h2 { margin: 0; font-family: var(--font-heading); font-size: 1.6rem; line-height: 1.15 }
 .verdict-found h2 { color: var(--primary-text); font-size: 2.4rem }
+#checked { margin-top: -1rem; overflow-wrap: anywhere }
 
 ul, ol { display: grid; margin: 0; padding: 0; list-style: none }
 li { margin: 0 }

@@ -3,6 +3,7 @@ import ../rules/answer { Answer }
 import ../rules/directions { place_of }
 import ../search/search { Allowed }
 import ../state/finder
+import ../state/project
 import ../state/replay
 import ../state/stage { Section }
 
@@ -17,6 +18,7 @@ pub view SearchPanel() {
     }
   </div>
   if finder.found is some(answer) {
+    <WhatWasChecked/>
     <Preparations answer={answer}/>
     <TightestMoment answer={answer}/>
     <Directions answer={answer}/>
@@ -50,6 +52,15 @@ view Introduction() {
 
 view SectionLink(section: Section, children: view()) {
   <button class="link" on.click={stage.open(section)}>children()</button>
+}
+
+// An answer only shows while it's about the current measurements.
+view WhatWasChecked() {
+  (home, sofa) = (project.home, project.sofa)
+
+  <p id="checked">
+    "A {sofa.length} × {sofa.depth} × {sofa.height} cm sofa, from {home.room_name(home.start)} to {home.room_name(home.goal)}."
+  </p>
 }
 
 view Preparations(answer: Answer) {

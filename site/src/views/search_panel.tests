@@ -18,6 +18,7 @@ fn open_flat_squeeze() -> BrowserTab {
 test "the answer lists the door once, and marks the tightest moment" {
   tab = open_flat_squeeze()
   expect text_of(tab, "#verdict") == "It fits."
+  expect text_of(tab, "#checked") == "A 160 × 90 × 80 cm sofa, from Porch to Den."
   expect text_of(tab, "#preparations li") == "The legs stay on | Take off Den door"
   expect text_of(tab, "#directions li") == "Carry it flat through Den door."
   expect text_of(tab, "#tightest strong") == "1.0 cm"
@@ -54,6 +55,7 @@ test "a failed search says only that no route was found" {
   find_a_way(tab)
   expect text_of(tab, "#verdict") == "No route was found."
   expect tab.count(css("#preparations, #directions, .mark, .trail, .timeline, .door.off")) == 0
+  expect tab.count(css("#checked")) == 0
 }
 
 test "a route goes when the home changes, and comes back with Undo" {
