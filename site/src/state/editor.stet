@@ -3,6 +3,7 @@ import widgets/toasts
 import ../editing/drag { Drag, Tool }
 import ../editing/items { Item, all_items }
 import ../rules/home { Home }
+import ./entries
 import ./project
 
 pub var tool = Tool.select
@@ -49,6 +50,8 @@ pub fn use_tool(picked: Tool) {
 }
 
 pub fn grab(spot: (Int, Int), slack: Int) {
+  // A finger leaves the focus in a field, and taking its number later would end the drag.
+  entries.take_waiting()
   @held = Drag.begin(project.home, @tool, @selected, spot, slack).map(it => (it, project.home))
   if @dragging?.grip is some(:body(item)) { select(item) }
 }

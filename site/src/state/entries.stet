@@ -1,6 +1,6 @@
 // Text in the measurement fields that hasn't been taken. It's kept here, and not in the fields, so
 // that it outlasts them and can hold back the search. None of it is saved.
-import locale
+import browser
 import ../editing/items { Item }
 import ../editing/measurements { Measurement, Objection }
 import ../editing/numbers { whole_number }
@@ -18,7 +18,7 @@ pub live first_refused: Measurement? =
 
 // Whether every field holds the number that's in use.
 pub live agree = @untaken.all(
-  it => it.reading is :waiting(number) and it.measurement.amount(project.current) == number,
+  it => it.reading is :waiting(number) and it.measurement.amount(project.current) == number
 )
 
 pub fn of(measurement: Measurement) -> Entry? {
@@ -32,7 +32,7 @@ pub fn type_in(measurement: Measurement, text: Str) {
 }
 
 fn reading_of(measurement: Measurement, text: Str) -> Reading {
-  number = whole_number(text, locale.decimal_mark()) else return :refused(:not_in_range)
+  number = whole_number(text, window.navigator.language) else return :refused(:not_in_range)
   _ = measurement.set_to(number, project.current) catch objection { return :refused(objection) }
   :waiting(number)
 }
@@ -56,7 +56,6 @@ pub fn drop_all() { @untaken.clear() }
 
 // Keeps each text with its own item when they're renumbered, and drops it if the item has gone.
 pub fn follow_items(find_again: fn(Item) -> Item?) {
-  @untaken = @untaken.filter_map(
-    it => Entry { ..it, measurement: try it.measurement.following(find_again) },
-  )
+  @untaken =
+    @untaken.filter_map(it => Entry { ..it, measurement: try it.measurement.following(find_again) })
 }

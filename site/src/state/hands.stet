@@ -26,7 +26,15 @@ var grip: (Int, Int)? = none
 
 live is_current = @steered_for == project.current
 live unmoved = route_from_start(project.current, @legs, @facing)
-pub live attempt: Route? = if not entries.agree { none } else if @is_current { @steered } else { @unmoved }
+
+pub live attempt: Route? = if not entries.agree {
+  none
+} else if @is_current {
+  @steered
+} else {
+  @unmoved
+}
+
 pub live obstruction: Cause? = if @is_current { @stopped_by } else { none }
 pub live is_dragging = @grip is not none
 

@@ -5,7 +5,7 @@ import ../state/project
 // Every measurement is typed here. An input that's tied to a number would keep bad text to itself,
 // and the page would go on with the old number.
 pub view Field(of: Measurement) {
-  // A field can go without losing the focus first, as when a finger picks another room.
+  // A field can go without losing the focus first, as when another tab removes a room.
   task take_on_leaving {
     on_exit(() => entries.take_waiting())
     await sleep(forever)

@@ -1,7 +1,7 @@
-import test_tabs { BrowserTab, css, open_tab, role }
+import test_tabs { BrowserTab, css, open_blank_tab, open_tab, role, wait }
 import ../rules/fixtures { two_rooms }
 import ../rules/home { Area, Home }
-import ../visits { find_a_way, open_with, text_of }
+import ../visits { drawn_sofa, enter, find_a_way, open_with, text_of }
 
 with test_tabs
 
@@ -21,6 +21,20 @@ fn open_fields(tab: BrowserTab, thing: Str) {
 
 fn shows_an_outcome(tab: BrowserTab) -> Bool {
   tab.count(css(".verdict-found, .verdict-not_found, .timeline, .trail, .mark")) > 0
+}
+
+fn refusals(tab: BrowserTab) -> Text { text_of(tab, "label:has([aria-invalid=true]) .field-error") }
+
+fn can_search(tab: BrowserTab) -> Bool {
+  tab.click("Find a way in")
+  has_started = tab.is_visible("Stop")
+  if has_started { tab.click("Stop") }
+  has_started
+}
+
+fn enter_for(tab: BrowserTab, thing: Str, field: Str, text: Str) {
+  open_fields(tab, thing)
+  enter(tab, field, text)
 }
 
 test "half a centimeter gets no verdict, and one click searches once it's mended" {
@@ -45,6 +59,12 @@ test "a wall that can't be made that thick gets no verdict" {
   find_a_way(tab)
   expect not shows_an_outcome(tab)
   expect tab.value("Wall thickness") == "40"
+  expect refusals(tab) == "That would join or part other rooms. Move those first."
+
+  enter_for(tab, "Closet", "Left to right", "200")
+  open_fields(tab, "Den door")
+  tab.press_in("Wall thickness", "enter")
+  expect tab.attribute(css(".floor.goal"), "x") == "290" and can_search(tab)
 }
 
 fn furnished_rooms() -> Home {
@@ -86,4 +106,237 @@ test "whatever is typed in any field, a route shows just while the field holds t
       expect witness.value(label) == used and shows_an_outcome(tab)
     }
   }
+}
+
+test "bad text is refused in the same way, however the field is left" {
+  tab = open_first_page()
+  open_fields(tab, "Sofa")
+  text = each("260.5", "260,5", "260 cm", "401", "0", "")
+  tab.type("Length", text)
+  way = each("enter", "tab", "Route", "Find a way in")
+  if way is "enter" | "tab" { tab.press(way) } else { tab.click(way) }
+  expect text_of(tab, "#problem") == "Check “Length” for the sofa."
+  expect not can_search(tab) and tab.is_focused("Length")
+  expect tab.value("Length") == text and refusals(tab) == "Enter a whole number from 1 to 400."
+  expect not tab.screen().contains("valid")
+}
+
+test "a door's refused width stops the search and steering from any section" {
+  set_time_limit(120s)
+  tab = open_first_page()
+  open_fields(tab, "Living room door")
+  tab.type("Width in the frame", "74.5")
+  for section in ["Route", "By hand"] {
+    tab.click(section)
+    expect text_of(tab, "#problem") == "Check “Width in the frame” for Living room door."
+    expect not tab.is_visible(css("#progress")) and not can_search(tab)
+  }
+
+  expect tab.value("Width in the frame") == "74.5"
+  expect refusals(tab) == "Enter a whole number from 1 to 2000."
+  tab.type("Width in the frame", "74")
+  find_a_way(tab)
+  expect text_of(tab, "#verdict") == "No route was found."
+}
+
+test "the sofa can't be steered during a refusal, and is back where it was afterward" {
+  tab = open_with(two_rooms(100))
+  tab.click("By hand")
+  tab.click("Left")
+  enter_for(tab, "Sofa", "Depth", "90.5")
+  tab.click("By hand")
+  for button in ["Right", "On end"] { tab.click(button) }
+  tab.press("down")
+  wait(2s)
+  expect drawn_sofa(tab).is_empty() and not shows_an_outcome(tab)
+  enter_for(tab, "Sofa", "Depth", "90")
+  tab.click("By hand")
+  expect drawn_sofa(tab) == [33.0, 30.0, 193.0, 120.0]
+}
+
+test "each field gives its own range, and is named until it's mended" {
+  tab = open_first_page()
+  enter_for(tab, "Front door", "From top of Landing", "-1")
+  enter(tab, "Wall thickness", "81")
+  expect refusals(tab)
+    == "Enter a whole number from 0 to 2000. | Enter a whole number from 1 to 80."
+  expect text_of(tab, "#problem") == "Check “From top of Landing” for Front door."
+  tab.type("From top of Landing", "131")
+  expect text_of(tab, "#problem") == "Check “Wall thickness” for Front door."
+}
+
+test "one field is taken while another stays refused" {
+  tab = open_first_page()
+  open_fields(tab, "Sofa")
+  tab.type("Length", "260.5")
+  tab.type("Depth", "90")
+  expect not can_search(tab) and tab.value("Length") == "260.5"
+  expect text_of(tab, ".question").starts_with("Will a 210 × 90 × 84 cm sofa")
+}
+
+test "Escape brings back the old number, with its verdict and replay" {
+  set_time_limit(120s)
+  tab = open_first_page()
+  find_a_way(tab)
+  answer = "It fits. | A 210 × 92 × 84 cm sofa, from Landing to Living room."
+  expect text_of(tab, "#verdict, #checked") == answer
+  enter_for(tab, "Hall", "Ceiling height", "200.5")
+  tab.click("Route")
+  expect not shows_an_outcome(tab) and tab.count(css("#checked")) == 0
+  tab.click("Home")
+  tab.press_in("Ceiling height", "escape")
+  expect tab.value("Ceiling height") == "250" and refusals(tab) == ""
+  tab.click("Route")
+  expect text_of(tab, "#verdict, #checked") == answer and tab.is_visible("Replay position")
+}
+
+test "refused text isn't saved, and a reload ends it" {
+  set_time_limit(120s)
+  tab = open_first_page()
+  enter_for(tab, "Sofa", "Length", "215.5")
+  expect tab.stored_keys(:local).is_empty() and tab.stored_keys(:session).is_empty()
+  tab.reload()
+  open_fields(tab, "Sofa")
+  expect tab.value("Length") == "210"
+  enter(tab, "Length", "216")
+  find_a_way(tab)
+  expect text_of(tab, "#verdict, #checked")
+    == "It fits. | A 216 × 92 × 84 cm sofa, from Landing to Living room."
+}
+
+test "a typical sofa ends the sofa's refusals, even if it's the one in use" {
+  set_time_limit(120s)
+  tab = open_first_page()
+  enter_for(tab, "Sofa", "Length", "215.5")
+  (example, length) = each(("Loveseat", "155"), ("Three-seater", "210"))
+  tab.click(example)
+  expect tab.value("Length") == length and refusals(tab) == "" and can_search(tab)
+}
+
+test "an example ends only the refusals of what it replaces" {
+  set_time_limit(120s)
+  tab = open_first_page()
+  enter_for(tab, "Bookcase", "Height", "110.5")
+  open_fields(tab, "Sofa")
+  tab.click("Loveseat")
+  expect text_of(tab, "#problem") == "Check “Height” for Bookcase."
+  enter(tab, "Length", "215.5")
+  tab.click("Examples")
+  tab.click(each("Apartment with a narrow hall", "Two empty rooms, to draw your own"))
+  expect text_of(tab, "#problem") == "Check “Length” for the sofa."
+  tab.press_in("Length", "escape")
+  expect can_search(tab)
+}
+
+test "a link leaves out refused text, and ends the refusals only if it's opened" {
+  set_time_limit(120s)
+  tab = open_first_page()
+  tab.click("Copy a link")
+  link = tab.copied() else ""
+  enter_for(tab, "Hall", "Ceiling height", "200.5")
+  enter_for(tab, "Sofa", "Length", "215.5")
+  tab.click("Copy a link")
+  expect tab.copied() == link
+  enter(tab, "Depth", "90")
+  tab.visit("/#{link.cut('#').1 else ""}")
+  (choice, length) = each(("Keep mine", "215.5"), ("Open it", "210"))
+  tab.click(choice)
+  expect tab.value("Length") == length and can_search(tab) == (choice == "Open it")
+}
+
+test "Undo and Redo end every refusal" {
+  set_time_limit(120s)
+  tab = open_first_page()
+  enter_for(tab, "Sofa", "Length", "200")
+  for (button, length) in [("Undo", "210"), ("Redo", "200")] {
+    enter_for(tab, "Hall", "Ceiling height", "200.5")
+    enter_for(tab, "Sofa", "Length", "215.5")
+    tab.click(button)
+    expect tab.value("Length") == length and can_search(tab)
+  }
+}
+
+test "a refusal ends when its thing is removed, or the room that it goes with" {
+  set_time_limit(120s)
+  tab = open_first_page()
+  (thing, field, removed) = each(
+    ("Bookcase", "Height", "Bookcase"),
+    ("Bookcase", "Height", "Living room"),
+    ("Front door", "Height in the frame", "Front door"),
+    ("Front door", "Height in the frame", "Landing"),
+    ("Landing", "Ceiling height", "Landing"),
+  )
+
+  enter_for(tab, thing, field, "110.5")
+  open_fields(tab, removed)
+  tab.click("Remove from the plan")
+  expect can_search(tab)
+}
+
+test "a refusal stays with its thing when an earlier one is removed, here or in another tab" {
+  tab = open_first_page()
+  (thing, field) = each(("Hall", "Ceiling height"), ("Living room door", "Width in the frame"))
+  enter_for(tab, thing, field, "74.5")
+  remover = if each(true, false) { tab } else { open_first_page() }
+  open_fields(remover, "Landing")
+  remover.click("Remove from the plan")
+  expect text_of(tab, "#problem") == "Check “{field}” for {thing}."
+  expect not can_search(tab) and tab.value(field) == "74.5"
+}
+
+test "another tab ends the refusals of just the things that it takes away" {
+  set_time_limit(120s)
+  (tab, other) = (open_first_page(), open_first_page())
+  enter_for(tab, "Bookcase", "Height", "110.5")
+  enter_for(tab, "Sofa", "Length", "215.5")
+  open_fields(tab, "Living room door")
+  tab.type("From left of Hall", each("74.5", "74"))
+  other.click("Examples")
+  other.click("Two empty rooms, to draw your own")
+  expect text_of(tab, "#problem") == "Check “Length” for the sofa."
+  enter_for(tab, "Sofa", "Length", "215")
+  expect can_search(tab)
+}
+
+test "a refused wall thickness stays in sight when its doorway leads nowhere" {
+  set_time_limit(120s)
+  tab = open_first_page()
+  enter_for(tab, "Front door", "Wall thickness", "12.5")
+  enter(tab, "Width in the frame", "104")
+  expect tab.value("Wall thickness") == "12.5"
+  enter(tab, "Wall thickness", "13")
+  expect refusals(tab) == "Give this doorway a room on both sides first."
+  tab.press("escape")
+  expect not tab.is_visible("Wall thickness")
+  tab.click("Slide it to where it fits")
+  expect tab.value("Wall thickness") == "12" and can_search(tab)
+}
+
+test "a good number is taken when a finger picks another room" {
+  tab = open_first_page()
+  open_fields(tab, "Landing")
+  tab.type("Ceiling height", "222")
+  tab.finger_down(css("#plan"), 500.0, 150.0)
+  tab.finger_up()
+  expect tab.value("Name") == "Living room" and tab.is_visible("280 × 240, 222 high")
+}
+
+test "a good number is taken when another tab's change closes its field" {
+  set_time_limit(120s)
+  (tab, other) = (open_first_page(), open_first_page())
+  open_fields(tab, "Living room door")
+  tab.type("Width in the frame", "74")
+  open_fields(other, "Front door")
+  other.click("Remove from the plan")
+  expect text_of(tab, ".door-width") == "74" and can_search(tab)
+}
+
+test "a comma sets off the thousands, but only in English" {
+  set_time_limit(120s)
+  tab = open_blank_tab()
+  (language, height) = each(("en-US", 1200), ("de", 250))
+  tab.set_language(language)
+  tab.visit("/")
+  enter_for(tab, "Hall", "Ceiling height", "1,200")
+  expect tab.is_visible("420 × 108, {height} high") and can_search(tab) == (height == 1200)
 }

@@ -51,11 +51,7 @@ view Question() {
       "Sliding, turning and upending…"
       <button on.click={finder.cancel()}>"Stop"</button>
     } else {
-      <button
-        class="primary find"
-        disabled={project.problem is not none}
-        on.click={find_a_way()}
-      >
+      <button class="primary find" disabled={project.problem is not none} on.click={find_a_way()}>
         <Icon name={icons.route}/>"Find a way in"
       </button>
       if @problem is some(problem) {
