@@ -6,7 +6,7 @@ A web page that looks for a way to slide, turn and upend a sofa through your doo
 2. In **Sofa**, enter its measurements, with and without legs.
 3. Press **Find a way in**, or steer it through yourself in **By hand**, by dragging or with the keys.
 
-The answer is a replay, in 3D and on the plan, with directions, the tightest moment, and what to take off first. The link button shares the home and the sofa.
+The answer is a replay, in 3D and on the plan, with the sofa that was checked, directions, the tightest moment, and what to take off first. The link button shares the home and the sofa.
 
 It's written in Stet, whose pages are experimental, and has only been tried in Chromium.
 
@@ -29,9 +29,22 @@ It's written in Stet, whose pages are experimental, and has only been tried in C
 - *Proved:* a route's list has no door twice, and the sofa clears every door that isn't on it. In an answer, each entry is a door among the home's blocks.
 - *Only tested:* a door that isn't in the way stays on, and the page prints the list.
 
+**No verdict or route shows while a field holds something other than the number in use.**
+
+- *Proved:* a number that's taken becomes exactly that measurement. One outside the range that the field gives is never taken, and one inside it always is, other than for a wall's thickness. That a wall has come out as thick as was asked is checked on every call.
+- *Only tested:* what those ranges are, reading text as a number, holding back the search, steering and the verdict, and all that's under "Refused text" below. One test tries bad and good text in every field that it finds on the page.
+
 It's also *proved* that the tightest moment has the smallest of the measured gaps. Measuring them is *only tested*, and is done at the end of each step, so the sofa may pass nearer during one.
 
 The proofs are about calls that return. They don't rule out a panic, after which no new route is shown.
+
+## Refused text
+
+- Text that isn't a whole number in its field's range is refused as it's typed. The field keeps it and is marked, with its range beside it. A wall thickness that the plan has no room for is refused too, with that reason instead, and Enter tries it again.
+- Meanwhile there's no search, steering, verdict or replay. One refused field is named beside **Find a way in**, and the button leads to it.
+- A good number is taken at Enter, or on leaving the field. Until then, a verdict for the old number is hidden.
+- A refusal ends at a good value, at Escape in its field, or when its thing is removed or replaced by an example or a shared plan. All end on Undo, Redo or a reload. Dragging the thing doesn't end one, and nor does another tab, unless it takes the thing away.
+- Refused text is never saved or shared, and isn't a step to undo.
 
 ## What it assumes
 
@@ -47,9 +60,9 @@ It's all in site/src.
 
 | Folder | Holds |
 |-|-|
-| rules/ | The home, the sofa, routes and answers, and all the claims |
+| rules/ | The home, the sofa, routes and answers, and the claims about them |
 | search/ | The search, which runs as Wasm in a worker |
-| editing/ | What drags and new measurements do to a plan |
+| editing/ | What drags and new measurements do to a plan, and the claims about taking a number |
 | drawing/ | The geometry of the two pictures |
 | state/ | The page's vars |
 | views/ | Its markup and styles |
