@@ -4,7 +4,7 @@ import ./gaps { Gap, gap_at }
 import ./home { Home }
 import ./pose { Pose }
 import ./route { Route }
-import ./sofa { Legs, Sofa }
+import ./sofa { Legs, Sofa, has_corners_in }
 import ./vector { Frame }
 
 // `gaps` has one for each pose of the route, and `tightest` is a position in both.
@@ -15,10 +15,14 @@ pub type Answer {
   pub readonly tightest: Size,
   pub readonly directions: List<Direction>,
 }
+  // All of the sofa begins in the first room, and all of it ends in the last, lying flat.
+  claim has_corners_in(@route.home.rooms[@route.home.start], @route.shape, @route.poses[0])
+  claim has_corners_in(@route.home.rooms[@route.home.goal], @route.shape, @route.last())
+  claim @route.last().attitude.tip == 0 and @route.last().attitude.roll == 0
   claim @gaps.size == @route.poses.size and @tightest < @gaps.size
   claim every gap in @gaps { @gaps[@tightest].millimeters <= gap.millimeters }
 
-// This is none unless the poses pass as a route, and end with the sofa in its room.
+// This is none unless the poses pass as a route, from the first room to the last.
 pub fn Answer.check(home: Home, sofa: Sofa, legs: Legs, poses: [Pose]) -> Answer? {
   claim if result is some(answer) {
     answer.route.home == home
@@ -27,6 +31,7 @@ pub fn Answer.check(home: Home, sofa: Sofa, legs: Legs, poses: [Pose]) -> Answer
   }
 
   route = try Route.along(home, try sofa.shape(legs), poses)
+  if not route.shape.is_inside(home.rooms[home.start], poses[0]) { return none }
   if not route.has_arrived() { return none }
   standing = route.standing()
   gaps = route.poses.map(pose => gap_at(standing, route.shape, pose))

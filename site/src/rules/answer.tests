@@ -43,6 +43,17 @@ test "a route that stops short is no answer" {
   expect Answer.check(two_rooms(100), loveseat, :on, [held(:flat, 125, 75)]) is none
 }
 
+test "a sofa that's already in the last room is no answer, whatever the doorway" {
+  expect Answer.check(two_rooms(each(10, 100)), loveseat, :on, [held(:flat, 425, 75)]) is none
+}
+
+test "an answer has all of the sofa in the first room, and then all of it in the last" {
+  // The wall runs from 250 to 260, and the sofa reaches just over 80 from its middle.
+  (from, to, is_answer) = each((169, 341, true), (170, 341, false), (169, 340, false))
+  poses = steps_through([held(:flat, from, 78), held(:flat, to, 78)]) else []
+  expect (Answer.check(two_rooms(100), loveseat, :on, poses) is not none) == is_answer
+}
+
 test "directions give slides and turns, and leave out a door that's only looked into" {
   turned = Pose { x: 200, y: 75, attitude: Attitude { turn: 105 } }
   poses = steps_through([held(:flat, 100, 75), held(:flat, 300, 75), turned]) else []

@@ -3,7 +3,7 @@
 import ./blocks { Block, Cause, blocks_of }
 import ./home { Home }
 import ./pose { Pose, is_one_step }
-import ./sofa { Shape }
+import ./sofa { Shape, has_corners_in }
 import ./sweep { misses, obstructions }
 
 spec fn is_clear(blocks: [Block], doors_off: [Size], shape: Shape, from: Pose, to: Pose) -> Bool {
@@ -115,6 +115,12 @@ pub fn Route.standing(self) -> List<Block> {
 
 // The sofa has arrived when it's flat on the floor, and wholly inside the room that it's meant for.
 pub fn Route.has_arrived(self) -> Bool {
-  room = @home.rooms[@home.goal].rect()
-  @last().attitude.stance() == :flat and room.joined(@shape.footprint(@last())) == room
+  spec end = @poses[@poses.size - 1]
+  claim if result {
+    end.attitude.tip == 0
+      and end.attitude.roll == 0
+      and has_corners_in(@home.rooms[@home.goal], @shape, end)
+  }
+
+  @last().attitude.stance() == :flat and @shape.is_inside(@home.rooms[@home.goal], @last())
 }

@@ -1,6 +1,7 @@
 // A sofa's measurements, and the shape that they make.
 import json { Json }
 import ./blocks { mm_per_cm }
+import ./home { Area }
 import ./pose { Pose }
 import ./rect { Rect }
 import ./solid { Cuboid, Point }
@@ -99,4 +100,23 @@ pub fn Shape.footprint(self, pose: Pose) -> Rect {
   }
 
   footprint
+}
+
+pub spec fn has_corners_in(room: Area, shape: Shape, pose: Pose) -> Bool {
+  opaque
+  every piece in shape.pieces() {
+    every corner in shape.corners(piece, pose) {
+      10 * room.x <= corner.x < 10 * (room.x + room.width)
+        and 10 * room.y <= corner.y < 10 * (room.y + room.depth)
+    }
+  }
+}
+
+pub fn Shape.is_inside(self, room: Area, pose: Pose) -> Bool {
+  claim result == has_corners_in(room, self, pose)
+
+  @pieces().all(piece => {
+    @corners(piece, pose)
+      .all(it => room.rect().has(it.x.floor_div(mm_per_cm), it.y.floor_div(mm_per_cm)))
+  })
 }
