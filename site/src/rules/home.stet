@@ -1,5 +1,6 @@
 // A home as someone has measured it. Every length here is in centimeters.
 import json { Json }
+import ./measured_home { could_join, is_in_doorway, is_in_open_door, leads_to, wall_between }
 import ./rect { Rect, Side }
 
 pub const usual_wall = 12
@@ -57,19 +58,38 @@ Home is Json
 // The hole that a doorway makes in its wall, and the room that it leads to.
 pub data Opening { door: Size, beyond: Size, rect: Rect }
 
+pub spec fn is_cut_right(home: Home, opening: Opening) -> Bool {
+  door = home.doors.get(opening.door) else return false
+  beyond = home.rooms.get(opening.beyond) else return false
+  leads_to(home, door, beyond) and every x: Int {
+    every y: Int { opening.rect.has(x, y) == is_in_doorway(home, door, x, y) }
+  }
+}
+
+pub spec fn is_blind(home: Home, door: Door) -> Bool {
+  every room in home.rooms { not leads_to(home, door, room) }
+}
+
 // This is none unless there's a room on both sides of the whole width of the doorway.
 pub fn Home.opening(self, index: Size) -> Opening? {
+  claim match result {
+    some(opening) => opening.door == index and is_cut_right(self, opening)
+    none => is_blind(self, @doors[index])
+  }
+
   door = @doors[index]
   (room, side) = (@rooms[door.room].rect(), door.side)
-  from = room.span(side).0 + door.offset
-  along = (from, from + door.width)
-  if along.1 > room.span(side).1 { return none }
-  beyond = try @room_beyond(room, side, along)
+  beyond = try @room_beyond(door)
   through = (room.edge(side), @rooms[beyond].rect().edge(side.opposite()))
-  Opening { door: index, beyond, rect: Rect.on_wall(side, along, through) }
+  Opening { door: index, beyond, rect: Rect.on_wall(side, door.span(room), through) }
 }
 
 pub fn Home.openings(self) -> List<Opening> {
+  claim every opening in result { is_cut_right(self, opening) }
+  claim every index, door in @doors {
+    (any opening in result { opening.door == index }) or is_blind(self, door)
+  }
+
   var openings = List<Opening>()
   for index, _ in @doors {
     if @opening(index) is some(opening) { openings.push(opening) }
@@ -78,10 +98,36 @@ pub fn Home.openings(self) -> List<Opening> {
   openings
 }
 
-// The nearest room that lies behind all of this stretch of a wall.
-fn Home.room_beyond(self, room: Rect, side: Side, along: (Int, Int)) -> Size? {
+// Where the doorway begins and ends, along the wall of its room.
+fn Door.span(self, room: Rect) -> (Int, Int) {
+  from = room.span(@side).0 + @offset
+  (from, from + @width)
+}
+
+// The nearest room that lies behind all of the doorway.
+fn Home.room_beyond(self, door: Door) -> Size? {
+  claim match result {
+    some(index) => index < @rooms.size and leads_to(self, door, @rooms[index])
+    none => every other in @rooms { not could_join(@rooms[door.room], door, other) }
+  }
+
+  (room, side) = (@rooms[door.room].rect(), door.side)
+  spec own = @rooms[door.room]
+  along = door.span(room)
+  if along.1 > room.span(side).1 { return none }
   var nearest: Size? = none, least = thickest_wall + 1
   for index, other in @rooms {
+    invariant match nearest {
+      some(it) => it < index
+        and could_join(own, door, @rooms[it])
+        and least == wall_between(own, side, @rooms[it])
+      none => least == 81
+    }
+
+    invariant every i in 0..index {
+      if could_join(own, door, @rooms[i]) { least <= wall_between(own, side, @rooms[i]) }
+    }
+
     (from, to) = other.rect().span(side)
     thickness = (other.rect().edge(side.opposite()) - room.edge(side)) * side.outward()
     if 0 < thickness < least and from <= along.0 and along.1 <= to {
@@ -95,6 +141,12 @@ fn Home.room_beyond(self, room: Rect, side: Side, along: (Int, Int)) -> Size? {
 
 // Where a door stands when it's open, which is at a right angle to its wall and inside its frame.
 pub fn Home.leaf(self, index: Size) -> Rect? {
+  claim every x: Int {
+    every y: Int {
+      is_in_open_door(self, @doors[index], x, y) == (result is some(leaf) and leaf.has(x, y))
+    }
+  }
+
   door = @doors[index]
   hinge = try door.hinge
   hole = (try @opening(index)).rect

@@ -1,0 +1,111 @@
+// What a home's measurements mean, for the claims alone. This calls none of the page's code and
+// uses none of its constants, so that a slip there can't change what's claimed.
+//
+// (x, y) is the square centimeter with that top left corner.
+import ./blocks { Cause }
+import ./home { Area, Door, Home }
+import ./rect { Side }
+
+pub spec fn is_over(area: Area, x: Int, y: Int) -> Bool {
+  area.x <= x < area.x + area.width and area.y <= y < area.y + area.depth
+}
+
+// How far along a room's wall a spot is, from the wall's northern or western end.
+spec fn along_wall(room: Area, side: Side, x: Int, y: Int) -> Int {
+  if side is :north | :south { x - room.x } else { y - room.y }
+}
+
+// This is 0 in the wall's first centimeter, and negative on the room's side of it.
+spec fn into_wall(room: Area, side: Side, x: Int, y: Int) -> Int {
+  match side {
+    :north => room.y - 1 - y
+    :east => x - (room.x + room.width)
+    :south => y - (room.y + room.depth)
+    :west => room.x - 1 - x
+  }
+}
+
+pub spec fn wall_between(room: Area, side: Side, other: Area) -> Int {
+  match side {
+    :north => room.y - (other.y + other.depth)
+    :east => other.x - (room.x + room.width)
+    :south => other.y - (room.y + room.depth)
+    :west => room.x - (other.x + other.width)
+  }
+}
+
+// Both rooms run the whole width of the doorway, with a wall of up to 80 cm between them.
+pub spec fn could_join(room: Area, door: Door, other: Area) -> Bool {
+  (from, to) = (door.offset, door.offset + door.width)
+  0 < wall_between(room, door.side, other) <= 80
+    and if door.side is :north | :south {
+      to <= room.width and other.x <= room.x + from and room.x + to <= other.x + other.width
+    } else {
+      to <= room.depth and other.y <= room.y + from and room.y + to <= other.y + other.depth
+    }
+}
+
+// A doorway leads to the nearest room that it could.
+pub spec fn leads_to(home: Home, door: Door, beyond: Area) -> Bool {
+  room = home.rooms.get(door.room) else return false
+  could_join(room, door, beyond) and every other in home.rooms {
+    if could_join(room, door, other) {
+      wall_between(room, door.side, beyond) <= wall_between(room, door.side, other)
+    }
+  }
+}
+
+pub spec fn is_in_doorway(home: Home, door: Door, x: Int, y: Int) -> Bool {
+  opaque
+  room = home.rooms.get(door.room) else return false
+  door.offset <= along_wall(room, door.side, x, y) < door.offset + door.width
+    and any beyond in home.rooms {
+      leads_to(home, door, beyond)
+        and 0 <= into_wall(room, door.side, x, y) < wall_between(room, door.side, beyond)
+    }
+}
+
+// An open door takes the 4 cm of its doorway that are next to its hinges, and sticks out from the
+// wall by its own width.
+pub spec fn is_in_open_door(home: Home, door: Door, x: Int, y: Int) -> Bool {
+  opaque
+  room = home.rooms.get(door.room) else return false
+  hinge = door.hinge else return false
+  edge = if hinge == :near { door.offset } else { door.offset + door.width - 4 }
+  depth = into_wall(room, door.side, x, y)
+  edge <= along_wall(room, door.side, x, y) < edge + 4 and any beyond in home.rooms {
+    leads_to(home, door, beyond)
+      and if door.opens_inward {
+        -door.width <= depth < 0
+      } else {
+        0 <= depth - wall_between(room, door.side, beyond) < door.width
+      }
+  }
+}
+
+pub spec fn is_floor(home: Home, x: Int, y: Int) -> Bool {
+  (any room in home.rooms { is_over(room, x, y) })
+    or any door in home.doors { is_in_doorway(home, door, x, y) }
+}
+
+// Within 100 m of the plan's middle. No room reaches beyond 50 m.
+pub type Nearby = Int where -10_000 <= it < 10_000
+
+// The cubic centimeter that's z above (x, y).
+pub data Cube { x: Nearby, y: Nearby, z: Nearby }
+
+pub spec fn fills(home: Home, part: Cause, cube: Cube) -> Bool {
+  Cube { x, y, z } = cube
+  match part {
+    :wall => not is_floor(home, x, y)
+    :ceiling(index) =>
+      home.rooms.get(index) is some(room) and is_over(room, x, y) and z >= room.height
+    :lintel(index) =>
+      home.doors.get(index) is some(door) and is_in_doorway(home, door, x, y) and z >= door.height
+    :leaf(index) =>
+      home.doors.get(index) is some(door) and is_in_open_door(home, door, x, y) and z < door.height
+    :obstacle(index) => home.obstacles.get(index) is some(obstacle)
+      and is_over(obstacle, x, y)
+      and z < obstacle.height
+  }
+}
