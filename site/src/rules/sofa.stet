@@ -4,7 +4,7 @@ import ./blocks { mm_per_cm }
 import ./home { Area }
 import ./pose { Pose }
 import ./rect { Rect }
-import ./solid { Cuboid, Point }
+import ./solid { Cuboid, Point, is_in_any }
 import ./vector { Frame, Vector, corners_of }
 
 // The sofa is checked as if it were this many millimeters larger all round. That covers rounding
@@ -45,7 +45,34 @@ pub fn Sofa.problem(self) -> Text? {
 // it, y from back to front and z up. The space between the legs counts as solid.
 pub data Shape { base: Cuboid, back: Cuboid, leg_height: Int }
 
+// Whether a point is within `margin` millimeters of the sofa as it was measured. This uses none of
+// the page's code or constants, so that a slip there can't change what's claimed.
+spec fn is_near(sofa: Sofa, legs: Legs, point: Point, margin: Int) -> Bool {
+  lost = if legs == :off { sofa.height - sofa.height_without_legs } else { 0 }
+  (top, arms) = (10 * (sofa.height - lost), 10 * (sofa.arm_height - lost))
+  (from_back, from_bottom) = (point.y + 5 * sofa.depth, point.z + top / 2)
+  point.x.abs() <= 5 * sofa.length + margin
+    and -margin <= from_back <= 10 * sofa.depth + margin
+    and -margin <= from_bottom <= top + margin
+    and (from_bottom <= arms + margin or from_back <= 10 * sofa.back_thickness + margin)
+}
+
+// The parts are just the sofa, and the pieces are just the sofa with 2 mm all round.
+pub spec fn stands_for(shape: Shape, sofa: Sofa, legs: Legs) -> Bool {
+  opaque
+  (every point: Point {
+    is_in_any([shape.base, shape.back], point) == is_near(sofa, legs, point, 0)
+  })
+    and if shape.pieces() returns pieces {
+      every point: Point { is_in_any(pieces, point) == is_near(sofa, legs, point, 2) }
+    }
+}
+
 pub fn Sofa.shape(self, legs: Legs) -> Shape? {
+  claim if result is some(shape) { stands_for(shape, self, legs) }
+  claim (result is not none)
+    == (0 <= @height - @height_without_legs < @arm_height <= @height and @back_thickness <= @depth)
+
   if @problem() is not none { return none }
   height = if legs == :on { @height } else { @height_without_legs }
   (x, y, z) = (@length * mm_per_cm / 2, @depth * mm_per_cm / 2, height * mm_per_cm / 2)
@@ -83,6 +110,9 @@ pub fn Shape.pieces(self) -> List<Cuboid> {
 }
 
 pub fn Shape.corners(self, piece: Cuboid, pose: Pose) -> List<Point> {
+  // A piece with no corners would be clear of everything.
+  claim result.size == 8
+
   // Rounding comes before the move, so that the outline is the same wherever the sofa is.
   frame = @frame(Pose { ..pose, x: 0, y: 0 })
   corners_of(piece).map(corner => {

@@ -7,6 +7,14 @@ pub data Point { x: Int, y: Int, z: Int }
 // A box that's square to the walls. Its faces count as part of it.
 pub data Cuboid { low: Point, high: Point }
 
+pub spec fn is_in_any(cuboids: [Cuboid], point: Point) -> Bool {
+  any it in cuboids {
+    it.low.x <= point.x <= it.high.x
+      and it.low.y <= point.y <= it.high.y
+      and it.low.z <= point.z <= it.high.z
+  }
+}
+
 pub fn Cuboid.grown(self, by: Int) -> Cuboid {
   Cuboid {
     low: Point { x: @low.x - by, y: @low.y - by, z: @low.z - by },

@@ -67,6 +67,8 @@ pub fn Frame.toward(self, other: Frame, share: F64) -> Frame {
 
 // Bits 0, 1 and 2 of a corner's position in the list say whether its x, y and z are the high ones.
 pub fn corners_of(cuboid: Cuboid) -> List<Vector> {
+  claim result.size == 8
+
   (low, high) = (Vector.at(cuboid.low), Vector.at(cuboid.high))
   var corners = List<Vector>()
   for z in [low.z, high.z] {
