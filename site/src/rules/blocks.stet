@@ -49,11 +49,16 @@ pub spec fn is_blocked(blocks: [Block], part: Cause, cube: Cube) -> Bool {
   any block in blocks { block.cause == part and holds_cube(block.cuboid, cube) }
 }
 
-pub fn blocks_of(home: Home) -> List<Block> {
-  // Each wall, ceiling, lintel, door and obstacle has blocks wherever it is, and nowhere else.
-  claim every part: Cause {
-    every cube: Cube { is_blocked(result, part, cube) == fills(home, part, cube) }
+// Each wall, ceiling, lintel, door and obstacle has blocks wherever it is, and nowhere else.
+pub spec fn make_up(blocks: [Block], home: Home) -> Bool {
+  opaque
+  every part: Cause {
+    every cube: Cube { is_blocked(blocks, part, cube) == fills(home, part, cube) }
   }
+}
+
+pub fn blocks_of(home: Home) -> List<Block> {
+  claim make_up(result, home)
 
   wall_blocks(home) + ceiling_blocks(home) + door_blocks(home) + obstacle_blocks(home)
 }

@@ -5,6 +5,7 @@
 import ./blocks { Cause }
 import ./home { Area, Door, Home }
 import ./rect { Side }
+import ./solid { Cuboid, Point }
 
 pub spec fn is_over(area: Area, x: Int, y: Int) -> Bool {
   area.x <= x < area.x + area.width and area.y <= y < area.y + area.depth
@@ -93,6 +94,11 @@ pub type Nearby = Int where -10_000 <= it < 10_000
 
 // The cubic centimeter that's z above (x, y).
 pub data Cube { x: Nearby, y: Nearby, z: Nearby }
+
+pub spec fn in_millimeters(cube: Cube) -> Cuboid {
+  low = Point { x: 10 * cube.x, y: 10 * cube.y, z: 10 * cube.z }
+  Cuboid { low, high: Point { x: low.x + 10, y: low.y + 10, z: low.z + 10 } }
+}
 
 pub spec fn fills(home: Home, part: Cause, cube: Cube) -> Bool {
   Cube { x, y, z } = cube

@@ -1,15 +1,36 @@
 // The page can only replay a Route, and only this file can make one. So these claims cover the
 // search and steering by hand alike.
-import ./blocks { Block, Cause, blocks_of }
+import ./blocks { Block, Cause, blocks_of, holds_cube, is_blocked, make_up }
 import ./home { Home }
+import ./measured_home { Cube, fills, in_millimeters }
 import ./pose { Pose, is_one_step }
 import ./sofa { Shape, has_corners_in }
+import ./solid { Cuboid, is_apart, is_apart_from_any_part }
 import ./sweep { misses, obstructions }
+
+// The claims have these two in place of `Block.is_removed` and `is_one_step`, so that a slip in
+// those can't change what's claimed.
+spec fn is_listed(part: Cause, doors_off: [Size]) -> Bool {
+  any door in doors_off { part == :leaf(door) }
+}
+
+// Up to 3 cm each way, with one notch of one rotation. Or else, on end, with a roll and a turn that
+// cancel out.
+spec fn is_short(from: Pose, to: Pose) -> Bool {
+  (before, after) = (from.attitude, to.attitude)
+  turn = (after.turn - before.turn).floor_mod(120)
+  (tip, roll) = (after.tip - before.tip, after.roll - before.roll)
+  cancel_out = (before.tip == 30 and (turn + roll).floor_mod(120) == 0)
+    or (before.tip == -30 and (turn - roll).floor_mod(120) == 0)
+  (to.x - from.x).abs() <= 3
+    and (to.y - from.y).abs() <= 3
+    and (min(turn, 120 - turn) + tip.abs() + roll.abs() <= 1 or (tip == 0 and cancel_out))
+}
 
 spec fn is_clear(blocks: [Block], doors_off: [Size], shape: Shape, from: Pose, to: Pose) -> Bool {
   opaque
   every block in blocks {
-    block.is_removed(doors_off) or misses(shape, from, to, block)
+    is_listed(block.cause, doors_off) or misses(shape, from, to, block)
   }
 }
 
@@ -32,18 +53,45 @@ pub type Route {
   pub readonly doors_off: List<Size>,
   blocks: List<Block>,
 }
-  claim @blocks == blocks_of(@home)
+  claim @blocks == blocks_of(@home) and make_up(@blocks, @home)
   // The sofa touches nothing but the doors that are listed, where it starts or during any step.
   claim @poses.size > 0 and is_clear(@blocks, @doors_off, @shape, @poses[0], @poses[0])
   claim every i in 1..@poses.size {
     is_clear(@blocks, @doors_off, @shape, @poses[i - 1], @poses[i])
   }
   // It never jumps or flips.
-  claim every i in 1..@poses.size { is_one_step(@poses[i - 1], @poses[i]) }
+  claim every i in 1..@poses.size { is_short(@poses[i - 1], @poses[i]) }
   // No door is listed twice.
   claim every later in 0..@doors_off.size {
     every earlier in 0..later { @doors_off[earlier] != @doors_off[later] }
   }
+
+// The same rule with no blocks in it. During any step, each piece of the sofa keeps out of every
+// cubic centimeter that the measurements say is solid, unless that's in a door on the list.
+pub proof fn keeps_out_of_what_was_measured(
+  route: Route,
+  step: Size,
+  piece: Cuboid,
+  part: Cause,
+  cube: Cube,
+) {
+  require step < route.poses.size and route.shape.pieces().has(piece)
+  require fills(route.home, part, cube) and not is_listed(part, route.doors_off)
+
+  spec from = route.poses[max(step - 1, 0)]
+  spec corners = route.shape.corners(piece, from) + route.shape.corners(piece, route.poses[step])
+  claim is_apart(corners, in_millimeters(cube))
+
+  prove is_clear(route.blocks, route.doors_off, route.shape, from, route.poses[step])
+  prove is_blocked(route.blocks, part, cube)
+  prove every block in route.blocks {
+    if block.cause == part and holds_cube(block.cuboid, cube) {
+      is_apart(corners, in_millimeters(cube))
+    }
+  } by {
+    is_apart_from_any_part(corners, block.cuboid, in_millimeters(cube))
+  }
+}
 
 pub type Refusal = too_far | blocked(Cause)
 

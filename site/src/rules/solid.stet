@@ -103,6 +103,18 @@ pub proof fn nothing_between_touches(corners: [Point], weights: [Size], cuboid: 
   }
 }
 
+pub proof fn is_apart_from_any_part(corners: [Point], whole: Cuboid, part: Cuboid) {
+  require is_apart(corners, whole)
+  require whole.low.x <= part.low.x <= part.high.x <= whole.high.x
+  require whole.low.y <= part.low.y <= part.high.y <= whole.high.y
+  require whole.low.z <= part.low.z <= part.high.z <= whole.high.z
+  claim is_apart(corners, part)
+
+  prove every direction: Point {
+    start_along(direction, whole) <= start_along(direction, part)
+  }
+}
+
 proof fn blends_stay_short(
   direction: Point,
   corners: [Point],
