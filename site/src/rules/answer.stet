@@ -1,41 +1,59 @@
 // All that the page says about a route that arrives.
+import ./allowed { Allowed }
 import ./directions { Direction, directions_for }
 import ./gaps { Gap, gap_at }
 import ./home { Home }
 import ./pose { Pose }
 import ./route { Route }
-import ./sofa { Legs, Sofa, has_corners_in }
+import ./sofa { Legs, Sofa, has_corners_in, stands_for }
 import ./vector { Frame }
 
 // `gaps` has one for each pose of the route, and `tightest` is a position in both.
 pub type Answer {
   pub readonly route: Route,
+  pub readonly sofa: Sofa,
   pub readonly legs: Legs,
+  pub readonly allowed: Allowed,
   pub readonly gaps: List<Gap>,
   pub readonly tightest: Size,
   pub readonly directions: List<Direction>,
 }
+  claim stands_for(@route.shape, @sofa, @legs)
   // All of the sofa begins in the first room, and all of it ends in the last, lying flat.
   claim has_corners_in(@route.home.rooms[@route.home.start], @route.shape, @route.poses[0])
   claim has_corners_in(@route.home.rooms[@route.home.goal], @route.shape, @route.last())
   claim @route.last().attitude.tip == 0 and @route.last().attitude.roll == 0
+  // Nothing is done that wasn't allowed, not even part of the way.
+  claim @allowed.legs_off or @legs == :on
+  claim @allowed.doors_off or @route.doors_off.size == 0
+  claim @allowed.on_end or every pose in @route.poses { pose.attitude.tip == 0 }
+  claim @allowed.on_back or every pose in @route.poses { pose.attitude.roll == 0 }
   claim @gaps.size == @route.poses.size and @tightest < @gaps.size
   claim every gap in @gaps { @gaps[@tightest].millimeters <= gap.millimeters }
 
-// This is none unless the poses pass as a route, from the first room to the last.
-pub fn Answer.check(home: Home, sofa: Sofa, legs: Legs, poses: [Pose]) -> Answer? {
+// This is none unless the poses pass as a route that's allowed, from the first room to the last.
+pub fn Answer.check(
+  home: Home,
+  sofa: Sofa,
+  allowed: Allowed,
+  legs: Legs,
+  poses: [Pose],
+) -> Answer? {
   claim if result is some(answer) {
     answer.route.home == home
+      and answer.route.poses == poses
+      and (answer.sofa, answer.legs, answer.allowed) == (sofa, legs, allowed)
       and sofa.shape(answer.legs) == answer.route.shape
       and answer.route.has_arrived()
   }
 
   route = try Route.along(home, try sofa.shape(legs), poses)
   if not route.shape.is_inside(home.rooms[home.start], poses[0]) { return none }
-  if not route.has_arrived() { return none }
+  if not route.has_arrived() or not allowed.permits(route, legs) { return none }
   standing = route.standing()
   gaps = route.poses.map(pose => gap_at(standing, route.shape, pose))
-  Answer { route, legs, tightest: narrowest(gaps), gaps, directions: directions_for(home, poses) }
+  directions = directions_for(home, poses)
+  Answer { route, sofa, legs, allowed, tightest: narrowest(gaps), gaps, directions }
 }
 
 fn narrowest(gaps: [Gap]) -> Size {

@@ -6,7 +6,8 @@ import ./pose { Attitude, Stance, steps_through }
 fn held(stance: Stance, x: Int, y: Int) -> Pose { Pose { x, y, attitude: stance.attitude() } }
 
 fn answer_for(home: Home, waypoints: [Pose]) -> Answer {
-  Answer.check(home, loveseat, :on, steps_through(waypoints) else []) else panic("it arrives")
+  Answer.check(home, loveseat, Allowed {}, :on, steps_through(waypoints) else [])
+    else panic("it arrives")
 }
 
 test "the tightest moment is where the sofa first reaches the nearer side of the frame" {
@@ -40,18 +41,47 @@ test "a gap from corner to corner is measured on the slant" {
 }
 
 test "a route that stops short is no answer" {
-  expect Answer.check(two_rooms(100), loveseat, :on, [held(:flat, 125, 75)]) is none
+  expect Answer.check(two_rooms(100), loveseat, Allowed {}, :on, [held(:flat, 125, 75)]) is none
 }
 
 test "a sofa that's already in the last room is no answer, whatever the doorway" {
-  expect Answer.check(two_rooms(each(10, 100)), loveseat, :on, [held(:flat, 425, 75)]) is none
+  expect Answer.check(two_rooms(each(10, 100)), loveseat, Allowed {}, :on, [held(:flat, 425, 75)])
+    is none
 }
 
 test "an answer has all of the sofa in the first room, and then all of it in the last" {
   // The wall runs from 250 to 260, and the sofa reaches just over 80 from its middle.
   (from, to, is_answer) = each((169, 341, true), (170, 341, false), (169, 340, false))
   poses = steps_through([held(:flat, from, 78), held(:flat, to, 78)]) else []
-  expect (Answer.check(two_rooms(100), loveseat, :on, poses) is not none) == is_answer
+  expect (Answer.check(two_rooms(100), loveseat, Allowed {}, :on, poses) is not none) == is_answer
+}
+
+test "a route is refused just when it does the one thing that isn't allowed" {
+  (start, end) = (held(:flat, 125, 85), held(:flat, 425, 85))
+  routes: List<(Legs, List<Pose>)> = [
+    (:on, [start, Pose { ..start, attitude: Attitude { roll: 1 } }, start, end]),
+    (:on, [start, Pose { ..start, attitude: Attitude { tip: -1 } }, start, end]),
+    (:off, [start, end]),
+    (:on, [held(:flat, 125, 76), held(:flat, 425, 76)]),
+  ]
+
+  (done, banned) = (each(0..4), each(0..4))
+  allowed = Allowed {
+    on_back: banned != 0,
+    on_end: banned != 1,
+    legs_off: banned != 2,
+    doors_off: banned != 3,
+  }
+
+  (legs, waypoints) = routes[done]
+  answer = Answer.check(
+    two_rooms(110, hinge: :near),
+    loveseat,
+    allowed,
+    legs,
+    steps_through(waypoints) else [],
+  )
+  expect (answer is none) == (done == banned)
 }
 
 test "directions give slides and turns, and leave out a door that's only looked into" {

@@ -1,5 +1,6 @@
 // Decides what has to come off, and proposes a way in. Nothing in this folder is trusted, since a
 // proposal is only shown if it passes as a Route.
+import ../rules/allowed { Allowed }
 import ../rules/home { Home }
 import ../rules/pose { Pose, Stance, steps_through }
 import ../rules/route { Route }
@@ -12,14 +13,6 @@ import ./polish { polished }
 // Once there's a way, the search tries for one with this many millimeters to spare.
 const margins = [10, 25, 50]
 
-// What the movers are willing to do.
-pub data Allowed {
-  on_back: Bool = true,
-  on_end: Bool = true,
-  legs_off: Bool = true,
-  doors_off: Bool = true,
-}
-
 pub data Proposal { legs: Legs, poses: List<Pose> }
 
 data Job { home: Home, sofa: Sofa, stances: List<Stance> }
@@ -30,7 +23,7 @@ data Find { legs: Legs, doors_off: List<Size>, path: List<Pose> }
 // This starts with everything off that may come off, and puts back what it can. Doors go back
 // first, since they're more trouble than legs.
 export fn propose(home: Home, sofa: Sofa, allowed: Allowed) -> Proposal? {
-  job = Job { home, sofa, stances: allowed.stances() }
+  job = Job { home, sofa, stances: stances_for(allowed) }
   legs: Legs = if allowed.legs_off and sofa.leg_height() > 0 { :off } else { :on }
   var removable = List<Size>()
   for door, _ in home.doors {
@@ -49,10 +42,10 @@ export fn propose(home: Home, sofa: Sofa, allowed: Allowed) -> Proposal? {
   Proposal { legs: best.legs, poses: try steps_through(roomiest(quest, best.path)) }
 }
 
-fn Allowed.stances(self) -> List<Stance> {
+fn stances_for(allowed: Allowed) -> List<Stance> {
   var stances: List<Stance> = [:flat]
-  if @on_back { stances.push(:on_back) }
-  if @on_end { stances.push(:on_end) }
+  if allowed.on_back { stances.push(:on_back) }
+  if allowed.on_end { stances.push(:on_end) }
   stances
 }
 

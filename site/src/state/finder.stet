@@ -1,7 +1,8 @@
 // Runs the search, and keeps its outcome.
 import worker
+import ../rules/allowed { Allowed }
 import ../rules/answer { Answer }
-import ../search/search { Allowed }
+import ../search/search
 import ./entries
 import ./project { Project }
 import ./replay
@@ -51,7 +52,8 @@ task look_for_a_route {
   }
 
   if outcome is some(proposal)
-      and Answer.check(current.home, current.sofa, proposal.legs, proposal.poses) is some(checked) {
+      and Answer.check(current.home, current.sofa, limits, proposal.legs, proposal.poses)
+        is some(checked) {
     present(checked, current)
   } else {
     @latest_status = :not_found

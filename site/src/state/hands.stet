@@ -1,4 +1,5 @@
 // Steering the sofa by hand.
+import ../rules/allowed { Allowed }
 import ../rules/answer { Answer }
 import ../rules/blocks { Cause }
 import ../rules/pose { Stance }
@@ -101,12 +102,12 @@ pub fn set_legs(chosen: Legs) {
   start_over()
 }
 
-// Turns the moves into an answer, just as if the search had found them.
+// Turns the moves into an answer, just as if the search had found them. Its options don't apply.
 pub fn finish() {
   poses = @attempt?.poses else return
   carried_with: Legs = if project.sofa.leg_height() > 0 { @legs } else { :on }
   finder.present(
-    Answer.check(project.home, project.sofa, carried_with, poses) else return,
+    Answer.check(project.home, project.sofa, Allowed {}, carried_with, poses) else return,
     project.current,
   )
 }

@@ -1,7 +1,7 @@
 import icons { Icon }
+import ../rules/allowed { Allowed }
 import ../rules/answer { Answer }
 import ../rules/directions { place_of }
-import ../search/search { Allowed }
 import ../state/finder
 import ../state/project
 import ../state/replay
