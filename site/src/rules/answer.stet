@@ -29,7 +29,12 @@ pub type Answer {
   claim @allowed.on_end or every pose in @route.poses { pose.attitude.tip == 0 }
   claim @allowed.on_back or every pose in @route.poses { pose.attitude.roll == 0 }
   claim @gaps.size == @route.poses.size and @tightest < @gaps.size
+  // Each gap was measured at its own pose, from what's left of the home once the doors are off.
+  claim every i, pose in @route.poses {
+    identical(@gaps[i], gap_at(@route.standing(), @route.shape, pose))
+  }
   claim every gap in @gaps { @gaps[@tightest].millimeters <= gap.millimeters }
+  claim @directions == directions_for(@route.home, @route.poses)
 
 // This is none unless the poses pass as a route that's allowed, from the first room to the last.
 pub fn Answer.check(

@@ -158,6 +158,13 @@ pub fn Route.along(home: Home, shape: Shape, poses: [Pose]) -> Route? {
 
 // The blocks that are still there once the doors are off.
 pub fn Route.standing(self) -> List<Block> {
+  claim every part: Cause {
+    every cube: Cube {
+      is_blocked(result, part, cube)
+        == (fills(@home, part, cube) and not is_listed(part, @doors_off))
+    }
+  }
+
   @blocks.filter(block => not block.is_removed(@doors_off))
 }
 
