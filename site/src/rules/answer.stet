@@ -3,6 +3,7 @@ import ./allowed { Allowed }
 import ./directions { Direction, directions_for }
 import ./gaps { Gap, gap_at }
 import ./home { Home }
+import ./measured_home { has_door_hung }
 import ./pose { Pose }
 import ./route { Route }
 import ./sofa { Legs, Sofa, has_corners_in, stands_for }
@@ -19,6 +20,7 @@ pub type Answer {
   pub readonly directions: List<Direction>,
 }
   claim stands_for(@route.shape, @sofa, @legs)
+  claim every door in @route.doors_off { has_door_hung(@route.home, door) }
   // All of the sofa begins in the first room, and all of it ends in the last, lying flat.
   claim has_corners_in(@route.home.rooms[@route.home.start], @route.shape, @route.poses[0])
   claim has_corners_in(@route.home.rooms[@route.home.goal], @route.shape, @route.last())

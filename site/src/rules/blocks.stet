@@ -1,6 +1,6 @@
 // Turns a home into the solid blocks that a sofa has to keep out of.
 import ./home { Home, Opening, is_cut_right }
-import ./measured_home { Cube, fills, is_floor }
+import ./measured_home { Cube, fills, has_door_hung, is_floor }
 import ./rect { Rect, is_covered }
 import ./solid { Cuboid, Point }
 
@@ -57,8 +57,14 @@ pub spec fn make_up(blocks: [Block], home: Home) -> Bool {
   }
 }
 
+pub spec fn has_only_real_doors(blocks: [Block], home: Home) -> Bool {
+  every block in blocks {
+    if block.cause is :leaf(door) { has_door_hung(home, door) }
+  }
+}
+
 pub fn blocks_of(home: Home) -> List<Block> {
-  claim make_up(result, home)
+  claim make_up(result, home) and has_only_real_doors(result, home)
 
   wall_blocks(home) + ceiling_blocks(home) + door_blocks(home) + obstacle_blocks(home)
 }

@@ -1,5 +1,6 @@
 // A home as someone has measured it. Every length here is in centimeters.
 import json { Json }
+import ./labels { label, labels_differ }
 import ./measured_home { could_join, is_in_doorway, is_in_open_door, leads_to, wall_between }
 import ./rect { Rect, Side }
 
@@ -178,9 +179,11 @@ pub fn Home.obstacle_name(self, index: Size) -> Text {
   label(@obstacles.map(it => it.name), index, "Obstacle")
 }
 
-// A name that's blank or shared gets a number, so that two doors don't read as one listed twice.
-fn label(names: [Text], index: Size, fallback: Str) -> Text {
-  name = names[index].trim()
-  if name.is_empty() { return "{fallback} #{index + 1}" }
-  if names.count(other => other.trim() == name) > 1 { "{name} #{index + 1}" } else { name }
+pub proof fn no_two_doors_read_alike(home: Home, one: Size, other: Size) {
+  require one < other < home.doors.size
+  claim if home.door_name(one) returns first and home.door_name(other) returns second {
+    first != second
+  }
+
+  labels_differ(home.doors.map(it => it.name), one, other, "Door")
 }

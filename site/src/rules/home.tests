@@ -32,3 +32,10 @@ test "doors with the same name, or none, can be told apart" {
   home.doors.push(Door { ..home.doors[0], name: " " })
   expect [0, 1, 2].map(it => home.door_name(it)) == ["Den door #1", "Den door #2", "Door #3"]
 }
+
+test "so can one whose name is another's with its number" {
+  var home = two_rooms(80)
+  home.doors =
+    ["Door #2", each("", "Door"), "Door", "Door #7"].map(name => Door { ..home.doors[0], name })
+  expect [0, 1, 3].map(it => home.door_name(it)) == ["Door #2 #1", "Door #2", "Door #7"]
+}

@@ -84,6 +84,10 @@ pub spec fn is_in_open_door(home: Home, door: Door, x: Int, y: Int) -> Bool {
   }
 }
 
+pub spec fn has_door_hung(home: Home, index: Size) -> Bool {
+  home.doors.get(index) is some(door) and door.hinge is not none
+}
+
 pub spec fn is_floor(home: Home, x: Int, y: Int) -> Bool {
   (any room in home.rooms { is_over(room, x, y) })
     or any door in home.doors { is_in_doorway(home, door, x, y) }

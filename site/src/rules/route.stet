@@ -1,6 +1,6 @@
 // The page can only replay a Route, and only this file can make one. So these claims cover the
 // search and steering by hand alike.
-import ./blocks { Block, Cause, blocks_of, holds_cube, is_blocked, make_up }
+import ./blocks { Block, Cause, blocks_of, has_only_real_doors, holds_cube, is_blocked, make_up }
 import ./home { Home }
 import ./measured_home { Cube, fills, in_millimeters }
 import ./pose { Pose, is_one_step }
@@ -53,7 +53,9 @@ pub type Route {
   pub readonly doors_off: List<Size>,
   blocks: List<Block>,
 }
-  claim @blocks == blocks_of(@home) and make_up(@blocks, @home)
+  claim @blocks == blocks_of(@home)
+    and make_up(@blocks, @home)
+    and has_only_real_doors(@blocks, @home)
   // The sofa touches nothing but the doors that are listed, where it starts or during any step.
   claim @poses.size > 0 and is_clear(@blocks, @doors_off, @shape, @poses[0], @poses[0])
   claim every i in 1..@poses.size {
