@@ -1,14 +1,17 @@
+import random
+import ../search/plain_model { Air }
+import ./drawn { drawn_home, drawn_sofa }
 import ./fixtures { two_rooms }
 import ./home { Area }
 
+fn has_middle_of(block: Block, x: Int, y: Int, z: Int) -> Bool {
+  (low, high) = (block.cuboid.low, block.cuboid.high)
+  low.x < x * 10 + 5 < high.x and low.y < y * 10 + 5 < high.y and low.z < z * 10 + 5 < high.z
+}
+
 // What's solid in the middle of this cubic centimeter.
 fn causes_at(home: Home, x: Int, y: Int, z: Int) -> List<Cause> {
-  found = blocks_of(home).filter(block => {
-    (low, high) = (block.cuboid.low, block.cuboid.high)
-    low.x < x * 10 + 5 < high.x and low.y < y * 10 + 5 < high.y and low.z < z * 10 + 5 < high.z
-  })
-
-  found.map(block => block.cause)
+  blocks_of(home).filter(block => has_middle_of(block, x, y, z)).map(block => block.cause)
 }
 
 test "each block begins at the very centimeter that was measured" {
@@ -29,4 +32,20 @@ test "an obstacle is solid up to its own height" {
   home.obstacles.push(Area { name: "Radiator", x: 10, y: 0, width: 60, depth: 12, height: 70 })
   expect causes_at(home, 69, 11, 69) == [Cause.obstacle(0)]
   expect causes_at(home, 69, 11, 70) == []
+}
+
+test "the plain model finds air in the same places, next to the edges of blocks" (seed: u32) {
+  var rng = random.new(seed)
+  sofa = drawn_sofa(edit rng)
+  home = drawn_home(edit rng, sofa)
+  (air, blocks) = (Air(home, []), blocks_of(home))
+  corners = blocks.flat_map(block => [block.cuboid.low, block.cuboid.high])
+  for _ in 0..300 {
+    x = corners[rng.below(corners.size)].x / 10 - rng.below(2)
+    y = corners[rng.below(corners.size)].y / 10 - rng.below(2)
+    z = (corners[rng.below(corners.size)].z / 10 - rng.below(2)).clamp(0, 2000)
+    if max(x.abs(), y.abs()) > 5000 { continue }
+    expect air.has((F64(x) + 0.5, F64(y) + 0.5, F64(z) + 0.5))
+      != blocks.any(it => has_middle_of(it, x, y, z))
+  }
 }

@@ -1,7 +1,10 @@
+import random
+import ../search/places { starting_poses }
 import ../search/plain_model { stays_in_open_air }
+import ./drawn { drawn_home, drawn_sofa }
 import ./fixtures { loveseat, two_rooms, with_legs }
 import ./route { Refusal }
-import ./sofa { Sofa }
+import ./sofa { Legs, Sofa }
 
 fn on_the_porch() -> Route {
   Route(two_rooms(92, hinge: :near, ceiling: 175), with_legs(loveseat), Pose { x: 125, y: 75 })
@@ -36,4 +39,29 @@ test "no amount of shoving gets the sofa into a wall or the ceiling" (
   }
 
   expect stays_in_open_air(route.home, loveseat, :on, [], route.poses)
+}
+
+test "nor does dragging any sofa at the doorways and obstacles of any home" (
+  seed: u32,
+  legs: Legs,
+) {
+  set_time_limit(300s)
+  var rng = random.new(seed)
+  sofa = drawn_sofa(edit rng)
+  home = drawn_home(edit rng, sofa)
+  shape = sofa.shape(legs) else panic("the sofa is possible")
+  start = rng.choice(starting_poses(home, shape, Stance.all)) else return
+
+  // Otherwise a route that was steered from here couldn't be replayed.
+  expect shape.is_inside(home.rooms[home.start], start)
+
+  var route = Route(home, shape, start)
+  targets = home.openings().map(it => it.rect) + (home.obstacles + home.rooms).map(it => it.rect())
+  for target in rng.sample(targets, min(3, targets.size)) {
+    twist = Move.rotate(Rotation.all[rng.below(3)], 2 * rng.below(2) - 1)
+    make(edit route, twist, Stride { centimeters: 0, notches: rng.below(31) }) catch _ {}
+    slide_to(edit route, target.middle().0, target.middle().1) catch _ {}
+  }
+
+  expect stays_in_open_air(home, sofa, legs, [], route.poses)
 }

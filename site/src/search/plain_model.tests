@@ -1,10 +1,10 @@
 // A second opinion on routes, which shares no geometry with the page. It swings the sofa along true
 // arcs, and asks of points all over its edges and faces whether they're in open air.
-import ../rules/home { Home }
+import ../rules/home { Area, Door, Home }
 import ../rules/pose { Pose }
 import ../rules/sofa { Legs, Sofa }
 
-type Spot = (F64, F64, F64)
+pub type Spot = (F64, F64, F64)
 
 // Points on the sofa in centimeters from its middle, most closely spaced along its edges.
 fn skin(sofa: Sofa, legs: Legs) -> List<Spot> {
@@ -57,6 +57,101 @@ fn carried(spots: [Spot], from: Pose, to: Pose, share: F64) -> List<Spot> {
   )
 }
 
+// The space under a height, between two opposite corners on the plan.
+data Patch { from: (Int, Int), to: (Int, Int), height: Int }
+
+fn Patch.of(area: Area) -> Patch {
+  Patch {
+    from: (area.x, area.y),
+    to: (area.x + area.width, area.y + area.depth),
+    height: area.height,
+  }
+}
+
+fn is_between(value: F64, a: Int, b: Int) -> Bool { F64(min(a, b)) <= value < F64(max(a, b)) }
+
+fn Patch.is_under(self, spot: Spot) -> Bool {
+  is_between(spot.0, @from.0, @to.0) and is_between(spot.1, @from.1, @to.1)
+}
+
+// The place that's this far across a doorway, and this far out of its room.
+fn at_door(room: Area, door: Door, across: Int, out: Int) -> (Int, Int) {
+  match door.side {
+    :north => (room.x + door.offset + across, room.y - out)
+    :south => (room.x + door.offset + across, room.y + room.depth + out)
+    :west => (room.x - out, room.y + door.offset + across)
+    :east => (room.x + room.width + out, room.y + door.offset + across)
+  }
+}
+
+// Whether both sides of a doorway that's been dug this far are in the other room, or on its edge.
+fn reaches(room: Area, door: Door, out: Int, other: Area) -> Bool {
+  [0, Int(door.width)].all(across => {
+    (x, y) = at_door(room, door, across, out)
+    other.x <= x <= other.x + other.width and other.y <= y <= other.y + other.depth
+  })
+}
+
+// Digs a doorway a centimeter at a time, until it breaks into a room.
+fn dig(home: Home, door: Door) -> Int? {
+  room = home.rooms[door.room]
+  if not reaches(room, door, 0, room) { return none }
+  for out in 1..=80 {
+    if home.rooms.any(it => reaches(room, door, out, it) and not reaches(room, door, out - 1, it)) {
+      return out
+    }
+  }
+
+  none
+}
+
+pub type Air { open: List<Patch>, solid: List<Patch> }
+
+pub fn Air.new(home: Home, doors_off: [Size]) -> Air {
+  var air = Air { open: home.rooms.map(Patch.of), solid: home.obstacles.map(Patch.of) }
+  for index, door in home.doors {
+    (room, height) = (home.rooms[door.room], door.height)
+    wall = dig(home, door) else continue
+    air.open.push(Patch {
+      from: at_door(room, door, 0, 0),
+      to: at_door(room, door, door.width, wall),
+      height,
+    })
+
+    if door.hinge is none or doors_off.has(index) { continue }
+    (hinge, inner) = if door.hinge == :near { (0, 4) } else { (door.width, door.width - 4) }
+    (root, tip) = if door.opens_inward { (0, -door.width) } else { (wall, wall + door.width) }
+    air.solid.push(Patch {
+      from: at_door(room, door, hinge, root),
+      to: at_door(room, door, inner, tip),
+      height,
+    })
+  }
+
+  air
+}
+
+// Where rooms overlap, the lowest ceiling counts.
+pub fn Air.has(self, spot: Spot) -> Bool {
+  var is_indoors = false
+  for patch in @open {
+    if not patch.is_under(spot) { continue }
+    if spot.2 >= F64(patch.height) { return false }
+    is_indoors = true
+  }
+
+  is_indoors and not @solid.any(patch => patch.is_under(spot) and spot.2 < F64(patch.height))
+}
+
+// Where the sofa's skin is, part of the way through a step.
+pub fn skin_during(sofa: Sofa, legs: Legs, from: Pose, to: Pose, share: F64) -> List<Spot> {
+  carried(skin(sofa, legs), from, to, share)
+}
+
+pub fn is_in_room(room: Area, sofa: Sofa, legs: Legs, pose: Pose) -> Bool {
+  skin_during(sofa, legs, pose, pose, 0.0).all(spot => Patch.of(room).is_under(spot))
+}
+
 pub fn stays_in_open_air(
   home: Home,
   sofa: Sofa,
@@ -64,24 +159,12 @@ pub fn stays_in_open_air(
   doors_off: [Size],
   poses: [Pose],
 ) -> Bool {
-  open = home.rooms.map(room => (room.rect(), room.height))
-    + home.openings().map(opening => (opening.rect, home.doors[opening.door].height))
-  var solid = home.obstacles.map(obstacle => (obstacle.rect(), obstacle.height))
-  for index, door in home.doors {
-    if home.leaf(index) is some(leaf) and not doors_off.has(index) {
-      solid.push((leaf, door.height))
-    }
-  }
-
-  spots = skin(sofa, legs)
-  for i in 1..poses.size {
-    for (x, y, z) in [0.5, 1.0].flat_map(share => carried(spots, poses[i - 1], poses[i], share)) {
-      (column, row) = (x.floor().to_int_clamped(), y.floor().to_int_clamped())
-      if not open.any(((rect, height)) => rect.has(column, row) and z < F64(height)) {
+  (air, spots) = (Air(home, doors_off), skin(sofa, legs))
+  for i, pose in poses {
+    for share in [0.5, 1.0] {
+      if not carried(spots, poses[max(i - 1, 0)], pose, share).all(spot => air.has(spot)) {
         return false
       }
-
-      if solid.any(((rect, height)) => rect.has(column, row) and z < F64(height)) { return false }
     }
   }
 

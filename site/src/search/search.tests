@@ -1,16 +1,19 @@
 import random
+import ../rules/answer { Answer }
+import ../rules/drawn { drawn_home, drawn_sofa }
 import ../rules/examples { HomeExample, SofaExample }
 import ../rules/fixtures { loveseat, two_rooms }
 import ../rules/home { Area, Door, Length }
-import ./plain_model { stays_in_open_air }
+import ./plain_model { is_in_room, stays_in_open_air }
 
 // Searches, checks any route that's found, and says what it takes.
 fn outcome(home: Home, sofa: Sofa, allowed: Allowed = Allowed {}) -> Text {
   Proposal { legs, poses } = propose(home, sofa, allowed) else return "none"
-  route =
-    Route.along(home, sofa.shape(legs) else panic("it has a shape"), poses) else return "invalid"
-  if not route.has_arrived() { return "invalid" }
-  if not stays_in_open_air(home, sofa, legs, route.doors_off, poses) { return "invalid" }
+  route = Answer.check(home, sofa, allowed, legs, poses)?.route else return "refused"
+  is_sound = is_in_room(home.rooms[home.start], sofa, legs, poses[0])
+    and is_in_room(home.rooms[home.goal], sofa, legs, route.last())
+    and stays_in_open_air(home, sofa, legs, route.doors_off, poses)
+  if not is_sound { return "invalid" }
   "legs {legs.name}, doors [{route.doors_off.map(door => home.door_name(door)).join(", ")}]"
 }
 
@@ -137,4 +140,28 @@ test "two doors that both have to come off are each listed once" {
   home.doors.push(Door { ..home.doors[0], name: "Study door", room: 1 })
   home.goal = 2
   expect outcome(home, loveseat, allowed: never_upended) == "legs off, doors [Den door, Study door]"
+}
+
+fn drawn_outcome(seed: Int) -> Text {
+  var rng = random.new(seed)
+  sofa = drawn_sofa(edit rng)
+  home = drawn_home(edit rng, sofa)
+  allowed = Allowed {
+    on_back: rng.chance(0.7),
+    on_end: rng.chance(0.7),
+    legs_off: rng.chance(0.7),
+    doors_off: rng.chance(0.7),
+  }
+
+  outcome(home, sofa, allowed: allowed)
+}
+
+// Seeds for which there's a route with everything on, and for which something has to come off.
+const easy_seeds: List<Int> = [1, 3, 6, 7, 10, 11, 13, 15, 17, 21, 22, 25, 26, 27]
+const tight_seeds: List<Int> = [4, 20, 29, 38, 42, 44, 59, 68, 109, 402]
+
+test "routes for other sofas, through homes of other layouts, stay in open air" {
+  set_time_limit(300s)
+  seeds = easy_seeds + tight_seeds
+  expect drawn_outcome(seeds[each(0..seeds.size)]).starts_with("legs")
 }
