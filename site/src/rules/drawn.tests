@@ -1,6 +1,7 @@
 // Sofas and homes that are drawn at random.
 import random { Rng }
 import ./home { Area, Door, Hinge, Home }
+import ./pose { Attitude }
 import ./rect { Side }
 import ./sofa { Sofa }
 
@@ -17,6 +18,15 @@ pub fn drawn_sofa(edit rng: Rng) -> Sofa {
     height_without_legs: height - legs,
     arm_height: min(height, pick(edit rng, legs + 1, height + 15)),
     back_thickness: pick(edit rng, 1, depth / 2),
+  }
+}
+
+// It's often in one of the stances, and often tilted between them.
+pub fn drawn_attitude(edit rng: Rng) -> Attitude {
+  Attitude {
+    turn: rng.below(120),
+    tip: if rng.chance(0.3) { 0 } else { pick(edit rng, -40, 40).clamp(-30, 30) },
+    roll: pick(edit rng, -15, 45).clamp(0, 30),
   }
 }
 

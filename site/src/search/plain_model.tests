@@ -148,6 +148,26 @@ pub fn skin_during(sofa: Sofa, legs: Legs, from: Pose, to: Pose, share: F64) -> 
   carried(skin(sofa, legs), from, to, share)
 }
 
+// How far a spot is from the nearest point of the sofa.
+pub fn distance_from(sofa: Sofa, legs: Legs, pose: Pose, spot: Spot) -> F64 {
+  // The spot is measured along the three edges that meet at the skin's first corner.
+  (before, after) = (skin(sofa, legs), skin_during(sofa, legs, pose, pose, 0.0))
+  (x, y, z) = before[0]
+  [along, forward, up] = [(-x, y, z), (x, -y, z), (x, y, -z)].map(corner => {
+    edge = minus(after[before.find(corner) else panic("the skin has each corner")], after[0])
+    dot(minus(spot, after[0]), edge) / dot(edge, edge).sqrt()
+  }) else panic("there are three edges")
+
+  (length, depth, height) = (-2.0 * x, -2.0 * y, -2.0 * z)
+  from_base = outside(forward, depth).hypot(outside(up, height - F64(sofa.height - sofa.arm_height)))
+  from_back = outside(forward, F64(sofa.back_thickness)).hypot(outside(up, height))
+  outside(along, length).hypot(min(from_base, from_back))
+}
+
+fn outside(value: F64, size: F64) -> F64 { value - value.clamp(0.0, size) }
+fn minus(a: Spot, b: Spot) -> Spot { (a.0 - b.0, a.1 - b.1, a.2 - b.2) }
+fn dot(a: Spot, b: Spot) -> F64 { a.0 * b.0 + a.1 * b.1 + a.2 * b.2 }
+
 pub fn is_in_room(room: Area, sofa: Sofa, legs: Legs, pose: Pose) -> Bool {
   skin_during(sofa, legs, pose, pose, 0.0).all(spot => Patch.of(room).is_under(spot))
 }
