@@ -159,7 +159,8 @@ pub fn distance_from(sofa: Sofa, legs: Legs, pose: Pose, spot: Spot) -> F64 {
   }) else panic("there are three edges")
 
   (length, depth, height) = (-2.0 * x, -2.0 * y, -2.0 * z)
-  from_base = outside(forward, depth).hypot(outside(up, height - F64(sofa.height - sofa.arm_height)))
+  from_base =
+    outside(forward, depth).hypot(outside(up, height - F64(sofa.height - sofa.arm_height)))
   from_back = outside(forward, F64(sofa.back_thickness)).hypot(outside(up, height))
   outside(along, length).hypot(min(from_base, from_back))
 }
