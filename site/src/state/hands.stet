@@ -106,8 +106,6 @@ pub fn set_legs(chosen: Legs) {
 pub fn finish() {
   poses = @attempt?.poses else return
   carried_with: Legs = if project.sofa.leg_height() > 0 { @legs } else { :on }
-  finder.present(
-    Answer.check(project.home, project.sofa, Allowed {}, carried_with, poses) else return,
-    project.current,
-  )
+  checked = Answer.check(project.home, project.sofa, Allowed {}, carried_with, poses) else return
+  finder.present(checked)
 }
