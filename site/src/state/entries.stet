@@ -11,9 +11,6 @@ pub var untaken = Typing()
 pub live first_refused: Measurement? =
   @untaken.entries.first_where(it => it.reading is :refused(_))?.measurement
 
-// Whether every field holds the number that's in use.
-pub live agree = @untaken.agrees_with(project.current)
-
 pub fn of(measurement: Measurement) -> Entry? { @untaken.entry(measurement) }
 
 pub fn type_in(measurement: Measurement, text: Str) {

@@ -1,4 +1,5 @@
 // Steering the sofa by hand.
+import ../outcomes/attempt { Attempt }
 import ../rules/allowed { Allowed }
 import ../rules/answer { Answer }
 import ../rules/blocks { Cause }
@@ -6,55 +7,33 @@ import ../rules/pose { Stance }
 import ../rules/route { Refusal, Route }
 import ../rules/sofa { Legs }
 import ../rules/steering { Move, Stride, make, slide_to, step_toward }
-import ../search/places { starting_poses }
 import ./entries
 import ./finder
-import ./project { Project }
+import ./project
 
 pub var legs = Legs.on
 
 // Which of the starting poses to begin from.
 var facing: Size = 0
 
-// The moves so far, and what stopped the latest one. They only count for the measurements that they
-// were made with.
-var steered: Route? = none
-var stopped_by: Cause? = none
-var steered_for: Project? = none
+var steered: Attempt? = none
 
 // While the sofa is being dragged, this is how far its middle is from the pointer.
 var grip: (Int, Int)? = none
 
-live is_current = @steered_for == project.current
-live unmoved = route_from_start(project.current, @legs, @facing)
+live is_current = @steered?.about == project.current
+live unmoved = Attempt.begin(project.current, @legs, @facing)
+live latest = if @is_current { @steered } else { @unmoved }
 
-pub live attempt: Route? = if not entries.agree {
-  none
-} else if @is_current {
-  @steered
-} else {
-  @unmoved
-}
-
-pub live obstruction: Cause? = if @is_current { @stopped_by } else { none }
+pub live attempt: Route? = @latest?.route(project.current, entries.untaken)
+pub live obstruction: Cause? = @latest?.stopped_by
 pub live is_dragging = @grip is not none
 
-fn route_from_start(current: Project, wanted_legs: Legs, choice: Size) -> Route? {
-  shape = try current.sofa.shape(wanted_legs)
-  starts = starting_poses(current.home, shape, Stance.all)
-  if starts.is_empty() { return none }
-  Route(current.home, shape, starts[choice % starts.size]) catch _ { return none }
-}
-
 fn change(extend: fn(edit Route) fails Refusal) {
-  var changed = @attempt else return
-  @stopped_by = none
-  extend(edit changed) catch refusal {
-    if refusal is :blocked(cause) { @stopped_by = cause }
-  }
-
+  if @attempt is none { return }
+  var changed = @latest else return
+  changed.change(extend)
   @steered = changed
-  @steered_for = project.current
 }
 
 pub fn steer(move: Move, stride: Stride) {
@@ -89,7 +68,7 @@ pub fn let_go() { @grip = none }
 
 pub fn start_over() {
   carry.stop()
-  @steered_for = none
+  @steered = none
 }
 
 pub fn face_another_way() {

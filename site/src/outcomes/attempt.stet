@@ -1,0 +1,43 @@
+// A route that's being steered by hand. Like a verdict, it only counts for the measurements that it
+// was made with, and the page can only get it by giving those and the fields' text.
+import ../editing/typing { Typing, says_the_same }
+import ../rules/blocks { Cause }
+import ../rules/pose { Stance }
+import ../rules/route { Refusal, Route }
+import ../rules/sofa { Legs, stands_for }
+import ../search/places { starting_poses }
+import ../state/project { Project }
+
+// `stopped_by` is what stopped the latest move.
+pub type Attempt {
+  pub readonly about: Project,
+  legs: Legs,
+  so_far: Route,
+  pub readonly stopped_by: Cause? = none,
+}
+  claim @so_far.home == @about.home and stands_for(@so_far.shape, @about.sofa, @legs)
+
+// `facing` picks one of the starting poses. This is none if the sofa has nowhere to start.
+pub fn Attempt.begin(about: Project, legs: Legs, facing: Size) -> Attempt? {
+  shape = try about.sofa.shape(legs)
+  starts = starting_poses(about.home, shape, Stance.all)
+  if starts.is_empty() { return none }
+  so_far = Route(about.home, shape, starts[facing % starts.size]) catch _ { return none }
+  Attempt { about, legs, so_far }
+}
+
+pub fn Attempt.change(edit self, extend: fn(edit Route) fails Refusal) {
+  @stopped_by = none
+  extend(edit @so_far) catch refusal {
+    if refusal is :blocked(cause) { @stopped_by = cause }
+  }
+}
+
+pub fn Attempt.route(self, current: Project, typing: Typing) -> Route? {
+  claim (result is not none) == (@about == current and says_the_same(typing, current))
+  claim if result is some(route) {
+    route.home == current.home and stands_for(route.shape, current.sofa, @legs)
+  }
+
+  if @about == current and typing.agrees_with(current) { @so_far } else { none }
+}
