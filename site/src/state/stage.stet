@@ -6,6 +6,7 @@ import ../rules/gaps { Gap, gap_at }
 import ../rules/route { Route }
 import ../rules/vector { Vector }
 import ../search/places { starting_poses }
+import ./entries
 import ./finder
 import ./hands
 import ./project { Project }
@@ -42,6 +43,17 @@ pub live overlay = if @section == :by_hand {
   overlay_of(answer.route, answer.gaps[answer.tightest], "Tightest: ")
 } else {
   Overlay {}
+}
+
+// The proofs stop short of the page's vars, so these are checked after every event in every test.
+tested claim if finder.found is some(answer) {
+  answer.route.home == project.home and answer.sofa == project.sofa
+}
+
+tested claim if hands.attempt is some(route) { route.home == project.home }
+
+tested claim if entries.first_refused is not none {
+  finder.status == :unasked and hands.attempt is none and @overlay == Overlay {}
 }
 
 fn overlay_of(route: Route, gap: Gap, prefix: Str) -> Overlay {

@@ -58,6 +58,20 @@ test "a failed search says only that no route was found" {
   expect tab.count(css("#checked")) == 0
 }
 
+fn pictures(tab: BrowserTab) -> (Int, List<F64>) { (tab.count(css("figure *")), drawn_sofa(tab)) }
+
+test "a failed search adds one sentence to the page, and leaves nothing of an earlier route" {
+  tab = open_flat_squeeze()
+  tab.click("Take doors off their hinges")
+  (above, introduction) = tab.screen().cut_text("Find out before you pay for it.")
+  below = introduction?.cut_text("The search may").1 else panic("the options are shown")
+  find_a_way(tab)
+  expect tab.screen() == "{above}No route was found.\nThe search may{below}"
+  drawn = pictures(tab)
+  tab.reload()
+  expect pictures(tab) == drawn
+}
+
 test "a route goes when the home changes, and comes back with Undo" {
   tab = open_flat_squeeze()
   tab.click("Examples")
