@@ -185,5 +185,6 @@ pub proof fn no_two_doors_read_alike(home: Home, one: Size, other: Size) {
     first != second
   }
 
+  // This is true of any list of names.
   labels_differ(home.doors.map(it => it.name), one, other, "Door")
 }

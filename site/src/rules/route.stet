@@ -84,7 +84,6 @@ pub proof fn keeps_out_of_what_was_measured(
   spec corners = route.shape.corners(piece, from) + route.shape.corners(piece, route.poses[step])
   claim is_apart(corners, in_millimeters(cube))
 
-  prove is_clear(route.blocks, route.doors_off, route.shape, from, route.poses[step])
   prove is_blocked(route.blocks, part, cube)
   prove every block in route.blocks {
     if block.cause == part and holds_cube(block.cuboid, cube) {

@@ -109,10 +109,6 @@ pub proof fn is_apart_from_any_part(corners: [Point], whole: Cuboid, part: Cuboi
   require whole.low.y <= part.low.y <= part.high.y <= whole.high.y
   require whole.low.z <= part.low.z <= part.high.z <= whole.high.z
   claim is_apart(corners, part)
-
-  prove every direction: Point {
-    start_along(direction, whole) <= start_along(direction, part)
-  }
 }
 
 proof fn blends_stay_short(
