@@ -19,24 +19,39 @@ It's written in Stet, whose pages are experimental, and has only been tried in C
 
 **A route never passes through a wall, or tips the sofa where there's no room.** The search only proposes. The page can only replay a `Route` (rules/route.stet), which checks each step, and steering by hand builds one too.
 
-- *Proved:* the boxes that stand for the sofa touch none of the blocks that stand for the home, other than the listed doors. That holds at the start and all through each step, with each corner moving in a straight line, as it does in the replay. Every step has passed the test for being a short one. The walls cover every square centimeter within 100 m that isn't a room or a doorway.
-- *Only tested:* turning measurements into those boxes and blocks, working out the corners of a rotated sofa, what counts as a short step, and the drawing. A separate, plain model follows routes along true arcs and checks points on the sofa against the rooms. It's also only tested that a route goes from the screen when a measurement changes.
+- *Proved:* the blocks that stand for the home fill just the cubic centimeters, within 100 m, that its measurements give to each wall, ceiling, lintel, open door and obstacle. The boxes that stand for the sofa are just the measured sofa, with 2 mm all round.
+- *Proved:* the boxes touch none of the blocks, other than the listed doors. That holds at the start and all through each step, with each corner moving in a straight line, as it does in the replay. A step slides at most 3 cm each way and rotates at most 3°, or else trades a roll for an equal turn while the sofa is on end.
+- *Only tested:* where a box's corners are once it's rotated and moved, which takes sines and cosines, that the 2 mm cover the arcs that they really follow, that such a trade doesn't move the sofa, and the drawing.
 
-**A failed search says only that no route was found.** A failure carries no reason and no partial route. What the page then shows is *only tested*, and so is the search's skill at finding routes.
+**An answer goes all the way, and does only what was allowed.**
+
+- *Proved:* every corner of the sofa begins in the first room and ends in the last, with the sofa flat. A search's answer doesn't take off legs or doors, or tip or roll the sofa at all, unless it was given that option. The options don't apply to steering by hand.
+- *Only tested:* that the checkboxes set those options, and that changing one clears the verdict.
+
+**A failed search says only that no route was found.**
+
+- *Proved:* a failure keeps only the measurements that were asked about. It has no reason, no part of a route and no earlier answer for the page to show. A proposal that breaks a rule above is the same failure.
+- *Only tested:* the words, and that nothing else appears on the screen.
 
 **Every door removed for the route is listed exactly once.**
 
-- *Proved:* a route's list has no door twice, and the sofa clears every door that isn't on it. In an answer, each entry is a door among the home's blocks.
+- *Proved:* a route's list has no door twice, and the sofa clears every door that isn't on it. In an answer, each entry is a doorway of the home that has a door in it. No two doors are given the same name, letter for letter.
 - *Only tested:* a door that isn't in the way stays on, and the page prints the list.
 
-**No verdict or route shows while a field holds something other than the number in use.**
+**No verdict or route shows for other measurements, or while a field holds something other than the number in use.**
 
+- *Proved:* the page can only get a verdict, an answer or a steered route (outcomes/) by giving the measurements and the text that's been typed. It gets one just when it's about that home and sofa, no text is refused, and all of it reads as the numbers in use. Typing keeps the new text, and every other field's.
 - *Proved:* a number that's taken becomes exactly that measurement. One outside the range that the field gives is never taken, and one inside it always is, other than for a wall's thickness. That a wall has come out as thick as was asked is checked on every call.
-- *Only tested:* what those ranges are, reading text as a number, holding back the search, steering and the verdict, and all that's under "Refused text" below. One test tries bad and good text in every field that it finds on the page.
+- *Only tested:* that the page gives the current measurements and text, and draws what it gets. So are the ranges, reading text as a number, and all that's under "Refused text" below. One test tries bad and good text in every field that it finds on the page, and another compares random orders of edits, searches and Undo with a small model.
 
-It's also *proved* that the tightest moment has the smallest of the measured gaps. Measuring them is *only tested*, and is done at the end of each step, so the sofa may pass nearer during one.
+**The tightest moment is marked.**
 
-The proofs are about calls that return. They don't rule out a panic, after which no new route is shown.
+- *Proved:* each pose of an answer has the gap that was measured at that pose, with the listed doors off, and the tightest moment has the smallest. The directions are made from the same poses.
+- *Only tested:* measuring a gap, and wording the directions. Gaps are measured at the end of each step, so the sofa may pass nearer during one.
+
+What the measurements mean is written out for the claims, in rules/measured_home.stet and in `is_near` in rules/sofa.stet. The tests have a plain model of their own (search/plain_model.tests), which digs its own doorways and swings the sofa along true arcs. It's compared with the blocks, corners, gaps and routes for homes and sofas that are drawn at random. None of these calls the page's code, and they have to stay that way.
+
+That a good route is accepted is *only tested*, and so is the search's skill at finding one. The proofs are about calls that return. They don't rule out a panic, after which no new route is shown.
 
 ## Refused text
 
@@ -50,7 +65,7 @@ The proofs are about calls that return. They don't rule out a panic, after which
 
 - Lengths are whole centimeters. Walls are square to each other, and there are no stairs. The starting place is a room too, so draw a large one for outdoors.
 - The sofa is rigid: a base as high as its arms, with a back on it. The space between its legs counts as solid. It needs more than 2 mm all round, so an exact fit is refused.
-- Its lowest point stays at the floor, so it isn't lifted over things. It has arrived once it's flat and wholly inside the last room.
+- Its lowest point stays at the floor, so it isn't lifted over things. It starts flat if there's room, and otherwise already on its back or on end. It has arrived once it's flat and wholly inside the last room.
 - A door that's on is 4 cm thick, and stands open at a right angle inside its frame.
 - The search works in steps of 1 cm and 3°, tips and rolls the sofa only while it's square to the walls, and gives up on a very large plan. So it can miss a route. It takes off legs before doors, and takes nothing off just to gain room. It took 3 seconds on the first example, and about 40 on a cramped house of nine rooms.
 
@@ -62,7 +77,8 @@ It's all in site/src.
 |-|-|
 | rules/ | The home, the sofa, routes and answers, and the claims about them |
 | search/ | The search, which runs as Wasm in a worker |
-| editing/ | What drags and new measurements do to a plan, and the claims about taking a number |
+| editing/ | What drags and new measurements do to a plan, and the claims about typing and taking a number |
+| outcomes/ | A verdict and a steered route, and the claims about when they may be shown |
 | drawing/ | The geometry of the two pictures |
 | state/ | The page's vars |
 | views/ | Its markup and styles |
