@@ -56,6 +56,13 @@ test "it isn't upended under a ceiling that clears its length but not its diagon
   expect outcome(two_rooms(66, ceiling: 170), loveseat) == "none"
 }
 
+test "nor does it begin on end there, because the first room is too short for it to lie in" {
+  set_time_limit(120s)
+  var home = two_rooms(66)
+  home.rooms[0] = Area { ..home.rooms[0], x: 95, width: 155, height: 163 }
+  expect outcome(home, Sofa { ..loveseat, length: each(150, 160) }) == "none"
+}
+
 test "the first example needs its legs and one door off" {
   set_time_limit(300s)
   expect outcome(HomeExample.apartment.home(), SofaExample.three_seater.sofa())
