@@ -4,7 +4,7 @@ import ../editing/typing { Typing, says_the_same }
 import ../rules/blocks { Cause }
 import ../rules/pose { Stance }
 import ../rules/route { Refusal, Route }
-import ../rules/sofa { Legs, stands_for }
+import ../rules/sofa { Legs, has_corners_in, stands_for }
 import ../search/places { starting_poses }
 import ../state/project { Project }
 
@@ -16,6 +16,9 @@ pub type Attempt {
   pub readonly stopped_by: Cause? = none,
 }
   claim @so_far.home == @about.home and stands_for(@so_far.shape, @about.sofa, @legs)
+  // It begins as an answer has to: flat, and all in the first room.
+  claim @so_far.poses[0].attitude.tip == 0 and @so_far.poses[0].attitude.roll == 0
+  claim has_corners_in(@about.home.rooms[@about.home.start], @so_far.shape, @so_far.poses[0])
 
 // `facing` picks one of the starting poses. This is none if the sofa has nowhere to start.
 pub fn Attempt.begin(about: Project, legs: Legs, facing: Size) -> Attempt? {

@@ -21,9 +21,11 @@ pub type Answer {
 }
   claim stands_for(@route.shape, @sofa, @legs)
   claim every door in @route.doors_off { has_door_hung(@route.home, door) }
-  // All of the sofa begins in the first room, and all of it ends in the last, lying flat.
+  // All of the sofa begins in the first room, and all of it ends in the last. It's flat in both, so
+  // whatever tipping it needs is among the steps that are checked.
   claim has_corners_in(@route.home.rooms[@route.home.start], @route.shape, @route.poses[0])
   claim has_corners_in(@route.home.rooms[@route.home.goal], @route.shape, @route.last())
+  claim @route.poses[0].attitude.tip == 0 and @route.poses[0].attitude.roll == 0
   claim @route.last().attitude.tip == 0 and @route.last().attitude.roll == 0
   // Nothing is done that wasn't allowed, not even part of the way.
   claim @allowed.legs_off or @legs == :on
