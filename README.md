@@ -25,7 +25,7 @@ It's written in Stet, whose pages are experimental, and has only been tried in C
 
 **An answer goes all the way, and does only what was allowed.**
 
-- *Proved:* every corner of the sofa begins in the first room and ends in the last, with the sofa flat. A search's answer doesn't take off legs or doors, or tip or roll the sofa at all, unless it was given that option. The options don't apply to steering by hand.
+- *Proved:* every corner of the sofa begins in the first room and ends in the last, with the sofa flat both times. A search's answer doesn't take off legs or doors, or tip or roll the sofa at all, unless it was given that option. The options don't apply to steering by hand.
 - *Only tested:* that the checkboxes set those options, and that changing one clears the verdict.
 
 **A failed search says only that no route was found.**
@@ -65,7 +65,7 @@ That a good route is accepted is *only tested*, and so is the search's skill at 
 
 - Lengths are whole centimeters. Walls are square to each other, and there are no stairs. The starting place is a room too, so draw a large one for outdoors.
 - The sofa is rigid: a base as high as its arms, with a back on it. The space between its legs counts as solid. It needs more than 2 mm all round, so an exact fit is refused.
-- Its lowest point stays at the floor, so it isn't lifted over things. It starts flat if there's room, and otherwise already on its back or on end. It has arrived once it's flat and wholly inside the last room.
+- Its lowest point stays at the floor, so it isn't lifted over things. It starts flat and square to the walls of the first room, with every door on, and there's no route if it can't. It has arrived once it's flat and wholly inside the last room.
 - A door that's on is 4 cm thick, and stands open at a right angle inside its frame.
 - The search works in steps of 1 cm and 3°, tips and rolls the sofa only while it's square to the walls, and gives up on a very large plan. So it can miss a route. It takes off legs before doors, and takes nothing off just to gain room. It took 3 seconds on the first example, and about 40 on a cramped house of nine rooms.
 

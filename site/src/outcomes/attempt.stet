@@ -2,7 +2,6 @@
 // was made with, and the page can only get it by giving those and the fields' text.
 import ../editing/typing { Typing, says_the_same }
 import ../rules/blocks { Cause }
-import ../rules/pose { Stance }
 import ../rules/route { Refusal, Route }
 import ../rules/sofa { Legs, has_corners_in, stands_for }
 import ../search/places { starting_poses }
@@ -23,9 +22,10 @@ pub type Attempt {
 // `facing` picks one of the starting poses. This is none if the sofa has nowhere to start.
 pub fn Attempt.begin(about: Project, legs: Legs, facing: Size) -> Attempt? {
   shape = try about.sofa.shape(legs)
-  starts = starting_poses(about.home, shape, Stance.all)
+  starts = starting_poses(about.home, shape)
   if starts.is_empty() { return none }
   so_far = Route(about.home, shape, starts[facing % starts.size]) catch _ { return none }
+  if not so_far.begins_flat_in_first_room() { panic("a starting pose is flat in the first room") }
   Attempt { about, legs, so_far }
 }
 

@@ -57,7 +57,7 @@ pub fn Answer.check(
   }
 
   route = try Route.along(home, try sofa.shape(legs), poses)
-  if not route.shape.is_inside(home.rooms[home.start], poses[0]) { return none }
+  if not route.begins_flat_in_first_room() { return none }
   if not route.has_arrived() or not allowed.permits(route, legs) { return none }
   standing = route.standing()
   gaps = route.poses.map(pose => gap_at(standing, route.shape, pose))

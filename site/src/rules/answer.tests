@@ -56,6 +56,14 @@ test "an answer has all of the sofa in the first room, and then all of it in the
   expect (Answer.check(two_rooms(100), loveseat, Allowed {}, :on, poses) is not none) == is_answer
 }
 
+test "a route that begins with the sofa already tipped is no answer" {
+  stance = each(Stance.flat, Stance.on_back, Stance.on_end)
+  poses =
+    steps_through([held(stance, 125, 85), held(stance, 425, 85), held(:flat, 425, 85)]) else []
+  expect (Answer.check(two_rooms(110), loveseat, Allowed {}, :on, poses) is none)
+    == (stance != :flat)
+}
+
 test "a route is refused just when it does the one thing that isn't allowed" {
   (start, end) = (held(:flat, 125, 85), held(:flat, 425, 85))
   routes: List<(Legs, List<Pose>)> = [

@@ -169,6 +169,10 @@ pub fn Route.standing(self) -> List<Block> {
   @blocks.filter(block => not block.is_removed(@doors_off))
 }
 
+pub fn Route.begins_flat_in_first_room(self) -> Bool {
+  @poses[0].attitude.stance() == :flat and @shape.is_inside(@home.rooms[@home.start], @poses[0])
+}
+
 // The sofa has arrived when it's flat on the floor, and wholly inside the room that it's meant for.
 pub fn Route.has_arrived(self) -> Bool {
   spec end = @poses[@poses.size - 1]

@@ -50,7 +50,7 @@ test "nor does dragging any sofa at the doorways and obstacles of any home" (
   sofa = drawn_sofa(edit rng)
   home = drawn_home(edit rng, sofa)
   shape = sofa.shape(legs) else panic("the sofa is possible")
-  start = rng.choice(starting_poses(home, shape, Stance.all)) else return
+  start = rng.choice(starting_poses(home, shape)) else return
 
   // Otherwise a route that was steered from here couldn't be replayed.
   expect shape.is_inside(home.rooms[home.start], start)

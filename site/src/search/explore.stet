@@ -33,7 +33,7 @@ pub fn Quest.new(home: Home, shape: Shape, stances: [Stance], doors_off: [Size])
     },
     bounds: home.bounds(),
     stances,
-    starts: starting_poses(home, shape, stances),
+    starts: starting_poses(home, shape),
     goal: home.rooms[home.goal].rect(),
   }
 }

@@ -1,7 +1,7 @@
 // Where the sofa can be set down in a room.
 import ../rules/blocks { blocks_of }
 import ../rules/home { Home }
-import ../rules/pose { Attitude, Pose, Stance, full_turn, quarter_turn }
+import ../rules/pose { Attitude, Pose, full_turn, quarter_turn }
 import ../rules/rect { Rect }
 import ../rules/sofa { Shape }
 import ./barriers { Run, Space, free_runs }
@@ -40,22 +40,18 @@ fn nearest_middle(space: Space, room: Rect, attitude: Attitude) -> Pose? {
   places.min_by(place => (place.x - middle_x).abs() + (place.y - middle_y).abs())
 }
 
-// The ways that the sofa can wait in the first room, square to its walls. It's flat if there's room
-// for that, and otherwise in the first of the stances for which there is.
-pub fn starting_poses(home: Home, shape: Shape, stances: [Stance]) -> List<Pose> {
+// The ways that the sofa can wait in the first room, flat and square to its walls.
+pub fn starting_poses(home: Home, shape: Shape) -> List<Pose> {
   var space = Space { blocks: blocks_of(home), shape }
   room = home.rooms[home.start].rect()
-  for stance in stances {
-    for margin in [elbow_room, 0] {
-      space.margin = margin
-      var poses = List<Pose>()
-      for turn in 0..full_turn by quarter_turn {
-        attitude = Attitude { ..stance.attitude(), turn }
-        if nearest_middle(space, room, attitude) is some(pose) { poses.push(pose) }
-      }
-
-      if not poses.is_empty() { return poses }
+  for margin in [elbow_room, 0] {
+    space.margin = margin
+    var poses = List<Pose>()
+    for turn in 0..full_turn by quarter_turn {
+      if nearest_middle(space, room, Attitude { turn }) is some(pose) { poses.push(pose) }
     }
+
+    if not poses.is_empty() { return poses }
   }
 
   []

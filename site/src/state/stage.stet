@@ -1,7 +1,7 @@
 // Which part of the page is open, and what the two pictures show.
 import ../drawing/bricks { Brick }
 import ../drawing/upholstery { sofa_bricks }
-import ../rules/pose { Pose, Stance }
+import ../rules/pose { Pose }
 import ../rules/gaps { Gap, gap_at }
 import ../rules/route { Route }
 import ../rules/vector { Vector }
@@ -70,6 +70,6 @@ pub fn swap_pictures() { @is_plan_large = not @is_plan_large }
 
 fn waiting_sofa(current: Project) -> List<Brick> {
   shape = current.sofa.shape(:on) else return []
-  pose = starting_poses(current.home, shape, Stance.all).first() else return []
+  pose = starting_poses(current.home, shape).first() else return []
   sofa_bricks(shape, shape.frame(pose))
 }

@@ -1,6 +1,6 @@
 import test_tabs { BrowserTab, css, wait }
 import ../rules/fixtures { two_rooms }
-import ../rules/home { Home }
+import ../rules/home { Area, Home }
 import ../visits { drag_on_plan, drawn_sofa, open_with, save_from_another_tab, text_of }
 
 with test_tabs
@@ -74,7 +74,9 @@ test "a change to the home starts it over, even in the middle of upending" {
 }
 
 test "it says so if the sofa has nowhere to start" {
-  tab = open_by_hand(two_rooms(100, ceiling: 60))
+  var short = two_rooms(100)
+  short.rooms[0] = Area { ..short.rooms[0], x: 95, width: 155 }
+  tab = open_by_hand(each(two_rooms(100, ceiling: 60), short))
   expect tab.is_visible("No place was found to set the sofa down in Porch.")
   tab.click("Right")
   expect tab.count(css(".made-of-fabric")) == 0

@@ -17,6 +17,9 @@ pub view HomePanel() {
       room={project.home.goal}
       on.choose={project.set_home(Home { ..project.home, goal: value })}
     />
+    <small class="whole">
+      "The sofa starts flat, so the first room has to hold it. Draw a large one for outdoors."
+    </small>
   </div>
   <ul id="items" tabindex="-1">
     for item in all_items(project.home) key item.id() { <Row item={item} home={project.home}/> }
