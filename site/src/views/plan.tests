@@ -27,6 +27,16 @@ test "a room that's drawn beside another leaves a wall, in which a click makes a
   expect selection(tab) == ["380", "150", "80", "12"] and tab.value("Name") == "Room 3 door"
 }
 
+test "a doorway that's drawn over another is pointed out, and doesn't widen it" {
+  tab = open_editor()
+  tab.click("Doorway")
+  drag_on_plan(tab, (255, 100), (255, 100))
+  expect text_of(tab, "#problem") == "Den door #1 and Den door #2 overlap."
+  expect tab.is_disabled("Find a way in")
+  tab.press("delete")
+  expect not tab.is_disabled("Find a way in")
+}
+
 test "a room that's drawn into another joins it" {
   tab = open_editor()
   tab.click("Room")
