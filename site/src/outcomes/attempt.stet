@@ -2,6 +2,7 @@
 // was made with, and the page can only get it by giving those and the fields' text.
 import ../editing/typing { Typing, says_the_same }
 import ../rules/blocks { Cause }
+import ../rules/measured_home { has_doorways_apart }
 import ../rules/route { Refusal, Route }
 import ../rules/sofa { Legs, has_corners_in, stands_for }
 import ../search/places { starting_poses }
@@ -15,6 +16,7 @@ pub type Attempt {
   pub readonly stopped_by: Cause? = none,
 }
   claim @so_far.home == @about.home and stands_for(@so_far.shape, @about.sofa, @legs)
+  claim has_doorways_apart(@about.home)
   // It begins as an answer has to: flat, and all in the first room.
   claim @so_far.poses[0].attitude.tip == 0 and @so_far.poses[0].attitude.roll == 0
   claim has_corners_in(@about.home.rooms[@about.home.start], @so_far.shape, @so_far.poses[0])

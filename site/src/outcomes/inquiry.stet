@@ -5,6 +5,7 @@
 import ../editing/typing { Typing, says_the_same }
 import ../rules/allowed { Allowed }
 import ../rules/answer { Answer }
+import ../rules/measured_home { has_doorways_apart }
 import ../search/search { Proposal }
 import ../state/project { Project }
 
@@ -16,6 +17,7 @@ pub type Inquiry { about: Project? = none, outcome: Status = :unasked, found: An
   claim if @found is some(answer) {
     @about == Project { home: answer.route.home, sofa: answer.sofa }
   }
+  claim if @found is some(answer) { has_doorways_apart(answer.route.home) }
 
 pub fn Inquiry.unasked() -> Inquiry { Inquiry {} }
 pub fn Inquiry.searching(about: Project) -> Inquiry { Inquiry { about, outcome: :searching } }

@@ -66,6 +66,22 @@ pub spec fn is_in_doorway(home: Home, door: Door, x: Int, y: Int) -> Bool {
     }
 }
 
+// Otherwise one doorway would cut away another's frame, or one door would be on the plan twice.
+pub spec fn has_doorways_apart(home: Home) -> Bool {
+  opaque
+  every later, door in home.doors {
+    every earlier in 0..later { share_no_floor(home, home.doors[earlier], door) }
+  }
+}
+
+pub spec fn share_no_floor(home: Home, one: Door, other: Door) -> Bool {
+  every x: Int {
+    every y: Int {
+      not (is_in_doorway(home, one, x, y) and is_in_doorway(home, other, x, y))
+    }
+  }
+}
+
 // An open door takes the 4 cm of its doorway that are next to its hinges, and sticks out from the
 // wall by its own width.
 pub spec fn is_in_open_door(home: Home, door: Door, x: Int, y: Int) -> Bool {
