@@ -21,6 +21,7 @@ It's written in Stet, whose pages are experimental, and has only been tried in C
 
 - *Proved:* the blocks that stand for the home fill just the cubic centimeters, within 100 m, that its measurements give to each wall, ceiling, lintel, open door and obstacle. The boxes that stand for the sofa are just the measured sofa, with 2 mm all round.
 - *Proved:* the boxes touch none of the blocks, other than the listed doors. That holds at the start and all through each step, with each corner moving in a straight line, as it does in the replay. A step slides at most 3 cm each way and rotates at most 3°, or else trades a roll for an equal turn while the sofa is on end.
+- *Proved:* no route is shown while two doorways overlap, since each would cut away the other's frame. That the page names the two, and allows doorways side by side as double doors, is *only tested*.
 - *Only tested:* where a box's corners are once it's rotated and moved, which takes sines and cosines, that the 2 mm cover the arcs that they really follow, that such a trade doesn't move the sofa, and the drawing.
 
 **An answer goes all the way, and does only what was allowed.**

@@ -21,8 +21,10 @@ pub type Attempt {
   claim @so_far.poses[0].attitude.tip == 0 and @so_far.poses[0].attitude.roll == 0
   claim has_corners_in(@about.home.rooms[@about.home.start], @so_far.shape, @so_far.poses[0])
 
-// `facing` picks one of the starting poses. This is none if the sofa has nowhere to start.
+// `facing` picks one of the starting poses. This is none if the sofa has nowhere to start, or two
+// doorways overlap.
 pub fn Attempt.begin(about: Project, legs: Legs, facing: Size) -> Attempt? {
+  if about.home.overlapping_doors() is not none { return none }
   shape = try about.sofa.shape(legs)
   starts = starting_poses(about.home, shape)
   if starts.is_empty() { return none }

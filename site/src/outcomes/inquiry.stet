@@ -25,6 +25,7 @@ pub fn Inquiry.unavailable(about: Project) -> Inquiry { Inquiry { about, outcome
 
 pub fn Inquiry.answered(answer: Answer) -> Inquiry {
   about = Project { home: answer.route.home, sofa: answer.sofa }
+  if about.home.overlapping_doors() is not none { return Inquiry { about, outcome: :not_found } }
   Inquiry { about, outcome: :found, found: answer }
 }
 

@@ -1,7 +1,7 @@
 // A home as someone has measured it. Every length here is in centimeters.
 import json { Json }
 import ./labels { label, labels_differ }
-import ./measured_home { could_join, is_in_doorway, is_in_open_door, leads_to, wall_between }
+import ./measured_home { could_join, has_doorways_apart, is_in_doorway, is_in_open_door, leads_to, share_no_floor, wall_between }
 import ./rect { Rect, Side }
 
 pub const usual_wall = 12
@@ -97,6 +97,25 @@ pub fn Home.openings(self) -> List<Opening> {
   }
 
   openings
+}
+
+// Two doorways that share some floor, if there are any.
+pub fn Home.overlapping_doors(self) -> (Size, Size)? {
+  claim if result is none { has_doorways_apart(self) }
+
+  for later, _ in @doors {
+    for earlier in 0..later {
+      if @do_doorways_overlap(earlier, later) { return (earlier, later) }
+    }
+  }
+
+  none
+}
+
+fn Home.do_doorways_overlap(self, one: Size, other: Size) -> Bool {
+  claim result or share_no_floor(self, @doors[one], @doors[other])
+
+  (@opening(one), @opening(other)) is (some(first), some(second)) and first.rect.overlaps(second.rect)
 }
 
 // Where the doorway begins and ends, along the wall of its room.

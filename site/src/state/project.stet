@@ -41,6 +41,10 @@ fn Project.problem(self) -> Text? {
     }
   }
 
+  if @home.overlapping_doors() is some((one, other)) {
+    return "{@home.door_name(one)} and {@home.door_name(other)} overlap."
+  }
+
   @sofa.problem()
 }
 
