@@ -3,7 +3,10 @@ import ../rules/home { Area, Home, Length, longest, thickest_wall }
 import ../rules/sofa { largest_measure }
 import ../state/project { Project }
 import ./items { Item }
-import ./remeasure { Thickness, remeasured, wall_thickness, with_wall_thickness }
+import ./remeasure {
+  Thickness, are_in_one_wall, is_no_thinner, opens_no_wall, remeasured, wall_thickness,
+  with_wall_thickness,
+}
 
 pub table SofaPart    | label: Str {
   length              | "Length"
@@ -116,6 +119,15 @@ pub fn Measurement.set_to(self, number: Int, before: Project) -> Project fails O
   claim if succeeds { @amount(result) == number }
   spec is_in_range = @range().0 <= number <= @range().1
   claim if self is :door(_, :wall) { is_in_range or fails } else { succeeds == is_in_range }
+
+  // Nor does it make a way for the sofa elsewhere, by opening a wall or thinning another.
+  claim if succeeds { opens_no_wall(before.home, result.home) }
+  claim if succeeds {
+    every door, _ in before.home.doors {
+      is_no_thinner(before.home, result.home, door)
+        or (self is :door(own, :wall) and are_in_one_wall(before.home, own, door))
+    }
+  }
 
   (least, most) = @range()
   if not (least <= number <= most) { fail Objection.not_in_range }

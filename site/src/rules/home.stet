@@ -1,7 +1,10 @@
 // A home as someone has measured it. Every length here is in centimeters.
 import json { Json }
 import ./labels { label, labels_differ }
-import ./measured_home { could_join, has_doorways_apart, is_in_doorway, is_in_open_door, leads_to, share_no_floor, wall_between }
+import ./measured_home {
+  could_join, has_doorways_apart, is_in_doorway, is_in_open_door, leads_to, share_no_floor,
+  wall_between,
+}
 import ./rect { Rect, Side }
 
 pub const usual_wall = 12
@@ -115,7 +118,8 @@ pub fn Home.overlapping_doors(self) -> (Size, Size)? {
 fn Home.do_doorways_overlap(self, one: Size, other: Size) -> Bool {
   claim result or share_no_floor(self, @doors[one], @doors[other])
 
-  (@opening(one), @opening(other)) is (some(first), some(second)) and first.rect.overlaps(second.rect)
+  (@opening(one), @opening(other)) is (some(first), some(second))
+    and first.rect.overlaps(second.rect)
 }
 
 // Where the doorway begins and ends, along the wall of its room.
