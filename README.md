@@ -42,7 +42,8 @@ It's written in Stet, whose pages are experimental, and has only been tried in C
 **No verdict or route shows for other measurements, or while a field holds something other than the number in use.**
 
 - *Proved:* the page can only get a verdict, an answer or a steered route (outcomes/) by giving the measurements and the text that's been typed. It gets one just when it's about that home and sofa, no text is refused, and all of it reads as the numbers in use. Typing keeps the new text, and every other field's.
-- *Proved:* a number that's taken becomes exactly that measurement. One outside the range that the field gives is never taken, and one inside it always is, other than for a wall's thickness. That a wall has come out as thick as was asked is checked on every call.
+- *Proved:* a number that's taken becomes exactly that measurement. One outside the range that the field gives is never taken, and one inside it always is, other than for a wall's thickness and a room's width and depth, which move other rooms. That a wall has come out as thick as was asked is checked on every call.
+- *Proved:* taking a number never opens two rooms to each other, or thins the wall of a doorway, unless the number is for a doorway in that wall. Where rooms move, that's checked on every call. It can leave a wall thicker, or a doorway with no room behind it.
 - *Only tested:* that the page gives the current measurements and text, and draws what it gets. So are the ranges, reading text as a number, and all that's under "Refused text" below. One test tries bad and good text in every field that it finds on the page, and another compares random orders of edits, searches and Undo with a small model.
 
 **The tightest moment is marked.**
@@ -56,7 +57,7 @@ That a good route is accepted is *only tested*, and so is the search's skill at 
 
 ## Refused text
 
-- Text that isn't a whole number in its field's range is refused as it's typed. The field keeps it and is marked, with its range beside it. A wall thickness that the plan has no room for is refused too, with that reason instead, and Enter tries it again.
+- Text that isn't a whole number in its field's range is refused as it's typed. The field keeps it and is marked, with its range beside it. A wall thickness or a room's size that the plan has no room for is refused too, with that reason instead, and Enter tries it again.
 - Meanwhile there's no search, steering, verdict or replay. One refused field is named beside **Find a way in**, and the button leads to it.
 - A good number is taken at Enter, or on leaving the field. Until then, a verdict for the old number is hidden.
 - A refusal ends at a good value, at Escape in its field, or when its thing is removed or replaced by an example or a shared plan. All end on Undo, Redo or a reload. Dragging the thing doesn't end one, and nor does another tab, unless it takes the thing away.

@@ -27,14 +27,14 @@ test "stretching a room leaves its doorways where they are" {
 
 test "a new measurement keeps the wall to the next rooms" {
   width = each(200, 350)
-  home = remeasured(apartment, 0, width, 240)
+  home = remeasured(apartment, 0, Area { ..apartment.rooms[0], width })
   expect home.rooms.map(it => it.x) == [0, width + 12, width + 12]
   expect home.obstacles[0].x == width + 12 and home.openings().size == 2
 }
 
 test "a smaller measurement doesn't pull one room into another" {
   (crowded, _) = with_room(apartment, Rect.between((0, 0), (280, 188))) else panic("it's in range")
-  expect remeasured(crowded, 0, 260, 240).rooms[2].x == 292
+  expect remeasured(crowded, 0, Area { ..crowded.rooms[0], width: 260 }).rooms[2].x == 292
 }
 
 test "a doorway goes only where there's a room on both sides" {

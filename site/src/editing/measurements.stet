@@ -4,8 +4,7 @@ import ../rules/sofa { largest_measure }
 import ../state/project { Project }
 import ./items { Item }
 import ./remeasure {
-  Thickness, are_in_one_wall, is_no_thinner, opens_no_wall, remeasured, wall_thickness,
-  with_wall_thickness,
+  Thickness, opens_no_wall, remeasured, thins_no_other_wall, wall_thickness, with_wall_thickness,
 }
 
 pub table SofaPart    | label: Str {
@@ -26,8 +25,8 @@ pub type Measurement =
   | obstacle(Size, AreaPart)
   | door(Size, DoorPart)
 
-// Why a number can't be taken. Only a wall's thickness can be in range and still be refused.
-pub type Objection = not_in_range | no_wall | rooms_in_the_way | off_the_plan
+// Why a number can't be taken. One that's in range is only refused if it has to move rooms.
+pub type Objection = not_in_range | no_wall | rooms_in_the_way | thins_another_wall | off_the_plan
 
 // This is none for the sofa's.
 pub fn Measurement.item(self) -> Item? {
@@ -83,6 +82,7 @@ pub fn Measurement.explain(self, objection: Objection) -> Text {
     :not_in_range => "Enter a whole number from {@range().0} to {@range().1}."
     :no_wall => "Give this doorway a room on both sides first."
     :rooms_in_the_way => "That would join or part other rooms. Move those first."
+    :thins_another_wall => "That would thin another doorway’s wall. Move its rooms first."
     :off_the_plan => "That would push a room off the edge of the plan."
   }
 }
@@ -118,16 +118,16 @@ pub fn Measurement.set_to(self, number: Int, before: Project) -> Project fails O
   // A number is never dropped or altered on the quiet.
   claim if succeeds { @amount(result) == number }
   spec is_in_range = @range().0 <= number <= @range().1
-  claim if self is :door(_, :wall) { is_in_range or fails } else { succeeds == is_in_range }
+  claim if self is :door(_, :wall) | :room(_, :width | :depth) {
+    is_in_range or fails
+  } else {
+    succeeds == is_in_range
+  }
 
   // Nor does it make a way for the sofa elsewhere, by opening a wall or thinning another.
   claim if succeeds { opens_no_wall(before.home, result.home) }
-  claim if succeeds {
-    every door, _ in before.home.doors {
-      is_no_thinner(before.home, result.home, door)
-        or (self is :door(own, :wall) and are_in_one_wall(before.home, own, door))
-    }
-  }
+  spec measured = if self is :door(door, _) { some(door) } else { none }
+  claim if succeeds { thins_no_other_wall(before.home, result.home, measured) }
 
   (least, most) = @range()
   if not (least <= number <= most) { fail Objection.not_in_range }
@@ -139,17 +139,17 @@ pub fn Measurement.set_to(self, number: Int, before: Project) -> Project fails O
     :sofa(:height_without_legs) => changed.sofa.height_without_legs = number
     :sofa(:arm_height) => changed.sofa.arm_height = number
     :sofa(:back_thickness) => changed.sofa.back_thickness = number
+    :room(index, :height) => changed.home.rooms[index].height = number
     :room(index, part) => {
       room = part.set_to(number, before.home.rooms[index])
-      changed.home = remeasured(before.home, index, room.width, room.depth)
-      changed.home.rooms[index] = room
+      changed.home = remeasured(before.home, index, room)
     }
     :obstacle(index, part) =>
       changed.home.obstacles[index] = part.set_to(number, before.home.obstacles[index])
     :door(index, :width) => changed.home.doors[index].width = number
     :door(index, :height) => changed.home.doors[index].height = number
     :door(index, :offset) => changed.home.doors[index].offset = number
-    :door(index, :wall) => changed.home = with_wall(before.home, index, number)
+    :door(index, :wall) => changed.home = with_wall_thickness(before.home, index, number)
   }
 
   changed
@@ -161,13 +161,4 @@ fn AreaPart.set_to(self, length: Length, area: Area) -> Area {
     :width => Area { ..area, width: length }
     :depth => Area { ..area, depth: length }
   }
-}
-
-fn with_wall(home: Home, door: Size, thickness: Thickness) -> Home {
-  if wall_thickness(home, door) is none { fail Objection.no_wall }
-  changed = with_wall_thickness(home, door, thickness) else fail Objection.rooms_in_the_way
-
-  // Rooms stay where they are if there's no plan left to push them onto.
-  if wall_thickness(changed, door) != thickness { fail Objection.off_the_plan }
-  changed
 }

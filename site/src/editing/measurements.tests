@@ -57,3 +57,45 @@ test "a larger room doesn't knock through into one that can't be pushed any furt
   vast.rooms.push(Area { name: "Shed", x: 2990, y: 0, width: 70, depth: 60, height: 250 })
   expect Measurement.room(0, :width).set_to(270, with_loveseat(vast)) fails Objection.off_the_plan
 }
+
+// A smaller room could lie within a doorway's wall, and larger ones reach the edge of the plan.
+type Roomy = Int where 80 <= it <= 900
+
+test "any sizes are taken for the rooms of any example" (
+  example: HomeExample,
+  sizes: [(u8, AreaPart, Roomy); 8],
+) {
+  var current = with_loveseat(example.home())
+  for (room, part, size) in sizes {
+    measurement = Measurement.room(Int(room) % current.home.rooms.size, part)
+    current = measurement.set_to(size, current)
+    expect measurement.amount(current) == size
+  }
+}
+
+test "a room can neither grow nor shrink to end in the wall of another's doorway" {
+  var home = two_rooms(60)
+  home.doors[0] = home.Door { ..home.doors[0], room: 1, side: :west }
+  (y, width, part, size) = each((0, 200, AreaPart.width, 155), (-150, 155, AreaPart.depth, 250))
+  home.rooms[0].y = -1
+  home.rooms[1].y = -1
+  home.rooms.push(Area { ..home.rooms[0], x: 100, y, width })
+  expect Measurement.room(2, part)
+    .set_to(size, with_loveseat(home)) fails Objection.thins_another_wall
+}
+
+test "a wall is thinned for the doorways that are in it, and for no other" {
+  var twins = two_rooms(40)
+  twins.doors.push(home.Door { ..twins.doors[0], room: 1, side: :west, offset: 90 })
+  expect wall_thickness(with_wall_thickness(twins, 0, 4), 1) == 4
+
+  // The living room lies beyond the porch's south wall, as the shed does.
+  var home = HomeExample.bungalow.home()
+  home.rooms.push(Area { name: "Shed", x: 0, y: 242, width: 200, depth: 200, height: 200 })
+  home.doors.push(home.Door { ..home.doors[0], side: :south })
+  thinned = with_wall_thickness(home, 2, 4)
+  expect [0, 1, 2].filter_map(door => wall_thickness(thinned, door)) == [12, 12, 4]
+
+  home.rooms.push(Area { ..home.rooms[4], y: 442 })
+  expect with_wall_thickness(home, 2, 4) fails Objection.thins_another_wall
+}

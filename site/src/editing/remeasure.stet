@@ -1,8 +1,10 @@
 // Typing a room's size shouldn't knock it through into the next room, or thicken the wall between
-// them. So the rooms beyond its far wall move along with that wall.
-import ../rules/home { Area, Home, Length, thickest_wall }
+// them. So the rooms beyond its far wall move along with that wall, unless that does more harm
+// elsewhere. If some wall has to change, a thicker one is the safer mistake.
+import ../rules/home { Area, Home, thickest_wall }
 import ../rules/rect { Rect, Side }
 import ./items { with_rooms_moved }
+import ./measurements { Objection }
 
 // They overlap, or touch along more than a corner.
 spec fn are_one_space(one: Area, other: Area) -> Bool {
@@ -19,40 +21,47 @@ pub spec fn opens_no_wall(before: Home, after: Home) -> Bool {
   }
 }
 
-pub spec fn is_no_thinner(before: Home, after: Home, door: Size) -> Bool {
-  if wall_thickness(before, door) is some(was) and wall_thickness(after, door) is some(now) {
-    now >= was
+// `measured` is the doorway that the number is for, if any. Its own wall may change, since even a
+// new position can lead it to another room.
+pub spec fn thins_no_other_wall(before: Home, after: Home, measured: Size?) -> Bool {
+  opaque
+  every door, _ in before.doors {
+    if wall_thickness(before, door) is some(was) and wall_thickness(after, door) is some(now) {
+      now >= was or (measured is some(own) and are_in_one_wall(before, own, door))
+    }
   }
 }
 
-pub fn remeasured(home: Home, room: Size, width: Length, depth: Length) -> Home {
-  before = home.rooms[room]
-  pushed = push(push(home, room, :east, width - before.width), room, :south, depth - before.depth)
-  changed = with_size(pushed, room, width, depth)
-
-  // Pulling rooms in could run them into others, and then a thicker wall is the safer mistake.
-  is_smaller = width <= before.width and depth <= before.depth
-  if is_smaller and joins(changed) > joins(home) {
-    with_size(home, room, width, depth)
-  } else {
-    changed
+pub fn remeasured(home: Home, index: Size, room: Area) -> Home fails Objection {
+  before = home.rooms[index]
+  var layouts = List<Home>()
+  if push(home, index, :east, room.width - before.width) is some(wider)
+      and push(wider, index, :south, room.depth - before.depth) is some(deeper) {
+    layouts.push(with_area(deeper, index, room))
   }
+
+  objection: Objection = if layouts.is_empty() { :off_the_plan } else { :thins_another_wall }
+  layouts.push(with_area(home, index, room))
+  least_changed(home, layouts, none) else fail objection
 }
 
-fn with_size(take home: Home, room: Size, width: Length, depth: Length) -> Home {
-  home.rooms[room].width = width
-  home.rooms[room].depth = depth
+fn with_area(take home: Home, index: Size, room: Area) -> Home {
+  home.rooms[index] = room
   home
 }
 
 pub type Thickness = Int where 1 <= it <= thickest_wall, "Enter a whole number from 1 to 80."
 
-// Sets the thickness of the wall that a doorway goes through. This is none if that would join rooms
-// or part them.
-pub fn with_wall_thickness(home: Home, index: Size, thickness: Thickness) -> Home? {
+// Sets the thickness of the wall that a doorway goes through.
+pub fn with_wall_thickness(home: Home, index: Size, thickness: Thickness) -> Home fails Objection {
   door = home.doors[index]
-  changed = push(home, door.room, door.side, thickness - try wall_thickness(home, index))
-  if joins(changed) == joins(home) { changed } else { none }
+  behind = home.opening(index)?.beyond else fail Objection.no_wall
+  by = thickness - (wall_thickness(home, index) else panic("a doorway that's cut has a wall"))
+  var layouts: List<Home> = [push(home, door.room, door.side, by) else fail Objection.off_the_plan]
+  if moved_out(home, [behind], door.side, by) is some(alone) { layouts.push(alone) }
+  layouts.retain(it => joins(it) == joins(home) and wall_thickness(it, index) == thickness)
+  if layouts.is_empty() { fail Objection.rooms_in_the_way }
+  least_changed(home, layouts, index) else fail Objection.thins_another_wall
 }
 
 pub fn wall_thickness(home: Home, door: Size) -> Thickness? {
@@ -61,7 +70,7 @@ pub fn wall_thickness(home: Home, door: Size) -> Thickness? {
 }
 
 // Whether two doorways go through the same line of wall, so that they have one thickness.
-pub fn are_in_one_wall(home: Home, one: Size, other: Size) -> Bool {
+fn are_in_one_wall(home: Home, one: Size, other: Size) -> Bool {
   faces_of_wall(home, one) == faces_of_wall(home, other)
 }
 
@@ -71,23 +80,59 @@ fn faces_of_wall(home: Home, door: Size) -> Rect? {
 }
 
 // Moves the rooms that lie beyond one wall further out, or further in if `by` is negative.
-fn push(home: Home, room: Size, side: Side, by: Int) -> Home {
+fn push(home: Home, room: Size, side: Side, by: Int) -> Home? {
   wall = home.rooms[room].rect().edge(side)
   var beyond = List<Size>()
   for index, other in home.rooms {
     if (other.rect().edge(side.opposite()) - wall) * side.outward() >= 0 { beyond.push(index) }
   }
 
-  (east, south) = if side.is_horizontal() {
-    (0, by * side.outward())
-  } else {
-    (by * side.outward(), 0)
-  }
-
-  with_rooms_moved(home, beyond, east, south) else home
+  moved_out(home, beyond, side, by)
 }
 
-// Counts the pairs of rooms that have no wall between them.
-fn joins(home: Home) -> Int {
-  home.rooms.sum(room => home.rooms.count(other => room.rect().grown(1).overlaps(other.rect())))
+fn moved_out(home: Home, rooms: [Size], side: Side, by: Int) -> Home? {
+  if side.is_horizontal() {
+    with_rooms_moved(home, rooms, 0, by * side.outward())
+  } else {
+    with_rooms_moved(home, rooms, by * side.outward(), 0)
+  }
+}
+
+// Of the layouts that keep the walls, the first that parts the fewest rooms and then changes the
+// fewest doorways.
+fn least_changed(home: Home, layouts: [Home], measured: Size?) -> Home? {
+  layouts
+    .filter(it => keeps_walls(home, it, measured))
+    .min_by(it => (-joins(it).sum(row => row.count(is_open => is_open)), walls_changed(home, it)))
+}
+
+fn keeps_walls(before: Home, after: Home, measured: Size?) -> Bool {
+  require after.rooms.size == before.rooms.size
+  claim if result {
+    opens_no_wall(before, after) and thins_no_other_wall(before, after, measured)
+  }
+
+  for door, _ in before.doors {
+    if measured is some(own) and are_in_one_wall(before, own, door) { continue }
+    was = wall_thickness(before, door) else continue
+    if wall_thickness(after, door) is some(now) and now < was { return false }
+  }
+
+  for i, one in after.rooms {
+    for j, other in after.rooms {
+      was_open = before.rooms[i].rect().adjoins(before.rooms[j].rect())
+      if one.rect().adjoins(other.rect()) and not was_open { return false }
+    }
+  }
+
+  true
+}
+
+fn walls_changed(before: Home, after: Home) -> Int {
+  before.openings().count(it => wall_thickness(after, it.door) != wall_thickness(before, it.door))
+}
+
+// For each pair of rooms, whether there's no wall between them.
+fn joins(home: Home) -> List<List<Bool>> {
+  home.rooms.map(one => home.rooms.map(other => one.rect().adjoins(other.rect())))
 }

@@ -55,6 +55,12 @@ pub fn Rect.overlaps(self, other: Rect) -> Bool {
   @left < other.right and other.left < @right and @top < other.bottom and other.top < @bottom
 }
 
+// Whether they overlap or share part of an edge.
+pub fn Rect.adjoins(self, other: Rect) -> Bool {
+  Rect { ..self, left: @left - 1, right: @right + 1 }.overlaps(other)
+    or Rect { ..self, top: @top - 1, bottom: @bottom + 1 }.overlaps(other)
+}
+
 pub fn Rect.grown(self, by: Int) -> Rect {
   Rect { left: @left - by, top: @top - by, right: @right + by, bottom: @bottom + by }
 }

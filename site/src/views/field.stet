@@ -36,7 +36,7 @@ pub view Field(of: Measurement) {
           on.change={entries.take_waiting()}
           on.blur={entries.take_waiting()}
           on.keydown.enter={
-            // A wall that was refused is tried again, as the rooms in its way may have been moved.
+            // A size that was refused is tried again, as the rooms in its way may have been moved.
             entries.type_in(of, value)
             entries.take_waiting()
           }
