@@ -99,3 +99,15 @@ test "a wall is thinned for the doorways that are in it, and for no other" {
   home.rooms.push(Area { ..home.rooms[4], y: 442 })
   expect with_wall_thickness(home, 2, 4) fails Objection.thins_another_wall
 }
+
+test "a radiator stays in a hall that's measured narrower" {
+  var home = HomeExample.apartment.home()
+  home.obstacles = [Area { name: "Radiator", x: 500, y: 420, width: 90, depth: 10, height: 70 }]
+  expect Measurement.room(1, :depth).set_to(100, with_loveseat(home)).home.obstacles[0].y == 412
+}
+
+test "a radiator that was drawn from inside the wall moves with its hall" {
+  var home = HomeExample.apartment.home()
+  home.obstacles = [Area { name: "Radiator", x: 400, y: 310, width: 90, depth: 22, height: 70 }]
+  expect Measurement.room(2, :depth).set_to(318, with_loveseat(home)).home.obstacles[0].y == 318
+}
