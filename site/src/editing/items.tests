@@ -1,5 +1,8 @@
+import random
 import ../rules/examples { HomeExample }
+import ../rules/rect { Side }
 import ./doorways { with_doorway, with_doorway_at }
+import ./drag { Drag }
 import ./remeasure { remeasured }
 
 const apartment = HomeExample.apartment.home()
@@ -66,4 +69,50 @@ test "a room is found again after it's renamed or resized" {
   var changed = apartment
   if each(true, false) { changed.rooms[1].name = "Lobby" } else { changed.rooms[1].depth = 120 }
   expect Item.room(1).counterpart(apartment, changed) == Item.room(1)
+}
+
+fn floor_taken(obstacle: Area, room: Area) -> Int {
+  across = min(obstacle.x + obstacle.width, room.x + room.width) - max(obstacle.x, room.x)
+  down = min(obstacle.y + obstacle.depth, room.y + room.depth) - max(obstacle.y, room.y)
+  max(across, 0) * max(down, 0)
+}
+
+type Edit = type_width | type_depth | drag_corner | drag_room
+
+test "however any room is moved or resized, an obstacle takes as much of its own room as before" (
+  seed: u32,
+  example: HomeExample,
+  kind: Edit,
+) {
+  var rng = random.new(seed), home = example.home()
+  (own, edited) = (rng.below(home.rooms.size), rng.below(home.rooms.size))
+  (room, width, depth) = (copy home.rooms[own], 13 + rng.below(18), 13 + rng.below(18))
+
+  // It's often against a wall, or partly in one.
+  x = (rng.below(3 * room.width) - room.width).clamp(
+    -rng.below(13),
+    room.width - width + rng.below(13),
+  )
+  y = (rng.below(3 * room.depth) - room.depth).clamp(
+    -rng.below(13),
+    room.depth - depth + rng.below(13),
+  )
+  home.obstacles = [Area { name: "", x: room.x + x, y: room.y + y, width, depth, height: 90 }]
+
+  // One that stands in two rooms can't go with both.
+  if home.rooms.count(it => floor_taken(home.obstacles[0], it) > 0) > 1 { return }
+
+  to = (rng.below(121) - 60, rng.below(121) - 60)
+  size = 80 + rng.below(500)
+  (across, down) = ([Side.east, Side.west][rng.below(2)], [Side.north, Side.south][rng.below(2)])
+  drag = Drag { grip: :body(:room(edited)), from: (0, 0), to, slack: 0 }
+  after = match kind {
+    :type_width => remeasured(home, edited, Area { ..home.rooms[edited], width: size })
+    :type_depth => remeasured(home, edited, Area { ..home.rooms[edited], depth: size })
+    :drag_corner =>
+      (Drag { ..drag, grip: :corner(:room(edited), across, down) }.result(home) else return).0
+    :drag_room => (drag.result(home) else panic("it's still on the plan")).0
+  }
+
+  expect floor_taken(after.obstacles[0], after.rooms[own]) >= floor_taken(home.obstacles[0], room)
 }
