@@ -68,6 +68,7 @@ That a good route is accepted is *only tested*, and so is the search's skill at 
 - Lengths are whole centimeters. Walls are square to each other, and there are no stairs. The starting place is a room too, so draw a large one for outdoors.
 - The sofa is rigid: a base as high as its arms, with a back on it. The space between its legs counts as solid. It needs more than 2 mm all round, so an exact fit is refused.
 - Its lowest point stays at the floor, so it isn't lifted over things. It starts flat and square to the walls of the first room, with every door on, and there's no route if it can't. It has arrived once it's flat and wholly inside the last room.
+- An obstacle moves with the room that has most of it, and a wall that comes in pushes it along.
 - A door that's on is 4 cm thick, and stands open at a right angle inside its frame.
 - The search works in steps of 1 cm and 3°, tips and rolls the sofa only while it's square to the walls, and gives up on a very large plan. So it can miss a route. It takes off legs before doors, and takes nothing off just to gain room. It took 3 seconds on the first example, and about 40 on a cramped house of nine rooms.
 

@@ -1,6 +1,6 @@
 // Finding, placing and removing the things on a plan.
-import ../rules/home { Area, Door, Home, Length, Position, longest, usual_wall }
-import ../rules/rect { Rect }
+import ../rules/home { Area, Door, Home, Length, Position, farthest, longest, usual_wall }
+import ../rules/rect { Rect, Side }
 
 pub type Item = room(Size) | door(Size) | obstacle(Size)
 
@@ -87,7 +87,7 @@ pub fn stretched(take home: Home, item: Item, rect: Rect) -> Home? {
     :door(_) => return none
     :obstacle(index) => home.obstacles[index] = try placed(home.obstacles[index], rect)
     :room(index) => {
-      home.rooms[index] = try placed(home.rooms[index], rect)
+      resize_room(edit home, copy home, index, try placed(home.rooms[index], rect))
       for i in 0..home.doors.size {
         door = home.doors[i]
         offset = door.offset + before.span(door.side).0 - rect.span(door.side).0
@@ -97,6 +97,36 @@ pub fn stretched(take home: Home, item: Item, rect: Rect) -> Home? {
   }
 
   home
+}
+
+// A wall that comes in pushes the room's obstacles ahead of it, so that none is buried. `before`
+// says which those are, since other rooms may already have moved over them.
+pub fn resize_room(edit home: Home, before: Home, index: Size, room: Area) {
+  home.rooms[index] = room
+  for i, obstacle in before.obstacles {
+    if room_of(obstacle, before) == index {
+      home.obstacles[i] = pushed_in(obstacle, before.rooms[index].rect(), room.rect())
+    }
+  }
+}
+
+fn pushed_in(obstacle: Area, before: Rect, after: Rect) -> Area {
+  var x: Int = obstacle.x, y: Int = obstacle.y
+  for side in Side.all {
+    edge = obstacle.rect().edge(side)
+    was_in_wall = max(0, (edge - before.edge(side)) * side.outward())
+    excess = max(0, (edge - after.edge(side)) * side.outward() - was_in_wall)
+    if side.is_horizontal() { y -= excess * side.outward() } else { x -= excess * side.outward() }
+  }
+
+  // One that's larger than its room stops at the edge of the plan.
+  Area { ..obstacle, x: x.clamp(-farthest, farthest), y: y.clamp(-farthest, farthest) }
+}
+
+// The room that has most of an obstacle. The rest may be in a wall, even its middle.
+fn room_of(obstacle: Area, home: Home) -> Size? {
+  shares = home.rooms.map(room => room.rect().area_shared(obstacle.rect()))
+  shares.find_last_where(share => share > 0 and share == shares.max())
 }
 
 fn shifted(area: Area, east: Int, south: Int) -> Area? {
@@ -111,8 +141,7 @@ pub fn with_rooms_moved(home: Home, rooms: [Size], east: Int, south: Int) -> Hom
   }
 
   for index, obstacle in home.obstacles {
-    (x, y) = obstacle.rect().middle()
-    if home.room_at(x, y) is some(room) and rooms.has(room) {
+    if room_of(obstacle, home) is some(room) and rooms.has(room) {
       moved.obstacles[index] = try shifted(obstacle, east, south)
     }
   }
@@ -138,10 +167,7 @@ fn Item.goes_with(self, gone: Item, home: Home) -> Bool {
   match (self, gone) {
     (:door(index), :room(room)) =>
       home.doors[index].room == room or home.opening(index)?.beyond == room
-    (:obstacle(_), :room(room)) => {
-      (x, y) = @rect(home).middle()
-      home.room_at(x, y) == room
-    }
+    (:obstacle(index), :room(room)) => room_of(home.obstacles[index], home) == room
     else => self == gone
   }
 }

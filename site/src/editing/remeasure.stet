@@ -3,7 +3,7 @@
 // elsewhere. If some wall has to change, a thicker one is the safer mistake.
 import ../rules/home { Area, Home, thickest_wall }
 import ../rules/rect { Rect, Side }
-import ./items { with_rooms_moved }
+import ./items { resize_room, with_rooms_moved }
 import ./measurements { Objection }
 
 // They overlap, or touch along more than a corner.
@@ -37,17 +37,13 @@ pub fn remeasured(home: Home, index: Size, room: Area) -> Home fails Objection {
   var layouts = List<Home>()
   if push(home, index, :east, room.width - before.width) is some(wider)
       and push(wider, index, :south, room.depth - before.depth) is some(deeper) {
-    layouts.push(with_area(deeper, index, room))
+    layouts.push(deeper)
   }
 
   objection: Objection = if layouts.is_empty() { :off_the_plan } else { :thins_another_wall }
-  layouts.push(with_area(home, index, room))
+  layouts.push(home)
+  for edit layout in layouts { resize_room(edit layout, home, index, room) }
   least_changed(home, layouts, none) else fail objection
-}
-
-fn with_area(take home: Home, index: Size, room: Area) -> Home {
-  home.rooms[index] = room
-  home
 }
 
 pub type Thickness = Int where 1 <= it <= thickest_wall, "Enter a whole number from 1 to 80."

@@ -55,6 +55,12 @@ pub fn Rect.overlaps(self, other: Rect) -> Bool {
   @left < other.right and other.left < @right and @top < other.bottom and other.top < @bottom
 }
 
+pub fn Rect.area_shared(self, other: Rect) -> Int {
+  across = min(@right, other.right) - max(@left, other.left)
+  down = min(@bottom, other.bottom) - max(@top, other.top)
+  max(across, 0) * max(down, 0)
+}
+
 // Whether they overlap or share part of an edge.
 pub fn Rect.adjoins(self, other: Rect) -> Bool {
   Rect { ..self, left: @left - 1, right: @right + 1 }.overlaps(other)
