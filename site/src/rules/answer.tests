@@ -34,6 +34,18 @@ test "the tightest moment can be under the ceiling" {
   ]
 }
 
+test "the tightest moment can be in the middle of a step" {
+  yard = Area { name: "Yard", x: -300, y: -300, width: 600, depth: 600, height: 300 }
+  post = Area { ..yard, x: 36, y: -116, width: 1, depth: 1 }
+  home = Home { rooms: [yard], obstacles: [post], start: 0, goal: 0 }
+  poses = [28, 29].map(turn => Pose { x: 0, y: 0, attitude: Attitude { turn } })
+  answer = Answer.check(home, Sofa { ..loveseat, length: 220 }, Allowed {}, :on, poses)
+    else panic("it arrives")
+
+  // The sofa's corner is 118.8 cm from its middle, and swings past the post, which is 120.5.
+  expect answer.gaps[answer.tightest].millimeters == 17
+}
+
 test "a gap from corner to corner is measured on the slant" {
   var home = two_rooms(100)
   home.obstacles.push(Area { name: "Post", x: 208, y: 124, width: 5, depth: 5, height: 200 })
