@@ -1,7 +1,10 @@
+import random
+import ../search/plain_model { Spot, skin_during }
 import ./blocks { Cause, blocks_of }
+import ./drawn { drawn_sofa }
 import ./fixtures { loveseat, two_rooms, with_legs }
 import ./home { Area }
-import ./pose { Attitude, Stance, steps_through }
+import ./pose { Attitude, Rotation, Stance, steps_through }
 
 fn held(stance: Stance, x: Int, y: Int) -> Pose { Pose { x, y, attitude: stance.attitude() } }
 
@@ -44,6 +47,39 @@ test "the tightest moment can be in the middle of a step" {
 
   // The sofa's corner is 118.8 cm from its middle, and swings past the post, which is 120.5.
   expect answer.gaps[answer.tightest].millimeters == 17
+}
+
+fn millimeters_from(post: Area, spot: Spot) -> F64 {
+  across = spot.0 - spot.0.clamp(F64(post.x), F64(post.x + post.width))
+  down = spot.1 - spot.1.clamp(F64(post.y), F64(post.y + post.depth))
+  10.0 * across.hypot(down)
+}
+
+test "at no instant does the plain model's sofa pass nearer than at the tightest moment" (
+  seed: u32,
+  rotation: Rotation,
+) {
+  set_time_limit(120s)
+  var rng = random.new(seed)
+  sofa = drawn_sofa(edit rng)
+  from = Pose { x: 0, y: 0, attitude: Attitude { turn: rng.below(120) } }
+  to = from.slid(rng.below(7) - 3, rng.below(7) - 3).rotated(rotation, 1) else panic("it was flat")
+  skins = List.filled_by(17, i => skin_during(sofa, :on, from, to, F64(i) / 16.0))
+
+  // The post stands beside a corner's path.
+  yard = Area { name: "", x: -300, y: -300, width: 600, depth: 600, height: 300 }
+  for _ in 0..6 {
+    corner = skins[rng.below(17)][0]
+    x = corner.0.floor().to_int_clamped() + rng.below(5) - 2
+    y = corner.1.floor().to_int_clamped() + rng.below(5) - 2
+    post = Area { ..yard, x, y, width: 1, depth: 1 }
+    home = Home { rooms: [yard], obstacles: [post], start: 0, goal: 0 }
+    answer = Answer.check(home, sofa, Allowed {}, :on, [from, to, from]) else continue
+
+    // A gap is found to the millimeter, and the true arcs bulge by under half of one.
+    least = F64(answer.gaps[answer.tightest].millimeters) - 2.0
+    expect skins.all(skin => skin.all(spot => millimeters_from(post, spot) >= least))
+  }
 }
 
 test "a gap from corner to corner is measured on the slant" {
