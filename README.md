@@ -48,8 +48,8 @@ It's written in Stet, whose pages are experimental, and has only been tried in C
 
 **The tightest moment is marked.**
 
-- *Proved:* each pose of an answer has the gap that was measured at that pose, with the listed doors off, and the tightest moment has the smallest. The directions are made from the same poses.
-- *Only tested:* measuring a gap, and wording the directions. Gaps are measured at the end of each step, so the sofa may pass nearer during one.
+- *Proved:* each pose of an answer has the gap that was measured at that pose, with the listed doors off. The tightest moment's gap was measured at that moment, and no pose has a smaller one. The directions are made from the same poses.
+- *Only tested:* measuring a gap, that the sofa passes no nearer in the middle of a step, to within 2 mm, and wording the directions.
 
 What the measurements mean is written out for the claims, in rules/measured_home.stet and in `is_near` in rules/sofa.stet. The tests have a plain model of their own (search/plain_model.tests), which digs its own doorways and swings the sofa along true arcs. It's compared with the blocks, corners, gaps and routes for homes and sofas that are drawn at random. None of these calls the page's code, and they have to stay that way.
 

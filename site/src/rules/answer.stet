@@ -7,16 +7,17 @@ import ./measured_home { has_door_hung }
 import ./pose { Pose }
 import ./route { Route }
 import ./sofa { Legs, Sofa, has_corners_in, stands_for }
+import ./tightest { Tightest, frame_during, is_narrowest, tightest_of }
 import ./vector { Frame }
 
-// `gaps` has one for each pose of the route, and `tightest` is a position in both.
+// `gaps` has one for each pose of the route.
 pub type Answer {
   pub readonly route: Route,
   pub readonly sofa: Sofa,
   pub readonly legs: Legs,
   pub readonly allowed: Allowed,
   pub readonly gaps: List<Gap>,
-  pub readonly tightest: Size,
+  pub readonly tightest: Tightest,
   pub readonly directions: List<Direction>,
 }
   claim stands_for(@route.shape, @sofa, @legs)
@@ -32,12 +33,12 @@ pub type Answer {
   claim @allowed.doors_off or @route.doors_off.size == 0
   claim @allowed.on_end or every pose in @route.poses { pose.attitude.tip == 0 }
   claim @allowed.on_back or every pose in @route.poses { pose.attitude.roll == 0 }
-  claim @gaps.size == @route.poses.size and @tightest < @gaps.size
+  claim @gaps.size == @route.poses.size
   // Each gap was measured at its own pose, from what's left of the home once the doors are off.
   claim every i, pose in @route.poses {
     identical(@gaps[i], gap_at(@route.standing(), @route.shape, pose))
   }
-  claim every gap in @gaps { @gaps[@tightest].millimeters <= gap.millimeters }
+  claim is_narrowest(@tightest, @route, @gaps)
   claim @directions == directions_for(@route.home, @route.poses)
 
 // This is none unless the poses pass as a route that's allowed, from the first room to the last.
@@ -62,28 +63,14 @@ pub fn Answer.check(
   standing = route.standing()
   gaps = route.poses.map(pose => gap_at(standing, route.shape, pose))
   directions = directions_for(home, poses)
-  Answer { route, sofa, legs, allowed, tightest: narrowest(gaps), gaps, directions }
-}
-
-fn narrowest(gaps: [Gap]) -> Size {
-  require gaps.size > 0
-  claim result < gaps.size and every gap in gaps { gaps[result].millimeters <= gap.millimeters }
-
-  var found: Size = 0
-  for i, gap in gaps {
-    if gap.millimeters < gaps[found].millimeters { found = i }
-  }
-
-  found
+  tightest = tightest_of(route, gaps)
+  Answer { route, sofa, legs, allowed, gaps, tightest, directions }
 }
 
 pub fn Answer.last_step(self) -> Int { @route.poses.size - 1 }
 
-// Where the sofa is after this many steps, which needn't be whole. Each of its points moves in a
-// straight line during a step, which is the motion that a Route is proved clear for.
+// Where the sofa is after this many steps, which needn't be whole.
 pub fn Answer.frame_at(self, steps: F64) -> Frame {
-  before = steps.floor().to_int_clamped(low: 0, high: @last_step())
-  after = min(before + 1, @last_step())
-  (shape, share) = (@route.shape, (steps - F64(before)).clamp(0.0, 1.0))
-  shape.frame(@route.poses[before]).toward(shape.frame(@route.poses[after]), share)
+  step = steps.floor().to_int_clamped(low: 0, high: @last_step())
+  frame_during(@route, step, (steps - F64(step)).clamp(0.0, 1.0))
 }

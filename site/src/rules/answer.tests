@@ -16,8 +16,8 @@ fn answer_for(home: Home, waypoints: [Pose]) -> Answer {
 test "the tightest moment is where the sofa first reaches the nearer side of the frame" {
   answer = answer_for(two_rooms(100), [held(:flat, 122, 78), held(:flat, 422, 78)])
   expect answer.gaps[0].millimeters == 270
-  expect answer.gaps[answer.tightest].millimeters == 30
-  expect answer.route.poses[answer.tightest].x == 170
+  expect answer.tightest.gap.millimeters == 30
+  expect answer.route.poses[answer.tightest.step].x == 170
   expect answer.directions.map(it => it.text) == ["Carry it flat through Den door."]
   expect answer.frame_at(1.5).origin.x == 1265.0
 }
@@ -28,8 +28,8 @@ test "the tightest moment can be under the ceiling" {
   ])
 
   // The diagonal of 160 and 80 is 178.9.
-  expect answer.gaps[answer.tightest].millimeters == 31
-  expect answer.gaps[answer.tightest].cause == Cause.ceiling(0)
+  expect answer.tightest.gap.millimeters == 31
+  expect answer.tightest.gap.cause == Cause.ceiling(0)
   expect answer.directions.map(it => "{it.start}: {it.text}") == [
     "0: Stand it on end in Porch.",
     "30: Carry it on end through Den door.",
@@ -46,7 +46,7 @@ test "the tightest moment can be in the middle of a step" {
     else panic("it arrives")
 
   // The sofa's corner is 118.8 cm from its middle, and swings past the post, which is 120.5.
-  expect answer.gaps[answer.tightest].millimeters == 17
+  expect answer.tightest.gap.millimeters == 17
 }
 
 fn millimeters_from(post: Area, spot: Spot) -> F64 {
@@ -77,7 +77,7 @@ test "at no instant does the plain model's sofa pass nearer than at the tightest
     answer = Answer.check(home, sofa, Allowed {}, :on, [from, to, from]) else continue
 
     // A gap is found to the millimeter, and the true arcs bulge by under half of one.
-    least = F64(answer.gaps[answer.tightest].millimeters) - 2.0
+    least = F64(answer.tightest.gap.millimeters) - 2.0
     expect skins.all(skin => skin.all(spot => millimeters_from(post, spot) >= least))
   }
 }

@@ -13,7 +13,10 @@ pub fn Gap.width(self) -> Text { "{@millimeters / 10}.{@millimeters % 10} cm" }
 data Contact { distance: F64, spot: Vector }
 
 pub fn gap_at(blocks: [Block], shape: Shape, pose: Pose) -> Gap {
-  frame = shape.frame(pose)
+  gap_in(blocks, shape, shape.frame(pose))
+}
+
+pub fn gap_in(blocks: [Block], shape: Shape, frame: Frame) -> Gap {
   var nearest = Contact { distance: F64.infinity(), spot: frame.origin }, cause = Cause.wall
   for part in shape.parts() {
     corners = corners_of(part).map(corner => frame.place(corner))
@@ -31,7 +34,7 @@ pub fn gap_at(blocks: [Block], shape: Shape, pose: Pose) -> Gap {
 }
 
 // A quick low estimate, which spares measuring the blocks that are far away.
-fn least_distance(corners: [Vector], cuboid: Cuboid) -> F64 {
+pub fn least_distance(corners: [Vector], cuboid: Cuboid) -> F64 {
   var low = corners[0], high = corners[0]
   for corner in corners {
     low = Vector(min(low.x, corner.x), min(low.y, corner.y), min(low.z, corner.z))

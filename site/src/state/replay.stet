@@ -20,12 +20,13 @@ pub fn begin() {
   if Window.matches_media("(prefers-reduced-motion: reduce)") { show_tightest() } else { toggle() }
 }
 
-pub fn seek(to: Int) {
-  @steps_done = F64(to)
+fn pause_at(steps: F64) {
+  @steps_done = steps
   @wants_to_play = false
 }
 
-pub fn show_tightest() { seek(finder.found?.tightest else 0) }
+pub fn seek(to: Int) { pause_at(F64(to)) }
+pub fn show_tightest() { pause_at(finder.found?.tightest.steps_done() else 0.0) }
 
 pub fn toggle() {
   if @is_playing { return seek(@step) }

@@ -40,7 +40,7 @@ pub live overlay = if @section == :by_hand {
   hands.attempt.map(it => overlay_of(it, gap_at(it.standing(), it.shape, it.last()), ""))
     else Overlay {}
 } else if finder.found is some(answer) {
-  overlay_of(answer.route, answer.gaps[answer.tightest], "Tightest: ")
+  overlay_of(answer.route, answer.tightest.gap, "Tightest: ")
 } else {
   Overlay {}
 }

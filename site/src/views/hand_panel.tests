@@ -105,3 +105,22 @@ test "each rotation goes the way that its button says" {
   for _ in 0..6 { tab.click(button) }
   expect drawn_sofa(tab, material: material) == bounds
 }
+
+test "the replay stops at a tightest moment that comes in the middle of a step" {
+  // Its corner is 91.8 cm from its middle. Between 3° and 6°, it passes the post, which is 93.7.
+  var home = two_rooms(120)
+  home.obstacles.push(Area { name: "Post", x: 46, y: 10, width: 1, depth: 1, height: 200 })
+  tab = open_by_hand(home)
+  tab.click("Up")
+  for key in ["e", "e", "q", "q"] { tab.press(key) }
+  for _ in 0..2 { tab.click("Down") }
+  for _ in 0..20 { tab.click("Right") }
+  tab.click("Replay my route")
+  tab.click("Go to the tightest moment")
+  expect text_of(tab, "#tightest strong, #spare") == "2.0 cm | 2.0 cm from Post"
+  expect 11.5 < drawn_sofa(tab)[1] < 12.7
+  for (step, spare) in [("6", "3.0 cm from Post"), ("5", "2.9 cm from Post")] {
+    tab.type("Replay position", step)
+    expect text_of(tab, "#spare") == spare
+  }
+}

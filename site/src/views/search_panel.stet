@@ -83,14 +83,14 @@ view Preparations(answer: Answer) {
 }
 
 view TightestMoment(answer: Answer) {
-  (home, gap) = (answer.route.home, answer.gaps[answer.tightest])
+  (home, gap) = (answer.route.home, answer.tightest.gap)
 
   <section>
     <h3>"Tightest moment"</h3>
     <button id="tightest" class="plain" on.click={replay.show_tightest()}>
       <strong>{gap.width()}</strong>
       <span>
-        " from {gap.cause.describe(home)}, with the sofa in {place_of(home, answer.route.poses[answer.tightest])}"
+        " from {gap.cause.describe(home)}, with the sofa in {place_of(home, answer.route.poses[answer.tightest.step])}"
       </span>
     </button>
     if gap.millimeters < 20 {

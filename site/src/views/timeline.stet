@@ -35,7 +35,8 @@ pub view Timeline(answer: Answer) {
 }
 
 view Caption(answer: Answer) {
-  gap = answer.gaps.get(replay.step) else return
+  is_tightest = replay.position == answer.tightest.steps_done()
+  gap = if is_tightest { answer.tightest.gap } else { answer.gaps.get(replay.step) else return }
 
   <header>
     <strong id="caption">
@@ -48,11 +49,11 @@ view Caption(answer: Answer) {
 }
 
 view Graph(answer: Answer) {
-  width = max(1, answer.last_step())
+  (width, tightest) = (max(1, answer.last_step()), answer.tightest.steps_done())
 
   <svg viewBox="0 0 {width} {graph_height}" preserveAspectRatio="none" aria-hidden="true">
     <polygon id="gaps" points="0,{graph_height} {profile(answer)}{width},{graph_height}"/>
-    <line id="tightest-line" x1={answer.tightest} x2={answer.tightest} y1="0" y2={graph_height}/>
+    <line id="tightest-line" x1={tightest} x2={tightest} y1="0" y2={graph_height}/>
   </svg>
 }
 
