@@ -39,3 +39,9 @@ test "so can one whose name is another's with its number" {
     ["Door #2", each("", "Door"), "Door", "Door #7"].map(name => Door { ..home.doors[0], name })
   expect [0, 1, 3].map(it => home.door_name(it)) == ["Door #2 #1", "Door #2", "Door #7"]
 }
+
+test "and so can two whose names differ only by a space that a browser wouldn't show" {
+  var home = two_rooms(80)
+  home.doors.push(Door { ..home.doors[0], name: "Den  door" })
+  expect home.door_name(0) == "Den door #1" and home.door_name(1).ends_with("door #2")
+}
