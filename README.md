@@ -37,7 +37,7 @@ It's written in Stet, whose pages are experimental, and has only been tried in C
 **Every door removed for the route is listed exactly once.**
 
 - *Proved:* a route's list has no door twice, and the sofa clears every door that isn't on it. In an answer, each entry is a doorway of the home that has a door in it. No two doors are given the same name, letter for letter.
-- *Only tested:* a door that isn't in the way stays on, and the page prints the list.
+- *Only tested:* a door that isn't in the way stays on, names that differ only in spacing or invisible characters are told apart too, and the page prints the list.
 
 **No verdict or route shows for other measurements, or while a field holds something other than the number in use.**
 
