@@ -321,6 +321,15 @@ test "a good number is taken when a finger picks another room" {
   expect tab.value("Name") == "Living room" and tab.is_visible("280 × 240, 222 high")
 }
 
+test "so is a name" {
+  tab = open_first_page()
+  open_fields(tab, "Landing")
+  tab.type("Name", "Stairs")
+  tab.finger_down(css("#plan"), 500.0, 150.0)
+  tab.finger_up()
+  expect text_of(tab, ".room-name") == "Stairs | Hall | Living room"
+}
+
 test "a good number is taken when another tab's change closes its field" {
   set_time_limit(120s)
   (tab, other) = (open_first_page(), open_first_page())
