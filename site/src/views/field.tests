@@ -330,6 +330,30 @@ test "so is a name" {
   expect text_of(tab, ".room-name") == "Stairs | Hall | Living room"
 }
 
+// The fields are found on the page, so that one that's added later is tried too.
+test "no field of any thing loses its text by closing while it has the focus" {
+  set_time_limit(300s)
+  tab = open_with(furnished_rooms())
+  tab.resize(1400, 900)
+  tab.click("Home")
+  row = css("#items > :nth-child({each(2, 3, 4)}) > button")
+  tab.click(row)
+  var tried = 0
+  for n in 1..=tab.count(css("#inspector > *")) {
+    field = css("#inspector > :nth-child({n}) input:not([type])")
+    if tab.count(field) == 0 { continue }
+    tab.type(field, "70")
+    tab.finger_down(css("#plan"), -40.0, -40.0)
+    tab.finger_up()
+    expect tab.count(css("#inspector")) == 0
+    tab.click(row)
+    expect tab.value(field) == "70"
+    tried += 1
+  }
+
+  expect tried >= 4 and tried == tab.count(css("#inspector input:not([type=checkbox])"))
+}
+
 test "a good number is taken when another tab's change closes its field" {
   set_time_limit(120s)
   (tab, other) = (open_first_page(), open_first_page())
