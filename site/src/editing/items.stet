@@ -149,6 +149,16 @@ pub fn with_rooms_moved(home: Home, rooms: [Size], east: Int, south: Int) -> Hom
   moved
 }
 
+pub fn renamed(take home: Home, item: Item, name: Str) -> Home {
+  match item {
+    :room(index) => home.rooms[index].name = name
+    :door(index) => home.doors[index].name = name
+    :obstacle(index) => home.obstacles[index].name = name
+  }
+
+  home
+}
+
 // There has to be a room to go from and one to go to.
 pub fn Item.can_remove(self, home: Home) -> Bool { self is not :room(_) or home.rooms.size > 2 }
 

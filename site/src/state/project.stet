@@ -2,7 +2,7 @@
 import json { Json }
 import storage
 import extra/undo
-import ../editing/items { Item, without }
+import ../editing/items { Item, renamed, without }
 import ../rules/examples { HomeExample, SofaExample }
 import ../rules/home { Home }
 import ../rules/sofa { Sofa }
@@ -30,6 +30,9 @@ pub live can_redo = @history.can_redo()
 // The home before the latest change from another tab, which doesn't say what it removed.
 var known_home = @home
 
+// The item whose name was the latest thing to change. More of that name is the same step to undo.
+var renaming: Item? = none
+
 pub live problem = @current.problem()
 
 // Why there's nothing to search for yet.
@@ -51,11 +54,13 @@ fn Project.problem(self) -> Text? {
 fn save(project: Project) {
   @saved.set(project)
   @known_home = project.home
+  @renaming = none
 }
 
 fn follow_other_tab() {
   // Undo mustn't erase what was done there.
   @history.clear()
+  @renaming = none
   entries.follow_items(item => item.counterpart(@known_home, @home))
   @known_home = @home
 }
@@ -68,6 +73,13 @@ pub fn set(project: Project) {
 
 // Every item has to keep its position in its list. Otherwise use `remove` or `replace_home`.
 pub fn set_home(changed: Home) { set(Project { home: changed, sofa: @sofa }) }
+
+pub fn rename(item: Item, name: Str) {
+  changed = Project { home: renamed(@home, item, name), sofa: @sofa }
+  if changed == @current { return }
+  if @renaming == item { save(changed) } else { set(changed) }
+  @renaming = item
+}
 
 pub fn remove(gone: Item) {
   entries.follow_items(item => item.after_removing(gone, @home))

@@ -21,6 +21,24 @@ test "a room's measurements reach the list and the plan, and the next rooms make
   expect tab.attribute(css(".floor.goal"), "x") == "312"
 }
 
+test "a name is saved as it's typed, and is one step to undo" {
+  tab = open_item("Landing")
+  for name in ["S", "St", "Stairs"] { tab.type("Name", name) }
+  enter(tab, "Ceiling height", "231")
+  for name in ["L", "Lift"] { tab.type("Name", name) }
+  expect open_tab("/").texts(css(".room-name"))[0] == "Lift"
+  for row in [
+    "Stairs | 280 × 240, 231 high",
+    "Stairs | 280 × 240, 270 high",
+    "Landing | 280 × 240, 270 high",
+  ] {
+    tab.click("Undo")
+    expect text_of(tab, "li.open > button > :not(svg)") == row
+  }
+
+  expect tab.is_disabled("Undo")
+}
+
 test "a door is drawn where its fields put it" {
   tab = open_item("Front door")
   tab.type("Hinges", "No door")

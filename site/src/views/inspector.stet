@@ -8,18 +8,6 @@ import ../state/editor
 import ../state/project
 import ./field { Field }
 
-fn rename_room(index: Size, name: Str) {
-  var home = copy project.home
-  home.rooms[index].name = name
-  project.set_home(home)
-}
-
-fn rename_obstacle(index: Size, name: Str) {
-  var home = copy project.home
-  home.obstacles[index].name = name
-  project.set_home(home)
-}
-
 fn set_door(index: Size, door: Door) {
   var home = copy project.home
   home.doors[index] = door
@@ -30,12 +18,12 @@ pub view Inspector(item: Item, home: Home) {
   <div id="inspector" class="fields">
     match item {
       :room(index) => {
-        <NameField name={home.rooms[index].name} on.enter={rename_room(index, value)}/>
+        <NameField item={item} name={home.rooms[index].name}/>
         for part in AreaPart.all { <Field of={:room(index, part)}/> }
         <Extensions room={index} home={home}/>
       }
       :obstacle(index) => {
-        <NameField name={home.obstacles[index].name} on.enter={rename_obstacle(index, value)}/>
+        <NameField item={item} name={home.obstacles[index].name}/>
         for part in AreaPart.all { <Field of={:obstacle(index, part)}/> }
       }
       :door(index) => {
@@ -59,8 +47,12 @@ pub view Inspector(item: Item, home: Home) {
   </div>
 }
 
-view NameField(name: Text, on.enter: Text) {
-  <label>"Name" <input maxlength="40" value={name} on.change={on.enter(value)}/></label>
+// A name is saved as it's typed, since a field that's removed while it has the focus gets no change
+// event.
+view NameField(item: Item, name: Text) {
+  <label class.whole={item is :door(_)}>
+    "Name" <input maxlength="40" value={name} on.input={project.rename(item, value)}/>
+  </label>
 }
 
 table direction(side: Side) -> Str {
@@ -89,10 +81,7 @@ view Extensions(room: Size, home: Home) {
 view DoorFields(index: Size, door: Door, room: Str, on.enter: Door) {
   (near, far) = if door.side.is_horizontal() { ("left", "right") } else { ("top", "bottom") }
 
-  <label class="whole">
-    "Name"
-    <input maxlength="40" value={door.name} on.change={on.enter(Door { ..door, name: value })}/>
-  </label>
+  <NameField item={:door(index)} name={door.name}/>
   <Field of={:door(index, :width)}/>
   <Field of={:door(index, :height)}/>
   <Field of={:door(index, :offset)}/>
