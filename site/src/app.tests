@@ -24,6 +24,14 @@ test "opening an example can be undone and redone, and outlasts a reload" {
   expect tab.texts(css(".room-name")) == ["Garden", "Kitchen", "Parlor"]
 }
 
+test "a look at an example doesn't cost someone their own home" {
+  tab = visits.open_with(two_rooms(77))
+  tab.click("Examples")
+  tab.click("Cottage with low ceilings")
+  tab.reload()
+  expect tab.texts(css(".room-name")) == ["Porch", "Den"]
+}
+
 test "dragging the 3D view turns it, until the pointer is lifted" {
   tab = open_tab("/")
   before = tab.attribute(css("#model"), "viewBox")
