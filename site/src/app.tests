@@ -1,4 +1,4 @@
-import test_tabs { css, open_tab }
+import test_tabs { css, open_tab, role }
 import ./rules/fixtures { two_rooms }
 import ./visits
 
@@ -30,6 +30,32 @@ test "a look at an example doesn't cost someone their own home" {
   tab.click("Cottage with low ceilings")
   tab.reload()
   expect tab.texts(css(".room-name")) == ["Porch", "Den"]
+}
+
+// The examples are found in the menu, so that one that's added later is tried too.
+test "a home with any change of her own is replaced only if she agrees" {
+  set_time_limit(300s)
+  tab = open_tab("/")
+  tab.click("Home")
+  tab.click(role(:button, "Front door"))
+  (field, text) = each(("Name", "Gate"), ("Height in the frame", "199"))
+  visits.enter(tab, field, text)
+  own = tab.stored(:local, "project")
+  tab.click("Examples")
+  examples = tab.texts(role(:menuitem))
+  expect examples.size >= 4
+  tab.press("escape")
+  for example in examples {
+    for choice in ["Keep mine", "escape", "Open it"] {
+      tab.click("Examples")
+      tab.click(example)
+      expect tab.stored(:local, "project") == own
+      if choice == "escape" { tab.press(choice) } else { tab.click(choice) }
+      expect (tab.stored(:local, "project") == own) == (choice != "Open it")
+    }
+
+    tab.click("Undo")
+  }
 }
 
 test "dragging the 3D view turns it, until the pointer is lifted" {
