@@ -6,7 +6,7 @@ A web page that looks for a way to slide, turn and upend a sofa through your doo
 2. In **Sofa**, enter its measurements, with and without legs.
 3. Press **Find a way in**, or steer it through yourself in **By hand**, by dragging or with the keys.
 
-The answer is a replay, in 3D and on the plan, with the sofa that was checked, directions, the tightest moment, and what to take off first. The link button shares the home and the sofa.
+The answer is a replay, in 3D and on the plan, with the sofa that was checked, directions, the tightest moment, and what to take off first. The link button shares the home and the sofa. A link or an example asks before it replaces a home of your own.
 
 It's written in Stet, whose pages are experimental, and has only been tried in Chromium.
 

@@ -1,5 +1,4 @@
 import site
-import widgets/dialog
 import widgets/toasts
 import widgets/tooltips
 import ./state/keys
@@ -7,6 +6,7 @@ import ./state/sharing
 import ./views/model { Model }
 import ./views/panel { Panel }
 import ./views/plan { Plan }
+import ./views/replacing { AskBeforeReplacing }
 import ./views/strip { Strip }
 import ./views/top_bar { TopBar }
 
@@ -21,23 +21,14 @@ view Page() {
       <Plan/>
       <Model/>
     </main>
-    if sharing.offered is not none { <SharedPlanQuestion/> }
+    if sharing.offered is not none {
+      <AskBeforeReplacing
+        opened="the shared plan"
+        replaced="the home and sofa"
+        on.answer={sharing.answer_offer(value)}
+      />
+    }
     <toasts.ToastList/>
     <tooltips.Tooltips/>
   </div>
-}
-
-view SharedPlanQuestion() {
-  <dialog.AlertDialog
-    class="confirm"
-    aria-label="Open the shared plan?"
-    on.close={sharing.answer_offer(false)}
-  >
-    <h2>"Open the shared plan?"</h2>
-    <p>"It will replace the home and sofa that you have here."</p>
-    <div class="confirm-buttons">
-      <button on.click={sharing.answer_offer(false)}>"Keep mine"</button>
-      <button class="primary" on.click={sharing.answer_offer(true)}>"Open it"</button>
-    </div>
-  </dialog.AlertDialog>
 }

@@ -76,6 +76,7 @@ test "a route goes when the home changes, and comes back with Undo" {
   tab = open_flat_squeeze()
   tab.click("Examples")
   tab.click("Cottage with low ceilings")
+  tab.click("Open it")
   expect not tab.is_visible("It fits.") and tab.count(css(".trail")) == 0
   tab.click("Undo")
   expect tab.is_visible("It fits.") and tab.count(css(".trail")) == 2

@@ -4,6 +4,18 @@ import ../rules/examples { HomeExample }
 import ../state/project
 import ../state/sharing
 import ./plan
+import ./replacing { AskBeforeReplacing }
+
+// An example waits here if it would replace someone's own home.
+var offered: HomeExample? = none
+
+fn choose_example(example: HomeExample) {
+  if HomeExample.all.any(it => it.home() == project.home) {
+    open_example(example)
+  } else {
+    @offered = example
+  }
+}
 
 fn open_example(example: HomeExample) {
   project.replace_home(example.home())
@@ -42,8 +54,18 @@ pub view TopBar() {
     <menus.Menu class="ghost">
       view label() { "Examples" }
       for example in HomeExample.all {
-        <menus.MenuItem on.click={open_example(example)}>{example.label}</menus.MenuItem>
+        <menus.MenuItem on.click={choose_example(example)}>{example.label}</menus.MenuItem>
       }
     </menus.Menu>
   </header>
+  if @offered is some(example) {
+    <AskBeforeReplacing
+      opened="the example"
+      replaced="the home"
+      on.answer={
+        if value { open_example(example) }
+        @offered = none
+      }
+    />
+  }
 }
