@@ -15,6 +15,15 @@ It's written in Stet, whose pages are experimental, and has only been tried in C
     stet prove          # proves the claims
     stet release        # writes the site to site/dist
 
+## Questions for the owner
+
+The spec leaves these open. The first can give a wrong "It fits.", so settle it before a release.
+
+1. **What if a door can't open all the way?** It's taken to stand at a right angle, even through a stove or a wall, so "No door comes off" can be wrong. It could instead have to come off, or be pointed out as a mistake in the plan.
+2. **May the sofa start on end, as from an elevator?** It has to start flat, so a small first room gets "No route was found." An option could let her say that it's already standing.
+3. **Does the plan have to work without a pointer?** The keyboard can add a room next door and set every size. It can't add or move an obstacle, move a room, join rooms into a bend, add a doorway between existing rooms, pan a zoomed plan or tilt the 3D view. Each would need a button or a key.
+4. **Should more be kept?** A route that's steered by hand is lost on a reload, and starts over at any change to the plan, even a name. A typical sofa replaces her six numbers without asking, though Undo brings them back. The route could be saved, and the sofa could ask as an example does.
+
 ## The rules that it keeps
 
 **A route never passes through a wall, or tips the sofa where there's no room.** The search only proposes. The page can only replay a `Route` (rules/route.stet), which checks each step, and steering by hand builds one too.
@@ -43,7 +52,7 @@ It's written in Stet, whose pages are experimental, and has only been tried in C
 
 - *Proved:* the page can only get a verdict, an answer or a steered route (outcomes/) by giving the measurements and the text that's been typed. It gets one just when it's about that home and sofa, no text is refused, and all of it reads as the numbers in use. Typing keeps the new text, and every other field's.
 - *Proved:* a number that's taken becomes exactly that measurement. One outside the range that the field gives is never taken, and one inside it always is, other than for a wall's thickness and a room's width and depth, which move other rooms. That a wall has come out as thick as was asked is checked on every call.
-- *Proved:* taking a number never opens two rooms to each other, or thins the wall of a doorway, unless the number is for a doorway in that wall. Where rooms move, that's checked on every call. It can leave a wall thicker, or a doorway with no room behind it.
+- *Proved:* taking a number never opens two rooms to each other, or thins the wall of a doorway, unless the number is for a doorway in that wall. Where rooms move, that's checked on every call. Which doorways share a wall, and that ordinary sizes are taken, are *only tested*. A number can still leave a wall thicker, or a doorway with no room behind it.
 - *Only tested:* that the page gives the current measurements and text, and draws what it gets. So are the ranges, reading text as a number, and all that's under "Refused text" below. One test tries bad and good text in every field that it finds on the page, and another compares random orders of edits, searches and Undo with a small model.
 
 **The tightest moment is marked.**
@@ -67,7 +76,7 @@ That a good route is accepted is *only tested*, and so is the search's skill at 
 
 - Lengths are whole centimeters. Walls are square to each other, and there are no stairs. The starting place is a room too, so draw a large one for outdoors.
 - The sofa is rigid: a base as high as its arms, with a back on it. The space between its legs counts as solid. It needs more than 2 mm all round, so an exact fit is refused.
-- Its lowest point stays at the floor, so it isn't lifted over things. It starts flat and square to the walls of the first room, with every door on, and there's no route if it can't. It has arrived once it's flat and wholly inside the last room.
+- Its lowest point stays at the floor, so it isn't lifted over things, even a sill. It starts flat and square to the walls of the first room, with every door on, and there's no route if it can't. It has arrived once it's flat and wholly inside the last room.
 - An obstacle moves with the room that has most of it, and a wall that comes in pushes it along.
 - A door that's on is 4 cm thick, and stands open at a right angle inside its frame.
 - The search works in steps of 1 cm and 3°, tips and rolls the sofa only while it's square to the walls, and gives up on a very large plan. So it can miss a route. It takes off legs before doors, and takes nothing off just to gain room. It took 3 seconds on the first example, and about 40 on a cramped house of nine rooms.
