@@ -3,18 +3,18 @@ import json
 import test_tabs { BrowserTab, becomes_true, css, open_tab }
 import ./rules/fixtures { loveseat }
 import ./rules/home { Home }
+import ./rules/sofa { Sofa }
 import ./state/project { Project }
 
-// Opens the page on this home and the loveseat.
-pub fn open_with(home: Home) -> BrowserTab {
+pub fn open_with(home: Home, sofa: Sofa = loveseat) -> BrowserTab {
   tab = open_tab("/")
   tab.set_frame_rate(5)
-  save_from_another_tab(tab, home)
+  save_from_another_tab(tab, home, sofa: sofa)
   tab
 }
 
-pub fn save_from_another_tab(tab: BrowserTab, home: Home) {
-  tab.store(:local, "project", json.encode(Project { home, sofa: loveseat }))
+pub fn save_from_another_tab(tab: BrowserTab, home: Home, sofa: Sofa = loveseat) {
+  tab.store(:local, "project", json.encode(Project { home, sofa }))
 }
 
 pub fn find_a_way(tab: BrowserTab) {
