@@ -2,7 +2,7 @@
 import json { Json }
 import ./labels { label, labels_differ }
 import ./measured_home {
-  could_join, has_doorways_apart, is_in_doorway, is_in_open_door, leads_to, share_no_floor,
+  could_join, has_doorways_apart, is_in_door, is_in_doorway, leads_to, share_no_floor,
   wall_between,
 }
 import ./rect { Rect, Side }
@@ -167,7 +167,7 @@ fn Home.room_beyond(self, door: Door) -> Size? {
 pub fn Home.leaf(self, index: Size) -> Rect? {
   claim every x: Int {
     every y: Int {
-      is_in_open_door(self, @doors[index], x, y) == (result is some(leaf) and leaf.has(x, y))
+      is_in_door(self, @doors[index], x, y) == (result is some(leaf) and leaf.has(x, y))
     }
   }
 

@@ -84,7 +84,7 @@ pub spec fn share_no_floor(home: Home, one: Door, other: Door) -> Bool {
 
 // An open door takes the 4 cm of its doorway that are next to its hinges, and sticks out from the
 // wall by its own width.
-pub spec fn is_in_open_door(home: Home, door: Door, x: Int, y: Int) -> Bool {
+spec fn is_in_open_door(home: Home, door: Door, x: Int, y: Int) -> Bool {
   opaque
   room = home.rooms.get(door.room) else return false
   hinge = door.hinge else return false
@@ -120,7 +120,8 @@ pub spec fn in_millimeters(cube: Cube) -> Cuboid {
   Cuboid { low, high: Point { x: low.x + 10, y: low.y + 10, z: low.z + 10 } }
 }
 
-pub spec fn fills(home: Home, part: Cause, cube: Cube) -> Bool {
+// Everything but a door is where it is, whatever else the home has.
+spec fn is_fixed_in(home: Home, part: Cause, cube: Cube) -> Bool {
   Cube { x, y, z } = cube
   match part {
     :wall => not is_floor(home, x, y)
@@ -128,10 +129,56 @@ pub spec fn fills(home: Home, part: Cause, cube: Cube) -> Bool {
       home.rooms.get(index) is some(room) and is_over(room, x, y) and z >= room.height
     :lintel(index) =>
       home.doors.get(index) is some(door) and is_in_doorway(home, door, x, y) and z >= door.height
-    :leaf(index) =>
-      home.doors.get(index) is some(door) and is_in_open_door(home, door, x, y) and z < door.height
     :obstacle(index) => home.obstacles.get(index) is some(obstacle)
       and is_over(obstacle, x, y)
       and z < obstacle.height
+    :leaf(_) => false
   }
+}
+
+// Some of the square is inside the quarter circle that a door sweeps, and not just on its edge.
+// `across` and `out` lead from the hinges' corner to the square's nearest corner.
+pub spec fn is_in_swing(home: Home, door: Door, x: Int, y: Int) -> Bool {
+  opaque
+  room = home.rooms.get(door.room) else return false
+  hinge = door.hinge else return false
+  along = along_wall(room, door.side, x, y) - door.offset
+  across = if hinge == :near { along } else { door.width - 1 - along }
+  depth = into_wall(room, door.side, x, y)
+  any beyond in home.rooms {
+    out = if door.opens_inward { -1 - depth } else { depth - wall_between(room, door.side, beyond) }
+    leads_to(home, door, beyond)
+      and across >= 0
+      and out >= 0
+      and across * across + out * out < door.width * door.width
+  }
+}
+
+// The part reaches into the door's swing, between the floor and the top of the doorway.
+pub spec fn stops_door(home: Home, door: Door, part: Cause) -> Bool {
+  any cube: Cube {
+    is_in_swing(home, door, cube.x, cube.y)
+      and 0 <= cube.z < door.height
+      and is_fixed_in(home, part, cube)
+  }
+}
+
+pub spec fn cannot_open(home: Home, door: Door) -> Bool {
+  opaque
+  any part: Cause { stops_door(home, door, part) }
+}
+
+// A door that can't open counts as shut, and fills its doorway.
+pub spec fn is_in_door(home: Home, door: Door, x: Int, y: Int) -> Bool {
+  if cannot_open(home, door) {
+    is_in_doorway(home, door, x, y)
+  } else {
+    is_in_open_door(home, door, x, y)
+  }
+}
+
+pub spec fn fills(home: Home, part: Cause, cube: Cube) -> Bool {
+  :leaf(index) = part else return is_fixed_in(home, part, cube)
+  door = home.doors.get(index) else return false
+  is_in_door(home, door, cube.x, cube.y) and cube.z < door.height
 }

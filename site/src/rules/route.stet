@@ -2,7 +2,7 @@
 // search and steering by hand alike.
 import ./blocks { Block, Cause, blocks_of, has_only_real_doors, holds_cube, is_blocked, make_up }
 import ./home { Home }
-import ./measured_home { Cube, fills, in_millimeters }
+import ./measured_home { Cube, cannot_open, fills, in_millimeters, is_in_doorway }
 import ./pose { Pose, is_one_step }
 import ./sofa { Shape, has_corners_in }
 import ./solid { Cuboid, is_apart, is_apart_from_any_part }
@@ -91,6 +91,30 @@ pub proof fn keeps_out_of_what_was_measured(
     }
   } by {
     is_apart_from_any_part(corners, block.cuboid, in_millimeters(cube))
+  }
+}
+
+// If any of the sofa gets into the doorway of a door that can't open, at any height, then that door
+// is on the list, exactly once.
+pub proof fn lists_each_shut_door_that_it_passes(
+  route: Route,
+  step: Size,
+  piece: Cuboid,
+  door: Size,
+  cube: Cube,
+) {
+  require step < route.poses.size and route.shape.pieces().has(piece)
+  require door < route.home.doors.size and cannot_open(route.home, route.home.doors[door])
+  require is_in_doorway(route.home, route.home.doors[door], cube.x, cube.y)
+
+  spec from = route.poses[max(step - 1, 0)]
+  spec corners = route.shape.corners(piece, from) + route.shape.corners(piece, route.poses[step])
+  claim is_apart(corners, in_millimeters(cube)) or route.doors_off.count(it => it == door) == 1
+
+  if cube.z >= route.home.doors[door].height {
+    keeps_out_of_what_was_measured(route, step, piece, :lintel(door), cube)
+  } else if not route.doors_off.has(door) {
+    keeps_out_of_what_was_measured(route, step, piece, :leaf(door), cube)
   }
 }
 

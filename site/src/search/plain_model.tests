@@ -107,18 +107,49 @@ fn dig(home: Home, door: Door) -> Int? {
 
 pub type Air { open: List<Patch>, solid: List<Patch> }
 
+fn doorway(room: Area, door: Door, wall: Int) -> Patch {
+  Patch {
+    from: at_door(room, door, 0, 0),
+    to: at_door(room, door, door.width, wall),
+    height: door.height,
+  }
+}
+
+fn Air.with_no_doors(home: Home) -> Air {
+  doorways = home.doors.filter_map(door => doorway(home.rooms[door.room], door, try dig(home, door)))
+  Air { open: home.rooms.map(Patch.of) + doorways, solid: home.obstacles.map(Patch.of) }
+}
+
+// Feels for air at the foot and the top of the door, over each square centimeter that it sweeps.
+pub fn is_shut(home: Home, door: Door) -> Bool {
+  wall = dig(home, door) else return false
+  if door.hinge is none { return false }
+  (air, room) = (Air.with_no_doors(home), home.rooms[door.room])
+  for along in 0..door.width {
+    for away in 0..door.width {
+      if along * along + away * away >= door.width * door.width { break }
+      across = if door.hinge == :near { along } else { door.width - along - 1 }
+      out = if door.opens_inward { -away - 1 } else { wall + away }
+      (from, to) = (at_door(room, door, across, out), at_door(room, door, across + 1, out + 1))
+      (x, y) = (mix(from.0, to.0, 0.5), mix(from.1, to.1, 0.5))
+      if not air.has((x, y, 0.5)) or not air.has((x, y, F64(door.height) - 0.5)) { return true }
+    }
+  }
+
+  false
+}
+
 pub fn Air.new(home: Home, doors_off: [Size]) -> Air {
-  var air = Air { open: home.rooms.map(Patch.of), solid: home.obstacles.map(Patch.of) }
+  var air = Air.with_no_doors(home)
   for index, door in home.doors {
     (room, height) = (home.rooms[door.room], door.height)
     wall = dig(home, door) else continue
-    air.open.push(Patch {
-      from: at_door(room, door, 0, 0),
-      to: at_door(room, door, door.width, wall),
-      height,
-    })
-
     if door.hinge is none or doors_off.has(index) { continue }
+    if is_shut(home, door) {
+      air.solid.push(doorway(room, door, wall))
+      continue
+    }
+
     (hinge, inner) = if door.hinge == :near { (0, 4) } else { (door.width, door.width - 4) }
     (root, tip) = if door.opens_inward { (0, -door.width) } else { (wall, wall + door.width) }
     air.solid.push(Patch {
