@@ -17,18 +17,17 @@ It's written in Stet, whose pages are experimental, and has only been tried in C
 
 ## Questions for the owner
 
-The spec leaves these open. The first can give a wrong "It fits.", so settle it before a release.
+The spec leaves these open.
 
-1. **What if a door can't open all the way?** It's taken to stand at a right angle, even through a stove or a wall, so "No door comes off" can be wrong. It could instead have to come off, or be pointed out as a mistake in the plan.
-2. **May the sofa start on end, as from an elevator?** It has to start flat, so a small first room gets "No route was found." An option could let her say that it's already standing.
-3. **Does the plan have to work without a pointer?** The keyboard can add a room next door and set every size. It can't add or move an obstacle, move a room, join rooms into a bend, add a doorway between existing rooms, pan a zoomed plan or tilt the 3D view. Each would need a button or a key.
-4. **Should more be kept?** A route that's steered by hand is lost on a reload, and starts over at any change to the plan, even a name. A typical sofa replaces her six numbers without asking, though Undo brings them back. The route could be saved, and the sofa could ask as an example does.
+1. **May the sofa start on end, as from an elevator?** It has to start flat, so a small first room gets "No route was found." An option could let her say that it's already standing.
+2. **Does the plan have to work without a pointer?** The keyboard can add a room next door and set every size. It can't add or move an obstacle, move a room, join rooms into a bend, add a doorway between existing rooms, pan a zoomed plan or tilt the 3D view. Each would need a button or a key.
+3. **Should more be kept?** A route that's steered by hand is lost on a reload, and starts over at any change to the plan, even a name. A typical sofa replaces her six numbers without asking, though Undo brings them back. The route could be saved, and the sofa could ask as an example does.
 
 ## The rules that it keeps
 
 **A route never passes through a wall, or tips the sofa where there's no room.** The search only proposes. The page can only replay a `Route` (rules/route.stet), which checks each step, and steering by hand builds one too.
 
-- *Proved:* the blocks that stand for the home fill just the cubic centimeters, within 100 m, that its measurements give to each wall, ceiling, lintel, open door and obstacle. The boxes that stand for the sofa are just the measured sofa, with 2 mm all round.
+- *Proved:* the blocks that stand for the home fill just the cubic centimeters, within 100 m, that its measurements give to each wall, ceiling, lintel, door and obstacle. The boxes that stand for the sofa are just the measured sofa, with 2 mm all round.
 - *Proved:* the boxes touch none of the blocks, other than the listed doors. That holds at the start and all through each step, with each corner moving in a straight line, as it does in the replay. A step slides at most 3 cm each way and rotates at most 3°, or else trades a roll for an equal turn while the sofa is on end.
 - *Proved:* no route is shown while two doorways overlap, since each would cut away the other's frame. That the page names the two, and allows doorways side by side as double doors, is *only tested*.
 - *Only tested:* where a box's corners are once it's rotated and moved, which takes sines and cosines, that the 2 mm cover the arcs that they really follow, that such a trade doesn't move the sofa, and the drawing.
@@ -47,6 +46,11 @@ The spec leaves these open. The first can give a wrong "It fits.", so settle it 
 
 - *Proved:* a route's list has no door twice, and the sofa clears every door that isn't on it. In an answer, each entry is a doorway of the home that has a door in it. No two doors are given the same name, letter for letter.
 - *Only tested:* a door that isn't in the way stays on, names that differ only in spacing or invisible characters are told apart too, and the page prints the list.
+
+**A door that can't open all the way counts as shut.** A door sweeps a quarter circle on the side that it opens to. The center is the doorway's corner at the hinges, the radius is the doorway's width, and it reaches from the floor to the doorway's height. If a wall, an obstacle, a ceiling or the top of a frame reaches into that space, the door can't open. Touching doesn't count, and nor do other doors or the sofa. While it's on, such a door fills its doorway, so a route through there takes it off. The page doesn't work out how far it does open, so it may take off a door that would have let the sofa by.
+
+- *Proved:* a door is shut just when something reaches into that space, and it then fills its doorway in the blocks that routes and gaps are checked against. If any of the sofa enters that doorway, the door is on the route's list exactly once.
+- *Only tested:* that a route which passes it by leaves it on, and that both pictures draw it shut.
 
 **No verdict or route shows for other measurements, or while a field holds something other than the number in use.**
 
@@ -78,7 +82,7 @@ That a good route is accepted is *only tested*, and so is the search's skill at 
 - The sofa is rigid: a base as high as its arms, with a back on it. The space between its legs counts as solid. It needs more than 2 mm all round, so an exact fit is refused.
 - Its lowest point stays at the floor, so it isn't lifted over things, even a sill. It starts flat and square to the walls of the first room, with every door on, and there's no route if it can't. It has arrived once it's flat and wholly inside the last room.
 - An obstacle moves with the room that has most of it, and a wall that comes in pushes it along.
-- A door that's on is 4 cm thick, and stands open at a right angle inside its frame.
+- A door that's on, and can open, is 4 cm thick, and stands open at a right angle inside its frame.
 - The search works in steps of 1 cm and 3°, tips and rolls the sofa only while it's square to the walls, and gives up on a very large plan. So it can miss a route. It takes off legs before doors, and takes nothing off just to gain room. It took 3 seconds on the first example, and about 40 on a cramped house of nine rooms.
 
 ## The code

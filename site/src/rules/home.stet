@@ -2,10 +2,10 @@
 import json { Json }
 import ./labels { label, labels_differ }
 import ./measured_home {
-  could_join, has_doorways_apart, is_in_door, is_in_doorway, leads_to, share_no_floor,
-  wall_between,
+  could_join, has_doorways_apart, is_in_door, is_in_doorway, leads_to, share_no_floor, wall_between,
 }
 import ./rect { Rect, Side }
+import ./swing { is_shut }
 
 pub const usual_wall = 12
 
@@ -163,7 +163,8 @@ fn Home.room_beyond(self, door: Door) -> Size? {
   nearest
 }
 
-// Where a door stands when it's open, which is at a right angle to its wall and inside its frame.
+// Where a door is while it's on. It stands open, at a right angle to its wall and inside its frame.
+// If it can't, it fills its doorway.
 pub fn Home.leaf(self, index: Size) -> Rect? {
   claim every x: Int {
     every y: Int {
@@ -174,6 +175,7 @@ pub fn Home.leaf(self, index: Size) -> Rect? {
   door = @doors[index]
   hinge = try door.hinge
   hole = (try @opening(index)).rect
+  if is_shut(self, index) { return hole }
   (from, to) = hole.span(door.side)
   along = if hinge == :near { (from, from + leaf_thickness) } else { (to - leaf_thickness, to) }
   face = hole.edge(door.swing())

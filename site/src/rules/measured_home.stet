@@ -121,7 +121,7 @@ pub spec fn in_millimeters(cube: Cube) -> Cuboid {
 }
 
 // Everything but a door is where it is, whatever else the home has.
-spec fn is_fixed_in(home: Home, part: Cause, cube: Cube) -> Bool {
+pub spec fn is_fixed_in(home: Home, part: Cause, cube: Cube) -> Bool {
   Cube { x, y, z } = cube
   match part {
     :wall => not is_floor(home, x, y)
@@ -147,15 +147,21 @@ pub spec fn is_in_swing(home: Home, door: Door, x: Int, y: Int) -> Bool {
   depth = into_wall(room, door.side, x, y)
   any beyond in home.rooms {
     out = if door.opens_inward { -1 - depth } else { depth - wall_between(room, door.side, beyond) }
-    leads_to(home, door, beyond)
-      and across >= 0
-      and out >= 0
-      and across * across + out * out < door.width * door.width
+    leads_to(home, door, beyond) and is_in_quarter_circle(across, out, door.width)
   }
+}
+
+pub spec fn is_in_quarter_circle(across: Int, out: Int, radius: Int) -> Bool {
+  opaque
+
+  claim if result and radius > 0 { 0 <= across < radius and 0 <= out < radius }
+
+  across >= 0 and out >= 0 and across * across + out * out < radius * radius
 }
 
 // The part reaches into the door's swing, between the floor and the top of the doorway.
 pub spec fn stops_door(home: Home, door: Door, part: Cause) -> Bool {
+  opaque
   any cube: Cube {
     is_in_swing(home, door, cube.x, cube.y)
       and 0 <= cube.z < door.height
@@ -181,4 +187,17 @@ pub spec fn fills(home: Home, part: Cause, cube: Cube) -> Bool {
   :leaf(index) = part else return is_fixed_in(home, part, cube)
   door = home.doors.get(index) else return false
   is_in_door(home, door, cube.x, cube.y) and cube.z < door.height
+}
+
+// The prover is told these two facts, so that other proofs have no squares to multiply out.
+pub proof fn either_way_round(a: Int, b: Int, radius: Int) {
+  about is_in_quarter_circle(a, b, radius)
+  claim is_in_quarter_circle(a, b, radius) == is_in_quarter_circle(b, a, radius)
+}
+
+pub proof fn nearer_is_inside_too(a: Int, b: Int, far_a: Int, far_b: Int, radius: Int) {
+  about is_in_quarter_circle(a, b, radius), is_in_quarter_circle(far_a, far_b, radius)
+  claim if 0 <= a <= far_a and 0 <= b <= far_b and is_in_quarter_circle(far_a, far_b, radius) {
+    is_in_quarter_circle(a, b, radius)
+  }
 }

@@ -6,8 +6,11 @@ import ./fixtures { loveseat, two_rooms, with_legs }
 import ./route { Refusal }
 import ./sofa { Legs, Sofa }
 
+// The door is no higher than the low ceiling, so that it stands open.
 fn on_the_porch() -> Route {
-  Route(two_rooms(92, hinge: :near, ceiling: 175), with_legs(loveseat), Pose { x: 125, y: 75 })
+  var home = two_rooms(92, hinge: :near, ceiling: 175)
+  home.doors[0].height = 175
+  Route(home, with_legs(loveseat), Pose { x: 125, y: 75 })
 }
 
 test "a sofa that's pulled into a corner stops a centimeter from both walls" {

@@ -116,7 +116,8 @@ fn doorway(room: Area, door: Door, wall: Int) -> Patch {
 }
 
 fn Air.with_no_doors(home: Home) -> Air {
-  doorways = home.doors.filter_map(door => doorway(home.rooms[door.room], door, try dig(home, door)))
+  doorways =
+    home.doors.filter_map(door => doorway(home.rooms[door.room], door, try dig(home, door)))
   Air { open: home.rooms.map(Patch.of) + doorways, solid: home.obstacles.map(Patch.of) }
 }
 

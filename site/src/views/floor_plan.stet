@@ -3,6 +3,7 @@ import ../drawing/walls { walls_of }
 import ../editing/items { Item }
 import ../rules/home { Area, Home, Opening }
 import ../rules/rect { Rect, Side }
+import ../rules/swing { is_shut }
 import ../rules/vector { whole }
 
 pub view Patch(area: Rect, ...rect) {
@@ -10,6 +11,8 @@ pub view Patch(area: Rect, ...rect) {
 }
 
 pub view FloorPlan(home: Home, doors_off: List<Size>, em: F64) {
+  clutter = clutter_in(home)
+
   <g font-size={em}>
     for index, room in home.rooms key index {
       <Patch
@@ -30,7 +33,7 @@ pub view FloorPlan(home: Home, doors_off: List<Size>, em: F64) {
       <Doorway home={home} opening={opening} is_off={doors_off.has(opening.door)}/>
     }
     for index, room in home.rooms key index {
-      <RoomLabel room={room} name={home.room_name(index)} em={em} clutter={clutter_in(home)}/>
+      <RoomLabel room={room} name={home.room_name(index)} em={em} clutter={clutter}/>
     }
   </g>
 }
@@ -74,7 +77,7 @@ view Doorway(home: Home, opening: Opening, is_off: Bool) {
   <Patch area={opening.rect} class="threshold"/>
   if home.leaf(opening.door) is some(leaf) {
     <g class="door" class.off={is_off}>
-      <path d={swing_path(home, opening)}/>
+      if not is_shut(home, opening.door) { <path d={swing_path(home, opening)}/> }
       <Patch area={leaf} class="leaf"/>
     </g>
   }
