@@ -49,8 +49,8 @@ The spec leaves these open.
 
 **A door that can't open all the way counts as shut.** A door sweeps a quarter circle on the side that it opens to. The center is the doorway's corner at the hinges, the radius is the doorway's width, and it reaches from the floor to the doorway's height. If a wall, an obstacle, a ceiling or the top of a frame reaches into that space, the door can't open. Touching doesn't count, and nor do other doors or the sofa. While it's on, such a door fills its doorway, so a route through there takes it off. The page doesn't work out how far it does open, so it may take off a door that would have let the sofa by.
 
-- *Proved:* a door is shut just when something reaches into that space, and it then fills its doorway in the blocks that routes and gaps are checked against. If any of the sofa enters that doorway, the door is on the route's list exactly once.
-- *Only tested:* that a route which passes it by leaves it on, and that both pictures draw it shut.
+- *Proved:* a door is shut just when something reaches into that space, and it then fills its doorway in the blocks that routes and gaps are checked against. If any of the sofa enters that doorway, the door is on the route's list exactly once. The thing that's named as in its way really is.
+- *Only tested:* that a route which passes it by leaves it on, that both pictures draw it shut, and the words in the list and in the door's fields.
 
 **No verdict or route shows for other measurements, or while a field holds something other than the number in use.**
 

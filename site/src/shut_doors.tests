@@ -1,10 +1,11 @@
 // What the page does with a door that can't open all the way.
-import test_tabs { BrowserTab, css }
+import test_tabs { BrowserTab, css, role }
 import ./drawing/bricks { camera_at, outline }
 import ./rules/examples { HomeExample, SofaExample }
 import ./rules/home { Area, Door, Home, Length }
+import ./rules/sofa { Sofa }
 import ./rules/vector { Vector }
-import ./visits { find_a_way, open_with, save_from_another_tab, text_of }
+import ./visits { drawn_sofa, enter, find_a_way, open_with, save_from_another_tab, text_of }
 
 with test_tabs
 
@@ -12,6 +13,23 @@ with test_tabs
 // into the Hall from hinges at (312, 105).
 const empty_rooms = HomeExample.two_rooms.home()
 const three_seater = SofaExample.three_seater.sofa()
+
+const box = Sofa {
+  length: 60,
+  depth: 50,
+  height: 50,
+  height_without_legs: 50,
+  arm_height: 50,
+  back_thickness: 10,
+}
+
+const comes_off = "Take off Front door It can't open all the way."
+const stays_on = "No door comes off"
+const stands_open = "While it’s on, the open door takes up 4 cm of the width."
+
+fn shut_by(thing: Str) -> Text {
+  "It can't open all the way, because of {thing}, so it counts as shut."
+}
 
 fn with_radiator(depth: Length) -> Home {
   radiator = Area { name: "Radiator", x: 322, y: 90, width: 60, depth, height: 70 }
@@ -66,5 +84,94 @@ test "a door that's shut is out of the way of a route that passes it by, and sta
   if each(true, false) { tab.click("Take doors off their hinges") }
   find_a_way(tab)
   expect text_of(tab, "#verdict") == "It fits."
-  expect text_of(tab, "#preparations li") == "The legs stay on | No door comes off"
+  expect text_of(tab, "#preparations li") == "The legs stay on | {stays_on}"
+}
+
+fn select(tab: BrowserTab, name: Str) {
+  tab.click("Home")
+  tab.click(role(:button, name))
+}
+
+// What a search that succeeds says about doors, and what the Front door's fields say.
+fn said_of_doors(home: Home, sofa: Sofa) -> (Text, Text) {
+  tab = open_with(home, sofa: sofa)
+  find_a_way(tab)
+  expect text_of(tab, "#verdict") == "It fits."
+  doors = tab.texts(css("#preparations li")).filter(it => not it.contains("legs"))
+  select(tab, "Front door")
+  (doors.join(" | "), text_of(tab, "#opening"))
+}
+
+test "a door comes off for a radiator that reaches into its swing, and not for one that touches" {
+  set_time_limit(300s)
+  depth = each(19, 16, 15)
+  expect said_of_doors(with_radiator(depth), three_seater)
+    == if depth == 15 { (stays_on, stands_open) } else { (comes_off, shut_by("Radiator")) }
+}
+
+test "it stays on if it opens away from the radiator" {
+  set_time_limit(300s)
+  var home = with_radiator(19)
+  home.doors[0].opens_inward = true
+  expect said_of_doors(home, three_seater) == (stays_on, stands_open)
+}
+
+test "it comes off in a hall that's narrower than it is" {
+  set_time_limit(300s)
+  var home = empty_rooms
+  width = each(89, 90)
+  home.rooms[1] = Area { ..home.rooms[1], width, depth: 300 }
+  expect said_of_doors(home, box)
+    == if width == 89 { (comes_off, shut_by("the wall")) } else { (stays_on, stands_open) }
+}
+
+test "it comes off under a ceiling that's lower than it is" {
+  set_time_limit(300s)
+  var home = empty_rooms
+  home.rooms[1].height = each(202, 203)
+  expect said_of_doors(home, box)
+    == if home.rooms[1].height == 202 {
+      (comes_off, shut_by("the ceiling of Hall"))
+    } else {
+      (stays_on, stands_open)
+    }
+}
+
+test "it comes off for a post that's inside the quarter circle, and not for one in the corner" {
+  set_time_limit(300s)
+  away = each(63, 64)
+  post = Area { name: "Post", x: 312 + away, y: 105 + away, width: 10, depth: 10, height: 100 }
+  expect said_of_doors(Home { ..empty_rooms, obstacles: [post] }, box)
+    == if away == 63 { (comes_off, shut_by("Post")) } else { (stays_on, stands_open) }
+}
+
+test "the door's fields follow each edit, and refuse nothing" {
+  var home = with_radiator(19)
+  home.rooms[0].height = 203
+  tab = open_with(home)
+  select(tab, "Front door")
+  expect text_of(tab, "#opening") == shut_by("Radiator")
+  expect tab.count(css("#problem, [aria-invalid=true]")) == 0
+  tab.click("Opens into Outside")
+  expect text_of(tab, "#opening") == stands_open
+  enter(tab, "Height in the frame", "204")
+  expect text_of(tab, "#opening") == shut_by("the ceiling of Outside")
+  tab.type("Hinges", "No door")
+  expect tab.count(css("#opening")) == 0
+}
+
+test "by hand, a shut door stops the sofa short of the doorway, and is then listed once" {
+  set_time_limit(120s)
+  tab = open_with(with_radiator(19), sofa: box)
+  tab.click("Steer it myself")
+  for _ in 0..10 { tab.click("Right") }
+  expect text_of(tab, "#progress") == "Stopped by Front door."
+  expect drawn_sofa(tab) == [239.0, 125.0, 299.0, 175.0]
+  expect text_of(tab, "#plan .mark") == "1.0 cm"
+  tab.click("Take off Front door")
+  expect text_of(tab, "#doors-off li") == "Front door It can't open all the way."
+  expect tab.count(css(".door.off")) == 1 and tab.count(css(".made-of-door")) == 0
+  for _ in 0..8 { tab.click("Right") }
+  tab.click("Replay my route")
+  expect text_of(tab, "#preparations li") == comes_off
 }

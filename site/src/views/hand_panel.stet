@@ -4,6 +4,7 @@ import ../rules/route { Route }
 import ../rules/steering { Stride }
 import ../state/hands
 import ../state/keys { Control }
+import ./shut_note { ShutNote }
 
 const long_stride = Stride { centimeters: 12, notches: 5 }
 const short_stride = Stride { centimeters: 1, notches: 1 }
@@ -65,7 +66,9 @@ view DoorsOff(route: Route) {
   <section>
     <h3>"Doors off so far"</h3>
     <ul id="doors-off">
-      for door in route.doors_off { <li>{route.home.door_name(door)}</li> }
+      for door in route.doors_off {
+        <li><span>{route.home.door_name(door)}</span><ShutNote home={route.home} door={door}/></li>
+      }
     </ul>
   </section>
 }

@@ -4,6 +4,7 @@ import ../editing/items { Item }
 import ../editing/measurements { AreaPart }
 import ../rules/home { Door, Hinge, Home, leaf_thickness }
 import ../rules/rect { Side }
+import ../rules/swing { in_way_of_door }
 import ../state/editor
 import ../state/project
 import ./field { Field }
@@ -27,12 +28,7 @@ pub view Inspector(item: Item, home: Home) {
         for part in AreaPart.all { <Field of={:obstacle(index, part)}/> }
       }
       :door(index) => {
-        <DoorFields
-          index={index}
-          door={home.doors[index]}
-          room={home.room_name(home.doors[index].room)}
-          on.enter={set_door(index, value)}
-        />
+        <DoorFields index={index} home={home} on.enter={set_door(index, value)}/>
         <Field of={:door(index, :wall)}/>
         if home.opening(index) is none { <BlindDoorway index={index} home={home}/> }
       }
@@ -78,7 +74,8 @@ view Extensions(room: Size, home: Home) {
   </div>
 }
 
-view DoorFields(index: Size, door: Door, room: Str, on.enter: Door) {
+view DoorFields(index: Size, home: Home, on.enter: Door) {
+  door = home.doors[index]
   (near, far) = if door.side.is_horizontal() { ("left", "right") } else { ("top", "bottom") }
 
   <NameField item={:door(index)} name={door.name}/>
@@ -104,10 +101,14 @@ view DoorFields(index: Size, door: Door, room: Str, on.enter: Door) {
         checked={door.opens_inward}
         on.change={on.enter(Door { ..door, opens_inward: checked })}
       />
-      "Opens into {room}"
+      "Opens into {home.room_name(door.room)}"
     </label>
-    <small class="whole">
-      "While it’s on, the open door takes up {leaf_thickness} cm of the width."
+    <small id="opening" class="whole" role="status">
+      if in_way_of_door(home, index) is some(cause) {
+        "It can't open all the way, because of {cause.describe(home)}, so it counts as shut."
+      } else {
+        "While it’s on, the open door takes up {leaf_thickness} cm of the width."
+      }
     </small>
   }
 }

@@ -6,6 +6,7 @@ import ../state/finder
 import ../state/project
 import ../state/replay
 import ../state/stage { Section }
+import ./shut_note { ShutNote }
 
 pub view SearchPanel() {
   <div role="status" id="verdict" class="verdict verdict-{finder.status.name}">
@@ -75,7 +76,11 @@ view Preparations(answer: Answer) {
         <li><Icon name={icons.check}/>"The legs stay on"</li>
       }
       for door in route.doors_off {
-        <li class="chore"><Icon name={icons.door_open}/>"Take off {route.home.door_name(door)}"</li>
+        <li class="chore">
+          <Icon name={icons.door_open}/>
+          <span>"Take off {route.home.door_name(door)}"</span>
+          <ShutNote home={route.home} door={door}/>
+        </li>
       }
       if route.doors_off.is_empty() { <li><Icon name={icons.check}/>"No door comes off"</li> }
     </ul>

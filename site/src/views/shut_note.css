@@ -1,0 +1,1 @@
+small { font-weight: 400 }
