@@ -58,6 +58,16 @@ test "a larger room doesn't knock through into one that can't be pushed any furt
   expect Measurement.room(0, :width).set_to(270, with_loveseat(vast)) fails Objection.off_the_plan
 }
 
+test "a room isn't said to go off the plan when only an obstacle would" {
+  var vast = two_rooms(60)
+  vast.rooms.push(Area { name: "Barn", x: 2000, y: 0, width: 1500, depth: 600, height: 250 })
+  vast.obstacles.push(Area { name: "Hay", x: 2990, y: 0, width: 70, depth: 60, height: 100 })
+
+  // The Den can't make way, so the Porch would open into it.
+  expect Measurement.room(0, :width)
+    .set_to(270, with_loveseat(vast)) fails Objection.rooms_in_the_way
+}
+
 // A smaller room could lie within a doorway's wall, and larger ones reach the edge of the plan.
 type Roomy = Int where 80 <= it <= 900
 

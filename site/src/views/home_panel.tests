@@ -1,5 +1,6 @@
 import test_tabs { BrowserTab, css, open_tab, role }
-import ../visits { enter, text_of }
+import ../rules/examples { HomeExample }
+import ../visits { enter, open_with, text_of }
 
 with test_tabs
 
@@ -19,6 +20,18 @@ test "a room's measurements reach the list and the plan, and the next rooms make
   expect text_of(tab, "li.open > button > :not(svg)") == "Stairwell | 300 × 260, 231 high"
   expect text_of(tab, ".room-size") == "300 × 260 | 420 × 108 | 420 × 310"
   expect tab.attribute(css(".floor.goal"), "x") == "312"
+}
+
+test "a room can be made as long as its field allows, and the wall keeps its thickness" {
+  tab = open_with(HomeExample.two_rooms.home())
+  tab.click("Home")
+  for size in ["901", "2000"] {
+    tab.click(role(:button, "Hall"))
+    enter(tab, "Left to right", size)
+    expect text_of(tab, ".room-size") == "300 × 300 | {size} × 120"
+    tab.click(role(:button, "Front door"))
+    expect tab.value("Wall thickness") == "12"
+  }
 }
 
 test "a name is saved as it's typed, and is one step to undo" {
