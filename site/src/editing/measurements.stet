@@ -4,7 +4,8 @@ import ../rules/sofa { largest_measure }
 import ../state/project { Project }
 import ./items { Item }
 import ./remeasure {
-  Thickness, opens_no_wall, remeasured, thins_no_other_wall, wall_thickness, with_wall_thickness,
+  Growth, Thickness, is_harmless, is_true_of, opens_no_wall, remeasured, thins_no_other_wall,
+  wall_thickness, with_wall_thickness,
 }
 
 pub table SofaPart    | label: Str {
@@ -114,6 +115,17 @@ fn AreaPart.amount(self, area: Area) -> Int {
   }
 }
 
+// This is none unless the measurement is a room's width or depth.
+spec fn growth_for(measurement: Measurement, number: Int, home: Home) -> Growth? {
+  :room(room, part) = measurement else return none
+  was = try home.rooms.get(room)
+  match part {
+    :width => Growth { room, wider: number - was.width, deeper: 0 }
+    :depth => Growth { room, wider: 0, deeper: number - was.depth }
+    :height => none
+  }
+}
+
 pub fn Measurement.set_to(self, number: Int, before: Project) -> Project fails Objection {
   // A number is never dropped or altered on the quiet.
   claim if succeeds { @amount(result) == number }
@@ -124,7 +136,13 @@ pub fn Measurement.set_to(self, number: Int, before: Project) -> Project fails O
     succeeds == is_in_range
   }
 
-  // Nor does it make a way for the sofa elsewhere, by opening a wall or thinning another.
+  // A room's size is taken unless it would do harm, and the reason that's given is a true one.
+  claim if is_in_range and growth_for(self, number, before.home) is some(growth) {
+    (succeeds or not is_harmless(before.home, growth))
+      and if fails objection { is_true_of(objection, before.home, growth) }
+  }
+
+  // A number never makes a way for the sofa elsewhere, by opening a wall or thinning another.
   claim if succeeds { opens_no_wall(before.home, result.home) }
   spec measured = if self is :door(door, _) { some(door) } else { none }
   claim if succeeds { thins_no_other_wall(before.home, result.home, measured) }

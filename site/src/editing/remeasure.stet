@@ -32,6 +32,59 @@ pub spec fn thins_no_other_wall(before: Home, after: Home, measured: Size?) -> B
   }
 }
 
+// One room is to be this much wider and deeper, or less if the number is negative.
+pub spec data Growth { room: Size, wider: Int, deeper: Int }
+
+// How far east and south another room has to go, to stay as far from the walls that move.
+spec fn way_to_make(home: Home, growth: Growth, other: Area) -> (Int, Int) {
+  room = home.rooms.get(growth.room) else return (0, 0)
+  (
+    if other.x >= room.x + room.width { growth.wider } else { 0 },
+    if other.y >= room.y + room.depth { growth.deeper } else { 0 },
+  )
+}
+
+// `after` has the room at its new size, and the others either making way or where they were.
+spec fn is_resized(before: Home, after: Home, growth: Growth, makes_way: Bool) -> Bool {
+  after.doors == before.doors and after.rooms.size == before.rooms.size and every i, was in before.rooms {
+    (east, south) = if makes_way { way_to_make(before, growth, was) } else { (0, 0) }
+    (wider, deeper) = if i == growth.room { (growth.wider, growth.deeper) } else { (0, 0) }
+    now = after.rooms[i]
+    now.x == was.x + east and now.y == was.y + south and now.width == was.width + wider and now.depth == was.depth + deeper
+  }
+}
+
+spec fn stays_on_plan(area: Area, by: (Int, Int)) -> Bool {
+  (area.x + by.0).abs() <= 3000 and (area.y + by.1).abs() <= 3000
+}
+
+// No wall is opened or thinned if the room is resized alone, or else if the others make way. They
+// take their obstacles along, so for that none may be too near the edge of the plan.
+pub spec fn is_harmless(home: Home, growth: Growth) -> Bool {
+  opaque
+  can_move = every obstacle in home.obstacles { stays_on_plan(obstacle, (growth.wider, growth.deeper)) }
+  any after: Home {
+    (is_resized(home, after, growth, false) or (can_move and is_resized(home, after, growth, true)))
+      and opens_no_wall(home, after)
+      and thins_no_other_wall(home, after, none)
+  }
+}
+
+pub spec fn is_true_of(objection: Objection, home: Home, growth: Growth) -> Bool {
+  opaque
+  match objection {
+    :off_the_plan => any other in home.rooms { not stays_on_plan(other, way_to_make(home, growth, other)) }
+    :thins_another_wall => any after: Home {
+      (is_resized(home, after, growth, false) or is_resized(home, after, growth, true))
+        and not thins_no_other_wall(home, after, none)
+    }
+    :rooms_in_the_way => any after: Home {
+      is_resized(home, after, growth, false) and not opens_no_wall(home, after)
+    }
+    :not_in_range | :no_wall => false
+  }
+}
+
 pub fn remeasured(home: Home, index: Size, room: Area) -> Home fails Objection {
   before = home.rooms[index]
   var layouts = List<Home>()
