@@ -102,6 +102,11 @@ pub fn stretched(take home: Home, item: Item, rect: Rect) -> Home? {
 // A wall that comes in pushes the room's obstacles ahead of it, so that none is buried. `before`
 // says which those are, since other rooms may already have moved over them.
 pub fn resize_room(edit home: Home, before: Home, index: Size, room: Area) {
+  claim home.doors == old home.doors and home.rooms.size == old home.rooms.size
+  claim every i, was in old home.rooms {
+    home.rooms[i] == if i == index { room } else { was }
+  }
+
   home.rooms[index] = room
   for i, obstacle in before.obstacles {
     if room_of(obstacle, before) == index {
@@ -133,8 +138,40 @@ fn shifted(area: Area, east: Int, south: Int) -> Area? {
   placed(area, area.rect().moved(east, south))
 }
 
+pub spec fn stays_on_plan(area: Area, by: (Int, Int)) -> Bool {
+  (area.x + by.0).abs() <= 3000 and (area.y + by.1).abs() <= 3000
+}
+
+pub spec fn is_moved(was: Area, now: Area, by: (Int, Int)) -> Bool {
+  now.x == was.x + by.0
+    and now.y == was.y + by.1
+    and now.width == was.width
+    and now.depth == was.depth
+}
+
 // Rooms take their doorways and obstacles with them.
 pub fn with_rooms_moved(home: Home, rooms: [Size], east: Int, south: Int) -> Home? {
+  claim if result is some(after) {
+    after.doors == home.doors
+      and after.rooms.size == home.rooms.size
+      and every i, room in home.rooms {
+        is_moved(room, after.rooms[i], if rooms.has(i) { (east, south) } else { (0, 0) })
+      }
+  }
+
+  claim if result is some(after) {
+    after.obstacles.size == home.obstacles.size and every i, obstacle in home.obstacles {
+      is_moved(obstacle, after.obstacles[i], (east, south))
+        or is_moved(obstacle, after.obstacles[i], (0, 0))
+    }
+  }
+
+  claim if result is none {
+    (any i in rooms {
+      i < home.rooms.size and not stays_on_plan(home.rooms[i], (east, south))
+    }) or any obstacle in home.obstacles { not stays_on_plan(obstacle, (east, south)) }
+  }
+
   var moved = home
   for index in rooms {
     moved.rooms[index] = try shifted(home.rooms[index], east, south)
