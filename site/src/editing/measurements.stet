@@ -2,11 +2,9 @@
 import ../rules/home { Area, Home, Length, longest, thickest_wall }
 import ../rules/sofa { largest_measure }
 import ../state/project { Project }
+import ./harms { Growth, is_harmless, is_true_of, opens_no_wall, thins_no_other_wall }
 import ./items { Item }
-import ./remeasure {
-  Growth, Thickness, is_harmless, is_true_of, opens_no_wall, remeasured, thins_no_other_wall,
-  wall_thickness, with_wall_thickness,
-}
+import ./remeasure { Thickness, remeasured, wall_thickness, with_wall_thickness }
 
 pub table SofaPart    | label: Str {
   length              | "Length"

@@ -4,105 +4,18 @@
 import ../rules/home { Area, Home, is_blind, thickest_wall }
 import ../rules/measured_home { leads_to, wall_between }
 import ../rules/rect { Rect, Side }
+import ./harms {
+  does_the_same_harm, growth_to, is_harmless, is_resized, is_true_of, opens_no_wall,
+  thins_no_other_wall, way_to_make,
+}
 import ./items { is_moved, resize_room, stays_on_plan, with_rooms_moved }
 import ./measurements { Objection }
-
-// They overlap, or touch along more than a corner.
-spec fn are_one_space(one: Area, other: Area) -> Bool {
-  across = min(one.x + one.width, other.x + other.width) - max(one.x, other.x)
-  down = min(one.y + one.depth, other.y + other.depth) - max(one.y, other.y)
-  across >= 0 and down >= 0 and across + down > 0
-}
-
-pub spec fn opens_no_wall(before: Home, after: Home) -> Bool {
-  after.rooms.size == before.rooms.size and every i, one in after.rooms {
-    every j, other in after.rooms {
-      if are_one_space(one, other) { are_one_space(before.rooms[i], before.rooms[j]) }
-    }
-  }
-}
-
-// `measured` is the doorway that the number is for, if any. Its own wall may change, since even a
-// new position can lead it to another room.
-pub spec fn thins_no_other_wall(before: Home, after: Home, measured: Size?) -> Bool {
-  opaque
-  every door, _ in before.doors {
-    if wall_thickness(before, door) is some(was) and wall_thickness(after, door) is some(now) {
-      now >= was or (measured is some(own) and are_in_one_wall(before, own, door))
-    }
-  }
-}
-
-// One room is to be this much wider and deeper, or less if the number is negative.
-pub spec data Growth { room: Size, wider: Int, deeper: Int }
-
-// How far east and south another room has to go, to stay as far from the walls that move.
-spec fn way_to_make(home: Home, growth: Growth, other: Area) -> (Int, Int) {
-  room = home.rooms.get(growth.room) else return (0, 0)
-  (
-    if other.x >= room.x + room.width { growth.wider } else { 0 },
-    if other.y >= room.y + room.depth { growth.deeper } else { 0 },
-  )
-}
-
-// `after` has the room at its new size, and the others either making way or where they were.
-spec fn is_resized(before: Home, after: Home, growth: Growth, makes_way: Bool) -> Bool {
-  after.doors == before.doors
-    and after.rooms.size == before.rooms.size
-    and every i, was in before.rooms {
-      (east, south) = if makes_way { way_to_make(before, growth, was) } else { (0, 0) }
-      (wider, deeper) = if i == growth.room { (growth.wider, growth.deeper) } else { (0, 0) }
-      now = after.rooms[i]
-      now.x == was.x + east
-        and now.y == was.y + south
-        and now.width == was.width + wider
-        and now.depth == was.depth + deeper
-    }
-}
-
-// No wall is opened or thinned if the room is resized alone, or else if the others make way. They
-// take their obstacles along, so for that none may be too near the edge of the plan.
-pub spec fn is_harmless(home: Home, growth: Growth) -> Bool {
-  opaque
-  can_move = every obstacle in home.obstacles {
-    stays_on_plan(obstacle, (growth.wider, growth.deeper))
-  }
-
-  any after: Home {
-    (is_resized(home, after, growth, false) or (can_move and is_resized(home, after, growth, true)))
-      and opens_no_wall(home, after)
-      and thins_no_other_wall(home, after, none)
-  }
-}
-
-pub spec fn is_true_of(objection: Objection, home: Home, growth: Growth) -> Bool {
-  opaque
-  match objection {
-    :off_the_plan => any other in home.rooms {
-      not stays_on_plan(other, way_to_make(home, growth, other))
-    }
-    :thins_another_wall => any after: Home {
-      (is_resized(home, after, growth, false) or is_resized(home, after, growth, true))
-        and not thins_no_other_wall(home, after, none)
-    }
-    :rooms_in_the_way => any after: Home {
-      is_resized(home, after, growth, false) and not opens_no_wall(home, after)
-    }
-    :not_in_range | :no_wall => false
-  }
-}
 
 pub fn remeasured(home: Home, index: Size, room: Area) -> Home fails Objection {
   proved require index < home.rooms.size
     and room.x == home.rooms[index].x
     and room.y == home.rooms[index].y
-  spec was = home.rooms[index]
-  spec growth = Growth {
-    room: index,
-    wider: room.width - was.width,
-    deeper: room.depth - was.depth,
-  }
-
+  spec growth = growth_to(room, home, index)
   claim if fails objection {
     not is_harmless(home, growth) and is_true_of(objection, home, growth)
   }
@@ -131,7 +44,7 @@ pub fn remeasured(home: Home, index: Size, room: Area) -> Home fails Objection {
 
   prove not is_harmless(home, growth)
 
-  // The rooms may also have been held back by an obstacle at the edge of the plan.
+  // An obstacle at the edge of the plan holds rooms back too, but then no room would go off it.
   if with_way_made(Home { ..home, obstacles: [] }, index, room) is none {
     fail Objection.off_the_plan
   }
@@ -142,13 +55,7 @@ pub fn remeasured(home: Home, index: Size, room: Area) -> Home fails Objection {
 
 // Moves the other rooms for one's new size.
 fn with_way_made(home: Home, index: Size, room: Area) -> Home? {
-  spec was = home.rooms[index]
-  spec growth = Growth {
-    room: index,
-    wider: room.width - was.width,
-    deeper: room.depth - was.depth,
-  }
-
+  spec growth = growth_to(room, home, index)
   claim match result {
     some(after) => after.doors == home.doors
       and after.rooms.size == home.rooms.size
@@ -164,29 +71,6 @@ fn with_way_made(home: Home, index: Size, room: Area) -> Home? {
   before = home.rooms[index]
   wider = try push(home, index, :east, room.width - before.width)
   push(wider, index, :south, room.depth - before.depth)
-}
-
-proof fn does_the_same_harm(home: Home, layout: Home, growth: Growth, makes_way: Bool) {
-  require is_resized(home, layout, growth, makes_way)
-  claim every after: Home {
-    if is_resized(home, after, growth, makes_way)
-        and opens_no_wall(home, after)
-        and thins_no_other_wall(home, after, none) {
-      opens_no_wall(home, layout) and thins_no_other_wall(home, layout, none)
-    }
-  } by {
-    prove every door, _ in home.doors {
-      wall_thickness(after, door) == wall_thickness(layout, door)
-    } by {
-      has_the_same_wall(after, layout, door)
-    }
-  }
-}
-
-proof fn has_the_same_wall(one: Home, other: Home, door: Size) {
-  require door < one.doors.size and one.doors == other.doors and one.rooms.size == other.rooms.size
-  require every i, room in one.rooms { is_moved(room, other.rooms[i], (0, 0)) }
-  claim wall_thickness(one, door) == wall_thickness(other, door)
 }
 
 pub type Thickness = Int where 1 <= it <= thickest_wall, "Enter a whole number from 1 to 80."
@@ -220,7 +104,7 @@ pub fn wall_thickness(home: Home, door: Size) -> Thickness? {
 }
 
 // Whether two doorways go through the same line of wall, so that they have one thickness.
-fn are_in_one_wall(home: Home, one: Size, other: Size) -> Bool {
+pub fn are_in_one_wall(home: Home, one: Size, other: Size) -> Bool {
   faces_of_wall(home, one) == faces_of_wall(home, other)
 }
 
