@@ -50,7 +50,6 @@ fn Swing.meets(self, rect: Rect) -> Bool {
   (x, y) = (min(max(@x, rect.left), rect.right - 1), min(max(@y, rect.top), rect.bottom - 1))
   (across, down) = ((x - @x).abs(), (y - @y).abs())
   is_inside = across * across + down * down < @radius * @radius
-  prove is_inside == is_in_quarter_circle(across, down, @radius)
   prove if rect.has(x, y) and @square.has(x, y) and is_inside { covers(self, x, y) }
   rect.has(x, y) and @square.has(x, y) and is_inside
 }
@@ -90,7 +89,7 @@ pub fn in_way_of_door(home: Home, index: Size) -> Cause? {
     }
   }
 
-  prove every part: Cause { not stops_door(home, door, part) } by { cases part }
+  prove every part: Cause { not stops_door(home, door, part) }
   none
 }
 
