@@ -52,6 +52,15 @@ pub fn Typing.type_in(
   claim every entry in @entries { entry.measurement != measurement or entry.text == text }
   claim every entry in old @entries { entry.measurement == measurement or @entries.has(entry) }
 
+  // A field refuses a number only for the reason that it can't be taken.
+  claim every entry in @entries {
+    if entry.measurement == measurement
+        and entry.reading is :refused(objection)
+        and whole_number(text, language) is some(number) {
+      measurement.set_to(number, current) fails objection
+    }
+  }
+
   reading: Reading = match whole_number(text, language) {
     some(number) => if objection_to(measurement, number, current) is some(objection) {
       :refused(objection)
