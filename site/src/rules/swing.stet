@@ -54,6 +54,8 @@ fn Swing.meets(self, rect: Rect) -> Bool {
   rect.has(x, y) and @square.has(x, y) and is_inside
 }
 
+pub fn is_shut(home: Home, door: Size) -> Bool { in_way_of_door(home, door) is not none }
+
 // One thing that keeps a door from opening all the way, if anything does.
 pub fn in_way_of_door(home: Home, index: Size) -> Cause? {
   claim (result is not none) == cannot_open(home, home.doors[index])
@@ -68,8 +70,11 @@ pub fn in_way_of_door(home: Home, index: Size) -> Cause? {
     if swing.meets(obstacle.rect()) { return :obstacle(i) }
   }
 
-  for wall in swing.square.without(floors(home)) {
-    if swing.meets(wall) { return :wall }
+  // Most doors swing within one room, which spares working out every doorway for each of them.
+  if not home.rooms.any(room => room.rect().joined(swing.square) == room.rect()) {
+    for wall in swing.square.without(floors(home)) {
+      if swing.meets(wall) { return :wall }
+    }
   }
 
   prove not stops_door(home, door, :wall)
@@ -133,5 +138,3 @@ proof fn is_stopped_just_by_what_it_covers(home: Home, door: Door, swing: Swing)
     prove is_in_swing(home, door, cube.x, cube.y) and is_fixed_in(home, part, cube)
   }
 }
-
-pub fn is_shut(home: Home, door: Size) -> Bool { in_way_of_door(home, door) is not none }
