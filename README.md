@@ -15,14 +15,6 @@ It's written in Stet, whose pages are experimental, and has only been tried in C
     stet prove          # proves the claims
     stet release        # writes the site to site/dist
 
-## Questions for the owner
-
-The spec leaves these open.
-
-1. **May the sofa start on end, as from an elevator?** It has to start flat, so a small first room gets "No route was found." An option could let her say that it's already standing.
-2. **Does the plan have to work without a pointer?** The keyboard can add a room next door and set every size. It can't add or move an obstacle, move a room, join rooms into a bend, add a doorway between existing rooms, pan a zoomed plan or tilt the 3D view. Each would need a button or a key.
-3. **Should more be kept?** A route that's steered by hand is lost on a reload, and starts over at any change to the plan, even a name. A typical sofa replaces her six numbers without asking, though Undo brings them back. The route could be saved, and the sofa could ask as an example does.
-
 ## The rules that it keeps
 
 **A route never passes through a wall, or tips the sofa where there's no room.** The search only proposes. The page can only replay a `Route` (rules/route.stet), which checks each step, and steering by hand builds one too.
@@ -55,16 +47,22 @@ The spec leaves these open.
 **No verdict or route shows for other measurements, or while a field holds something other than the number in use.**
 
 - *Proved:* the page can only get a verdict, an answer or a steered route (outcomes/) by giving the measurements and the text that's been typed. It gets one just when it's about that home and sofa, no text is refused, and all of it reads as the numbers in use. Typing keeps the new text, and every other field's.
-- *Proved:* a number that's taken becomes exactly that measurement. One outside the range that the field gives is never taken, and one inside it always is, other than for a wall's thickness and a room's width and depth, which move other rooms. That a wall has come out as thick as was asked is checked on every call.
-- *Proved:* taking a number never opens two rooms to each other, or thins the wall of a doorway, unless the number is for a doorway in that wall. Where rooms move, that's checked on every call. Which doorways share a wall, and that ordinary sizes are taken, are *only tested*. A number can still leave a wall thicker, or a doorway with no room behind it.
+- *Proved:* a number that's taken becomes exactly that measurement. One outside the range that the field gives is never taken, and one inside it always is, other than for a wall's thickness, and a room's width and depth, which are covered below. That a wall has come out as thick as was asked is checked on every call.
+- *Proved:* taking a number never opens two rooms to each other, or thins the wall of a doorway, unless the number is for a doorway in that wall. Where rooms move, that's checked on every call. Which doorways share a wall, and that an ordinary wall thickness is taken, are *only tested*. A number can still leave a wall thicker, or a doorway with no room behind it.
 - *Only tested:* that the page gives the current measurements and text, and draws what it gets. So are the ranges, reading text as a number, and all that's under "Refused text" below. One test tries bad and good text in every field that it finds on the page, and another compares random orders of edits, searches and Undo with a small model.
+
+**A room's size is never refused without a true reason.** A width or depth in range is taken, unless that would open two rooms to each other, thin a doorway's wall or push a room off the plan. There are two ways to take it: the rooms beyond the wall move along with it, or the room is resized alone.
+
+- *Proved:* it's taken whenever resizing the room alone does none of those harms. It's also taken whenever moving the others does none, so long as every obstacle is at least that far from the edge of the plan, which is 30 m out.
+- *Proved:* the reason for a refusal is a harm that one of the two ways really does, and a field refuses a number as it's typed for no other reason.
+- *Only tested:* the words for each reason, and that the page saves a size once it's taken.
 
 **The tightest moment is marked.**
 
 - *Proved:* each pose of an answer has the gap that was measured at that pose, with the listed doors off. The tightest moment's gap was measured at that moment, and no pose has a smaller one. The directions are made from the same poses.
 - *Only tested:* measuring a gap, that the sofa passes no nearer in the middle of a step, to within 2 mm, and wording the directions.
 
-What the measurements mean is written out for the claims, in rules/measured_home.stet and in `is_near` in rules/sofa.stet. The tests have a plain model of their own (search/plain_model.tests), which digs its own doorways and swings the sofa along true arcs. It's compared with the blocks, corners, gaps and routes for homes and sofas that are drawn at random. None of these calls the page's code, and they have to stay that way.
+What the measurements mean is written out for the claims, in rules/measured_home.stet and in `is_near` in rules/sofa.stet. The tests have a plain model of their own (search/plain_model.tests), which digs its own doorways, tries its own doors and swings the sofa along true arcs. It's compared with the blocks, corners, gaps and routes for homes and sofas that are drawn at random. None of these calls the page's code, and they have to stay that way.
 
 That a good route is accepted is *only tested*, and so is the search's skill at finding one. The proofs are about calls that return. They don't rule out a panic, after which no new route is shown.
 
@@ -76,14 +74,17 @@ That a good route is accepted is *only tested*, and so is the search's skill at 
 - A refusal ends at a good value, at Escape in its field, or when its thing is removed or replaced by an example or a shared plan. All end on Undo, Redo or a reload. Dragging the thing doesn't end one, and nor does another tab, unless it takes the thing away.
 - Refused text is never saved or shared, and isn't a step to undo.
 
-## What it assumes
+## Its limits
 
 - Lengths are whole centimeters. Walls are square to each other, and there are no stairs. The starting place is a room too, so draw a large one for outdoors.
 - The sofa is rigid: a base as high as its arms, with a back on it. The space between its legs counts as solid. It needs more than 2 mm all round, so an exact fit is refused.
-- Its lowest point stays at the floor, so it isn't lifted over things, even a sill. It starts flat and square to the walls of the first room, with every door on, and there's no route if it can't. It has arrived once it's flat and wholly inside the last room.
+- Its lowest point stays at the floor, so it isn't lifted over things, even a sill. It starts flat and square to the walls of the first room, with every door on, and there's no route if it can't. It never starts on end, as from an elevator. It has arrived once it's flat and wholly inside the last room.
 - An obstacle moves with the room that has most of it, and a wall that comes in pushes it along.
-- A door that's on, and can open, is 4 cm thick, and stands open at a right angle inside its frame.
+- A door that's on, and can open, is 4 cm thick, and stands open at a right angle inside its frame. One that can't open that far counts as shut, however nearly it does.
 - The search works in steps of 1 cm and 3°, tips and rolls the sofa only while it's square to the walls, and gives up on a very large plan. So it can miss a route. It takes off legs before doors, and takes nothing off just to gain room. It took 3 seconds on the first example, and about 40 on a cramped house of nine rooms.
+- Drawing the plan may need a pointer. The keyboard can add a room next door and set every size. It can't add or move an obstacle, move a room, join rooms into a bend, add a doorway between existing rooms, pan a zoomed plan or tilt the 3D view.
+- A route that's steered by hand isn't kept over a reload or an edit, even of a name.
+- A typical sofa replaces your numbers without asking, since Undo brings them back.
 
 ## The code
 
