@@ -68,6 +68,16 @@ test "a room isn't said to go off the plan when only an obstacle would" {
     .set_to(270, with_loveseat(vast)) fails Objection.rooms_in_the_way
 }
 
+test "each reason for refusing a size is put in its own words" {
+  (objection, words) = each(
+    (Objection.rooms_in_the_way, "That would join or part other rooms. Move those first."),
+    (Objection.thins_another_wall, "That would thin another doorway’s wall. Move its rooms first."),
+    (Objection.off_the_plan, "That would push a room off the edge of the plan."),
+  )
+
+  expect Measurement.room(0, :width).explain(objection) == words
+}
+
 // A smaller room could lie within a doorway's wall, and larger ones reach the edge of the plan.
 type Roomy = Int where 80 <= it <= 900
 
