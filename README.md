@@ -39,7 +39,7 @@ It's written in Stet, whose pages are experimental, and has only been tried in C
 - *Proved:* a route's list has no door twice, and the sofa clears every door that isn't on it. In an answer, each entry is a doorway of the home that has a door in it. No two doors are given the same name, letter for letter.
 - *Only tested:* a door that isn't in the way stays on, names that differ only in spacing or invisible characters are told apart too, and the page prints the list.
 
-**A door that can't open all the way counts as shut.** A door sweeps a quarter circle on the side that it opens to. The center is the doorway's corner at the hinges, the radius is the doorway's width, and it reaches from the floor to the doorway's height. If a wall, an obstacle, a ceiling or the top of a frame reaches into that space, the door can't open. Touching doesn't count, and nor do other doors or the sofa. While it's on, such a door fills its doorway, so a route through there takes it off. The page doesn't work out how far it does open, so it may take off a door that would have let the sofa by.
+**A door that can't open all the way counts as shut.** A door sweeps a quarter circle on the side that it opens to. The center is the doorway's corner at the hinges, the radius is the doorway's width, and it reaches from the doorway's floor to its top. If a wall, an obstacle, a higher floor or step, a ceiling or the top of a frame reaches into that space, the door can't open. Touching doesn't count, and nor do other doors or the sofa. While it's on, such a door fills its doorway, so a route through there takes it off. The page doesn't work out how far it does open, so it may take off a door that would have let the sofa by.
 
 - *Proved:* a door is shut just when something reaches into that space, and it then fills its doorway in the blocks that routes and gaps are checked against. If any of the sofa enters that doorway, the door is on the route's list exactly once. The thing that's named as in its way really is.
 - *Only tested:* that a route which passes it by leaves it on, that both pictures draw it shut, and the words in the list and in the door's fields.
@@ -66,6 +66,16 @@ What the measurements mean is written out for the claims, in rules/measured_home
 
 That a good route is accepted is *only tested*, and so is the search's skill at finding one. The proofs are about calls that return. They don't rule out a panic, after which no new route is shown.
 
+## Levels, stairs and lifting
+
+- Each room has a floor level, from -2000 to 2000 cm, and its height is measured from its own floor. Where rooms overlap, the higher floor and the lower ceiling count.
+- A room that's added or drawn next door starts level with the floor beside it. At the foot of stairs that's their own level, and at their top it's the level that they reach.
+- Stairs go up to one side of their room, in 1 to 30 steps of 1 to 40 cm. The first tread is one rise above the room's level. The treads share its length equally, with each edge rounded toward the foot, and its height is the headroom above each. A route's first and last rooms can't be stairs.
+- A doorway's floor is the highest floor that it touches, on either side. Its height, its door and that door's swing are measured from there. An obstacle's height is measured from the floor under each part of it.
+- The sofa may be lifted so long as some part of it is within 100 cm of the floor or step straight below that part. An obstacle isn't a floor. It starts and ends flat, resting on the floor.
+- It may touch floors and steps, and they never count as a gap. All else needs 2 mm, even an obstacle's top.
+- Without **Lift it**, a search never has the sofa leave the floor or change level. With it, lifting is the last resort: it's tried only if there's no way along one level, even with the legs and doors off.
+
 ## Refused text
 
 - Text that isn't a whole number in its field's range is refused as it's typed. The field keeps it and is marked, with its range beside it. A wall thickness or a room's size that the plan has no room for is refused too, with that reason instead, and Enter tries it again.
@@ -76,9 +86,9 @@ That a good route is accepted is *only tested*, and so is the search's skill at 
 
 ## Its limits
 
-- Lengths are whole centimeters. Walls are square to each other, and there are no stairs. The starting place is a room too, so draw a large one for outdoors.
+- Lengths are whole centimeters. Walls are square to each other, and a flight of stairs is straight, so draw a turn as a landing. No room lies above another. The starting place is a room too, so draw a large one for outdoors.
 - The sofa is rigid: a base as high as its arms, with a back on it. The space between its legs counts as solid. It needs more than 2 mm all round, so an exact fit is refused.
-- Its lowest point stays at the floor, so it isn't lifted over things, even a sill. It starts flat and square to the walls of the first room, with every door on, and there's no route if it can't. It never starts on end, as from an elevator. It has arrived once it's flat and wholly inside the last room.
+- It starts flat and square to the walls of the first room, with every door on, and there's no route if it can't. It never starts on end, as from an elevator. It has arrived once it's flat and wholly inside the last room.
 - An obstacle moves with the room that has most of it, and a wall that comes in pushes it along.
 - A door that's on, and can open, is 4 cm thick, and stands open at a right angle inside its frame. One that can't open that far counts as shut, however nearly it does.
 - The search works in steps of 1 cm and 3°, tips and rolls the sofa only while it's square to the walls, and gives up on a very large plan. So it can miss a route. It takes off legs before doors, and takes nothing off just to gain room. It took 3 seconds on the first example, and about 40 on a cramped house of nine rooms.
