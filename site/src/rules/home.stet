@@ -15,6 +15,9 @@ pub const leaf_thickness = 4
 
 pub const farthest = 3000
 pub const longest = 2000
+pub const highest_level = 2000
+pub const most_steps = 30
+pub const highest_rise = 40
 
 pub type Position = Int
   where -farthest <= it <= farthest, "Enter a whole number from -3000 to 3000."
@@ -22,8 +25,28 @@ pub type Position = Int
 pub type Length = Int where 1 <= it <= longest, "Enter a whole number from 1 to 2000."
 pub type Offset = Int where 0 <= it <= longest, "Enter a whole number from 0 to 2000."
 
+pub type Level = Int
+  where -highest_level <= it <= highest_level, "Enter a whole number from -2000 to 2000."
+
+pub type Steps = Int where 1 <= it <= most_steps, "Enter a whole number from 1 to 30."
+pub type Rise = Int where 1 <= it <= highest_rise, "Enter a whole number from 1 to 40."
+
+// A straight flight that fills its room, and goes up to the side `up`.
+pub data Stairs { up: Side, steps: Steps, rise: Rise }
+
 // A room measured from wall to wall and up to its ceiling, or an obstacle that stands on the floor.
-pub data Area { name: Text, x: Position, y: Position, width: Length, depth: Length, height: Length }
+// The height of either is from the floor under each part of it. Only a room's `level` and `stairs`
+// count.
+pub data Area {
+  name: Text,
+  x: Position,
+  y: Position,
+  width: Length,
+  depth: Length,
+  height: Length,
+  level: Level = 0,
+  stairs: Stairs? = none,
+}
 
 pub fn Area.rect(self) -> Rect {
   Rect { left: @x, top: @y, right: @x + @width, bottom: @y + @depth }
@@ -54,6 +77,7 @@ pub data Home {
   goal: Size,
 } where start < rooms.size and goal < rooms.size and every door in doors { door.room < rooms.size }
 
+Stairs is Json
 Area is Json
 Hinge is Json
 Door is Json

@@ -109,6 +109,51 @@ pub spec fn is_floor(home: Home, x: Int, y: Int) -> Bool {
     or any door in home.doors { is_in_doorway(home, door, x, y) }
 }
 
+// The step that's this far from the foot of a flight, counting from 1. The lemma `is_on_its_tread`
+// shows that this shares out the length equally, with each edge rounded toward the foot.
+pub spec fn step_at(from_foot: Int, length: Int, steps: Int) -> Int {
+  opaque
+  if length <= 0 { 0 } else { ((from_foot + 1) * steps + length - 1) / length }
+}
+
+// The level of a room's own floor or tread at a spot.
+pub spec fn level_in(room: Area, x: Int, y: Int) -> Int {
+  stairs = room.stairs else return room.level
+  length = if stairs.up is :north | :south { room.depth } else { room.width }
+  room.level
+    + stairs.rise * step_at(length + into_wall(room, stairs.up, x, y), length, stairs.steps)
+}
+
+pub spec fn is_under_a_room(home: Home, x: Int, y: Int, z: Int) -> Bool {
+  any room in home.rooms { is_over(room, x, y) and z < level_in(room, x, y) }
+}
+
+// In the doorway, or in the first centimeter on either side of it.
+pub spec fn touches_doorway(home: Home, door: Door, x: Int, y: Int) -> Bool {
+  opaque
+  room = home.rooms.get(door.room) else return false
+  door.offset <= along_wall(room, door.side, x, y) < door.offset + door.width
+    and any beyond in home.rooms {
+      leads_to(home, door, beyond)
+        and -1 <= into_wall(room, door.side, x, y) <= wall_between(room, door.side, beyond)
+    }
+}
+
+// A doorway's floor is the highest that it touches.
+pub spec fn is_below_doorway(home: Home, door: Door, z: Int) -> Bool {
+  opaque
+  any x: Int {
+    any y: Int { touches_doorway(home, door, x, y) and is_under_a_room(home, x, y, z) }
+  }
+}
+
+// The cubic centimeter is under a floor or a step. So where two overlap, the higher one counts.
+pub spec fn is_underground(home: Home, x: Int, y: Int, z: Int) -> Bool {
+  is_under_a_room(home, x, y, z) or any door in home.doors {
+    is_in_doorway(home, door, x, y) and is_below_doorway(home, door, z)
+  }
+}
+
 // Within 100 m of the plan's middle. No room reaches beyond 50 m.
 pub type Nearby = Int where -10_000 <= it < 10_000
 

@@ -55,6 +55,18 @@ pub fn Rect.overlaps(self, other: Rect) -> Bool {
   @left < other.right and other.left < @right and @top < other.bottom and other.top < @bottom
 }
 
+// The part that both cover, if there's any.
+pub fn Rect.shared(self, other: Rect) -> Rect? {
+  part = Rect {
+    left: max(@left, other.left),
+    top: max(@top, other.top),
+    right: min(@right, other.right),
+    bottom: min(@bottom, other.bottom),
+  }
+
+  if part.left < part.right and part.top < part.bottom { part } else { none }
+}
+
 pub fn Rect.area_shared(self, other: Rect) -> Int {
   across = min(@right, other.right) - max(@left, other.left)
   down = min(@bottom, other.bottom) - max(@top, other.top)
