@@ -1,22 +1,28 @@
 // Turns a home into the solid blocks that a sofa has to keep out of.
 import ./home { Home, Opening, is_cut_right }
-import ./measured_home { Cube, fills, has_door_hung, is_floor }
+import ./levels { Tile, doorway_level, surface, treads }
+import ./measured_home { Cube, fills, has_door_hung, is_fixed_in, is_floor }
 import ./rect { Rect, is_covered }
 import ./solid { Cuboid, Point }
 
 pub const mm_per_cm = 10
 
 // Walls reach this many centimeters in every direction, which is far beyond any room.
-const extent = 10_000
+pub const extent = 10_000
 const world = Rect { left: -extent, top: -extent, right: extent, bottom: extent }
 
 // What a block stands for. Each number is a position in one of the home's lists.
 pub type Cause =
   | wall
+  | floor(room: Size)
   | ceiling(room: Size)
+  | threshold(door: Size)
   | lintel(door: Size)
   | leaf(door: Size)
   | obstacle(index: Size)
+
+// The sofa may touch these, and they never count as a gap.
+pub fn Cause.is_underfoot(self) -> Bool { self is :floor(_) | :threshold(_) }
 
 pub data Block { cause: Cause, cuboid: Cuboid }
 
@@ -28,7 +34,7 @@ pub fn column(rect: Rect, from: Int, to: Int) -> Cuboid {
   }
 }
 
-fn Block.new(cause: Cause, rect: Rect, from: Int, to: Int) -> Block {
+pub fn Block.new(cause: Cause, rect: Rect, from: Int, to: Int) -> Block {
   Block { cause, cuboid: column(rect, from, to) }
 }
 
@@ -49,7 +55,7 @@ pub spec fn is_blocked(blocks: [Block], part: Cause, cube: Cube) -> Bool {
   any block in blocks { block.cause == part and holds_cube(block.cuboid, cube) }
 }
 
-// Each wall, ceiling, lintel, door and obstacle has blocks wherever it is, and nowhere else.
+// Each wall, floor, ceiling, lintel, door and obstacle has blocks wherever it is, and nowhere else.
 pub spec fn make_up(blocks: [Block], home: Home) -> Bool {
   opaque
   every part: Cause {
@@ -66,19 +72,36 @@ pub spec fn has_only_real_doors(blocks: [Block], home: Home) -> Bool {
 pub fn blocks_of(home: Home) -> List<Block> {
   claim make_up(result, home) and has_only_real_doors(result, home)
 
-  wall_blocks(home) + ceiling_blocks(home) + door_blocks(home) + obstacle_blocks(home)
+  wall_blocks(home) + room_blocks(home) + door_blocks(home) + obstacle_blocks(home)
 }
 
-fn ceiling_blocks(home: Home) -> List<Block> {
+fn room_blocks(home: Home) -> List<Block> {
   claim every part: Cause {
     every cube: Cube {
-      is_blocked(result, part, cube) == (part is :ceiling(_) and fills(home, part, cube))
+      is_blocked(result, part, cube)
+        == (part is :floor(_) | :ceiling(_) and fills(home, part, cube))
     }
   }
 
   var blocks = List<Block>()
-  for index, room in home.rooms {
-    blocks.push(Block(:ceiling(index), room.rect(), room.height, extent))
+  for index, _ in home.rooms { blocks.append(floor_and_ceiling(home, index)) }
+  blocks
+}
+
+pub fn floor_and_ceiling(home: Home, index: Size) -> List<Block> {
+  claim every part: Cause {
+    every cube: Cube {
+      is_blocked(result, part, cube)
+        == ((part == :floor(index) or part == :ceiling(index)) and is_fixed_in(home, part, cube))
+    }
+  }
+
+  room = home.rooms[index]
+  var blocks = List<Block>()
+  for Tile { rect, level } in treads(room) {
+    if rect.is_empty() { continue }
+    blocks.push(Block(:floor(index), rect, -extent, level))
+    blocks.push(Block(:ceiling(index), rect, level + room.height, extent))
   }
 
   blocks
@@ -87,7 +110,8 @@ fn ceiling_blocks(home: Home) -> List<Block> {
 fn door_blocks(home: Home) -> List<Block> {
   claim every part: Cause {
     every cube: Cube {
-      is_blocked(result, part, cube) == (part is :lintel(_) | :leaf(_) and fills(home, part, cube))
+      is_blocked(result, part, cube)
+        == (part is :threshold(_) | :lintel(_) | :leaf(_) and fills(home, part, cube))
     }
   }
 
@@ -101,15 +125,17 @@ fn door_blocks(home: Home) -> List<Block> {
       }
     }
 
-    blocks.append(lintel_and_leaf(home, opening))
+    blocks.append(frame_and_leaf(home, opening))
   }
 
   blocks
 }
 
-spec fn is_of_door(part: Cause, door: Size) -> Bool { part == :lintel(door) or part == :leaf(door) }
+spec fn is_of_door(part: Cause, door: Size) -> Bool {
+  part == :threshold(door) or part == :lintel(door) or part == :leaf(door)
+}
 
-fn lintel_and_leaf(home: Home, opening: Opening) -> List<Block> {
+fn frame_and_leaf(home: Home, opening: Opening) -> List<Block> {
   proved require is_cut_right(home, opening)
   claim every part: Cause {
     every cube: Cube {
@@ -117,10 +143,27 @@ fn lintel_and_leaf(home: Home, opening: Opening) -> List<Block> {
     }
   }
 
-  height = home.doors[opening.door].height
-  lintel = Block(:lintel(opening.door), opening.rect, height, extent)
-  leaf = home.leaf(opening.door) else return [lintel]
-  [lintel, Block(:leaf(opening.door), leaf, -extent, height)]
+  frame = threshold_and_lintel(home, opening)
+  leaf = home.leaf(opening.door) else return frame
+  level = doorway_level(home, opening)
+  frame + [Block(:leaf(opening.door), leaf, level, level + home.doors[opening.door].height)]
+}
+
+pub fn threshold_and_lintel(home: Home, opening: Opening) -> List<Block> {
+  proved require is_cut_right(home, opening)
+  claim every part: Cause {
+    every cube: Cube {
+      is_blocked(result, part, cube)
+        == ((part == :threshold(opening.door) or part == :lintel(opening.door))
+          and is_fixed_in(home, part, cube))
+    }
+  }
+
+  (door, level) = (opening.door, doorway_level(home, opening))
+  [
+    Block(:threshold(door), opening.rect, -extent, level),
+    Block(:lintel(door), opening.rect, level + home.doors[door].height, extent),
+  ]
 }
 
 fn obstacle_blocks(home: Home) -> List<Block> {
@@ -131,11 +174,21 @@ fn obstacle_blocks(home: Home) -> List<Block> {
   }
 
   var blocks = List<Block>()
-  for index, obstacle in home.obstacles {
-    blocks.push(Block(:obstacle(index), obstacle.rect(), -extent, obstacle.height))
+  for index, _ in home.obstacles { blocks.append(pieces_of_obstacle(home, index)) }
+  blocks
+}
+
+// It has a piece on each floor or tread that it stands on.
+pub fn pieces_of_obstacle(home: Home, index: Size) -> List<Block> {
+  claim every part: Cause {
+    every cube: Cube {
+      is_blocked(result, part, cube) == (part == :obstacle(index) and is_fixed_in(home, part, cube))
+    }
   }
 
-  blocks
+  obstacle = home.obstacles[index]
+  surface(home, obstacle.rect())
+    .map(it => Block(:obstacle(index), it.rect, it.level, it.level + obstacle.height))
 }
 
 fn wall_blocks(home: Home) -> List<Block> {
@@ -169,6 +222,8 @@ pub fn floors(home: Home) -> List<Rect> {
 pub fn Cause.describe(self, home: Home) -> Text {
   match self {
     :wall => "the wall"
+    :floor(room) => "the {if home.rooms[room].stairs is none { "floor" } else { "steps" }} of {home.room_name(room)}"
+    :threshold(door) => "the step at {home.door_name(door)}"
     :ceiling(room) => "the ceiling of {home.room_name(room)}"
     :lintel(door) => "the top of the frame of {home.door_name(door)}"
     :leaf(door) => home.door_name(door)

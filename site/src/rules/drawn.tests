@@ -1,6 +1,7 @@
 // Sofas and homes that are drawn at random.
 import random { Rng }
-import ./home { Area, Door, Hinge, Home }
+import ./home { Area, Door, Hinge, Home, Stairs }
+import ./levels { top_level }
 import ./pose { Attitude }
 import ./rect { Side }
 import ./sofa { Sofa }
@@ -41,6 +42,31 @@ pub fn drawn_home(edit rng: Rng, sofa: Sofa) -> Home {
 
   if rng.chance(0.5) { home.goal = home.rooms.size - 1 } else { home.start = home.rooms.size - 1 }
   home
+}
+
+// The same, with its rooms at all sorts of levels. Those on the way are often stairs, which mostly
+// lead on from the room before.
+pub fn drawn_house(edit rng: Rng, sofa: Sofa) -> Home {
+  var home = drawn_home(edit rng, sofa), level = pick(edit rng, -1000, 1000)
+  for index in 0..home.rooms.size {
+    var room = home.rooms[index]
+    room.level = level + if rng.chance(0.5) { 0 } else { pick(edit rng, -40, 40) }
+    room.height += rng.below(60)
+    if 0 < index < home.rooms.size - 1 and rng.chance(0.7) {
+      up = Side.all[rng.below(4)]
+      room.stairs = Stairs { up, steps: pick(edit rng, 1, 9), rise: pick(edit rng, 1, 20) }
+    }
+
+    level = if rng.chance(0.7) { top_level(room) } else { room.level }
+    home.rooms[index] = room
+  }
+
+  home
+}
+
+// Half of these are all at level 0.
+pub fn drawn_home_or_house(edit rng: Rng, sofa: Sofa) -> Home {
+  if rng.chance(0.5) { drawn_home(edit rng, sofa) } else { drawn_house(edit rng, sofa) }
 }
 
 fn drawn_room(edit rng: Rng, sofa: Sofa) -> Area {

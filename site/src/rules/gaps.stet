@@ -1,4 +1,4 @@
-// Measures how near the sofa comes to anything but the floor.
+// Measures how near the sofa comes to anything but a floor or a step.
 import ./blocks { Block, Cause }
 import ./pose { Pose }
 import ./sofa { Shape }
@@ -17,10 +17,13 @@ pub fn gap_at(blocks: [Block], shape: Shape, pose: Pose) -> Gap {
 }
 
 pub fn gap_in(blocks: [Block], shape: Shape, frame: Frame) -> Gap {
+  claim result.cause is not :floor(_) | :threshold(_)
+
   var nearest = Contact { distance: F64.infinity(), spot: frame.origin }, cause = Cause.wall
   for part in shape.parts() {
     corners = corners_of(part).map(corner => frame.place(corner))
     for block in blocks {
+      if block.cause.is_underfoot() { continue }
       if least_distance(corners, block.cuboid) >= nearest.distance { continue }
       for contact in contacts(frame, part, corners, block.cuboid) {
         if contact.distance >= nearest.distance { continue }
@@ -37,8 +40,8 @@ pub fn gap_in(blocks: [Block], shape: Shape, frame: Frame) -> Gap {
 pub fn least_distance(corners: [Vector], cuboid: Cuboid) -> F64 {
   var low = corners[0], high = corners[0]
   for corner in corners {
-    low = Vector(min(low.x, corner.x), min(low.y, corner.y), min(low.z, corner.z))
-    high = Vector(max(high.x, corner.x), max(high.y, corner.y), max(high.z, corner.z))
+    low = low.least(corner)
+    high = high.most(corner)
   }
 
   spot = nearest_in(cuboid, low)
@@ -47,7 +50,9 @@ pub fn least_distance(corners: [Vector], cuboid: Cuboid) -> F64 {
 
 // Two boxes are nearest either on an edge of the first, or at a corner of the second.
 fn contacts(frame: Frame, part: Cuboid, corners: [Vector], block: Cuboid) -> List<Contact> {
-  var found = corners_of(block).map(spot => {
+  // Unless the part hangs lower than the block, its edges come as near as the block's foot does.
+  is_lower = corners.any(it => it.z < F64(block.low.z) - 0.5)
+  var found = corners_of(block)[if is_lower { 0 } else { 4 }..].map(spot => {
     Contact { distance: contact_with(part, frame.local(spot)).distance, spot }
   })
 

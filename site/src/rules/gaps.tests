@@ -33,7 +33,9 @@ test "a gap is the distance to its spot, and the plain model finds nothing neare
       for way in ways {
         for sign in [-1.0, 1.0] {
           reach = way.times(sign * (centimeters - 0.01) / way.length())
-          expect air.has((at.0 + reach.x, at.1 + reach.y, at.2 + reach.z))
+
+          // The floor isn't a gap.
+          expect air.has((at.0 + reach.x, at.1 + reach.y, max(0.0, at.2 + reach.z)))
         }
       }
     }

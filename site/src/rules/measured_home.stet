@@ -143,7 +143,9 @@ pub spec fn touches_doorway(home: Home, door: Door, x: Int, y: Int) -> Bool {
 pub spec fn is_below_doorway(home: Home, door: Door, z: Int) -> Bool {
   opaque
   any x: Int {
-    any y: Int { touches_doorway(home, door, x, y) and is_under_a_room(home, x, y, z) }
+    any y: Int {
+      touches_doorway(home, door, x, y) and is_under_a_room(home, x, y, z)
+    }
   }
 }
 
@@ -157,7 +159,7 @@ pub spec fn is_underground(home: Home, x: Int, y: Int, z: Int) -> Bool {
 // Within 100 m of the plan's middle. No room reaches beyond 50 m.
 pub type Nearby = Int where -10_000 <= it < 10_000
 
-// The cubic centimeter that's z above (x, y).
+// The cubic centimeter over (x, y) whose bottom is at level z.
 pub data Cube { x: Nearby, y: Nearby, z: Nearby }
 
 pub spec fn in_millimeters(cube: Cube) -> Cuboid {
@@ -170,13 +172,21 @@ pub spec fn is_fixed_in(home: Home, part: Cause, cube: Cube) -> Bool {
   Cube { x, y, z } = cube
   match part {
     :wall => not is_floor(home, x, y)
-    :ceiling(index) =>
-      home.rooms.get(index) is some(room) and is_over(room, x, y) and z >= room.height
-    :lintel(index) =>
-      home.doors.get(index) is some(door) and is_in_doorway(home, door, x, y) and z >= door.height
+    :floor(index) =>
+      home.rooms.get(index) is some(room) and is_over(room, x, y) and z < level_in(room, x, y)
+    :ceiling(index) => home.rooms.get(index) is some(room)
+      and is_over(room, x, y)
+      and z >= level_in(room, x, y) + room.height
+    :threshold(index) => home.doors.get(index) is some(door)
+      and is_in_doorway(home, door, x, y)
+      and is_below_doorway(home, door, z)
+    :lintel(index) => home.doors.get(index) is some(door)
+      and is_in_doorway(home, door, x, y)
+      and not is_below_doorway(home, door, z - door.height)
     :obstacle(index) => home.obstacles.get(index) is some(obstacle)
       and is_over(obstacle, x, y)
-      and z < obstacle.height
+      and not is_underground(home, x, y, z)
+      and is_underground(home, x, y, z - obstacle.height)
     :leaf(_) => false
   }
 }
@@ -204,12 +214,17 @@ pub spec fn is_in_quarter_circle(across: Int, out: Int, radius: Int) -> Bool {
   across >= 0 and out >= 0 and across * across + out * out < radius * radius
 }
 
-// The part reaches into the door's swing, between the floor and the top of the doorway.
+// Between a doorway's floor and its top.
+pub spec fn is_level_with(home: Home, door: Door, z: Int) -> Bool {
+  not is_below_doorway(home, door, z) and is_below_doorway(home, door, z - door.height)
+}
+
+// The part reaches into the door's swing.
 pub spec fn stops_door(home: Home, door: Door, part: Cause) -> Bool {
   opaque
   any cube: Cube {
     is_in_swing(home, door, cube.x, cube.y)
-      and 0 <= cube.z < door.height
+      and is_level_with(home, door, cube.z)
       and is_fixed_in(home, part, cube)
   }
 }
@@ -231,7 +246,7 @@ pub spec fn is_in_door(home: Home, door: Door, x: Int, y: Int) -> Bool {
 pub spec fn fills(home: Home, part: Cause, cube: Cube) -> Bool {
   :leaf(index) = part else return is_fixed_in(home, part, cube)
   door = home.doors.get(index) else return false
-  is_in_door(home, door, cube.x, cube.y) and cube.z < door.height
+  is_in_door(home, door, cube.x, cube.y) and is_level_with(home, door, cube.z)
 }
 
 // The prover is told these two facts, so that other proofs have no squares to multiply out.

@@ -84,12 +84,14 @@ fn spin(a: F64, b: F64, notches: Int) -> (F64, F64) {
   (a * angle.cos() - b * angle.sin(), a * angle.sin() + b * angle.cos())
 }
 
-// The sofa's middle is over (x, y), in centimeters, and its lowest point is at the floor.
-pub data Pose { x: Int, y: Int, attitude: Attitude = Attitude {} }
+// The sofa's middle is over (x, y), in centimeters, and its lowest point is at the level z.
+pub data Pose { x: Int, y: Int, z: Int = 0, attitude: Attitude = Attitude {} }
 
 pub fn Pose.slid(self, east: Int, south: Int) -> Pose {
   Pose { ..self, x: @x + east, y: @y + south }
 }
+
+pub fn Pose.raised(self, by: Int) -> Pose { Pose { ..self, z: @z + by } }
 
 pub fn Pose.rotated(self, rotation: Rotation, notches: Int) -> Pose? {
   Pose { ..self, attitude: try @attitude.rotated(rotation, notches) }
@@ -100,6 +102,7 @@ pub fn is_one_step(from: Pose, to: Pose) -> Bool {
   (before, after) = (from.attitude, to.attitude)
   (to.x - from.x).abs() <= longest_step
     and (to.y - from.y).abs() <= longest_step
+    and (to.z - from.z).abs() <= longest_step
     and (before.distance(after) <= 1 or before.regripped(after.roll) == after)
 }
 
@@ -113,12 +116,14 @@ pub fn steps_between(from: Pose, to: Pose) -> List<Pose>? {
   notches = from.attitude.notches_to(to.attitude, rotation)
   if notches.abs() != from.attitude.distance(to.attitude) { return none }
 
-  (east, south) = (to.x - from.x, to.y - from.y)
-  count = max(notches.abs(), max(east.abs(), south.abs()).ceil_div(longest_step))
+  (east, south, up) = (to.x - from.x, to.y - from.y, to.z - from.z)
+  count = max(notches.abs(), max(max(east.abs(), south.abs()), up.abs()).ceil_div(longest_step))
   var steps = List<Pose>()
   for done in 1..=count {
     slid = from.slid(share(east, done, count), share(south, done, count))
-    steps.push(try slid.rotated(rotation, share(notches, done, count)))
+    steps.push(
+      try slid.raised(share(up, done, count)).rotated(rotation, share(notches, done, count))
+    )
   }
 
   steps

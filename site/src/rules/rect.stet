@@ -32,6 +32,7 @@ pub fn Rect.on_wall(side: Side, along: (Int, Int), through: (Int, Int)) -> Rect 
 
 pub fn Rect.width(self) -> Int { @right - @left }
 pub fn Rect.depth(self) -> Int { @bottom - @top }
+pub fn Rect.is_empty(self) -> Bool { @left >= @right or @top >= @bottom }
 pub fn Rect.middle(self) -> (Int, Int) { (@left + @width() / 2, @top + @depth() / 2) }
 
 pub fn Rect.edge(self, side: Side) -> Int {
@@ -64,7 +65,7 @@ pub fn Rect.shared(self, other: Rect) -> Rect? {
     bottom: min(@bottom, other.bottom),
   }
 
-  if part.left < part.right and part.top < part.bottom { part } else { none }
+  if part.is_empty() { none } else { part }
 }
 
 pub fn Rect.area_shared(self, other: Rect) -> Int {

@@ -2,10 +2,12 @@
 // search and steering by hand alike.
 import ./blocks { Block, Cause, blocks_of, has_only_real_doors, holds_cube, is_blocked, make_up }
 import ./home { Home }
-import ./measured_home { Cube, cannot_open, fills, in_millimeters, is_in_doorway }
+import ./measured_home {
+  Cube, cannot_open, fills, in_millimeters, is_below_doorway, is_in_doorway, is_level_with,
+}
 import ./pose { Pose, is_one_step }
 import ./sofa { Shape, has_corners_in }
-import ./solid { Cuboid, is_apart, is_apart_from_any_part }
+import ./solid { Cuboid, is_apart, is_apart_from_any_part, is_beside }
 import ./sweep { misses, obstructions }
 
 // The claims have these two in place of `Block.is_removed` and `is_one_step`, so that a slip in
@@ -24,6 +26,7 @@ spec fn is_short(from: Pose, to: Pose) -> Bool {
     or (before.tip == -30 and (turn - roll).floor_mod(120) == 0)
   (to.x - from.x).abs() <= 3
     and (to.y - from.y).abs() <= 3
+    and (to.z - from.z).abs() <= 3
     and (min(turn, 120 - turn) + tip.abs() + roll.abs() <= 1 or (tip == 0 and cancel_out))
 }
 
@@ -56,7 +59,7 @@ pub type Route {
   claim @blocks == blocks_of(@home)
     and make_up(@blocks, @home)
     and has_only_real_doors(@blocks, @home)
-  // The sofa touches nothing but the doors that are listed, where it starts or during any step.
+  // The sofa runs into nothing but the doors that are listed, where it starts or during any step.
   claim @poses.size > 0 and is_clear(@blocks, @doors_off, @shape, @poses[0], @poses[0])
   claim every i in 1..@poses.size {
     is_clear(@blocks, @doors_off, @shape, @poses[i - 1], @poses[i])
@@ -69,7 +72,8 @@ pub type Route {
   }
 
 // The same rule with no blocks in it. During any step, each piece of the sofa keeps out of every
-// cubic centimeter that the measurements say is solid, unless that's in a door on the list.
+// cubic centimeter that the measurements say is solid, unless that's in a door on the list. It
+// may touch one that's in a floor or a step.
 pub proof fn keeps_out_of_what_was_measured(
   route: Route,
   step: Size,
@@ -82,20 +86,24 @@ pub proof fn keeps_out_of_what_was_measured(
 
   spec from = route.poses[max(step - 1, 0)]
   spec corners = route.shape.corners(piece, from) + route.shape.corners(piece, route.poses[step])
-  claim is_apart(corners, in_millimeters(cube))
+  spec only_touches = part is :floor(_) | :threshold(_)
+    and is_beside(route.shape.envelope(from, route.poses[step]), in_millimeters(cube))
+  claim is_apart(corners, in_millimeters(cube)) or only_touches
 
   prove is_blocked(route.blocks, part, cube)
   prove every block in route.blocks {
     if block.cause == part and holds_cube(block.cuboid, cube) {
-      is_apart(corners, in_millimeters(cube))
+      is_apart(corners, in_millimeters(cube)) or only_touches
     }
   } by {
-    is_apart_from_any_part(corners, block.cuboid, in_millimeters(cube))
+    if is_apart(corners, block.cuboid) {
+      is_apart_from_any_part(corners, block.cuboid, in_millimeters(cube))
+    }
   }
 }
 
-// If any of the sofa gets into the doorway of a door that can't open, at any height, then that door
-// is on the list, exactly once.
+// If any of the sofa gets into the doorway of a door that can't open, at any height above its
+// floor, then that door is on the list, exactly once.
 pub proof fn lists_each_shut_door_that_it_passes(
   route: Route,
   step: Size,
@@ -106,12 +114,13 @@ pub proof fn lists_each_shut_door_that_it_passes(
   require step < route.poses.size and route.shape.pieces().has(piece)
   require door < route.home.doors.size and cannot_open(route.home, route.home.doors[door])
   require is_in_doorway(route.home, route.home.doors[door], cube.x, cube.y)
+  require not is_below_doorway(route.home, route.home.doors[door], cube.z)
 
   spec from = route.poses[max(step - 1, 0)]
   spec corners = route.shape.corners(piece, from) + route.shape.corners(piece, route.poses[step])
   claim is_apart(corners, in_millimeters(cube)) or route.doors_off.count(it => it == door) == 1
 
-  if cube.z >= route.home.doors[door].height {
+  if not is_level_with(route.home, route.home.doors[door], cube.z) {
     keeps_out_of_what_was_measured(route, step, piece, :lintel(door), cube)
   } else if not route.doors_off.has(door) {
     keeps_out_of_what_was_measured(route, step, piece, :leaf(door), cube)

@@ -92,7 +92,8 @@ pub fn Shape.frame(self, pose: Pose) -> Frame {
   frame = pose.attitude.frame()
   var lowest = 0.0
   for corner in @parts().flat_map(corners_of) { lowest = min(lowest, frame.place(corner).z) }
-  Frame { ..frame, origin: Vector(F64(pose.x * mm_per_cm), F64(pose.y * mm_per_cm), -lowest) }
+  (x, y, z) = (F64(pose.x * mm_per_cm), F64(pose.y * mm_per_cm), F64(pose.z * mm_per_cm))
+  Frame { ..frame, origin: Vector(x, y, z - lowest) }
 }
 
 // The padded boxes that are checked. A step is checked by wrapping a box's two positions in one
@@ -114,11 +115,35 @@ pub fn Shape.corners(self, piece: Cuboid, pose: Pose) -> List<Point> {
   claim result.size == 8
 
   // Rounding comes before the move, so that the outline is the same wherever the sofa is.
-  frame = @frame(Pose { ..pose, x: 0, y: 0 })
+  frame = @frame(Pose { ..pose, x: 0, y: 0, z: 0 })
   corners_of(piece).map(corner => {
     point = frame.place(corner).rounded()
-    Point { ..point, x: point.x + pose.x * mm_per_cm, y: point.y + pose.y * mm_per_cm }
+    Point {
+      x: point.x + pose.x * mm_per_cm,
+      y: point.y + pose.y * mm_per_cm,
+      z: point.z + pose.z * mm_per_cm,
+    }
   })
+}
+
+// A box that holds the sofa all through a step. It has no padding underneath, nor at the sides
+// unless the sofa rotates, so it can tell touching a floor from going into it.
+pub fn Shape.envelope(self, from: Pose, to: Pose) -> Cuboid {
+  claim result.low.z == 10 * min(from.z, to.z)
+
+  (before, after) = (@frame(from), @frame(to))
+  var low = before.origin, high = before.origin
+  for corner in @parts().flat_map(corners_of) {
+    for at in [before.place(corner), after.place(corner)] {
+      low = low.least(at)
+      high = high.most(at)
+    }
+  }
+
+  box = Cuboid { low: low.rounded_down(), high: high.rounded_up() }.grown(
+    if from.attitude == to.attitude { 0 } else { padding }
+  )
+  Cuboid { ..box, low: Point { ..box.low, z: min(from.z, to.z) * mm_per_cm } }
 }
 
 // The whole centimeters of floor that the sofa is over.

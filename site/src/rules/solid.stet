@@ -22,6 +22,24 @@ pub fn Cuboid.grown(self, by: Int) -> Cuboid {
   }
 }
 
+// They may touch, but neither reaches into the other.
+pub spec fn is_beside(one: Cuboid, other: Cuboid) -> Bool {
+  one.high.x <= other.low.x
+    or other.high.x <= one.low.x
+    or one.high.y <= other.low.y
+    or other.high.y <= one.low.y
+    or one.high.z <= other.low.z
+    or other.high.z <= one.low.z
+}
+
+pub fn Cuboid.reaches_into(self, other: Cuboid) -> Bool {
+  claim result != is_beside(self, other)
+
+  (@low.x < other.high.x and other.low.x < @high.x)
+    and (@low.y < other.high.y and other.low.y < @high.y)
+    and (@low.z < other.high.z and other.low.z < @high.z)
+}
+
 spec fn along(direction: Point, point: Point) -> Int {
   direction.x * point.x + direction.y * point.y + direction.z * point.z
 }

@@ -2,7 +2,7 @@
 import ./blocks { Block }
 import ./pose { Attitude, Pose }
 import ./sofa { Shape }
-import ./solid { Cuboid, Point, is_apart, is_separated }
+import ./solid { Cuboid, Point, is_apart, is_beside, is_separated }
 import ./vector { Frame, Vector }
 
 // A direction is a vector of about this length, rounded.
@@ -12,23 +12,28 @@ pub fn swept_corners(shape: Shape, piece: Cuboid, from: Pose, to: Pose) -> List<
   shape.corners(piece, from) + shape.corners(piece, to)
 }
 
-// No piece of the sofa touches the block at any instant of the step.
+// No piece of the sofa touches the block at any instant of the step. Or else it's a floor or a
+// step, and the sofa does no more than touch it.
 pub spec fn misses(shape: Shape, from: Pose, to: Pose, block: Block) -> Bool {
-  every piece in shape.pieces() {
+  (every piece in shape.pieces() {
     is_apart(shape.corners(piece, from) + shape.corners(piece, to), block.cuboid)
-  }
+  })
+    or (block.cause is :floor(_) | :threshold(_)
+      and is_beside(shape.envelope(from, to), block.cuboid))
 }
 
-// Everything that the step might touch.
+// Everything that the step might run into.
 pub fn obstructions(blocks: [Block], shape: Shape, from: Pose, to: Pose) -> List<Block> {
   claim every block in blocks { result.has(block) or misses(shape, from, to, block) }
 
   axes = likely_axes(from.attitude, to.attitude)
   directions = axes.flat_map(axis => [axis, Point { x: -axis.x, y: -axis.y, z: -axis.z }])
   outlines = shape.pieces().map(piece => swept_corners(shape, piece, from, to))
-  blocks.filter(
-    block => not outlines.all(corners => is_separated(corners, block.cuboid, directions))
-  )
+  envelope = shape.envelope(from, to)
+  blocks.filter(block => {
+    (not block.cause.is_underfoot() or envelope.reaches_into(block.cuboid))
+      and not outlines.all(corners => is_separated(corners, block.cuboid, directions))
+  })
 }
 
 // If two boxes are apart, the gap shows along an axis of one of them, or at right angles to an axis

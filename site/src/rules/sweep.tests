@@ -34,15 +34,23 @@ test "the outline that's checked reaches past the swinging sofa, along each axis
   from = Pose {
     x: rng.below(8000) - 3000,
     y: rng.below(8000) - 3000,
+    z: rng.below(5000) - 2000,
     attitude: drawn_attitude(edit rng),
   }
 
-  slid = if rng.chance(0.5) { from } else { from.slid(rng.below(7) - 3, rng.below(7) - 3) }
+  slid = if rng.chance(0.5) {
+    from
+  } else {
+    from.slid(rng.below(7) - 3, rng.below(7) - 3).raised(rng.below(7) - 3)
+  }
+
   to = slid.rotated(rotation, 2 * rng.below(2) - 1) else slid
   outline = shape.pieces().flat_map(piece => swept_corners(shape, piece, from, to)).map(Vector.at)
   skin = [0.0, 0.25, 0.5, 0.75, 1.0]
     .flat_map(share => skin_during(sofa, legs, from, to, share))
     .map(((x, y, z)) => Vector(x, y, z).times(10.0))
+  Cuboid { low, high } = shape.envelope(from, to)
+  expect skin.all(it => it.clamped(Vector.at(low), Vector.at(high)).minus(it).length() < 0.00001)
   for axis in likely_axes(from.attitude, to.attitude) {
     for way in [Vector.at(axis), Vector.at(axis).times(-1.0)] {
       // The padding is 3.5 mm at a corner, and rounding can add 0.9.

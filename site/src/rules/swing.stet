@@ -1,15 +1,19 @@
 // Whether a door can open all the way. One that can't counts as shut, however far it does open.
-import ./blocks { Cause, floors }
+import ./blocks {
+  Block, Cause, floor_and_ceiling, floors, mm_per_cm, pieces_of_obstacle, threshold_and_lintel,
+}
 import ./home { Door, Home }
+import ./levels { doorway_level, opening_near }
 import ./measured_home {
   Cube, cannot_open, is_fixed_in, is_floor, is_over, is_in_doorway, is_in_quarter_circle,
   is_in_swing, stops_door,
 }
 import ./rect { Rect }
+import ./solid { Cuboid }
 
 // The quarter circle that a door sweeps, and the square that holds it. (x, y) is the square
-// centimeter of it that's at the hinges.
-data Swing { square: Rect, x: Int, y: Int, radius: Int }
+// centimeter of it that's at the hinges. The door reaches from the level `foot` up to `head`.
+data Swing { square: Rect, x: Int, y: Int, radius: Int, foot: Int, head: Int }
 
 spec fn covers(swing: Swing, x: Int, y: Int) -> Bool {
   swing.square.has(x, y)
@@ -31,13 +35,21 @@ fn swing_of(home: Home, index: Size) -> Swing? {
 
   door = home.doors[index]
   hinge = try door.hinge
-  hole = (try home.opening(index)).rect
+  opening = try home.opening(index)
+  (hole, foot) = (opening.rect, doorway_level(home, opening))
   (from, to) = hole.span(door.side)
   (face, outward) = (hole.edge(door.swing()), door.swing().outward())
   square = Rect.on_wall(door.side, (from, to), (face, face + door.width * outward))
   along = if hinge == :near { (from, from + 1) } else { (to - 1, to) }
   corner = Rect.on_wall(door.side, along, (face, face + outward))
-  Swing { square, x: corner.left, y: corner.top, radius: door.width }
+  Swing {
+    square,
+    x: corner.left,
+    y: corner.top,
+    radius: door.width,
+    foot,
+    head: foot + door.height,
+  }
 }
 
 // Only the part of the rectangle that's nearest to the hinges has to be tried.
@@ -62,12 +74,11 @@ pub fn in_way_of_door(home: Home, index: Size) -> Cause? {
   claim if result is some(part) { stops_door(home, home.doors[index], part) }
 
   swing = try swing_of(home, index)
-  door = home.doors[index]
-  proof is_stopped_just_by_what_it_covers(home, door, swing)
   for i, obstacle in home.obstacles {
-    invariant every k in 0..i { not stops_door(home, door, :obstacle(k)) }
-
-    if swing.meets(obstacle.rect()) { return :obstacle(i) }
+    if obstacle.rect().overlaps(swing.square)
+        and swing.first_hit(pieces_of_obstacle(home, i)) is some(part) {
+      return part
+    }
   }
 
   // Most doors swing within one room, which spares working out every doorway for each of them.
@@ -77,64 +88,35 @@ pub fn in_way_of_door(home: Home, index: Size) -> Cause? {
     }
   }
 
-  prove not stops_door(home, door, :wall)
   for i, room in home.rooms {
-    invariant every k in 0..i { not stops_door(home, door, :ceiling(k)) }
-
-    if room.height < door.height and swing.meets(room.rect()) { return :ceiling(i) }
-  }
-
-  for i, other in home.doors {
-    invariant every k in 0..i { not stops_door(home, door, :lintel(k)) }
-
-    if other.height < door.height
-        and home.opening(i) is some(opening)
-        and swing.meets(opening.rect) {
-      return :lintel(i)
+    if room.rect().overlaps(swing.square)
+        and swing.first_hit(floor_and_ceiling(home, i)) is some(part) {
+      return part
     }
   }
 
-  prove every part: Cause { not stops_door(home, door, part) }
+  for i, _ in home.doors {
+    if opening_near(home, i, swing.square) is some(opening)
+        and swing.first_hit(threshold_and_lintel(home, opening)) is some(part) {
+      return part
+    }
+  }
+
   none
 }
 
-// Whether a part has anything over this square centimeter that's lower than the top of the door.
-spec fn is_lower_at(home: Home, door: Door, part: Cause, x: Int, y: Int) -> Bool {
-  match part {
-    :wall => not is_floor(home, x, y)
-    :ceiling(i) =>
-      home.rooms.get(i) is some(room) and is_over(room, x, y) and room.height < door.height
-    :lintel(i) => home.doors.get(i) is some(other)
-      and is_in_doorway(home, other, x, y)
-      and other.height < door.height
-    :obstacle(i) => home.obstacles.get(i) is some(obstacle) and is_over(obstacle, x, y)
-    :leaf(_) => false
-  }
+fn Swing.first_hit(self, blocks: [Block]) -> Cause? {
+  blocks.first_where(block => @hits(block.cuboid))?.cause
 }
 
-proof fn is_stopped_just_by_what_it_covers(home: Home, door: Door, swing: Swing) {
-  require every x: Int {
-    every y: Int { is_in_swing(home, door, x, y) == covers(swing, x, y) }
+fn Swing.hits(self, cuboid: Cuboid) -> Bool {
+  Cuboid { low, high } = cuboid
+  rect = Rect {
+    left: low.x.ceil_div(mm_per_cm),
+    top: low.y.ceil_div(mm_per_cm),
+    right: high.x.floor_div(mm_per_cm),
+    bottom: high.y.floor_div(mm_per_cm),
   }
 
-  require -10_000 <= min(swing.square.left, swing.square.top)
-    and max(swing.square.right, swing.square.bottom) <= 10_000
-  claim every part: Cause {
-    stops_door(home, door, part) == any x: Int {
-      any y: Int { covers(swing, x, y) and is_lower_at(home, door, part, x, y) }
-    }
-  }
-
-  prove every part: Cause {
-    every x: Int {
-      every y: Int {
-        if covers(swing, x, y) and is_lower_at(home, door, part, x, y) {
-          stops_door(home, door, part)
-        }
-      }
-    }
-  } by {
-    spec cube = Cube { x, y, z: if part is :obstacle(_) { 0 } else { door.height - 1 } }
-    prove is_in_swing(home, door, cube.x, cube.y) and is_fixed_in(home, part, cube)
-  }
+  max(low.z.ceil_div(mm_per_cm), @foot) < min(high.z.floor_div(mm_per_cm), @head) and @meets(rect)
 }

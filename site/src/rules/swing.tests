@@ -1,8 +1,8 @@
 import random
 import ../search/plain_model
-import ./drawn { drawn_home, drawn_sofa }
+import ./drawn { drawn_home_or_house, drawn_sofa }
 import ./examples { HomeExample }
-import ./home { Area, Door, Hinge, Length }
+import ./home { Area, Door, Hinge, Length, Stairs }
 
 // The Hall's top left corner is at (312, 90). The Front door is 90 wide and 203 high, and opens
 // into the Hall from hinges at (312, 105).
@@ -61,6 +61,29 @@ test "a ceiling stops a door that's higher" {
   expect in_way_of_door(home, 0) == Cause.ceiling(1)
 }
 
+test "a door's swing is measured from its doorway's floor" {
+  var home = with_post(320, 110, height: 37)
+  home.rooms[1].level = -37
+  expect in_way_of_door(home, 0) is none
+  home.obstacles[0].height = 38
+  expect in_way_of_door(home, 0) == Cause.obstacle(0)
+  home = empty_rooms
+  home.rooms[1].level = -38
+  expect in_way_of_door(home, 0) == Cause.ceiling(1)
+}
+
+test "a higher floor or a step stops a door, and a lower one doesn't" {
+  var home = empty_rooms
+  home.rooms[1].width = 89
+  home.rooms.push(Area { ..home.rooms[1], x: 401, level: each(-18, 0, 1) })
+  if each(true, false) {
+    home.rooms[2].stairs = Stairs { up: :east, steps: 3, rise: 18 }
+  }
+
+  is_higher = home.rooms[2].level > if home.rooms[2].stairs is none { 0 } else { -18 }
+  expect in_way_of_door(home, 0) == if is_higher { some(Cause.floor(2)) } else { none }
+}
+
 test "a door may swing through another doorway, and its door, if it clears the top of the frame" {
   var home = empty_rooms
   home.rooms[1].width = 80
@@ -84,7 +107,7 @@ test "every door of every example can open" (example: HomeExample) {
 test "the plain model finds the same doors shut, in any home" (seed: u32) {
   var rng = random.new(seed)
   sofa = drawn_sofa(edit rng)
-  home = drawn_home(edit rng, sofa)
+  home = drawn_home_or_house(edit rng, sofa)
   for index, door in home.doors {
     expect is_shut(home, index) == plain_model.is_shut(home, door)
   }

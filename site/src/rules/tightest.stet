@@ -54,7 +54,7 @@ fn narrowest(gaps: [Gap]) -> Size {
 fn narrower_between_poses(route: Route, gaps: [Gap], millimeters: Int) -> (Size, F64)? {
   claim if result is some((step, _)) { step < gaps.size }
 
-  standing = route.standing()
+  standing = route.standing().filter(block => not block.cause.is_underfoot())
   var least = millimeters, found: (Size, F64)? = none
   for step in 0..gaps.size - 1 {
     (before, after) = (corners_at(route, step), corners_at(route, step + 1))

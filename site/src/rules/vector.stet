@@ -30,7 +30,26 @@ pub fn Vector.clamped(self, low: Vector, high: Vector) -> Vector {
   Vector(@x.clamp(low.x, high.x), @y.clamp(low.y, high.y), @z.clamp(low.z, high.z))
 }
 
+pub fn Vector.least(self, other: Vector) -> Vector {
+  Vector(min(@x, other.x), min(@y, other.y), min(@z, other.z))
+}
+
+pub fn Vector.most(self, other: Vector) -> Vector {
+  Vector(max(@x, other.x), max(@y, other.y), max(@z, other.z))
+}
+
 pub fn Vector.rounded(self) -> Point { Point { x: whole(@x), y: whole(@y), z: whole(@z) } }
+
+// A sine or a cosine can leave a number that should be whole this far from it.
+const noise = 0.000001
+
+pub fn Vector.rounded_down(self) -> Point {
+  Vector((@x + noise).floor(), (@y + noise).floor(), (@z + noise).floor()).rounded()
+}
+
+pub fn Vector.rounded_up(self) -> Point {
+  Vector((@x - noise).ceil(), (@y - noise).ceil(), (@z - noise).ceil()).rounded()
+}
 
 pub fn whole(number: F64) -> Int { number.round().to_int() else panic("a length is finite") }
 

@@ -1,12 +1,12 @@
 // For one way of holding the sofa, each block rules out a convex patch of the plan for the sofa's
 // middle. That's a barrier. Cutting the barriers out of a row of the plan finds every free position
 // in the row at once, which is what makes a search to the centimeter affordable.
-import ../rules/blocks { Block, mm_per_cm }
+import ../rules/blocks { mm_per_cm }
 import ../rules/pose { Attitude }
-import ../rules/sofa { Shape }
 import ../rules/solid { Cuboid }
 import ../rules/vector { Vector, whole }
 import ./shadows { Shadow, axes_for, piece_shadows }
+import ./space { Space }
 
 // Slanting edges are widened by this share of a row, so that the tip of a barrier can't hide
 // between two rows.
@@ -31,19 +31,23 @@ data Strip { low: F64, high: F64, slope: F64 }
 // It covers what lies within its bounds and in all of its strips.
 pub type Barrier { left: F64, right: F64, top: F64, bottom: F64, strips: List<Strip> = [] }
 
-// What's being searched. The sofa is to keep `margin` millimeters from every block.
-pub data Space { blocks: List<Block>, shape: Shape, margin: Int = 0 }
-
 // The barriers to rotating on the spot, or to sliding if both attitudes are the same.
-pub fn Space.barriers(self, from: Attitude, to: Attitude) -> List<Barrier> {
+pub fn barriers_in(space: Space, from: Attitude, to: Attitude) -> List<Barrier> {
   axes = axes_for(from, to)
   is_slide = from == to
   var barriers = List<Barrier>()
-  for piece in if is_slide { @shape.padded_parts() } else { @shape.pieces() } {
-    var shadows = piece_shadows(@shape, piece, from, axes)
-    for i, after in piece_shadows(@shape, piece, to, axes) { shadows[i] = shadows[i].joined(after) }
-    for block in @blocks {
-      var barrier = @barrier(axes, shadows, block.cuboid) else continue
+  for piece in if is_slide { space.shape.padded_parts() } else { space.shape.pieces() } {
+    var shadows = piece_shadows(space.shape, piece, from, axes)
+    for i, after in piece_shadows(space.shape, piece, to, axes) {
+      shadows[i] = shadows[i].joined(after)
+    }
+
+    for i, axis in axes {
+      shadows[i] = shadows[i].moved(axis.z * F64(space.level * mm_per_cm))
+    }
+
+    for block in space.blocks {
+      var barrier = barrier_of(axes, shadows, block.cuboid, space.margin) else continue
       if is_slide { barrier.widen() }
       barriers.push(barrier)
     }
@@ -53,13 +57,13 @@ pub fn Space.barriers(self, from: Attitude, to: Attitude) -> List<Barrier> {
 }
 
 // This is none if the piece passes over or under the block.
-fn Space.barrier(self, axes: [Vector], shadows: [Shadow], cuboid: Cuboid) -> Barrier? {
+fn barrier_of(axes: [Vector], shadows: [Shadow], cuboid: Cuboid, margin: Int) -> Barrier? {
   far = F64.infinity()
   var barrier = Barrier { left: -far, right: far, top: -far, bottom: far }
   for i, axis in axes {
     block = Shadow.of_block(cuboid, axis)
-    low = (block.low - shadows[i].high - F64(@margin) - hair) / F64(mm_per_cm)
-    high = (block.high - shadows[i].low + F64(@margin) + hair) / F64(mm_per_cm)
+    low = (block.low - shadows[i].high - F64(margin) - hair) / F64(mm_per_cm)
+    high = (block.high - shadows[i].low + F64(margin) + hair) / F64(mm_per_cm)
     if axis.x != 0.0 or axis.y != 0.0 {
       barrier.limit(axis, low, high)
     } else if low > 0.0 or high < 0.0 {

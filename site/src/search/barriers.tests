@@ -6,11 +6,11 @@ import ../rules/sweep { obstructions }
 const whole_row = Run { first: 0, last: 590 }
 
 fn space(margin: Int = 0) -> Space {
-  Space { blocks: blocks_of(two_rooms(92)), shape: with_legs(loveseat), margin }
+  Space { ..Space.on_level(two_rooms(92), with_legs(loveseat), [], 0), margin }
 }
 
 fn flat_runs(y: Int, margin: Int = 0) -> List<(Int, Int)> {
-  barriers = space(margin: margin).barriers(Attitude {}, Attitude {})
+  barriers = barriers_in(space(margin: margin), Attitude {}, Attitude {})
   free_runs(barriers, y, whole_row).map(run => (run.first, run.last)).sorted()
 }
 
@@ -29,7 +29,7 @@ test "a route's own check agrees with both ends of each run" (
   rotation: Rotation,
   row: u8,
 ) {
-  Space { blocks, shape, .. } = space()
+  (blocks, shape) = (blocks_of(two_rooms(92)), with_legs(loveseat))
   from = Attitude {
     turn: Int(turn) % full_turn,
     tip: Int(tip) % quarter_turn,
@@ -38,7 +38,7 @@ test "a route's own check agrees with both ends of each run" (
 
   to = from.rotated(rotation, 1) else panic("it's within its limits")
   y = 50 + Int(row) % 50
-  for run in free_runs(space().barriers(from, to), y, whole_row) {
+  for run in free_runs(barriers_in(space(), from, to), y, whole_row) {
     for x in [run.first, run.last] {
       expect obstructions(blocks, shape, Pose { x, y, attitude: from }, Pose { x, y, attitude: to })
         .is_empty()

@@ -2,9 +2,9 @@
 import ../rules/blocks { mm_per_cm }
 import ../rules/pose { Attitude, Pose, steps_between }
 import ../rules/vector { Vector }
-import ./barriers { Space }
 import ./explore { effort_per_cm, effort_per_notch }
 import ./shadows { Shadow, axes_for, piece_shadows }
+import ./space { Space }
 
 // A gap of this many millimeters is as good as any wider one.
 const roomy = 200.0
@@ -43,7 +43,7 @@ fn Gauge.gap(self, from: Pose, to: Pose) -> F64 {
 }
 
 fn shift(axis: Vector, pose: Pose) -> F64 {
-  (axis.x * F64(pose.x) + axis.y * F64(pose.y)) * F64(mm_per_cm)
+  (axis.x * F64(pose.x) + axis.y * F64(pose.y) + axis.z * F64(pose.z)) * F64(mm_per_cm)
 }
 
 fn widest_gap(piece: [Shadow], block: [Shadow], at_most: F64) -> F64 {

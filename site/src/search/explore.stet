@@ -1,12 +1,12 @@
 // An A* search of the lattice. Its paths are valid but ragged, and hug the walls.
-import ../rules/blocks { blocks_of }
 import ../rules/home { Home }
 import ../rules/pose { Attitude, Pose, Stance, quarter_turn }
 import ../rules/rect { Rect }
 import ../rules/sofa { Shape }
-import ./barriers { Run, Space }
+import ./barriers { Run }
 import ./lattice { Lattice }
-import ./places { positions_inside, starting_poses }
+import ./places { positions_inside, resting_levels, starting_poses }
+import ./space { Space }
 
 // The search gives up here, before it uses up a phone's memory.
 const most_visits = 2_500_000
@@ -25,15 +25,16 @@ pub fn effort_per_cm(attitude: Attitude) -> Int {
 
 pub data Quest { space: Space, bounds: Rect, stances: List<Stance>, starts: List<Pose>, goal: Rect }
 
-pub fn Quest.new(home: Home, shape: Shape, stances: [Stance], doors_off: [Size]) -> Quest {
+// This is none if the sofa has nowhere to start, or the last room is at another level.
+pub fn Quest.along_floor(home: Home, shape: Shape, stances: [Stance], doors_off: [Size]) -> Quest? {
+  starts = starting_poses(home, shape)
+  level = (try starts.first()).z
+  if not resting_levels(home, home.goal).has(level) { return none }
   Quest {
-    space: Space {
-      blocks: blocks_of(home).filter(block => not block.is_removed(doors_off)),
-      shape,
-    },
+    space: Space.on_level(home, shape, doors_off, level),
     bounds: home.bounds(),
     stances,
-    starts: starting_poses(home, shape),
+    starts,
     goal: home.rooms[home.goal].rect(),
   }
 }
@@ -157,7 +158,7 @@ fn Explorer.rotate_on(edit self, visit: Visit) {
 }
 
 fn Explorer.pose(self, visit: Visit) -> Pose {
-  Pose { x: visit.x, y: visit.y, attitude: @lattice.attitude(visit.layer) }
+  Pose { x: visit.x, y: visit.y, z: @lattice.space.level, attitude: @lattice.attitude(visit.layer) }
 }
 
 // Where the visit's run reaches these positions, if it does.

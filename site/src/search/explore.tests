@@ -4,7 +4,7 @@ import ../rules/route { Route }
 
 fn explored(home: Home, stances: [Stance]) -> Route? {
   shape = with_legs(loveseat)
-  path = try Quest(home, shape, stances, []).any_path()
+  path = try Quest.along_floor(home, shape, stances, [])?.any_path()
   Route.along(home, shape, steps_through(path) else []) else panic("a path that's found is a route")
 }
 

@@ -2,7 +2,8 @@
 // layers that are one step apart. Each part is worked out when it's first needed.
 import ../rules/pose { Attitude, Rotation, Stance, quarter_turn }
 import ../rules/rect { Rect }
-import ./barriers { Barrier, Run, Space, free_runs }
+import ./barriers { Barrier, Run, barriers_in, free_runs }
+import ./space { Space }
 
 type Layer {
   attitude: Attitude,
@@ -18,7 +19,7 @@ pub data RunIds { from: Int, to: Int }
 pub data Link { layer: Int, sweep: Int }
 
 pub type Lattice {
-  space: Space,
+  pub readonly space: Space,
   bounds: Rect,
   stances: List<Stance>,
   layers: List<Layer> = [],
@@ -37,7 +38,7 @@ pub fn Lattice.layer_for(edit self, attitude: Attitude) -> Int {
   if @layer_ids.get(attitude) is some(id) { return id }
   rows: List<RunIds?> = List.filled(@bounds.depth(), none)
   @layer_ids[attitude] = @layers.size
-  @layers.push(Layer { attitude, barriers: @space.barriers(attitude, attitude), rows })
+  @layers.push(Layer { attitude, barriers: barriers_in(@space, attitude, attitude), rows })
   @layers.size - 1
 }
 
@@ -74,7 +75,7 @@ fn Lattice.link(edit self, from: Int, attitude: Attitude) -> Link {
     return Link { layer, sweep: back.sweep }
   }
 
-  @sweeps.push(@space.barriers(@attitude(from), attitude))
+  @sweeps.push(barriers_in(@space, @attitude(from), attitude))
   Link { layer, sweep: @sweeps.size - 1 }
 }
 

@@ -53,19 +53,54 @@ fn carried(spots: [Spot], from: Pose, to: Pose, share: F64) -> List<Spot> {
   }
 
   turned.map(
-    ((x, y, z)) => (x + mix(from.x, to.x, share), y + mix(from.y, to.y, share), z - lowest)
+    ((x, y, z)) => (
+      x + mix(from.x, to.x, share),
+      y + mix(from.y, to.y, share),
+      z - lowest + mix(from.z, to.z, share),
+    )
   )
 }
 
-// The space under a height, between two opposite corners on the plan.
-data Patch { from: (Int, Int), to: (Int, Int), height: Int }
+// The space from a level up to a height above it, between two opposite corners on the plan.
+data Patch { from: (Int, Int), to: (Int, Int), level: Int = 0, height: Int }
 
 fn Patch.of(area: Area) -> Patch {
   Patch {
     from: (area.x, area.y),
     to: (area.x + area.width, area.y + area.depth),
+    level: area.level,
     height: area.height,
   }
+}
+
+// A room is one patch, and stairs have one for each tread.
+fn patches_of(room: Area) -> List<Patch> {
+  whole = Patch.of(room)
+  stairs = room.stairs else return [whole]
+  ((left, top), (right, bottom)) = (whole.from, whole.to)
+  List.filled_by(stairs.steps, step => {
+    [near, far] = [step, step + 1].map(edges => {
+      (across, down) = (edges * room.width / stairs.steps, edges * room.depth / stairs.steps)
+      is_near = edges == step
+      match stairs.up {
+        :east => (left + across, if is_near { top } else { bottom })
+        :west => (right - across, if is_near { top } else { bottom })
+        :south => (if is_near { left } else { right }, top + down)
+        :north => (if is_near { left } else { right }, bottom - down)
+      }
+    }) else panic("a tread has two edges")
+
+    Patch { ..whole, from: near, to: far, level: room.level + (step + 1) * stairs.rise }
+  })
+}
+
+fn highest_floor(patches: [Patch], spot: Spot) -> Int? {
+  var highest: Int? = none
+  for patch in patches {
+    if patch.is_under(spot) { highest = max(patch.level, highest else patch.level) }
+  }
+
+  highest
 }
 
 fn is_between(value: F64, a: Int, b: Int) -> Bool { F64(min(a, b)) <= value < F64(max(a, b)) }
@@ -105,20 +140,35 @@ fn dig(home: Home, door: Door) -> Int? {
   none
 }
 
-pub type Air { open: List<Patch>, solid: List<Patch> }
+pub type Air { open: List<Patch>, obstacles: List<Patch>, doors: List<Patch> = [] }
 
-fn doorway(room: Area, door: Door, wall: Int) -> Patch {
+// The middle of the square centimeter that's this far across a doorway, and out of its room.
+fn spot_at_door(room: Area, door: Door, across: Int, out: Int) -> Spot {
+  (from, to) = (at_door(room, door, across, out), at_door(room, door, across + 1, out + 1))
+  (mix(from.0, to.0, 0.5), mix(from.1, to.1, 0.5), 0.0)
+}
+
+// Feels for the highest floor all through the doorway, and just beyond it on each side.
+fn doorway(home: Home, door: Door, wall: Int) -> Patch {
+  (room, floors) = (home.rooms[door.room], home.rooms.flat_map(patches_of))
+  var level = -9999
+  for across in 0..door.width {
+    for out in -1..=wall {
+      level = max(level, highest_floor(floors, spot_at_door(room, door, across, out)) else level)
+    }
+  }
+
   Patch {
     from: at_door(room, door, 0, 0),
     to: at_door(room, door, door.width, wall),
+    level,
     height: door.height,
   }
 }
 
 fn Air.with_no_doors(home: Home) -> Air {
-  doorways =
-    home.doors.filter_map(door => doorway(home.rooms[door.room], door, try dig(home, door)))
-  Air { open: home.rooms.map(Patch.of) + doorways, solid: home.obstacles.map(Patch.of) }
+  doorways = home.doors.filter_map(door => doorway(home, door, try dig(home, door)))
+  Air { open: home.rooms.flat_map(patches_of) + doorways, obstacles: home.obstacles.map(Patch.of) }
 }
 
 // Feels for air at the foot and the top of the door, over each square centimeter that it sweeps.
@@ -126,14 +176,16 @@ pub fn is_shut(home: Home, door: Door) -> Bool {
   wall = dig(home, door) else return false
   if door.hinge is none { return false }
   (air, room) = (Air.with_no_doors(home), home.rooms[door.room])
+  foot = F64(doorway(home, door, wall).level)
   for along in 0..door.width {
     for away in 0..door.width {
       if along * along + away * away >= door.width * door.width { break }
       across = if door.hinge == :near { along } else { door.width - along - 1 }
       out = if door.opens_inward { -away - 1 } else { wall + away }
-      (from, to) = (at_door(room, door, across, out), at_door(room, door, across + 1, out + 1))
-      (x, y) = (mix(from.0, to.0, 0.5), mix(from.1, to.1, 0.5))
-      if not air.has((x, y, 0.5)) or not air.has((x, y, F64(door.height) - 0.5)) { return true }
+      (x, y, _) = spot_at_door(room, door, across, out)
+      if not air.has((x, y, foot + 0.5)) or not air.has((x, y, foot + F64(door.height) - 0.5)) {
+        return true
+      }
     }
   }
 
@@ -143,36 +195,47 @@ pub fn is_shut(home: Home, door: Door) -> Bool {
 pub fn Air.new(home: Home, doors_off: [Size]) -> Air {
   var air = Air.with_no_doors(home)
   for index, door in home.doors {
-    (room, height) = (home.rooms[door.room], door.height)
+    room = home.rooms[door.room]
     wall = dig(home, door) else continue
     if door.hinge is none or doors_off.has(index) { continue }
     if is_shut(home, door) {
-      air.solid.push(doorway(room, door, wall))
+      air.doors.push(doorway(home, door, wall))
       continue
     }
 
     (hinge, inner) = if door.hinge == :near { (0, 4) } else { (door.width, door.width - 4) }
     (root, tip) = if door.opens_inward { (0, -door.width) } else { (wall, wall + door.width) }
-    air.solid.push(Patch {
+    air.doors.push(Patch {
+      ..doorway(home, door, wall),
       from: at_door(room, door, hinge, root),
       to: at_door(room, door, inner, tip),
-      height,
     })
   }
 
   air
 }
 
-// Where rooms overlap, the lowest ceiling counts.
-pub fn Air.has(self, spot: Spot) -> Bool {
-  var is_indoors = false
-  for patch in @open {
-    if not patch.is_under(spot) { continue }
-    if spot.2 >= F64(patch.height) { return false }
-    is_indoors = true
-  }
+// How far a spot is above the floor or step straight below it. This is none in a wall.
+pub fn Air.height_of(self, spot: Spot) -> F64? { spot.2 - F64(try highest_floor(@open, spot)) }
 
-  is_indoors and not @solid.any(patch => patch.is_under(spot) and spot.2 < F64(patch.height))
+// Where rooms overlap, the highest floor and the lowest ceiling count.
+pub fn Air.has(self, spot: Spot) -> Bool {
+  height = @height_of(spot) else return false
+  height >= 0.0
+    and @open.all(it => not it.is_under(spot) or spot.2 < F64(it.level + it.height))
+    and @obstacles.all(it => not it.is_under(spot) or height >= F64(it.height))
+    and not @doors.any(
+      it => it.is_under(spot) and is_between(spot.2, it.level, it.level + it.height)
+    )
+}
+
+// The sofa may touch a step, so a spot that's a hair's breadth from the air will do.
+fn Air.has_or_touches(self, spot: Spot) -> Bool {
+  hair = 0.000001
+  @has(spot)
+    or [(hair, hair), (hair, -hair), (-hair, hair), (-hair, -hair)].any(
+      ((east, south)) => @has((spot.0 + east, spot.1 + south, spot.2 + hair))
+    )
 }
 
 // Where the sofa's skin is, part of the way through a step.
@@ -215,7 +278,8 @@ pub fn stays_in_open_air(
   (air, spots) = (Air(home, doors_off), skin(sofa, legs))
   for i, pose in poses {
     for share in [0.5, 1.0] {
-      if not carried(spots, poses[max(i - 1, 0)], pose, share).all(spot => air.has(spot)) {
+      if not carried(spots, poses[max(i - 1, 0)], pose, share)
+          .all(spot => air.has_or_touches(spot)) {
         return false
       }
     }

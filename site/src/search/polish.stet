@@ -2,8 +2,8 @@
 // the walls. Without this, every route's tightest moment would be some wall that it hugs for no
 // reason.
 import ../rules/pose { Pose, steps_between }
-import ./barriers { Space }
 import ./effort { Judge }
+import ./space { Space }
 
 // A waypoint is kept only if it saves this much effort.
 const waypoint_worth = 40.0

@@ -50,7 +50,7 @@ fn stances_for(allowed: Allowed) -> List<Stance> {
 }
 
 fn Job.quest(self, legs: Legs, doors_off: [Size]) -> Quest? {
-  Quest(@home, try @sofa.shape(legs), @stances, doors_off)
+  Quest.along_floor(@home, try @sofa.shape(legs), @stances, doors_off)
 }
 
 fn Job.find(self, legs: Legs, removable: [Size]) -> Find? {

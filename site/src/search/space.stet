@@ -1,0 +1,44 @@
+// The home as the search sees it.
+import ../rules/blocks { Block, blocks_of, extent, mm_per_cm }
+import ../rules/home { Home }
+import ../rules/levels { surface, whole_surface }
+import ../rules/sofa { Shape }
+
+// The sofa stands at `level`, and is to keep `margin` millimeters from every block.
+pub data Space { blocks: List<Block>, shape: Shape, level: Int = 0, margin: Int = 0 }
+
+// For a sofa that stays on one floor. A lower floor is as good as a wall, since the sofa would have
+// to be held over it.
+pub fn Space.on_level(home: Home, shape: Shape, doors_off: [Size], level: Int) -> Space {
+  var blocks = standing_blocks(home, doors_off, level)
+  blocks.retain(it => not it.cause.is_underfoot() or it.cuboid.high.z > level * mm_per_cm)
+  for tile in whole_surface(home) {
+    if tile.level < level { blocks.push(Block(:wall, tile.rect, -extent, extent)) }
+  }
+
+  Space { blocks, shape, level }
+}
+
+// The search never goes under a door or an obstacle, so these reach all the way down.
+fn standing_blocks(home: Home, doors_off: [Size], level: Int) -> List<Block> {
+  var blocks = blocks_of(home)
+  blocks.retain(it => not it.is_removed(doors_off) and it.cause is not :obstacle(_))
+  for edit block in blocks {
+    if block.cause is :leaf(_) { block.cuboid.low.z = -extent * mm_per_cm }
+  }
+
+  for index, obstacle in home.obstacles {
+    // One block will do for an obstacle that stands on level ground, even if it's partly in a wall.
+    tiles = surface(home, obstacle.rect())
+    first = tiles.first()?.level else level
+    if tiles.all(it => it.level == first) {
+      blocks.push(Block(:obstacle(index), obstacle.rect(), -extent, first + obstacle.height))
+    } else {
+      blocks.append(
+        tiles.map(it => Block(:obstacle(index), it.rect, -extent, it.level + obstacle.height))
+      )
+    }
+  }
+
+  blocks
+}
