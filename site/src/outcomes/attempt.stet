@@ -3,6 +3,7 @@
 import ../editing/typing { Typing, says_the_same }
 import ../rules/blocks { Cause }
 import ../rules/measured_home { has_doorways_apart }
+import ../rules/reach { is_at_rest }
 import ../rules/route { Refusal, Route }
 import ../rules/sofa { Legs, has_corners_in, stands_for }
 import ../search/places { starting_poses }
@@ -17,8 +18,8 @@ pub type Attempt {
 }
   claim @so_far.home == @about.home and stands_for(@so_far.shape, @about.sofa, @legs)
   claim has_doorways_apart(@about.home)
-  // It begins as an answer has to: flat, and all in the first room.
-  claim @so_far.poses[0].attitude.tip == 0 and @so_far.poses[0].attitude.roll == 0
+  // It begins as an answer has to: flat on the floor, and all in the first room.
+  claim is_at_rest(@about.home, @so_far.poses[0])
   claim has_corners_in(@about.home.rooms[@about.home.start], @so_far.shape, @so_far.poses[0])
 
 // `facing` picks one of the starting poses. This is none if the sofa has nowhere to start, or two

@@ -8,11 +8,13 @@ pub data Allowed {
   on_end: Bool = true,
   legs_off: Bool = true,
   doors_off: Bool = true,
+  lift: Bool = true,
 }
 
 pub fn Allowed.permits(self, route: Route, legs: Legs) -> Bool {
   (@legs_off or legs == :on)
     and (@doors_off or route.doors_off.is_empty())
+    and (@lift or not route.is_lifted())
     and route.poses.all(pose => @permits_holding(pose.attitude))
 }
 

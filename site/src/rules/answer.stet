@@ -5,6 +5,7 @@ import ./gaps { Gap, gap_at }
 import ./home { Home }
 import ./measured_home { has_door_hung }
 import ./pose { Pose }
+import ./reach { is_at_rest, stays_within }
 import ./route { Route }
 import ./sofa { Legs, Sofa, has_corners_in, stands_for }
 import ./tightest { Tightest, frame_during, is_narrowest, tightest_of }
@@ -22,17 +23,22 @@ pub type Answer {
 }
   claim stands_for(@route.shape, @sofa, @legs)
   claim every door in @route.doors_off { has_door_hung(@route.home, door) }
-  // All of the sofa begins in the first room, and all of it ends in the last. It's flat in both, so
-  // whatever tipping it needs is among the steps that are checked.
+  // All of the sofa begins in the first room, and all of it ends in the last. It rests flat on the
+  // floor of both, so whatever tipping or lifting it needs is among the steps that are checked.
   claim has_corners_in(@route.home.rooms[@route.home.start], @route.shape, @route.poses[0])
   claim has_corners_in(@route.home.rooms[@route.home.goal], @route.shape, @route.last())
-  claim @route.poses[0].attitude.tip == 0 and @route.poses[0].attitude.roll == 0
-  claim @route.last().attitude.tip == 0 and @route.last().attitude.roll == 0
+  claim is_at_rest(@route.home, @route.poses[0]) and is_at_rest(@route.home, @route.last())
+  claim @route.home.rooms[@route.home.start].stairs is none
+    and @route.home.rooms[@route.home.goal].stairs is none
   // Nothing is done that wasn't allowed, not even part of the way.
   claim @allowed.legs_off or @legs == :on
   claim @allowed.doors_off or @route.doors_off.size == 0
   claim @allowed.on_end or every pose in @route.poses { pose.attitude.tip == 0 }
   claim @allowed.on_back or every pose in @route.poses { pose.attitude.roll == 0 }
+  claim @allowed.lift or every i, pose in @route.poses {
+    pose.z == @route.poses[0].z
+      and stays_within(0, @route.home, @route.shape, @route.poses[max(i - 1, 0)], pose)
+  }
   claim @gaps.size == @route.poses.size
   // Each gap was measured at its own pose, from what's left of the home once the doors are off.
   claim every i, pose in @route.poses {

@@ -3,7 +3,7 @@ import ../search/plain_model { Spot, skin_during }
 import ./blocks { Cause, blocks_of }
 import ./drawn { drawn_sofa }
 import ./fixtures { loveseat, two_rooms, with_legs }
-import ./home { Area }
+import ./home { Area, Stairs }
 import ./pose { Attitude, Rotation, Stance, steps_through }
 
 fn held(stance: Stance, x: Int, y: Int) -> Pose { Pose { x, y, attitude: stance.attitude() } }
@@ -119,14 +119,16 @@ test "a route is refused just when it does the one thing that isn't allowed" {
     (:on, [start, Pose { ..start, attitude: Attitude { tip: -1 } }, start, end]),
     (:off, [start, end]),
     (:on, [held(:flat, 125, 76), held(:flat, 425, 76)]),
+    (:on, [start, start.raised(1), start, end]),
   ]
 
-  (done, banned) = (each(0..4), each(0..4))
+  (done, banned) = (each(0..5), each(0..5))
   allowed = Allowed {
     on_back: banned != 0,
     on_end: banned != 1,
     legs_off: banned != 2,
     doors_off: banned != 3,
+    lift: banned != 4,
   }
 
   (legs, waypoints) = routes[done]
@@ -138,6 +140,34 @@ test "a route is refused just when it does the one thing that isn't allowed" {
     steps_through(waypoints) else [],
   )
   expect (answer is none) == (done == banned)
+}
+
+test "carrying it level across a sunken floor is lifting it" {
+  var home = two_rooms(110)
+  home.rooms[1].level = -10
+  home.rooms.push(Area { ..home.rooms[1], x: 590, level: 0 })
+  home.goal = 2
+  poses = steps_through([held(:flat, 125, 85), held(:flat, 750, 85)]) else []
+  lift = each(true, false)
+  expect (Answer.check(home, loveseat, Allowed { lift }, :on, poses) is not none) == lift
+}
+
+test "an answer begins and ends on the floor, and not on stairs" {
+  (start, end) = (held(:flat, 125, 85), held(:flat, 425, 85))
+  var home = two_rooms(110), waypoints: List<Pose> = [start, start.raised(1), end.raised(1), end]
+  fault = each(0..4)
+  if fault == 1 { _ = waypoints.remove(0) }
+  if fault == 2 { _ = waypoints.pop() }
+  if fault == 3 {
+    home.rooms[1] = Area {
+      ..home.rooms[1],
+      level: -1,
+      stairs: Stairs { up: :east, steps: 1, rise: 1 },
+    }
+  }
+
+  poses = steps_through(waypoints) else []
+  expect (Answer.check(home, loveseat, Allowed {}, :on, poses) is not none) == (fault == 0)
 }
 
 test "directions give slides and turns, and leave out a door that's only looked into" {

@@ -13,6 +13,21 @@ pub spec fn is_under(tiles: [Tile], x: Int, y: Int, z: Int) -> Bool {
   any tile in tiles { tile.rect.has(x, y) and z < tile.level }
 }
 
+// Every floor has a tile, and each tile lies on solid ground.
+pub spec fn is_surface_of(tiles: [Tile], home: Home) -> Bool {
+  opaque
+  every x: Int {
+    every y: Int {
+      (if is_floor(home, x, y) {
+        any tile in tiles { tile.rect.has(x, y) }
+      })
+        and every z: Int {
+          if is_under(tiles, x, y, z) { is_underground(home, x, y, z) }
+        }
+    }
+  }
+}
+
 // The level of a room's last tread, or of its floor if it isn't stairs.
 pub fn top_level(room: Area) -> Int {
   room.level + (room.stairs.map(it => it.steps * it.rise) else 0)

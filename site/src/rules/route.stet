@@ -1,11 +1,13 @@
 // The page can only replay a Route, and only this file can make one. So these claims cover the
 // search and steering by hand alike.
 import ./blocks { Block, Cause, blocks_of, has_only_real_doors, holds_cube, is_blocked, make_up }
-import ./home { Home }
+import ./home { Area, Home }
+import ./levels { Tile, is_surface_of, whole_surface }
 import ./measured_home {
   Cube, cannot_open, fills, in_millimeters, is_below_doorway, is_in_doorway, is_level_with,
 }
 import ./pose { Pose, is_one_step }
+import ./reach { arms_reach, is_at_rest, is_set_down, is_within, stays_within }
 import ./sofa { Shape, has_corners_in }
 import ./solid { Cuboid, is_apart, is_apart_from_any_part, is_beside }
 import ./sweep { misses, obstructions }
@@ -55,7 +57,9 @@ pub type Route {
   pub readonly poses: List<Pose>,
   pub readonly doors_off: List<Size>,
   blocks: List<Block>,
+  pub readonly floor: List<Tile>,
 }
+  claim is_surface_of(@floor, @home)
   claim @blocks == blocks_of(@home)
     and make_up(@blocks, @home)
     and has_only_real_doors(@blocks, @home)
@@ -63,6 +67,10 @@ pub type Route {
   claim @poses.size > 0 and is_clear(@blocks, @doors_off, @shape, @poses[0], @poses[0])
   claim every i in 1..@poses.size {
     is_clear(@blocks, @doors_off, @shape, @poses[i - 1], @poses[i])
+  }
+  // Some part of it is always within 100 cm of the floor or step below.
+  claim every i, pose in @poses {
+    stays_within(100, @home, @shape, @poses[max(i - 1, 0)], pose)
   }
   // It never jumps or flips.
   claim every i in 1..@poses.size { is_short(@poses[i - 1], @poses[i]) }
@@ -127,7 +135,7 @@ pub proof fn lists_each_shut_door_that_it_passes(
   }
 }
 
-pub type Refusal = too_far | blocked(Cause)
+pub type Refusal = too_far | out_of_reach | blocked(Cause)
 
 // A route that hasn't moved yet, with every door on.
 pub fn Route.new(home: Home, shape: Shape, start: Pose) -> Route {
@@ -140,7 +148,9 @@ pub fn Route.new(home: Home, shape: Shape, start: Pose) -> Route {
 
   blocks = blocks_of(home)
   if blocker(blocks, [], shape, start, start) is some(cause) { fail Refusal.blocked(cause) }
-  Route { home, shape, poses: [start], doors_off: [], blocks }
+  floor = whole_surface(home)
+  if not is_within(arms_reach, floor, shape, start, start) { fail Refusal.out_of_reach }
+  Route { home, shape, poses: [start], doors_off: [], blocks, floor }
 }
 
 pub fn Route.last(self) -> Pose { @poses[@poses.size - 1] }
@@ -154,6 +164,7 @@ pub fn Route.step(edit self, to: Pose) {
     fail Refusal.blocked(cause)
   }
 
+  if not is_within(arms_reach, @floor, @shape, @last(), to) { fail Refusal.out_of_reach }
   @poses.push(to)
 }
 
@@ -202,18 +213,35 @@ pub fn Route.standing(self) -> List<Block> {
   @blocks.filter(block => not block.is_removed(@doors_off))
 }
 
+// Whether the sofa ever leaves the floor, or changes level.
+pub fn Route.is_lifted(self) -> Bool {
+  claim result or every i, pose in @poses {
+    pose.z == @poses[0].z and stays_within(0, @home, @shape, @poses[max(i - 1, 0)], pose)
+  }
+
+  for i, pose in @poses {
+    if pose.z != @poses[0].z or not is_within(0, @floor, @shape, @poses[max(i - 1, 0)], pose) {
+      return true
+    }
+  }
+
+  false
+}
+
+fn Route.rests_in(self, room: Area, pose: Pose) -> Bool {
+  room.stairs is none and is_set_down(@home, pose) and @shape.is_inside(room, pose)
+}
+
 pub fn Route.begins_flat_in_first_room(self) -> Bool {
-  @poses[0].attitude.stance() == :flat and @shape.is_inside(@home.rooms[@home.start], @poses[0])
+  @rests_in(@home.rooms[@home.start], @poses[0])
 }
 
 // The sofa has arrived when it's flat on the floor, and wholly inside the room that it's meant for.
 pub fn Route.has_arrived(self) -> Bool {
   spec end = @poses[@poses.size - 1]
   claim if result {
-    end.attitude.tip == 0
-      and end.attitude.roll == 0
-      and has_corners_in(@home.rooms[@home.goal], @shape, end)
+    is_at_rest(@home, end) and has_corners_in(@home.rooms[@home.goal], @shape, end)
   }
 
-  @last().attitude.stance() == :flat and @shape.is_inside(@home.rooms[@home.goal], @last())
+  @rests_in(@home.rooms[@home.goal], @last())
 }

@@ -126,6 +126,18 @@ pub fn Shape.corners(self, piece: Cuboid, pose: Pose) -> List<Point> {
   })
 }
 
+// The square centimeter of the plan that a point of the sofa is over, and its level, rounded up.
+pub fn Shape.locate(self, point: Point, pose: Pose) -> Point {
+  at = @frame(Pose { attitude: pose.attitude, x: 0, y: 0 })
+    .place(Vector.at(point))
+    .times(1.0 / F64(mm_per_cm))
+
+  // A point on the line between two squares goes to the one that's nearer the sofa's middle. So a
+  // sofa that only touches the side of a step isn't over it.
+  square = at.times(0.99999).rounded_down()
+  Point { x: pose.x + square.x, y: pose.y + square.y, z: pose.z + at.rounded_up().z }
+}
+
 // A box that holds the sofa all through a step. It has no padding underneath, nor at the sides
 // unless the sofa rotates, so it can tell touching a floor from going into it.
 pub fn Shape.envelope(self, from: Pose, to: Pose) -> Cuboid {

@@ -15,6 +15,10 @@ pub spec fn is_in_any(cuboids: [Cuboid], point: Point) -> Bool {
   }
 }
 
+pub fn Cuboid.has(self, point: Point) -> Bool {
+  @low.x <= point.x <= @high.x and @low.y <= point.y <= @high.y and @low.z <= point.z <= @high.z
+}
+
 pub fn Cuboid.grown(self, by: Int) -> Cuboid {
   Cuboid {
     low: Point { x: @low.x - by, y: @low.y - by, z: @low.z - by },

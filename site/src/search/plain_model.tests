@@ -268,6 +268,27 @@ pub fn is_in_room(room: Area, sofa: Sofa, legs: Legs, pose: Pose) -> Bool {
   skin_during(sofa, legs, pose, pose, 0.0).all(spot => Patch.of(room).is_under(spot))
 }
 
+// The least height of any of the sofa's skin above the floor or step below it.
+pub fn height_held(air: Air, sofa: Sofa, legs: Legs, from: Pose, to: Pose, share: F64) -> F64 {
+  var least = F64.infinity()
+  for spot in skin_during(sofa, legs, from, to, share) {
+    least = min(least, air.height_of(spot) else least)
+  }
+
+  least
+}
+
+pub fn stays_in_reach(home: Home, sofa: Sofa, legs: Legs, poses: [Pose]) -> Bool {
+  air = Air(home, [])
+  for i, pose in poses {
+    for share in [0.5, 1.0] {
+      if height_held(air, sofa, legs, poses[max(i - 1, 0)], pose, share) > 100.001 { return false }
+    }
+  }
+
+  true
+}
+
 pub fn stays_in_open_air(
   home: Home,
   sofa: Sofa,
