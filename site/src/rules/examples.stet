@@ -1,11 +1,12 @@
 // Homes and sofas to start from.
-import ./home { Area, Door, Home }
+import ./home { Area, Door, Home, Stairs }
 import ./sofa { Sofa }
 
 pub table HomeExample | label: Str {
   apartment           | "Apartment with a narrow hall"
   bungalow            | "Bungalow with a bend"
   cottage             | "Cottage with low ceilings"
+  house               | "House with stairs"
   two_rooms           | "Two empty rooms, to draw your own"
 }
 
@@ -14,6 +15,7 @@ pub fn HomeExample.home(self) -> Home {
     :apartment => apartment
     :bungalow => bungalow
     :cottage => cottage
+    :house => house
     :two_rooms => two_rooms
   }
 }
@@ -123,6 +125,24 @@ const two_rooms = Home {
   ],
   start: 0,
   goal: 1,
+}
+
+const house = Home {
+  ..two_rooms,
+  rooms: two_rooms.rooms + [
+    Area {
+      name: "Stairs",
+      x: 672,
+      y: 90,
+      width: 325,
+      depth: 120,
+      height: 200,
+      stairs: Stairs { up: :east, steps: 13, rise: 18 },
+    },
+    Area { name: "Landing", x: 997, y: 90, width: 130, depth: 120, height: 240, level: 234 },
+    Area { name: "Bedroom", x: 997, y: 210, width: 300, depth: 300, height: 240, level: 234 },
+  ],
+  goal: 4,
 }
 
 pub table SofaExample | label: Str {

@@ -3,6 +3,7 @@
 // in the row at once, which is what makes a search to the centimeter affordable.
 import ../rules/blocks { mm_per_cm }
 import ../rules/pose { Attitude }
+import ../rules/rect { Rect }
 import ../rules/solid { Cuboid }
 import ../rules/vector { Vector, whole }
 import ./shadows { Shadow, axes_for, piece_shadows }
@@ -13,7 +14,7 @@ import ./space { Space }
 const between_rows = 0.6
 
 // This many millimeters make up for rounding in floats.
-const hair = 0.01
+pub const hair = 0.01
 
 // The positions from x = first to x = last in one row.
 pub data Run { first: Int, last: Int }
@@ -24,6 +25,10 @@ pub fn Run.overlap(self, other: Run) -> Run? {
 }
 
 pub fn Run.nearest(self, x: Int) -> Int { x.clamp(@first, @last) }
+
+pub fn nearest_of(runs: [Run], x: Int) -> Int? {
+  (try runs.min_by(run => (run.nearest(x) - x).abs())).nearest(x)
+}
 
 // A slanting strip, which covers x from low to high in row 0 and moves by `slope` with each row.
 data Strip { low: F64, high: F64, slope: F64 }
@@ -47,6 +52,8 @@ pub fn barriers_in(space: Space, from: Attitude, to: Attitude) -> List<Barrier> 
     }
 
     for block in space.blocks {
+      // A sofa that's lifted may get over or under anything else.
+      if space.floor is not none and block.cause != :wall { continue }
       var barrier = barrier_of(axes, shadows, block.cuboid, space.margin) else continue
       if is_slide { barrier.widen() }
       barriers.push(barrier)
@@ -57,7 +64,7 @@ pub fn barriers_in(space: Space, from: Attitude, to: Attitude) -> List<Barrier> 
 }
 
 // This is none if the piece passes over or under the block.
-fn barrier_of(axes: [Vector], shadows: [Shadow], cuboid: Cuboid, margin: Int) -> Barrier? {
+pub fn barrier_of(axes: [Vector], shadows: [Shadow], cuboid: Cuboid, margin: Int) -> Barrier? {
   far = F64.infinity()
   var barrier = Barrier { left: -far, right: far, top: -far, bottom: far }
   for i, axis in axes {
@@ -94,6 +101,28 @@ fn Barrier.widen(edit self) {
     strip.low -= between_rows * strip.slope.abs()
     strip.high += between_rows * strip.slope.abs()
   }
+}
+
+// Every position that it covers is well inside this.
+pub fn Barrier.bounds(self) -> Rect {
+  Rect { left: whole(@left), top: whole(@top), right: whole(@right), bottom: whole(@bottom) }.grown(
+    1
+  )
+}
+
+// Where it begins and ends in the rows of `places`, edges included. This is none if one of its
+// sides has all of them outside it.
+pub fn Barrier.across(self, places: Rect) -> (F64, F64)? {
+  (top, bottom) = (F64(places.top), F64(places.bottom))
+  (first, last) = (F64(places.left), F64(places.right))
+  if bottom < @top or top > @bottom or last < @left or first > @right { return none }
+  var left = @left, right = @right
+  for strip in @strips {
+    left = max(left, strip.low + min(strip.slope * top, strip.slope * bottom))
+    right = min(right, strip.high + max(strip.slope * top, strip.slope * bottom))
+  }
+
+  if last < left or first > right { none } else { (left, right) }
 }
 
 // The parts of this stretch of row y that no barrier covers, in no particular order.

@@ -3,7 +3,8 @@ import ../rules/home { Home }
 import ../rules/pose { Attitude, Pose, Stance, quarter_turn }
 import ../rules/rect { Rect }
 import ../rules/sofa { Shape }
-import ./barriers { Run }
+import ./barriers { Barrier, Run, barriers_in, free_runs, nearest_of }
+import ./heights { with_levels }
 import ./lattice { Lattice }
 import ./places { positions_inside, resting_levels, starting_poses }
 import ./space { Space }
@@ -23,21 +24,51 @@ pub fn effort_per_cm(attitude: Attitude) -> Int {
   }
 }
 
-pub data Quest { space: Space, bounds: Rect, stances: List<Stance>, starts: List<Pose>, goal: Rect }
+// `landings` has the floors that the sofa may end on.
+pub data Quest {
+  space: Space,
+  bounds: Rect,
+  stances: List<Stance>,
+  starts: List<Pose>,
+  goal: Rect,
+  landings: List<Space>,
+}
 
 // This is none if the sofa has nowhere to start, or the last room is at another level.
 pub fn Quest.along_floor(home: Home, shape: Shape, stances: [Stance], doors_off: [Size]) -> Quest? {
   starts = starting_poses(home, shape)
   level = (try starts.first()).z
   if not resting_levels(home, home.goal).has(level) { return none }
+  space = Space.on_level(home, shape, doors_off, level)
   Quest {
-    space: Space.on_level(home, shape, doors_off, level),
+    space,
     bounds: home.bounds(),
     stances,
     starts,
     goal: home.rooms[home.goal].rect(),
+    landings: [space],
   }
 }
+
+pub fn Quest.with_lifting(home: Home, shape: Shape, stances: [Stance], doors_off: [Size]) -> Quest {
+  Quest {
+    space: Space.for_lifting(home, shape, doors_off),
+    bounds: home.bounds(),
+    stances,
+    starts: starting_poses(home, shape),
+    goal: home.rooms[home.goal].rect(),
+    landings: resting_levels(home, home.goal).map(it => Space.on_level(home, shape, doors_off, it)),
+  }
+}
+
+pub fn Quest.with_margin(take self, margin: Int) -> Quest {
+  @space.margin = margin
+  for edit landing in @landings { landing.margin = margin }
+  self
+}
+
+// The positions, edges included, at which the sofa of one layer can be set down at this level.
+data Ending { layer: Int, level: Int, inside: Rect, barriers: List<Barrier> }
 
 // A position that was reached from the visit `parent`, by sliding along the parent's run and then
 // changing row or layer.
@@ -61,19 +92,27 @@ pub fn Quest.good_path(self) -> List<Pose>? { @explore(max(60, @bounds.width() /
 
 fn Quest.explore(self, stride: Int) -> List<Pose>? {
   var explorer = Explorer { lattice: Lattice(@space, @bounds, @stances), goal: @goal, stride }
-  var endings = List<(Int, Rect)>()
-  for quarter in 0..4 {
-    attitude = Attitude { turn: quarter * quarter_turn }
-    endings.push(
-      (explorer.lattice.layer_for(attitude), positions_inside(@goal, @space.shape, attitude))
-    )
+  var endings = List<Ending>()
+  for landing in @landings {
+    for quarter in 0..4 {
+      attitude = Attitude { turn: quarter * quarter_turn }
+      endings.push(Ending {
+        layer: explorer.lattice.layer_for(attitude),
+        level: landing.level,
+        inside: positions_inside(@goal, @space.shape, attitude),
+        barriers: barriers_in(landing, attitude, attitude),
+      })
+    }
   }
 
   for start in @starts { explorer.begin_at(start) }
   while explorer.next() is some(visit) {
-    for (layer, inside) in endings {
-      if visit.layer == layer and explorer.ending(visit, inside) is some(end) {
-        return explorer.path_to(visit) + [end]
+    for ending in endings {
+      if visit.layer == ending.layer and explorer.end_of(visit, ending) is some(end) {
+        var path = explorer.path_to(visit) + [end]
+        if @space.floor is none { return path }
+        path[0].z = @starts[0].z
+        return with_levels(path, @space)
       }
     }
 
@@ -138,7 +177,10 @@ fn Explorer.slide_on(edit self, visit: Visit) {
     row = @lattice.row(visit.layer, visit.y + way)
     for run in row.from..row.to {
       shared = here.overlap(@lattice.runs[run]) else continue
-      @offer(@after(visit, run, shared.nearest(visit.x), visit.y + way))
+      if @has_seen(run, shared.nearest(visit.x)) { continue }
+      x = @lattice.room_to_cross(visit.layer, (visit.y, visit.y + way), shared, visit.x)
+        else continue
+      @offer(@after(visit, run, x, visit.y + way))
     }
   }
 }
@@ -162,10 +204,12 @@ fn Explorer.pose(self, visit: Visit) -> Pose {
 }
 
 // Where the visit's run reaches these positions, if it does.
-fn Explorer.ending(self, visit: Visit, inside: Rect) -> Pose? {
+fn Explorer.end_of(self, visit: Visit, ending: Ending) -> Pose? {
+  inside = ending.inside
   if visit.y < inside.top or visit.y > inside.bottom { return none }
   shared = try @lattice.runs[visit.run].overlap(Run { first: inside.left, last: inside.right })
-  Pose { ..@pose(visit), x: shared.nearest(visit.x) }
+  x = try nearest_of(free_runs(ending.barriers, visit.y, shared), visit.x)
+  Pose { ..@pose(visit), x, z: ending.level }
 }
 
 fn Explorer.path_to(self, last: Visit) -> List<Pose> {

@@ -2,12 +2,20 @@
 // layers that are one step apart. Each part is worked out when it's first needed.
 import ../rules/pose { Attitude, Rotation, Stance, quarter_turn }
 import ../rules/rect { Rect }
-import ./barriers { Barrier, Run, barriers_in, free_runs }
+import ./barriers { Barrier, Run, barriers_in, free_runs, nearest_of }
+import ./heights { Heights }
 import ./space { Space }
+
+// What's in the way of a slide or a rotation. There are only `heights` if the sofa may be lifted.
+data Hindrance { barriers: List<Barrier>, heights: Heights? }
+
+fn Hindrance.new(space: Space, from: Attitude, to: Attitude) -> Hindrance {
+  Hindrance { barriers: barriers_in(space, from, to), heights: Heights.of(space, from, to) }
+}
 
 type Layer {
   attitude: Attitude,
-  barriers: List<Barrier>,
+  hindrance: Hindrance,
   rows: List<RunIds?>,
   links: List<Link>? = none,
 }
@@ -24,7 +32,7 @@ pub type Lattice {
   stances: List<Stance>,
   layers: List<Layer> = [],
   layer_ids: Map<Attitude, Int> = Map(),
-  sweeps: List<List<Barrier>> = [],
+  sweeps: List<Hindrance> = [],
   pub readonly runs: List<Run> = [],
 }
 
@@ -38,7 +46,7 @@ pub fn Lattice.layer_for(edit self, attitude: Attitude) -> Int {
   if @layer_ids.get(attitude) is some(id) { return id }
   rows: List<RunIds?> = List.filled(@bounds.depth(), none)
   @layer_ids[attitude] = @layers.size
-  @layers.push(Layer { attitude, barriers: barriers_in(@space, attitude, attitude), rows })
+  @layers.push(Layer { attitude, hindrance: Hindrance(@space, attitude, attitude), rows })
   @layers.size - 1
 }
 
@@ -47,10 +55,14 @@ pub fn Lattice.row(edit self, layer: Int, y: Int) -> RunIds {
   if y < @bounds.top or y >= @bounds.bottom { return RunIds { from: 0, to: 0 } }
   if @layers[layer].rows[y - @bounds.top] is some(known) { return known }
   from = @runs.size
-  @runs.append(free_runs(@layers[layer].barriers, y, Run {
-    first: @bounds.left,
-    last: @bounds.right,
-  }))
+  Hindrance { barriers, heights } = @layers[layer].hindrance
+  for run in free_runs(barriers, y, Run { first: @bounds.left, last: @bounds.right }) {
+    if heights is some(limits) {
+      @runs.append(limits.passable((y, y), run))
+    } else {
+      @runs.push(run)
+    }
+  }
 
   ids = RunIds { from, to: @runs.size }
   @layers[layer].rows[y - @bounds.top] = ids
@@ -75,14 +87,21 @@ fn Lattice.link(edit self, from: Int, attitude: Attitude) -> Link {
     return Link { layer, sweep: back.sweep }
   }
 
-  @sweeps.push(barriers_in(@space, @attitude(from), attitude))
+  @sweeps.push(Hindrance(@space, @attitude(from), attitude))
   Link { layer, sweep: @sweeps.size - 1 }
 }
 
 // The position in the run, nearest to x, at which there's room to make this rotation.
 pub fn Lattice.room_to_rotate(self, link: Link, y: Int, run: Run, x: Int) -> Int? {
-  free = free_runs(@sweeps[link.sweep], y, run)
-  (try free.min_by(part => (part.nearest(x) - x).abs())).nearest(x)
+  free = free_runs(@sweeps[link.sweep].barriers, y, run)
+  heights = @sweeps[link.sweep].heights else return nearest_of(free, x)
+  free.filter_map(part => heights.nearest((y, y), part, x)).min_by(it => (it - x).abs())
+}
+
+// The same for going from one row to the next, where the run is free in both.
+pub fn Lattice.room_to_cross(self, layer: Int, rows: (Int, Int), run: Run, x: Int) -> Int? {
+  heights = @layers[layer].hindrance.heights else return run.nearest(x)
+  heights.nearest(rows, run, x)
 }
 
 // The search turns the sofa freely in each stance, but only tips or rolls it while it's square to

@@ -1,7 +1,7 @@
 // Turns a ragged path into one that people would take, with a few straight legs that keep away from
 // the walls. Without this, every route's tightest moment would be some wall that it hugs for no
 // reason.
-import ../rules/pose { Pose, steps_between }
+import ../rules/pose { Pose, quarter_turn, steps_between }
 import ./effort { Judge }
 import ./space { Space }
 
@@ -16,7 +16,8 @@ pub fn polished(path: [Pose], space: Space) -> List<Pose> {
   for _ in 0..3 {
     waypoints = subdivided(waypoints, edit judge)
     for distance in [16, 8, 4, 2, 1] {
-      for count in [3, 2, 1] { nudge(edit waypoints, edit judge, count, distance) }
+      moves = nudges(distance, space.floor is not none)
+      for count in [3, 2, 1] { nudge(edit waypoints, edit judge, count, moves) }
     }
 
     straighten(edit waypoints, edit judge)
@@ -57,26 +58,35 @@ fn subdivided(waypoints: [Pose], edit judge: Judge) -> List<Pose> {
   finer
 }
 
+data Nudge { east: Int = 0, south: Int = 0, up: Int = 0, turn: Int = 0, tip: Int = 0 }
+
+// Only a sofa that's partly tipped is tipped any more or less, so this can't break an option.
+fn Nudge.applied_to(self, pose: Pose) -> Pose {
+  moved =
+    pose.slid(@east, @south).raised(@up).rotated(:turn, @turn) else panic("turning has no limit")
+  if 0 < pose.attitude.tip.abs() < quarter_turn {
+    moved.rotated(:tip, @tip) else moved
+  } else {
+    moved
+  }
+}
+
+fn nudges(distance: Int, can_lift: Bool) -> List<Nudge> {
+  (both_ways, notches) = ([distance, -distance], distance.ceil_div(4))
+  on_plan = both_ways.map(east => Nudge { east })
+    + both_ways.map(south => Nudge { south })
+    + [notches, -notches].map(turn => Nudge { turn })
+  if not can_lift { return on_plan }
+  on_plan + both_ways.map(up => Nudge { up }) + [notches, -notches].map(tip => Nudge { tip })
+}
+
 // Moves each group of `count` waypoints in a row in whichever ways make it easier.
-fn nudge(edit waypoints: List<Pose>, edit judge: Judge, count: Int, distance: Int) {
-  notches = distance.ceil_div(4)
-  moves = [
-    (distance, 0, 0),
-    (-distance, 0, 0),
-    (0, distance, 0),
-    (0, -distance, 0),
-    (0, 0, notches),
-    (0, 0, -notches),
-  ]
+fn nudge(edit waypoints: List<Pose>, edit judge: Judge, count: Int, moves: [Nudge]) {
   for first in 1..waypoints.size - count {
     var least = judge.effort(waypoints[first - 1..first + count + 1])
-    for (east, south, turn) in moves {
+    for move in moves {
       var trial: List<Pose> = copy waypoints[first - 1..first + count + 1]
-      for i in 1..=count {
-        trial[i] =
-          trial[i].slid(east, south).rotated(:turn, turn) else panic("turning has no limit")
-      }
-
+      for i in 1..=count { trial[i] = move.applied_to(trial[i]) }
       effort = judge.effort(trial)
       if effort >= least { continue }
       least = effort

@@ -15,15 +15,23 @@ const margins = [10, 25, 50]
 
 pub data Proposal { legs: Legs, poses: List<Pose> }
 
-data Job { home: Home, sofa: Sofa, stances: List<Stance> }
+data Job { home: Home, sofa: Sofa, stances: List<Stance>, lifts: Bool }
 
 // A path that works with these legs, and the doors that are in its way.
 data Find { legs: Legs, doors_off: List<Size>, path: List<Pose> }
 
+// Lifting is the last resort.
+export fn propose(home: Home, sofa: Sofa, allowed: Allowed) -> Proposal? {
+  job = Job { home, sofa, stances: stances_for(allowed), lifts: false }
+  along_floor = proposal_for(job, allowed)
+  if along_floor is not none or not allowed.lift { return along_floor }
+  proposal_for(Job { ..job, lifts: true }, allowed)
+}
+
 // This starts with everything off that may come off, and puts back what it can. Doors go back
 // first, since they're more trouble than legs.
-export fn propose(home: Home, sofa: Sofa, allowed: Allowed) -> Proposal? {
-  job = Job { home, sofa, stances: stances_for(allowed) }
+fn proposal_for(job: Job, allowed: Allowed) -> Proposal? {
+  (home, sofa) = (job.home, job.sofa)
   legs: Legs = if allowed.legs_off and sofa.leg_height() > 0 { :off } else { :on }
   var removable = List<Size>()
   for door, _ in home.doors {
@@ -50,7 +58,10 @@ fn stances_for(allowed: Allowed) -> List<Stance> {
 }
 
 fn Job.quest(self, legs: Legs, doors_off: [Size]) -> Quest? {
-  Quest.along_floor(@home, try @sofa.shape(legs), @stances, doors_off)
+  shape = try @sofa.shape(legs)
+  if not @lifts { return Quest.along_floor(@home, shape, @stances, doors_off) }
+  quest = Quest.with_lifting(@home, shape, @stances, doors_off)
+  if quest.space.has_cause_to_lift() { quest } else { none }
 }
 
 fn Job.find(self, legs: Legs, removable: [Size]) -> Find? {
@@ -63,13 +74,13 @@ fn Job.find(self, legs: Legs, removable: [Size]) -> Find? {
 // A polished path, with the widest of the margins for which there's any.
 fn roomiest(take quest: Quest, take path: List<Pose>) -> List<Pose> {
   for margin in margins {
-    var wider = quest
-    wider.space.margin = margin
+    wider = quest.with_margin(margin)
     path = wider.any_path() else break
     quest = wider
   }
 
-  if quest.good_path() is some(better) { path = better }
+  // With lifting, this would double the wait, for a path that polishes to much the same.
+  if quest.space.floor is none and quest.good_path() is some(better) { path = better }
   settle(edit path, quest)
   polished(path, quest.space)
 }
@@ -77,7 +88,8 @@ fn roomiest(take quest: Quest, take path: List<Pose>) -> List<Pose> {
 // A path ends as soon as the sofa is inside the room. This carries it on to the middle, if it can.
 fn settle(edit path: List<Pose>, quest: Quest) {
   last = path[path.size - 1]
-  place = resting_place(quest.space, quest.goal, last.attitude) else return
-  var judge = Judge(quest.space)
+  landing = quest.landings.first_where(it => it.level == last.z) else panic("it ends on a landing")
+  place = resting_place(landing, quest.goal, last.attitude) else return
+  var judge = Judge(landing)
   if judge.effort([last, place]).is_finite() { path.push(place) }
 }

@@ -1,10 +1,10 @@
 import random
 import ../rules/answer { Answer }
-import ../rules/drawn { drawn_home, drawn_sofa }
+import ../rules/drawn { drawn_home, drawn_house, drawn_sofa }
 import ../rules/examples { HomeExample, SofaExample }
 import ../rules/fixtures { loveseat, two_rooms }
 import ../rules/home { Area, Door, Length }
-import ./plain_model { is_in_room, stays_in_open_air }
+import ./plain_model { is_in_room, stays_in_open_air, stays_in_reach }
 
 // Searches, checks any route that's found, and says what it takes.
 fn outcome(home: Home, sofa: Sofa, allowed: Allowed = Allowed {}) -> Text {
@@ -13,6 +13,7 @@ fn outcome(home: Home, sofa: Sofa, allowed: Allowed = Allowed {}) -> Text {
   is_sound = is_in_room(home.rooms[home.start], sofa, legs, poses[0])
     and is_in_room(home.rooms[home.goal], sofa, legs, route.last())
     and stays_in_open_air(home, sofa, legs, route.doors_off, poses)
+    and stays_in_reach(home, sofa, legs, poses)
   if not is_sound { return "invalid" }
   "legs {legs.name}, doors [{route.doors_off.map(door => home.door_name(door)).join(", ")}]"
 }
@@ -171,4 +172,55 @@ test "routes for other sofas, through homes of other layouts, stay in open air" 
   set_time_limit(300s)
   seeds = easy_seeds + tight_seeds
   expect drawn_outcome(seeds[each(0..seeds.size)]).starts_with("legs")
+}
+
+fn house_outcome(seed: Int) -> Text {
+  var rng = random.new(seed)
+  sofa = drawn_sofa(edit rng)
+  outcome(drawn_house(edit rng, sofa), sofa)
+}
+
+// Seeds for which there's a route, and one or two flights of stairs.
+const house_seeds: List<Int> = [1, 3, 12, 13, 15, 17, 18, 20, 21, 26, 28, 29]
+
+test "routes through houses on many levels stay in open air, and in reach" {
+  set_time_limit(300s)
+  expect house_outcome(house_seeds[each(0..house_seeds.size)]).starts_with("legs")
+}
+
+test "the three-seater goes up the stairs of the example" {
+  set_time_limit(300s)
+  expect outcome(HomeExample.house.home(), SofaExample.three_seater.sofa()) == "legs on, doors []"
+}
+
+const flat_only = Allowed { on_back: false, on_end: false }
+
+test "a sill is only crossed if the sofa may be lifted" {
+  var home = two_rooms(100)
+  home.obstacles.push(Area { name: "Sill", x: 250, y: 30, width: 10, depth: 100, height: 3 })
+  expect outcome(home, loveseat, allowed: flat_only) == "legs on, doors []"
+  expect outcome(home, loveseat, allowed: Allowed { ..flat_only, lift: false }) == "none"
+}
+
+test "lifting is the last resort, even after taking off the legs" {
+  // The chest leaves 74 cm of the doorway, which takes the sofa on its back with no legs.
+  var home = two_rooms(100)
+  home.obstacles.push(Area { name: "Chest", x: 250, y: 30, width: 10, depth: 26, height: 20 })
+  legs_off = each(true, false)
+  found = propose(home, loveseat, Allowed { ..never_upended, legs_off }) else panic("it fits")
+  expect (found.legs == :off) == legs_off and found.poses.all(it => it.z == 0) == legs_off
+}
+
+test "a home that's all on one level needs no lifting, whatever that level is" {
+  var home = two_rooms(100, hinge: :near)
+  for edit room in home.rooms { room.level = each(-2000, 2000) }
+  is_level = home.rooms[0].level == home.rooms[1].level
+  expect outcome(home, loveseat, allowed: Allowed { ..flat_only, lift: false })
+    == if is_level { "legs on, doors []" } else { "none" }
+}
+
+test "it starts and ends on a platform that covers the room" {
+  var home = two_rooms(100)
+  home.rooms.push(Area { ..home.rooms[each(0, 1)], level: 20 })
+  expect outcome(home, loveseat, allowed: flat_only) == "legs on, doors []"
 }

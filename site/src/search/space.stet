@@ -1,11 +1,36 @@
 // The home as the search sees it.
 import ../rules/blocks { Block, blocks_of, extent, mm_per_cm }
 import ../rules/home { Home }
-import ../rules/levels { surface, whole_surface }
+import ../rules/levels { Tile, surface, whole_surface }
 import ../rules/sofa { Shape }
 
-// The sofa stands at `level`, and is to keep `margin` millimeters from every block.
-pub data Space { blocks: List<Block>, shape: Shape, level: Int = 0, margin: Int = 0 }
+// The sofa is to keep `margin` millimeters from every block. It stands at `level`, unless there's a
+// `floor` for it to be lifted over.
+pub data Space {
+  blocks: List<Block>,
+  shape: Shape,
+  level: Int = 0,
+  floor: List<Tile>? = none,
+  margin: Int = 0,
+}
+
+pub fn Space.for_lifting(home: Home, shape: Shape, doors_off: [Size]) -> Space {
+  level = home.rooms[home.start].level
+  Space {
+    blocks: standing_blocks(home, doors_off, level),
+    shape,
+    level,
+    floor: whole_surface(home),
+  }
+}
+
+// Whether there's a second level, a door or an obstacle.
+pub fn Space.has_cause_to_lift(self) -> Bool {
+  @blocks.any(it => {
+    it.cause is :leaf(_) | :obstacle(_)
+      or (it.cause.is_underfoot() and it.cuboid.high.z != @level * mm_per_cm)
+  })
+}
 
 // For a sofa that stays on one floor. A lower floor is as good as a wall, since the sofa would have
 // to be held over it.
