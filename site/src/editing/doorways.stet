@@ -1,6 +1,7 @@
 // Puts doorways where there's a room on both sides of them.
-import ../rules/home { Door, Home, thickest_wall, usual_wall }
+import ../rules/home { Door, Home, Level, thickest_wall, usual_wall }
 import ../rules/rect { Rect, Side }
+import ./flights { level_beside }
 import ./items { Item, with_room }
 
 const usual_width = 80
@@ -63,7 +64,8 @@ pub fn with_doorway_at(take home: Home, index: Size, offset: Int) -> Home? {
   home
 }
 
-// Adds a room behind one wall, with a doorway into it. This is none if there's one in the way.
+// Adds a room behind one wall, with a doorway into it and no step. This is none if there's a room
+// in the way, or its level would be out of range.
 pub fn with_room_beside(home: Home, room: Size, side: Side) -> (Home, Item)? {
   near = home.rooms[room].rect()
   face = near.edge(side) + usual_wall * side.outward()
@@ -71,5 +73,9 @@ pub fn with_room_beside(home: Home, room: Size, side: Side) -> (Home, Item)? {
   if home.rooms.any(other => other.rect().grown(1).overlaps(rect)) { return none }
   (larger, added) = try with_room(home, rect)
   (x, y) = (try wall_between(near, side, rect)).middle()
-  ((try with_doorway(larger, x, y, 0)).0, added)
+  (joined, doorway) = try with_doorway(larger, x, y, 0)
+  var finished = joined
+  level = level_beside(home.rooms[room], side, doorway.rect(joined).span(side))
+  finished.rooms[home.rooms.size].level = try Level.of(level)
+  (finished, added)
 }

@@ -90,7 +90,7 @@ pub spec fn is_true_of(objection: Objection, home: Home, growth: Growth) -> Bool
     :rooms_in_the_way => any after: Home {
       is_resized(home, after, growth, false) and not opens_no_wall(home, after)
     }
-    :not_in_range | :no_wall => false
+    :not_in_range | :no_wall | :no_stairs => false
   }
 }
 

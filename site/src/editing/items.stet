@@ -1,6 +1,7 @@
 // Finding, placing and removing the things on a plan.
-import ../rules/home { Area, Door, Home, Length, Position, farthest, longest, usual_wall }
+import ../rules/home { Area, Door, Home, Length, Level, Position, farthest, longest, usual_wall }
 import ../rules/rect { Rect, Side }
+import ./flights { level_next_to }
 
 pub type Item = room(Size) | door(Size) | obstacle(Size)
 
@@ -66,9 +67,11 @@ fn placed(area: Area, rect: Rect) -> Area? {
   }
 }
 
+// A room that's drawn next to another starts level with it. This is none if that's out of range.
 pub fn with_room(take home: Home, rect: Rect) -> (Home, Item)? {
   index = home.rooms.size
-  room = Area { name: "Room {index + 1}", x: 0, y: 0, width: 1, depth: 1, height: 240 }
+  level = try Level.of(level_next_to(home, rect) else 0)
+  room = Area { name: "Room {index + 1}", x: 0, y: 0, width: 1, depth: 1, height: 240, level }
   home.rooms.push(try placed(room, rect))
   (home, :room(index))
 }

@@ -1,5 +1,7 @@
 // The numbers that can be typed, and what a new one does to the home or the sofa.
-import ../rules/home { Area, Home, Length, longest, thickest_wall }
+import ../rules/home {
+  Area, Home, Length, highest_level, highest_rise, longest, most_steps, thickest_wall,
+}
 import ../rules/sofa { largest_measure }
 import ../state/project { Project }
 import ./harms { Growth, is_harmless, is_true_of, opens_no_wall, thins_no_other_wall }
@@ -16,22 +18,32 @@ pub table SofaPart    | label: Str {
 }
 
 pub type AreaPart = height | width | depth
+pub type StairsPart = steps | rise
 pub type DoorPart = width | height | offset | wall
 
 pub type Measurement =
   | sofa(SofaPart)
   | room(Size, AreaPart)
+  | level(Size)
+  | stairs(Size, StairsPart)
   | obstacle(Size, AreaPart)
   | door(Size, DoorPart)
 
-// Why a number can't be taken. One that's in range is only refused if it has to move rooms.
-pub type Objection = not_in_range | no_wall | rooms_in_the_way | thins_another_wall | off_the_plan
+// Why a number can't be taken. One that's in range is only refused if it has to move rooms, or
+// is for something that isn't there.
+pub type Objection =
+  | not_in_range
+  | no_wall
+  | no_stairs
+  | rooms_in_the_way
+  | thins_another_wall
+  | off_the_plan
 
 // This is none for the sofa's.
 pub fn Measurement.item(self) -> Item? {
   match self {
     :sofa(_) => none
-    :room(index, _) => :room(index)
+    :room(index, _) | :level(index) | :stairs(index, _) => :room(index)
     :obstacle(index, _) => :obstacle(index)
     :door(index, _) => :door(index)
   }
@@ -44,6 +56,8 @@ pub fn Measurement.following(self, find_again: fn(Item) -> Item?) -> Measurement
   match self {
     :sofa(_) => self
     :room(_, part) => :room(index, part)
+    :level(_) => :level(index)
+    :stairs(_, part) => :stairs(index, part)
     :obstacle(_, part) => :obstacle(index, part)
     :door(_, part) => :door(index, part)
   }
@@ -53,6 +67,9 @@ pub fn Measurement.label(self, home: Home) -> Text {
   match self {
     :sofa(part) => part.label
     :room(_, :height) => "Ceiling height"
+    :level(_) => "Floor level"
+    :stairs(_, :steps) => "Steps"
+    :stairs(_, :rise) => "Rise of each step"
     :obstacle(_, :height) => "Height"
     :room(_, :width) | :obstacle(_, :width) => "Left to right"
     :room(_, :depth) | :obstacle(_, :depth) => "Top to bottom"
@@ -70,6 +87,9 @@ pub fn Measurement.label(self, home: Home) -> Text {
 pub fn Measurement.range(self) -> (Int, Int) {
   match self {
     :sofa(_) => (1, largest_measure)
+    :level(_) => (-highest_level, highest_level)
+    :stairs(_, :steps) => (1, most_steps)
+    :stairs(_, :rise) => (1, highest_rise)
     :door(_, :offset) => (0, longest)
     :door(_, :wall) => (1, thickest_wall)
     :door(_, :width | :height) | :room(_, _) | :obstacle(_, _) => (1, longest)
@@ -80,13 +100,15 @@ pub fn Measurement.explain(self, objection: Objection) -> Text {
   match objection {
     :not_in_range => "Enter a whole number from {@range().0} to {@range().1}."
     :no_wall => "Give this doorway a room on both sides first."
+    :no_stairs => "Make this room stairs first."
     :rooms_in_the_way => "That would join or part other rooms. Move those first."
     :thins_another_wall => "That would thin another doorway’s wall. Move its rooms first."
     :off_the_plan => "That would push a room off the edge of the plan."
   }
 }
 
-// This is none for the wall of a doorway that leads nowhere.
+// This is none for the wall of a doorway that leads nowhere, and the steps of a room that isn't
+// stairs.
 pub fn Measurement.amount(self, within: Project) -> Int? {
   (home, sofa) = (within.home, within.sofa)
   match self {
@@ -97,6 +119,9 @@ pub fn Measurement.amount(self, within: Project) -> Int? {
     :sofa(:arm_height) => sofa.arm_height
     :sofa(:back_thickness) => sofa.back_thickness
     :room(index, part) => part.amount(home.rooms[index])
+    :level(index) => home.rooms[index].level
+    :stairs(index, :steps) => (try home.rooms[index].stairs).steps
+    :stairs(index, :rise) => (try home.rooms[index].stairs).rise
     :obstacle(index, part) => part.amount(home.obstacles[index])
     :door(index, :width) => home.doors[index].width
     :door(index, :height) => home.doors[index].height
@@ -130,6 +155,8 @@ pub fn Measurement.set_to(self, number: Int, before: Project) -> Project fails O
   spec is_in_range = @range().0 <= number <= @range().1
   claim if self is :door(_, :wall) | :room(_, :width | :depth) {
     is_in_range or fails
+  } else if self is :stairs(index, _) {
+    succeeds == (is_in_range and before.home.rooms[index].stairs is not none)
   } else {
     succeeds == is_in_range
   }
@@ -159,6 +186,12 @@ pub fn Measurement.set_to(self, number: Int, before: Project) -> Project fails O
     :room(index, part) => {
       room = part.set_to(number, before.home.rooms[index])
       changed.home = remeasured(before.home, index, room)
+    }
+    :level(index) => changed.home.rooms[index].level = number
+    :stairs(index, part) => {
+      var stairs = before.home.rooms[index].stairs else fail Objection.no_stairs
+      if part == :steps { stairs.steps = number } else { stairs.rise = number }
+      changed.home.rooms[index].stairs = stairs
     }
     :obstacle(index, part) =>
       changed.home.obstacles[index] = part.set_to(number, before.home.obstacles[index])

@@ -1,14 +1,18 @@
 import ../rules/examples { HomeExample }
 import ../rules/fixtures { loveseat, two_rooms }
+import ./flights { with_stairs }
 
 fn with_loveseat(home: Home) -> Project { Project { home, sofa: loveseat } }
 
 test "each kind of measurement takes the ends of its range, and nothing beyond them" {
   chest = Area { name: "Chest", x: 0, y: 0, width: 20, depth: 25, height: 60 }
-  before = with_loveseat(Home { ..two_rooms(110), obstacles: [chest] })
+  before = with_loveseat(with_stairs(Home { ..two_rooms(110), obstacles: [chest] }, 1, :east))
   (measurement, least, most) = each(
     (Measurement.sofa(:arm_height), 1, 400),
     (Measurement.room(1, :depth), 1, 2000),
+    (Measurement.level(0), -2000, 2000),
+    (Measurement.stairs(1, :steps), 1, 30),
+    (Measurement.stairs(1, :rise), 1, 40),
     (Measurement.obstacle(0, :height), 1, 2000),
     (Measurement.door(0, :width), 1, 2000),
     (Measurement.door(0, :height), 1, 2000),

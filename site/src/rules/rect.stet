@@ -14,6 +14,16 @@ pub fn Side.outward(self) -> Int {
 
 pub fn Side.opposite(self) -> Side { Side.all[(Int(self) + 2) % 4] }
 
+// What a side is called on the plan.
+pub fn Side.word(self) -> Str {
+  match self {
+    :north => "top"
+    :east => "right"
+    :south => "bottom"
+    :west => "left"
+  }
+}
+
 pub data Rect { left: Int, top: Int, right: Int, bottom: Int }
 
 // The rectangle that has these two opposite corners.

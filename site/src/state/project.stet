@@ -38,6 +38,12 @@ pub live problem = @current.problem()
 // Why there's nothing to search for yet.
 fn Project.problem(self) -> Text? {
   if @home.start == @home.goal { return "Choose two different rooms to go from and to." }
+  for end in [@home.start, @home.goal] {
+    if @home.rooms[end].stairs is not none {
+      return "{@home.room_name(end)} is stairs, so the sofa can't start or end there."
+    }
+  }
+
   for index, _ in @home.doors {
     if @home.opening(index) is none {
       return "{@home.door_name(index)} doesn't have a room on both sides."

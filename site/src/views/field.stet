@@ -21,13 +21,14 @@ pub view Field(of: Measurement) {
 
   refusal_id: HtmlName = "refusal-{label.replace(" ", "-")}"
 
+  // A phone's keys for numbers may have no minus sign, so a level gets the keys for text.
   <label>
     {label}
     <span class="entry">
       <span class="input">
         <input
           id={if entries.first_refused == of { some("refused") } else { none }}
-          inputmode="numeric"
+          inputmode={if of.range().0 < 0 { "text" } else { "numeric" }}
           aria-label={label}
           aria-invalid={refusal is not none}
           aria-describedby={refusal.map(_ => refusal_id)}
@@ -42,7 +43,7 @@ pub view Field(of: Measurement) {
           }
           on.keydown.escape={entries.drop(of)}
         />
-        <span aria-hidden="true">"cm"</span>
+        if of is not :stairs(_, :steps) { <span aria-hidden="true">"cm"</span> }
       </span>
       if refusal is some(sentence) {
         <small id={refusal_id} class="field-error" role="alert">{sentence}</small>

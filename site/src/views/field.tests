@@ -96,7 +96,8 @@ test "whatever is typed in any field, a route shows just while the field holds t
   open_fields(witness, thing)
   for label in labels_shown(tab) {
     used = witness.value(label)
-    for text in ["{used}.5", "{used},5", "{used} cm", "", "-1", "2001", "7"] {
+    too_low = if label == "Floor level" { "-2001" } else { "-1" }
+    for text in ["{used}.5", "{used},5", "{used} cm", "", too_low, "2001", "7"] {
       tab.type(label, text)
       tab.press(key)
       expect tab.value(label) == text and not shows_an_outcome(tab)

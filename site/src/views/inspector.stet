@@ -1,11 +1,14 @@
 // The fields of the room, doorway or obstacle that's selected.
 import ../editing/doorways { with_doorway_at, with_room_beside }
+import ../editing/flights { mismatches_at_top, with_stairs }
 import ../editing/items { Item }
-import ../editing/measurements { AreaPart }
+import ../editing/measurements { AreaPart, StairsPart }
 import ../rules/home { Door, Hinge, Home, leaf_thickness }
+import ../rules/levels { top_level }
 import ../rules/rect { Side }
 import ../rules/swing { in_way_of_door }
 import ../state/editor
+import ../state/entries
 import ../state/project
 import ./field { Field }
 
@@ -21,6 +24,8 @@ pub view Inspector(item: Item, home: Home) {
       :room(index) => {
         <NameField item={item} name={home.rooms[index].name}/>
         for part in AreaPart.all { <Field of={:room(index, part)}/> }
+        <Field of={:level(index)}/>
+        <StairsFields room={index} home={home}/>
         <Extensions room={index} home={home}/>
       }
       :obstacle(index) => {
@@ -49,6 +54,43 @@ view NameField(item: Item, name: Text) {
   <label class.whole={item is :door(_)}>
     "Name" <input maxlength="40" value={name} on.input={project.rename(item, value)}/>
   </label>
+}
+
+fn set_stairs(room: Size, up: Side?) {
+  if up is none {
+    for part in StairsPart.all { entries.drop(:stairs(room, part)) }
+  }
+
+  project.set_home(with_stairs(project.home, room, up))
+}
+
+view StairsFields(room: Size, home: Home) {
+  area = home.rooms[room]
+
+  <label>
+    "Stairs go up to"
+    <select
+      aria-label="Stairs go up to"
+      value={area.stairs?.up}
+      on.change={set_stairs(room, value)}
+    >
+      <option value="">"Not stairs"</option>
+      for side in Side.all { <option value={side.name}>"The {side.word()}"</option> }
+    </select>
+  </label>
+  for part in StairsPart.all { <Field of={:stairs(room, part)}/> }
+  if area.stairs is not none {
+    <small id="reach" class="whole" role="status">
+      "They reach level {top_level(area)}."
+      for (other, level) in mismatches_at_top(home, room) key other {
+        " "
+        <strong class="danger">
+          "{home.room_name(other)}, at their top, is at level {level}."
+        </strong>
+      }
+    </small>
+    <small class="whole">"The ceiling height is the headroom above each tread."</small>
+  }
 }
 
 table direction(side: Side) -> Str {

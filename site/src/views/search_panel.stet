@@ -156,5 +156,13 @@ view Options() {
       />
       "Take doors off their hinges"
     </label>
+    <label>
+      <input
+        type="checkbox"
+        checked={allowed.lift}
+        on.change={finder.allow(Allowed { ..allowed, lift: checked })}
+      />
+      "Lift it"
+    </label>
   </section>
 }
