@@ -2,6 +2,7 @@
 import test_tabs { BrowserTab, css, role }
 import ./drawing/bricks { camera_at, outline }
 import ./rules/examples { HomeExample, SofaExample }
+import ./rules/fixtures { box }
 import ./rules/home { Area, Door, Home, Length }
 import ./rules/sofa { Sofa }
 import ./rules/vector { Vector }
@@ -13,15 +14,6 @@ with test_tabs
 // into the Hall from hinges at (312, 105).
 const empty_rooms = HomeExample.two_rooms.home()
 const three_seater = SofaExample.three_seater.sofa()
-
-const box = Sofa {
-  length: 60,
-  depth: 50,
-  height: 50,
-  height_without_legs: 50,
-  arm_height: 50,
-  back_thickness: 10,
-}
 
 const comes_off = "Take off Front door It can't open all the way."
 const stays_on = "No door comes off"

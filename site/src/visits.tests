@@ -29,11 +29,13 @@ pub fn enter(tab: BrowserTab, field: Str, text: Str) {
 
 pub fn text_of(tab: BrowserTab, selector: Str) -> Text { tab.texts(css(selector)).join(" | ") }
 
-// The left, top, right and bottom of the sofa, or of one of its materials, on the plan.
-pub fn drawn_sofa(tab: BrowserTab, material: Str = "") -> List<F64> {
+// The left, top, right and bottom of the sofa, or of one of its materials, on the plan. In
+// another picture, it's of all that's made of the material.
+pub fn drawn_sofa(tab: BrowserTab, material: Str = "", picture: Str = "#plan") -> List<F64> {
   var xs = List<F64>(), ys = List<F64>()
-  for n in 1..=tab.count(css("#plan .sofa polygon")) {
-    face = css("#plan .sofa polygon:nth-of-type({n})")
+  faces = if picture == "#plan" { "#plan .sofa polygon" } else { "{picture} > polygon" }
+  for n in 1..=tab.count(css(faces)) {
+    face = css("{faces}:nth-of-type({n})")
     if tab.attribute(face, "class")?.contains(material) != true { continue }
     points = tab.attribute(face, "points") else ""
     for point in points.split(' ') {

@@ -1,7 +1,6 @@
 // A route that's being steered by hand. Like a verdict, it only counts for the measurements that it
 // was made with, and the page can only get it by giving those and the fields' text.
 import ../editing/typing { Typing, says_the_same }
-import ../rules/blocks { Cause }
 import ../rules/measured_home { has_doorways_apart }
 import ../rules/reach { is_at_rest }
 import ../rules/route { Refusal, Route }
@@ -14,7 +13,7 @@ pub type Attempt {
   pub readonly about: Project,
   legs: Legs,
   so_far: Route,
-  pub readonly stopped_by: Cause? = none,
+  pub readonly stopped_by: Refusal? = none,
 }
   claim @so_far.home == @about.home and stands_for(@so_far.shape, @about.sofa, @legs)
   claim has_doorways_apart(@about.home)
@@ -36,9 +35,7 @@ pub fn Attempt.begin(about: Project, legs: Legs, facing: Size) -> Attempt? {
 
 pub fn Attempt.change(edit self, extend: fn(edit Route) fails Refusal) {
   @stopped_by = none
-  extend(edit @so_far) catch refusal {
-    if refusal is :blocked(cause) { @stopped_by = cause }
-  }
+  extend(edit @so_far) catch refusal { @stopped_by = refusal }
 }
 
 pub fn Attempt.route(self, current: Project, typing: Typing) -> Route? {

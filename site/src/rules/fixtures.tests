@@ -34,4 +34,13 @@ pub const loveseat = Sofa {
   back_thickness: 20,
 }
 
+pub const box = Sofa {
+  length: 60,
+  depth: 50,
+  height: 50,
+  height_without_legs: 50,
+  arm_height: 50,
+  back_thickness: 10,
+}
+
 pub fn with_legs(sofa: Sofa) -> Shape { sofa.shape(:on) else panic("the sofa is possible") }

@@ -135,7 +135,8 @@ pub proof fn lists_each_shut_door_that_it_passes(
   }
 }
 
-pub type Refusal = too_far | out_of_reach | blocked(Cause)
+// `on_the_floor` is for a sofa that's being lowered, and has come down.
+pub type Refusal = too_far | out_of_reach | on_the_floor | blocked(Cause)
 
 // A route that hasn't moved yet, with every door on.
 pub fn Route.new(home: Home, shape: Shape, start: Pose) -> Route {

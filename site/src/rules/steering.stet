@@ -1,10 +1,10 @@
 // Moves that are made by hand. Each goes as far as it can, and then fails with what stopped it.
 import ./pose { Pose, Rotation, Stance, longest_step }
-import ./route { Route }
+import ./route { Refusal, Route }
 
-pub type Move = slide(east: Int, south: Int) | rotate(rotation: Rotation, way: Int)
+pub type Move = slide(east: Int, south: Int) | lift(way: Int) | rotate(rotation: Rotation, way: Int)
 
-// A slide goes this many centimeters, and a rotation this many notches.
+// A slide or a lift goes this many centimeters, and a rotation this many notches.
 pub data Stride { centimeters: Int, notches: Int }
 
 pub fn make(edit route: Route, move: Move, stride: Stride) {
@@ -13,10 +13,28 @@ pub fn make(edit route: Route, move: Move, stride: Stride) {
       target = route.last().slid(east * stride.centimeters, south * stride.centimeters)
       slide_to(edit route, target.x, target.y)
     }
+    :lift(way) => lift(edit route, way * stride.centimeters)
     :rotate(rotation, way) => {
       for _ in 0..stride.notches { route.step(route.last().rotated(rotation, way) else return) }
     }
   }
+}
+
+fn lift(edit route: Route, by: Int) {
+  target = route.last().z + by
+  while route.last().z != target {
+    left = target - route.last().z
+    route.step(route.last().raised(left.clamp(-longest_step, longest_step))) catch _ {
+      route.step(route.last().raised(left.clamp(-1, 1))) catch refusal {
+        fail if is_a_floor(refusal, route) { Refusal.on_the_floor } else { refusal }
+      }
+    }
+  }
+}
+
+fn is_a_floor(refusal: Refusal, route: Route) -> Bool {
+  refusal is :blocked(:threshold(_))
+    or (refusal is :blocked(:floor(room)) and route.home.rooms[room].stairs is none)
 }
 
 pub fn slide_to(edit route: Route, x: Int, y: Int) {

@@ -1,7 +1,7 @@
 import random
 import ../search/places { starting_poses }
-import ../search/plain_model { stays_in_open_air }
-import ./drawn { drawn_home, drawn_sofa }
+import ../search/plain_model { stays_in_open_air, stays_in_reach }
+import ./drawn { drawn_home_or_house, drawn_sofa }
 import ./fixtures { loveseat, two_rooms, with_legs }
 import ./route { Refusal }
 import ./sofa { Legs, Sofa }
@@ -51,7 +51,7 @@ test "nor does dragging any sofa at the doorways and obstacles of any home" (
   set_time_limit(300s)
   var rng = random.new(seed)
   sofa = drawn_sofa(edit rng)
-  home = drawn_home(edit rng, sofa)
+  home = drawn_home_or_house(edit rng, sofa)
   shape = sofa.shape(legs) else panic("the sofa is possible")
   start = rng.choice(starting_poses(home, shape)) else return
 
@@ -63,8 +63,15 @@ test "nor does dragging any sofa at the doorways and obstacles of any home" (
   for target in rng.sample(targets, min(3, targets.size)) {
     twist = Move.rotate(Rotation.all[rng.below(3)], 2 * rng.below(2) - 1)
     make(edit route, twist, Stride { centimeters: 0, notches: rng.below(31) }) catch _ {}
+    make(edit route, Move.lift(1), Stride {
+      centimeters: max(0, rng.below(160) - 40),
+      notches: 0,
+    }) catch _ {}
+
     slide_to(edit route, target.middle().0, target.middle().1) catch _ {}
+    make(edit route, Move.lift(-1), Stride { centimeters: rng.below(200), notches: 0 }) catch _ {}
   }
 
   expect stays_in_open_air(home, sofa, legs, [], route.poses)
+  expect stays_in_reach(home, sofa, legs, route.poses)
 }

@@ -2,7 +2,6 @@
 import ../outcomes/attempt { Attempt }
 import ../rules/allowed { Allowed }
 import ../rules/answer { Answer }
-import ../rules/blocks { Cause }
 import ../rules/pose { Stance }
 import ../rules/route { Refusal, Route }
 import ../rules/sofa { Legs }
@@ -26,7 +25,8 @@ live unmoved = Attempt.begin(project.current, @legs, @facing)
 live latest = if @is_current { @steered } else { @unmoved }
 
 pub live attempt: Route? = @latest?.route(project.current, entries.untaken)
-pub live obstruction: Cause? = @latest?.stopped_by
+pub live obstruction: Refusal? = @latest?.stopped_by
+pub live is_held_back = entries.first_refused is not none
 pub live is_dragging = @grip is not none
 
 fn change(extend: fn(edit Route) fails Refusal) {

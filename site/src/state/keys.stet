@@ -18,6 +18,8 @@ pub table Control | label: Str     | key: Str | move: Move {
   tip_right       | "Tip right"    | "d"      | Move.rotate(:tip, -1)
   roll_back       | "Roll back"    | "w"      | Move.rotate(:roll, 1)
   roll_forward    | "Roll forward" | "s"      | Move.rotate(:roll, -1)
+  lift            | "Lift"         | "r"      | Move.lift(1)
+  lower           | "Lower"        | "f"      | Move.lift(-1)
 }
 
 // A key repeats while it's held, so each press moves the sofa only a little.

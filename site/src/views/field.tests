@@ -146,13 +146,18 @@ test "the sofa can't be steered during a refusal, and is back where it was after
   tab.click("Left")
   enter_for(tab, "Sofa", "Depth", "90.5")
   tab.click("By hand")
-  for button in ["Right", "On end"] { tab.click(button) }
-  tab.press("down")
+  expect tab.count(css("[role=tabpanel] button")) == tab.count(css("[role=tabpanel] button:disabled"))
+  expect tab.is_disabled("Right") and tab.is_disabled("On end")
+  expect not tab.screen().contains("Drag the sofa")
+  wait(300ms)
+  for key in ["down", "r"] { tab.press(key) }
   wait(2s)
   expect drawn_sofa(tab).is_empty() and not shows_an_outcome(tab)
   enter_for(tab, "Sofa", "Depth", "90")
   tab.click("By hand")
   expect drawn_sofa(tab) == [33.0, 30.0, 193.0, 120.0]
+  expect tab.count(css("[role=tabpanel] button:disabled")) == 0
+  expect tab.screen().contains("Drag the sofa")
 }
 
 test "each field gives its own range, and is named until it's mended" {

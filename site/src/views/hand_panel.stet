@@ -18,6 +18,7 @@ pub view HandPanel() {
       for stance in Stance.all {
         <button
           aria-pressed={hands.attempt?.last().attitude.stance() == stance}
+          disabled={hands.is_held_back}
           on.click={hands.carry(stance)}
         >
           {stance.label}
@@ -38,8 +39,10 @@ pub view HandPanel() {
   <section>
     <h3>"Try again"</h3>
     <div class="row">
-      <button on.click={hands.start_over()}>"Start over"</button>
-      <button on.click={hands.face_another_way()}>"Start facing another way"</button>
+      <button disabled={hands.is_held_back} on.click={hands.start_over()}>"Start over"</button>
+      <button disabled={hands.is_held_back} on.click={hands.face_another_way()}>
+        "Start facing another way"
+      </button>
     </div>
     <label>
       <input
@@ -56,6 +59,7 @@ pub view HandPanel() {
 view ControlButton(control: Control) {
   <button
     aria-label={control.label}
+    disabled={hands.is_held_back}
     on.click={hands.steer(control.move, if @is_careful { short_stride } else { long_stride })}
   >
     {control.label} <shortcuts.KeyCaps keys={control.key}/>

@@ -1,6 +1,7 @@
 import test_tabs { BrowserTab, css, wait }
-import ../rules/fixtures { two_rooms }
-import ../rules/home { Area, Home }
+import ../rules/examples { HomeExample }
+import ../rules/fixtures { box, two_rooms }
+import ../rules/home { Area, Home, Stairs }
 import ../visits { drag_on_plan, drawn_sofa, open_with, save_from_another_tab, text_of }
 
 with test_tabs
@@ -123,4 +124,77 @@ test "the replay stops at a tightest moment that comes in the middle of a step" 
     tab.type("Replay position", step)
     expect text_of(tab, "#spare") == spare
   }
+}
+
+const out_of_reach = "Stopped, or it would be out of reach: over 100 cm above the floor."
+
+fn top_of_sofa_in_3d(tab: BrowserTab) -> F64 {
+  drawn_sofa(tab, material: "fabric", picture: "#model")[1]
+}
+
+test "it's lifted as far as it can be reached, and hasn't arrived until it's lowered" {
+  set_time_limit(120s)
+  tab = open_with(HomeExample.two_rooms.home(), sofa: box)
+  tab.click("Steer it myself")
+  on_the_floor = top_of_sofa_in_3d(tab)
+  tab.click("Lower")
+  expect text_of(tab, "#progress") == "It’s on the floor."
+    and top_of_sofa_in_3d(tab) == on_the_floor
+  for key in ["r", "r", "f"] { tab.press(key) }
+  expect text_of(tab, "#progress") == "It’s flat in Outside, 3 cm above the floor."
+  for _ in 0..9 { tab.click("Lift") }
+  expect text_of(tab, "#progress") == out_of_reach
+  for _ in 0..24 { tab.click("Right") }
+  expect text_of(tab, "#progress") == "It’s flat in Hall, 100 cm above the floor."
+  expect not tab.is_visible("Replay my route")
+  for _ in 0..9 { tab.click("Lower") }
+  expect text_of(tab, "#progress") == "You got it into Hall!"
+  tab.click("Replay my route")
+
+  // The view looks down at 42°, so 100 cm up is drawn as 74.3.
+  var tops = List<F64>()
+  for step in [0, 36, 132, 166] {
+    tab.type("Replay position", "{step}")
+    tops.push(top_of_sofa_in_3d(tab))
+  }
+
+  expect tops[0] == on_the_floor and tab.attribute("Replay position", "max") == "166"
+  expect (tops[0] - tops[1] - 74.3).abs() < 0.2 and (tops[3] - tops[2] - 74.3).abs() < 0.2
+}
+
+test "a step, a ceiling and a drop each stop it, and say so" {
+  var home = two_rooms(110, ceiling: 150)
+  home.rooms[1].level = 20
+  home.doors[0].offset = 20
+  tab = open_by_hand(home)
+  for _ in 0..4 { tab.click("Right") }
+  expect text_of(tab, "#progress") == "Stopped by the step at Den door."
+  expect drawn_sofa(tab)[2] == 250.0
+  for _ in 0..6 { tab.click("Lift") }
+  expect text_of(tab, "#progress") == "Stopped by the ceiling of Porch."
+
+  home = two_rooms(100)
+  home.rooms[1] = Area { ..home.rooms[1], level: -101, height: 400 }
+  home.doors[0].offset = 25
+  save_from_another_tab(tab, home)
+  for _ in 0..19 { tab.click("Right") }
+  expect text_of(tab, "#progress") == out_of_reach and drawn_sofa(tab)[0] == 259.0
+}
+
+test "it's lowered onto a step, which isn't a gap" {
+  var home = two_rooms(100)
+  home.rooms.push(Area {
+    ..home.rooms[0],
+    name: "Stoop",
+    width: 40,
+    stairs: Stairs { up: :west, steps: 2, rise: 5 },
+  })
+
+  tab = open_with(home, sofa: box)
+  tab.click("Steer it myself")
+  tab.click("Lift")
+  for _ in 0..7 { tab.click("Left") }
+  tab.click("Lower")
+  expect text_of(tab, "#progress") == "Stopped by the steps of Stoop."
+  expect text_of(tab, "#plan .mark") == "11.0 cm"
 }

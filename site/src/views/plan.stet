@@ -68,8 +68,8 @@ fn let_go() {
 pub view Plan() {
   hint = match stage.section {
     :home => editor.tool.hint
-    :by_hand => "Drag the sofa, or use the keys"
-    :sofa | :search => "Each square is 50 cm"
+    :by_hand if not hands.is_held_back => "Drag the sofa, or use the keys"
+    :by_hand | :sofa | :search => "Each square is 50 cm"
   }
 
   <Picture title="Plan" hint={hint} is_large={stage.is_plan_large}>
