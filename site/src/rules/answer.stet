@@ -45,7 +45,7 @@ pub type Answer {
     identical(@gaps[i], gap_at(@route.standing(), @route.shape, pose))
   }
   claim is_narrowest(@tightest, @route, @gaps)
-  claim @directions == directions_for(@route.home, @route.poses)
+  claim @directions == directions_for(@route.home, @route.shape, @route.poses)
 
 // This is none unless the poses pass as a route that's allowed, from the first room to the last.
 pub fn Answer.check(
@@ -68,7 +68,7 @@ pub fn Answer.check(
   if not route.has_arrived() or not allowed.permits(route, legs) { return none }
   standing = route.standing()
   gaps = route.poses.map(pose => gap_at(standing, route.shape, pose))
-  directions = directions_for(home, poses)
+  directions = directions_for(home, route.shape, poses)
   tightest = tightest_of(route, gaps)
   Answer { route, sofa, legs, allowed, gaps, tightest, directions }
 }

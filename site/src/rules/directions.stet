@@ -1,6 +1,9 @@
 // Puts a route into words.
 import ./home { Home, Opening }
+import ./lifts { Lift, Passing, lifts_in, passings_in }
 import ./pose { Pose, Stance, degrees_per_notch }
+import ./rect { Side }
+import ./sofa { Shape }
 
 // A shuffle of fewer centimeters, or a turn of fewer degrees, isn't worth a mention.
 const least_distance = 25
@@ -9,11 +12,49 @@ const least_turn = 30
 // `start` is the position in the route at which this begins.
 pub data Direction { start: Int, text: Text }
 
-pub fn directions_for(home: Home, poses: [Pose]) -> List<Direction> {
-  var directions = List<Direction>(), start = 0
-  while start < poses.size - 1 {
-    end = stretch_end(poses, start)
-    if describe(home, poses[start..end + 1]) is some(text) {
+pub fn directions_for(home: Home, shape: Shape, poses: [Pose]) -> List<Direction> {
+  var directions = List<Direction>(), done = 0
+  for lift in lifts_in(home, shape, poses) {
+    directions.append(directions_between(home, poses, done, lift.from, none))
+    directions.append(directions_while_lifted(home, shape, poses, lift))
+    done = lift.to
+  }
+
+  directions + directions_between(home, poses, done, poses.size - 1, none)
+}
+
+// Lifting it lasts while it goes straight up, and setting it down while it goes straight down. Each
+// gets at least a step, so that the replay shows it.
+fn directions_while_lifted(home: Home, shape: Shape, poses: [Pose], lift: Lift) -> List<Direction> {
+  var up = lift.from + 1, down = lift.to - 1
+  while up < down and is_straight_above(poses[up + 1], poses[up]) { up += 1 }
+  while down > up and is_straight_above(poses[down - 1], poses[down]) { down -= 1 }
+  carrying =
+    directions_between(home, poses, lift.from, lift.to, passings_in(home, shape, poses, lift))
+  [Direction { start: lift.from, text: "Lift it in {place_of(home, poses[lift.from])}." }]
+    + carrying.map(it => Direction { ..it, start: min(max(it.start, up), down) })
+    + [Direction { start: down, text: "Set it down in {place_of(home, poses[lift.to])}." }]
+}
+
+fn is_straight_above(high: Pose, low: Pose) -> Bool {
+  high.z > low.z and high == Pose { ..low, z: high.z }
+}
+
+// `passings` is none while the sofa is on the floor.
+fn directions_between(
+  home: Home,
+  poses: [Pose],
+  from: Int,
+  to: Int,
+  passings: List<Passing>?,
+) -> List<Direction> {
+  var directions = List<Direction>(), start = from
+  while start < to {
+    end = stretch_end(poses[..to + 1], start)
+    stretch = poses[start..end + 1]
+    passed = doors_passed(home, stretch).map(it => Passing { ..it, at: it.at + start })
+      + (passings else []).filter(it => start < it.at <= end)
+    if describe(home, stretch, phrase_for(passed), passings is not none) is some(text) {
       directions.push(Direction { start, text })
     }
 
@@ -25,7 +66,7 @@ pub fn directions_for(home: Home, poses: [Pose]) -> List<Direction> {
 
 // A stretch either keeps to one stance, or tilts from one stance until it reaches the next.
 fn stretch_end(poses: [Pose], start: Int) -> Int {
-  is_tilt = is_tilted(poses[start + 1])
+  is_tilt = is_tilted(poses[start]) or is_tilted(poses[start + 1])
   for end in start + 1..poses.size - 1 {
     if if is_tilt { not is_tilted(poses[end]) } else { is_tilted(poses[end + 1]) } { return end }
   }
@@ -35,25 +76,51 @@ fn stretch_end(poses: [Pose], start: Int) -> Int {
 
 fn is_tilted(pose: Pose) -> Bool { pose.attitude.stance() is none }
 
-fn describe(home: Home, stretch: [Pose]) -> Text? {
+// `passed` is what the sofa goes through or over, if anything.
+fn describe(home: Home, stretch: [Pose], passed: Str, is_lifted: Bool) -> Text? {
   (first, last) = (stretch[0], stretch[stretch.size - 1])
-  doors = listed(doors_passed(home, stretch).map(door => home.door_name(door)))
-  if is_tilted(stretch[1]) {
+  if is_tilted(first) or is_tilted(stretch[1]) {
     verb = tilting(first.attitude.stance(), last.attitude.stance())
-    return if doors.is_empty() {
+    return if passed.is_empty() {
       "{verb} in {place_of(home, last)}."
     } else {
-      "{verb} as it goes through {doors}."
+      "{verb} as it goes {passed}."
     }
   }
 
   held = (try last.attitude.stance()).phrase
   turn = turn_in(stretch)
   ending = turn.map(it => ", turning it {it}.") else "."
-  if not doors.is_empty() { return "Carry it {held} through {doors}{ending}" }
-  distance = F64(last.x - first.x).hypot(F64(last.y - first.y))
-  if distance >= F64(least_distance) { return "Slide it {distance.to_fixed(0)} cm, {held}{ending}" }
-  "Turn it {try turn}, {held}."
+  if not passed.is_empty() { return "Carry it {held} {passed}{ending}" }
+  (east, south) = (last.x - first.x, last.y - first.y)
+  distance = F64(east).hypot(F64(south))
+  if distance < F64(least_distance) { return "Turn it {try turn}, {held}." }
+  verb = if is_lifted { "Carry" } else { "Slide" }
+  "{verb} it {distance.to_fixed(0)} cm {heading(east, south)}, {held}{ending}"
+}
+
+// The nearest of eight ways on the plan. "Up" and "down" are kept for stairs.
+fn heading(east: Int, south: Int) -> Text {
+  across: Side = if east > 0 { :east } else { :west }
+  down: Side = if south > 0 { :south } else { :north }
+  if 12 * south.abs() < 5 * east.abs() { return "to the {across.word()}" }
+  if 12 * east.abs() < 5 * south.abs() { return "toward the {down.word()}" }
+  "toward the {down.word()} {across.word()}"
+}
+
+expect [(44, 3), (-44, 0), (3, 44), (0, -44), (30, -40)].map(
+  ((east, south)) => heading(east, south)
+) == ["to the right", "to the left", "toward the bottom", "toward the top", "toward the top right"]
+
+// As in "through Gate and Front door and up Stairs".
+fn phrase_for(passings: [Passing]) -> Text {
+  var groups = List<(Text, List<Text>)>()
+  for Passing { way, name, .. } in passings.sorted_by(it => it.at) {
+    if groups.last()?.0 != way { groups.push((way, [])) }
+    groups[groups.size - 1].1.push(name)
+  }
+
+  listed(groups.map(((way, names)) => "{way} {listed(names)}"))
 }
 
 fn listed(names: [Text]) -> Text {
@@ -64,13 +131,16 @@ fn listed(names: [Text]) -> Text {
 expect listed(["Gate", "Front door", "Arch"]) == "Gate, Front door and Arch"
 
 table tilting(from: Stance?, to: Stance?) -> Str {
-  _                             | none           => "Tilt it"
-  some(:flat) or some(:on_back) | some(:on_end)  => "Stand it on end"
-  some(:flat)                   | some(:on_back) => "Roll it onto its back"
-  some(:on_back)                | some(:flat)    => "Roll it upright"
-  some(:on_end)                 | some(:on_back) => "Lower it onto its back"
-  some(:on_end)                 | some(:flat)    => "Lower it flat"
-  _                             | _              => "Tilt it and bring it back"
+  none                                  | none           => "Keep it tilted"
+  _                                     | none           => "Tilt it"
+  none or some(:flat) or some(:on_back) | some(:on_end)  => "Stand it on end"
+  none                                  | some(:on_back) => "Bring it onto its back"
+  none                                  | some(:flat)    => "Bring it flat"
+  some(:flat)                           | some(:on_back) => "Roll it onto its back"
+  some(:on_back)                        | some(:flat)    => "Roll it upright"
+  some(:on_end)                         | some(:on_back) => "Lower it onto its back"
+  some(:on_end)                         | some(:flat)    => "Lower it flat"
+  _                                     | _              => "Tilt it and bring it back"
 }
 
 fn turn_in(stretch: [Pose]) -> Text? {
@@ -89,13 +159,18 @@ fn turn_in(stretch: [Pose]) -> Text? {
 }
 
 // Going in and straight back out doesn't count as passing a door.
-fn doors_passed(home: Home, stretch: [Pose]) -> List<Size> {
+fn doors_passed(home: Home, stretch: [Pose]) -> List<Passing> {
   openings = home.openings()
-  var doors = List<Size>()
+  var doors = List<Passing>()
   for i in 1..stretch.size {
     opening =
       openings.first_where(it => crosses(home, it, stretch[i - 1], stretch[i])) else continue
-    if doors.last() == opening.door { _ = doors.pop() } else { doors.push(opening.door) }
+    name = home.door_name(opening.door)
+    if doors.last()?.name == name {
+      _ = doors.pop()
+    } else {
+      doors.push(Passing { at: i, way: "through", name })
+    }
   }
 
   doors

@@ -1,0 +1,85 @@
+import ./fixtures { box, two_rooms, with_legs }
+import ./home { Area, Stairs }
+import ./pose { Attitude, steps_through }
+import ./route { Route }
+
+fn at(x: Int, z: Int, tip: Int = 0) -> Pose { Pose { x, y: 80, z, attitude: Attitude { tip } } }
+
+fn said_of(home: Home, waypoints: [Pose]) -> List<Text> {
+  route =
+    Route.along(home, with_legs(box), steps_through(waypoints) else []) else panic("it's a route")
+  directions_for(home, route.shape, route.poses).map(it => "{it.start}: {it.text}")
+}
+
+test "it's lifted over a sill and set down, and what it only goes past isn't named" {
+  sill = Area { name: "Sill", x: 250, y: 30, width: 10, depth: 100, height: 3 }
+  home = Home {
+    ..two_rooms(100),
+    obstacles: [sill, Area { ..sill, name: "Mat", y: 0, x: 300, depth: 50 }],
+  }
+
+  expect said_of(home, [at(100, 0), at(160, 0), at(160, 12), at(340, 12), at(340, 0), at(430, 0)])
+    == [
+      "0: Slide it 60 cm to the right, flat.",
+      "20: Lift it in Porch.",
+      "24: Carry it flat over Sill and through Den door.",
+      "84: Set it down in Den.",
+      "88: Slide it 90 cm to the right, flat.",
+    ]
+}
+
+test "it has to be held from when its middle passes the edge of a step down" {
+  var home = two_rooms(100)
+  home.rooms[1].level = -30
+  expect said_of(home, [at(100, 0), at(310, 0), at(310, -30)]) == [
+    "0: Carry it flat through Den door.",
+    "53: Lift it in Den door.",
+    "54: Carry it 51 cm to the right, flat.",
+    "70: Set it down in Den.",
+  ]
+}
+
+// The Den has a flight from x = 350, up to a gallery from x = 450.
+fn with_flight(steps: Int) -> Home {
+  var home = two_rooms(100)
+  stairs = Stairs { up: :east, steps, rise: 30 / steps }
+  home.rooms.push(Area { ..home.rooms[1], name: "Flight", x: 350, width: 100, stairs })
+  home.rooms.push(Area { ..home.rooms[1], name: "Gallery", x: 450, width: 140, level: 30 })
+  home
+}
+
+test "stairs are gone up or down, even if they're one step, or it's held level all the way" {
+  (home, up) = (with_flight(each(1, 3)), [at(300, 0), at(300, 60), at(510, 60), at(510, 30)])
+  expect said_of(home, up)
+    == ["0: Lift it in Den.", "20: Carry it flat up Flight.", "90: Set it down in Gallery."]
+  expect said_of(home, up.reversed())
+    == ["0: Lift it in Gallery.", "10: Carry it flat down Flight.", "80: Set it down in Den."]
+}
+
+test "touching a tread on the way isn't setting it down, and a tilt may begin before the lift" {
+  waypoints = [
+    at(300, 0),
+    at(300, 0, tip: 5),
+    at(300, 30, tip: 5),
+    at(420, 30, tip: 5),
+    at(420, 30),
+    at(510, 30),
+  ]
+  expect said_of(with_flight(3), waypoints) == [
+    "0: Tilt it in Den.",
+    "5: Lift it in Den.",
+    "15: Bring it flat as it goes up Flight.",
+    "60: Carry it 30 cm to the right, flat.",
+    "69: Set it down in Gallery.",
+    "70: Slide it 60 cm to the right, flat.",
+  ]
+}
+
+test "a raised or a sunken floor on the way is named too" {
+  var home = two_rooms(100)
+  home.rooms[1].width = 100
+  home.rooms.push(Area { ..home.rooms[1], name: "Strip", x: 360, width: 20, level: each(-20, 20) })
+  home.rooms.push(Area { ..home.rooms[1], name: "Study", x: 380 })
+  expect said_of(home, [at(310, 0), at(310, 21), at(430, 21), at(430, 0)])[1]
+    == "7: Carry it flat over Strip."
+}
