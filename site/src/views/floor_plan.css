@@ -4,6 +4,8 @@
 
 /* The stroke hides the seams between pieces of wall. */
 .wall { fill: var(--wall-cut); stroke: var(--wall-cut); stroke-width: .6px; vector-effect: non-scaling-stroke }
+.tread { fill: none; stroke: var(--wall-cut); stroke-opacity: .25; vector-effect: non-scaling-stroke }
+.arrow { fill: none; stroke: var(--wall-cut); stroke-opacity: .7; stroke-width: 1.5px; stroke-linecap: round; vector-effect: non-scaling-stroke }
 .obstacle { fill: var(--obstacle) }
 
 .blind { fill: var(--alarm) }
@@ -14,5 +16,5 @@
 
 text { fill: var(--foreground) }
 .room-name { font-weight: 600 }
-.room-size { opacity: .7 }
+.room-size, .room-level { opacity: .7 }
 .door-width { font-size: .8em; font-weight: 600; text-anchor: middle; dominant-baseline: central }

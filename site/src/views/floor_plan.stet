@@ -1,18 +1,17 @@
 // The home as it's drawn on the plan.
+import ../drawing/lettering { Line, RoomLabel }
 import ../drawing/walls { walls_of }
 import ../editing/items { Item }
 import ../rules/home { Area, Home, Opening }
+import ../rules/levels { treads }
 import ../rules/rect { Rect, Side }
 import ../rules/swing { is_shut }
-import ../rules/vector { whole }
 
 pub view Patch(area: Rect, ...rect) {
   <rect x={area.left} y={area.top} width={area.width()} height={area.depth()} .../>
 }
 
-pub view FloorPlan(home: Home, doors_off: List<Size>, em: F64) {
-  clutter = clutter_in(home)
-
+pub view FloorPlan(home: Home, doors_off: List<Size>, labels: List<RoomLabel>, em: F64) {
   <g font-size={em}>
     for index, room in home.rooms key index {
       <Patch
@@ -22,6 +21,7 @@ pub view FloorPlan(home: Home, doors_off: List<Size>, em: F64) {
         class.goal={index == home.goal}
       />
     }
+    for index, room in home.rooms key index { <Flight room={room}/> }
     for index, wall in walls_of(home) key index { <Patch area={wall.rect} class="wall"/> }
     for index, obstacle in home.obstacles key index {
       <Patch area={obstacle.rect()} class="obstacle" rx="2"/>
@@ -32,39 +32,37 @@ pub view FloorPlan(home: Home, doors_off: List<Size>, em: F64) {
     for opening in home.openings() key opening.door {
       <Doorway home={home} opening={opening} is_off={doors_off.has(opening.door)}/>
     }
-    for index, room in home.rooms key index {
-      <RoomLabel room={room} name={home.room_name(index)} em={em} clutter={clutter}/>
+    for index, label in labels key index {
+      <Words class="room-name" line={label.name}/>
+      <Words class="room-size" line={label.size}/>
+      if label.level is some(level) { <Words class="room-level" line={level}/> }
     }
   </g>
 }
 
-view RoomLabel(room: Area, name: Str, em: F64, clutter: List<Rect>) {
-  // In a narrow room the lettering shrinks to fit.
-  ems_wide = max(F64(name.char_count()) * 0.56, 4.0) + 1.0
-  size = min(em, min(F64(room.width) / ems_wide, F64(room.depth) / 3.0))
-  place = clearest_corner(room.rect(), whole(size * ems_wide), whole(size * 3.0), clutter)
-  (x, y) = (F64(place.left) + size * 0.6, F64(place.top) + size * 1.3)
-
-  <text class="room-name" x={x} y={y} font-size={size}>{name}</text>
-  <text class="room-size" x={x} y={y + size * 1.1} font-size={size * 0.85}>
-    "{room.width} × {room.depth}"
-  </text>
+view Words(line: Line, ...text) {
+  <text x={line.x} y={line.y} font-size={line.size} ...>{line.text}</text>
 }
 
-fn clutter_in(home: Home) -> List<Rect> {
-  home.obstacles.map(it => it.rect())
-    + home.openings().filter_map(it => home.leaf(it.door)?.joined(it.rect))
+view Flight(room: Area) {
+  up = room.stairs?.up else return
+
+  <g class="flight">
+    for step, tread in treads(room) key step { <Patch area={tread.rect} class="tread"/> }
+    <path class="arrow" d={arrow_path(room.rect(), up)}/>
+  </g>
 }
 
-fn clearest_corner(room: Rect, width: Int, depth: Int, clutter: [Rect]) -> Rect {
-  var corners = List<Rect>()
-  for top in [room.top, room.bottom - depth] {
-    for left in [room.left, room.right - width] {
-      corners.push(Rect { left, top, right: left + width, bottom: top + depth })
-    }
-  }
-
-  corners.min_by(corner => clutter.count(it => it.overlaps(corner))) else room
+// An arrow along the middle of a flight, from its foot to its top.
+fn arrow_path(flight: Rect, up: Side) -> Text {
+  (from, to) = flight.span(up)
+  (foot, top, middle) = (flight.edge(up.opposite()), flight.edge(up), (from + to) / 2)
+  barb = min((to - from) / 8, (top - foot).abs() / 4)
+  (tail, tip) = (foot + barb * up.outward(), top - barb / 2 * up.outward())
+  neck = tip - barb * up.outward()
+  points = [(middle, tail), (middle, tip), (middle - barb, neck), (middle + barb, neck)]
+    .map(((along, through)) => if up.is_horizontal() { "{along} {through}" } else { "{through} {along}" })
+  "M{points[0]}L{points[1]}M{points[2]}L{points[1]}L{points[3]}"
 }
 
 view Doorway(home: Home, opening: Opening, is_off: Bool) {

@@ -1,6 +1,8 @@
 // What both pictures draw of a route.
 import ../drawing/bricks { outline }
+import ../drawing/lettering { clear_offset }
 import ../rules/blocks { mm_per_cm }
+import ../rules/rect { Rect }
 import ../rules/vector { Frame, Vector }
 import ../state/stage
 
@@ -17,12 +19,13 @@ pub view Trail(camera: Frame, em: F64) {
   />
 }
 
-pub view Marker(camera: Frame, em: F64) {
+pub view Marker(camera: Frame, em: F64, avoiding: List<Rect> = []) {
   mark = stage.overlay.mark else return
   at = camera.local(mark.spot).times(0.1).rounded()
+  (x, y) = clear_offset((at.x, at.y), mark.label, em, avoiding)
 
   <g class="mark" transform="translate({at.x} {at.y})" font-size={em * 0.8} stroke-width={em / 7.0}>
     <circle r={em * 0.6}/>
-    <text y={-em}>{mark.label}</text>
+    <text x={x} y={y}>{mark.label}</text>
   </g>
 }

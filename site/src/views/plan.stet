@@ -1,6 +1,7 @@
 // The plan, and what the pointer does on it.
 import extra/gestures { Motion }
 import extra/zoomable/buttons
+import ../drawing/lettering { room_labels }
 import ../drawing/viewport { Viewport }
 import ../state/editor
 import ../state/hands
@@ -25,6 +26,8 @@ live is_editing = stage.section == :home
 live border = if @is_editing and editor.tool == :room { 300 } else { 70 }
 live viewport = @chosen_view else Viewport.around(project.home.bounds().grown(@border))
 live shown_home = if editor.draft is some((home, _)) { home } else { project.home }
+live lettering = @viewport.em() * 0.85
+live labels = room_labels(@shown_home, @lettering)
 live highlighted = if editor.draft is some((_, item)) { some(item) } else { editor.selected }
 
 pub fn show_all() { @chosen_view = none }
@@ -92,7 +95,12 @@ pub view Plan() {
         <path class="grid" d="M50 0H0V50"/>
       </pattern>
       <rect x="-9000" y="-9000" width="18000" height="18000" fill="url(#grid)"/>
-      <FloorPlan home={@shown_home} doors_off={stage.overlay.doors_off} em={@viewport.em() * 0.85}/>
+      <FloorPlan
+        home={@shown_home}
+        doors_off={stage.overlay.doors_off}
+        labels={@labels}
+        em={@lettering}
+      />
 
       // A route is never drawn over walls that it wasn't checked against.
       if @shown_home == project.home {
@@ -100,7 +108,11 @@ pub view Plan() {
         <g class="sofa" class.faint={@is_editing}>
           <Faces faces={faces_of(stage.sofa, from_above)}/>
         </g>
-        <Marker camera={from_above} em={@viewport.em()}/>
+        <Marker
+          camera={from_above}
+          em={@viewport.em()}
+          avoiding={@labels.flat_map(it => it.bounds())}
+        />
       }
       if @is_editing and @highlighted is some(item) {
         <Selection home={@shown_home} item={item} em={@viewport.em()}/>

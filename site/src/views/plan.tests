@@ -1,5 +1,8 @@
 import test_tabs { BrowserTab, css }
-import ../rules/fixtures { two_rooms }
+import ../editing/flights { with_stairs }
+import ../rules/examples { HomeExample }
+import ../rules/fixtures { box, two_rooms }
+import ../rules/rect { Side }
 import ../visits { drag_on_plan, hold_on_plan, open_with, save_from_another_tab, text_of }
 
 with test_tabs
@@ -76,4 +79,51 @@ test "a drag that's interrupted changes nothing" {
   if each(true, false) { tab.press("escape") } else { save_from_another_tab(tab, two_rooms(81)) }
   tab.pointer_up()
   expect tab.attribute(css(".floor.goal"), "x") == "260" and tab.is_disabled("Undo")
+}
+
+test "the plan draws each tread, and each level that isn't 0" {
+  var home = HomeExample.house.home()
+  home.rooms[0].level = -37
+  tab = open_with(home)
+  expect text_of(tab, ".room-level") == "Level -37 | Level 234 | Level 234"
+  expect tab.count(css(".tread")) == 13
+  last =
+    ["x", "y", "width", "height"].filter_map(it => tab.attribute(css(".tread:last-of-type"), it))
+  expect last == ["972", "90", "25", "120"]
+}
+
+test "its arrow points up the stairs" {
+  (up, shaft) = each(
+    (Side.east, "M687 150L990 150M"),
+    (Side.west, "M982 150L679 150M"),
+    (Side.north, "M834 180L834 105M"),
+    (Side.south, "M834 120L834 195M"),
+  )
+
+  tab = open_with(with_stairs(HomeExample.house.home(), 2, up))
+  expect tab.attribute(css(".arrow"), "d")?.starts_with(shaft) == true
+}
+
+test "a gap's label never covers a room's name, size or level, wherever the sofa is" {
+  set_time_limit(300s)
+  var home = two_rooms(100)
+  home.rooms[0].name = each("Porch", "WWWWWWWWWW")
+  for edit room in home.rooms { room.level = 5 }
+  tab = open_with(home, sofa: box)
+  tab.resize(each(390, 1400), 900)
+  tab.click("Steer it myself")
+  for button in [
+    "Up", "Up", "Up", "Left", "Left", "Left", "Left", "Left", "Left", "Left", "Left", "Down",
+    "Down", "Down",
+  ] {
+    tab.click(button)
+    label = tab.bounding_box(css("#plan .mark text"))
+    for n in 2..=4 {
+      words = tab.bounding_box(css("#plan > g > text:nth-of-type({n})"))
+      expect label.x >= words.x + words.width
+        or words.x >= label.x + label.width
+        or label.y >= words.y + words.height
+        or words.y >= label.y + label.height
+    }
+  }
 }
