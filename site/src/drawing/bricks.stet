@@ -2,7 +2,18 @@
 import ../rules/solid { Cuboid }
 import ../rules/vector { Frame, Vector }
 
-pub type Material = plaster | cutaway | trim | door | wood | obstacle | fabric | cushion
+pub type Material =
+  | floor
+  | start
+  | goal
+  | plaster
+  | cutaway
+  | trim
+  | door
+  | wood
+  | obstacle
+  | fabric
+  | cushion
 
 // `half` is half its size along each axis of its frame, in millimeters.
 pub data Brick { frame: Frame, half: Vector, material: Material }

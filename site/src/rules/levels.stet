@@ -129,6 +129,13 @@ fn uncovered(tiles: [Tile]) -> List<Tile> {
 // All of the floor. Every doorway lies between two rooms, so none is outside their bounds.
 pub fn whole_surface(home: Home) -> List<Tile> { surface(home, home.bounds()) }
 
+// What an obstacle stands on. On level ground that's one tile, even if it's partly in a wall.
+pub fn footing(home: Home, obstacle: Area) -> List<Tile> {
+  tiles = surface(home, obstacle.rect())
+  level = tiles.first()?.level else home.rooms[home.start].level
+  if tiles.all(it => it.level == level) { [Tile { rect: obstacle.rect(), level }] } else { tiles }
+}
+
 // This is none in a wall.
 pub fn level_at(floor: [Tile], x: Int, y: Int) -> Int? {
   floor.first_where(it => it.rect.has(x, y))?.level

@@ -12,7 +12,10 @@ pub data Lift { from: Int, to: Int }
 
 pub fn lifts_in(home: Home, shape: Shape, poses: [Pose]) -> List<Lift> {
   floor = whole_surface(home)
-  if floor.all(tile => tile.level == poses[0].z) and poses.all(it => it.z == poses[0].z) { return [] }
+  if floor.all(tile => tile.level == poses[0].z) and poses.all(it => it.z == poses[0].z) {
+    return []
+  }
+
   var lifts = List<Lift>(), from: Int? = none
   for i in 1..poses.size {
     if from is none and is_off_floor(floor, shape, poses[i]) { from = i - 1 }
@@ -61,7 +64,9 @@ pub fn passings_in(home: Home, shape: Shape, poses: [Pose], lift: Lift) -> List<
     }
   }
 
-  below = poses[lift.from..lift.to + 1].map(pose => obstructions(columns, shape, pose, pose).map(it => it.cause))
+  below = poses[lift.from..lift.to + 1].map(
+    pose => obstructions(columns, shape, pose, pose).map(it => it.cause)
+  )
   var passings = List<Passing>()
   for first, causes in below {
     for cause in causes {
@@ -90,7 +95,8 @@ fn passing_of(home: Home, cause: Cause, poses: [Pose], from: Int, to: Int) -> Pa
     if room.rect().has(poses[i].x, poses[i].y) { inside.push(i) }
   }
 
-  (first, last) = (poses[max(0, (try inside.first()) - 1)], poses[min(poses.size - 1, (try inside.last()) + 1)])
+  (first, last) =
+    (poses[max(0, (try inside.first()) - 1)], poses[min(poses.size - 1, (try inside.last()) + 1)])
   Passing { at: max(from + 1, inside[inside.size / 2]), way: way_over(room, first, last), name }
 }
 
@@ -106,7 +112,6 @@ fn step_nearest(room: Area, pose: Pose) -> Int {
   up = room.stairs?.up else return room.level
   spot = Rect { left: pose.x, top: pose.y, right: pose.x + 1, bottom: pose.y + 1 }
   treads(room)
-      .last_where(it => (spot.edge(up) - it.rect.edge(up.opposite())) * up.outward() > 0)
-      ?.level
+      .last_where(it => (spot.edge(up) - it.rect.edge(up.opposite())) * up.outward() > 0)?.level
     else room.level
 }

@@ -1,7 +1,7 @@
 // The home as the search sees it.
 import ../rules/blocks { Block, blocks_of, extent, mm_per_cm }
 import ../rules/home { Home }
-import ../rules/levels { Tile, surface, whole_surface }
+import ../rules/levels { Tile, footing, whole_surface }
 import ../rules/sofa { Shape }
 
 // The sofa is to keep `margin` millimeters from every block. It stands at `level`, unless there's a
@@ -16,12 +16,7 @@ pub data Space {
 
 pub fn Space.for_lifting(home: Home, shape: Shape, doors_off: [Size]) -> Space {
   level = home.rooms[home.start].level
-  Space {
-    blocks: standing_blocks(home, doors_off, level),
-    shape,
-    level,
-    floor: whole_surface(home),
-  }
+  Space { blocks: standing_blocks(home, doors_off), shape, level, floor: whole_surface(home) }
 }
 
 // Whether there's a second level, a door or an obstacle.
@@ -35,7 +30,7 @@ pub fn Space.has_cause_to_lift(self) -> Bool {
 // For a sofa that stays on one floor. A lower floor is as good as a wall, since the sofa would have
 // to be held over it.
 pub fn Space.on_level(home: Home, shape: Shape, doors_off: [Size], level: Int) -> Space {
-  var blocks = standing_blocks(home, doors_off, level)
+  var blocks = standing_blocks(home, doors_off)
   blocks.retain(it => not it.cause.is_underfoot() or it.cuboid.high.z > level * mm_per_cm)
   for tile in whole_surface(home) {
     if tile.level < level { blocks.push(Block(:wall, tile.rect, -extent, extent)) }
@@ -45,7 +40,7 @@ pub fn Space.on_level(home: Home, shape: Shape, doors_off: [Size], level: Int) -
 }
 
 // The search never goes under a door or an obstacle, so these reach all the way down.
-fn standing_blocks(home: Home, doors_off: [Size], level: Int) -> List<Block> {
+fn standing_blocks(home: Home, doors_off: [Size]) -> List<Block> {
   var blocks = blocks_of(home)
   blocks.retain(it => not it.is_removed(doors_off) and it.cause is not :obstacle(_))
   for edit block in blocks {
@@ -53,15 +48,8 @@ fn standing_blocks(home: Home, doors_off: [Size], level: Int) -> List<Block> {
   }
 
   for index, obstacle in home.obstacles {
-    // One block will do for an obstacle that stands on level ground, even if it's partly in a wall.
-    tiles = surface(home, obstacle.rect())
-    first = tiles.first()?.level else level
-    if tiles.all(it => it.level == first) {
-      blocks.push(Block(:obstacle(index), obstacle.rect(), -extent, first + obstacle.height))
-    } else {
-      blocks.append(
-        tiles.map(it => Block(:obstacle(index), it.rect, -extent, it.level + obstacle.height))
-      )
+    for Tile { rect, level } in footing(home, obstacle) {
+      blocks.push(Block(:obstacle(index), rect, -extent, level + obstacle.height))
     }
   }
 

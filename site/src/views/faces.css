@@ -7,6 +7,10 @@ polygon {
   vector-effect: non-scaling-stroke;
 }
 
+/* Treads would run together where their risers face away. */
+.made-of-floor { --color: var(--floor); stroke: color-mix(in srgb, var(--wall-cut) 35%, var(--floor)) }
+.made-of-start { --color: var(--floor-start) }
+.made-of-goal { --color: var(--floor-goal) }
 .made-of-plaster { --color: var(--plaster) }
 .made-of-cutaway { --color: var(--plaster) }
 .made-of-cutaway.shade-0, .made-of-plaster.shade-0 { --color: var(--wall-cut) }

@@ -146,7 +146,8 @@ test "the sofa can't be steered during a refusal, and is back where it was after
   tab.click("Left")
   enter_for(tab, "Sofa", "Depth", "90.5")
   tab.click("By hand")
-  expect tab.count(css("[role=tabpanel] button")) == tab.count(css("[role=tabpanel] button:disabled"))
+  expect tab.count(css("[role=tabpanel] button"))
+    == tab.count(css("[role=tabpanel] button:disabled"))
   expect tab.is_disabled("Right") and tab.is_disabled("On end")
   expect not tab.screen().contains("Drag the sofa")
   wait(300ms)

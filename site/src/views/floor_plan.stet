@@ -53,15 +53,16 @@ view Flight(room: Area) {
   </g>
 }
 
-// An arrow along the middle of a flight, from its foot to its top.
+// An arrow from the foot of a flight to its top. It's off to one side, to leave room for the name.
 fn arrow_path(flight: Rect, up: Side) -> Text {
   (from, to) = flight.span(up)
-  (foot, top, middle) = (flight.edge(up.opposite()), flight.edge(up), (from + to) / 2)
-  barb = min((to - from) / 8, (top - foot).abs() / 4)
+  (foot, top, middle) = (flight.edge(up.opposite()), flight.edge(up), to - (to - from) / 6)
+  barb = min((to - from) / 10, (top - foot).abs() / 4)
   (tail, tip) = (foot + barb * up.outward(), top - barb / 2 * up.outward())
   neck = tip - barb * up.outward()
-  points = [(middle, tail), (middle, tip), (middle - barb, neck), (middle + barb, neck)]
-    .map(((along, through)) => if up.is_horizontal() { "{along} {through}" } else { "{through} {along}" })
+  points = [(middle, tail), (middle, tip), (middle - barb, neck), (middle + barb, neck)].map(
+    ((along, through)) => if up.is_horizontal() { "{along} {through}" } else { "{through} {along}" }
+  )
   "M{points[0]}L{points[1]}M{points[2]}L{points[1]}L{points[3]}"
 }
 

@@ -2,9 +2,10 @@
 import icons { Icon }
 import extra/gestures
 import ../drawing/bricks { camera_at, faces_of }
-import ../drawing/dollhouse { floor_outline, home_bricks, picture_bounds }
+import ../drawing/dollhouse {
+  floor_outline, ground_floors, ground_level, home_bricks, picture_bounds,
+}
 import ../drawing/viewport { Viewport }
-import ../rules/blocks { floors }
 import ../state/project
 import ../state/stage
 import ./faces { Faces }
@@ -17,6 +18,8 @@ var pointers = gestures.Pointers.new()
 
 live camera = camera_at(@bearing, @elevation)
 live house = home_bricks(project.home, @doors_off, @camera)
+live ground = ground_level(project.home)
+live is_trail_raised = stage.overlay.trail.any(pose => pose.z > @ground)
 live doors_off = stage.overlay.doors_off
 live viewport = Viewport.around(picture_bounds(project.home, @camera).grown(36))
 
@@ -39,16 +42,19 @@ pub view Model() {
       on.pointerup={@pointers.lift(event)}
       on.pointercancel={@pointers.cancel(event)}
     >
-      for index, rect in floors(project.home) key index {
+      for index, (room, rect) in ground_floors(project.home) key index {
         <polygon
           class="ground"
-          class.start={index == project.home.start}
-          class.goal={index == project.home.goal}
-          points={floor_outline(rect, @camera)}
+          class.start={room == project.home.start}
+          class.goal={room == project.home.goal}
+          points={floor_outline(rect, @ground, @camera)}
         />
       }
-      <Trail camera={@camera} em={@viewport.em()}/>
+      if not @is_trail_raised { <Trail camera={@camera} em={@viewport.em()}/> }
       <Faces faces={faces_of(@house + stage.sofa, @camera)}/>
+
+      // Otherwise the floors that it goes over would hide it.
+      if @is_trail_raised { <Trail camera={@camera} em={@viewport.em()}/> }
       <Marker camera={@camera} em={@viewport.em()}/>
     </svg>
     if not stage.is_plan_large {

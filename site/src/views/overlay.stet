@@ -7,8 +7,9 @@ import ../rules/vector { Frame, Vector }
 import ../state/stage
 
 pub view Trail(camera: Frame, em: F64) {
-  spots =
-    stage.overlay.trail.map(pose => Vector(F64(pose.x * mm_per_cm), F64(pose.y * mm_per_cm), 0.0))
+  spots = stage.overlay.trail.map(
+    pose => Vector(F64(pose.x), F64(pose.y), F64(pose.z)).times(F64(mm_per_cm))
+  )
 
   if spots.size < 2 { return }
   <polyline

@@ -94,10 +94,10 @@ test "the plan draws each tread, and each level that isn't 0" {
 
 test "its arrow points up the stairs" {
   (up, shaft) = each(
-    (Side.east, "M687 150L990 150M"),
-    (Side.west, "M982 150L679 150M"),
-    (Side.north, "M834 180L834 105M"),
-    (Side.south, "M834 120L834 195M"),
+    (Side.east, "M684 190L991 190M"),
+    (Side.west, "M985 190L678 190M"),
+    (Side.north, "M943 180L943 105M"),
+    (Side.south, "M943 120L943 195M"),
   )
 
   tab = open_with(with_stairs(HomeExample.house.home(), 2, up))

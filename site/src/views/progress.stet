@@ -30,7 +30,9 @@ view Report(route: Route) {
     if hands.obstruction is some(:blocked(cause)) {
       <span class="danger">"Stopped by {cause.describe(home)}."</span>
     } else if hands.obstruction == :out_of_reach {
-      <span class="danger">"Stopped, or it would be out of reach: over {arms_reach} cm above the floor."</span>
+      <span class="danger">
+        "Stopped, or it would be out of reach: over {arms_reach} cm above the floor."
+      </span>
     } else if route.has_arrived() {
       "You got it into {home.room_name(home.goal)}!"
     } else if hands.obstruction == :on_the_floor {
