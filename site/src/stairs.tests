@@ -1,0 +1,127 @@
+// What the page finds in homes with a sill, a doorstep or stairs.
+import test_tabs { BrowserTab, css, role }
+import ./rules/examples { HomeExample, SofaExample }
+import ./rules/fixtures { box }
+import ./rules/home { Area, Home, Length, Level }
+import ./rules/sofa { Sofa }
+import ./visits { drawn_sofa, enter, find_a_way, open_with, text_of }
+
+with test_tabs
+
+const empty_rooms = HomeExample.two_rooms.home()
+const house = HomeExample.house.home()
+const three_seater = SofaExample.three_seater.sofa()
+
+const no_route = "No route was found."
+const stays_on = "It fits. | No door comes off"
+const comes_off = "It fits. | Take off Front door It can't open all the way."
+
+// The verdict, and anything that's said of doors.
+fn search(tab: BrowserTab) -> Text {
+  find_a_way(tab)
+  said = tab.texts(css("#verdict, #preparations li"))
+  said.filter(it => not it.contains("legs")).join(" | ")
+}
+
+fn verdict(home: Home, sofa: Sofa) -> Text { search(open_with(home, sofa: sofa)) }
+
+// Just one direction has each of these in it, and they come in this order.
+fn says_in_order(tab: BrowserTab, phrases: [Str]) -> Bool {
+  directions = tab.texts(css("#directions li"))
+  places = phrases.filter_map(phrase => directions.find_where(it => it.contains(phrase)))
+  places == places.sorted()
+    and phrases.all(phrase => directions.count(it => it.contains(phrase)) == 1)
+}
+
+fn with_sill(height: Length) -> Home {
+  sill = Area { name: "Sill", x: 300, y: 105, width: 12, depth: 90, height }
+  Home { ..empty_rooms, obstacles: [sill] }
+}
+
+test "the sofa is lifted over a sill, but only if that's allowed" {
+  set_time_limit(300s)
+  tab = open_with(with_sill(3), sofa: three_seater)
+  expect tab.is_checked("Lift it") and search(tab) == stays_on
+  expect says_in_order(tab, ["Lift it in Outside.", "over Sill", "Set it down in Hall."])
+  tab.click("Lift it")
+  expect not tab.is_visible("It fits.") and search(tab) == no_route
+}
+
+test "a box goes over a high sill if it can still be reached, and fits under the frame" {
+  set_time_limit(300s)
+  (sill, door, found) = each(
+    (98, 203, stays_on),
+    (99, 203, stays_on),
+    (100, 203, no_route),
+    (98, 152, stays_on),
+    (98, 148, no_route),
+  )
+
+  var home = with_sill(sill)
+  home.doors[0].height = door
+  expect verdict(home, box) == found
+}
+
+test "a box goes down or up a doorstep that's within reach" {
+  set_time_limit(300s)
+  (level, outside, found) =
+    each((-37, 400, stays_on), (-38, 400, comes_off), (90, 1000, stays_on), (500, 1000, no_route))
+  var home = empty_rooms
+  home.rooms[0].height = outside
+  home.rooms[1].level = level
+  expect verdict(home, box) == found
+}
+
+test "the three-seater goes up the stairs of the example, and down them, but only if it's lifted" {
+  set_time_limit(300s)
+  tab = open_with(empty_rooms, sofa: three_seater)
+  tab.click("Examples")
+  tab.click("House with stairs")
+  (from, to, way, end) = each(
+    ("Outside", "Bedroom", "up", [997.0, 210.0, 1297.0, 510.0]),
+    ("Bedroom", "Outside", "down", [0.0, 0.0, 300.0, 300.0]),
+  )
+
+  tab.click("Home")
+  tab.type("Carry it from", from)
+  tab.type("Carry it to", to)
+  expect search(tab) == stays_on
+  expect says_in_order(tab, ["Lift it", "{way} Stairs", "Set it down"])
+  expect not text_of(tab, "#directions li")
+    .contains(if way == "up" { "down Stairs" } else { "up Stairs" })
+  expect text_of(tab, "#tightest strong") == "1.0 cm"
+  expect ["from the wall", "from Front door"].any(it => text_of(tab, "#tightest").contains(it))
+
+  tab.type("Replay position", tab.attribute("Replay position", "max") else "")
+  [left, top, right, bottom] = drawn_sofa(tab) else panic("the sofa is drawn")
+  expect [right - left, bottom - top].sorted_by(it => it.to_int_clamped()) == [92.0, 210.0]
+  expect end[0] < left and end[1] < top and right < end[2] and bottom < end[3]
+
+  tab.click("Lift it")
+  expect search(tab) == no_route
+}
+
+test "a box needs headroom on the stairs, over whatever stands on them" {
+  set_time_limit(300s)
+  (height, is_covered, found) =
+    each((120, false, stays_on), (60, false, no_route), (120, true, no_route))
+  var home = house
+  home.rooms[2].height = height
+  if is_covered {
+    home.obstacles.push(Area { name: "", x: 672, y: 90, width: 325, depth: 120, height: 70 })
+  }
+
+  expect verdict(home, box) == found
+}
+
+test "a door comes off if the first step is in its swing" {
+  set_time_limit(300s)
+  tab = open_with(house, sofa: box)
+  tab.click("Home")
+  tab.click(role(:button, "Hall"))
+  width = each("90", "89")
+  enter(tab, "Left to right", width)
+  tab.click(role(:button, "Front door"))
+  expect text_of(tab, "#opening").contains("because of the steps of Stairs") == (width == "89")
+  expect search(tab) == if width == "89" { comes_off } else { stays_on }
+}
