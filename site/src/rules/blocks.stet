@@ -1,6 +1,6 @@
 // Turns a home into the solid blocks that a sofa has to keep out of.
 import ./home { Home, Opening, is_cut_right }
-import ./levels { Tile, doorway_level, surface, treads }
+import ./levels { doorway_level, is_under, surface, treads }
 import ./measured_home { Cube, fills, has_door_hung, is_fixed_in, is_floor }
 import ./rect { Rect, is_covered }
 import ./solid { Cuboid, Point }
@@ -9,7 +9,7 @@ pub const mm_per_cm = 10
 
 // Walls reach this many centimeters in every direction, which is far beyond any room.
 pub const extent = 10_000
-const world = Rect { left: -extent, top: -extent, right: extent, bottom: extent }
+pub const world = Rect { left: -extent, top: -extent, right: extent, bottom: extent }
 
 // What a block stands for. Each number is a position in one of the home's lists.
 pub type Cause =
@@ -84,7 +84,17 @@ fn room_blocks(home: Home) -> List<Block> {
   }
 
   var blocks = List<Block>()
-  for index, _ in home.rooms { blocks.append(floor_and_ceiling(home, index)) }
+  for index, _ in home.rooms {
+    invariant every part: Cause {
+      every cube: Cube {
+        is_blocked(blocks, part, cube)
+          == (part is :floor(i) | :ceiling(i) and i < index and is_fixed_in(home, part, cube))
+      }
+    }
+
+    blocks.append(floor_and_ceiling(home, index))
+  }
+
   blocks
 }
 
@@ -97,14 +107,22 @@ pub fn floor_and_ceiling(home: Home, index: Size) -> List<Block> {
   }
 
   room = home.rooms[index]
-  var blocks = List<Block>()
-  for Tile { rect, level } in treads(room) {
-    if rect.is_empty() { continue }
-    blocks.push(Block(:floor(index), rect, -extent, level))
-    blocks.push(Block(:ceiling(index), rect, level + room.height, extent))
+  tiles = treads(room).filter(it => not it.rect.is_empty())
+  below = tiles.map(it => Block(:floor(index), it.rect, -extent, it.level))
+  above = tiles.map(it => Block(:ceiling(index), it.rect, it.level + room.height, extent))
+  prove every part: Cause {
+    every cube: Cube {
+      is_blocked(below, part, cube) == (part == :floor(index) and is_fixed_in(home, part, cube))
+    }
   }
 
-  blocks
+  prove every part: Cause {
+    every cube: Cube {
+      is_blocked(above, part, cube) == (part == :ceiling(index) and is_fixed_in(home, part, cube))
+    }
+  }
+
+  below + above
 }
 
 fn door_blocks(home: Home) -> List<Block> {
@@ -174,7 +192,17 @@ fn obstacle_blocks(home: Home) -> List<Block> {
   }
 
   var blocks = List<Block>()
-  for index, _ in home.obstacles { blocks.append(pieces_of_obstacle(home, index)) }
+  for index, _ in home.obstacles {
+    invariant every part: Cause {
+      every cube: Cube {
+        is_blocked(blocks, part, cube)
+          == (part is :obstacle(i) and i < index and is_fixed_in(home, part, cube))
+      }
+    }
+
+    blocks.append(pieces_of_obstacle(home, index))
+  }
+
   blocks
 }
 
@@ -187,8 +215,18 @@ pub fn pieces_of_obstacle(home: Home, index: Size) -> List<Block> {
   }
 
   obstacle = home.obstacles[index]
-  surface(home, obstacle.rect())
-    .map(it => Block(:obstacle(index), it.rect, it.level, it.level + obstacle.height))
+  tiles = surface(home, obstacle.rect())
+  prove every cube: Cube {
+    is_fixed_in(home, :obstacle(index), cube) == any tile in tiles {
+      tile.rect.has(cube.x, cube.y) and tile.level <= cube.z < tile.level + obstacle.height
+    }
+  } by {
+    prove is_fixed_in(home, :obstacle(index), cube)
+      == (is_under(tiles, cube.x, cube.y, cube.z - obstacle.height)
+        and not is_under(tiles, cube.x, cube.y, cube.z))
+  }
+
+  tiles.map(it => Block(:obstacle(index), it.rect, it.level, it.level + obstacle.height))
 }
 
 fn wall_blocks(home: Home) -> List<Block> {

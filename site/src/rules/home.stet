@@ -147,7 +147,7 @@ fn Home.do_doorways_overlap(self, one: Size, other: Size) -> Bool {
 }
 
 // Where the doorway begins and ends, along the wall of its room.
-fn Door.span(self, room: Rect) -> (Int, Int) {
+pub fn Door.span(self, room: Rect) -> (Int, Int) {
   from = room.span(@side).0 + @offset
   (from, from + @width)
 }

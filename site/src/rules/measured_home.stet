@@ -109,19 +109,32 @@ pub spec fn is_floor(home: Home, x: Int, y: Int) -> Bool {
     or any door in home.doors { is_in_doorway(home, door, x, y) }
 }
 
+// How far a spot is from the foot of a flight that goes up to this side.
+pub spec fn from_foot(room: Area, up: Side, x: Int, y: Int) -> Int {
+  into_wall(room, up, x, y) + if up is :north | :south { room.depth } else { room.width }
+}
+
 // The step that's this far from the foot of a flight, counting from 1. The lemma `is_on_its_tread`
 // shows that this shares out the length equally, with each edge rounded toward the foot.
-pub spec fn step_at(from_foot: Int, length: Int, steps: Int) -> Int {
+pub spec fn step_at(distance: Int, length: Int, steps: Int) -> Int {
   opaque
-  if length <= 0 { 0 } else { ((from_foot + 1) * steps + length - 1) / length }
+
+  claim if distance >= 0 and steps >= 0 { result >= 0 }
+
+  if length <= 0 { 0 } else { ((distance + 1) * steps + length - 1) / length }
+}
+
+pub proof fn is_on_its_tread(distance: Int, length: Int, steps: Int, step: Int) {
+  require length > 0 and 1 <= step <= steps
+  require (step - 1) * length / steps <= distance < step * length / steps
+  claim step_at(distance, length, steps) == step
 }
 
 // The level of a room's own floor or tread at a spot.
 pub spec fn level_in(room: Area, x: Int, y: Int) -> Int {
   stairs = room.stairs else return room.level
   length = if stairs.up is :north | :south { room.depth } else { room.width }
-  room.level
-    + stairs.rise * step_at(length + into_wall(room, stairs.up, x, y), length, stairs.steps)
+  room.level + stairs.rise * step_at(from_foot(room, stairs.up, x, y), length, stairs.steps)
 }
 
 pub spec fn is_under_a_room(home: Home, x: Int, y: Int, z: Int) -> Bool {
@@ -153,6 +166,43 @@ pub spec fn is_below_doorway(home: Home, door: Door, z: Int) -> Bool {
 pub spec fn is_underground(home: Home, x: Int, y: Int, z: Int) -> Bool {
   is_under_a_room(home, x, y, z) or any door in home.doors {
     is_in_doorway(home, door, x, y) and is_below_doorway(home, door, z)
+  }
+}
+
+// No room or doorway is a bottomless pit, or out beyond the walls.
+pub proof fn every_floor_has_ground_under_it(home: Home, x: Int, y: Int) {
+  require is_floor(home, x, y)
+  claim is_underground(home, x, y, -2001) and x.abs() < 6000 and y.abs() < 6000
+
+  prove every room in home.rooms {
+    if is_over(room, x, y) { level_in(room, x, y) >= -2000 }
+  }
+
+  prove every door in home.doors {
+    if is_in_doorway(home, door, x, y) {
+      is_below_doorway(home, door, -2001) and x.abs() < 6000 and y.abs() < 6000
+    }
+  } by {
+    room = home.rooms[door.room]
+    spec near_x = if door.side == :east {
+      room.x + room.width - 1
+    } else if door.side == :west {
+      room.x
+    } else {
+      x
+    }
+
+    spec near_y = if door.side == :south {
+      room.y + room.depth - 1
+    } else if door.side == :north {
+      room.y
+    } else {
+      y
+    }
+
+    prove is_over(room, near_x, near_y) and touches_doorway(home, door, near_x, near_y)
+    prove level_in(room, near_x, near_y) >= -2000
+    prove is_under_a_room(home, near_x, near_y, -2001)
   }
 }
 

@@ -23,9 +23,14 @@ pub spec fn stays_within(distance: Int, home: Home, shape: Shape, from: Pose, to
 }
 
 spec fn passes_within(distance: Int, home: Home, from: Point, to: Point) -> Bool {
+  opaque
   every x in min(from.x, to.x)..=max(from.x, to.x) {
     every y in min(from.y, to.y)..=max(from.y, to.y) {
-      if is_floor(home, x, y) { is_underground(home, x, y, max(from.z, to.z) - distance - 1) }
+      if is_floor(home, x, y) {
+        any level: Int {
+          is_underground(home, x, y, level - 1) and max(from.z, to.z) - level <= distance
+        }
+      }
     }
   }
 }
@@ -63,6 +68,10 @@ pub fn Track.is_within(self, distance: Int, floor: [Tile]) -> Bool {
 
 // The points are only suggestions. Poor ones can miss a hold, but can't invent one.
 pub fn is_within(distance: Int, floor: [Tile], shape: Shape, from: Pose, to: Pose) -> Bool {
+  claim every home: Home {
+    if result and is_surface_of(floor, home) { stays_within(distance, home, shape, from, to) }
+  }
+
   handholds(shape).any(point => is_held_by(point, distance, floor, shape, from, to))
     or floor.any(tile => {
       shape.parts().any(part => {
@@ -80,8 +89,21 @@ fn is_held_by(
   from: Pose,
   to: Pose,
 ) -> Bool {
-  (shape.base.has(point) or shape.back.has(point))
-    and Track.between(shape.locate(point, from), shape.locate(point, to)).is_within(distance, floor)
+  claim every home: Home {
+    if result and is_surface_of(floor, home) { stays_within(distance, home, shape, from, to) }
+  }
+
+  if not shape.base.has(point) and not shape.back.has(point) { return false }
+  prove is_in_any([shape.base, shape.back], point)
+  is_path_within(distance, floor, shape.locate(point, from), shape.locate(point, to))
+}
+
+fn is_path_within(distance: Int, floor: [Tile], from: Point, to: Point) -> Bool {
+  claim every home: Home {
+    if result and is_surface_of(floor, home) { passes_within(distance, home, from, to) }
+  }
+
+  Track.between(from, to).is_within(distance, floor)
 }
 
 // Points all over the underside and the back. However the sofa is held, one of the first two is its

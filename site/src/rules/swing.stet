@@ -1,12 +1,13 @@
 // Whether a door can open all the way. One that can't counts as shut, however far it does open.
 import ./blocks {
-  Block, Cause, floor_and_ceiling, floors, mm_per_cm, pieces_of_obstacle, threshold_and_lintel,
+  Block, Cause, floor_and_ceiling, floors, holds_cube, is_blocked, mm_per_cm, pieces_of_obstacle,
+  threshold_and_lintel,
 }
 import ./home { Door, Home }
 import ./levels { doorway_level, opening_near }
 import ./measured_home {
   Cube, cannot_open, is_fixed_in, is_floor, is_over, is_in_doorway, is_in_quarter_circle,
-  is_in_swing, stops_door,
+  is_in_swing, is_level_with, stops_door,
 }
 import ./rect { Rect }
 import ./solid { Cuboid }
@@ -20,6 +21,15 @@ spec fn covers(swing: Swing, x: Int, y: Int) -> Bool {
     and is_in_quarter_circle((x - swing.x).abs(), (y - swing.y).abs(), swing.radius)
 }
 
+spec fn sweeps(swing: Swing, cube: Cube) -> Bool {
+  covers(swing, cube.x, cube.y) and swing.foot <= cube.z < swing.head
+}
+
+spec fn is_nearby(swing: Swing) -> Bool {
+  -10_000 <= min(min(swing.square.left, swing.square.top), swing.foot)
+    and max(max(swing.square.right, swing.square.bottom), swing.head) <= 10_000
+}
+
 // This is none if the doorway has no door, or leads nowhere.
 fn swing_of(home: Home, index: Size) -> Swing? {
   claim every x: Int {
@@ -28,9 +38,11 @@ fn swing_of(home: Home, index: Size) -> Swing? {
     }
   }
 
-  claim if result is some(swing) { swing.square.has(swing.x, swing.y) }
-  claim if result is some(Swing { square, .. }) {
-    -10_000 <= min(square.left, square.top) and max(square.right, square.bottom) <= 10_000
+  claim if result is some(swing) { swing.square.has(swing.x, swing.y) and is_nearby(swing) }
+  claim if result is some(swing) {
+    swing.foot < swing.head and every z: Int {
+      is_level_with(home, home.doors[index], z) == (swing.foot <= z < swing.head)
+    }
   }
 
   door = home.doors[index]
@@ -74,21 +86,37 @@ pub fn in_way_of_door(home: Home, index: Size) -> Cause? {
   claim if result is some(part) { stops_door(home, home.doors[index], part) }
 
   swing = try swing_of(home, index)
+  spec door = home.doors[index]
   for i, obstacle in home.obstacles {
+    invariant every k in 0..i { not stops_door(home, door, :obstacle(k)) }
+
     if obstacle.rect().overlaps(swing.square)
         and swing.first_hit(pieces_of_obstacle(home, i)) is some(part) {
       return part
     }
   }
 
-  // Most doors swing within one room, which spares working out every doorway for each of them.
-  if not home.rooms.any(room => room.rect().joined(swing.square) == room.rect()) {
-    for wall in swing.square.without(floors(home)) {
-      if swing.meets(wall) { return :wall }
+  if swing.meets_a_wall(home) {
+    prove every x: Int {
+      every y: Int {
+        if covers(swing, x, y) and not is_floor(home, x, y) { stops_door(home, door, :wall) }
+      }
+    } by {
+      spec cube = Cube { x, y, z: swing.foot }
+      prove is_in_swing(home, door, cube.x, cube.y)
+        and is_level_with(home, door, cube.z)
+        and is_fixed_in(home, :wall, cube)
     }
+
+    return :wall
   }
 
+  prove not stops_door(home, door, :wall)
   for i, room in home.rooms {
+    invariant every k in 0..i {
+      not stops_door(home, door, :floor(k)) and not stops_door(home, door, :ceiling(k))
+    }
+
     if room.rect().overlaps(swing.square)
         and swing.first_hit(floor_and_ceiling(home, i)) is some(part) {
       return part
@@ -96,20 +124,47 @@ pub fn in_way_of_door(home: Home, index: Size) -> Cause? {
   }
 
   for i, _ in home.doors {
+    invariant every k in 0..i {
+      not stops_door(home, door, :threshold(k)) and not stops_door(home, door, :lintel(k))
+    }
+
     if opening_near(home, i, swing.square) is some(opening)
         and swing.first_hit(threshold_and_lintel(home, opening)) is some(part) {
       return part
     }
   }
 
+  prove every part: Cause { not stops_door(home, door, part) }
   none
 }
 
+fn Swing.meets_a_wall(self, home: Home) -> Bool {
+  proved require @square.has(@x, @y)
+  claim result == any x: Int {
+    any y: Int { covers(self, x, y) and not is_floor(home, x, y) }
+  }
+
+  // Most doors swing within one room, which spares working out every doorway for each of them.
+  if home.rooms.any(room => room.rect().joined(@square) == room.rect()) { return false }
+  @square.without(floors(home)).any(wall => @meets(wall))
+}
+
 fn Swing.first_hit(self, blocks: [Block]) -> Cause? {
+  proved require @square.has(@x, @y) and is_nearby(self)
+  claim match result {
+    some(part) => any cube: Cube { sweeps(self, cube) and is_blocked(blocks, part, cube) }
+    none => every part: Cause {
+      every cube: Cube { not (sweeps(self, cube) and is_blocked(blocks, part, cube)) }
+    }
+  }
+
   blocks.first_where(block => @hits(block.cuboid))?.cause
 }
 
 fn Swing.hits(self, cuboid: Cuboid) -> Bool {
+  proved require @square.has(@x, @y) and is_nearby(self)
+  claim result == any cube: Cube { sweeps(self, cube) and holds_cube(cuboid, cube) }
+
   Cuboid { low, high } = cuboid
   rect = Rect {
     left: low.x.ceil_div(mm_per_cm),
@@ -118,5 +173,22 @@ fn Swing.hits(self, cuboid: Cuboid) -> Bool {
     bottom: high.y.floor_div(mm_per_cm),
   }
 
-  max(low.z.ceil_div(mm_per_cm), @foot) < min(high.z.floor_div(mm_per_cm), @head) and @meets(rect)
+  (from, to) = (low.z.ceil_div(mm_per_cm), high.z.floor_div(mm_per_cm))
+  prove every cube: Cube {
+    holds_cube(cuboid, cube) == (rect.has(cube.x, cube.y) and from <= cube.z < to)
+  }
+
+  if max(from, @foot) >= min(to, @head) { return false }
+  prove every x: Int {
+    every y: Int {
+      if rect.has(x, y) and covers(self, x, y) {
+        any cube: Cube { sweeps(self, cube) and holds_cube(cuboid, cube) }
+      }
+    }
+  } by {
+    spec cube = Cube { x, y, z: max(from, @foot) }
+    prove sweeps(self, cube) and holds_cube(cuboid, cube)
+  }
+
+  @meets(rect)
 }
