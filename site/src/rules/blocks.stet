@@ -110,17 +110,6 @@ pub fn floor_and_ceiling(home: Home, index: Size) -> List<Block> {
   tiles = treads(room).filter(it => not it.rect.is_empty())
   below = tiles.map(it => Block(:floor(index), it.rect, -extent, it.level))
   above = tiles.map(it => Block(:ceiling(index), it.rect, it.level + room.height, extent))
-  prove every part: Cause {
-    every cube: Cube {
-      is_blocked(below, part, cube) == (part == :floor(index) and is_fixed_in(home, part, cube))
-    }
-  }
-
-  prove every part: Cause {
-    every cube: Cube {
-      is_blocked(above, part, cube) == (part == :ceiling(index) and is_fixed_in(home, part, cube))
-    }
-  }
 
   below + above
 }

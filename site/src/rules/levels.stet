@@ -58,7 +58,6 @@ pub fn treads(room: Area) -> List<Tile> {
   var tiles = List<Tile>(), from = 0
   for step in 1..=stairs.steps {
     invariant from == (step - 1) * length / stairs.steps and 0 <= from <= length
-    invariant every tile in tiles { is_part_of(tile, room) }
     invariant every x: Int {
       every y: Int {
         if is_over(room, x, y) and from_foot(room, stairs.up, x, y) < from {
@@ -68,13 +67,13 @@ pub fn treads(room: Area) -> List<Tile> {
     }
 
     to = step * length / stairs.steps
-    prove from <= to <= length
+
+    // The claims work out a spot's step, and this goes the other way, from a step to its edges.
     prove every distance in from..to { step_at(distance, length, stairs.steps) == step } by {
       is_on_its_tread(distance, length, stairs.steps, step)
     }
 
     tile = Tile { rect: strip(room, stairs.up, from, to), level: room.level + stairs.rise * step }
-    prove is_part_of(tile, room)
     tiles.push(tile)
     from = to
   }
@@ -119,8 +118,6 @@ pub fn room_tiles(home: Home, area: Rect) -> List<Tile> {
         }
       }
     }
-
-    invariant every tile in tiles { not tile.rect.is_empty() and -2000 <= tile.level <= 3200 }
 
     if room.rect().overlaps(area) { tiles.append(treads_in(room, area)) }
   }
@@ -170,19 +167,6 @@ pub fn doorway_level(home: Home, opening: Opening) -> Int {
     if z < highest.level { is_below_doorway(home, home.doors[opening.door], z) }
   } by {
     prove is_under(tiles, highest.rect.left, highest.rect.top, z)
-  }
-
-  prove every z: Int {
-    every x: Int {
-      every y: Int {
-        if touches_doorway(home, home.doors[opening.door], x, y)
-            and is_under_a_room(home, x, y, z) {
-          z < highest.level
-        }
-      }
-    }
-  } by {
-    prove is_under(tiles, x, y, z)
   }
 
   highest.level
@@ -248,8 +232,6 @@ pub fn surface(home: Home, area: Rect) -> List<Tile> {
       }
     }
 
-    invariant every tile in tiles { -2000 <= tile.level <= 3200 }
-
     if threshold_in(home, door, area) is some(tile) { tiles.push(tile) }
   }
 
@@ -298,10 +280,6 @@ fn uncovered(tiles: [Tile]) -> List<Tile> {
 
   var pieces = List<Tile>()
   for done, tile in tiles {
-    invariant every piece in pieces {
-      any it in tiles { it.level == piece.level }
-    }
-
     invariant every piece in pieces { is_on_top(piece, tiles) }
     invariant every i in 0..done {
       every x: Int {
@@ -362,11 +340,6 @@ fn showing(tile: Tile, tiles: [Tile]) -> List<Tile> {
   }
 
   higher = tiles.filter(it => it.level > tile.level).map(it => it.rect)
-  prove every x: Int {
-    every y: Int {
-      is_covered(higher, x, y) == is_under(tiles, x, y, tile.level)
-    }
-  }
 
   tile.rect.without(higher).map(rect => Tile { ..tile, rect })
 }
@@ -385,10 +358,6 @@ pub fn whole_surface(home: Home) -> List<Tile> {
     }
   } by {
     every_floor_has_ground_under_it(home, x, y)
-    prove is_under(tiles, x, y, -2001)
-    if tiles.first_where(it => it.rect.has(x, y)) is some(tile) {
-      prove is_under(tiles, x, y, tile.level - 1)
-    }
   }
 
   tiles

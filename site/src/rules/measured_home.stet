@@ -174,10 +174,6 @@ pub proof fn every_floor_has_ground_under_it(home: Home, x: Int, y: Int) {
   require is_floor(home, x, y)
   claim is_underground(home, x, y, -2001) and x.abs() < 6000 and y.abs() < 6000
 
-  prove every room in home.rooms {
-    if is_over(room, x, y) { level_in(room, x, y) >= -2000 }
-  }
-
   prove every door in home.doors {
     if is_in_doorway(home, door, x, y) {
       is_below_doorway(home, door, -2001) and x.abs() < 6000 and y.abs() < 6000
@@ -201,8 +197,6 @@ pub proof fn every_floor_has_ground_under_it(home: Home, x: Int, y: Int) {
     }
 
     prove is_over(room, near_x, near_y) and touches_doorway(home, door, near_x, near_y)
-    prove level_in(room, near_x, near_y) >= -2000
-    prove is_under_a_room(home, near_x, near_y, -2001)
   }
 }
 

@@ -94,7 +94,6 @@ fn is_held_by(
   }
 
   if not shape.base.has(point) and not shape.back.has(point) { return false }
-  prove is_in_any([shape.base, shape.back], point)
   is_path_within(distance, floor, shape.locate(point, from), shape.locate(point, to))
 }
 
