@@ -13,6 +13,9 @@ import ./barriers { Barrier, Run, barrier_of, hair, nearest_of }
 import ./shadows { Shadow, axes_for, piece_shadows }
 import ./space { Space }
 
+// A stretch of a row that's this many centimeters long gets a list of just its own limits.
+const worth_sifting = 16
+
 // A level that slopes across the plan.
 data Slope { at_origin: F64, per_x: F64, per_y: F64 }
 
@@ -121,6 +124,10 @@ pub fn carried(hold: Track, places: Rect, level: Int) -> Track {
 // The stretch of some rows that a limit applies to.
 data Slice { limit: read Limit, left: F64, right: F64 }
 
+fn Slice.meets(self, places: Rect) -> Bool {
+  @left <= F64(places.right) and @right >= F64(places.left)
+}
+
 // These are the rows and positions of `places`, edges included.
 fn Heights.slices(self, places: Rect) -> List<Slice> {
   var slices = List<Slice>()
@@ -148,7 +155,7 @@ fn Heights.survey(self, slices: [Slice], places: Rect) -> Finding {
   // the other two, upside down.
   var under = F64(@lowest) - 0.5, under_all = under, over = -F64(extent), over_all = over
   for slice in slices {
-    if slice.left > last or slice.right < first { continue }
+    if not slice.meets(places) { continue }
     limit = slice.limit
     known = if limit.is_overhead { over_all } else { under_all }
     var most = F64.infinity(), least = F64.infinity()
@@ -219,8 +226,16 @@ fn Heights.divide(self, slices: [Slice], places: Rect, edit runs: List<Run>) {
     :mixed => if left < right {
       // The halves share a position, unless they're just two that the sofa can't go between.
       middle = left + (right - left) / 2
-      @divide(slices, Rect { ..places, right: middle }, edit runs)
-      @divide(slices, Rect { ..places, left: max(middle, left + 1) }, edit runs)
+      for half in [
+        Rect { ..places, right: middle },
+        Rect { ..places, left: max(middle, left + 1) },
+      ] {
+        if half.width() < worth_sifting {
+          @divide(slices, half, edit runs)
+        } else {
+          @divide(slices.filter(it => it.meets(half)), half, edit runs)
+        }
+      }
     }
   }
 }
