@@ -1,6 +1,7 @@
 // Where the sofa can be set down in a room.
 import ../rules/home { Home }
 import ../rules/pose { Attitude, Pose, full_turn, quarter_turn }
+import ../rules/reach { is_set_down }
 import ../rules/rect { Rect }
 import ../rules/sofa { Shape }
 import ./barriers { Run, barriers_in, free_runs }
@@ -59,6 +60,7 @@ pub fn resting_levels(home: Home, index: Size) -> List<Int> {
 pub fn starting_poses(home: Home, shape: Shape) -> List<Pose> {
   for level in resting_levels(home, home.start) {
     poses = square_poses(Space.on_level(home, shape, [], level), home.rooms[home.start].rect())
+      .filter(pose => is_set_down(home, pose))
     if not poses.is_empty() { return poses }
   }
 
