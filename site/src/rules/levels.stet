@@ -1,11 +1,11 @@
 // How high the floor is, all over a home.
 import ./blocks { world }
-import ./home { Area, Door, Home, Opening, Stairs, is_cut_right, thickest_wall }
+import ./home { Area, Home, Opening, is_cut_right, thickest_wall }
 import ./measured_home {
   every_floor_has_ground_under_it, from_foot, touches_doorway, is_below_doorway, is_floor,
   is_in_doorway, is_over, is_under_a_room, is_underground, level_in, is_on_its_tread, step_at,
 }
-import ./rect { Rect, Side, is_covered }
+import ./rect { Rect, Side }
 
 // A level piece of floor, such as a room's, a doorway's or one tread.
 pub data Tile { rect: Rect, level: Int }

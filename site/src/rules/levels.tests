@@ -1,5 +1,5 @@
 import ./fixtures { two_rooms }
-import ./rect { Side }
+import ./home { Stairs }
 
 fn flight(up: Side, steps: Int = 3) -> Area {
   stairs = Stairs { up, steps, rise: 18 }

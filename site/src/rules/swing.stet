@@ -3,11 +3,11 @@ import ./blocks {
   Block, Cause, floor_and_ceiling, floors, holds_cube, is_blocked, mm_per_cm, pieces_of_obstacle,
   threshold_and_lintel,
 }
-import ./home { Door, Home }
+import ./home { Home }
 import ./levels { doorway_level, opening_near }
 import ./measured_home {
-  Cube, cannot_open, is_fixed_in, is_floor, is_over, is_in_doorway, is_in_quarter_circle,
-  is_in_swing, is_level_with, stops_door,
+  Cube, cannot_open, is_fixed_in, is_floor, is_in_quarter_circle, is_in_swing, is_level_with,
+  stops_door,
 }
 import ./rect { Rect }
 import ./solid { Cuboid }
