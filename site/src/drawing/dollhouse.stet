@@ -17,7 +17,8 @@ pub fn home_bricks(home: Home, doors_off: [Size], camera: Frame) -> List<Brick> 
   (floor, ground) = (whole_surface(home), ground_level(home))
   var rooms = Map<Int, List<Rect>>()
   for tread in home.rooms.flat_map(treads) { rooms.get_or_insert(tread.level, []).push(tread.rect) }
-  var bricks = walls_of(home).map(wall => {
+  walls = walls_of(home)
+  var bricks = walls.map(wall => {
     foot = foot_of(Tile { rect: wall.rect, level: wall.level }, floor, ground)
     if blocks_the_view(rooms, wall, camera) {
       Brick(:cutaway, column(wall.rect, foot, wall.level + cut_height))
@@ -35,7 +36,15 @@ pub fn home_bricks(home: Home, doors_off: [Size], camera: Frame) -> List<Brick> 
 
   for opening in home.openings() {
     level = doorway_level(home, opening)
-    bricks.append(door_frame(home, opening, level))
+
+    // A frame stands on the stump of its wall, which may have been put up for the lower room.
+    stump = if level == ground {
+      level
+    } else {
+      walls.first_where(it => it.rect.adjoins(opening.rect))?.level else level
+    }
+
+    bricks.append(door_frame(home, opening, level, stump + cut_height))
     if home.leaf(opening.door) is some(leaf) and not doors_off.has(opening.door) {
       bricks.push(Brick(:door, column(leaf, level, level + home.doors[opening.door].height)))
     }
@@ -97,11 +106,11 @@ fn blocks_the_view(rooms: Map<Int, List<Rect>>, wall: Wall, camera: Frame) -> Bo
   false
 }
 
-fn door_frame(home: Home, opening: Opening, level: Int) -> List<Brick> {
+fn door_frame(home: Home, opening: Opening, level: Int, stump_top: Int) -> List<Brick> {
   (side, height) = (home.doors[opening.door].side, level + home.doors[opening.door].height)
   (from, to) = opening.rect.span(side)
   through = (opening.rect.edge(side), opening.rect.edge(side.opposite()))
-  foot = min(level + cut_height, height)
+  foot = min(stump_top, height)
   parts = [
     column(Rect.on_wall(side, (from - trim_width, from), through), foot, height),
     column(Rect.on_wall(side, (to, to + trim_width), through), foot, height),

@@ -31,3 +31,10 @@ test "a door hangs from its doorway's floor, above a lower room" {
   expect levels_of(home, :start, 100, 100) == [(-6, 0)]
   expect ground_level(home) == -37 and ground_floors(home).map(it => it.0) == [some(1)]
 }
+
+test "a door's frame stands on its wall, whichever room is the lower" {
+  var home = HomeExample.two_rooms.home()
+  lower = each(0, 1)
+  home.rooms[lower].level = -40
+  expect levels_of(home, :trim, 305, 197) == [(if lower == 0 { -18 } else { 22 }, 203), (203, 208)]
+}
