@@ -62,8 +62,13 @@ fn Model.follow(edit self, tab: BrowserTab, step: Step) {
     }
     :steer => {
       @go_to(tab, "By hand")
-      tab.click("Left")
-      if @typed is none { @steered = @sizes }
+      expect tab.is_disabled("Left") == (@typed is not none)
+      if @typed is none {
+        tab.click("Left")
+        @steered = @sizes
+      } else {
+        tab.press_in(css("#strip"), "left")
+      }
     }
     :undo => if not @history.is_empty() {
       tab.click("Undo")
