@@ -1,5 +1,5 @@
 import random
-import ../search/plain_model { Air, height_held }
+import ../search/plain_model { Air, height_held, stays_in_reach }
 import ./blocks { blocks_of }
 import ./drawn { drawn_attitude, drawn_house, drawn_sofa }
 import ./fixtures { loveseat, two_rooms, with_legs }
@@ -76,4 +76,13 @@ test "the plain model agrees on what's in reach, in any house" (seed: u32) {
     if height < 99.8 { expect is_within(arms_reach, floor, shape, pose, pose) }
     if height > 134.0 { expect not is_within(arms_reach, floor, shape, pose, pose) }
   }
+}
+
+test "a tilted sofa is reached where its underside passes the edge of a higher floor" {
+  var home = two_rooms(110, ceiling: 400)
+  home.rooms[1].level = 36
+  pose = Pose { x: 290, y: 85, z: 128, attitude: Attitude { tip: 9 } }
+  expect can_reach(home, pose) and stays_in_reach(home, loveseat, :on, [pose])
+  expect not can_reach(home, pose.raised(3))
+  expect not stays_in_reach(home, loveseat, :on, [pose.raised(3)])
 }

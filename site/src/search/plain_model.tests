@@ -6,8 +6,9 @@ import ../rules/sofa { Legs, Sofa }
 
 pub type Spot = (F64, F64, F64)
 
-// Points on the sofa in centimeters from its middle, most closely spaced along its edges.
-fn skin(sofa: Sofa, legs: Legs) -> List<Spot> {
+// Points on the sofa in centimeters from its middle, most closely spaced along its edges. A fine
+// skin has one about every centimeter.
+fn skin(sofa: Sofa, legs: Legs, is_fine: Bool = false) -> List<Spot> {
   (length, depth) = (F64(sofa.length), F64(sofa.depth))
   height = F64(if legs == :on { sofa.height } else { sofa.height_without_legs })
   (arm, back) = (height - F64(sofa.height - sofa.arm_height), F64(sofa.back_thickness))
@@ -15,10 +16,11 @@ fn skin(sofa: Sofa, legs: Legs) -> List<Spot> {
   var spots = List<Spot>()
   for i, (y, z) in profile {
     (next_y, next_z) = profile[(i + 1) % 6]
-    for across in 0..8 {
-      slices = if across == 0 { 40 } else { 4 }
+    strips = if is_fine { max(sofa.depth, sofa.height) } else { 8 }
+    for across in 0..strips {
+      slices = if is_fine { Int(sofa.length) } else if across == 0 { 40 } else { 4 }
       for slice in 0..=slices {
-        share = F64(across) / 8.0
+        share = F64(across) / F64(strips)
         spots.push(
           (
             length * (F64(slice) / F64(slices) - 0.5),
@@ -268,21 +270,39 @@ pub fn is_in_room(room: Area, sofa: Sofa, legs: Legs, pose: Pose) -> Bool {
   skin_during(sofa, legs, pose, pose, 0.0).all(spot => Patch.of(room).is_under(spot))
 }
 
-// The least height of any of the sofa's skin above the floor or step below it.
+// The least height of any of the sofa's skin above the floor or step below it. The skin is drawn in
+// by a hair, since a sofa that only touches the side of a step isn't over it.
 pub fn height_held(air: Air, sofa: Sofa, legs: Legs, from: Pose, to: Pose, share: F64) -> F64 {
   var least = F64.infinity()
-  for spot in skin_during(sofa, legs, from, to, share) {
-    least = min(least, air.height_of(spot) else least)
-  }
+  inner = skin(sofa, legs).map(((x, y, z)) => (x * 0.999999, y * 0.999999, z * 0.999999))
+  for spot in carried(inner, from, to, share) { least = min(least, air.height_of(spot) else least) }
 
   least
+}
+
+// The nearest part may be at the edge of a higher floor, between two points of the skin. So this
+// looks for a point of a fine skin that's within a centimeter of being in reach from there.
+fn is_reached_at_an_edge(air: Air, spots: [Spot]) -> Bool {
+  spots.any(((x, y, z)) => {
+    own = air.height_of((x, y, z)) else F64.infinity()
+    [(1.0, 1.0), (1.0, -1.0), (-1.0, 1.0), (-1.0, -1.0)].any(((east, south)) => {
+      air.height_of((x + east, y + south, z)) is some(height) and height < min(own, 101.0)
+    })
+  })
 }
 
 pub fn stays_in_reach(home: Home, sofa: Sofa, legs: Legs, poses: [Pose]) -> Bool {
   air = Air(home, [])
   for i, pose in poses {
     for share in [0.5, 1.0] {
-      if height_held(air, sofa, legs, poses[max(i - 1, 0)], pose, share) > 100.001 { return false }
+      from = poses[max(i - 1, 0)]
+      if height_held(air, sofa, legs, from, pose, share) > 100.001
+          and not is_reached_at_an_edge(
+            air,
+            carried(skin(sofa, legs, is_fine: true), from, pose, share),
+          ) {
+        return false
+      }
     }
   }
 
