@@ -17,7 +17,7 @@ It's written in Stet, whose pages are experimental, and has only been tried in C
 
 ## Open question
 
-- Should a room that's added at the foot of stairs be level with their first tread? The ticket says "level with the floor beside it". It now gets the stairs' own level, one rise below that tread, so that the flight keeps all of its steps.
+- Which way should a length be rounded? The ticket asks only for a whole number less than 1 cm away. The nearest could turn a sofa that doesn't fit into one that does, so it's rounded against the sofa, as "Typing a length" says. So a sofa of 210.1 becomes 211, and a doorway of 74.9 becomes 74.
 
 ## The rules that it keeps
 
@@ -86,11 +86,22 @@ That a good route is accepted is *only tested*, and so is the search's skill at 
 - The directions say to lift it once it leaves the floor, or its middle passes over a drop. Touching a tread on the way isn't setting it down.
 - Without **Lift it**, a search never has the sofa leave the floor or change level. With it, lifting is the last resort: it's tried only if there's no way along one level, even with the legs and doors off.
 
+## Typing a length
+
+This is for the sofa's six measurements, the three sizes of a room or an obstacle, and a doorway's width, height and wall thickness. A level, steps, their rise and a doorway's place along its wall take only whole numbers.
+
+- A number may be followed by cm, mm, m, in or ft, in capitals or not, with or without a space. With no unit it's centimeters. An inch is 2.54 cm.
+- `"` means in and `'` means ft, straight or curly. Inches may follow feet, as in `6' 8"`, and need their unit there too.
+- Only inches may have a fraction, as in `29 3/4 in` or `3/4 in`. It's written with a slash and is less than one, so `293/4 in`, which has lost its space, is refused.
+- A point or a comma before one or two digits is a decimal mark, in any language. More digits after one are refused, except that commas set off thousands in English.
+- A length has to be in the field's range as it's typed, before any rounding.
+- One that comes to whole centimeters is taken as exactly that. Any other is rounded against the sofa: up for the sofa, an obstacle and a wall's thickness, and down for a room and a doorway's width and height. The field then shows that number.
+
 ## Refused text
 
-- Text that isn't a whole number in its field's range is refused as it's typed. The field keeps it and is marked, with its range beside it. A wall thickness or a room's size that the plan has no room for is refused too, with that reason instead, and Enter tries it again.
+- Text that the field can't read, or that's outside its range, is refused as it's typed. The field keeps it and is marked, with its range beside it. A wall thickness or a room's size that the plan has no room for is refused too, with that reason instead, and Enter tries it again.
 - Meanwhile there's no search, steering, verdict or replay, and By hand's buttons are disabled. One refused field is named beside **Find a way in**, and the button leads to it.
-- A good number is taken at Enter, or on leaving the field. Until then, a verdict for the old number is hidden.
+- A good number is taken at Enter, or on leaving the field. Until then, a verdict for the old number is hidden, even if the text will be rounded to that number.
 - A refusal ends at a good value, at Escape in its field, or when its thing is removed or replaced by an example or a shared plan. One for steps or their rise also ends when she makes the stairs a room again. All end on Undo, Redo or a reload. Dragging the thing doesn't end one, and nor does another tab, unless it takes the thing away.
 - Refused text is never saved or shared, and isn't a step to undo.
 
