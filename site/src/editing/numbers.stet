@@ -1,13 +1,19 @@
 import unicode
 
-// Reads a whole number as someone might type it, in the digits of any script. A comma may set off
-// the thousands, but only in English, since many other languages have it as the decimal mark.
-pub fn whole_number(typed: Str, language: Str) -> Int? {
+// Trims the text, and puts 0 to 9 in place of the digits of any script.
+pub fn with_plain_digits(typed: Str) -> Text {
   var plain = ""
   for c in unicode.trim(typed).chars {
     if unicode.digit_value(c) is some(digit) { plain.add("{digit}") } else { plain.push_char(c) }
   }
 
+  plain
+}
+
+// Reads a whole number as someone might type it, in the digits of any script. A comma may set off
+// the thousands, but only in English, since many other languages have it as the decimal mark.
+pub fn whole_number(typed: Str, language: Str) -> Int? {
+  plain = with_plain_digits(typed)
   number = try plain.replace(",", "").to_int()
   is_grouped = language.starts_with("en") and plain == number.with_commas()
   if is_grouped or not plain.has(',') { number } else { none }
