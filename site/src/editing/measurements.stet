@@ -6,6 +6,8 @@ import ../rules/sofa { largest_measure }
 import ../state/project { Project }
 import ./harms { Growth, is_harmless, is_true_of, opens_no_wall, thins_no_other_wall }
 import ./items { Item }
+import ./lengths { Bounds, excess, written_length }
+import ./numbers { whole_number }
 import ./remeasure { Thickness, remeasured, wall_thickness, with_wall_thickness }
 
 pub table SofaPart    | label: Str {
@@ -96,8 +98,73 @@ pub fn Measurement.range(self) -> (Int, Int) {
   }
 }
 
+type Rounding = up | down
+
+// A length is rounded against the sofa, since the nearest centimeter could make a way where there
+// isn't one. This is none for a field that takes only whole numbers.
+fn Measurement.rounding(self) -> Rounding? {
+  match self {
+    :sofa(_) | :obstacle(_, _) | :door(_, :wall) => :up
+    :room(_, _) | :door(_, :width | :height) => :down
+    :level(_) | :stairs(_, _) | :door(_, :offset) => none
+  }
+}
+
+pub fn Measurement.takes_units(self) -> Bool { @rounding() is not none }
+
+// The whole number that some text becomes.
+pub fn Measurement.number_in(self, text: Str, language: Str) -> Int? {
+  claim if self is :level(_) | :stairs(_, _) | :door(_, :offset) {
+    result == whole_number(text, language)
+  } else {
+    (result is not none)
+      == (written_length(text, language) is some(length)
+        and excess(length, @range().0) >= 0
+        and excess(length, @range().1) <= 0)
+  }
+
+  // It's less than 1 cm from what was typed, and is just that if it came to whole centimeters.
+  claim if @takes_units()
+      and result is some(number)
+      and written_length(text, language) is some(length) {
+    excess(length, number - 1) > 0
+      and excess(length, number + 1) < 0
+      and @range().0 <= number <= @range().1
+      and every whole: Int {
+        if excess(length, whole) == 0 { number == whole }
+      }
+  }
+
+  // Nothing solid is ever smaller than she said, and no space is larger.
+  claim if result is some(number) and written_length(text, language) is some(length) {
+    (if self is :sofa(_) | :obstacle(_, _) | :door(_, :wall) { excess(length, number) <= 0 })
+      and (if self is :room(_, _) | :door(_, :width | :height) { excess(length, number) >= 0 })
+  }
+
+  rounding = @rounding() else return whole_number(text, language)
+  bounds = (try written_length(text, language)).centimeters()
+  (least, most) = @range()
+  if bounds.below < least or bounds.above > most { return none }
+  if rounding == :up { bounds.above } else { bounds.below }
+}
+
+// Whether some text is that number, with no rounding.
+pub fn Measurement.reads_as(self, text: Str, language: Str, number: Int) -> Bool {
+  claim result
+    == if @takes_units() {
+      written_length(text, language) is some(length) and excess(length, number) == 0
+    } else {
+      whole_number(text, language) == number
+    }
+
+  if not @takes_units() { return whole_number(text, language) == number }
+  written_length(text, language)?.centimeters() == Bounds { below: number, above: number }
+}
+
 pub fn Measurement.explain(self, objection: Objection) -> Text {
   match objection {
+    :not_in_range if @takes_units() =>
+      "Enter a length from {@range().0} to {@range().1} cm, such as 60, 60.5 or 24 in."
     :not_in_range => "Enter a whole number from {@range().0} to {@range().1}."
     :no_wall => "Give this doorway a room on both sides first."
     :no_stairs => "Make this room stairs first."

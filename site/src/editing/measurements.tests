@@ -28,7 +28,34 @@ test "each kind of measurement takes the ends of its range, and nothing beyond t
     expect measurement.set_to(number, before) fails Objection.not_in_range
   }
 
-  expect measurement.explain(:not_in_range) == "Enter a whole number from {least} to {most}."
+  expect measurement.explain(:not_in_range)
+    == if measurement is :level(_) | :stairs(_, _) | :door(_, :offset) {
+      "Enter a whole number from {least} to {most}."
+    } else {
+      "Enter a length from {least} to {most} cm, such as 60, 60.5 or 24 in."
+    }
+}
+
+test "a length is rounded against the sofa, even if the other way is nearer" {
+  text = each("60.01", "60.5", "60.99", "24 in")
+  solids = SofaPart.all.map(it => Measurement.sofa(it))
+    + AreaPart.all.map(it => Measurement.obstacle(0, it))
+    + [:door(0, :wall)]
+  spaces = AreaPart.all.map(it => Measurement.room(0, it)) + [:door(0, :width), :door(0, :height)]
+  for solid in solids { expect solid.number_in(text, "en") == 61 }
+  for space in spaces { expect space.number_in(text, "en") == 60 }
+}
+
+test "a length has to be in range before it's rounded" {
+  (measurement, most) = each(
+    (Measurement.sofa(:length), 400),
+    (Measurement.room(0, :width), 2000),
+    (Measurement.door(0, :wall), 80),
+  )
+
+  expect measurement.number_in("10 mm", "en") == 1
+  expect measurement.number_in("{most * 10} mm", "en") == most
+  expect measurement.number_in(each("9.99 mm", "{most * 10}.01 mm"), "en") is none
 }
 
 test "a wall isn't thickened if it's missing, or the rooms behind it can't move" {

@@ -2,7 +2,6 @@
 import ../state/project { Project }
 import ./items { Item }
 import ./measurements { Measurement, Objection }
-import ./numbers { whole_number }
 
 // A good number waits until it's entered, since the 2 and the 26 on the way to 260 would each move
 // rooms and be a step to undo.
@@ -10,25 +9,30 @@ pub type Reading = waiting(Int) | refused(Objection)
 pub data Entry { measurement: Measurement, text: Text, language: Text, reading: Reading }
 
 pub type Typing { pub readonly entries: List<Entry> = [] }
-  // A number that's waiting is the one that was typed.
+  // A number that's waiting is the one that its text becomes.
   claim every entry in @entries {
-    if entry.reading is :waiting(number) { whole_number(entry.text, entry.language) == number }
+    if entry.reading is :waiting(number) { entry.measurement.number_in(entry.text, entry.language) == number }
   }
 
 pub fn Typing.new() -> Typing { Typing {} }
 
-// No field is refused, and the text in each one reads as the number that's in use.
+// No field is refused, and the text in each one reads as the number that's in use, unrounded.
 pub spec fn says_the_same(typing: Typing, current: Project) -> Bool {
   every entry in typing.entries {
     entry.reading is not :refused(_)
-      and whole_number(entry.text, entry.language) == entry.measurement.amount(current)
+      and entry.measurement.amount(current) is some(number)
+      and entry.measurement.reads_as(entry.text, entry.language, number)
   }
 }
 
 pub fn Typing.agrees_with(self, current: Project) -> Bool {
   claim result == says_the_same(self, current)
 
-  @entries.all(it => it.reading is :waiting(number) and it.measurement.amount(current) == number)
+  @entries.all(it => {
+    it.reading is :waiting(_)
+      and it.measurement.amount(current) is some(number)
+      and it.measurement.reads_as(it.text, it.language, number)
+  })
 }
 
 pub fn Typing.entry(self, measurement: Measurement) -> Entry? {
@@ -52,16 +56,23 @@ pub fn Typing.type_in(
   claim every entry in @entries { entry.measurement != measurement or entry.text == text }
   claim every entry in old @entries { entry.measurement == measurement or @entries.has(entry) }
 
+  // Text that can't be read is always refused.
+  claim every entry in @entries {
+    if entry.measurement == measurement and measurement.number_in(text, language) is none {
+      entry.reading == :refused(:not_in_range)
+    }
+  }
+
   // A field refuses a number only for the reason that it can't be taken.
   claim every entry in @entries {
     if entry.measurement == measurement
         and entry.reading is :refused(objection)
-        and whole_number(text, language) is some(number) {
+        and measurement.number_in(text, language) is some(number) {
       measurement.set_to(number, current) fails objection
     }
   }
 
-  reading: Reading = match whole_number(text, language) {
+  reading: Reading = match measurement.number_in(text, language) {
     some(number) => if objection_to(measurement, number, current) is some(objection) {
       :refused(objection)
     } else {

@@ -5,10 +5,12 @@ import ../visits { find_a_way, open_with, save_from_another_tab, text_of }
 
 with test_tabs
 
-table Depth | text: Str {
-  shallow   | "90"
-  deep      | "95"
-  refused   | "90.5"
+table Depth | text: Str | becomes: Int? | is_exact: Bool {
+  shallow   | "90"      | 90            | true
+  deep      | "95"      | 95            | true
+  in_meters | "0.9 m"   | 90            | true
+  rounded   | "89.5"    | 90            | false
+  refused   | "90.555"  | none          | false
 }
 
 type Step = type_in(Depth) | enter | escape | look | search | steer | undo | change_elsewhere
@@ -19,14 +21,14 @@ data Sizes { sofa: Int = 90, door: Int = 92 }
 data Model {
   sizes: Sizes = Sizes {},
   history: List<Sizes> = [],
-  typed: Text? = none,
+  typed: Depth? = none,
   searched: Sizes? = none,
   steered: Sizes? = none,
   section: Text = "Route",
 }
 
 fn Model.take_number(edit self) {
-  number = @typed?.to_int() else return
+  number = @typed?.becomes else return
   @typed = none
   if number != @sizes.sofa { @history.push(@sizes) }
   @sizes.sofa = number
@@ -44,7 +46,7 @@ fn Model.follow(edit self, tab: BrowserTab, step: Step) {
   match step {
     :type_in(depth) => {
       tab.type("Depth", depth.text)
-      @typed = depth.text
+      @typed = depth
     }
     :enter => {
       tab.press_in("Depth", "enter")
@@ -86,7 +88,7 @@ fn Model.follow(edit self, tab: BrowserTab, step: Step) {
 
 fn Model.check(self, tab: BrowserTab) {
   in_use = "{@sizes.sofa}"
-  agrees = (@typed else in_use) == in_use
+  agrees = @typed.map(it => it.is_exact and it.becomes == @sizes.sofa) else true
   has_verdict = agrees and @searched == @sizes
   fits = has_verdict and @sizes.sofa < @sizes.door
   is_by_hand = @section == "By hand"
@@ -95,7 +97,7 @@ fn Model.check(self, tab: BrowserTab) {
   expect (tab.count(css(".timeline")) > 0) == (fits and not is_by_hand)
   expect tab.is_visible("It fits.") == (@section == "Route" and fits)
   expect tab.is_visible("No route was found.") == (@section == "Route" and has_verdict and not fits)
-  if @section == "Sofa" { expect tab.value("Depth") == (@typed else in_use) }
+  if @section == "Sofa" { expect tab.value("Depth") == (@typed?.text else in_use) }
 }
 
 const all_steps: List<Step> = Depth.all.map(it => Step.type_in(it))

@@ -25,6 +25,10 @@ fn shows_an_outcome(tab: BrowserTab) -> Bool {
 
 fn refusals(tab: BrowserTab) -> Text { text_of(tab, "label:has([aria-invalid=true]) .field-error") }
 
+fn length_from_1_to(most: Int) -> Text {
+  "Enter a length from 1 to {most} cm, such as 60, 60.5 or 24 in."
+}
+
 fn can_search(tab: BrowserTab) -> Bool {
   tab.click("Find a way in")
   has_started = tab.is_visible("Stop")
@@ -37,14 +41,14 @@ fn enter_for(tab: BrowserTab, thing: Str, field: Str, text: Str) {
   enter(tab, field, text)
 }
 
-test "half a centimeter gets no verdict, and one click searches once it's mended" {
+test "a length with three decimals gets no verdict, and one click searches once it's mended" {
   set_time_limit(120s)
   tab = open_first_page()
   open_fields(tab, "Sofa")
-  tab.type("Length", "260.5")
+  tab.type("Length", "260.555")
   find_a_way(tab)
   expect not shows_an_outcome(tab)
-  expect tab.value("Length") == "260.5" and tab.is_visible("Enter a whole number from 1 to 400.")
+  expect tab.value("Length") == "260.555" and tab.is_visible(length_from_1_to(400))
   tab.type("Length", "261")
   find_a_way(tab)
   expect text_of(tab, "#verdict") == "No route was found."
@@ -97,11 +101,21 @@ test "whatever is typed in any field, a route shows just while the field holds t
   for label in labels_shown(tab) {
     used = witness.value(label)
     too_low = if label == "Floor level" { "-2001" } else { "-1" }
-    for text in ["{used}.5", "{used},5", "{used} cm", "", too_low, "2001", "7"] {
+    is_length = label is not "Floor level" | "From top of Porch"
+    rounded = if thing is "Sofa" | "Chest" or label == "Wall thickness" { "8" } else { "7" }
+    for text in ["{used}.555", "{used} yd", "7.5", "7,5", "7 cm", "", too_low, "2001", "7"] {
+      taken: Str? = match text {
+        _ if key == "end" => none
+        "7" => "7"
+        "7 cm" if is_length => "7"
+        "7.5" | "7,5" if is_length => rounded
+        else => none
+      }
+
       tab.type(label, text)
       tab.press(key)
-      expect tab.value(label) == text and not shows_an_outcome(tab)
-      expect witness.value(label) == if text == "7" and key != "end" { "7" } else { used }
+      expect tab.value(label) == (taken else text) and not shows_an_outcome(tab)
+      expect witness.value(label) == (taken else used)
       tab.type(label, used)
       tab.press(key)
       expect witness.value(label) == used and shows_an_outcome(tab)
@@ -112,13 +126,13 @@ test "whatever is typed in any field, a route shows just while the field holds t
 test "bad text is refused in the same way, however the field is left" {
   tab = open_first_page()
   open_fields(tab, "Sofa")
-  text = each("260.5", "260,5", "260 cm", "401", "0", "")
+  text = each("260.555", "260,555", "260 yd", "401", "0", "")
   tab.type("Length", text)
   way = each("enter", "tab", "Route", "Find a way in")
   if way is "enter" | "tab" { tab.press(way) } else { tab.click(way) }
   expect text_of(tab, "#problem") == "Check “Length” for the sofa."
   expect not can_search(tab) and tab.is_focused("Length")
-  expect tab.value("Length") == text and refusals(tab) == "Enter a whole number from 1 to 400."
+  expect tab.value("Length") == text and refusals(tab) == length_from_1_to(400)
   expect not tab.screen().contains("valid")
 }
 
@@ -126,15 +140,15 @@ test "a door's refused width stops the search and steering from any section" {
   set_time_limit(120s)
   tab = open_first_page()
   open_fields(tab, "Living room door")
-  tab.type("Width in the frame", "74.5")
+  tab.type("Width in the frame", "74.555")
   for section in ["Route", "By hand"] {
     tab.click(section)
     expect text_of(tab, "#problem") == "Check “Width in the frame” for Living room door."
     expect not tab.is_visible(css("#progress")) and not can_search(tab)
   }
 
-  expect tab.value("Width in the frame") == "74.5"
-  expect refusals(tab) == "Enter a whole number from 1 to 2000."
+  expect tab.value("Width in the frame") == "74.555"
+  expect refusals(tab) == length_from_1_to(2000)
   tab.type("Width in the frame", "74")
   find_a_way(tab)
   expect text_of(tab, "#verdict") == "No route was found."
@@ -144,7 +158,7 @@ test "the sofa can't be steered during a refusal, and is back where it was after
   tab = open_with(two_rooms(100))
   tab.click("By hand")
   tab.click("Left")
-  enter_for(tab, "Sofa", "Depth", "90.5")
+  enter_for(tab, "Sofa", "Depth", "90.555")
   tab.click("By hand")
   expect tab.count(css("[role=tabpanel] button"))
     == tab.count(css("[role=tabpanel] button:disabled"))
@@ -165,8 +179,7 @@ test "each field gives its own range, and is named until it's mended" {
   tab = open_first_page()
   enter_for(tab, "Front door", "From top of Landing", "-1")
   enter(tab, "Wall thickness", "81")
-  expect refusals(tab)
-    == "Enter a whole number from 0 to 2000. | Enter a whole number from 1 to 80."
+  expect refusals(tab) == "Enter a whole number from 0 to 2000. | {length_from_1_to(80)}"
   expect text_of(tab, "#problem") == "Check “From top of Landing” for Front door."
   tab.type("From top of Landing", "131")
   expect text_of(tab, "#problem") == "Check “Wall thickness” for Front door."
@@ -175,9 +188,9 @@ test "each field gives its own range, and is named until it's mended" {
 test "one field is taken while another stays refused" {
   tab = open_first_page()
   open_fields(tab, "Sofa")
-  tab.type("Length", "260.5")
+  tab.type("Length", "260.555")
   tab.type("Depth", "90")
-  expect not can_search(tab) and tab.value("Length") == "260.5"
+  expect not can_search(tab) and tab.value("Length") == "260.555"
   expect text_of(tab, ".question").starts_with("Will a 210 × 90 × 84 cm sofa")
 }
 
@@ -187,7 +200,7 @@ test "Escape brings back the old number, with its verdict and replay" {
   find_a_way(tab)
   answer = "It fits. | A 210 × 92 × 84 cm sofa, from Landing to Living room."
   expect text_of(tab, "#verdict, #checked") == answer
-  enter_for(tab, "Hall", "Ceiling height", "200.5")
+  enter_for(tab, "Hall", "Ceiling height", "200.555")
   tab.click("Route")
   expect not shows_an_outcome(tab) and tab.count(css("#checked")) == 0
   tab.click("Home")
@@ -200,7 +213,7 @@ test "Escape brings back the old number, with its verdict and replay" {
 test "refused text isn't saved, and a reload ends it" {
   set_time_limit(120s)
   tab = open_first_page()
-  enter_for(tab, "Sofa", "Length", "215.5")
+  enter_for(tab, "Sofa", "Length", "215.555")
   expect tab.stored_keys(:local).is_empty() and tab.stored_keys(:session).is_empty()
   tab.reload()
   open_fields(tab, "Sofa")
@@ -214,7 +227,7 @@ test "refused text isn't saved, and a reload ends it" {
 test "a typical sofa ends the sofa's refusals, even if it's the one in use" {
   set_time_limit(120s)
   tab = open_first_page()
-  enter_for(tab, "Sofa", "Length", "215.5")
+  enter_for(tab, "Sofa", "Length", "215.555")
   (example, length) = each(("Loveseat", "155"), ("Three-seater", "210"))
   tab.click(example)
   expect tab.value("Length") == length and refusals(tab) == "" and can_search(tab)
@@ -223,11 +236,11 @@ test "a typical sofa ends the sofa's refusals, even if it's the one in use" {
 test "an example ends only the refusals of what it replaces" {
   set_time_limit(120s)
   tab = open_first_page()
-  enter_for(tab, "Bookcase", "Height", "110.5")
+  enter_for(tab, "Bookcase", "Height", "110.555")
   open_fields(tab, "Sofa")
   tab.click("Loveseat")
   expect text_of(tab, "#problem") == "Check “Height” for Bookcase."
-  enter(tab, "Length", "215.5")
+  enter(tab, "Length", "215.555")
   tab.click("Examples")
   tab.click(each("Apartment with a narrow hall", "Two empty rooms, to draw your own"))
   expect text_of(tab, "#problem") == "Check “Length” for the sofa."
@@ -240,13 +253,13 @@ test "a link leaves out refused text, and ends the refusals only if it's opened"
   tab = open_first_page()
   tab.click("Copy a link")
   link = tab.copied() else ""
-  enter_for(tab, "Hall", "Ceiling height", "200.5")
-  enter_for(tab, "Sofa", "Length", "215.5")
+  enter_for(tab, "Hall", "Ceiling height", "200.555")
+  enter_for(tab, "Sofa", "Length", "215.555")
   tab.click("Copy a link")
   expect tab.copied() == link
   enter(tab, "Depth", "90")
   tab.visit("/#{link.cut('#').1 else ""}")
-  (choice, length) = each(("Keep mine", "215.5"), ("Open it", "210"))
+  (choice, length) = each(("Keep mine", "215.555"), ("Open it", "210"))
   tab.click(choice)
   expect tab.value("Length") == length and can_search(tab) == (choice == "Open it")
 }
@@ -256,8 +269,8 @@ test "Undo and Redo end every refusal" {
   tab = open_first_page()
   enter_for(tab, "Sofa", "Length", "200")
   for (button, length) in [("Undo", "210"), ("Redo", "200")] {
-    enter_for(tab, "Hall", "Ceiling height", "200.5")
-    enter_for(tab, "Sofa", "Length", "215.5")
+    enter_for(tab, "Hall", "Ceiling height", "200.555")
+    enter_for(tab, "Sofa", "Length", "215.555")
     tab.click(button)
     expect tab.value("Length") == length and can_search(tab)
   }
@@ -274,7 +287,7 @@ test "a refusal ends when its thing is removed, or the room that it goes with" {
     ("Landing", "Ceiling height", "Landing"),
   )
 
-  enter_for(tab, thing, field, "110.5")
+  enter_for(tab, thing, field, "110.555")
   open_fields(tab, removed)
   tab.click("Remove from the plan")
   expect can_search(tab)
@@ -283,19 +296,19 @@ test "a refusal ends when its thing is removed, or the room that it goes with" {
 test "a refusal stays with its thing when an earlier one is removed, here or in another tab" {
   tab = open_first_page()
   (thing, field) = each(("Hall", "Ceiling height"), ("Living room door", "Width in the frame"))
-  enter_for(tab, thing, field, "74.5")
+  enter_for(tab, thing, field, "74.555")
   remover = if each(true, false) { tab } else { open_first_page() }
   open_fields(remover, "Landing")
   remover.click("Remove from the plan")
   expect text_of(tab, "#problem") == "Check “{field}” for {thing}."
-  expect not can_search(tab) and tab.value(field) == "74.5"
+  expect not can_search(tab) and tab.value(field) == "74.555"
 }
 
 test "another tab ends the refusals of just the things that it takes away" {
   set_time_limit(120s)
   (tab, other) = (open_first_page(), open_first_page())
-  enter_for(tab, "Bookcase", "Height", "110.5")
-  enter_for(tab, "Sofa", "Length", "215.5")
+  enter_for(tab, "Bookcase", "Height", "110.555")
+  enter_for(tab, "Sofa", "Length", "215.555")
   open_fields(tab, "Living room door")
   tab.type("From left of Hall", each("74.5", "74"))
   other.click("Examples")
@@ -308,9 +321,9 @@ test "another tab ends the refusals of just the things that it takes away" {
 test "a refused wall thickness stays in sight when its doorway leads nowhere" {
   set_time_limit(120s)
   tab = open_first_page()
-  enter_for(tab, "Front door", "Wall thickness", "12.5")
+  enter_for(tab, "Front door", "Wall thickness", "12.555")
   enter(tab, "Width in the frame", "104")
-  expect tab.value("Wall thickness") == "12.5"
+  expect tab.value("Wall thickness") == "12.555"
   enter(tab, "Wall thickness", "13")
   expect refusals(tab) == "Give this doorway a room on both sides first."
   tab.press("escape")

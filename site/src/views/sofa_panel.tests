@@ -34,7 +34,7 @@ test "measurements that disagree are explained, and stop the search until they'r
 
 test "text that isn't a measurement changes nothing" {
   tab = open_sofa()
-  enter(tab, "Length", each("", "0", "-5", "401", "2 m", "160.5"))
+  enter(tab, "Length", each("", "0", "-5", "401", "2 yd", "160.555"))
   expect tab.is_disabled("Undo")
 }
 
