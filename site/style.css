@@ -58,7 +58,7 @@
 .panel { grid-area: panel; display: grid; grid-template: auto minmax(0, 1fr) / minmax(0, 1fr); background: var(--background) }
 .panel [role=tablist] { margin: 0; padding: .25rem 1.25rem 0 }
 .panel [role=tab] { flex: 1 }
-.panel [role=tabpanel] { display: grid; grid-template-columns: minmax(0, 1fr); align-content: start; gap: 1.25rem; margin: 0; padding: 1.25rem; overflow-y: auto }
+.panel [role=tabpanel] { display: grid; grid-template-columns: minmax(0, 1fr); grid-auto-rows: max-content; align-content: start; gap: 1.25rem; margin: 0; padding: 1.25rem; overflow-y: auto }
 .panel section { display: grid; grid-template-columns: minmax(0, 1fr); gap: .55rem }
 .panel h3 { margin: 0; color: var(--muted-foreground); font: 600 .72rem var(--font-sans); letter-spacing: .07em; text-transform: uppercase }
 .panel .segmented { display: flex; width: 100% }

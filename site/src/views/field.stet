@@ -21,14 +21,18 @@ pub view Field(of: Measurement) {
 
   refusal_id: HtmlName = "refusal-{label.replace(" ", "-")}"
 
-  // A phone's keys for numbers may have no minus sign, so a level gets the keys for text.
+  // A phone's keys for numbers have no letters, quotes or slash, and may have no minus sign, so a
+  // length or a level gets the keys for text. Those mustn't "correct" a unit.
   <label>
     {label}
     <span class="entry">
       <span class="input">
         <input
           id={if entries.first_refused == of { some("refused") } else { none }}
-          inputmode={if of.range().0 < 0 { "text" } else { "numeric" }}
+          inputmode={if of.takes_units() or of.range().0 < 0 { "text" } else { "numeric" }}
+          autocapitalize="off"
+          autocorrect="off"
+          spellcheck="false"
           aria-label={label}
           aria-invalid={refusal is not none}
           aria-describedby={refusal.map(_ => refusal_id)}
@@ -50,4 +54,11 @@ pub view Field(of: Measurement) {
       }
     </span>
   </label>
+}
+
+pub view UnitsHint() {
+  <small id="units" class="whole">
+    "Type a size in cm, mm, m, in or ft, such as 2.1\u{a0}m, 29\u{a0}3/4\u{a0}in or 6'\u{a0}8\". "
+    "It’s rounded to a whole centimeter, on the safe side."
+  </small>
 }

@@ -384,6 +384,16 @@ test "a good number is taken when another tab's change closes its field" {
   expect text_of(tab, ".door-width") == "74" and can_search(tab)
 }
 
+test "a phone gets the keys for text wherever a unit can be typed, and both tabs say that it can" {
+  tab = open_with(furnished_rooms())
+  open_fields(tab, each("Sofa", "Porch", "Chest", "Den door"))
+  expect text_of(tab, "#units").starts_with("Type a size in cm, mm, m, in or ft, such as 2.1")
+  for label in labels_shown(tab) {
+    expect tab.attribute(label, "inputmode")
+      == if label == "From top of Porch" { "numeric" } else { "text" }
+  }
+}
+
 test "a comma sets off the thousands, but only in English" {
   set_time_limit(120s)
   tab = open_blank_tab()

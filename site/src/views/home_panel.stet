@@ -3,6 +3,7 @@ import ../editing/items { Item, all_items }
 import ../rules/home { Home }
 import ../state/editor
 import ../state/project
+import ./field { UnitsHint }
 import ./inspector { Inspector }
 
 pub view HomePanel() {
@@ -20,6 +21,7 @@ pub view HomePanel() {
     <small class="whole">
       "The sofa starts flat, so the first room has to hold it. Draw a large one for outdoors."
     </small>
+    <UnitsHint/>
   </div>
   <ul id="items" tabindex="-1">
     for item in all_items(project.home) key item.id() { <Row item={item} home={project.home}/> }

@@ -1,7 +1,7 @@
 import ../editing/measurements { SofaPart }
 import ../rules/examples { SofaExample }
 import ../state/project
-import ./field { Field }
+import ./field { Field, UnitsHint }
 import ./sofa_diagram { SofaDiagram }
 
 pub view SofaPanel() {
@@ -16,6 +16,7 @@ pub view SofaPanel() {
   </div>
   <div class="fields">
     for part in SofaPart.all { <Field of={:sofa(part)}/> }
+    <UnitsHint/>
   </div>
   if sofa.problem() is some(problem) {
     <p class="alert danger" role="alert">{problem}</p>

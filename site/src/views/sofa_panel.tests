@@ -1,4 +1,4 @@
-import test_tabs { BrowserTab }
+import test_tabs { BrowserTab, css }
 import ../rules/fixtures { two_rooms }
 import ../visits { drawn_sofa, enter, find_a_way, open_with, text_of }
 
@@ -43,4 +43,11 @@ test "a length that's typed but not yet entered is the one that's searched for" 
   tab.type("Length", "400")
   find_a_way(tab)
   expect text_of(tab, "#verdict") == "No route was found."
+}
+
+test "in a short window, the diagram doesn't run under the words below it" {
+  tab = open_sofa()
+  tab.resize(1400, 700)
+  diagram = tab.bounding_box(css("[role=tabpanel] > svg"))
+  expect diagram.y + diagram.height <= tab.bounding_box(css("[role=tabpanel] > small")).y
 }
