@@ -96,3 +96,27 @@ test "so are feet, inches and a fraction" (feet: u16, inches: u8, over: u8, more
   expect written_length(text, "en")
     == Written { feet, number: u32(inches) * 100, unit: :inch, fraction }
 }
+
+table Piece | text: Str {
+  zero      | "0"
+  digit     | "8"
+  digits    | "125"
+  huge      | "4611686018427387904"
+  point     | "."
+  comma     | ","
+  slash     | "/"
+  space     | " "
+  meters    | "m"
+  feet      | "’"
+  inches    | "in"
+}
+
+test "no jumble of a length's pieces is a panic, or is read with a minus sign in it" (
+  pieces: List<Piece>,
+  at: u8,
+) {
+  var texts = pieces.map(it => it.text)
+  if bounds_of(texts.join(""), "en") is some((below, above)) { expect 0 <= below <= above }
+  texts.insert(Int(at) % (texts.size + 1), "-")
+  expect written_length(texts.join(""), "en") is none
+}
