@@ -3,7 +3,7 @@
 A web page that looks for a way to slide, turn, upend and lift a sofa through your doors, hallways and stairs, before you pay for it. It needs no server, and keeps your measurements in the browser.
 
 1. In **Home**, draw rooms, doorways and obstacles, and type their sizes, heights and levels. Rooms that touch are one open space, which is how to draw a bend in a hall. Any room can be made stairs.
-2. In **Sofa**, enter its measurements, with and without legs.
+2. In **Sofa**, enter its measurements, with and without legs. Here and in **Home**, a size can be typed as the shop or the tape gives it, such as `2.1 m`, `83"` or `29 3/4 in`.
 3. Press **Find a way in**, or steer it through yourself in **By hand**, by dragging or with the keys.
 
 The answer is a replay, in 3D and on the plan, with the sofa that was checked, directions, the tightest moment, and what to take off first. The link button shares the home and the sofa. A link or an example asks before it replaces a home of your own.
@@ -55,10 +55,15 @@ It's written in Stet, whose pages are experimental, and has only been tried in C
 
 **No verdict or route shows for other measurements, or while a field holds something other than the number in use.**
 
-- *Proved:* the page can only get a verdict, an answer or a steered route (outcomes/) by giving the measurements and the text that's been typed. It gets one just when it's about that home and sofa, no text is refused, and all of it reads as the numbers in use. Typing keeps the new text, and every other field's.
+- *Proved:* the page can only get a verdict, an answer or a steered route (outcomes/) by giving the measurements and the text that's been typed. It gets one just when it's about that home and sofa, no text is refused, and all of it reads as the numbers in use, with no rounding. Typing keeps the new text, and every other field's. Text that the page can't read is always refused, so it never gets a verdict.
 - *Proved:* a number that's taken becomes exactly that measurement. One outside the range that the field gives is never taken, and one inside it always is, other than for the steps of a room that isn't stairs, and for a wall's thickness and a room's width and depth, which are covered below. That a wall has come out as thick as was asked is checked on every call.
 - *Proved:* taking a number never opens two rooms to each other, or thins the wall of a doorway, unless the number is for a doorway in that wall. Where rooms move, that's checked on every call. Which doorways share a wall, and that an ordinary wall thickness is taken, are *only tested*. A number can still leave a wall thicker, or a doorway with no room behind it.
 - *Only tested:* that the page gives the current measurements and text, and draws what it gets. So are the ranges, reading text as a number, and all that's under "Refused text" below. One test tries bad and good text in every field that it finds on the page, and another compares random orders of edits, searches and Undo with a small model.
+
+**A length that comes to whole centimeters is taken as exactly that, in any unit.**
+
+- *Proved:* once text has been read as numbers and units, it becomes a whole number just when its exact length is in the field's range. That number is less than 1 cm from the length, and equals it if it's whole. It's never less than the length for the sofa, an obstacle or a wall, and never more for a room or a doorway's width and height.
+- *Only tested:* reading the text as those numbers and units, which text can't be read, that the field then shows the number, and that a phone is asked for the keys for text. No real phone has been tried.
 
 **A room's size is never refused without a true reason.** A width or depth in range is taken, unless that would open two rooms to each other, thin a doorway's wall or push a room off the plan. There are two ways to take it: the rooms beyond the wall move along with it, or the room is resized alone.
 
@@ -107,7 +112,8 @@ This is for the sofa's six measurements, the three sizes of a room or an obstacl
 
 ## Its limits
 
-- Lengths are whole centimeters. Walls are square to each other, and a flight of stairs is straight, so draw a turn as a landing. No room lies above another. The starting place is a room too, so draw a large one for outdoors.
+- Lengths are kept in whole centimeters, and a route is checked against those, not against what was typed. Each is rounded by itself, so what's worked out from them can still be under 1 cm in the sofa's favor. The arms' height with the legs off is one such, and a door's swing is another.
+- Walls are square to each other, and a flight of stairs is straight, so draw a turn as a landing. No room lies above another. The starting place is a room too, so draw a large one for outdoors.
 - The sofa is rigid: a base as high as its arms, with a back on it. The space between its legs counts as solid. It needs more than 2 mm all round, so an exact fit is refused.
 - It starts flat and square to the walls of the first room, with every door on, and there's no route if it can't. It never starts on end, as from an elevator. It has arrived once it's flat on the floor and wholly inside the last room.
 - It can rest on a step however it's held. It can touch the side of one only while it slides, and a slanting face needs 2 mm from a step's edge. Nothing checks that it would balance, or that there's room for the movers.
@@ -127,7 +133,7 @@ It's all in site/src.
 |-|-|
 | rules/ | The home, the sofa, routes and answers, and the claims about them |
 | search/ | The search, which runs as Wasm in a worker |
-| editing/ | What drags and new measurements do to a plan, and the claims about typing and taking a number |
+| editing/ | What drags and new measurements do to a plan, reading a length, and the claims about typing, rounding and taking a number |
 | outcomes/ | A verdict and a steered route, and the claims about when they may be shown |
 | drawing/ | The geometry of the two pictures |
 | state/ | The page's vars |

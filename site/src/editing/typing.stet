@@ -11,7 +11,9 @@ pub data Entry { measurement: Measurement, text: Text, language: Text, reading: 
 pub type Typing { pub readonly entries: List<Entry> = [] }
   // A number that's waiting is the one that its text becomes.
   claim every entry in @entries {
-    if entry.reading is :waiting(number) { entry.measurement.number_in(entry.text, entry.language) == number }
+    if entry.reading is :waiting(number) {
+      entry.measurement.number_in(entry.text, entry.language) == number
+    }
   }
 
 pub fn Typing.new() -> Typing { Typing {} }
