@@ -53,6 +53,10 @@ pub fn Measurement.item(self) -> Item? {
 
 // The same measurement, of the item that `find_again` gives for this one's.
 pub fn Measurement.following(self, find_again: fn(Item) -> Item?) -> Measurement? {
+  claim if result is some(found) {
+    found.range() == @range() and found.rounding() == @rounding()
+  }
+
   item = @item() else return self
   :room(index) | :obstacle(index) | :door(index) = try find_again(item)
   match self {
