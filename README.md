@@ -21,64 +21,76 @@ It's written in Stet, whose pages are experimental, and has only been tried in C
 
 ## The rules that it keeps
 
-**A route never passes through a wall, a floor or a step, or tips the sofa where there's no room.** The search only proposes. The page can only replay a `Route` (rules/route.stet), which checks each step, and steering by hand builds one too.
+These hold for the home as the plan shows it, in whole centimeters. Three gaps are shared by all of the proofs below:
 
-- *Proved:* the blocks that stand for the home fill just the cubic centimeters, within 100 m, that its measurements give to each wall, floor, step, ceiling, lintel, door and obstacle. The boxes that stand for the sofa are just the measured sofa, with 2 mm all round.
-- *Proved:* the boxes touch none of the blocks, other than the listed doors. For a floor or a step, it's enough that an upright box round the bare sofa does no more than touch it. That holds at the start and all through each step, with each corner moving in a straight line, as it does in the replay. A step moves at most 3 cm each way and rotates at most 3°, or else trades a roll for an equal turn while the sofa is on end.
+- Where the sofa's corners and other points are, once it's rotated and moved, takes sines and cosines and is *only tested*.
+- What's on the screen is *only tested*: that the page gives the rules its current measurements, text and options, and that its words and pictures match what it gets back.
+- No proof says that a route is found or accepted when there is one, or rules out a panic. Finding and accepting good routes is *only tested*. After a panic, no new route is shown.
+
+**A route never passes through a wall, a floor or a step, or tips the sofa where there's no room.** Every route, searched or steered, is checked one small move at a time before it's shown (rules/route.stet). This is about the replay. The written directions only sum it up, and round a bend they can point through a wall (see REVIEWS.md).
+
+- *Proved:* the home that's checked has each wall, floor, step, ceiling, door frame, door and obstacle just where the measurements put it. The sofa that's checked is the measured one, with 2 mm added all round.
+- *Proved:* that sofa touches none of them, apart from the doors that come off, at the start or during any move. Floors and steps need no 2 mm: it's enough that an upright box round the bare sofa doesn't go into them.
+- *Proved:* a move goes at most 3 cm each way and rotates at most 3°. The one exception is a change of grip while the sofa is on end, where a roll and a turn cancel out.
 - *Proved:* no route is shown while two doorways overlap, since each would cut away the other's frame. That the page names the two, and allows doorways side by side as double doors, is *only tested*.
-- *Only tested:* where a box's corners are once it's rotated and moved, which takes sines and cosines, that the 2 mm cover the arcs that they really follow, that the upright box holds the sofa, that such a trade doesn't move the sofa, and the drawing.
+- *Only tested:* that the upright box holds the sofa, and that a change of grip doesn't move it. The proof has each corner move in a straight line, as it does in the replay, so it's also only tested that the 2 mm cover a real corner's arc.
 
 **The sofa is never held out of reach.**
 
-- *Proved:* all through each step of any route, searched or steered, there's a point of the sofa that's within 100 cm of whichever floor or step it's over.
-- *Only tested:* where that point is once it's rotated, that a sofa which is in reach isn't refused, and the words for a move that's stopped.
+- *Proved:* all through any route, searched or steered, some point of the sofa is within 100 cm of the floor or step below that point.
+- *Only tested:* that a sofa which is in reach isn't refused.
 
 **An answer goes all the way, and does only what was allowed.**
 
 - *Proved:* every corner of the sofa begins in the first room and ends in the last, and neither is stairs. Both times the sofa is flat, with its middle on a room's floor. A search's answer doesn't take off legs or doors, or tip or roll the sofa at all, unless it was given that option. Without **Lift it**, it stays at one level, and some point of it is always on the floor. The options don't apply to steering by hand.
-- *Only tested:* that the checkboxes set those options, that changing one clears the verdict, and that lifting is the last resort.
+- *Only tested:* that changing an option clears the verdict, and that lifting is the last resort.
 
 **A failed search says only that no route was found.**
 
-- *Proved:* a failure keeps only the measurements that were asked about. It has no reason, no part of a route and no earlier answer for the page to show. A proposal that breaks a rule above is the same failure.
-- *Only tested:* the words, and that nothing else appears on the screen.
+- *Proved:* a failure keeps only the measurements that were asked about. It has no reason, no part of a route and no earlier answer for the page to show. If the search comes up with a route that breaks a rule above, that's the same failure.
 
 **Every door removed for the route is listed exactly once.**
 
 - *Proved:* a route's list has no door twice, and the sofa clears every door that isn't on it. In an answer, each entry is a doorway of the home that has a door in it. No two doors are given the same name, letter for letter.
-- *Only tested:* a door that isn't in the way stays on, names that differ only in spacing or invisible characters are told apart too, and the page prints the list.
+- *Only tested:* that a door which isn't in the way stays on, and that names which differ only in spacing or invisible characters are told apart too.
 
 **A door that can't open all the way counts as shut.** A door sweeps a quarter circle on the side that it opens to. The center is the doorway's corner at the hinges, the radius is the doorway's width, and it reaches from the doorway's floor to its top. If a wall, an obstacle, a higher floor or step, a ceiling or the top of a frame reaches into that space, the door can't open. Touching doesn't count, and nor do other doors or the sofa. While it's on, such a door fills its doorway, so a route through there takes it off. The page doesn't work out how far it does open, so it may take off a door that would have let the sofa by.
 
-- *Proved:* a door is shut just when something reaches into that space, and it then fills its doorway in the blocks that routes and gaps are checked against. If any of the sofa enters that doorway, above its floor, the door is on the route's list exactly once. The thing that's named as in its way really is.
-- *Only tested:* that a route which passes it by leaves it on, that both pictures draw it shut, and the words in the list and in the door's fields.
+- *Proved:* a door is shut just when something reaches into that space, and routes and gaps are then checked with it filling its doorway. If any of the sofa enters that doorway, above its floor, the door is on the route's list exactly once. The thing that's named as in its way really is.
+- *Only tested:* that a route which passes it by leaves it on.
 
 **No verdict or route shows for other measurements, or while a field holds something other than the number in use.**
 
-- *Proved:* the page can only get a verdict, an answer or a steered route (outcomes/) by giving the measurements and the text that's been typed. It gets one just when it's about that home and sofa, no text is refused, and all of it reads as the numbers in use, with no rounding. Typing keeps the new text, and every other field's. Text that the page can't read is always refused, so it never gets a verdict.
-- *Proved:* a number that's taken becomes exactly that measurement. One outside the range that the field gives is never taken, and one inside it always is, other than for the steps of a room that isn't stairs, and for a wall's thickness and a room's width and depth, which are covered below. That a wall has come out as thick as was asked is checked on every call.
-- *Proved:* taking a number never opens two rooms to each other, or thins the wall of a doorway, unless the number is for a doorway in that wall. Where rooms move, that's checked on every call. Which doorways share a wall, and that an ordinary wall thickness is taken, are *only tested*. A number can still leave a wall thicker, or a doorway with no room behind it.
-- *Only tested:* that the page gives the current measurements and text, and draws what it gets. So are the ranges, reading text as a number, and all that's under "Refused text" below. One test tries bad and good text in every field that it finds on the page, and another compares random orders of edits, searches and Undo with a small model.
+- *Proved:* a verdict or a route is given just when it's for the current home and sofa, no field is refused, and any text that's been typed is exactly the number in use.
+- *Proved:* text that the page can't read is always refused, so it never gets a verdict. Typing in one field doesn't lose the text in another.
+- *Only tested:* reading the text, and all that's under "Refused text" below. One test tries bad and good text in every field that it finds on the page, and another compares random orders of edits, searches and Undo with a small model.
+
+**A number that's taken becomes exactly that measurement, and never knocks two rooms into one.**
+
+- *Proved:* the measurement becomes that number. For a wall's thickness, that's checked on every call.
+- *Proved:* a number outside the field's range is never taken. One inside it always is, except for a wall's thickness, a room's width and depth (see below), and the steps of a room that isn't stairs.
+- *Proved:* a number never opens two rooms to each other. It never thins a doorway's wall either, unless it's typed for a doorway in that wall. Where rooms move, both are checked on every call.
+- *Only tested:* the ranges themselves, which doorways share a wall, and that an ordinary wall thickness is taken.
+- *Not proved:* that all else stays as it was, or where an obstacle ends up. A number can leave a wall thicker, or a doorway with no room behind it. An obstacle grows to the right and toward the bottom, even into a wall, where it's no longer in the sofa's way (see REVIEWS.md).
 
 **A length that comes to whole centimeters is taken as exactly that, in any unit.**
 
-- *Proved:* once text has been read as numbers and units, it becomes a whole number just when its exact length is in the field's range. That number is less than 1 cm from the length, and equals it if it's whole. It's never less than the length for the sofa, an obstacle or a wall, and never more for a room or a doorway's width and height.
+- *Proved:* once text has been read as numbers and units, it becomes a whole number just when its exact length is in the field's range. That number is less than 1 cm from the length, and equals it if it's whole. It's never less than the length for the sofa, an obstacle or a wall, and never more for a room or a doorway's width and height. That's true of each size by itself. Together they can still favor the sofa, as "Its limits" says.
 - *Only tested:* reading the text as those numbers and units, which text can't be read, that the field then shows the number, and that a phone is asked for the keys for text. No real phone has been tried.
 
 **A room's size is never refused without a true reason.** A width or depth in range is taken, unless that would open two rooms to each other, thin a doorway's wall or push a room off the plan. There are two ways to take it: the rooms beyond the wall move along with it, or the room is resized alone.
 
-- *Proved:* it's taken whenever resizing the room alone does none of those harms. It's also taken whenever moving the others does none, so long as every obstacle is at least that far from the edge of the plan, which is 30 m out.
+- *Proved:* it's taken whenever resizing the room alone does none of those harms. It's also taken whenever moving the others does none, unless the same move would take some obstacle past the edge of the plan, which is 30 m out.
 - *Proved:* the reason for a refusal is a harm that one of the two ways really does, and a field refuses a number as it's typed for no other reason.
-- *Only tested:* the words for each reason, and that the page saves a size once it's taken.
+- *Only tested:* that the page saves a size once it's taken.
 
 **The tightest moment is marked.**
 
-- *Proved:* each pose of an answer has the gap that was measured at that pose, with the listed doors off. The tightest moment's gap was measured at that moment, and no pose has a smaller one. No gap is said to be from a floor or a step. The directions are made from the same poses.
-- *Only tested:* measuring a gap, that the sofa passes no nearer in the middle of a step, to within 2 mm, and wording the directions, including when they say to lift it and what it goes over.
+- *Proved:* a gap is measured at the start and after every move, with the listed doors off, and none is smaller than the one that's given as the tightest. That gap was measured at the moment that's given for it. No gap is said to be from a floor or a step.
+- *Only tested:* that a gap is measured correctly, and that the sofa passes no nearer in the middle of a move, to within 2 mm.
+- The directions are proved to be made from the same route, but what they say is *only tested*.
 
-What the measurements mean is written out for the claims, in rules/measured_home.stet, `is_near` in rules/sofa.stet and `stays_within` in rules/reach.stet. The tests have a plain model of their own (search/plain_model.tests), which lays its own treads, digs its own doorways, tries its own doors and swings the sofa along true arcs. It's compared with the blocks, corners, gaps, reach and routes for homes and sofas that are drawn at random. None of these calls the page's code, and they have to stay that way.
-
-That a good route is accepted is *only tested*, and so is the search's skill at finding one. The proofs are about calls that return. They don't rule out a panic, after which no new route is shown.
+What the measurements mean is written out for the claims, in rules/measured_home.stet, `is_near` in rules/sofa.stet and `stays_within` in rules/reach.stet. The tests have a plain model of their own (search/plain_model.tests), which lays its own treads, digs its own doorways, tries its own doors and swings the sofa along true arcs. It's compared with the page's solids, corners, gaps, reach and routes for homes and sofas that are drawn at random. None of these calls the page's code, and they have to stay that way. The exception is that `stays_within` asks the page where a point of the sofa is, which is the first gap above.
 
 ## Levels, stairs and lifting
 
