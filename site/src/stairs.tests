@@ -1,7 +1,7 @@
 // What the page finds in homes with a sill, a doorstep or stairs.
 import test_tabs { BrowserTab, css, role }
 import ./rules/examples { HomeExample, SofaExample }
-import ./rules/fixtures { box }
+import ./rules/fixtures { box, cellar }
 import ./rules/home { Area, Home, Length, Level }
 import ./rules/sofa { Sofa }
 import ./visits { drawn_sofa, enter, find_a_way, open_with, text_of }
@@ -99,6 +99,24 @@ test "the three-seater goes up the stairs of the example, and down them, but onl
 
   tab.click("Lift it")
   expect search(tab) == no_route
+}
+
+fn goes_down_with_legs_on(across: Length, sofa: Sofa) {
+  tab = open_with(cellar(across), sofa: sofa)
+  find_a_way(tab)
+  expect text_of(tab, "#verdict, #preparations li")
+    == "It fits. | The legs stay on | No door comes off"
+}
+
+test "a sofa of any length from 190 to 210 goes down ten ordinary steps" {
+  set_time_limit(300s)
+  goes_down_with_legs_on(120, Sofa { ..three_seater, length: each(190..=210) })
+}
+
+test "one of 200 goes down them if it's less deep, or they're narrower or wider" {
+  set_time_limit(300s)
+  (depth, across) = each((85, 120), (92, 110), (92, 130))
+  goes_down_with_legs_on(across, Sofa { ..three_seater, length: 200, depth })
 }
 
 test "a box needs headroom on the stairs, over whatever stands on them" {

@@ -1,4 +1,4 @@
-import ./home { Area, Door, Hinge, Home, Length }
+import ./home { Area, Door, Hinge, Home, Length, Stairs }
 import ./sofa { Shape, Sofa }
 
 // Two rooms, west and east of a wall that runs from x = 250 to 260. The doorway begins at y = 30,
@@ -44,3 +44,20 @@ pub const box = Sofa {
 }
 
 pub fn with_legs(sofa: Sofa) -> Shape { sofa.shape(:on) else panic("the sofa is possible") }
+
+// Ten steps go down from x = 300 to x = 550, and the Den is through the side of the landing.
+pub fn cellar(across: Length) -> Home {
+  hall = Area { name: "Hall", x: 0, y: 0, width: 300, depth: across, height: 240 }
+  (below, stairs) = (Area { ..hall, level: -170 }, Stairs { up: :west, steps: 10, rise: 17 })
+  Home {
+    rooms: [
+      hall,
+      Area { ..below, name: "Stairs", x: 300, width: 250, height: 230, stairs },
+      Area { ..below, name: "Landing", x: 550, width: 125 },
+      Area { ..below, name: "Den", x: 375, y: across + 12, width: 320, depth: 300 },
+    ],
+    doors: [Door { name: "Den door", room: 2, side: :south, offset: 15, width: 100, height: 203 }],
+    start: 0,
+    goal: 3,
+  }
+}
