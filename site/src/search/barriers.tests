@@ -1,6 +1,9 @@
+import random
 import ../rules/blocks { blocks_of }
+import ../rules/drawn { drawn_sofa }
 import ../rules/fixtures { loveseat, two_rooms, with_legs }
-import ../rules/pose { Pose, Rotation, full_turn, quarter_turn }
+import ../rules/home { Area, Home }
+import ../rules/pose { Pose, Rotation, Stance, full_turn, quarter_turn }
 import ../rules/sweep { obstructions }
 
 const whole_row = Run { first: 0, last: 590 }
@@ -42,6 +45,31 @@ test "a route's own check agrees with both ends of each run" (
     for x in [run.first, run.last] {
       expect obstructions(blocks, shape, Pose { x, y, attitude: from }, Pose { x, y, attitude: to })
         .is_empty()
+    }
+  }
+}
+
+// The search gives up if its path isn't a route, so every move that it may make has to pass.
+test "a route's own check passes a slide to either end of a run, and on to the next row" {
+  set_time_limit(300s)
+  var rng = random.new(each(0..1000))
+  post = Area { name: "Post", x: 420, y: 70, width: 10, depth: 10, height: 250 }
+  home = Home { ..two_rooms(92), obstacles: [post] }
+  shape = drawn_sofa(edit rng).shape(:on) else panic("the sofa is possible")
+
+  // A side that's nearly square to the walls stays close to a corner for longest.
+  turn = if rng.chance(0.5) { rng.below(full_turn) } else { quarter_turn - 2 + rng.below(5) }
+  attitude = Attitude { ..Stance.all[rng.below(3)].attitude(), turn }
+  blocks = blocks_of(home)
+  barriers = barriers_in(Space.on_level(home, shape, [], 0), attitude, attitude)
+  for y in 0..150 {
+    for run in free_runs(barriers, y, whole_row) {
+      for shared in free_runs(barriers, y + 1, run) {
+        for x in [shared.first, shared.last] {
+          from = Pose { x, y, attitude }
+          expect obstructions(blocks, shape, from, from.slid(0, 1)).is_empty()
+        }
+      }
     }
   }
 }
