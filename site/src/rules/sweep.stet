@@ -1,6 +1,6 @@
 // The space that the sofa passes through in one step, and what's in it.
 import ./blocks { Block }
-import ./pose { Attitude, Pose }
+import ./pose { Attitude, Pose, Rotation }
 import ./sofa { Shape }
 import ./solid { Cuboid, Point, is_apart, is_beside, is_separated }
 import ./vector { Frame, Vector }
@@ -26,7 +26,7 @@ pub spec fn misses(shape: Shape, from: Pose, to: Pose, block: Block) -> Bool {
 pub fn obstructions(blocks: [Block], shape: Shape, from: Pose, to: Pose) -> List<Block> {
   claim every block in blocks { result.has(block) or misses(shape, from, to, block) }
 
-  axes = likely_axes(from.attitude, to.attitude)
+  axes = axes_to_try(from, to)
   directions = axes.flat_map(axis => [axis, Point { x: -axis.x, y: -axis.y, z: -axis.z }])
   outlines = shape.pieces().map(piece => swept_corners(shape, piece, from, to))
   envelope = shape.envelope(from, to)
@@ -34,6 +34,15 @@ pub fn obstructions(blocks: [Block], shape: Shape, from: Pose, to: Pose) -> List
     (not block.cause.is_underfoot() or envelope.reaches_into(block.cuboid))
       and not outlines.all(corners => is_separated(corners, block.cuboid, directions))
   })
+}
+
+// Corners are rounded, so a hairline gap may show along a rotation's axes and not along the sofa's
+// own. It has to be able to go straight up or down to any level at which it could rotate.
+fn axes_to_try(from: Pose, to: Pose) -> List<Point> {
+  own = likely_axes(from.attitude, to.attitude)
+  if from.z == to.z or from != Pose { ..to, z: from.z } { return own }
+  nearby = Rotation.all.flat_map(it => [1, -1].filter_map(way => from.attitude.rotated(it, way)))
+  own + nearby.flat_map(attitude => likely_axes(from.attitude, attitude))
 }
 
 // If two boxes are apart, the gap shows along an axis of one of them, or at right angles to an axis

@@ -6,7 +6,7 @@ import ../rules/pose { Attitude }
 import ../rules/rect { Rect }
 import ../rules/solid { Cuboid }
 import ../rules/vector { Vector, whole }
-import ./shadows { Shadow, axes_for, piece_shadows }
+import ./shadows { Shadow, axes_for, outlines }
 import ./space { Space }
 
 // Slanting edges are widened by this share of a row, so that the tip of a barrier can't hide
@@ -41,16 +41,9 @@ pub fn barriers_in(space: Space, from: Attitude, to: Attitude) -> List<Barrier> 
   axes = axes_for(from, to)
   is_slide = from == to
   var barriers = List<Barrier>()
-  for piece in if is_slide { space.shape.padded_parts() } else { space.shape.pieces() } {
-    var shadows = piece_shadows(space.shape, piece, from, axes)
-    for i, after in piece_shadows(space.shape, piece, to, axes) {
-      shadows[i] = shadows[i].joined(after)
-    }
-
-    for i, axis in axes {
-      shadows[i] = shadows[i].moved(axis.z * F64(space.level * mm_per_cm))
-    }
-
+  for outline in outlines(space.shape, from, to, axes) {
+    shadows =
+      List.filled_by(axes.size, i => outline[i].moved(axes[i].z * F64(space.level * mm_per_cm)))
     for block in space.blocks {
       // A sofa that's lifted may get over or under anything else.
       if space.floor is not none and block.cause != :wall { continue }
