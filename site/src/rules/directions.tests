@@ -1,3 +1,5 @@
+import random
+import ../search/plain_model { are_straight_runs }
 import ./fixtures { box, two_rooms, with_legs }
 import ./home { Area, Stairs }
 import ./pose { Attitude, steps_through }
@@ -82,4 +84,31 @@ test "a raised or a sunken floor on the way is named too" {
   home.rooms.push(Area { ..home.rooms[1], name: "Study", x: 380 })
   expect said_of(home, [at(310, 0), at(310, 21), at(430, 21), at(430, 0)])[1]
     == "7: Carry it flat over Strip."
+}
+
+// It may shuffle, double back, turn, tip, and leave the floor or come down on the move.
+fn wandering(edit rng: random.Rng) -> List<Pose> {
+  var waypoints: List<Pose> = [at(100, 0)]
+  for _ in 0..1 + rng.below(12) {
+    (last, reach) = (copy waypoints[waypoints.size - 1], [15, 40, 300][rng.below(3)])
+    (east, south) = (rng.below(2 * reach + 1) - reach, rng.below(2 * reach + 1) - reach)
+    slid = last.slid(east, if rng.chance(0.3) { 0 } else { south })
+    waypoints.push(match rng.below(8) {
+      0 | 1 => Pose { ..slid, z: if last.z == 0 { 30 } else { 0 } }
+      2 => Pose { ..last, z: if last.z == 0 { 30 } else { 0 } }
+      3 => slid.rotated(:turn, rng.below(61) - 30) else slid
+      4 => last.rotated(:tip, if last.attitude.tip == 0 { 30 } else { -30 }) else last
+      else => slid
+    })
+  }
+
+  steps_through(waypoints) else panic("each leg has one rotation at most")
+}
+
+test "wherever the sofa is steered, a distance and a heading cover one straight run" {
+  set_time_limit(120s)
+  var rng = random.new(each(0..1000)), home = two_rooms(100)
+  home.rooms.push(Area { name: "Yard", x: -900, y: -900, width: 2000, depth: 2000, height: 300 })
+  poses = wandering(edit rng)
+  expect are_straight_runs(directions_for(home, with_legs(box), poses), poses)
 }

@@ -1,5 +1,6 @@
 // A second opinion on routes, which shares no geometry with the page. It swings the sofa along true
 // arcs, and asks of points all over its edges and faces whether they're in open air.
+import ../rules/directions { Direction }
 import ../rules/home { Area, Door, Home }
 import ../rules/pose { Pose }
 import ../rules/sofa { Legs, Sofa }
@@ -324,6 +325,29 @@ pub fn stays_in_open_air(
         return false
       }
     }
+  }
+
+  true
+}
+
+// Each direction that gives a distance and a heading is shown until the next begins. All that
+// while, the sofa's middle is within 25 cm of the line from where it is then to where it ends up.
+pub fn are_straight_runs(directions: [Direction], poses: [Pose]) -> Bool {
+  for i, direction in directions {
+    if not direction.text.contains(" cm to") { continue }
+    run = poses[direction.start..(directions.get(i + 1)?.start else (poses.size - 1)) + 1]
+    (from, to) = (run[0], run[run.size - 1])
+    (east, south) = (F64(to.x - from.x), F64(to.y - from.y))
+    for pose in run {
+      (x, y) = (F64(pose.x - from.x), F64(pose.y - from.y))
+      share = ((x * east + y * south) / (east * east + south * south)).clamp(0.0, 1.0)
+      if not ((x - share * east).hypot(y - share * south) < 25.000001) { return false }
+    }
+
+    // The first and last steps of a lift may count toward the distance.
+    said = direction.text.words().list()[2].to_float() else return false
+    slack = if direction.text.starts_with("Slide") { 0.5 } else { 9.0 }
+    if (said - east.hypot(south)).abs() > slack { return false }
   }
 
   true

@@ -4,16 +4,18 @@ import ../rules/drawn { drawn_home, drawn_house, drawn_sofa }
 import ../rules/examples { HomeExample, SofaExample }
 import ../rules/fixtures { loveseat, two_rooms }
 import ../rules/home { Area, Door, Length }
-import ./plain_model { is_in_room, stays_in_open_air, stays_in_reach }
+import ./plain_model { are_straight_runs, is_in_room, stays_in_open_air, stays_in_reach }
 
 // Searches, checks any route that's found, and says what it takes.
 fn outcome(home: Home, sofa: Sofa, allowed: Allowed = Allowed {}) -> Text {
   Proposal { legs, poses } = propose(home, sofa, allowed) else return "none"
-  route = Answer.check(home, sofa, allowed, legs, poses)?.route else return "refused"
+  answer = Answer.check(home, sofa, allowed, legs, poses) else return "refused"
+  route = answer.route
   is_sound = is_in_room(home.rooms[home.start], sofa, legs, poses[0])
     and is_in_room(home.rooms[home.goal], sofa, legs, route.last())
     and stays_in_open_air(home, sofa, legs, route.doors_off, poses)
     and stays_in_reach(home, sofa, legs, poses)
+    and are_straight_runs(answer.directions, poses)
   if not is_sound { return "invalid" }
   "legs {legs.name}, doors [{route.doors_off.map(door => home.door_name(door)).join(", ")}]"
 }
