@@ -173,6 +173,8 @@ test "an answer begins and ends on the floor, and not on stairs" {
 test "directions give slides and turns, and leave out a door that's only looked into" {
   turned = Pose { x: 200, y: 75, attitude: Attitude { turn: 105 } }
   poses = steps_through([held(:flat, 100, 75), held(:flat, 300, 75), turned]) else []
-  expect directions_for(two_rooms(100), with_legs(loveseat), poses).map(it => it.text)
-    == ["Slide it 100 cm to the right, flat, turning it 45° counterclockwise."]
+  expect directions_for(two_rooms(100), with_legs(loveseat), poses).map(it => it.text) == [
+    "Slide it 200 cm to the right, flat.",
+    "Slide it 100 cm to the left, flat, turning it 45° counterclockwise.",
+  ]
 }

@@ -4,10 +4,16 @@ import ./lifts { Lift, Passing, lifts_in, passings_in }
 import ./pose { Pose, Stance, degrees_per_notch }
 import ./rect { Side }
 import ./sofa { Shape }
+import ./vector { Vector }
 
 // A shuffle of fewer centimeters, or a turn of fewer degrees, isn't worth a mention.
 const least_distance = 25
 const least_turn = 30
+
+// In a straight run, the sofa's middle strays at most this many centimeters. It's less in a lift,
+// whose first and last steps are shown as lifting and setting down, which can move a run's ends.
+const leeway = 25.0
+const lifted_leeway = 20.0
 
 // `start` is the position in the route at which this begins.
 pub data Direction { start: Int, text: Text }
@@ -54,8 +60,10 @@ fn directions_between(
     stretch = poses[start..end + 1]
     passed = doors_passed(home, stretch).map(it => Passing { ..it, at: it.at + start })
       + (passings else []).filter(it => start < it.at <= end)
-    if describe(home, stretch, phrase_for(passed), passings is not none) is some(text) {
-      directions.push(Direction { start, text })
+    if tilts_at(poses, start) or not passed.is_empty() {
+      directions.push(Direction { start, text: describe(home, stretch, phrase_for(passed)) })
+    } else {
+      directions.append(directions_by_run(poses[..end + 1], start, passings is not none))
     }
 
     start = end
@@ -66,7 +74,7 @@ fn directions_between(
 
 // A stretch either keeps to one stance, or tilts from one stance until it reaches the next.
 fn stretch_end(poses: [Pose], start: Int) -> Int {
-  is_tilt = is_tilted(poses[start]) or is_tilted(poses[start + 1])
+  is_tilt = tilts_at(poses, start)
   for end in start + 1..poses.size - 1 {
     if if is_tilt { not is_tilted(poses[end]) } else { is_tilted(poses[end + 1]) } { return end }
   }
@@ -76,28 +84,72 @@ fn stretch_end(poses: [Pose], start: Int) -> Int {
 
 fn is_tilted(pose: Pose) -> Bool { pose.attitude.stance() is none }
 
-// `passed` is what the sofa goes through or over, if anything.
-fn describe(home: Home, stretch: [Pose], passed: Str, is_lifted: Bool) -> Text? {
+fn tilts_at(poses: [Pose], start: Int) -> Bool {
+  is_tilted(poses[start]) or is_tilted(poses[start + 1])
+}
+
+// `passed` is what the sofa goes through or over. Only a tilt may have nothing.
+fn describe(home: Home, stretch: [Pose], passed: Str) -> Text {
   (first, last) = (stretch[0], stretch[stretch.size - 1])
-  if is_tilted(first) or is_tilted(stretch[1]) {
-    verb = tilting(first.attitude.stance(), last.attitude.stance())
-    return if passed.is_empty() {
-      "{verb} in {place_of(home, last)}."
-    } else {
-      "{verb} as it goes {passed}."
+  if not tilts_at(stretch, 0) { return "Carry it {held(last)} {passed}{ending(stretch)}" }
+  verb = tilting(first.attitude.stance(), last.attitude.stance())
+  if passed.is_empty() {
+    "{verb} in {place_of(home, last)}."
+  } else {
+    "{verb} as it goes {passed}."
+  }
+}
+
+// With nothing to name, each straight run from the pose `from` gets a distance and a heading.
+fn directions_by_run(poses: [Pose], from: Int, is_lifted: Bool) -> List<Direction> {
+  (verb, most_strayed) = if is_lifted { ("Carry", lifted_leeway) } else { ("Slide", leeway) }
+  var directions = List<Direction>(), start = from
+  while start < poses.size - 1 {
+    run = first_run(poses[start..], most_strayed)
+    (first, last) = (run[0], run[run.size - 1])
+    (east, south) = (last.x - first.x, last.y - first.y)
+    distance = F64(east).hypot(F64(south))
+
+    // Even a shuffle is given if there's more than one run, or it would pass for part of another.
+    if distance >= F64(least_distance) or run.size < poses.size - from {
+      text = "{verb} it {distance.to_fixed(0)} cm {heading(east, south)}, {held(last)}{ending(run)}"
+      directions.push(Direction { start, text })
+    } else if turn_in(run) is some(turn) {
+      directions.push(Direction { start, text: "Turn it {turn}, {held(last)}." })
     }
+
+    start += run.size - 1
   }
 
-  held = (try last.attitude.stance()).phrase
-  turn = turn_in(stretch)
-  ending = turn.map(it => ", turning it {it}.") else "."
-  if not passed.is_empty() { return "Carry it {held} {passed}{ending}" }
-  (east, south) = (last.x - first.x, last.y - first.y)
-  distance = F64(east).hypot(F64(south))
-  if distance < F64(least_distance) { return "Turn it {try turn}, {held}." }
-  verb = if is_lifted { "Carry" } else { "Slide" }
-  "{verb} it {distance.to_fixed(0)} cm {heading(east, south)}, {held}{ending}"
+  directions
 }
+
+// Cuts the poses short where they stray furthest, until what's left is straight.
+fn first_run(poses: [Pose], most_strayed: F64) -> [Pose] {
+  var end = poses.size - 1
+  loop {
+    var bend = end, farthest = most_strayed
+    for i in 1..end {
+      strayed = distance_from_line(poses[i], poses[0], poses[end])
+      if strayed > farthest { (bend, farthest) = (i, strayed) }
+    }
+
+    if bend == end { return poses[..end + 1] }
+    end = bend
+  }
+}
+
+// This is on the plan. The line stops at both ends, so going past one and back is a bend too.
+fn distance_from_line(pose: Pose, from: Pose, to: Pose) -> F64 {
+  line = Vector(F64(to.x - from.x), F64(to.y - from.y), 0.0)
+  offset = Vector(F64(pose.x - from.x), F64(pose.y - from.y), 0.0)
+  if line.length() == 0.0 { return offset.length() }
+  offset.minus(line.times((offset.dot(line) / line.dot(line)).clamp(0.0, 1.0))).length()
+}
+
+fn held(pose: Pose) -> Str { pose.attitude.stance()?.phrase else panic("it isn't tilted") }
+
+fn ending(stretch: [Pose]) -> Text { turn_in(stretch).map(it => ", turning it {it}.") else "." }
 
 // The nearest of eight ways on the plan. "Up" and "down" are kept for stairs.
 fn heading(east: Int, south: Int) -> Text {

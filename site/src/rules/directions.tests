@@ -86,6 +86,22 @@ test "a raised or a sunken floor on the way is named too" {
     == "7: Carry it flat over Strip."
 }
 
+test "a bend starts a new direction, on the floor or lifted, but a swerve of 25 cm doesn't" {
+  home = two_rooms(100)
+  expect said_of(home, [at(300, 0), at(390, 0).slid(0, 25), at(480, 0)])
+    == ["0: Slide it 180 cm to the right, flat."]
+  expect said_of(home, [at(300, 0), at(390, 0).slid(0, 26), at(480, 0)])
+    == ["0: Slide it 94 cm to the right, flat.", "30: Slide it 94 cm to the right, flat."]
+
+  corner = at(480, 12).slid(0, -45)
+  expect said_of(home, [at(300, 0), at(300, 12), at(480, 12), corner, corner.raised(-12)]) == [
+    "0: Lift it in Den.",
+    "4: Carry it 180 cm to the right, flat.",
+    "64: Carry it 45 cm toward the top, flat.",
+    "79: Set it down in Den.",
+  ]
+}
+
 // It may shuffle, double back, turn, tip, and leave the floor or come down on the move.
 fn wandering(edit rng: random.Rng) -> List<Pose> {
   var waypoints: List<Pose> = [at(100, 0)]
