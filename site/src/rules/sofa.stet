@@ -86,7 +86,7 @@ pub fn Sofa.shape(self, legs: Legs) -> Shape? {
 
 pub fn Shape.parts(self) -> List<Cuboid> { [@base, @back] }
 
-fn Shape.padded_parts(self) -> List<Cuboid> { @parts().map(part => part.grown(padding)) }
+pub fn Shape.padded_parts(self) -> List<Cuboid> { @parts().map(part => part.grown(padding)) }
 
 pub fn Shape.frame(self, pose: Pose) -> Frame {
   frame = pose.attitude.frame()

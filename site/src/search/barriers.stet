@@ -6,7 +6,7 @@ import ../rules/pose { Attitude }
 import ../rules/rect { Rect }
 import ../rules/solid { Cuboid }
 import ../rules/vector { Vector, whole }
-import ./shadows { Shadow, axes_for, outlines }
+import ./shadows { Shadow, axes_for, piece_shadows }
 import ./space { Space }
 
 // Slanting edges are widened by this share of a row, so that the tip of a barrier can't hide
@@ -15,6 +15,10 @@ const between_rows = 0.6
 
 // This many millimeters make up for rounding in floats.
 pub const hair = 0.01
+
+// A slide's barriers are for whole parts, but a Route checks their halves, whose rounded corners
+// can stick out a little. A slide that has this many millimeters to spare always passes.
+pub const safe_margin = 2
 
 // The positions from x = first to x = last in one row.
 pub data Run { first: Int, last: Int }
@@ -41,9 +45,16 @@ pub fn barriers_in(space: Space, from: Attitude, to: Attitude) -> List<Barrier> 
   axes = axes_for(from, to)
   is_slide = from == to
   var barriers = List<Barrier>()
-  for outline in outlines(space.shape, from, to, axes) {
-    shadows =
-      List.filled_by(axes.size, i => outline[i].moved(axes[i].z * F64(space.level * mm_per_cm)))
+  for piece in if is_slide { space.shape.padded_parts() } else { space.shape.pieces() } {
+    var shadows = piece_shadows(space.shape, piece, from, axes)
+    for i, after in piece_shadows(space.shape, piece, to, axes) {
+      shadows[i] = shadows[i].joined(after)
+    }
+
+    for i, axis in axes {
+      shadows[i] = shadows[i].moved(axis.z * F64(space.level * mm_per_cm))
+    }
+
     for block in space.blocks {
       // A sofa that's lifted may get over or under anything else.
       if space.floor is not none and block.cause != :wall { continue }

@@ -49,8 +49,8 @@ test "a route's own check agrees with both ends of each run" (
   }
 }
 
-// The search gives up if its path isn't a route, so every move that it may make has to pass.
-test "a route's own check passes a slide to either end of a run, and on to the next row" {
+// The search gives up if this path isn't a route either, so every move in it has to pass.
+test "with the safe margin, a route's own check passes a slide from either end of a run" {
   set_time_limit(300s)
   var rng = random.new(each(0..1000))
   post = Area { name: "Post", x: 420, y: 70, width: 10, depth: 10, height: 250 }
@@ -61,7 +61,8 @@ test "a route's own check passes a slide to either end of a run, and on to the n
   turn = if rng.chance(0.5) { rng.below(full_turn) } else { quarter_turn - 2 + rng.below(5) }
   attitude = Attitude { ..Stance.all[rng.below(3)].attitude(), turn }
   blocks = blocks_of(home)
-  barriers = barriers_in(Space.on_level(home, shape, [], 0), attitude, attitude)
+  safe = Space { ..Space.on_level(home, shape, [], 0), margin: safe_margin }
+  barriers = barriers_in(safe, attitude, attitude)
   for y in 0..150 {
     for run in free_runs(barriers, y, whole_row) {
       for shared in free_runs(barriers, y + 1, run) {

@@ -10,7 +10,7 @@ import ../rules/rect { Rect }
 import ../rules/sofa { Shape }
 import ../rules/vector { Vector, whole }
 import ./barriers { Barrier, Run, barrier_of, hair, nearest_of }
-import ./shadows { Shadow, axes_for, outlines }
+import ./shadows { Shadow, axes_for, piece_shadows }
 import ./space { Space }
 
 // A stretch of a row that's this many centimeters long gets a list of just its own limits.
@@ -55,6 +55,21 @@ pub fn Heights.of(space: Space, from: Attitude, to: Attitude) -> Heights? {
   }
 
   Heights { hurdles, holds: holds_of(space.shape, from, to), floor, lowest }
+}
+
+// The shadows of each piece, all through the move. If it doesn't rotate, two halves can be one.
+fn outlines(shape: Shape, from: Attitude, to: Attitude, axes: [Vector]) -> List<List<Shadow>> {
+  before = shape.pieces().map(piece => piece_shadows(shape, piece, from, axes))
+  if from == to {
+    return [joined(before[0], before[1]), joined(before[2], before[3])]
+  }
+
+  after = shape.pieces().map(piece => piece_shadows(shape, piece, to, axes))
+  List.filled_by(before.size, i => joined(before[i], after[i]))
+}
+
+fn joined(one: [Shadow], other: [Shadow]) -> List<Shadow> {
+  List.filled_by(one.size, i => one[i].joined(other[i]))
 }
 
 // Each axis points upward.

@@ -4,7 +4,8 @@ import ../rules/allowed { Allowed }
 import ../rules/home { Home }
 import ../rules/pose { Pose, Stance, steps_through }
 import ../rules/route { Route }
-import ../rules/sofa { Legs, Sofa }
+import ../rules/sofa { Legs, Shape, Sofa }
+import ./barriers { safe_margin }
 import ./effort { Judge }
 import ./explore { Quest }
 import ./places { resting_place }
@@ -47,7 +48,7 @@ fn proposal_for(job: Job, allowed: Allowed) -> Proposal? {
 
   if legs == :off and job.find(:on, best.doors_off) is some(with_legs) { best = with_legs }
   quest = try job.quest(best.legs, best.doors_off)
-  Proposal { legs: best.legs, poses: try steps_through(roomiest(quest, best.path)) }
+  Proposal { legs: best.legs, poses: try steps_through(job.roomiest(quest, best.path)) }
 }
 
 fn stances_for(allowed: Allowed) -> List<Stance> {
@@ -66,13 +67,21 @@ fn Job.quest(self, legs: Legs, doors_off: [Size]) -> Quest? {
 
 fn Job.find(self, legs: Legs, removable: [Size]) -> Find? {
   quest = try @quest(legs, removable)
-  path = try quest.any_path()
-  route = try Route.along(@home, quest.space.shape, try steps_through(path))
-  Find { legs, doors_off: route.doors_off, path }
+  for margin in [0, safe_margin] {
+    path = try quest.with_margin(margin).any_path()
+    route = @route(quest.space.shape, path) else continue
+    return Find { legs, doors_off: route.doors_off, path }
+  }
+
+  none
+}
+
+fn Job.route(self, shape: Shape, path: [Pose]) -> Route? {
+  Route.along(@home, shape, try steps_through(path))
 }
 
 // A polished path, with the widest of the margins for which there's any.
-fn roomiest(take quest: Quest, take path: List<Pose>) -> List<Pose> {
+fn Job.roomiest(self, take quest: Quest, take path: List<Pose>) -> List<Pose> {
   for margin in margins {
     wider = quest.with_margin(margin)
     path = wider.any_path() else break
@@ -80,7 +89,10 @@ fn roomiest(take quest: Quest, take path: List<Pose>) -> List<Pose> {
   }
 
   // With lifting, this would double the wait, for a path that polishes to much the same.
-  if quest.space.floor is none and quest.good_path() is some(better) { path = better }
+  if quest.space.floor is none and quest.good_path() is some(better) {
+    if @route(quest.space.shape, better) is not none { path = better }
+  }
+
   settle(edit path, quest)
   polished(path, quest.space)
 }

@@ -190,6 +190,14 @@ test "routes through houses on many levels stay in open air, and in reach" {
   expect house_outcome(house_seeds[each(0..house_seeds.size)]).starts_with("legs")
 }
 
+test "the search tries again when its first path grazes a corner" {
+  set_time_limit(300s)
+  var rng = random.new(2337)
+  sofa = drawn_sofa(edit rng)
+  expect outcome(drawn_home(edit rng, sofa), sofa).starts_with("legs on")
+  expect house_outcome(196).starts_with("legs on")
+}
+
 test "the three-seater goes up the stairs of the example" {
   set_time_limit(300s)
   expect outcome(HomeExample.house.home(), SofaExample.three_seater.sofa()) == "legs on, doors []"

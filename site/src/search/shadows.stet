@@ -40,22 +40,6 @@ pub fn piece_shadows(
   })
 }
 
-// The shadows of each piece, all through the move. If it doesn't rotate, two halves can be one.
-// That isn't quite the shadow of their whole part, since the corners at its waist are rounded too.
-pub fn outlines(shape: Shape, from: Attitude, to: Attitude, axes: [Vector]) -> List<List<Shadow>> {
-  before = shape.pieces().map(piece => piece_shadows(shape, piece, from, axes))
-  if from == to {
-    return [joined(before[0], before[1]), joined(before[2], before[3])]
-  }
-
-  after = shape.pieces().map(piece => piece_shadows(shape, piece, to, axes))
-  List.filled_by(before.size, i => joined(before[i], after[i]))
-}
-
-fn joined(one: [Shadow], other: [Shadow]) -> List<Shadow> {
-  List.filled_by(one.size, i => one[i].joined(other[i]))
-}
-
 pub fn Shadow.joined(self, other: Shadow) -> Shadow {
   Shadow { low: min(@low, other.low), high: max(@high, other.high) }
 }
