@@ -1,0 +1,54 @@
+// What a typed size does to the rest of the plan, and so to the verdict.
+import json
+import test_tabs { BrowserTab, role }
+import ./rules/examples { HomeExample, SofaExample }
+import ./rules/home { Home }
+import ./state/project { Project }
+import ./visits { drag_on_plan, enter, find_a_way, open_with, text_of }
+
+with test_tabs
+
+const no_route = "No route was found."
+
+fn open_editor(home: HomeExample, sofa: SofaExample) -> BrowserTab {
+  tab = open_with(home.home(), sofa: sofa.sofa())
+  tab.resize(1400, 900)
+  tab.click("Home")
+  tab
+}
+
+fn draw_obstacle(tab: BrowserTab, from: (Int, Int), to: (Int, Int), height: Str) {
+  tab.click("Obstacle")
+  drag_on_plan(tab, from, to)
+  enter(tab, "Height", height)
+}
+
+fn saved_home(tab: BrowserTab) -> Home {
+  json.decode<Project>(tab.stored(:local, "project") else "").home
+}
+
+// The left, top, width and depth of the one that was drawn.
+fn drawn_obstacle(tab: BrowserTab) -> (Int, Int, Int, Int) {
+  it = saved_home(tab).obstacles[1]
+  (it.x, it.y, it.width, it.depth)
+}
+
+fn verdict(tab: BrowserTab) -> Text {
+  find_a_way(tab)
+  text_of(tab, "#verdict, #preparations li")
+}
+
+test "a post stays in its doorway, and in the sofa's way, when a number moves that doorway" {
+  set_time_limit(120s)
+  tab = open_editor(:cottage, :loveseat)
+  draw_obstacle(tab, (295, 72), (325, 92), "185")
+  (thing, field, number, x, y) = each(
+    ("Garden", "Left to right", "400", 405, 72),
+    ("Stable door", "From top of Garden", "100", 295, 102),
+  )
+
+  tab.click(role(:button, thing))
+  enter(tab, field, number)
+  expect drawn_obstacle(tab) == (x, y, 30, 20)
+  expect verdict(tab) == no_route
+}
