@@ -1,0 +1,98 @@
+import random { Rng }
+import ../rules/drawn { drawn_home }
+import ../rules/examples { HomeExample }
+import ../rules/fixtures { loveseat }
+import ../rules/home { Area, Home }
+import ../rules/rect { Rect, Side }
+import ../state/project { Project }
+import ./doorways { with_doorway_at }
+import ./drag { Drag, Grip }
+import ./items { Item }
+import ./measurements { Measurement }
+import ./remeasure { wall_thickness }
+
+fn example_or_drawn(edit rng: Rng) -> Home {
+  if rng.chance(0.5) { return drawn_home(edit rng, loveseat) }
+  HomeExample.all[rng.below(HomeExample.all.size)].home()
+}
+
+// Anything that can be typed, dragged or pressed to move a room or a doorway. This is none if it's
+// refused.
+fn edited(edit rng: Rng, home: Home) -> Home? {
+  (room, door) = (rng.below(home.rooms.size), rng.below(home.doors.size))
+  (across, down) = ([Side.east, Side.west][rng.below(2)], [Side.north, Side.south][rng.below(2)])
+  grips: List<Grip> = [:body(:room(room)), :body(:door(door)), :corner(:room(room), across, down)]
+  numbers: List<(Measurement, Int)> = [
+    (:room(room, :width), 80 + rng.below(500)),
+    (:room(room, :depth), 80 + rng.below(500)),
+    (:door(door, :width), 40 + rng.below(80)),
+    (:door(door, :offset), rng.below(200)),
+    (:door(door, :wall), 1 + rng.below(80)),
+  ]
+
+  if rng.chance(0.1) { return with_doorway_at(home, door, home.doors[door].offset) }
+  if rng.chance(0.4) {
+    to = (rng.below(121) - 60, rng.below(121) - 60)
+    return Drag { grip: grips[rng.below(3)], from: (0, 0), to, slack: 0 }.result(home)?.0
+  }
+
+  (measurement, number) = numbers[rng.below(numbers.size)]
+  changed = measurement.set_to(number, Project { home, sofa: loveseat }) catch _ { return none }
+  changed.home
+}
+
+// Where the first obstacle begins and ends along a doorway, and how far into the wall it begins.
+fn place_in(home: Home, index: Size) -> (Int, Int, Int) {
+  (door, it) = (home.doors[index], home.obstacles[0])
+  room = home.rooms[door.room]
+  (along, length) = if door.side is :north | :south {
+    (it.x - room.x, it.width)
+  } else {
+    (it.y - room.y, it.depth)
+  }
+
+  into = match door.side {
+    :north => room.y - (it.y + it.depth)
+    :east => it.x - (room.x + room.width)
+    :south => it.y - (room.y + room.depth)
+    :west => room.x - (it.x + it.width)
+  }
+
+  (along - door.offset, along + length - door.offset, into)
+}
+
+// Under half of it is in rooms, and none is in another doorway.
+fn is_only_in(home: Home, door: Size) -> Bool {
+  it = home.obstacles[0].rect()
+  2 * home.rooms.sum(room => room.rect().area_shared(it)) < it.width() * it.depth()
+    and List
+      .filled_by(home.doors.size, i => i)
+      .all(other => other == door or not Item.door(other).rect(home).grown(80).overlaps(it))
+}
+
+test "whatever moves a doorway, an obstacle keeps its place in it" {
+  var rng = random.new(each(0..2000)), home = example_or_drawn(edit rng)
+  if home.openings().is_empty() { return }
+  opening = home.openings()[rng.below(home.openings().size)]
+  (door, hole) = (opening.door, opening.rect)
+  (width, depth) = (1 + rng.below(min(hole.width(), 30)), 1 + rng.below(min(hole.depth(), 30)))
+  (x, y) = (
+    hole.left + rng.below(hole.width() - width + 1),
+    hole.top + rng.below(hole.depth() - depth + 1),
+  )
+  home.obstacles = [Area { name: "Post", x, y, width, depth, height: 90 }]
+
+  // It may have no room behind it for a while.
+  for _ in 0..4 {
+    if not is_only_in(home, door) { return }
+    (from, to, into) = place_in(home, door)
+    home = edited(edit rng, home) else continue
+    (gap, thickness) = (home.doors[door].width, wall_thickness(home, door) else 80)
+    now = place_in(home, door)
+
+    // A doorway that becomes too small to have it there pushes it no further than it has to.
+    pushed = max(0, to - gap)
+    expect (now.0, now.1) == (from - pushed, to - pushed)
+    expect if into < thickness { now.2 == into } else { now.2 < thickness }
+  }
+}
