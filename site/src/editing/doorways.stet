@@ -3,6 +3,7 @@ import ../rules/home { Door, Home, Level, thickest_wall, usual_wall }
 import ../rules/rect { Rect, Side }
 import ./flights { level_beside }
 import ./items { Item, with_room }
+import ./obstacles { with_obstacles_from }
 
 const usual_width = 80
 const usual_height = 203
@@ -56,12 +57,13 @@ pub fn with_doorway(take home: Home, x: Int, y: Int, slack: Int) -> (Home, Item)
 }
 
 // Slides a doorway as near to this offset as it fits, if it fits anywhere along its wall.
-pub fn with_doorway_at(take home: Home, index: Size, offset: Int) -> Home? {
+pub fn with_doorway_at(home: Home, index: Size, offset: Int) -> Home? {
   door = home.doors[index]
   walls = shared_walls(home).filter(wall => wall.room == door.room and wall.side == door.side)
   offsets = walls.filter_map(wall => wall.fit(home, offset, door.width))
-  home.doors[index].offset = try offsets.min_by(it => (it - offset).abs())
-  home
+  var slid = home
+  slid.doors[index].offset = try offsets.min_by(it => (it - offset).abs())
+  with_obstacles_from(home, slid)
 }
 
 // Adds a room behind one wall, with a doorway into it and no step. This is none if there's a room

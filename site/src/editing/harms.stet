@@ -90,6 +90,9 @@ pub spec fn is_true_of(objection: Objection, home: Home, growth: Growth) -> Bool
     :rooms_in_the_way => any after: Home {
       is_resized(home, after, growth, false) and not opens_no_wall(home, after)
     }
+    :obstacle_off_the_plan => any obstacle in home.obstacles {
+      not stays_on_plan(obstacle, (growth.wider, growth.deeper))
+    }
     :not_in_range | :no_wall | :no_stairs => false
   }
 }

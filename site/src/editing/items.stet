@@ -1,7 +1,8 @@
 // Finding, placing and removing the things on a plan.
-import ../rules/home { Area, Door, Home, Length, Level, Position, farthest, longest, usual_wall }
+import ../rules/home { Area, Door, Home, Length, Level, Position, longest, usual_wall }
 import ../rules/rect { Rect, Side }
 import ./flights { level_next_to }
+import ./obstacles { holder_of, with_obstacles_from }
 
 pub type Item = room(Size) | door(Size) | obstacle(Size)
 
@@ -34,20 +35,16 @@ pub fn Item.rect(self, home: Home) -> Rect {
   match self {
     :room(index) => home.rooms[index].rect()
     :obstacle(index) => home.obstacles[index].rect()
-    :door(index) => home.opening(index)?.rect else blind_doorway(home, index)
+    :door(index) => home.opening(index)?.rect else blind_doorway(home, index, usual_wall)
   }
 }
 
-// Where a doorway would be, if there were a room behind it.
-fn blind_doorway(home: Home, index: Size) -> Rect {
+// Where a doorway would be, if there were a room this far behind it.
+pub fn blind_doorway(home: Home, index: Size, thickness: Int) -> Rect {
   door = home.doors[index]
   room = home.rooms[door.room].rect()
   (from, face) = (room.span(door.side).0 + door.offset, room.edge(door.side))
-  Rect.on_wall(
-    door.side,
-    (from, from + door.width),
-    (face, face + usual_wall * door.side.outward()),
-  )
+  Rect.on_wall(door.side, (from, from + door.width), (face, face + thickness * door.side.outward()))
 }
 
 // `slack` makes thin things easier to hit.
@@ -84,60 +81,28 @@ pub fn with_obstacle(take home: Home, rect: Rect) -> (Home, Item)? {
 }
 
 // A room's doorways stay where they are on the plan while its walls are stretched.
-pub fn stretched(take home: Home, item: Item, rect: Rect) -> Home? {
+pub fn stretched(home: Home, item: Item, rect: Rect) -> Home? {
   before = item.rect(home)
+  var after = home
   match item {
-    :door(_) => return none
-    :obstacle(index) => home.obstacles[index] = try placed(home.obstacles[index], rect)
+    :door(_) => none
+    :obstacle(index) => {
+      after.obstacles[index] = try placed(home.obstacles[index], rect)
+      after
+    }
     :room(index) => {
-      resize_room(edit home, copy home, index, try placed(home.rooms[index], rect))
-      for i in 0..home.doors.size {
-        door = home.doors[i]
+      after.rooms[index] = try placed(home.rooms[index], rect)
+      for i, door in home.doors {
         offset = door.offset + before.span(door.side).0 - rect.span(door.side).0
-        if door.room == index { home.doors[i].offset = offset.clamp(0, longest) }
+        if door.room == index { after.doors[i].offset = offset.clamp(0, longest) }
       }
-    }
-  }
 
-  home
-}
-
-// A wall that comes in pushes the room's obstacles ahead of it, so that none is buried. `before`
-// says which those are, since other rooms may already have moved over them.
-pub fn resize_room(edit home: Home, before: Home, index: Size, room: Area) {
-  claim home.doors == old home.doors and home.rooms.size == old home.rooms.size
-  claim every i, was in old home.rooms {
-    home.rooms[i] == if i == index { room } else { was }
-  }
-
-  home.rooms[index] = room
-  for i, obstacle in before.obstacles {
-    if room_of(obstacle, before) == index {
-      home.obstacles[i] = pushed_in(obstacle, before.rooms[index].rect(), room.rect())
+      with_obstacles_from(home, after)
     }
   }
 }
 
-fn pushed_in(obstacle: Area, before: Rect, after: Rect) -> Area {
-  var x: Int = obstacle.x, y: Int = obstacle.y
-  for side in Side.all {
-    edge = obstacle.rect().edge(side)
-    was_in_wall = max(0, (edge - before.edge(side)) * side.outward())
-    excess = max(0, (edge - after.edge(side)) * side.outward() - was_in_wall)
-    if side.is_horizontal() { y -= excess * side.outward() } else { x -= excess * side.outward() }
-  }
-
-  // One that's larger than its room stops at the edge of the plan.
-  Area { ..obstacle, x: x.clamp(-farthest, farthest), y: y.clamp(-farthest, farthest) }
-}
-
-// The room that has most of an obstacle. The rest may be in a wall, even its middle.
-fn room_of(obstacle: Area, home: Home) -> Size? {
-  shares = home.rooms.map(room => room.rect().area_shared(obstacle.rect()))
-  shares.find_last_where(share => share > 0 and share == shares.max())
-}
-
-fn shifted(area: Area, east: Int, south: Int) -> Area? {
+pub fn shifted(area: Area, east: Int, south: Int) -> Area? {
   placed(area, area.rect().moved(east, south))
 }
 
@@ -162,13 +127,6 @@ pub fn with_rooms_moved(home: Home, rooms: [Size], east: Int, south: Int) -> Hom
       }
   }
 
-  claim if result is some(after) {
-    after.obstacles.size == home.obstacles.size and every i, obstacle in home.obstacles {
-      is_moved(obstacle, after.obstacles[i], (east, south))
-        or is_moved(obstacle, after.obstacles[i], (0, 0))
-    }
-  }
-
   claim if result is none {
     (any i in rooms {
       i < home.rooms.size and not stays_on_plan(home.rooms[i], (east, south))
@@ -180,13 +138,7 @@ pub fn with_rooms_moved(home: Home, rooms: [Size], east: Int, south: Int) -> Hom
     moved.rooms[index] = try shifted(home.rooms[index], east, south)
   }
 
-  for index, obstacle in home.obstacles {
-    if room_of(obstacle, home) is some(room) and rooms.has(room) {
-      moved.obstacles[index] = try shifted(obstacle, east, south)
-    }
-  }
-
-  moved
+  with_obstacles_from(home, moved)
 }
 
 pub fn renamed(take home: Home, item: Item, name: Str) -> Home {
@@ -205,19 +157,24 @@ pub fn Item.can_remove(self, home: Home) -> Bool { self is not :room(_) or home.
 pub fn without(take home: Home, item: Item) -> Home {
   match item {
     :room(index) => return without_room(home, index)
-    :door(index) => _ = home.doors.remove(index)
+    :door(index) => {
+      home.obstacles = home.obstacles.filter(it => holder_of(it, home) != item)
+      _ = home.doors.remove(index)
+    }
     :obstacle(index) => _ = home.obstacles.remove(index)
   }
 
   home
 }
 
-// The doorways that lead into or out of a room go with it, and so does what stands in it.
+// The doorways that lead into or out of a room go with it, and an obstacle goes with whichever it
+// stands in.
 fn Item.goes_with(self, gone: Item, home: Home) -> Bool {
   match (self, gone) {
     (:door(index), :room(room)) =>
       home.doors[index].room == room or home.opening(index)?.beyond == room
-    (:obstacle(index), :room(room)) => room_of(home.obstacles[index], home) == room
+    (:obstacle(index), :room(_) | :door(_)) =>
+      holder_of(home.obstacles[index], home) is some(holder) and holder.goes_with(gone, home)
     else => self == gone
   }
 }

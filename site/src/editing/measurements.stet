@@ -1,13 +1,14 @@
 // The numbers that can be typed, and what a new one does to the home or the sofa.
 import ../rules/home {
-  Area, Home, Length, highest_level, highest_rise, longest, most_steps, thickest_wall,
+  Area, Door, Home, Length, highest_level, highest_rise, longest, most_steps, thickest_wall,
 }
 import ../rules/sofa { largest_measure }
 import ../state/project { Project }
 import ./harms { Growth, is_harmless, is_true_of, opens_no_wall, thins_no_other_wall }
-import ./items { Item }
+import ./items { Item, stays_on_plan }
 import ./lengths { Bounds, excess, written_length }
 import ./numbers { whole_number }
+import ./obstacles { holder_of, with_obstacles_from }
 import ./remeasure { Thickness, remeasured, wall_thickness, with_wall_thickness }
 
 pub table SofaPart    | label: Str {
@@ -31,8 +32,8 @@ pub type Measurement =
   | obstacle(Size, AreaPart)
   | door(Size, DoorPart)
 
-// Why a number can't be taken. One that's in range is only refused if it has to move rooms, or
-// is for something that isn't there.
+// Why a number can't be taken. One that's in range is only refused if it has to move other things,
+// or is for something that isn't there.
 pub type Objection =
   | not_in_range
   | no_wall
@@ -40,6 +41,7 @@ pub type Objection =
   | rooms_in_the_way
   | thins_another_wall
   | off_the_plan
+  | obstacle_off_the_plan
 
 // This is none for the sofa's.
 pub fn Measurement.item(self) -> Item? {
@@ -175,6 +177,7 @@ pub fn Measurement.explain(self, objection: Objection) -> Text {
     :rooms_in_the_way => "That would join or part other rooms. Move those first."
     :thins_another_wall => "That would thin another doorway’s wall. Move its rooms first."
     :off_the_plan => "That would push a room off the edge of the plan."
+    :obstacle_off_the_plan => "That would push an obstacle off the edge of the plan."
   }
 }
 
@@ -226,6 +229,17 @@ pub fn Measurement.set_to(self, number: Int, before: Project) -> Project fails O
   spec is_in_range = @range().0 <= number <= @range().1
   claim if self is :door(_, :wall) | :room(_, :width | :depth) {
     is_in_range or fails
+  } else if self is :door(index, :offset) {
+    // Only an obstacle that it would take off the plan can hold a doorway back.
+    by = number - before.home.doors[index].offset
+    if is_in_range {
+      succeeds or any obstacle in before.home.obstacles {
+        holder_of(obstacle, before.home) == Item.door(index)
+          and not (stays_on_plan(obstacle, (by, 0)) and stays_on_plan(obstacle, (0, by)))
+      }
+    } else {
+      fails
+    }
   } else if self is :stairs(index, _) {
     succeeds == (is_in_range and before.home.rooms[index].stairs is not none)
   } else {
@@ -266,13 +280,21 @@ pub fn Measurement.set_to(self, number: Int, before: Project) -> Project fails O
     }
     :obstacle(index, part) =>
       changed.home.obstacles[index] = part.set_to(number, before.home.obstacles[index])
-    :door(index, :width) => changed.home.doors[index].width = number
+    :door(index, :width) => changed.home =
+      with_door(before.home, index, Door { ..before.home.doors[index], width: number })
     :door(index, :height) => changed.home.doors[index].height = number
-    :door(index, :offset) => changed.home.doors[index].offset = number
+    :door(index, :offset) => changed.home =
+      with_door(before.home, index, Door { ..before.home.doors[index], offset: number })
     :door(index, :wall) => changed.home = with_wall_thickness(before.home, index, number)
   }
 
   changed
+}
+
+fn with_door(home: Home, index: Size, door: Door) -> Home fails Objection {
+  var changed = home
+  changed.doors[index] = door
+  with_obstacles_from(home, changed) else fail Objection.obstacle_off_the_plan
 }
 
 fn AreaPart.set_to(self, length: Length, area: Area) -> Area {

@@ -104,6 +104,7 @@ test "each reason for refusing a size is put in its own words" {
     (Objection.rooms_in_the_way, "That would join or part other rooms. Move those first."),
     (Objection.thins_another_wall, "That would thin another doorway’s wall. Move its rooms first."),
     (Objection.off_the_plan, "That would push a room off the edge of the plan."),
+    (Objection.obstacle_off_the_plan, "That would push an obstacle off the edge of the plan."),
   )
 
   expect Measurement.room(0, :width).explain(objection) == words

@@ -1,14 +1,12 @@
 import random { Rng }
 import ../rules/drawn { drawn_home }
 import ../rules/examples { HomeExample }
-import ../rules/fixtures { loveseat }
-import ../rules/home { Area, Home }
-import ../rules/rect { Rect, Side }
+import ../rules/fixtures { loveseat, two_rooms }
 import ../state/project { Project }
 import ./doorways { with_doorway_at }
 import ./drag { Drag, Grip }
-import ./items { Item }
-import ./measurements { Measurement }
+import ./items { without }
+import ./measurements { Measurement, Objection }
 import ./remeasure { wall_thickness }
 
 fn example_or_drawn(edit rng: Rng) -> Home {
@@ -95,4 +93,37 @@ test "whatever moves a doorway, an obstacle keeps its place in it" {
     expect (now.0, now.1) == (from - pushed, to - pushed)
     expect if into < thickness { now.2 == into } else { now.2 < thickness }
   }
+}
+
+fn cottage_with(x: Int, width: Int) -> Home {
+  post = Area { name: "Post", x, y: 72, width, depth: 20, height: 185 }
+  Home { ..HomeExample.cottage.home(), obstacles: [post] }
+}
+
+// Stable door's wall runs from x = 290 to 330.
+test "an obstacle that's in both a room and a doorway goes with the one that has most of it" {
+  (x, y) = each((274, 72), (276, 102), (314, 102), (316, 72))
+  expect with_doorway_at(cottage_with(x, 30), 0, 100)?.obstacles[0].y == y
+}
+
+test "an obstacle is removed with its doorway, and with a room that takes that doorway along" {
+  home = cottage_with(295, 30)
+  (gone, is_kept) = each<(Item, Bool)>(
+    (:door(0), false),
+    (:room(0), false),
+    (:room(1), false),
+    (:door(1), true),
+    (:room(2), true),
+  )
+  expect without(home, gone).obstacles.is_empty() != is_kept
+  expect (Item.obstacle(0).after_removing(gone, home) is none) != is_kept
+}
+
+test "a doorway isn't moved if its obstacle would go off the plan" {
+  var home = two_rooms(100)
+  for edit room in home.rooms { room.y = 2950 }
+  home.obstacles = [Area { name: "Post", x: 252, y: 2990, width: 5, depth: 5, height: 90 }]
+  (offset, before) = (Measurement.door(0, :offset), Project { home, sofa: loveseat })
+  expect offset.set_to(40, before).home.obstacles[0].y == 3000
+  expect offset.set_to(41, before) fails Objection.obstacle_off_the_plan
 }

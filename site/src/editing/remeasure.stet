@@ -8,8 +8,9 @@ import ./harms {
   does_the_same_harm, growth_to, is_harmless, is_resized, is_true_of, opens_no_wall,
   thins_no_other_wall, way_to_make,
 }
-import ./items { is_moved, resize_room, stays_on_plan, with_rooms_moved }
+import ./items { is_moved, stays_on_plan, with_rooms_moved }
 import ./measurements { Objection }
+import ./obstacles { with_obstacles_from }
 
 pub fn remeasured(home: Home, index: Size, room: Area) -> Home fails Objection {
   proved require index < home.rooms.size
@@ -27,9 +28,11 @@ pub fn remeasured(home: Home, index: Size, room: Area) -> Home fails Objection {
   }
 
   var layouts = List<Home>()
-  if with_way_made(home, index, room) is some(pushed) { layouts.push(pushed) }
+  pushed = with_way_made(Home { ..home, obstacles: [] }, index, room)
+  if pushed is some(layout) { layouts.push(layout) }
   layouts.push(home)
-  for edit layout in layouts { resize_room(edit layout, home, index, room) }
+  for edit layout in layouts { layout.rooms[index] = room }
+  layouts = layouts.filter_map(it => with_obstacles_from(home, it))
   if least_changed(home, layouts, none) is some(best) { return best }
 
   proof {
@@ -44,11 +47,8 @@ pub fn remeasured(home: Home, index: Size, room: Area) -> Home fails Objection {
 
   prove not is_harmless(home, growth)
 
-  // An obstacle at the edge of the plan holds rooms back too, but then no room would go off it.
-  if with_way_made(Home { ..home, obstacles: [] }, index, room) is none {
-    fail Objection.off_the_plan
-  }
-
+  if pushed is none { fail Objection.off_the_plan }
+  if layouts.is_empty() { fail Objection.obstacle_off_the_plan }
   if layouts.any(it => thins_a_wall(home, it, none)) { fail Objection.thins_another_wall }
   fail Objection.rooms_in_the_way
 }
