@@ -38,6 +38,32 @@ fn verdict(tab: BrowserTab) -> Text {
   text_of(tab, "#verdict, #preparations li")
 }
 
+test "a cupboard keeps its back to the wall, and all of it stands in the hall" {
+  set_time_limit(120s)
+  tab = open_editor(:apartment, :three_seater)
+  draw_obstacle(tab, (400, 420), (440, 430), "200")
+  enter(tab, "Top to bottom", "60")
+  expect drawn_obstacle(tab) == (400, 370, 40, 60)
+  expect verdict(tab) == no_route
+
+  tab.click("Home")
+  for (depth, y) in [(10, 420), (150, 280), (600, -170), (60, 370)] {
+    enter(tab, "Top to bottom", "{depth}")
+    expect drawn_obstacle(tab) == (400, y, 40, depth)
+  }
+}
+
+test "an obstacle grows toward the bottom until it meets a wall, and then the other way" {
+  set_time_limit(120s)
+  tab = open_editor(:apartment, :three_seater)
+  (drawn, at_30, at_60) = each((380, 380, 370), (322, 322, 322))
+  draw_obstacle(tab, (400, drawn), (440, drawn + 10), "200")
+  enter(tab, "Top to bottom", "30")
+  expect drawn_obstacle(tab) == (400, at_30, 40, 30)
+  enter(tab, "Top to bottom", "60")
+  expect drawn_obstacle(tab) == (400, at_60, 40, 60)
+}
+
 test "a post stays in its doorway, and in the sofa's way, when a number moves that doorway" {
   set_time_limit(120s)
   tab = open_editor(:cottage, :loveseat)
