@@ -5,8 +5,8 @@ import ../rules/fixtures { loveseat, two_rooms }
 import ../state/project { Project }
 import ./doorways { with_doorway_at }
 import ./drag { Drag, Grip }
-import ./items { without }
-import ./measurements { Measurement, Objection }
+import ./items { stretched, without }
+import ./measurements { AreaPart, Measurement, Objection }
 import ./remeasure { wall_thickness }
 
 fn example_or_drawn(edit rng: Rng) -> Home {
@@ -126,4 +126,69 @@ test "a doorway isn't moved if its obstacle would go off the plan" {
   (offset, before) = (Measurement.door(0, :offset), Project { home, sofa: loveseat })
   expect offset.set_to(40, before).home.obstacles[0].y == 3000
   expect offset.set_to(41, before) fails Objection.obstacle_off_the_plan
+}
+
+// Whether a rectangle is all floor, a square centimeter at a time.
+fn is_all_floor(floors: [Rect], rect: Rect) -> Bool {
+  for x in rect.left..rect.right {
+    for y in rect.top..rect.bottom {
+      if not floors.any(it => it.has(x, y)) { return false }
+    }
+  }
+
+  true
+}
+
+test "a typed size keeps an obstacle's back to its wall, and puts in a wall only what has no space" {
+  set_time_limit(120s)
+  var rng = random.new(each(0..1000)), home = example_or_drawn(edit rng)
+  floors = home.rooms.map(it => it.rect()) + home.openings().map(it => it.rect)
+
+  // It's often against a wall, and may stand in two rooms or a doorway.
+  (spot, width, depth) = (floors[rng.below(floors.size)], 1 + rng.below(20), 1 + rng.below(20))
+  (x, y) = (rng.below(3 * spot.width()) - spot.width(), rng.below(3 * spot.depth()) - spot.depth())
+  over = if rng.chance(0.3) { 10 } else { 0 }
+  obstacle = Area {
+    name: "",
+    x: spot.left + min(max(x, -over), spot.width() - width + over),
+    y: spot.top + min(max(y, -over), spot.depth() - depth + over),
+    width,
+    depth,
+    height: 90,
+  }
+
+  if not is_all_floor(floors, obstacle.rect()) { return }
+  (part, way) = if rng.chance(0.5) {
+    (AreaPart.width, Side.north)
+  } else {
+    (AreaPart.depth, Side.east)
+  }
+
+  (from, to) = obstacle.rect().span(way)
+  lanes = (obstacle.rect().edge(way), obstacle.rect().edge(way.opposite()))
+  var low = from, high = to
+  while is_all_floor(floors, Rect.on_wall(way, (low - 1, low), lanes)) { low -= 1 }
+  while is_all_floor(floors, Rect.on_wall(way, (high, high + 1), lanes)) { high += 1 }
+
+  // One that's drawn from inside the wall comes out of it.
+  sunk = if rng.chance(0.3) { rng.below(to - from) } else { 0 }
+  drawn = (
+    from - if from == low { sunk } else { 0 },
+    to + if to == high and from != low { sunk } else { 0 },
+  )
+  home.obstacles = [obstacle]
+  home = stretched(home, :obstacle(0), Rect.on_wall(way, drawn, lanes)) else panic("it's in range")
+
+  length = 1 + rng.below([30, 200, 2000][rng.below(3)])
+  typed = Measurement.obstacle(0, part).set_to(length, Project { home, sofa: loveseat })
+  start = if from == low {
+    low
+  } else if to == high {
+    high - length
+  } else {
+    min(from, high - length)
+  }
+
+  expect typed.home.obstacles[0].rect()
+    == Rect.on_wall(way, (max(start, -3000), max(start, -3000) + length), lanes)
 }
