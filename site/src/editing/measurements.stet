@@ -2,13 +2,14 @@
 import ../rules/home {
   Area, Door, Home, Length, highest_level, highest_rise, longest, most_steps, thickest_wall,
 }
+import ../rules/rect { Side }
 import ../rules/sofa { largest_measure }
 import ../state/project { Project }
 import ./harms { Growth, is_harmless, is_true_of, opens_no_wall, thins_no_other_wall }
 import ./items { Item, stays_on_plan }
 import ./lengths { Bounds, excess, written_length }
 import ./numbers { whole_number }
-import ./obstacles { holder_of, with_obstacles_from }
+import ./obstacles { holder_of, with_length, with_obstacles_from }
 import ./remeasure { Thickness, remeasured, wall_thickness, with_wall_thickness }
 
 pub table SofaPart    | label: Str {
@@ -278,8 +279,12 @@ pub fn Measurement.set_to(self, number: Int, before: Project) -> Project fails O
       if part == :steps { stairs.steps = number } else { stairs.rise = number }
       changed.home.rooms[index].stairs = stairs
     }
-    :obstacle(index, part) =>
-      changed.home.obstacles[index] = part.set_to(number, before.home.obstacles[index])
+    :obstacle(index, :height) => changed.home.obstacles[index].height = number
+    :obstacle(index, part) => {
+      along: Side = if part == :width { :north } else { :west }
+      changed.home.obstacles[index] =
+        with_length(before.home.obstacles[index], before.home, along, number)
+    }
     :door(index, :width) => changed.home =
       with_door(before.home, index, Door { ..before.home.doors[index], width: number })
     :door(index, :height) => changed.home.doors[index].height = number

@@ -1,5 +1,5 @@
-// What each obstacle stands in, and how it goes along with that.
-import ../rules/home { Area, Home, farthest, thickest_wall }
+// What each obstacle stands in, how it goes along with that, and how it grows there.
+import ../rules/home { Area, Home, Length, farthest, thickest_wall }
 import ../rules/rect { Rect, Side }
 import ./items { Item, blind_doorway, shifted, stays_on_plan }
 
@@ -101,4 +101,55 @@ fn pushed_in(obstacle: Area, before: Rect, after: Rect, sides: [Side]) -> Area {
 
   // One that's larger than its room stops at the edge of the plan.
   Area { ..obstacle, x: x.clamp(-farthest, farthest), y: y.clamp(-farthest, farthest) }
+}
+
+// Gives an obstacle a new length along the walls on this side. It keeps its back to a wall that it
+// touches. Otherwise it grows to the right or the bottom, and on the other way once it meets one.
+pub fn with_length(obstacle: Area, home: Home, along: Side, length: Length) -> Area {
+  (from, to) = obstacle.rect().span(along)
+  var start = from
+  if space_for(obstacle, home, along) is some((low, high)) {
+    // If it touches both walls, its back is to the one that it isn't in, or else the first.
+    backs_on_high = to >= high and (from > low or (from < low and to == high))
+    start = if backs_on_high {
+      high - length
+    } else if from <= low {
+      low
+    } else {
+      min(from, high - length)
+    }
+  }
+
+  // Any size is taken, so one that would begin off the plan stops at its edge.
+  start = start.clamp(-farthest, farthest)
+  if along.is_horizontal() {
+    Area { ..obstacle, x: start, width: length }
+  } else {
+    Area { ..obstacle, y: start, depth: length }
+  }
+}
+
+// Where the walls at an obstacle's two ends are. This is none if it's wholly in a wall.
+fn space_for(obstacle: Area, home: Home, along: Side) -> (Int, Int)? {
+  rect = obstacle.rect()
+  held = try rect.shared((try holder_of(obstacle, home)).rect(home))
+
+  // If one of its sides is in a wall, only the part that isn't counts.
+  var spaces = spaces_in_line(rect, home, along)
+  if not spaces.any(it => it.shared(held) == held) { spaces = spaces_in_line(held, home, along) }
+
+  // One that was too long may reach into another room, and its back says which is its own.
+  (from, to) = rect.span(along)
+  spaces
+    .filter(it => it.overlaps(rect))
+    .max_by(it => (it.span(along).0 == from or it.span(along).1 == to, it.area_shared(rect)))
+    ?.span(along)
+}
+
+// The stretches of floor, from wall to wall, that are in line with a rectangle and as broad.
+fn spaces_in_line(rect: Rect, home: Home, along: Side) -> List<Rect> {
+  breadth = (rect.edge(along), rect.edge(along.opposite()))
+  line = Rect.on_wall(along, home.bounds().span(along), breadth)
+  walls = line.without(home.rooms.map(it => it.rect()) + home.openings().map(it => it.rect))
+  line.without(walls.map(it => Rect.on_wall(along, it.span(along), breadth)))
 }

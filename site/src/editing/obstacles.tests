@@ -170,12 +170,12 @@ test "a typed size keeps an obstacle's back to its wall, and puts in a wall only
   while is_all_floor(floors, Rect.on_wall(way, (low - 1, low), lanes)) { low -= 1 }
   while is_all_floor(floors, Rect.on_wall(way, (high, high + 1), lanes)) { high += 1 }
 
-  // One that's drawn from inside the wall comes out of it.
+  // One that's drawn with its end in a wall comes out of it. With only a corner in one, it would
+  // be its side that's in the wall as much as its end.
   sunk = if rng.chance(0.3) { rng.below(to - from) } else { 0 }
-  drawn = (
-    from - if from == low { sunk } else { 0 },
-    to + if to == high and from != low { sunk } else { 0 },
-  )
+  back = if from == low { (from - sunk, from) } else { (to, to + sunk) }
+  is_sunk = floors.all(it => not it.overlaps(Rect.on_wall(way, back, lanes)))
+  drawn = if is_sunk { (min(from, back.0), max(to, back.1)) } else { (from, to) }
   home.obstacles = [obstacle]
   home = stretched(home, :obstacle(0), Rect.on_wall(way, drawn, lanes)) else panic("it's in range")
 
@@ -191,4 +191,19 @@ test "a typed size keeps an obstacle's back to its wall, and puts in a wall only
 
   expect typed.home.obstacles[0].rect()
     == Rect.on_wall(way, (max(start, -3000), max(start, -3000) + length), lanes)
+}
+
+test "a radiator that was drawn from inside the wall grows along it, past the side of a doorway" {
+  home = HomeExample.apartment.home()
+  radiator = Area { name: "Radiator", x: 520, y: 315, width: 20, depth: 17, height: 70 }
+  (width, x) = each((90, 520), (300, 412))
+  expect with_length(radiator, home, :north, width) == Area { ..radiator, x, width }
+}
+
+test "an obstacle that's wholly in a wall, or at the edge of the plan, takes any size" {
+  var home = two_rooms(100)
+  buried = Area { name: "Pipe", x: 20, y: 150, width: 10, depth: 10, height: 90 }
+  expect with_length(buried, home, :west, 60) == Area { ..buried, depth: 60 }
+  home.rooms[0].y = -3000
+  expect with_length(Area { ..buried, y: -2860 }, home, :west, 2000).y == -3000
 }
