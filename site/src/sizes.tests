@@ -38,6 +38,46 @@ fn verdict(tab: BrowserTab) -> Text {
   text_of(tab, "#verdict, #preparations li")
 }
 
+// The rooms that a doorway joins, how far along the Hall it begins, and how thick its wall is.
+fn doorway(home: Home, index: Size) -> Text {
+  (door, hall) = (home.doors[index], home.rooms[1].rect())
+  opening = home.opening(index) else return "no room"
+  along = opening.rect.span(door.side).0 - hall.span(door.side).0
+  thickness = min(opening.rect.width(), opening.rect.depth())
+  "{home.room_name(door.room)} to {home.room_name(opening.beyond)}, at {along}, through {thickness}"
+}
+
+test "the front door still leads to the hall, whatever the living room's depth" {
+  set_time_limit(300s)
+  (sofa, found) = each(
+    (SofaExample.chesterfield, no_route),
+    (SofaExample.three_seater, "It fits. | Take the legs off | Take off Living room door"),
+  )
+
+  tab = open_with(HomeExample.apartment.home(), sofa: sofa.sofa())
+  depth = each(450, 350, 422, 280)
+  tab.click("Home")
+  tab.click(role(:button, "Living room"))
+  enter(tab, "Top to bottom", "{depth}")
+  home = saved_home(tab)
+  expect home.rooms[2].depth == depth and text_of(tab, "#problem") == ""
+  expect doorway(home, 0) == "Landing to Hall, at 8, through 12"
+  expect doorway(home, 1) == "Hall to Living room, at 240, through 12"
+  expect verdict(tab) == found
+  tab.click("Undo")
+  expect saved_home(tab) == HomeExample.apartment.home()
+}
+
+test "a side room's width doesn't pull the stairs into the hall" {
+  house = HomeExample.house.home()
+  tab = open_with(house)
+  tab.click("Home")
+  tab.click(role(:button, "Hall"))
+  tab.click("Below")
+  enter(tab, "Left to right", each("180", "250"))
+  expect saved_home(tab).rooms[..5] == house.rooms and saved_home(tab).rooms[5].width < 360
+}
+
 test "a cupboard keeps its back to the wall, and all of it stands in the hall" {
   set_time_limit(120s)
   tab = open_editor(:apartment, :three_seater)
