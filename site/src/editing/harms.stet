@@ -2,7 +2,7 @@
 import ../rules/home { Area, Home }
 import ./items { is_moved, stays_on_plan }
 import ./measurements { Objection }
-import ./remeasure { are_in_one_wall, wall_thickness }
+import ./remeasure { are_in_one_wall, room_behind, wall_thickness }
 
 // They overlap, or touch along more than a corner.
 spec fn are_one_space(one: Area, other: Area) -> Bool {
@@ -26,6 +26,42 @@ pub spec fn thins_no_other_wall(before: Home, after: Home, measured: Size?) -> B
   every door, _ in before.doors {
     if wall_thickness(before, door) is some(was) and wall_thickness(after, door) is some(now) {
       now >= was or (measured is some(own) and are_in_one_wall(before, own, door))
+    }
+  }
+}
+
+// A doorway that has no room behind it, before or after, leads nowhere and not elsewhere.
+pub spec fn leads_no_doorway_elsewhere(before: Home, after: Home) -> Bool {
+  opaque
+  after.doors.size == before.doors.size and every door, doorway in before.doors {
+    after.doors[door].room == doorway.room
+      and if room_behind(before, door) is some(was) and room_behind(after, door) is some(now) {
+        now == was
+      }
+  }
+}
+
+spec fn travel(before: Home, after: Home, room: Size) -> (Int, Int) {
+  was = before.rooms.get(room) else return (0, 0)
+  now = after.rooms.get(room) else return (0, 0)
+  (now.x - was.x, now.y - was.y)
+}
+
+// Two rooms that touch go the same way. So do two that share a doorway, except that its wall may
+// change, so long as they still share it. `own` are the rooms that the number is for.
+pub spec fn shifts_no_other_rooms(before: Home, after: Home, own: [Size]) -> Bool {
+  opaque
+  (every i, one in before.rooms {
+    every j, other in before.rooms {
+      if are_one_space(one, other) and not own.has(i) and not own.has(j) {
+        travel(before, after, i) == travel(before, after, j)
+      }
+    }
+  }) and every index, door in before.doors {
+    if room_behind(before, index) is some(behind) and not own.has(door.room) and not own.has(behind) {
+      (one, other) = (travel(before, after, door.room), travel(before, after, behind))
+      room_behind(after, index) is not none
+        and if door.side is :north | :south { one.0 == other.0 } else { one.1 == other.1 }
     }
   }
 }

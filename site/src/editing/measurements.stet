@@ -5,12 +5,15 @@ import ../rules/home {
 import ../rules/rect { Side }
 import ../rules/sofa { largest_measure }
 import ../state/project { Project }
-import ./harms { Growth, is_harmless, is_true_of, opens_no_wall, thins_no_other_wall }
+import ./harms {
+  Growth, is_harmless, is_true_of, leads_no_doorway_elsewhere, opens_no_wall, shifts_no_other_rooms,
+  thins_no_other_wall,
+}
 import ./items { Item, stays_on_plan }
 import ./lengths { Bounds, excess, written_length }
 import ./numbers { whole_number }
 import ./obstacles { holder_of, with_length, with_obstacles_from }
-import ./remeasure { Thickness, remeasured, wall_thickness, with_wall_thickness }
+import ./remeasure { Thickness, remeasured, room_behind, wall_thickness, with_wall_thickness }
 
 pub table SofaPart    | label: Str {
   length              | "Length"
@@ -232,15 +235,14 @@ pub fn Measurement.set_to(self, number: Int, before: Project) -> Project fails O
     is_in_range or fails
   } else if self is :door(index, :offset) {
     // Only an obstacle that it would take off the plan can hold a doorway back.
-    by = number - before.home.doors[index].offset
-    if is_in_range {
-      succeeds or any obstacle in before.home.obstacles {
-        holder_of(obstacle, before.home) == Item.door(index)
-          and not (stays_on_plan(obstacle, (by, 0)) and stays_on_plan(obstacle, (0, by)))
+    (is_in_range or fails)
+      and if is_in_range and fails {
+        by = number - before.home.doors[index].offset
+        any obstacle in before.home.obstacles {
+          holder_of(obstacle, before.home) == Item.door(index)
+            and not (stays_on_plan(obstacle, (by, 0)) and stays_on_plan(obstacle, (0, by)))
+        }
       }
-    } else {
-      fails
-    }
   } else if self is :stairs(index, _) {
     succeeds == (is_in_range and before.home.rooms[index].stairs is not none)
   } else {
@@ -257,6 +259,20 @@ pub fn Measurement.set_to(self, number: Int, before: Project) -> Project fails O
   claim if succeeds { opens_no_wall(before.home, result.home) }
   spec measured = if self is :door(door, _) { some(door) } else { none }
   claim if succeeds { thins_no_other_wall(before.home, result.home, measured) }
+
+  // Nor does a size rearrange the rest of the home. A doorway's place isn't a size.
+  claim if succeeds and self is not :door(_, :offset) {
+    leads_no_doorway_elsewhere(before.home, result.home)
+  }
+
+  claim if succeeds and self is :room(index, :width | :depth) {
+    shifts_no_other_rooms(before.home, result.home, [index])
+  }
+
+  claim if succeeds and self is :door(index, :wall) {
+    room_behind(before.home, index) is some(behind)
+      and shifts_no_other_rooms(before.home, result.home, [before.home.doors[index].room, behind])
+  }
 
   (least, most) = @range()
   if not (least <= number <= most) { fail Objection.not_in_range }

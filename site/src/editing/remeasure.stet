@@ -103,6 +103,8 @@ pub fn wall_thickness(home: Home, door: Size) -> Thickness? {
   Thickness.of(if side.is_horizontal() { hole.depth() } else { hole.width() })
 }
 
+pub fn room_behind(home: Home, door: Size) -> Size? { home.opening(door)?.beyond }
+
 // Whether two doorways go through the same line of wall, so that they have one thickness.
 pub fn are_in_one_wall(home: Home, one: Size, other: Size) -> Bool {
   faces_of_wall(home, one) == faces_of_wall(home, other)
