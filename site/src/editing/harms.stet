@@ -1,8 +1,9 @@
 // The harms that a typed number could do to a plan, for the claims alone.
-import ../rules/home { Area, Home }
+import ../rules/home { Area, Door, Home }
 import ./items { is_moved, stays_on_plan }
+import ./obstacles { holder_of }
 import ./measurements { Objection }
-import ./remeasure { are_in_one_wall, room_behind, wall_thickness }
+import ./remeasure { Way, are_in_one_wall, room_behind, wall_thickness }
 
 // They overlap, or touch along more than a corner.
 spec fn are_one_space(one: Area, other: Area) -> Bool {
@@ -33,11 +34,8 @@ pub spec fn thins_no_other_wall(before: Home, after: Home, measured: Size?) -> B
 // A doorway that has no room behind it, before or after, leads nowhere and not elsewhere.
 pub spec fn leads_no_doorway_elsewhere(before: Home, after: Home) -> Bool {
   opaque
-  after.doors.size == before.doors.size and every door, doorway in before.doors {
-    after.doors[door].room == doorway.room
-      and if room_behind(before, door) is some(was) and room_behind(after, door) is some(now) {
-        now == was
-      }
+  every door, _ in before.doors {
+    if room_behind(before, door) is some(was) and room_behind(after, door) is some(now) { now == was }
   }
 }
 
@@ -66,6 +64,13 @@ pub spec fn shifts_no_other_rooms(before: Home, after: Home, own: [Size]) -> Boo
   }
 }
 
+pub spec fn does_no_harm(before: Home, after: Home, measured: Size?, own: [Size]) -> Bool {
+  opens_no_wall(before, after)
+    and thins_no_other_wall(before, after, measured)
+    and leads_no_doorway_elsewhere(before, after)
+    and shifts_no_other_rooms(before, after, own)
+}
+
 // One room is to be this much wider and deeper, or less if the number is negative.
 pub spec data Growth { room: Size, wider: Int, deeper: Int }
 
@@ -74,77 +79,106 @@ pub spec fn growth_to(room: Area, home: Home, index: Size) -> Growth {
   Growth { room: index, wider: room.width - was.width, deeper: room.depth - was.depth }
 }
 
-// How far east and south another room has to go, to stay as far from the walls that move.
-pub spec fn way_to_make(home: Home, growth: Growth, other: Area) -> (Int, Int) {
-  room = home.rooms.get(growth.room) else return (0, 0)
-  (
-    if other.x >= room.x + room.width { growth.wider } else { 0 },
-    if other.y >= room.y + room.depth { growth.deeper } else { 0 },
-  )
+// How far east and south the two walls go.
+spec fn travel_of_walls(growth: Growth, way: Way) -> (Int, Int) {
+  if way.moves_top_left { (-growth.wider, -growth.deeper) } else { (growth.wider, growth.deeper) }
 }
 
-// `after` has the room at its new size, and the others either making way or where they were.
-pub spec fn is_resized(before: Home, after: Home, growth: Growth, makes_way: Bool) -> Bool {
-  after.doors == before.doors
-    and after.rooms.size == before.rooms.size
-    and every i, was in before.rooms {
-      (east, south) = if makes_way { way_to_make(before, growth, was) } else { (0, 0) }
-      (wider, deeper) = if i == growth.room { (growth.wider, growth.deeper) } else { (0, 0) }
+// How far east and south another room has to go, to stay as far from the walls that move.
+pub spec fn way_to_make(home: Home, growth: Growth, way: Way, other: Area) -> (Int, Int) {
+  room = home.rooms.get(growth.room) else return (0, 0)
+  (is_beyond_across, is_beyond_down) = if way.moves_top_left {
+    (other.x + other.width <= room.x, other.y + other.depth <= room.y)
+  } else {
+    (other.x >= room.x + room.width, other.y >= room.y + room.depth)
+  }
+
+  (east, south) = if way.moves_others { travel_of_walls(growth, way) } else { (0, 0) }
+  (if is_beyond_across { east } else { 0 }, if is_beyond_down { south } else { 0 })
+}
+
+// `after` has the room at its new size, and the others either making way or where they were. Each
+// doorway is where it was along its wall.
+pub spec fn is_resized(before: Home, after: Home, growth: Growth, way: Way) -> Bool {
+  (at_left, at_top) = if way.moves_top_left { (growth.wider, growth.deeper) } else { (0, 0) }
+  after.rooms.size == before.rooms.size
+    and after.doors.size == before.doors.size
+    and (every i, was in before.rooms {
       now = after.rooms[i]
-      now.x == was.x + east
-        and now.y == was.y + south
-        and now.width == was.width + wider
-        and now.depth == was.depth + deeper
+      if i == growth.room {
+        now.x == was.x - at_left
+          and now.y == was.y - at_top
+          and now.width == was.width + growth.wider
+          and now.depth == was.depth + growth.deeper
+      } else {
+        is_moved(was, now, way_to_make(before, growth, way, was))
+      }
+    })
+    and every i, was in before.doors {
+      (now, added) = (after.doors[i], if was.side is :north | :south { at_left } else { at_top })
+      now == Door { ..was, offset: now.offset }
+        and now.offset == was.offset + if was.room == growth.room { added } else { 0 }
     }
 }
 
-// No wall is opened or thinned if the room is resized alone, or else if the others make way. They
-// take their obstacles along, so for that none may be too near the edge of the plan.
-pub spec fn is_harmless(home: Home, growth: Growth) -> Bool {
-  opaque
-  can_move = every obstacle in home.obstacles {
-    stays_on_plan(obstacle, (growth.wider, growth.deeper))
-  }
-
-  any after: Home {
-    (is_resized(home, after, growth, false) or (can_move and is_resized(home, after, growth, true)))
-      and opens_no_wall(home, after)
-      and thins_no_other_wall(home, after, none)
+// Rooms and doorways that move take their obstacles along, so none may be too near the plan's edge.
+pub spec fn can_follow(home: Home, growth: Growth, way: Way) -> Bool {
+  every obstacle in home.obstacles {
+    if way.moves_others or holder_of(obstacle, home) is some(:door(_)) {
+      stays_on_plan(obstacle, travel_of_walls(growth, way))
+    }
   }
 }
 
+pub spec fn is_harmless(home: Home, growth: Growth) -> Bool {
+  opaque
+  any way: Way {
+    can_follow(home, growth, way) and any after: Home {
+      is_resized(home, after, growth, way) and does_no_harm(home, after, none, [growth.room])
+    }
+  }
+}
+
+// Each is a harm of moving the room's right or bottom wall.
 pub spec fn is_true_of(objection: Objection, home: Home, growth: Growth) -> Bool {
   opaque
   match objection {
     :off_the_plan => any other in home.rooms {
-      not stays_on_plan(other, way_to_make(home, growth, other))
+      not stays_on_plan(other, way_to_make(home, growth, :push_bottom_right, other))
     }
+    :obstacle_off_the_plan => not can_follow(home, growth, :alone_bottom_right)
     :thins_another_wall => any after: Home {
-      (is_resized(home, after, growth, false) or is_resized(home, after, growth, true))
-        and not thins_no_other_wall(home, after, none)
+      is_usual(home, after, growth) and not thins_no_other_wall(home, after, none)
+    }
+    :leads_elsewhere => any after: Home {
+      is_usual(home, after, growth) and not leads_no_doorway_elsewhere(home, after)
+    }
+    :shifts_other_rooms => any after: Home {
+      is_usual(home, after, growth) and not shifts_no_other_rooms(home, after, [growth.room])
     }
     :rooms_in_the_way => any after: Home {
-      is_resized(home, after, growth, false) and not opens_no_wall(home, after)
-    }
-    :obstacle_off_the_plan => any obstacle in home.obstacles {
-      not stays_on_plan(obstacle, (growth.wider, growth.deeper))
+      is_resized(home, after, growth, :alone_bottom_right) and not opens_no_wall(home, after)
     }
     :not_in_range | :no_wall | :no_stairs => false
   }
 }
 
+spec fn is_usual(home: Home, after: Home, growth: Growth) -> Bool {
+  is_resized(home, after, growth, :push_bottom_right)
+    or is_resized(home, after, growth, :alone_bottom_right)
+}
+
 // Where the obstacles are makes no difference, so one layout stands for all that are like it.
-pub proof fn does_the_same_harm(home: Home, layout: Home, growth: Growth, makes_way: Bool) {
-  require is_resized(home, layout, growth, makes_way)
+pub proof fn does_the_same_harm(home: Home, layout: Home, growth: Growth, way: Way) {
+  require is_resized(home, layout, growth, way)
   claim every after: Home {
-    if is_resized(home, after, growth, makes_way)
-        and opens_no_wall(home, after)
-        and thins_no_other_wall(home, after, none) {
-      opens_no_wall(home, layout) and thins_no_other_wall(home, layout, none)
+    if is_resized(home, after, growth, way) and does_no_harm(home, after, none, [growth.room]) {
+      does_no_harm(home, layout, none, [growth.room])
     }
   } by {
     prove every door, _ in home.doors {
       wall_thickness(after, door) == wall_thickness(layout, door)
+        and room_behind(after, door) == room_behind(layout, door)
     } by {
       has_the_same_wall(after, layout, door)
     }
@@ -155,4 +189,5 @@ proof fn has_the_same_wall(one: Home, other: Home, door: Size) {
   require door < one.doors.size and one.doors == other.doors and one.rooms.size == other.rooms.size
   require every i, room in one.rooms { is_moved(room, other.rooms[i], (0, 0)) }
   claim wall_thickness(one, door) == wall_thickness(other, door)
+  claim room_behind(one, door) == room_behind(other, door)
 }

@@ -13,7 +13,9 @@ import ./items { Item, stays_on_plan }
 import ./lengths { Bounds, excess, written_length }
 import ./numbers { whole_number }
 import ./obstacles { holder_of, with_length, with_obstacles_from }
-import ./remeasure { Thickness, remeasured, room_behind, wall_thickness, with_wall_thickness }
+import ./remeasure {
+  Thickness, leads_elsewhere, remeasured, room_behind, wall_thickness, with_wall_thickness,
+}
 
 pub table SofaPart    | label: Str {
   length              | "Length"
@@ -44,6 +46,8 @@ pub type Objection =
   | no_stairs
   | rooms_in_the_way
   | thins_another_wall
+  | leads_elsewhere
+  | shifts_other_rooms
   | off_the_plan
   | obstacle_off_the_plan
 
@@ -180,6 +184,8 @@ pub fn Measurement.explain(self, objection: Objection) -> Text {
     :no_stairs => "Make this room stairs first."
     :rooms_in_the_way => "That would join or part other rooms. Move those first."
     :thins_another_wall => "That would thin another doorway’s wall. Move its rooms first."
+    :leads_elsewhere => "That would lead a doorway to a different room. Move its rooms first."
+    :shifts_other_rooms => "That would shift two other rooms against each other. Move those first."
     :off_the_plan => "That would push a room off the edge of the plan."
     :obstacle_off_the_plan => "That would push an obstacle off the edge of the plan."
   }
@@ -233,6 +239,18 @@ pub fn Measurement.set_to(self, number: Int, before: Project) -> Project fails O
   spec is_in_range = @range().0 <= number <= @range().1
   claim if self is :door(_, :wall) | :room(_, :width | :depth) {
     is_in_range or fails
+  } else if self is :door(index, :width) {
+    // It may fit a nearer room than it did, or no longer fit its own.
+    (is_in_range or fails)
+      and if is_in_range and fails {
+        any after: Home {
+          after.rooms == before.home.rooms
+            and after.doors.get(index) == Door { ..before.home.doors[index], width: number }
+            and room_behind(before.home, index) is some(was)
+            and room_behind(after, index) is some(now)
+            and now != was
+        }
+      }
   } else if self is :door(index, :offset) {
     // Only an obstacle that it would take off the plan can hold a doorway back.
     (is_in_range or fails)
@@ -301,8 +319,11 @@ pub fn Measurement.set_to(self, number: Int, before: Project) -> Project fails O
       changed.home.obstacles[index] =
         with_length(before.home.obstacles[index], before.home, along, number)
     }
-    :door(index, :width) => changed.home =
-      with_door(before.home, index, Door { ..before.home.doors[index], width: number })
+    :door(index, :width) => {
+      changed.home =
+        with_door(before.home, index, Door { ..before.home.doors[index], width: number })
+      if leads_elsewhere(before.home, changed.home) { fail Objection.leads_elsewhere }
+    }
     :door(index, :height) => changed.home.doors[index].height = number
     :door(index, :offset) => changed.home =
       with_door(before.home, index, Door { ..before.home.doors[index], offset: number })

@@ -1,16 +1,25 @@
-// Typing a room's size shouldn't knock it through into the next room, or thicken the wall between
-// them. So the rooms beyond its far wall move along with that wall, unless that does more harm
-// elsewhere. If some wall has to change, a thicker one is the safer mistake.
-import ../rules/home { Area, Home, is_blind, thickest_wall }
+// Typing a room's size shouldn't knock it through into the next room, thicken the wall between them
+// or rearrange the rest of the home. So there are several ways to take it, and one that does no
+// harm is chosen. If some wall has to change, a thicker one is the safer mistake.
+import ../rules/home { Area, Home, Offset, is_blind, thickest_wall }
 import ../rules/measured_home { leads_to, wall_between }
 import ../rules/rect { Rect, Side }
 import ./harms {
-  does_the_same_harm, growth_to, is_harmless, is_resized, is_true_of, opens_no_wall,
-  thins_no_other_wall, way_to_make,
+  can_follow, does_no_harm, does_the_same_harm, growth_to, is_harmless, is_resized, is_true_of,
+  leads_no_doorway_elsewhere, opens_no_wall, shifts_no_other_rooms, thins_no_other_wall,
+  way_to_make,
 }
-import ./items { is_moved, stays_on_plan, with_rooms_moved }
+import ./items { is_moved, shifted, stays_on_plan, with_rooms_moved }
 import ./measurements { Objection }
 import ./obstacles { with_obstacles_from }
+
+// Which of a room's walls move for its new size, and whether the rooms beyond them move along.
+pub table Way        | moves_top_left: Bool | moves_others: Bool {
+  push_bottom_right  | false                | true
+  alone_bottom_right | false                | false
+  push_top_left      | true                 | true
+  alone_top_left     | true                 | false
+}
 
 pub fn remeasured(home: Home, index: Size, room: Area) -> Home fails Objection {
   proved require index < home.rooms.size
@@ -22,55 +31,46 @@ pub fn remeasured(home: Home, index: Size, room: Area) -> Home fails Objection {
   }
 
   claim if succeeds {
-    opens_no_wall(home, result)
-      and thins_no_other_wall(home, result, none)
-      and result.rooms[index] == room
+    does_no_harm(home, result, none, [index])
+      and result.rooms[index] == Area { ..room, x: result.rooms[index].x, y: result.rooms[index].y }
   }
 
-  var layouts = List<Home>()
-  pushed = with_way_made(Home { ..home, obstacles: [] }, index, room)
-  if pushed is some(layout) { layouts.push(layout) }
-  layouts.push(home)
-  for edit layout in layouts { layout.rooms[index] = room }
-  layouts = layouts.filter_map(it => with_obstacles_from(home, it))
-  if least_changed(home, layouts, none) is some(best) { return best }
-
-  proof {
-    alone = layouts[layouts.size - 1]
-    prove is_resized(home, alone, growth, false)
-    does_the_same_harm(home, alone, growth, false)
-    if layouts.size == 2 {
-      prove is_resized(home, layouts[0], growth, true)
-      does_the_same_harm(home, layouts[0], growth, true)
-    }
+  usual = resized(home, index, room, [:push_bottom_right, :alone_bottom_right])
+  others = resized(home, index, room, [:push_top_left, :alone_top_left])
+  if best_of(home, usual, others, none, [index]) is some(best) { return best }
+  if laid_out(home, index, room, :push_bottom_right) is none { fail Objection.off_the_plan }
+  if resized(home, index, room, [:alone_bottom_right]).is_empty() {
+    fail Objection.obstacle_off_the_plan
   }
 
-  prove not is_harmless(home, growth)
-
-  if pushed is none { fail Objection.off_the_plan }
-  if layouts.is_empty() { fail Objection.obstacle_off_the_plan }
-  if layouts.any(it => thins_a_wall(home, it, none)) { fail Objection.thins_another_wall }
-  fail Objection.rooms_in_the_way
+  fail objection_to(home, usual, none, [index])
 }
 
-// Moves the other rooms for one's new size.
-fn with_way_made(home: Home, index: Size, room: Area) -> Home? {
-  spec growth = growth_to(room, home, index)
-  claim match result {
-    some(after) => after.doors == home.doors
-      and after.rooms.size == home.rooms.size
-      and every i, other in home.rooms {
-        is_moved(other, after.rooms[i], way_to_make(home, growth, other))
-      }
-    none => (any other in home.rooms { not stays_on_plan(other, way_to_make(home, growth, other)) })
-      or any obstacle in home.obstacles {
-        not stays_on_plan(obstacle, (growth.wider, growth.deeper))
-      }
+// The home after each of these ways, unless that would take something off the plan.
+fn resized(home: Home, index: Size, room: Area, ways: [Way]) -> List<Home> {
+  ways.filter_map(way => with_obstacles_from(home, try laid_out(home, index, room, way)))
+}
+
+// The rooms and doorways for one room's new size. Its doorways stay where they are along its walls,
+// so this is none if one would then begin before its wall does, or a room would be off the plan.
+fn laid_out(home: Home, index: Size, room: Area, way: Way) -> Home? {
+  (wider, deeper) = (room.width - home.rooms[index].width, room.depth - home.rooms[index].depth)
+  (across, down) = if way.moves_top_left { (Side.west, Side.north) } else { (Side.east, Side.south) }
+  var after = Home { ..home, obstacles: [] }
+  if way.moves_others {
+    after = try push(try push(copy after, index, across, wider), index, down, deeper)
   }
 
-  before = home.rooms[index]
-  wider = try push(home, index, :east, room.width - before.width)
-  push(wider, index, :south, room.depth - before.depth)
+  after.rooms[index] = room
+  if not way.moves_top_left { return after }
+  after.rooms[index] = try shifted(room, -wider, -deeper)
+  for i, door in home.doors {
+    if door.room != index { continue }
+    after.doors[i].offset =
+      try Offset.of(door.offset + if door.side.is_horizontal() { wider } else { deeper })
+  }
+
+  after
 }
 
 pub type Thickness = Int where 1 <= it <= thickest_wall, "Enter a whole number from 1 to 80."
@@ -80,11 +80,27 @@ pub fn with_wall_thickness(home: Home, index: Size, thickness: Thickness) -> Hom
   door = home.doors[index]
   behind = home.opening(index)?.beyond else fail Objection.no_wall
   by = thickness - (wall_thickness(home, index) else panic("a doorway that's cut has a wall"))
-  var layouts: List<Home> = [push(home, door.room, door.side, by) else fail Objection.off_the_plan]
-  if moved_out(home, [behind], door.side, by) is some(alone) { layouts.push(alone) }
-  layouts.retain(it => joins(it) == joins(home) and wall_thickness(it, index) == thickness)
-  if layouts.is_empty() { fail Objection.rooms_in_the_way }
-  least_changed(home, layouts, index) else fail Objection.thins_another_wall
+  var usual: List<Home> = [push(home, door.room, door.side, by) else fail Objection.off_the_plan]
+  if moved_out(home, [behind], door.side, by) is some(alone) { usual.push(alone) }
+  usual.retain(it => has_thickness(home, it, index, thickness))
+  if usual.is_empty() { fail Objection.rooms_in_the_way }
+  nearest = least_changed(home, usual, index) else fail Objection.thins_another_wall
+
+  // If that would rearrange the home, the wall's near side can move in place of its far side.
+  back = door.side.opposite()
+  others = [push(home, behind, back, by), moved_out(home, [door.room], back, by)]
+    .filter_map(it => it)
+    .filter(it => has_thickness(home, it, index, thickness))
+  if best_of(home, usual, others, index, []) is some(best) { return best }
+
+  // As a last resort, one of its own two rooms may slide past a neighbor.
+  own: List<Size> = [door.room, behind]
+  best_of(home, usual, others, index, own) else fail objection_to(home, [nearest], index, own)
+}
+
+// The doorway's wall is that thick, and no rooms have been joined or parted for it.
+fn has_thickness(before: Home, after: Home, door: Size, thickness: Thickness) -> Bool {
+  joins(after) == joins(before) and wall_thickness(after, door) == thickness
 }
 
 pub fn wall_thickness(home: Home, door: Size) -> Thickness? {
@@ -142,6 +158,25 @@ fn moved_out(home: Home, rooms: [Size], side: Side, by: Int) -> Home? {
   }
 }
 
+// The usual layout that changes least, unless that does harm. Then it's the one of them all that
+// changes least and does none. `measured` and `own` are the doorway and the rooms that the number
+// is for.
+fn best_of(home: Home, usual: [Home], others: [Home], measured: Size?, own: [Size]) -> Home? {
+  if least_changed(home, usual, measured) is some(best) and not rearranges(home, best, own) {
+    return best
+  }
+
+  least_changed(home, (usual + others).filter(it => not rearranges(home, it, own)), measured)
+}
+
+// Why none of these layouts will do.
+fn objection_to(home: Home, layouts: [Home], measured: Size?, own: [Size]) -> Objection {
+  if layouts.any(it => thins_a_wall(home, it, measured)) { return :thins_another_wall }
+  if layouts.any(it => leads_elsewhere(home, it)) { return :leads_elsewhere }
+  if layouts.any(it => shifts_other_rooms(home, it, own)) { return :shifts_other_rooms }
+  :rooms_in_the_way
+}
+
 // Of the layouts that keep the walls, the first that parts the fewest rooms and then changes the
 // fewest doorways.
 fn least_changed(home: Home, layouts: [Home], measured: Size?) -> Home? {
@@ -175,6 +210,52 @@ fn opens_a_wall(before: Home, after: Home) -> Bool {
   }
 
   false
+}
+
+fn rearranges(before: Home, after: Home, own: [Size]) -> Bool {
+  leads_elsewhere(before, after) or shifts_other_rooms(before, after, own)
+}
+
+pub fn leads_elsewhere(before: Home, after: Home) -> Bool {
+  require after.doors.size == before.doors.size
+  claim result != leads_no_doorway_elsewhere(before, after)
+
+  for door, _ in before.doors {
+    was = room_behind(before, door) else continue
+    if room_behind(after, door) is some(now) and now != was { return true }
+  }
+
+  false
+}
+
+fn shifts_other_rooms(before: Home, after: Home, own: [Size]) -> Bool {
+  require after.rooms.size == before.rooms.size and after.doors.size == before.doors.size
+  claim result != shifts_no_other_rooms(before, after, own)
+
+  for i, one in before.rooms {
+    for j, other in before.rooms {
+      if own.has(i) or own.has(j) or not one.rect().adjoins(other.rect()) { continue }
+      if shift_between(before, after, i, j) != (0, 0) { return true }
+    }
+  }
+
+  for index, door in before.doors {
+    behind = room_behind(before, index) else continue
+    if own.has(door.room) or own.has(behind) { continue }
+    (east, south) = shift_between(before, after, door.room, behind)
+    along = if door.side.is_horizontal() { east } else { south }
+    if along != 0 or room_behind(after, index) is none { return true }
+  }
+
+  false
+}
+
+// How much further east and south one room has gone than another.
+fn shift_between(before: Home, after: Home, one: Size, other: Size) -> (Int, Int) {
+  (
+    (after.rooms[one].x - before.rooms[one].x) - (after.rooms[other].x - before.rooms[other].x),
+    (after.rooms[one].y - before.rooms[one].y) - (after.rooms[other].y - before.rooms[other].y),
+  )
 }
 
 fn walls_changed(before: Home, after: Home) -> Int {
