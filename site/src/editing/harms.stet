@@ -64,6 +64,11 @@ pub spec fn shifts_no_other_rooms(before: Home, after: Home, own: [Size]) -> Boo
   }
 }
 
+pub proof fn holds_for_fewer_rooms(before: Home, after: Home, own: [Size]) {
+  require shifts_no_other_rooms(before, after, [])
+  claim shifts_no_other_rooms(before, after, own)
+}
+
 pub spec fn does_no_harm(before: Home, after: Home, measured: Size?, own: [Size]) -> Bool {
   opens_no_wall(before, after)
     and thins_no_other_wall(before, after, measured)
@@ -73,6 +78,10 @@ pub spec fn does_no_harm(before: Home, after: Home, measured: Size?, own: [Size]
 
 // One room is to be this much wider and deeper, or less if the number is negative.
 pub spec data Growth { room: Size, wider: Int, deeper: Int }
+
+pub spec fn is_new_size(room: Area, home: Home, index: Size) -> Bool {
+  home.rooms.get(index) is some(was) and room.x == was.x and room.y == was.y
+}
 
 pub spec fn growth_to(room: Area, home: Home, index: Size) -> Growth {
   was = home.rooms.get(index) else room
@@ -131,11 +140,13 @@ pub spec fn can_follow(home: Home, growth: Growth, way: Way) -> Bool {
 }
 
 pub spec fn is_harmless(home: Home, growth: Growth) -> Bool {
+  any way: Way { is_harmless_by(home, growth, way) }
+}
+
+pub spec fn is_harmless_by(home: Home, growth: Growth, way: Way) -> Bool {
   opaque
-  any way: Way {
-    can_follow(home, growth, way) and any after: Home {
-      is_resized(home, after, growth, way) and does_no_harm(home, after, none, [growth.room])
-    }
+  can_follow(home, growth, way) and any after: Home {
+    is_resized(home, after, growth, way) and does_no_harm(home, after, none, [growth.room])
   }
 }
 
@@ -168,8 +179,25 @@ spec fn is_usual(home: Home, after: Home, growth: Growth) -> Bool {
     or is_resized(home, after, growth, :alone_bottom_right)
 }
 
+// There's a layout for one way, unless it couldn't be drawn or some obstacle couldn't follow.
+pub spec fn is_outcome_of(layout: Home?, home: Home, growth: Growth, way: Way) -> Bool {
+  match layout {
+    some(after) => is_resized(home, after, growth, way)
+    none => not can_follow(home, growth, way)
+      or every after: Home { not is_resized(home, after, growth, way) }
+  }
+}
+
+pub proof fn rules_out(home: Home, layout: Home?, growth: Growth, way: Way) {
+  require is_outcome_of(layout, home, growth, way)
+  require if layout is some(after) { not does_no_harm(home, after, none, [growth.room]) }
+  claim not is_harmless_by(home, growth, way)
+
+  if layout is some(after) { does_the_same_harm(home, after, growth, way) }
+}
+
 // Where the obstacles are makes no difference, so one layout stands for all that are like it.
-pub proof fn does_the_same_harm(home: Home, layout: Home, growth: Growth, way: Way) {
+proof fn does_the_same_harm(home: Home, layout: Home, growth: Growth, way: Way) {
   require is_resized(home, layout, growth, way)
   claim every after: Home {
     if is_resized(home, after, growth, way) and does_no_harm(home, after, none, [growth.room]) {

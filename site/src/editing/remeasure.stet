@@ -1,11 +1,11 @@
 // Typing a room's size shouldn't knock it through into the next room, thicken the wall between them
 // or rearrange the rest of the home. So there are several ways to take it, and one that does no
 // harm is chosen. If some wall has to change, a thicker one is the safer mistake.
-import ../rules/home { Area, Home, Offset, is_blind, thickest_wall }
+import ../rules/home { Area, Home, Offset, is_blind, is_first_behind, thickest_wall }
 import ../rules/measured_home { leads_to, wall_between }
 import ../rules/rect { Rect, Side }
 import ./harms {
-  can_follow, does_no_harm, does_the_same_harm, growth_to, is_harmless, is_resized, is_true_of,
+  can_follow, does_no_harm, growth_to, holds_for_fewer_rooms, is_harmless, is_new_size, is_outcome_of, rules_out, is_resized, is_true_of,
   leads_no_doorway_elsewhere, opens_no_wall, shifts_no_other_rooms, thins_no_other_wall,
   way_to_make,
 }
@@ -22,9 +22,7 @@ pub table Way        | moves_top_left: Bool | moves_others: Bool {
 }
 
 pub fn remeasured(home: Home, index: Size, room: Area) -> Home fails Objection {
-  proved require index < home.rooms.size
-    and room.x == home.rooms[index].x
-    and room.y == home.rooms[index].y
+  proved require is_new_size(room, home, index)
   spec growth = growth_to(room, home, index)
   claim if fails objection {
     not is_harmless(home, growth) and is_true_of(objection, home, growth)
@@ -35,25 +33,59 @@ pub fn remeasured(home: Home, index: Size, room: Area) -> Home fails Objection {
       and result.rooms[index] == Area { ..room, x: result.rooms[index].x, y: result.rooms[index].y }
   }
 
-  usual = resized(home, index, room, [:push_bottom_right, :alone_bottom_right])
-  others = resized(home, index, room, [:push_top_left, :alone_top_left])
+  pushed = resized(home, index, room, :push_bottom_right)
+  alone = resized(home, index, room, :alone_bottom_right)
+  pushed_back = resized(home, index, room, :push_top_left)
+  alone_back = resized(home, index, room, :alone_top_left)
+  (usual, others) = (those_of(pushed, alone), those_of(pushed_back, alone_back))
   if best_of(home, usual, others, none, [index]) is some(best) { return best }
-  if laid_out(home, index, room, :push_bottom_right) is none { fail Objection.off_the_plan }
-  if resized(home, index, room, [:alone_bottom_right]).is_empty() {
-    fail Objection.obstacle_off_the_plan
+
+  proof {
+    rules_out(home, pushed, growth, :push_bottom_right)
+    rules_out(home, alone, growth, :alone_bottom_right)
+    rules_out(home, pushed_back, growth, :push_top_left)
+    rules_out(home, alone_back, growth, :alone_top_left)
   }
 
+  prove not is_harmless(home, growth)
+
+  if laid_out(home, index, room, :push_bottom_right) is none { fail Objection.off_the_plan }
+  if alone is none { fail Objection.obstacle_off_the_plan }
   fail objection_to(home, usual, none, [index])
 }
 
-// The home after each of these ways, unless that would take something off the plan.
-fn resized(home: Home, index: Size, room: Area, ways: [Way]) -> List<Home> {
-  ways.filter_map(way => with_obstacles_from(home, try laid_out(home, index, room, way)))
+fn those_of(one: Home?, other: Home?) -> List<Home> { [one, other].filter_map(it => it) }
+
+// The home after one way, unless that would take something off the plan.
+fn resized(home: Home, index: Size, room: Area, way: Way) -> Home? {
+  proved require is_new_size(room, home, index)
+  claim is_outcome_of(result, home, growth_to(room, home, index), way)
+  claim if result is some(after) {
+    after.rooms[index] == Area { ..room, x: after.rooms[index].x, y: after.rooms[index].y }
+  }
+
+  claim if result is none and way == :alone_bottom_right {
+    not can_follow(home, growth_to(room, home, index), way)
+  }
+
+  with_obstacles_from(home, try laid_out(home, index, room, way))
 }
 
 // The rooms and doorways for one room's new size. Its doorways stay where they are along its walls,
 // so this is none if one would then begin before its wall does, or a room would be off the plan.
 fn laid_out(home: Home, index: Size, room: Area, way: Way) -> Home? {
+  proved require is_new_size(room, home, index)
+  spec growth = growth_to(room, home, index)
+  claim match result {
+    some(after) => is_resized(home, after, growth, way)
+      and after.rooms[index] == Area { ..room, x: after.rooms[index].x, y: after.rooms[index].y }
+    none => way != :alone_bottom_right and every after: Home { not is_resized(home, after, growth, way) }
+  }
+
+  claim if result is none and way == :push_bottom_right {
+    any other in home.rooms { not stays_on_plan(other, way_to_make(home, growth, way, other)) }
+  }
+
   (wider, deeper) = (room.width - home.rooms[index].width, room.depth - home.rooms[index].depth)
   (across, down) = if way.moves_top_left { (Side.west, Side.north) } else { (Side.east, Side.south) }
   var after = Home { ..home, obstacles: [] }
@@ -77,8 +109,14 @@ pub type Thickness = Int where 1 <= it <= thickest_wall, "Enter a whole number f
 
 // Sets the thickness of the wall that a doorway goes through.
 pub fn with_wall_thickness(home: Home, index: Size, thickness: Thickness) -> Home fails Objection {
+  claim if succeeds {
+    wall_thickness(result, index) == thickness
+      and room_behind(home, index) is some(behind)
+      and does_no_harm(home, result, index, [home.doors[index].room, behind])
+  }
+
   door = home.doors[index]
-  behind = home.opening(index)?.beyond else fail Objection.no_wall
+  behind = room_behind(home, index) else fail Objection.no_wall
   by = thickness - (wall_thickness(home, index) else panic("a doorway that's cut has a wall"))
   var usual: List<Home> = [push(home, door.room, door.side, by) else fail Objection.off_the_plan]
   if moved_out(home, [behind], door.side, by) is some(alone) { usual.push(alone) }
@@ -91,10 +129,13 @@ pub fn with_wall_thickness(home: Home, index: Size, thickness: Thickness) -> Hom
   others = [push(home, behind, back, by), moved_out(home, [door.room], back, by)]
     .filter_map(it => it)
     .filter(it => has_thickness(home, it, index, thickness))
-  if best_of(home, usual, others, index, []) is some(best) { return best }
+  own: List<Size> = [door.room, behind]
+  if best_of(home, usual, others, index, []) is some(best) {
+    proof holds_for_fewer_rooms(home, best, own)
+    return best
+  }
 
   // As a last resort, one of its own two rooms may slide past a neighbor.
-  own: List<Size> = [door.room, behind]
   best_of(home, usual, others, index, own) else fail objection_to(home, [nearest], index, own)
 }
 
@@ -119,7 +160,16 @@ pub fn wall_thickness(home: Home, door: Size) -> Thickness? {
   Thickness.of(if side.is_horizontal() { hole.depth() } else { hole.width() })
 }
 
-pub fn room_behind(home: Home, door: Size) -> Size? { home.opening(door)?.beyond }
+pub fn room_behind(home: Home, door: Size) -> Size? {
+  require door < home.doors.size
+  claim never panics
+  claim match result {
+    some(index) => is_first_behind(home, home.doors[door], index)
+    none => is_blind(home, home.doors[door])
+  }
+
+  home.opening(door)?.beyond
+}
 
 // Whether two doorways go through the same line of wall, so that they have one thickness.
 pub fn are_in_one_wall(home: Home, one: Size, other: Size) -> Bool {
@@ -162,6 +212,12 @@ fn moved_out(home: Home, rooms: [Size], side: Side, by: Int) -> Home? {
 // changes least and does none. `measured` and `own` are the doorway and the rooms that the number
 // is for.
 fn best_of(home: Home, usual: [Home], others: [Home], measured: Size?, own: [Size]) -> Home? {
+  claim match result {
+    some(best) => (usual.has(best) or others.has(best)) and does_no_harm(home, best, measured, own)
+    none => (every it in usual { not does_no_harm(home, it, measured, own) })
+      and every it in others { not does_no_harm(home, it, measured, own) }
+  }
+
   if least_changed(home, usual, measured) is some(best) and not rearranges(home, best, own) {
     return best
   }

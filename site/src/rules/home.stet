@@ -94,6 +94,13 @@ pub spec fn is_cut_right(home: Home, opening: Opening) -> Bool {
   }
 }
 
+// Of rooms that are just as near, a doorway is said to lead to the first.
+pub spec fn is_first_behind(home: Home, door: Door, index: Size) -> Bool {
+  home.rooms.get(index) is some(room)
+    and leads_to(home, door, room)
+    and every earlier in 0..index { not leads_to(home, door, home.rooms[earlier]) }
+}
+
 pub spec fn is_blind(home: Home, door: Door) -> Bool {
   every room in home.rooms { not leads_to(home, door, room) }
 }
@@ -104,6 +111,8 @@ pub fn Home.opening(self, index: Size) -> Opening? {
     some(opening) => opening.door == index and is_cut_right(self, opening)
     none => is_blind(self, @doors[index])
   }
+
+  claim if result is some(opening) { is_first_behind(self, @doors[index], opening.beyond) }
 
   door = @doors[index]
   (room, side) = (@rooms[door.room].rect(), door.side)
@@ -155,7 +164,7 @@ pub fn Door.span(self, room: Rect) -> (Int, Int) {
 // The nearest room that lies behind all of the doorway.
 fn Home.room_beyond(self, door: Door) -> Size? {
   claim match result {
-    some(index) => index < @rooms.size and leads_to(self, door, @rooms[index])
+    some(index) => is_first_behind(self, door, index)
     none => every other in @rooms { not could_join(@rooms[door.room], door, other) }
   }
 
@@ -169,6 +178,9 @@ fn Home.room_beyond(self, door: Door) -> Size? {
       some(it) => it < index
         and could_join(own, door, @rooms[it])
         and least == wall_between(own, side, @rooms[it])
+        and every i in 0..it {
+          if could_join(own, door, @rooms[i]) { least < wall_between(own, side, @rooms[i]) }
+        }
       none => least == 81
     }
 

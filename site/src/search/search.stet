@@ -68,7 +68,7 @@ fn Job.quest(self, legs: Legs, doors_off: [Size]) -> Quest? {
 fn Job.find(self, legs: Legs, removable: [Size]) -> Find? {
   quest = try @quest(legs, removable)
   for margin in [0, safe_margin] {
-    path = try quest.with_margin(margin).any_path()
+    path = try (copy quest).with_margin(margin).any_path()
     route = @route(quest.space.shape, path) else continue
     return Find { legs, doors_off: route.doors_off, path }
   }
