@@ -35,7 +35,9 @@ pub spec fn thins_no_other_wall(before: Home, after: Home, measured: Size?) -> B
 pub spec fn leads_no_doorway_elsewhere(before: Home, after: Home) -> Bool {
   opaque
   every door, _ in before.doors {
-    if room_behind(before, door) is some(was) and room_behind(after, door) is some(now) { now == was }
+    if room_behind(before, door) is some(was) and room_behind(after, door) is some(now) {
+      now == was
+    }
   }
 }
 
@@ -55,13 +57,16 @@ pub spec fn shifts_no_other_rooms(before: Home, after: Home, own: [Size]) -> Boo
         travel(before, after, i) == travel(before, after, j)
       }
     }
-  }) and every index, door in before.doors {
-    if room_behind(before, index) is some(behind) and not own.has(door.room) and not own.has(behind) {
-      (one, other) = (travel(before, after, door.room), travel(before, after, behind))
-      room_behind(after, index) is not none
-        and if door.side is :north | :south { one.0 == other.0 } else { one.1 == other.1 }
+  })
+    and every index, door in before.doors {
+      if room_behind(before, index) is some(behind)
+          and not own.has(door.room)
+          and not own.has(behind) {
+        (one, other) = (travel(before, after, door.room), travel(before, after, behind))
+        room_behind(after, index) is not none
+          and if door.side is :north | :south { one.0 == other.0 } else { one.1 == other.1 }
+      }
     }
-  }
 }
 
 pub proof fn holds_for_fewer_rooms(before: Home, after: Home, own: [Size]) {

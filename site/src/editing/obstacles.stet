@@ -16,7 +16,10 @@ pub fn holder_of(obstacle: Area, home: Home) -> Item? {
   }
 
   for index, _ in home.doors {
-    share = room_in_doorway(home, index).without(floors).sum(it => it.area_shared(rect))
+    // Most doorways are nowhere near, and it's slow to find the room behind each.
+    if not blind_doorway(home, index, thickest_wall).overlaps(rect) { continue }
+    part = reach_of_doorway(home, index).shared(rect) else continue
+    share = part.without(floors).sum(it => it.width() * it.depth())
     if share >= most { (holder, most) = (some(:door(index)), share) }
   }
 
@@ -24,7 +27,7 @@ pub fn holder_of(obstacle: Area, home: Home) -> Item? {
 }
 
 // One with no room behind it reaches as far as any could, so that it keeps what's in it meanwhile.
-fn room_in_doorway(home: Home, index: Size) -> Rect {
+fn reach_of_doorway(home: Home, index: Size) -> Rect {
   home.opening(index)?.rect else blind_doorway(home, index, thickest_wall)
 }
 
@@ -49,8 +52,8 @@ pub fn with_obstacles_from(before: Home, after: Home) -> Home? {
         pushed_in(moved, was, after.rooms[index].rect(), Side.all)
       }
       some(:door(index)) => {
-        was = room_in_doorway(before, index).moved(east, south)
-        kept_in_doorway(moved, was, room_in_doorway(after, index), after.doors[index].side)
+        was = reach_of_doorway(before, index).moved(east, south)
+        kept_in_doorway(moved, was, reach_of_doorway(after, index), after.doors[index].side)
       }
       else => moved
     })

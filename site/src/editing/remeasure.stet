@@ -5,9 +5,9 @@ import ../rules/home { Area, Home, Offset, is_blind, is_first_behind, thickest_w
 import ../rules/measured_home { leads_to, wall_between }
 import ../rules/rect { Rect, Side }
 import ./harms {
-  can_follow, does_no_harm, growth_to, holds_for_fewer_rooms, is_harmless, is_new_size, is_outcome_of, rules_out, is_resized, is_true_of,
-  leads_no_doorway_elsewhere, opens_no_wall, shifts_no_other_rooms, thins_no_other_wall,
-  way_to_make,
+  can_follow, does_no_harm, growth_to, holds_for_fewer_rooms, is_harmless, is_new_size,
+  is_outcome_of, rules_out, is_resized, is_true_of, leads_no_doorway_elsewhere, opens_no_wall,
+  shifts_no_other_rooms, thins_no_other_wall, way_to_make,
 }
 import ./items { is_moved, shifted, stays_on_plan, with_rooms_moved }
 import ./measurements { Objection }
@@ -79,15 +79,23 @@ fn laid_out(home: Home, index: Size, room: Area, way: Way) -> Home? {
   claim match result {
     some(after) => is_resized(home, after, growth, way)
       and after.rooms[index] == Area { ..room, x: after.rooms[index].x, y: after.rooms[index].y }
-    none => way != :alone_bottom_right and every after: Home { not is_resized(home, after, growth, way) }
+    none => way != :alone_bottom_right
+      and every after: Home { not is_resized(home, after, growth, way) }
   }
 
   claim if result is none and way == :push_bottom_right {
-    any other in home.rooms { not stays_on_plan(other, way_to_make(home, growth, way, other)) }
+    any other in home.rooms {
+      not stays_on_plan(other, way_to_make(home, growth, way, other))
+    }
   }
 
   (wider, deeper) = (room.width - home.rooms[index].width, room.depth - home.rooms[index].depth)
-  (across, down) = if way.moves_top_left { (Side.west, Side.north) } else { (Side.east, Side.south) }
+  (across, down) = if way.moves_top_left {
+    (Side.west, Side.north)
+  } else {
+    (Side.east, Side.south)
+  }
+
   var after = Home { ..home, obstacles: [] }
   if way.moves_others {
     after = try push(try push(copy after, index, across, wider), index, down, deeper)
