@@ -15,9 +15,10 @@ It's written in Stet, whose pages are experimental, and has only been tried in C
     stet prove          # proves the claims
     stet release        # writes the site to site/dist
 
-## Open question
+## Open questions
 
-- Which way should a length be rounded? The ticket asks only for a whole number less than 1 cm away. The nearest could turn a sofa that doesn't fit into one that does, so it's rounded against the sofa, as "Typing a length" says. So a sofa of 210.1 becomes 211, and a doorway of 74.9 becomes 74.
+- May a wall's thickness slide one of that wall's own two rooms past a neighbor? Two rooms side by side along a hall can't have a thicker wall between them any other way. So "other rooms" is taken to leave those two out, but it's the last resort.
+- Should a doorway's width be refused if it would lead that doorway to a different room? It is, since no typed size may do that. It takes two rooms behind the one doorway, both within 80 cm. A doorway's place along its wall isn't a size, and may lead it anywhere.
 
 ## The rules that it keeps
 
@@ -27,7 +28,7 @@ These hold for the home as the plan shows it, in whole centimeters. Three gaps a
 - What's on the screen is *only tested*: that the page gives the rules its current measurements, text and options, and that its words and pictures match what it gets back.
 - No proof says that a route is found or accepted when there is one, or rules out a panic. Finding and accepting good routes is *only tested*. After a panic, no new route is shown.
 
-**A route never passes through a wall, a floor or a step, or tips the sofa where there's no room.** Every route, searched or steered, is checked one small move at a time before it's shown (rules/route.stet). This is about the replay. The written directions only sum it up, and round a bend they can point through a wall (see REVIEWS.md).
+**A route never passes through a wall, a floor or a step, or tips the sofa where there's no room.** Every route, searched or steered, is checked one small move at a time before it's shown (rules/route.stet).
 
 - *Proved:* the home that's checked has each wall, floor, step, ceiling, door frame, door and obstacle just where the measurements put it. The sofa that's checked is the measured one, with 2 mm added all round.
 - *Proved:* that sofa touches none of them, apart from the doors that come off, at the start or during any move. Floors and steps need no 2 mm: it's enough that an upright box round the bare sofa doesn't go into them.
@@ -44,6 +45,11 @@ These hold for the home as the plan shows it, in whole centimeters. Three gaps a
 
 - *Proved:* every corner of the sofa begins in the first room and ends in the last, and neither is stairs. Both times the sofa is flat, with its middle on a room's floor. A search's answer doesn't take off legs or doors, or tip or roll the sofa at all, unless it was given that option. Without **Lift it**, it stays at one level, and some point of it is always on the floor. The options don't apply to steering by hand.
 - *Only tested:* that changing an option clears the verdict, and that lifting is the last resort.
+
+**A direction with a distance and a heading is a straight run of the route.** While it's shown, the sofa's middle stays within 25 cm, on the plan, of the line from where it begins to where it ends. So a bend, or doubling back, starts a new direction, whether the sofa is slid or lifted, searched or steered.
+
+- *Proved:* the directions are made from the route that's shown.
+- *Only tested:* all that they say, including this rule. The plain model follows them along a thousand wandering routes, and along those that the tests search for.
 
 **A failed search says only that no route was found.**
 
@@ -68,27 +74,38 @@ These hold for the home as the plan shows it, in whole centimeters. Three gaps a
 **A number that's taken becomes exactly that measurement, and never knocks two rooms into one.**
 
 - *Proved:* the measurement becomes that number. For a wall's thickness, that's checked on every call.
-- *Proved:* a number outside the field's range is never taken. One inside it always is, except for a wall's thickness, a room's width and depth (see below), and the steps of a room that isn't stairs.
+- *Proved:* a number outside the field's range is never taken. One inside it always is, except for a wall's thickness, a room's width and depth (see below), the steps of a room that isn't stairs, a doorway's width that would lead it to a different room, and a doorway's place if an obstacle in it is too near the edge of the plan.
 - *Proved:* a number never opens two rooms to each other. It never thins a doorway's wall either, unless it's typed for a doorway in that wall. Where rooms move, both are checked on every call.
 - *Only tested:* the ranges themselves, which doorways share a wall, and that an ordinary wall thickness is taken.
-- *Not proved:* that all else stays as it was, or where an obstacle ends up. A number can leave a wall thicker, or a doorway with no room behind it. An obstacle grows to the right and toward the bottom, even into a wall, where it's no longer in the sofa's way (see REVIEWS.md).
+- *Not proved:* that all else stays as it was. A number can leave a wall thicker, or a doorway with no room behind it.
+
+**A typed size never leads a doorway to a different room, or shifts two other rooms against each other.**
+
+- *Proved:* if a doorway has a room behind it before and after a size is typed, it joins the same two rooms.
+- *Proved:* after a room's size or a wall's thickness, two other rooms that touched have moved together or not at all. Two that shared a doorway still do, and haven't slid along its wall. "Other" leaves out the room that's resized, or the two that the measured doorway joins.
+- Both are checked on every call.
+- *Only tested:* which way is chosen, of those under "Making room for a size".
+
+**An obstacle is never left behind, or sized into a wall while there's space for it.** "Obstacles" below has the details.
+
+- *Proved:* any size in range is taken for it.
+- *Only tested:* where it ends up. Drawn homes are put through every kind of number, drag and button that moves a room or a doorway, and typed sizes are compared with walls that are found a centimeter at a time.
 
 **A length that comes to whole centimeters is taken as exactly that, in any unit.**
 
 - *Proved:* once text has been read as numbers and units, it becomes a whole number just when its exact length is in the field's range. That number is less than 1 cm from the length, and equals it if it's whole. It's never less than the length for the sofa, an obstacle or a wall, and never more for a room or a doorway's width and height. That's true of each size by itself. Together they can still favor the sofa, as "Its limits" says.
 - *Only tested:* reading the text as those numbers and units, which text can't be read, that the field then shows the number, and that a phone is asked for the keys for text. No real phone has been tried.
 
-**A room's size is never refused without a true reason.** A width or depth in range is taken, unless that would open two rooms to each other, thin a doorway's wall or push a room off the plan. There are two ways to take it: the rooms beyond the wall move along with it, or the room is resized alone.
+**A room's size is never refused without a true reason.** A width or depth in range is taken, unless each of the four ways under "Making room for a size" does harm or can't be drawn. The harms are to open two rooms to each other, thin a doorway's wall, lead a doorway to a different room, or shift two other rooms against each other.
 
-- *Proved:* it's taken whenever resizing the room alone does none of those harms. It's also taken whenever moving the others does none, unless the same move would take some obstacle past the edge of the plan, which is 30 m out.
-- *Proved:* the reason for a refusal is a harm that one of the two ways really does, and a field refuses a number as it's typed for no other reason.
+- *Proved:* it's taken whenever one of the ways can be drawn and does none of those harms, unless the same move would take some obstacle past the edge of the plan, which is 30 m out. For a room that's resized alone, only an obstacle in a doorway counts.
+- *Proved:* the reason for a refusal is true of one of the first two ways, and a field refuses a number as it's typed for no other reason. A reason about the edge of the plan and an obstacle is only proved of some obstacle in a doorway, and not of one that would really move.
 - *Only tested:* that the page saves a size once it's taken.
 
 **The tightest moment is marked.**
 
 - *Proved:* a gap is measured at the start and after every move, with the listed doors off, and none is smaller than the one that's given as the tightest. That gap was measured at the moment that's given for it. No gap is said to be from a floor or a step.
 - *Only tested:* that a gap is measured correctly, and that the sofa passes no nearer in the middle of a move, to within 2 mm.
-- The directions are proved to be made from the same route, but what they say is *only tested*.
 
 What the measurements mean is written out for the claims, in rules/measured_home.stet, `is_near` in rules/sofa.stet and `stays_within` in rules/reach.stet. The tests have a plain model of their own (search/plain_model.tests), which lays its own treads, digs its own doorways, tries its own doors and swings the sofa along true arcs. It's compared with the page's solids, corners, gaps, reach and routes for homes and sofas that are drawn at random. None of these calls the page's code, and they have to stay that way. The exception is that `stays_within` asks the page where a point of the sofa is, which is the first gap above.
 
@@ -114,9 +131,33 @@ This is for the sofa's six measurements, the three sizes of a room or an obstacl
 - A length has to be in the field's range as it's typed, before any rounding.
 - One that comes to whole centimeters is taken as exactly that. Any other is rounded against the sofa: up for the sofa, an obstacle and a wall's thickness, and down for a room and a doorway's width and height. The field then shows that number.
 
+## Making room for a size
+
+There are four ways to take a room's width or depth:
+
+1. Its right or bottom wall moves, and all the rooms beyond that wall move with it.
+2. That wall moves alone.
+3. Its left or top wall moves, and all the rooms beyond that wall move with it.
+4. That wall moves alone.
+
+The page takes the better of the first two that opens and thins no wall. Better means that it parts fewer rooms, and then that it changes fewer doorways' walls. If there's none, or it would lead a doorway to a different room or shift two other rooms, the page takes the best of all four that does no harm. If there's none of those, it refuses the number and says why.
+
+The room's doorways stay where they are along their walls, and may be left with no room behind them. So 3 and 4 change their distance from its left or top, and can't be drawn if the wall would come in past the start of one. No way may take anything off the plan.
+
+For a wall's thickness, the room behind the doorway moves, with all the rooms beyond that wall or alone. The number is refused if moving them all would take something off the plan, or if each way joins or parts rooms or thins another wall. If the better way would lead a doorway to a different room or shift any two rooms, the page also tries moving the doorway's own room, in the same two ways. Only if none of the four will do may one of those two rooms slide past a neighbor.
+
+## Obstacles
+
+- An obstacle goes with the room or the doorway that has most of it, whether that's moved by a number, a drag or a button, or is removed. In a tie it's the doorway.
+- One in a doorway keeps its distance from the doorway's top or left end, and from the doorway's own room, even while there's no room behind it.
+- A wall that comes in pushes it along, and so does the side of a doorway. A thinner wall pulls in one that it would leave outside its doorway.
+- When its width or depth is typed, one that touches a wall at either end keeps its back to that wall, and comes out of it if it was partly inside. If it touches both, its back is to the one that it isn't in, or else to the left or top one.
+- Any other grows to the right or toward the bottom, and goes on the other way once it meets a wall. What the space can't hold goes into the wall ahead of it, and can come out in the next room.
+- A number that would take an obstacle's doorway so far that the obstacle left the plan is refused. One that's sized at the edge of the plan stops there.
+
 ## Refused text
 
-- Text that the field can't read, or that's outside its range, is refused as it's typed. The field keeps it and is marked, with its range beside it. A wall thickness or a room's size that the plan has no room for is refused too, with that reason instead, and Enter tries it again.
+- Text that the field can't read, or that's outside its range, is refused as it's typed. The field keeps it and is marked, with its range beside it. A number that the plan has no room for is refused too, with that reason instead, and Enter tries it again.
 - Meanwhile there's no search, steering, verdict or replay, and By hand's buttons are disabled. One refused field is named beside **Find a way in**, and the button leads to it.
 - A good number is taken at Enter, or on leaving the field. Until then, a verdict for the old number is hidden, even if the text will be rounded to that number.
 - A refusal ends at a good value, at Escape in its field, or when its thing is removed or replaced by an example or a shared plan. One for steps or their rise also ends when she makes the stairs a room again. All end on Undo, Redo or a reload. Dragging the thing doesn't end one, and nor does another tab, unless it takes the thing away.
@@ -124,15 +165,18 @@ This is for the sofa's six measurements, the three sizes of a room or an obstacl
 
 ## Its limits
 
-- Lengths are kept in whole centimeters, and a route is checked against those, not against what was typed. Each is rounded by itself, so what's worked out from them can still be under 1 cm in the sofa's favor. The arms' height with the legs off is one such, and a door's swing is another.
+- Lengths are kept in whole centimeters, and a route is checked against those, not against what was typed. The page says that they're rounded "on the safe side", and each is, by itself. What's worked out from them can still be under 1 cm in the sofa's favor. The arms' height with the legs off is one such, and a door's swing is another.
+- A smaller size can wall off a room without a word. In the house with stairs, a Landing of 119 in place of 120 leaves a wall 1 cm thick across the way into the Bedroom.
+- A doorway with no room behind it doesn't remember the room that it led to. Later numbers may move that room away, or put another behind the doorway.
 - Walls are square to each other, and a flight of stairs is straight, so draw a turn as a landing. No room lies above another. The starting place is a room too, so draw a large one for outdoors.
 - The sofa is rigid: a base as high as its arms, with a back on it. The space between its legs counts as solid. It needs more than 2 mm all round, so an exact fit is refused.
 - It starts flat and square to the walls of the first room, with every door on, and there's no route if it can't. It never starts on end, as from an elevator. It has arrived once it's flat on the floor and wholly inside the last room.
 - It can rest on a step however it's held. It can touch the side of one only while it slides, and a slanting face needs 2 mm from a step's edge. Nothing checks that it would balance, or that there's room for the movers.
-- An obstacle moves with the room that has most of it, and a wall that comes in pushes it along.
-- A door that's on, and can open, is 4 cm thick, and stands open at a right angle inside its frame. One that can't open that far counts as shut, however nearly it does.
+- A door that's on, and can open, is 4 cm thick, and stands open at a right angle inside its frame. One that can't open that far counts as shut, however nearly it does. The page never closes a door, so it may say to take off one that the sofa only passes by, and that she could just close.
 - The search works in steps of 1 cm and 3°, tips and rolls the sofa only while it's square to the walls, and gives up on a very large plan. It never goes under an open door, and without **Lift it** it keeps all of the sofa off any lower floor. So it can miss a route. It takes off legs before doors, and takes nothing off just to gain room. Once it has to lift, it may carry the sofa over something that it could have gone round.
+- Allowing more can lose a route, and the page doesn't suggest allowing less. On 15 rooms of 350 × 350 the search can give up after about 30 seconds, and yet find a way once **Stand it on end** is unticked.
 - The search took 3 seconds on the first example, 10 on the house with stairs, and about 40 on a cramped house of nine rooms. With lifting, it can take minutes to give up on a very large plan, such as 40 m of stairs.
+- A direction that names a doorway, stairs or an obstacle gives no distance or heading, and may go round a bend. A turn of under 30° within one direction isn't mentioned.
 - Drawing the plan may need a pointer. The keyboard can add a room next door and set every size, level and flight. It can't add or move an obstacle, move a room, join rooms into a bend, add a doorway between existing rooms, pan a zoomed plan or tilt the 3D view.
 - A route that's steered by hand isn't kept over a reload or an edit, even of a name.
 - A typical sofa replaces your numbers without asking, since Undo brings them back.
@@ -145,7 +189,7 @@ It's all in site/src.
 |-|-|
 | rules/ | The home, the sofa, routes and answers, and the claims about them |
 | search/ | The search, which runs as Wasm in a worker |
-| editing/ | What drags and new measurements do to a plan, reading a length, and the claims about typing, rounding and taking a number |
+| editing/ | What drags and new measurements do to a plan, reading a length, where obstacles go, and the claims about typing, rounding and taking a number |
 | outcomes/ | A verdict and a steered route, and the claims about when they may be shown |
 | drawing/ | The geometry of the two pictures |
 | state/ | The page's vars |
