@@ -101,6 +101,10 @@ test "however any room is moved or resized, an obstacle takes as much of its own
   // One that stands in two rooms can't go with both.
   if home.rooms.count(it => floor_taken(home.obstacles[0], it) > 0) > 1 { return }
 
+  // One that's mostly in a doorway goes with that, as obstacles.tests checks.
+  taken = floor_taken(home.obstacles[0], room)
+  if home.openings().any(it => it.rect.area_shared(home.obstacles[0].rect()) >= taken) { return }
+
   to = (rng.below(121) - 60, rng.below(121) - 60)
   size = 80 + rng.below(500)
   (across, down) = ([Side.east, Side.west][rng.below(2)], [Side.north, Side.south][rng.below(2)])
@@ -113,5 +117,5 @@ test "however any room is moved or resized, an obstacle takes as much of its own
     :drag_room => (drag.result(home) else panic("it's still on the plan")).0
   }
 
-  expect floor_taken(after.obstacles[0], after.rooms[own]) >= floor_taken(home.obstacles[0], room)
+  expect floor_taken(after.obstacles[0], after.rooms[own]) >= taken
 }
