@@ -88,7 +88,7 @@ These hold for the home as the plan shows it, in whole centimeters. Three gaps a
 
 **An obstacle is never left behind, or sized into a wall while there's space for it.** "Obstacles" below has the details.
 
-- *Proved:* any size in range is taken for it.
+- *Proved:* any size in range is taken for it. The one function that moves obstacles along with rooms and doorways loses none, and changes only their places.
 - *Only tested:* where it ends up. Drawn homes are put through every kind of number, drag and button that moves a room or a doorway, and typed sizes are compared with walls that are found a centimeter at a time.
 
 **A length that comes to whole centimeters is taken as exactly that, in any unit.**

@@ -41,6 +41,13 @@ pub fn with_obstacles_from(before: Home, after: Home) -> Home? {
     }
   }
 
+  // None is lost, and only their places change.
+  claim if result is some(home) {
+    home.obstacles.size == before.obstacles.size and every i, now in home.obstacles {
+      now == Area { ..before.obstacles[i], x: now.x, y: now.y }
+    }
+  }
+
   var obstacles = List<Area>()
   for obstacle in before.obstacles {
     holder = holder_of(obstacle, before)

@@ -101,6 +101,13 @@ fn laid_out(home: Home, index: Size, room: Area, way: Way) -> Home? {
     after = try push(try push(copy after, index, across, wider), index, down, deeper)
   }
 
+  // The prover is slow to see this for both walls at once.
+  prove after.doors == home.doors
+    and after.rooms.size == home.rooms.size
+    and every i, other in home.rooms {
+      is_moved(other, after.rooms[i], way_to_make(home, growth, way, other))
+    }
+
   after.rooms[index] = room
   if not way.moves_top_left { return after }
   after.rooms[index] = try shifted(room, -wider, -deeper)
