@@ -15,11 +15,6 @@ It's written in Stet, whose pages are experimental, and has only been tried in C
     stet prove          # proves the claims
     stet release        # writes the site to site/dist
 
-## Open questions
-
-- May a wall's thickness slide one of that wall's own two rooms past a neighbor? Two rooms side by side along a hall can't have a thicker wall between them any other way. So "other rooms" is taken to leave those two out, but it's the last resort.
-- Should a doorway's width be refused if it would lead that doorway to a different room? It is, since no typed size may do that. It takes two rooms behind the one doorway, both within 80 cm. A doorway's place along its wall isn't a size, and may lead it anywhere.
-
 ## The rules that it keeps
 
 These hold for the home as the plan shows it, in whole centimeters. Three gaps are shared by all of the proofs below:
@@ -144,7 +139,9 @@ The page takes the better of the first two that opens and thins no wall. Better 
 
 The room's doorways stay where they are along their walls, and may be left with no room behind them. So 3 and 4 change their distance from its left or top, and can't be drawn if the wall would come in past the start of one. No way may take anything off the plan.
 
-For a wall's thickness, the room behind the doorway moves, with all the rooms beyond that wall or alone. The number is refused if moving them all would take something off the plan, or if each way joins or parts rooms or thins another wall. If the better way would lead a doorway to a different room or shift any two rooms, the page also tries moving the doorway's own room, in the same two ways. Only if none of the four will do may one of those two rooms slide past a neighbor.
+For a wall's thickness, the room behind the doorway moves, with all the rooms beyond that wall or alone. The number is refused if moving them all would take something off the plan, or if each way joins or parts rooms or thins another wall. If the better way would lead a doorway to a different room or shift any two rooms, the page also tries moving the doorway's own room, in the same two ways. Only if none of the four will do may one of those two rooms slide past a neighbor, since two rooms side by side along a hall can't have a thicker wall between them any other way.
+
+A doorway's width is refused if it would lead that doorway to a different room. That takes two rooms behind the one doorway, both within 80 cm. A doorway's place along its wall isn't a size, and may lead it anywhere.
 
 ## Obstacles
 
@@ -174,6 +171,7 @@ For a wall's thickness, the room behind the doorway moves, with all the rooms be
 - It can rest on a step however it's held. It can touch the side of one only while it slides, and a slanting face needs 2 mm from a step's edge. Nothing checks that it would balance, or that there's room for the movers.
 - A door that's on, and can open, is 4 cm thick, and stands open at a right angle inside its frame. One that can't open that far counts as shut, however nearly it does. The page never closes a door, so it may say to take off one that the sofa only passes by, and that she could just close.
 - The search works in steps of 1 cm and 3°, tips and rolls the sofa only while it's square to the walls, and gives up on a very large plan. It never goes under an open door, and without **Lift it** it keeps all of the sofa off any lower floor. So it can miss a route. It takes off legs before doors, and takes nothing off just to gain room. Once it has to lift, it may carry the sofa over something that it could have gone round.
+- The search can need a spare centimeter. A 120 × 90 × 90 box finds no route through a 91 cm doorway, though a 120 × 89 × 89 one passes 90.
 - Allowing more can lose a route, and the page doesn't suggest allowing less. On 15 rooms of 350 × 350 the search can give up after about 30 seconds, and yet find a way once **Stand it on end** is unticked.
 - The search took 3 seconds on the first example, 10 on the house with stairs, and about 40 on a cramped house of nine rooms. With lifting, it can take minutes to give up on a very large plan, such as 40 m of stairs.
 - A direction that names a doorway, stairs or an obstacle gives no distance or heading, and may go round a bend. A turn of under 30° within one direction isn't mentioned.
