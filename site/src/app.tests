@@ -36,8 +36,7 @@ test "a look at an example doesn't cost someone their own home" {
 test "a home with any change of her own is replaced only if she agrees" {
   set_time_limit(300s)
   tab = open_tab("/")
-  tab.click("Home")
-  tab.click(role(:button, "Front door"))
+  visits.open_fields(tab, "Front door")
   (field, text) = each(("Name", "Gate"), ("Height in the frame", "199"))
   visits.enter(tab, field, text)
   own = tab.stored(:local, "project")

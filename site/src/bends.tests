@@ -1,6 +1,6 @@
 // What the page says of a route that goes round bends, with no doorway to name.
 import test_tabs { BrowserTab, css }
-import ./rules/examples { SofaExample }
+import ./rules/fixtures { three_seater }
 import ./rules/home { Area, Home, Length, Position }
 import ./visits { find_a_way, open_with, text_of }
 
@@ -13,7 +13,7 @@ fn room(name: Str, x: Position, y: Position, width: Length, depth: Length) -> Ar
 // Searches from the first room to the last.
 fn search(rooms: [Area]) -> BrowserTab {
   home = Home { rooms, start: 0, goal: rooms.size - 1 }
-  tab = open_with(home, sofa: SofaExample.three_seater.sofa())
+  tab = open_with(home, sofa: three_seater)
   find_a_way(tab)
   expect text_of(tab, "#verdict") == "It fits."
   tab

@@ -1,19 +1,15 @@
 // What the page does with a door that can't open all the way.
-import test_tabs { BrowserTab, css, role }
+import test_tabs { BrowserTab, css }
 import ./drawing/bricks { camera_at, outline }
-import ./rules/examples { HomeExample, SofaExample }
-import ./rules/fixtures { box }
+import ./rules/fixtures { box, empty_rooms, three_seater }
 import ./rules/home { Area, Door, Home, Length }
 import ./rules/sofa { Sofa }
 import ./rules/vector { Vector }
-import ./visits { drawn_sofa, enter, find_a_way, open_with, save_from_another_tab, text_of }
+import ./visits {
+  drawn_sofa, enter, find_a_way, open_fields, open_with, save_from_another_tab, text_of,
+}
 
 with test_tabs
-
-// The Hall's top left corner is at (312, 90). The Front door is 90 wide and 203 high, and opens
-// into the Hall from hinges at (312, 105).
-const empty_rooms = HomeExample.two_rooms.home()
-const three_seater = SofaExample.three_seater.sofa()
 
 const comes_off = "Take off Front door It can't open all the way."
 const stays_on = "No door comes off"
@@ -79,18 +75,13 @@ test "a door that's shut is out of the way of a route that passes it by, and sta
   expect text_of(tab, "#preparations li") == "The legs stay on | {stays_on}"
 }
 
-fn select(tab: BrowserTab, name: Str) {
-  tab.click("Home")
-  tab.click(role(:button, name))
-}
-
 // What a search that succeeds says about doors, and what the Front door's fields say.
 fn said_of_doors(home: Home, sofa: Sofa) -> (Text, Text) {
   tab = open_with(home, sofa: sofa)
   find_a_way(tab)
   expect text_of(tab, "#verdict") == "It fits."
   doors = tab.texts(css("#preparations li")).filter(it => not it.contains("legs"))
-  select(tab, "Front door")
+  open_fields(tab, "Front door")
   (doors.join(" | "), text_of(tab, "#opening"))
 }
 
@@ -141,7 +132,7 @@ test "the door's fields follow each edit, and refuse nothing" {
   var home = with_radiator(19)
   home.rooms[0].height = 203
   tab = open_with(home)
-  select(tab, "Front door")
+  open_fields(tab, "Front door")
   expect text_of(tab, "#opening") == shut_by("Radiator")
   expect tab.count(css("#problem, [aria-invalid=true]")) == 0
   tab.click("Opens into Outside")

@@ -1,21 +1,17 @@
 // What a typed size does to the rest of the plan, and so to the verdict.
 import json
-import test_tabs { BrowserTab, role }
+import test_tabs { BrowserTab }
 import ./rules/examples { HomeExample, SofaExample }
+import ./rules/fixtures { apartment, house, three_seater }
 import ./rules/home { Home }
 import ./state/project { Project }
-import ./visits { drag_on_plan, enter, find_a_way, open_with, text_of }
+import ./visits {
+  drag_on_plan, enter, enter_for, find_a_way, open_editor, open_fields, open_with, text_of,
+}
 
 with test_tabs
 
 const no_route = "No route was found."
-
-fn open_editor(home: HomeExample, sofa: SofaExample) -> BrowserTab {
-  tab = open_with(home.home(), sofa: sofa.sofa())
-  tab.resize(1400, 900)
-  tab.click("Home")
-  tab
-}
 
 fn draw_obstacle(tab: BrowserTab, from: (Int, Int), to: (Int, Int), height: Str) {
   tab.click("Obstacle")
@@ -54,25 +50,21 @@ test "the front door still leads to the hall, whatever the living room's depth" 
     (SofaExample.three_seater, "It fits. | Take the legs off | Take off Living room door"),
   )
 
-  tab = open_with(HomeExample.apartment.home(), sofa: sofa.sofa())
+  tab = open_with(apartment, sofa: sofa.sofa())
   depth = each(450, 350, 422, 280)
-  tab.click("Home")
-  tab.click(role(:button, "Living room"))
-  enter(tab, "Top to bottom", "{depth}")
+  enter_for(tab, "Living room", "Top to bottom", "{depth}")
   home = saved_home(tab)
   expect home.rooms[2].depth == depth and text_of(tab, "#problem") == ""
   expect doorway(home, 0) == "Landing to Hall, at 8, through 12"
   expect doorway(home, 1) == "Hall to Living room, at 240, through 12"
   expect verdict(tab) == found
   tab.click("Undo")
-  expect saved_home(tab) == HomeExample.apartment.home()
+  expect saved_home(tab) == apartment
 }
 
 test "a side room's width doesn't pull the stairs into the hall" {
-  house = HomeExample.house.home()
   tab = open_with(house)
-  tab.click("Home")
-  tab.click(role(:button, "Hall"))
+  open_fields(tab, "Hall")
   tab.click("Below")
   enter(tab, "Left to right", each("180", "250"))
   expect saved_home(tab).rooms[..5] == house.rooms and saved_home(tab).rooms[5].width < 360
@@ -80,7 +72,7 @@ test "a side room's width doesn't pull the stairs into the hall" {
 
 test "a cupboard keeps its back to the wall, and all of it stands in the hall" {
   set_time_limit(120s)
-  tab = open_editor(:apartment, :three_seater)
+  tab = open_editor(apartment, sofa: three_seater)
   draw_obstacle(tab, (400, 420), (440, 430), "200")
   enter(tab, "Top to bottom", "60")
   expect drawn_obstacle(tab) == (400, 370, 40, 60)
@@ -95,7 +87,7 @@ test "a cupboard keeps its back to the wall, and all of it stands in the hall" {
 
 test "an obstacle grows toward the bottom until it meets a wall, and then the other way" {
   set_time_limit(120s)
-  tab = open_editor(:apartment, :three_seater)
+  tab = open_editor(apartment, sofa: three_seater)
   (drawn, at_30, at_60) = each((380, 380, 370), (322, 322, 322))
   draw_obstacle(tab, (400, drawn), (440, drawn + 10), "200")
   enter(tab, "Top to bottom", "30")
@@ -106,15 +98,14 @@ test "an obstacle grows toward the bottom until it meets a wall, and then the ot
 
 test "a post stays in its doorway, and in the sofa's way, when a number moves that doorway" {
   set_time_limit(120s)
-  tab = open_editor(:cottage, :loveseat)
+  tab = open_editor(HomeExample.cottage.home(), sofa: SofaExample.loveseat.sofa())
   draw_obstacle(tab, (295, 72), (325, 92), "185")
   (thing, field, number, x, y) = each(
     ("Garden", "Left to right", "400", 405, 72),
     ("Stable door", "From top of Garden", "100", 295, 102),
   )
 
-  tab.click(role(:button, thing))
-  enter(tab, field, number)
+  enter_for(tab, thing, field, number)
   expect drawn_obstacle(tab) == (x, y, 30, 20)
   expect verdict(tab) == no_route
 }

@@ -1,16 +1,11 @@
 // What the page finds in homes with a sill, a doorstep or stairs.
-import test_tabs { BrowserTab, css, role }
-import ./rules/examples { HomeExample, SofaExample }
-import ./rules/fixtures { box, cellar }
-import ./rules/home { Area, Home, Length, Level }
+import test_tabs { BrowserTab, css }
+import ./rules/fixtures { box, cellar, empty_rooms, house, three_seater }
+import ./rules/home { Area, Home, Length }
 import ./rules/sofa { Sofa }
-import ./visits { drawn_sofa, enter, find_a_way, open_with, text_of }
+import ./visits { drawn_sofa, enter, find_a_way, open_fields, open_with, text_of }
 
 with test_tabs
-
-const empty_rooms = HomeExample.two_rooms.home()
-const house = HomeExample.house.home()
-const three_seater = SofaExample.three_seater.sofa()
 
 const no_route = "No route was found."
 const stays_on = "It fits. | No door comes off"
@@ -135,11 +130,10 @@ test "a box needs headroom on the stairs, over whatever stands on them" {
 test "a door comes off if the first step is in its swing" {
   set_time_limit(300s)
   tab = open_with(house, sofa: box)
-  tab.click("Home")
-  tab.click(role(:button, "Hall"))
+  open_fields(tab, "Hall")
   width = each("90", "89")
   enter(tab, "Left to right", width)
-  tab.click(role(:button, "Front door"))
+  open_fields(tab, "Front door")
   expect text_of(tab, "#opening").contains("because of the steps of Stairs") == (width == "89")
   expect search(tab) == if width == "89" { comes_off } else { stays_on }
 }

@@ -6,10 +6,23 @@ import ./rules/home { Home }
 import ./rules/sofa { Sofa }
 import ./state/project { Project }
 
-pub fn open_with(home: Home, sofa: Sofa = loveseat) -> BrowserTab {
+pub fn open_first_page() -> BrowserTab {
   tab = open_tab("/")
   tab.set_frame_rate(5)
+  tab
+}
+
+pub fn open_with(home: Home, sofa: Sofa = loveseat) -> BrowserTab {
+  tab = open_first_page()
   save_from_another_tab(tab, home, sofa: sofa)
+  tab
+}
+
+// The window is wide enough to drag on the plan.
+pub fn open_editor(home: Home, sofa: Sofa = loveseat) -> BrowserTab {
+  tab = open_with(home, sofa: sofa)
+  tab.resize(1400, 900)
+  tab.click("Home")
   tab
 }
 
@@ -22,9 +35,22 @@ pub fn find_a_way(tab: BrowserTab) {
   expect becomes_true(60s, () => not tab.is_visible("Stop"))
 }
 
+// Shows the fields of the sofa, or of a room, a doorway or an obstacle.
+pub fn open_fields(tab: BrowserTab, thing: Str) {
+  if thing == "Sofa" { return tab.click("Sofa") }
+  tab.click("Home")
+  row = css("#items > li > button[aria-label='{thing}']")
+  if tab.attribute(row, "aria-expanded") != "true" { tab.click(row) }
+}
+
 pub fn enter(tab: BrowserTab, field: Str, text: Str) {
   tab.type(field, text)
   tab.press("enter")
+}
+
+pub fn enter_for(tab: BrowserTab, thing: Str, field: Str, text: Str) {
+  open_fields(tab, thing)
+  enter(tab, field, text)
 }
 
 pub fn text_of(tab: BrowserTab, selector: Str) -> Text { tab.texts(css(selector)).join(" | ") }

@@ -24,7 +24,7 @@ test "floors, steps and what stands on them are at their true heights" {
 }
 
 test "a door hangs from its doorway's floor, above a lower room" {
-  var home = HomeExample.two_rooms.home()
+  var home = HomeExample.empty_rooms.home()
   home.rooms[1].level = -37
   expect levels_of(home, :door, 320, 106) == [(0, 203)]
   expect levels_of(home, :floor, 305, 150) == [(-37, 0)]
@@ -33,7 +33,7 @@ test "a door hangs from its doorway's floor, above a lower room" {
 }
 
 test "a door's frame stands on its wall, whichever room is the lower" {
-  var home = HomeExample.two_rooms.home()
+  var home = HomeExample.empty_rooms.home()
   lower = each(0, 1)
   home.rooms[lower].level = -40
   expect levels_of(home, :trim, 305, 197) == [(if lower == 0 { -18 } else { 22 }, 203), (203, 208)]

@@ -1,10 +1,8 @@
-import ../rules/examples { HomeExample }
+import ../rules/fixtures { house }
 import ../rules/home { Door }
 import ./doorways { with_room_beside }
 import ./items { with_room }
 
-// The treads are 25 long, from x = 672, and reach 234.
-const house = HomeExample.house.home()
 const flight_alone = Home { rooms: [Area { ..house.rooms[2], level: 10 }], start: 0, goal: 0 }
 
 test "a room that's added next door is level with the floor beside it" {

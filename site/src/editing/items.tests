@@ -1,10 +1,9 @@
 import random
 import ../rules/examples { HomeExample }
+import ../rules/fixtures { apartment }
 import ./doorways { with_doorway, with_doorway_at }
 import ./drag { Drag }
 import ./remeasure { remeasured }
-
-const apartment = HomeExample.apartment.home()
 
 test "a doorway or an obstacle is picked before the room that it's in" {
   expect item_at(apartment, 296, 370, 6) == Item.door(0)

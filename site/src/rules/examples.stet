@@ -7,7 +7,7 @@ pub table HomeExample | label: Str {
   bungalow            | "Bungalow with a bend"
   cottage             | "Cottage with low ceilings"
   house               | "House with stairs"
-  two_rooms           | "Two empty rooms, to draw your own"
+  empty_rooms         | "Two empty rooms, to draw your own"
 }
 
 pub fn HomeExample.home(self) -> Home {
@@ -16,7 +16,7 @@ pub fn HomeExample.home(self) -> Home {
     :bungalow => bungalow
     :cottage => cottage
     :house => house
-    :two_rooms => two_rooms
+    :empty_rooms => empty_rooms
   }
 }
 
@@ -107,7 +107,7 @@ const cottage = Home {
   goal: 2,
 }
 
-const two_rooms = Home {
+const empty_rooms = Home {
   rooms: [
     Area { name: "Outside", x: 0, y: 0, width: 300, depth: 300, height: 400 },
     Area { name: "Hall", x: 312, y: 90, width: 360, depth: 120, height: 240 },
@@ -128,8 +128,8 @@ const two_rooms = Home {
 }
 
 const house = Home {
-  ..two_rooms,
-  rooms: two_rooms.rooms + [
+  ..empty_rooms,
+  rooms: empty_rooms.rooms + [
     Area {
       name: "Stairs",
       x: 672,

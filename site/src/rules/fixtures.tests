@@ -1,5 +1,17 @@
+import ./examples { HomeExample, SofaExample }
 import ./home { Area, Door, Hinge, Home, Length, Stairs }
 import ./sofa { Shape, Sofa }
+
+// The first four are among the page's own examples.
+pub const apartment = HomeExample.apartment.home()
+pub const three_seater = SofaExample.three_seater.sofa()
+
+// The Hall's top left corner is at (312, 90). The Front door is 90 wide and 203 high, and opens
+// into the Hall from hinges at (312, 105).
+pub const empty_rooms = HomeExample.empty_rooms.home()
+
+// The treads are 25 long, from x = 672, and reach 234.
+pub const house = HomeExample.house.home()
 
 // Two rooms, west and east of a wall that runs from x = 250 to 260. The doorway begins at y = 30,
 // and a door opens into the eastern room.

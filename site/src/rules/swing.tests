@@ -2,11 +2,8 @@ import random
 import ../search/plain_model
 import ./drawn { drawn_home_or_house, drawn_sofa }
 import ./examples { HomeExample }
+import ./fixtures { empty_rooms }
 import ./home { Area, Door, Hinge, Length, Stairs }
-
-// The Hall's top left corner is at (312, 90). The Front door is 90 wide and 203 high, and opens
-// into the Hall from hinges at (312, 105).
-const empty_rooms = HomeExample.two_rooms.home()
 
 fn with_post(x: Int, y: Int, height: Length = 100) -> Home {
   Home { ..empty_rooms, obstacles: [Area { name: "Post", x, y, width: 10, depth: 10, height }] }

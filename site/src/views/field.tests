@@ -1,23 +1,12 @@
 import test_tabs { BrowserTab, css, open_blank_tab, open_tab, role, wait }
 import ../rules/fixtures { two_rooms }
 import ../rules/home { Area, Home }
-import ../visits { drawn_sofa, enter, find_a_way, open_with, text_of }
+import ../visits {
+  drawn_sofa, enter, enter_for, find_a_way, open_editor, open_fields, open_first_page, open_with,
+  text_of,
+}
 
 with test_tabs
-
-fn open_first_page() -> BrowserTab {
-  tab = open_tab("/")
-  tab.set_frame_rate(5)
-  tab
-}
-
-// Shows the fields of the sofa, or of a room, a doorway or an obstacle.
-fn open_fields(tab: BrowserTab, thing: Str) {
-  if thing == "Sofa" { return tab.click("Sofa") }
-  tab.click("Home")
-  row = role(:button, thing)
-  if tab.attribute(row, "aria-expanded") != "true" { tab.click(row) }
-}
 
 fn shows_an_outcome(tab: BrowserTab) -> Bool {
   tab.count(css(".verdict-found, .verdict-not_found, .timeline, .trail, .mark")) > 0
@@ -34,11 +23,6 @@ fn can_search(tab: BrowserTab) -> Bool {
   has_started = tab.is_visible("Stop")
   if has_started { tab.click("Stop") }
   has_started
-}
-
-fn enter_for(tab: BrowserTab, thing: Str, field: Str, text: Str) {
-  open_fields(tab, thing)
-  enter(tab, field, text)
 }
 
 test "a length with three decimals gets no verdict, and one click searches once it's mended" {
@@ -353,9 +337,7 @@ test "so is a name" {
 // The fields are found on the page, so that one that's added later is tried too.
 test "no field of any thing loses its text by closing while it has the focus" {
   set_time_limit(300s)
-  tab = open_with(furnished_rooms())
-  tab.resize(1400, 900)
-  tab.click("Home")
+  tab = open_editor(furnished_rooms())
   row = css("#items > :nth-child({each(2, 3, 4)}) > button")
   tab.click(row)
   var tried = 0

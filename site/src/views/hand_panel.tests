@@ -1,6 +1,5 @@
 import test_tabs { BrowserTab, css, wait }
-import ../rules/examples { HomeExample }
-import ../rules/fixtures { box, two_rooms }
+import ../rules/fixtures { box, empty_rooms, two_rooms }
 import ../rules/home { Area, Home, Stairs }
 import ../visits { drag_on_plan, drawn_sofa, open_with, save_from_another_tab, text_of }
 
@@ -134,7 +133,7 @@ fn top_of_sofa_in_3d(tab: BrowserTab) -> F64 {
 
 test "it's lifted as far as it can be reached, and hasn't arrived until it's lowered" {
   set_time_limit(120s)
-  tab = open_with(HomeExample.two_rooms.home(), sofa: box)
+  tab = open_with(empty_rooms, sofa: box)
   tab.click("Steer it myself")
   on_the_floor = top_of_sofa_in_3d(tab)
   tab.click("Lower")

@@ -1,18 +1,12 @@
-import test_tabs { BrowserTab, css, open_tab, role }
-import ../rules/examples { HomeExample }
-import ../visits { enter, open_with, text_of }
+import test_tabs { css, open_tab, role }
+import ../rules/fixtures { empty_rooms }
+import ../visits { enter, open_fields, open_first_page, open_with, text_of }
 
 with test_tabs
 
-fn open_item(name: Str) -> BrowserTab {
-  tab = open_tab("/")
-  tab.click("Home")
-  tab.click(role(:button, name))
-  tab
-}
-
 test "a room's measurements reach the list and the plan, and the next rooms make way" {
-  tab = open_item("Landing")
+  tab = open_first_page()
+  open_fields(tab, "Landing")
   enter(tab, "Name", "Stairwell")
   enter(tab, "Left to right", "300")
   enter(tab, "Top to bottom", "260")
@@ -23,19 +17,19 @@ test "a room's measurements reach the list and the plan, and the next rooms make
 }
 
 test "a room can be made as long as its field allows, and the wall keeps its thickness" {
-  tab = open_with(HomeExample.two_rooms.home())
-  tab.click("Home")
+  tab = open_with(empty_rooms)
   for size in ["901", "2000"] {
-    tab.click(role(:button, "Hall"))
+    open_fields(tab, "Hall")
     enter(tab, "Left to right", size)
     expect text_of(tab, ".room-size") == "300 × 300 | {size} × 120"
-    tab.click(role(:button, "Front door"))
+    open_fields(tab, "Front door")
     expect tab.value("Wall thickness") == "12"
   }
 }
 
 test "a name is saved as it's typed, and is one step to undo" {
-  tab = open_item("Landing")
+  tab = open_first_page()
+  open_fields(tab, "Landing")
   for name in ["S", "St", "Stairs"] { tab.type("Name", name) }
   enter(tab, "Ceiling height", "231")
   for name in ["L", "Lift"] { tab.type("Name", name) }
@@ -53,7 +47,8 @@ test "a name is saved as it's typed, and is one step to undo" {
 }
 
 test "a door is drawn where its fields put it" {
-  tab = open_item("Front door")
+  tab = open_first_page()
+  open_fields(tab, "Front door")
   tab.type("Hinges", "No door")
   tab.click("Living room door")
   enter(tab, "Width in the frame", "90")
@@ -67,7 +62,8 @@ test "a door is drawn where its fields put it" {
 }
 
 test "a doorway that runs into a wall is pointed out, and can be slid to fit" {
-  tab = open_item("Front door")
+  tab = open_first_page()
+  open_fields(tab, "Front door")
   enter(tab, "Width in the frame", "104")
   expect text_of(tab, "#problem") == "Front door doesn't have a room on both sides."
   expect tab.is_disabled("Find a way in") and tab.count(css(".blind")) == 1
@@ -76,14 +72,16 @@ test "a doorway that runs into a wall is pointed out, and can be slid to fit" {
 }
 
 test "a half-entered measurement stays with its own room" {
-  tab = open_item("Landing")
+  tab = open_first_page()
+  open_fields(tab, "Landing")
   tab.type("Ceiling height", "222")
   tab.click(role(:button, "Hall"))
   expect tab.value("Ceiling height") == "250" and tab.is_visible("280 × 240, 222 high")
 }
 
 test "a room that's added next door has a doorway, and can be the destination" {
-  tab = open_item("Hall")
+  tab = open_first_page()
+  open_fields(tab, "Hall")
   expect tab.is_disabled("Above")
   tab.click("Below")
   expect tab.is_visible("Room 4 door")
@@ -95,16 +93,18 @@ test "a room that's added next door has a doorway, and can be the destination" {
 }
 
 test "rooms can be removed until two are left, and the sofa has to go somewhere" {
-  tab = open_item("Landing")
+  tab = open_first_page()
+  open_fields(tab, "Landing")
   tab.click("Remove from the plan")
-  tab.click(role(:button, "Hall"))
+  open_fields(tab, "Hall")
   expect tab.is_disabled("Remove from the plan")
   tab.type("Carry it from", "Living room")
   expect text_of(tab, "#problem") == "Choose two different rooms to go from and to."
 }
 
 test "a thicker wall moves the room behind it" {
-  tab = open_item("Living room door")
+  tab = open_first_page()
+  open_fields(tab, "Living room door")
   expect tab.value("Wall thickness") == "12"
   enter(tab, "Wall thickness", "30")
   expect tab.attribute(css(".floor.goal"), "y") == "-18"

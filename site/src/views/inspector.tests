@@ -1,25 +1,19 @@
 import codec
-import test_tabs { BrowserTab, css, open_tab, role }
-import ../rules/examples { HomeExample }
-import ../visits { enter, find_a_way, open_with, text_of }
+import test_tabs { BrowserTab, css, open_tab }
+import ../rules/fixtures { empty_rooms, house }
+import ../visits { enter, find_a_way, open_fields, open_with, text_of }
 
 with test_tabs
 
-fn select(tab: BrowserTab, name: Str) {
-  tab.click("Home")
-  row = css("#items > li > button[aria-label='{name}']")
-  if tab.attribute(row, "aria-expanded") != "true" { tab.click(row) }
-}
-
 fn open_stairs() -> BrowserTab {
-  tab = open_with(HomeExample.house.home())
-  select(tab, "Stairs")
+  tab = open_with(house)
+  open_fields(tab, "Stairs")
   tab
 }
 
 test "a room is made stairs, which say how high they go, and is made a room again" {
-  tab = open_with(HomeExample.two_rooms.home())
-  select(tab, "Hall")
+  tab = open_with(empty_rooms)
+  open_fields(tab, "Hall")
   expect tab.value("Floor level") == "0" and not tab.is_visible("Steps")
   tab.type("Stairs go up to", "The left")
   enter(tab, "Steps", "3")
@@ -40,9 +34,9 @@ test "a room is made stairs, which say how high they go, and is made a room agai
 test "the stairs name a landing that's at another level, until that's undone" {
   tab = open_stairs()
   expect text_of(tab, "#reach") == "They reach level 234."
-  select(tab, "Landing")
+  open_fields(tab, "Landing")
   enter(tab, "Floor level", "230")
-  select(tab, "Stairs")
+  open_fields(tab, "Stairs")
   expect text_of(tab, "#reach") == "They reach level 234. Landing, at their top, is at level 230."
   tab.click("Undo")
   expect text_of(tab, "#reach") == "They reach level 234."
@@ -70,7 +64,7 @@ test "a bad number of steps, rise or level is refused, with no verdict, until Es
 test "refused steps stay in sight when another tab makes the stairs a room" {
   (tab, other) = (open_stairs(), open_tab("/"))
   enter(tab, "Steps", "31")
-  select(other, "Stairs")
+  open_fields(other, "Stairs")
   other.type("Stairs go up to", "Not stairs")
   enter(tab, "Steps", "12")
   expect text_of(tab, ".field-error") == "Make this room stairs first."
@@ -85,7 +79,7 @@ test "a reload and a link both keep the stairs and the levels" {
   friend = open_tab("/#{tab.copied()?.cut('#').1 else ""}", browser: "friend")
   tab.reload()
   for it in [tab, friend] {
-    select(it, "Stairs")
+    open_fields(it, "Stairs")
     expect it.value("Stairs go up to") == "east"
     expect text_of(it, "#reach") == "They reach level 216. Landing, at their top, is at level 234."
   }
@@ -105,7 +99,7 @@ test "an old link opens with every room at level 0, and gets its old route" {
   tab = open_tab("/#plan={codec.base64(old_plan)}")
   tab.set_frame_rate(5)
   for room in ["Outside", "Hall"] {
-    select(tab, room)
+    open_fields(tab, room)
     expect tab.value("Floor level") == "0" and not tab.is_visible("Steps")
   }
 

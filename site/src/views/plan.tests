@@ -1,25 +1,19 @@
 import test_tabs { BrowserTab, css }
 import ../editing/flights { with_stairs }
-import ../rules/examples { HomeExample }
-import ../rules/fixtures { box, two_rooms }
+import ../rules/fixtures { box, house, two_rooms }
 import ../rules/rect { Side }
-import ../visits { drag_on_plan, hold_on_plan, open_with, save_from_another_tab, text_of }
+import ../visits {
+  drag_on_plan, hold_on_plan, open_editor, open_with, save_from_another_tab, text_of,
+}
 
 with test_tabs
-
-fn open_editor() -> BrowserTab {
-  tab = open_with(two_rooms(80))
-  tab.resize(1400, 900)
-  tab.click("Home")
-  tab
-}
 
 fn selection(tab: BrowserTab) -> List<Text> {
   ["x", "y", "width", "height"].filter_map(name => tab.attribute(css(".selection"), name))
 }
 
 test "a room that's drawn beside another leaves a wall, in which a click makes a doorway" {
-  tab = open_editor()
+  tab = open_editor(two_rooms(80))
   tab.click("Room")
   drag_on_plan(tab, (263, 153), (460, 300))
   expect selection(tab) == ["260", "162", "200", "138"]
@@ -31,7 +25,7 @@ test "a room that's drawn beside another leaves a wall, in which a click makes a
 }
 
 test "a doorway that's drawn over another is pointed out, and doesn't widen it" {
-  tab = open_editor()
+  tab = open_editor(two_rooms(80))
   tab.click("Doorway")
   drag_on_plan(tab, (255, 100), (255, 100))
   expect text_of(tab, "#problem") == "Den door #1 and Den door #2 overlap."
@@ -41,14 +35,14 @@ test "a doorway that's drawn over another is pointed out, and doesn't widen it" 
 }
 
 test "a room that's drawn into another joins it" {
-  tab = open_editor()
+  tab = open_editor(two_rooms(80))
   tab.click("Room")
   drag_on_plan(tab, (490, 135), (590, 300))
   expect selection(tab) == ["490", "150", "100", "150"]
 }
 
 test "a click selects without moving, and a corner resizes along the way that it's dragged" {
-  tab = open_editor()
+  tab = open_editor(two_rooms(80))
   drag_on_plan(tab, (400, 70), (400, 70))
   expect selection(tab) == ["260", "0", "330", "150"] and tab.is_disabled("Undo")
   drag_on_plan(tab, (590, 150), (540, 152))
@@ -58,13 +52,13 @@ test "a click selects without moving, and a corner resizes along the way that it
 }
 
 test "a doorway slides no further than the end of its wall" {
-  tab = open_editor()
+  tab = open_editor(two_rooms(80))
   drag_on_plan(tab, (255, 70), (300, 190))
   expect selection(tab) == ["250", "70", "10", "80"]
 }
 
 test "an obstacle is drawn, and removed with the Delete key" {
-  tab = open_editor()
+  tab = open_editor(two_rooms(80))
   tab.click("Obstacle")
   drag_on_plan(tab, (400, 10), (460, 30))
   expect tab.count(css("rect.obstacle")) == 1
@@ -73,7 +67,7 @@ test "an obstacle is drawn, and removed with the Delete key" {
 }
 
 test "a drag that's interrupted changes nothing" {
-  tab = open_editor()
+  tab = open_editor(two_rooms(80))
   hold_on_plan(tab, (400, 70), (450, 120))
   expect selection(tab)[0] != "260"
   if each(true, false) { tab.press("escape") } else { save_from_another_tab(tab, two_rooms(81)) }
@@ -82,7 +76,7 @@ test "a drag that's interrupted changes nothing" {
 }
 
 test "the plan draws each tread, and each level that isn't 0" {
-  var home = HomeExample.house.home()
+  var home = house
   home.rooms[0].level = -37
   tab = open_with(home)
   expect text_of(tab, ".room-level") == "Level -37 | Level 234 | Level 234"
@@ -100,7 +94,7 @@ test "its arrow points up the stairs" {
     (Side.south, "M943 120L943 195M"),
   )
 
-  tab = open_with(with_stairs(HomeExample.house.home(), 2, up))
+  tab = open_with(with_stairs(house, 2, up))
   expect tab.attribute(css(".arrow"), "d")?.starts_with(shaft) == true
 }
 
