@@ -5,14 +5,11 @@ import ./rules/fixtures { box, empty_rooms, three_seater }
 import ./rules/home { Area, Door, Home, Length }
 import ./rules/sofa { Sofa }
 import ./rules/vector { Vector }
-import ./visits {
-  drawn_sofa, enter, find_a_way, open_fields, open_with, save_from_another_tab, text_of,
-}
+import ./verdicts { comes_off, no_route, search, search_for_doors, stays_on }
+import ./visits { drawn_sofa, enter, open_fields, open_with, save_from_another_tab, text_of }
 
 with test_tabs
 
-const comes_off = "Take off Front door It can't open all the way."
-const stays_on = "No door comes off"
 const stands_open = "While it’s on, the open door takes up 4 cm of the width."
 
 fn shut_by(thing: Str) -> Text {
@@ -28,8 +25,7 @@ test "with a radiator behind the door, there's no route unless the door may come
   set_time_limit(300s)
   tab = open_with(with_radiator(19), sofa: three_seater)
   tab.click("Take doors off their hinges")
-  find_a_way(tab)
-  expect text_of(tab, "#verdict") == "No route was found."
+  expect search(tab) == no_route
 }
 
 fn leaf_on_plan(tab: BrowserTab) -> List<Text> {
@@ -70,62 +66,51 @@ test "a door that's shut is out of the way of a route that passes it by, and sta
   home.obstacles.push(Area { name: "Crate", x: 450, y: 90, width: 20, depth: 10, height: 30 })
   tab = open_with(home, sofa: three_seater)
   if each(true, false) { tab.click("Take doors off their hinges") }
-  find_a_way(tab)
-  expect text_of(tab, "#verdict") == "It fits."
-  expect text_of(tab, "#preparations li") == "The legs stay on | {stays_on}"
+  expect search(tab) == "It fits. | The legs stay on | No door comes off"
 }
 
-// What a search that succeeds says about doors, and what the Front door's fields say.
-fn said_of_doors(home: Home, sofa: Sofa) -> (Text, Text) {
+// The Front door comes off, and its fields name what's in its way. With nothing there, it stays on.
+fn expect_in_way_of_door(home: Home, sofa: Sofa, thing: Str?) {
   tab = open_with(home, sofa: sofa)
-  find_a_way(tab)
-  expect text_of(tab, "#verdict") == "It fits."
-  doors = tab.texts(css("#preparations li")).filter(it => not it.contains("legs"))
+  expect search_for_doors(tab) == if thing is none { stays_on } else { comes_off }
   open_fields(tab, "Front door")
-  (doors.join(" | "), text_of(tab, "#opening"))
+  expect text_of(tab, "#opening") == (thing.map(it => shut_by(it)) else stands_open)
 }
 
 test "a door comes off for a radiator that reaches into its swing, and not for one that touches" {
   set_time_limit(300s)
-  depth = each(19, 16, 15)
-  expect said_of_doors(with_radiator(depth), three_seater)
-    == if depth == 15 { (stays_on, stands_open) } else { (comes_off, shut_by("Radiator")) }
+  (depth, thing) = each<(Length, Str?)>((19, "Radiator"), (16, "Radiator"), (15, none))
+  expect_in_way_of_door(with_radiator(depth), three_seater, thing)
 }
 
 test "it stays on if it opens away from the radiator" {
   set_time_limit(300s)
   var home = with_radiator(19)
   home.doors[0].opens_inward = true
-  expect said_of_doors(home, three_seater) == (stays_on, stands_open)
+  expect_in_way_of_door(home, three_seater, none)
 }
 
 test "it comes off in a hall that's narrower than it is" {
   set_time_limit(300s)
   var home = empty_rooms
-  width = each(89, 90)
+  (width, thing) = each<(Length, Str?)>((89, "the wall"), (90, none))
   home.rooms[1] = Area { ..home.rooms[1], width, depth: 300 }
-  expect said_of_doors(home, box)
-    == if width == 89 { (comes_off, shut_by("the wall")) } else { (stays_on, stands_open) }
+  expect_in_way_of_door(home, box, thing)
 }
 
 test "it comes off under a ceiling that's lower than it is" {
   set_time_limit(300s)
   var home = empty_rooms
-  home.rooms[1].height = each(202, 203)
-  expect said_of_doors(home, box)
-    == if home.rooms[1].height == 202 {
-      (comes_off, shut_by("the ceiling of Hall"))
-    } else {
-      (stays_on, stands_open)
-    }
+  (height, thing) = each<(Length, Str?)>((202, "the ceiling of Hall"), (203, none))
+  home.rooms[1].height = height
+  expect_in_way_of_door(home, box, thing)
 }
 
 test "it comes off for a post that's inside the quarter circle, and not for one in the corner" {
   set_time_limit(300s)
-  away = each(63, 64)
+  (away, thing) = each<(Int, Str?)>((63, "Post"), (64, none))
   post = Area { name: "Post", x: 312 + away, y: 105 + away, width: 10, depth: 10, height: 100 }
-  expect said_of_doors(Home { ..empty_rooms, obstacles: [post] }, box)
-    == if away == 63 { (comes_off, shut_by("Post")) } else { (stays_on, stands_open) }
+  expect_in_way_of_door(Home { ..empty_rooms, obstacles: [post] }, box, thing)
 }
 
 test "the door's fields follow each edit, and refuse nothing" {
@@ -156,5 +141,5 @@ test "by hand, a shut door stops the sofa short of the doorway, and is then list
   expect tab.count(css(".door.off")) == 1 and tab.count(css(".made-of-door")) == 0
   for _ in 0..8 { tab.click("Right") }
   tab.click("Replay my route")
-  expect text_of(tab, "#preparations li") == comes_off
+  expect text_of(tab, "#verdict, #preparations li") == comes_off
 }

@@ -5,13 +5,10 @@ import ./rules/examples { HomeExample, SofaExample }
 import ./rules/fixtures { apartment, house, three_seater }
 import ./rules/home { Home }
 import ./state/project { Project }
-import ./visits {
-  drag_on_plan, enter, enter_for, find_a_way, open_editor, open_fields, open_with, text_of,
-}
+import ./verdicts { no_route, search }
+import ./visits { drag_on_plan, enter, enter_for, open_editor, open_fields, open_with, text_of }
 
 with test_tabs
-
-const no_route = "No route was found."
 
 fn draw_obstacle(tab: BrowserTab, from: (Int, Int), to: (Int, Int), height: Str) {
   tab.click("Obstacle")
@@ -27,11 +24,6 @@ fn saved_home(tab: BrowserTab) -> Home {
 fn drawn_obstacle(tab: BrowserTab) -> (Int, Int, Int, Int) {
   it = saved_home(tab).obstacles[1]
   (it.x, it.y, it.width, it.depth)
-}
-
-fn verdict(tab: BrowserTab) -> Text {
-  find_a_way(tab)
-  text_of(tab, "#verdict, #preparations li")
 }
 
 // The rooms that a doorway joins, how far along the Hall it begins, and how thick its wall is.
@@ -57,7 +49,7 @@ test "the front door still leads to the hall, whatever the living room's depth" 
   expect home.rooms[2].depth == depth and text_of(tab, "#problem") == ""
   expect doorway(home, 0) == "Landing to Hall, at 8, through 12"
   expect doorway(home, 1) == "Hall to Living room, at 240, through 12"
-  expect verdict(tab) == found
+  expect search(tab) == found
   tab.click("Undo")
   expect saved_home(tab) == apartment
 }
@@ -76,7 +68,7 @@ test "a cupboard keeps its back to the wall, and all of it stands in the hall" {
   draw_obstacle(tab, (400, 420), (440, 430), "200")
   enter(tab, "Top to bottom", "60")
   expect drawn_obstacle(tab) == (400, 370, 40, 60)
-  expect verdict(tab) == no_route
+  expect search(tab) == no_route
 
   tab.click("Home")
   for (depth, y) in [(10, 420), (150, 280), (600, -170), (60, 370)] {
@@ -107,5 +99,5 @@ test "a post stays in its doorway, and in the sofa's way, when a number moves th
 
   enter_for(tab, thing, field, number)
   expect drawn_obstacle(tab) == (x, y, 30, 20)
-  expect verdict(tab) == no_route
+  expect search(tab) == no_route
 }

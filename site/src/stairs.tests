@@ -1,28 +1,16 @@
 // What the page finds in homes with a sill, a doorstep or stairs.
-import test_tabs { BrowserTab, css }
+import test_tabs { BrowserTab }
 import ./rules/fixtures { box, cellar, empty_rooms, house, three_seater }
 import ./rules/home { Area, Home, Length }
 import ./rules/sofa { Sofa }
-import ./visits { drawn_sofa, enter, find_a_way, open_fields, open_with, text_of }
+import ./verdicts { comes_off, directions_shown, no_route, search, search_for_doors, stays_on }
+import ./visits { drawn_sofa, enter, open_fields, open_with, text_of }
 
 with test_tabs
 
-const no_route = "No route was found."
-const stays_on = "It fits. | No door comes off"
-const comes_off = "It fits. | Take off Front door It can't open all the way."
-
-// The verdict, and anything that's said of doors.
-fn search(tab: BrowserTab) -> Text {
-  find_a_way(tab)
-  said = tab.texts(css("#verdict, #preparations li"))
-  said.filter(it => not it.contains("legs")).join(" | ")
-}
-
-fn verdict(home: Home, sofa: Sofa) -> Text { search(open_with(home, sofa: sofa)) }
-
 // Just one direction has each of these in it, and they come in this order.
 fn says_in_order(tab: BrowserTab, phrases: [Str]) -> Bool {
-  directions = tab.texts(css("#directions li"))
+  directions = directions_shown(tab)
   places = phrases.filter_map(phrase => directions.find_where(it => it.contains(phrase)))
   places == places.sorted()
     and phrases.all(phrase => directions.count(it => it.contains(phrase)) == 1)
@@ -36,10 +24,10 @@ fn with_sill(height: Length) -> Home {
 test "the sofa is lifted over a sill, but only if that's allowed" {
   set_time_limit(300s)
   tab = open_with(with_sill(3), sofa: three_seater)
-  expect tab.is_checked("Lift it") and search(tab) == stays_on
+  expect tab.is_checked("Lift it") and search_for_doors(tab) == stays_on
   expect says_in_order(tab, ["Lift it in Outside.", "over Sill", "Set it down in Hall."])
   tab.click("Lift it")
-  expect not tab.is_visible("It fits.") and search(tab) == no_route
+  expect not tab.is_visible("It fits.") and search_for_doors(tab) == no_route
 }
 
 test "a box goes over a high sill if it can still be reached, and fits under the frame" {
@@ -54,7 +42,7 @@ test "a box goes over a high sill if it can still be reached, and fits under the
 
   var home = with_sill(sill)
   home.doors[0].height = door
-  expect verdict(home, box) == found
+  expect search_for_doors(open_with(home, sofa: box)) == found
 }
 
 test "a box goes down or up a doorstep that's within reach" {
@@ -64,7 +52,7 @@ test "a box goes down or up a doorstep that's within reach" {
   var home = empty_rooms
   home.rooms[0].height = outside
   home.rooms[1].level = level
-  expect verdict(home, box) == found
+  expect search_for_doors(open_with(home, sofa: box)) == found
 }
 
 test "the three-seater goes up the stairs of the example, and down them, but only if it's lifted" {
@@ -80,7 +68,7 @@ test "the three-seater goes up the stairs of the example, and down them, but onl
   tab.click("Home")
   tab.type("Carry it from", from)
   tab.type("Carry it to", to)
-  expect search(tab) == stays_on
+  expect search_for_doors(tab) == stays_on
   expect says_in_order(tab, ["Lift it", "{way} Stairs", "Set it down"])
   expect not text_of(tab, "#directions li")
     .contains(if way == "up" { "down Stairs" } else { "up Stairs" })
@@ -93,14 +81,12 @@ test "the three-seater goes up the stairs of the example, and down them, but onl
   expect end[0] < left and end[1] < top and right < end[2] and bottom < end[3]
 
   tab.click("Lift it")
-  expect search(tab) == no_route
+  expect search_for_doors(tab) == no_route
 }
 
 fn goes_down_with_legs_on(across: Length, sofa: Sofa) {
   tab = open_with(cellar(across), sofa: sofa)
-  find_a_way(tab)
-  expect text_of(tab, "#verdict, #preparations li")
-    == "It fits. | The legs stay on | No door comes off"
+  expect search(tab) == "It fits. | The legs stay on | No door comes off"
 }
 
 test "a sofa of any length from 190 to 210 goes down ten ordinary steps" {
@@ -124,7 +110,7 @@ test "a box needs headroom on the stairs, over whatever stands on them" {
     home.obstacles.push(Area { name: "", x: 672, y: 90, width: 325, depth: 120, height: 70 })
   }
 
-  expect verdict(home, box) == found
+  expect search_for_doors(open_with(home, sofa: box)) == found
 }
 
 test "a door comes off if the first step is in its swing" {
@@ -135,5 +121,5 @@ test "a door comes off if the first step is in its swing" {
   enter(tab, "Left to right", width)
   open_fields(tab, "Front door")
   expect text_of(tab, "#opening").contains("because of the steps of Stairs") == (width == "89")
-  expect search(tab) == if width == "89" { comes_off } else { stays_on }
+  expect search_for_doors(tab) == if width == "89" { comes_off } else { stays_on }
 }

@@ -1,6 +1,6 @@
 // Helpers for the page tests.
 import json
-import test_tabs { BrowserTab, becomes_true, css, open_tab }
+import test_tabs { BrowserTab, css, open_tab }
 import ./rules/fixtures { loveseat }
 import ./rules/home { Home }
 import ./rules/sofa { Sofa }
@@ -28,11 +28,6 @@ pub fn open_editor(home: Home, sofa: Sofa = loveseat) -> BrowserTab {
 
 pub fn save_from_another_tab(tab: BrowserTab, home: Home, sofa: Sofa = loveseat) {
   tab.store(:local, "project", json.encode(Project { home, sofa }))
-}
-
-pub fn find_a_way(tab: BrowserTab) {
-  tab.click("Find a way in")
-  expect becomes_true(60s, () => not tab.is_visible("Stop"))
 }
 
 // Shows the fields of the sofa, or of a room, a doorway or an obstacle.

@@ -1,7 +1,8 @@
 import random
 import test_tabs { BrowserTab, css }
 import ../rules/fixtures { two_rooms }
-import ../visits { find_a_way, open_with, save_from_another_tab, text_of }
+import ../verdicts { find_a_way }
+import ../visits { open_with, save_from_another_tab }
 
 with test_tabs
 

@@ -1,9 +1,9 @@
 import test_tabs { BrowserTab, css, open_blank_tab, open_tab, role, wait }
 import ../rules/fixtures { two_rooms }
 import ../rules/home { Area, Home }
+import ../verdicts { find_a_way, no_route, search }
 import ../visits {
-  drawn_sofa, enter, enter_for, find_a_way, open_editor, open_fields, open_first_page, open_with,
-  text_of,
+  drawn_sofa, enter, enter_for, open_editor, open_fields, open_first_page, open_with, text_of,
 }
 
 with test_tabs
@@ -34,8 +34,7 @@ test "a length with three decimals gets no verdict, and one click searches once 
   expect not shows_an_outcome(tab)
   expect tab.value("Length") == "260.555" and tab.is_visible(length_from_1_to(400))
   tab.type("Length", "261")
-  find_a_way(tab)
-  expect text_of(tab, "#verdict") == "No route was found."
+  expect search(tab) == no_route
 }
 
 test "a wall that can't be made that thick gets no verdict" {
@@ -134,8 +133,7 @@ test "a door's refused width stops the search and steering from any section" {
   expect tab.value("Width in the frame") == "74.555"
   expect refusals(tab) == length_from_1_to(2000)
   tab.type("Width in the frame", "74")
-  find_a_way(tab)
-  expect text_of(tab, "#verdict") == "No route was found."
+  expect search(tab) == no_route
 }
 
 test "the sofa can't be steered during a refusal, and is back where it was afterward" {
@@ -429,8 +427,7 @@ test "a sofa that's too long, or a doorway that's too narrow, gets no route once
 
   enter_for(tab, thing, field, text)
   expect tab.value(field) == number
-  find_a_way(tab)
-  expect text_of(tab, "#verdict") == "No route was found."
+  expect search(tab) == no_route
 }
 
 test "rounding doesn't find a way that's only there for the nearest centimeter" {

@@ -1,7 +1,8 @@
 import codec
 import test_tabs { BrowserTab, css, open_tab }
 import ../rules/fixtures { empty_rooms, house }
-import ../visits { enter, find_a_way, open_fields, open_with, text_of }
+import ../verdicts { find_a_way }
+import ../visits { enter, open_fields, open_with, text_of }
 
 with test_tabs
 

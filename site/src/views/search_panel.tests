@@ -1,6 +1,7 @@
 import test_tabs { BrowserTab, css, wait }
 import ../rules/fixtures { two_rooms }
-import ../visits { drawn_sofa, find_a_way, open_with, save_from_another_tab, text_of }
+import ../verdicts { find_a_way, no_route, search }
+import ../visits { drawn_sofa, open_with, save_from_another_tab, text_of }
 
 with test_tabs
 
@@ -52,8 +53,7 @@ test "a failed search says only that no route was found" {
   tab = open_flat_squeeze()
   tab.click("Take doors off their hinges")
   expect not tab.is_visible("It fits.")
-  find_a_way(tab)
-  expect text_of(tab, "#verdict") == "No route was found."
+  expect search(tab) == no_route
   expect tab.count(css("#preparations, #directions, .mark, .trail, .timeline, .door.off")) == 0
   expect tab.count(css("#checked")) == 0
 }

@@ -1,6 +1,7 @@
 import test_tabs { BrowserTab, css }
 import ../rules/fixtures { two_rooms }
-import ../visits { drawn_sofa, enter, find_a_way, open_with, text_of }
+import ../verdicts { no_route, search }
+import ../visits { drawn_sofa, enter, open_with, text_of }
 
 with test_tabs
 
@@ -41,8 +42,7 @@ test "text that isn't a measurement changes nothing" {
 test "a length that's typed but not yet entered is the one that's searched for" {
   tab = open_sofa()
   tab.type("Length", "400")
-  find_a_way(tab)
-  expect text_of(tab, "#verdict") == "No route was found."
+  expect search(tab) == no_route
 }
 
 test "in a short window, the diagram doesn't run under the words below it" {
