@@ -69,6 +69,34 @@ pub fn drawn_home_or_house(edit rng: Rng, sofa: Sofa) -> Home {
   if rng.chance(0.5) { drawn_home(edit rng, sofa) } else { drawn_house(edit rng, sofa) }
 }
 
+// A porch, a hall with a pipe in it, and a room that's through the hall's side.
+pub fn drawn_cramped_home(edit rng: Rng) -> Home {
+  across = pick(edit rng, 95, 130)
+  (porch_height, hall_height) = (pick(edit rng, 170, 240), pick(edit rng, 170, 240))
+  wall = pick(edit rng, 5, 30)
+  rooms: List<Area> = [
+    Area { name: "Porch", x: -200, y: -20, width: 190, depth: 150, height: porch_height },
+    Area { name: "Hall", x: 0, y: 0, width: 240, depth: across, height: hall_height },
+    Area { name: "Den", x: 40, y: across + wall, width: 220, depth: 200, height: 230 },
+  ]
+
+  width = pick(edit rng, 70, 90)
+  front = Door { name: "Front", room: 1, side: :west, offset: 4, width, height: 200, hinge: :near }
+  inner = Door {
+    name: "Inner",
+    room: 1,
+    side: :south,
+    offset: 120,
+    width: pick(edit rng, 66, 86),
+    height: pick(edit rng, 150, 200),
+    hinge: :far,
+    opens_inward: rng.below(2) == 0,
+  }
+
+  pipe = Area { name: "Pipe", x: pick(edit rng, 20, 200), y: 0, width: 6, depth: 6, height: 90 }
+  Home { rooms, doors: [front, inner], obstacles: [pipe], start: 0, goal: 2 }
+}
+
 fn drawn_room(edit rng: Rng, sofa: Sofa) -> Area {
   girth = max(sofa.depth, sofa.height)
   reach = max(sofa.length, girth)

@@ -1,9 +1,9 @@
 import random
 import ../rules/answer { Answer }
-import ../rules/drawn { drawn_home, drawn_house, drawn_sofa }
+import ../rules/drawn { drawn_cramped_home, drawn_home, drawn_house, drawn_sofa }
 import ../rules/examples { HomeExample, SofaExample }
 import ../rules/fixtures { loveseat, two_rooms }
-import ../rules/home { Area, Door, Length }
+import ../rules/home { Area, Door }
 import ./plain_model { are_straight_runs, is_in_room, stays_in_open_air, stays_in_reach }
 
 // Searches, checks any route that's found, and says what it takes.
@@ -72,72 +72,11 @@ test "the first example needs its legs and one door off" {
     == "legs off, doors [Living room door]"
 }
 
-fn between(edit rng: random.Rng, low: Int, high: Int) -> Length { low + rng.below(high - low + 1) }
-
-// A porch, a hall, and a room that's through the hall's side.
-fn random_home(seed: u64) -> Home {
-  var rng = random.new(seed)
-  hall = between(edit rng, 95, 130)
-  Home {
-    rooms: [
-      Area {
-        name: "Porch",
-        x: -200,
-        y: -20,
-        width: 190,
-        depth: 150,
-        height: between(edit rng, 170, 240),
-      },
-      Area {
-        name: "Hall",
-        x: 0,
-        y: 0,
-        width: 240,
-        depth: hall,
-        height: between(edit rng, 170, 240),
-      },
-      Area {
-        name: "Den",
-        x: 40,
-        y: hall + between(edit rng, 5, 30),
-        width: 220,
-        depth: 200,
-        height: 230,
-      },
-    ],
-    doors: [
-      Door {
-        name: "Front",
-        room: 1,
-        side: :west,
-        offset: 4,
-        width: between(edit rng, 70, 90),
-        height: 200,
-        hinge: :near,
-      },
-      Door {
-        name: "Inner",
-        room: 1,
-        side: :south,
-        offset: 120,
-        width: between(edit rng, 66, 86),
-        height: between(edit rng, 150, 200),
-        hinge: :far,
-        opens_inward: rng.below(2) == 0,
-      },
-    ],
-    obstacles: [
-      Area { name: "Pipe", x: between(edit rng, 20, 200), y: 0, width: 6, depth: 6, height: 90 },
-    ],
-    start: 0,
-    goal: 2,
-  }
-}
-
 test "routes through cramped homes stay in open air" {
   set_time_limit(300s)
   seed = each(0..8)
-  found = outcome(random_home(u64(seed)), loveseat)
+  var rng = random.new(seed)
+  found = outcome(drawn_cramped_home(edit rng), loveseat)
 
   // Two of these homes are too tight for the search, which is a fair answer.
   expect found.starts_with("legs") or (found == "none" and seed is 1 | 6)
