@@ -1,5 +1,6 @@
 import test_tabs { css, open_tab, role }
 import ./rules/fixtures { two_rooms }
+import ./verdicts { search }
 import ./visits
 
 with test_tabs
@@ -10,6 +11,14 @@ test "the plan labels each room and doorway with its measurements" {
   expect tab.texts(css(".room-size")) == ["280 × 240", "420 × 108", "420 × 310"]
   expect tab.texts(css(".door-width")) == ["92", "76"]
   expect tab.attribute(css(".floor.goal"), "x") == "292"
+}
+
+// README.md shows this to a newcomer.
+test "the first page's sofa fits, with its legs and one door off" {
+  set_time_limit(120s)
+  tab = visits.open_first_page()
+  expect search(tab) == "It fits. | Take the legs off | Take off Living room door"
+  expect visits.text_of(tab, "#tightest") == "1.0 cm from the wall, with the sofa in Hall"
 }
 
 test "opening an example can be undone and redone, and outlasts a reload" {

@@ -3,10 +3,12 @@ import json
 import test_tabs { BrowserTab }
 import ./rules/examples { HomeExample, SofaExample }
 import ./rules/fixtures { apartment, house, three_seater }
-import ./rules/home { Home }
+import ./rules/home { Area, Home }
 import ./state/project { Project }
 import ./verdicts { no_route, search }
-import ./visits { drag_on_plan, enter, enter_for, open_editor, open_fields, open_with, text_of }
+import ./visits {
+  drag_on_plan, enter, enter_for, open_editor, open_fields, open_first_page, open_with, text_of,
+}
 
 with test_tabs
 
@@ -20,10 +22,11 @@ fn saved_home(tab: BrowserTab) -> Home {
   json.decode<Project>(tab.stored(:local, "project") else "").home
 }
 
-// The left, top, width and depth of the one that was drawn.
+// Its left, top, width and depth.
+fn outline_of(area: Area) -> (Int, Int, Int, Int) { (area.x, area.y, area.width, area.depth) }
+
 fn drawn_obstacle(tab: BrowserTab) -> (Int, Int, Int, Int) {
-  it = saved_home(tab).obstacles[1]
-  (it.x, it.y, it.width, it.depth)
+  outline_of(saved_home(tab).obstacles[1])
 }
 
 // The rooms that a doorway joins, how far along the Hall it begins, and how thick its wall is.
@@ -52,6 +55,32 @@ test "the front door still leads to the hall, whatever the living room's depth" 
   expect search(tab) == found
   tab.click("Undo")
   expect saved_home(tab) == apartment
+}
+
+test "the living room gives way at its top for its depth and for a wall, with its bookcase" {
+  tab = open_first_page()
+  for (thing, field, number, top) in [
+    ("Living room", "Top to bottom", "200", 110),
+    ("Living room door", "Wall thickness", "30", 92),
+  ] {
+    enter_for(tab, thing, field, number)
+    home = saved_home(tab)
+    expect outline_of(home.rooms[2]) == (292, top, 420, 200)
+    expect outline_of(home.obstacles[0]) == (292, top, 32, 130)
+    expect home.rooms[..2] == apartment.rooms[..2]
+  }
+}
+
+test "a hall that's a centimeter too narrow for its doorway is taken, and the doorway can slide" {
+  tab = open_first_page()
+  enter_for(tab, "Hall", "Top to bottom", "100")
+  expect saved_home(tab).rooms[1].depth == 100 and text_of(tab, "#problem") == ""
+  enter(tab, "Top to bottom", "99")
+  expect outline_of(saved_home(tab).rooms[1]) == (292, 322, 420, 99)
+  expect text_of(tab, "#problem") == "Front door doesn't have a room on both sides."
+  open_fields(tab, "Front door")
+  tab.click("Slide it to where it fits")
+  expect tab.value("From top of Landing") == "129" and text_of(tab, "#problem") == ""
 }
 
 test "a side room's width doesn't pull the stairs into the hall" {

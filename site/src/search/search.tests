@@ -2,7 +2,7 @@ import random
 import ../rules/answer { Answer }
 import ../rules/drawn { drawn_cramped_home, drawn_home, drawn_house, drawn_sofa }
 import ../rules/examples { HomeExample, SofaExample }
-import ../rules/fixtures { loveseat, two_rooms }
+import ../rules/fixtures { box, empty_rooms, loveseat, two_rooms }
 import ../rules/home { Area, Door }
 import ./plain_model { are_straight_runs, is_in_room, stays_in_open_air, stays_in_reach }
 
@@ -64,6 +64,24 @@ test "nor does it begin on end there, because the first room is too short for it
   var home = two_rooms(66)
   home.rooms[0] = Area { ..home.rooms[0], x: 95, width: 155, height: 163 }
   expect outcome(home, Sofa { ..loveseat, length: each(150, 160) }) == "none"
+}
+
+// README.md gives this among the limits.
+test "a box can need a spare centimeter, since its middle is always at a whole one" {
+  set_time_limit(120s)
+  (side, found) = each((90, "none"), (89, "legs on, doors []"))
+  var home = empty_rooms
+  home.doors[0] = Door { ..home.doors[0], width: side + 1, hinge: none }
+  crate = Sofa {
+    ..box,
+    length: 120,
+    depth: side,
+    height: side,
+    height_without_legs: side,
+    arm_height: side,
+  }
+
+  expect outcome(home, crate) == found
 }
 
 test "the first example needs its legs and one door off" {

@@ -1,14 +1,16 @@
 import test_tabs { BrowserTab, css, wait }
-import ../rules/fixtures { box, empty_rooms, two_rooms }
+import ../rules/fixtures { box, empty_rooms, loveseat, three_seater, two_rooms }
 import ../rules/home { Area, Home, Stairs }
+import ../rules/sofa { Sofa }
+import ../verdicts { directions_shown }
 import ../visits { drag_on_plan, drawn_sofa, open_with, save_from_another_tab, text_of }
 
 with test_tabs
 
 const at_the_start: List<F64> = [45.0, 30.0, 205.0, 120.0]
 
-fn open_by_hand(home: Home) -> BrowserTab {
-  tab = open_with(home)
+fn open_by_hand(home: Home, sofa: Sofa = loveseat) -> BrowserTab {
+  tab = open_with(home, sofa: sofa)
   tab.click("Steer it myself")
   tab
 }
@@ -24,6 +26,16 @@ test "the buttons and keys move the sofa as far as they say" {
   expect text_of(tab, "#plan .mark") == "28.0 cm"
   tab.click("Start over")
   expect drawn_sofa(tab) == at_the_start
+}
+
+test "starting over keeps the way that it was made to face" {
+  tab = open_by_hand(empty_rooms, sofa: three_seater)
+  expect drawn_sofa(tab) == [45.0, 104.0, 255.0, 196.0]
+  for button in ["Start facing another way", "Start over"] {
+    tab.click("Down")
+    tab.click(button)
+    expect drawn_sofa(tab) == [104.0, 45.0, 196.0, 255.0]
+  }
 }
 
 test "it's carried on its back and on end, with or without its legs" {
@@ -62,6 +74,25 @@ test "it's dragged up to a door, which comes off and is listed once in the repla
   expect text_of(tab, "#tightest strong") == "1.0 cm"
   tab.click("Search again")
   expect tab.is_visible("Stop")
+}
+
+test "the directions tell of each turn, tilt and roll that was steered" {
+  set_time_limit(120s)
+  tab = open_by_hand(empty_rooms, sofa: box)
+  for _ in 0..6 { tab.click("Turn right") }
+  for button in ["Tip left", "Tip right", "On its back"] { tab.click(button) }
+  wait(2s)
+  for _ in 0..25 { tab.click("Right") }
+  tab.click("Flat")
+  wait(2s)
+  tab.click("Replay my route")
+  expect directions_shown(tab) == [
+    "Turn it 90° clockwise, flat.",
+    "Tilt it and bring it back in Outside.",
+    "Roll it onto its back in Outside.",
+    "Carry it on its back through Front door.",
+    "Roll it upright in Hall.",
+  ]
 }
 
 test "a change to the home starts it over, even in the middle of upending" {
@@ -133,8 +164,7 @@ fn top_of_sofa_in_3d(tab: BrowserTab) -> F64 {
 
 test "it's lifted as far as it can be reached, and hasn't arrived until it's lowered" {
   set_time_limit(120s)
-  tab = open_with(empty_rooms, sofa: box)
-  tab.click("Steer it myself")
+  tab = open_by_hand(empty_rooms, sofa: box)
   on_the_floor = top_of_sofa_in_3d(tab)
   tab.click("Lower")
   expect text_of(tab, "#progress") == "It’s on the floor."
@@ -189,8 +219,7 @@ test "it's lowered onto a step, which isn't a gap" {
     stairs: Stairs { up: :west, steps: 2, rise: 5 },
   })
 
-  tab = open_with(home, sofa: box)
-  tab.click("Steer it myself")
+  tab = open_by_hand(home, sofa: box)
   tab.click("Lift")
   for _ in 0..7 { tab.click("Left") }
   tab.click("Lower")

@@ -1,7 +1,7 @@
 import test_tabs { BrowserTab, css, wait }
-import ../rules/fixtures { two_rooms }
+import ../rules/fixtures { box, empty_rooms, two_rooms }
 import ../verdicts { find_a_way, no_route, search }
-import ../visits { drawn_sofa, open_with, save_from_another_tab, text_of }
+import ../visits { drawn_sofa, enter_for, open_with, save_from_another_tab, text_of }
 
 with test_tabs
 
@@ -109,4 +109,32 @@ test "legs that have to come off are listed, and aren't drawn" {
   expect drawn_sofa(tab, material: "wood").is_empty()
   tab.click("Roll it upright in Den.")
   expect text_of(tab, "#caption") == "Roll it upright in Den."
+}
+
+// The box is 50 across, and the doorway has no door.
+fn open_box_at_doorway(width: Str) -> BrowserTab {
+  tab = open_with(empty_rooms, sofa: box)
+  enter_for(tab, "Front door", "Width in the frame", width)
+  tab.type("Hinges", "No door")
+  tab
+}
+
+test "a gap of under 2 cm gets a warning" {
+  (width, gap) = each(("52", "1.0 cm"), ("54", "2.0 cm"))
+  tab = open_box_at_doorway(width)
+  find_a_way(tab)
+  expect text_of(tab, "#tightest strong") == gap
+  expect tab.is_visible("That’s very close. Measure again, and allow for handles and baseboards.")
+    == (gap == "1.0 cm")
+}
+
+test "someone who asks for less motion is shown the tightest moment, and the replay doesn't play" {
+  set_time_limit(120s)
+  tab = open_box_at_doorway("54")
+  tab.set_reduced_motion(true)
+  find_a_way(tab)
+  step = tab.value("Replay position")
+  wait(1s)
+  expect tab.is_visible("Play") and tab.value("Replay position") == step
+  expect text_of(tab, "#spare") == "2.0 cm from the wall"
 }

@@ -1,7 +1,7 @@
 import test_tabs { BrowserTab, css }
 import ../rules/fixtures { two_rooms }
 import ../verdicts { no_route, search }
-import ../visits { drawn_sofa, enter, open_with, text_of }
+import ../visits { drawn_sofa, enter, enter_for, open_first_page, open_with, text_of }
 
 with test_tabs
 
@@ -31,6 +31,22 @@ test "measurements that disagree are explained, and stop the search until they'r
   expect tab.is_disabled("Find a way in") and drawn_sofa(tab).is_empty()
   enter(tab, "Height with legs", "95")
   expect not tab.is_disabled("Find a way in")
+}
+
+test "the arms and the back have to be part of the sofa, to the centimeter" {
+  tab = open_first_page()
+  (field, number, problem) = each(
+    ("Arm height with legs", "85", "The arms can't be higher than the whole sofa."),
+    ("Arm height with legs", "84", ""),
+    ("Arm height with legs", "11", ""),
+    ("Arm height with legs", "10", "The arms have to be higher than the legs."),
+    ("Back thickness", "93", "The back can't be thicker than the sofa is deep."),
+    ("Back thickness", "92", ""),
+  )
+
+  enter_for(tab, "Sofa", field, number)
+  expect text_of(tab, "#problem") == problem
+  expect tab.is_disabled("Find a way in") == (problem != "")
 }
 
 test "text that isn't a measurement changes nothing" {
