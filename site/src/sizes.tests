@@ -4,7 +4,7 @@ import test_tabs { BrowserTab }
 import ./rules/examples { HomeExample, SofaExample }
 import ./rules/fixtures { apartment, house, three_seater }
 import ./rules/home { Area, Home }
-import ./state/project { Project }
+import ./rules/home_and_sofa { Project }
 import ./verdicts { no_route, search }
 import ./visits {
   drag_on_plan, enter, enter_for, open_editor, open_fields, open_first_page, open_with, text_of,

@@ -3,8 +3,8 @@ import json
 import test_tabs { BrowserTab, css, open_tab }
 import ./rules/fixtures { loveseat }
 import ./rules/home { Home }
+import ./rules/home_and_sofa { Project }
 import ./rules/sofa { Sofa }
-import ./state/project { Project }
 
 pub fn open_first_page() -> BrowserTab {
   tab = open_tab("/")

@@ -2,9 +2,9 @@
 import ../rules/home {
   Area, Door, Home, Length, highest_level, highest_rise, longest, most_steps, thickest_wall,
 }
+import ../rules/home_and_sofa { Project }
 import ../rules/rect { Side }
 import ../rules/sofa { largest_measure }
-import ../state/project { Project }
 import ./harms {
   Growth, is_harmless, is_true_of, leads_no_doorway_elsewhere, opens_no_wall, shifts_no_other_rooms,
   thins_no_other_wall,

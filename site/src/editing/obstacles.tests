@@ -2,7 +2,7 @@ import random { Rng }
 import ../rules/drawn { drawn_home }
 import ../rules/examples { HomeExample }
 import ../rules/fixtures { loveseat, two_rooms }
-import ../state/project { Project }
+import ../rules/home_and_sofa { Project }
 import ./doorways { with_doorway_at }
 import ./drag { Drag, Grip }
 import ./items { stretched, without }

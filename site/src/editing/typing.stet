@@ -1,5 +1,5 @@
 // Text in the measurement fields that hasn't been taken. Any other field shows the number in use.
-import ../state/project { Project }
+import ../rules/home_and_sofa { Project }
 import ./items { Item }
 import ./measurements { Measurement, Objection }
 

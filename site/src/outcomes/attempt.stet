@@ -1,12 +1,12 @@
 // A route that's being steered by hand. Like a verdict, it only counts for the measurements that it
 // was made with, and the page can only get it by giving those and the fields' text.
 import ../editing/typing { Typing, says_the_same }
+import ../rules/home_and_sofa { Project }
 import ../rules/measured_home { has_doorways_apart }
 import ../rules/reach { is_at_rest }
 import ../rules/route { Refusal, Route }
 import ../rules/sofa { Legs, has_corners_in, stands_for }
 import ../search/places { starting_poses }
-import ../state/project { Project }
 
 // `stopped_by` is what stopped the latest move.
 pub type Attempt {

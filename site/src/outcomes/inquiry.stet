@@ -5,9 +5,9 @@
 import ../editing/typing { Typing, says_the_same }
 import ../rules/allowed { Allowed }
 import ../rules/answer { Answer }
+import ../rules/home_and_sofa { Project }
 import ../rules/measured_home { has_doorways_apart }
 import ../search/search { Proposal }
-import ../state/project { Project }
 
 pub type Status = unasked | searching | found | not_found | unavailable
 

@@ -1,15 +1,12 @@
 // The home and the sofa, which are kept in the browser.
-import json { Json }
 import storage
 import extra/undo
 import ../editing/items { Item, renamed, without }
 import ../rules/examples { HomeExample, SofaExample }
 import ../rules/home { Home }
+import ../rules/home_and_sofa { Project }
 import ../rules/sofa { Sofa }
 import ./entries
-
-pub data Project { home: Home, sofa: Sofa }
-Project is Json
 
 const first_project = Project {
   home: HomeExample.apartment.home(),
@@ -34,28 +31,6 @@ var known_home = @home
 var renaming: Item? = none
 
 pub live problem = @current.problem()
-
-// Why there's nothing to search for yet.
-fn Project.problem(self) -> Text? {
-  if @home.start == @home.goal { return "Choose two different rooms to go from and to." }
-  for end in [@home.start, @home.goal] {
-    if @home.rooms[end].stairs is not none {
-      return "{@home.room_name(end)} is stairs, so the sofa can't start or end there."
-    }
-  }
-
-  for index, _ in @home.doors {
-    if @home.opening(index) is none {
-      return "{@home.door_name(index)} doesn't have a room on both sides."
-    }
-  }
-
-  if @home.overlapping_doors() is some((one, other)) {
-    return "{@home.door_name(one)} and {@home.door_name(other)} overlap."
-  }
-
-  @sofa.problem()
-}
 
 fn save(project: Project) {
   @saved.set(project)

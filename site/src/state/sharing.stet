@@ -4,7 +4,8 @@ import codec
 import json
 import router
 import widgets/toasts
-import ./project { Project }
+import ../rules/home_and_sofa { Project }
+import ./project
 
 const prefix = "plan="
 

@@ -1,15 +1,16 @@
 // Which part of the page is open, and what the two pictures show.
 import ../drawing/bricks { Brick }
 import ../drawing/upholstery { sofa_bricks }
-import ../rules/pose { Pose }
 import ../rules/gaps { Gap, gap_at }
+import ../rules/home_and_sofa { Project }
+import ../rules/pose { Pose }
 import ../rules/route { Route }
 import ../rules/vector { Vector }
 import ../search/places { starting_poses }
 import ./entries
 import ./finder
 import ./hands
-import ./project { Project }
+import ./project
 import ./replay
 
 pub table Section | label: Str {
