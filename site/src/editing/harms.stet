@@ -1,8 +1,8 @@
 // The harms that a typed number could do to a plan, for the claims alone.
 import ../rules/home { Area, Door, Home }
 import ./items { is_moved, stays_on_plan }
+import ./objections { Objection }
 import ./obstacles { holder_of }
-import ./measurements { Objection }
 import ./remeasure { Way, are_in_one_wall, room_behind, wall_thickness }
 
 // They overlap, or touch along more than a corner.

@@ -10,22 +10,11 @@ import ./harms {
   thins_no_other_wall,
 }
 import ./items { Item, stays_on_plan }
-import ./lengths { Bounds, excess, written_length }
-import ./numbers { whole_number }
+import ./objections { Objection }
 import ./obstacles { holder_of, with_length, with_obstacles_from }
-import ./remeasure {
-  Thickness, leads_elsewhere, remeasured, room_behind, wall_thickness, with_wall_thickness,
-}
+import ./remeasure { leads_elsewhere, remeasured, room_behind, wall_thickness, with_wall_thickness }
 
-pub table SofaPart    | label: Str {
-  length              | "Length"
-  depth               | "Depth"
-  height              | "Height with legs"
-  height_without_legs | "Height without legs"
-  arm_height          | "Arm height with legs"
-  back_thickness      | "Back thickness"
-}
-
+pub type SofaPart = length | depth | height | height_without_legs | arm_height | back_thickness
 pub type AreaPart = height | width | depth
 pub type StairsPart = steps | rise
 pub type DoorPart = width | height | offset | wall
@@ -37,19 +26,6 @@ pub type Measurement =
   | stairs(Size, StairsPart)
   | obstacle(Size, AreaPart)
   | door(Size, DoorPart)
-
-// Why a number can't be taken. One that's in range is only refused if it has to move other things,
-// or is for something that isn't there.
-pub type Objection =
-  | not_in_range
-  | no_wall
-  | no_stairs
-  | rooms_in_the_way
-  | thins_another_wall
-  | leads_elsewhere
-  | shifts_other_rooms
-  | off_the_plan
-  | obstacle_off_the_plan
 
 // This is none for the sofa's.
 pub fn Measurement.item(self) -> Item? {
@@ -79,26 +55,6 @@ pub fn Measurement.following(self, find_again: fn(Item) -> Item?) -> Measurement
   }
 }
 
-pub fn Measurement.label(self, home: Home) -> Text {
-  match self {
-    :sofa(part) => part.label
-    :room(_, :height) => "Ceiling height"
-    :level(_) => "Floor level"
-    :stairs(_, :steps) => "Steps"
-    :stairs(_, :rise) => "Rise of each step"
-    :obstacle(_, :height) => "Height"
-    :room(_, :width) | :obstacle(_, :width) => "Left to right"
-    :room(_, :depth) | :obstacle(_, :depth) => "Top to bottom"
-    :door(_, :width) => "Width in the frame"
-    :door(_, :height) => "Height in the frame"
-    :door(_, :wall) => "Wall thickness"
-    :door(index, :offset) => {
-      door = home.doors[index]
-      "From {if door.side.is_horizontal() { "left" } else { "top" }} of {home.room_name(door.room)}"
-    }
-  }
-}
-
 // The least and the most that it can be.
 pub fn Measurement.range(self) -> (Int, Int) {
   match self {
@@ -112,11 +68,11 @@ pub fn Measurement.range(self) -> (Int, Int) {
   }
 }
 
-type Rounding = up | down
+pub type Rounding = up | down
 
 // A length is rounded against the sofa, since the nearest centimeter could make a way where there
 // isn't one. This is none for a field that takes only whole numbers.
-fn Measurement.rounding(self) -> Rounding? {
+pub fn Measurement.rounding(self) -> Rounding? {
   match self {
     :sofa(_) | :obstacle(_, _) | :door(_, :wall) => :up
     :room(_, _) | :door(_, :width | :height) => :down
@@ -125,71 +81,6 @@ fn Measurement.rounding(self) -> Rounding? {
 }
 
 pub fn Measurement.takes_units(self) -> Bool { @rounding() is not none }
-
-// The whole number that some text becomes.
-pub fn Measurement.number_in(self, text: Str, language: Str) -> Int? {
-  claim if self is :level(_) | :stairs(_, _) | :door(_, :offset) {
-    result == whole_number(text, language)
-  } else {
-    (result is not none)
-      == (written_length(text, language) is some(length)
-        and excess(length, @range().0) >= 0
-        and excess(length, @range().1) <= 0)
-  }
-
-  // It's less than 1 cm from what was typed, and is just that if it came to whole centimeters.
-  claim if @takes_units()
-      and result is some(number)
-      and written_length(text, language) is some(length) {
-    excess(length, number - 1) > 0
-      and excess(length, number + 1) < 0
-      and @range().0 <= number <= @range().1
-      and every whole: Int {
-        if excess(length, whole) == 0 { number == whole }
-      }
-  }
-
-  // Nothing solid is ever smaller than she said, and no space is larger.
-  claim if result is some(number) and written_length(text, language) is some(length) {
-    (if self is :sofa(_) | :obstacle(_, _) | :door(_, :wall) { excess(length, number) <= 0 })
-      and (if self is :room(_, _) | :door(_, :width | :height) { excess(length, number) >= 0 })
-  }
-
-  rounding = @rounding() else return whole_number(text, language)
-  bounds = (try written_length(text, language)).centimeters()
-  (least, most) = @range()
-  if bounds.below < least or bounds.above > most { return none }
-  if rounding == :up { bounds.above } else { bounds.below }
-}
-
-// Whether some text is that number, with no rounding.
-pub fn Measurement.reads_as(self, text: Str, language: Str, number: Int) -> Bool {
-  claim result
-    == if @takes_units() {
-      written_length(text, language) is some(length) and excess(length, number) == 0
-    } else {
-      whole_number(text, language) == number
-    }
-
-  if not @takes_units() { return whole_number(text, language) == number }
-  written_length(text, language)?.centimeters() == Bounds { below: number, above: number }
-}
-
-pub fn Measurement.explain(self, objection: Objection) -> Text {
-  match objection {
-    :not_in_range if @takes_units() =>
-      "Enter a length from {@range().0} to {@range().1} cm, such as 60, 60.5 or 24 in."
-    :not_in_range => "Enter a whole number from {@range().0} to {@range().1}."
-    :no_wall => "Give this doorway a room on both sides first."
-    :no_stairs => "Make this room stairs first."
-    :rooms_in_the_way => "That would join or part other rooms. Move those first."
-    :thins_another_wall => "That would thin another doorway’s wall. Move its rooms first."
-    :leads_elsewhere => "That would lead a doorway to a different room. Move its rooms first."
-    :shifts_other_rooms => "That would shift two other rooms against each other. Move those first."
-    :off_the_plan => "That would push a room off the edge of the plan."
-    :obstacle_off_the_plan => "That would push an obstacle off the edge of the plan."
-  }
-}
 
 // This is none for the wall of a doorway that leads nowhere, and the steps of a room that isn't
 // stairs.

@@ -1,5 +1,6 @@
 import ../rules/examples { HomeExample }
 import ../rules/fixtures { loveseat, two_rooms }
+import ./field_words { explanation }
 import ./flights { with_stairs }
 
 fn with_loveseat(home: Home) -> Project { Project { home, sofa: loveseat } }
@@ -34,34 +35,12 @@ test "each kind of measurement takes the ends of its range, and nothing beyond t
     expect measurement.set_to(number, before) fails Objection.not_in_range
   }
 
-  expect measurement.explain(:not_in_range)
+  expect explanation(measurement, :not_in_range)
     == if measurement is :level(_) | :stairs(_, _) | :door(_, :offset) {
       "Enter a whole number from {least} to {most}."
     } else {
       "Enter a length from {least} to {most} cm, such as 60, 60.5 or 24 in."
     }
-}
-
-test "a length is rounded against the sofa, even if the other way is nearer" {
-  text = each("60.01", "60.5", "60.99", "24 in")
-  solids = SofaPart.all.map(it => Measurement.sofa(it))
-    + AreaPart.all.map(it => Measurement.obstacle(0, it))
-    + [:door(0, :wall)]
-  spaces = AreaPart.all.map(it => Measurement.room(0, it)) + [:door(0, :width), :door(0, :height)]
-  for solid in solids { expect solid.number_in(text, "en") == 61 }
-  for space in spaces { expect space.number_in(text, "en") == 60 }
-}
-
-test "a length has to be in range before it's rounded" {
-  (measurement, most) = each(
-    (Measurement.sofa(:length), 400),
-    (Measurement.room(0, :width), 2000),
-    (Measurement.door(0, :wall), 80),
-  )
-
-  expect measurement.number_in("10 mm", "en") == 1
-  expect measurement.number_in("{most * 10} mm", "en") == most
-  expect measurement.number_in(each("9.99 mm", "{most * 10}.01 mm"), "en") is none
 }
 
 test "a wall isn't thickened if it's missing, or the rooms behind it can't move" {
@@ -103,25 +82,6 @@ test "a room isn't said to go off the plan when only an obstacle would" {
   // The Den can't make way, so the Porch would open into it.
   expect Measurement.room(0, :width)
     .set_to(270, with_loveseat(vast)) fails Objection.rooms_in_the_way
-}
-
-test "each reason for refusing a size is put in its own words" {
-  (objection, words) = each(
-    (Objection.rooms_in_the_way, "That would join or part other rooms. Move those first."),
-    (Objection.thins_another_wall, "That would thin another doorway’s wall. Move its rooms first."),
-    (
-      Objection.leads_elsewhere,
-      "That would lead a doorway to a different room. Move its rooms first.",
-    ),
-    (
-      Objection.shifts_other_rooms,
-      "That would shift two other rooms against each other. Move those first.",
-    ),
-    (Objection.off_the_plan, "That would push a room off the edge of the plan."),
-    (Objection.obstacle_off_the_plan, "That would push an obstacle off the edge of the plan."),
-  )
-
-  expect Measurement.room(0, :width).explain(objection) == words
 }
 
 // A smaller room could lie within a doorway's wall, and larger ones reach the edge of the plan.

@@ -6,7 +6,8 @@ import ../rules/home_and_sofa { Project }
 import ./doorways { with_doorway_at }
 import ./drag { Drag, Grip }
 import ./items { stretched, without }
-import ./measurements { AreaPart, Measurement, Objection }
+import ./measurements { AreaPart, Measurement }
+import ./objections { Objection }
 import ./remeasure { wall_thickness }
 
 fn example_or_drawn(edit rng: Rng) -> Home {

@@ -6,11 +6,11 @@ import ../rules/measured_home { leads_to, wall_between }
 import ../rules/rect { Rect, Side }
 import ./harms {
   can_follow, does_no_harm, growth_to, holds_for_fewer_rooms, is_harmless, is_new_size,
-  is_outcome_of, rules_out, is_resized, is_true_of, leads_no_doorway_elsewhere, opens_no_wall,
+  is_outcome_of, is_resized, is_true_of, leads_no_doorway_elsewhere, opens_no_wall, rules_out,
   shifts_no_other_rooms, thins_no_other_wall, way_to_make,
 }
 import ./items { is_moved, shifted, stays_on_plan, with_rooms_moved }
-import ./measurements { Objection }
+import ./objections { Objection }
 import ./obstacles { with_obstacles_from }
 
 // Which of a room's walls move for its new size, and whether the rooms beyond them move along.

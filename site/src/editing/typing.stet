@@ -1,7 +1,9 @@
 // Text in the measurement fields that hasn't been taken. Any other field shows the number in use.
 import ../rules/home_and_sofa { Project }
+import ./field_text { number_in, reads_as }
 import ./items { Item }
-import ./measurements { Measurement, Objection }
+import ./measurements { Measurement }
+import ./objections { Objection }
 
 // A good number waits until it's entered, since the 2 and the 26 on the way to 260 would each move
 // rooms and be a step to undo.
@@ -12,7 +14,7 @@ pub type Typing { pub readonly entries: List<Entry> = [] }
   // A number that's waiting is the one that its text becomes.
   claim every entry in @entries {
     if entry.reading is :waiting(number) {
-      entry.measurement.number_in(entry.text, entry.language) == number
+      number_in(entry.measurement, entry.text, entry.language) == number
     }
   }
 
@@ -23,7 +25,7 @@ pub spec fn says_the_same(typing: Typing, current: Project) -> Bool {
   every entry in typing.entries {
     entry.reading is not :refused(_)
       and entry.measurement.amount(current) is some(number)
-      and entry.measurement.reads_as(entry.text, entry.language, number)
+      and reads_as(entry.measurement, entry.text, entry.language, number)
   }
 }
 
@@ -33,7 +35,7 @@ pub fn Typing.agrees_with(self, current: Project) -> Bool {
   @entries.all(it => {
     it.reading is :waiting(_)
       and it.measurement.amount(current) is some(number)
-      and it.measurement.reads_as(it.text, it.language, number)
+      and reads_as(it.measurement, it.text, it.language, number)
   })
 }
 
@@ -60,7 +62,7 @@ pub fn Typing.type_in(
 
   // Text that can't be read is always refused.
   claim every entry in @entries {
-    if entry.measurement == measurement and measurement.number_in(text, language) is none {
+    if entry.measurement == measurement and number_in(measurement, text, language) is none {
       entry.reading == :refused(:not_in_range)
     }
   }
@@ -69,12 +71,12 @@ pub fn Typing.type_in(
   claim every entry in @entries {
     if entry.measurement == measurement
         and entry.reading is :refused(objection)
-        and measurement.number_in(text, language) is some(number) {
+        and number_in(measurement, text, language) is some(number) {
       measurement.set_to(number, current) fails objection
     }
   }
 
-  reading: Reading = match measurement.number_in(text, language) {
+  reading: Reading = match number_in(measurement, text, language) {
     some(number) => if objection_to(measurement, number, current) is some(objection) {
       :refused(objection)
     } else {

@@ -1,3 +1,4 @@
+import ../editing/field_words { explanation, label_of }
 import ../editing/measurements { Measurement }
 import ../state/entries
 import ../state/project
@@ -11,10 +12,10 @@ pub view Field(of: Measurement) {
     await sleep(forever)
   }
 
-  (entry, label) = (entries.of(of), of.label(project.home))
+  (entry, label) = (entries.of(of), label_of(of, project.home))
   text = entry?.text else of.amount(project.current).map(it => "{it}") else return
   refusal = if entry?.reading is some(:refused(objection)) {
-    some(of.explain(objection))
+    some(explanation(of, objection))
   } else {
     none
   }

@@ -1,5 +1,6 @@
 // The strip under the large picture, which asks the question and then plays the answer.
 import icons { Icon }
+import ../editing/field_words { label_of }
 import ../state/editor
 import ../state/entries
 import ../state/finder
@@ -10,7 +11,7 @@ import ./timeline { Timeline }
 
 live problem: Text? = if entries.first_refused is some(refused) {
   owner = refused.item()?.name(project.home) else "the sofa"
-  "Check “{refused.label(project.home)}” for {owner}."
+  "Check “{label_of(refused, project.home)}” for {owner}."
 } else {
   project.problem
 }
