@@ -1,9 +1,10 @@
 // The harms that a typed number could do to a plan, for the claims alone.
 import ../rules/home { Area, Door, Home }
-import ./items { is_moved, stays_on_plan }
+import ../rules/measured_home { is_moved, stays_on_plan }
 import ./objections { Objection }
 import ./obstacles { holder_of }
-import ./remeasure { Way, are_in_one_wall, room_behind, wall_thickness }
+import ./openings { are_in_one_wall, room_behind, wall_thickness }
+import ./remeasure { Way }
 
 // They overlap, or touch along more than a corner.
 spec fn are_one_space(one: Area, other: Area) -> Bool {

@@ -1,8 +1,10 @@
 // Finding, placing and removing the things on a plan.
-import ../rules/home { Area, Door, Home, Length, Level, Position, longest, usual_wall }
-import ../rules/rect { Rect, Side }
+import ../rules/home { Area, Door, Home, Level, longest, usual_wall }
+import ../rules/measured_home { is_moved, stays_on_plan }
+import ../rules/rect { Rect }
 import ./flights { level_next_to }
 import ./obstacles { holder_of, with_obstacles_from }
+import ./openings { doorway_through }
 
 pub type Item = room(Size) | door(Size) | obstacle(Size)
 
@@ -35,16 +37,8 @@ pub fn Item.rect(self, home: Home) -> Rect {
   match self {
     :room(index) => home.rooms[index].rect()
     :obstacle(index) => home.obstacles[index].rect()
-    :door(index) => home.opening(index)?.rect else blind_doorway(home, index, usual_wall)
+    :door(index) => home.opening(index)?.rect else doorway_through(home, index, usual_wall)
   }
-}
-
-// Where a doorway would be, if there were a room this far behind it.
-pub fn blind_doorway(home: Home, index: Size, thickness: Int) -> Rect {
-  door = home.doors[index]
-  room = home.rooms[door.room].rect()
-  (from, face) = (room.span(door.side).0 + door.offset, room.edge(door.side))
-  Rect.on_wall(door.side, (from, from + door.width), (face, face + thickness * door.side.outward()))
 }
 
 // `slack` makes thin things easier to hit.
@@ -53,30 +47,19 @@ pub fn item_at(home: Home, x: Int, y: Int, slack: Int) -> Item? {
     .last_where(item => item.rect(home).grown(if item is :room(_) { 0 } else { slack }).has(x, y))
 }
 
-// This is none if the rectangle is empty, too large or off the edge of the plan.
-fn placed(area: Area, rect: Rect) -> Area? {
-  Area {
-    ..area,
-    x: try Position.of(rect.left),
-    y: try Position.of(rect.top),
-    width: try Length.of(rect.width()),
-    depth: try Length.of(rect.depth()),
-  }
-}
-
 // A room that's drawn next to another starts level with it. This is none if that's out of range.
 pub fn with_room(take home: Home, rect: Rect) -> (Home, Item)? {
   index = home.rooms.size
   level = try Level.of(level_next_to(home, rect) else 0)
   room = Area { name: "Room {index + 1}", x: 0, y: 0, width: 1, depth: 1, height: 240, level }
-  home.rooms.push(try placed(room, rect))
+  home.rooms.push(try room.placed_at(rect))
   (home, :room(index))
 }
 
 pub fn with_obstacle(take home: Home, rect: Rect) -> (Home, Item)? {
   index = home.obstacles.size
   obstacle = Area { name: "Obstacle {index + 1}", x: 0, y: 0, width: 1, depth: 1, height: 90 }
-  home.obstacles.push(try placed(obstacle, rect))
+  home.obstacles.push(try obstacle.placed_at(rect))
   (home, :obstacle(index))
 }
 
@@ -87,11 +70,11 @@ pub fn stretched(home: Home, item: Item, rect: Rect) -> Home? {
   match item {
     :door(_) => none
     :obstacle(index) => {
-      after.obstacles[index] = try placed(home.obstacles[index], rect)
+      after.obstacles[index] = try home.obstacles[index].placed_at(rect)
       after
     }
     :room(index) => {
-      after.rooms[index] = try placed(home.rooms[index], rect)
+      after.rooms[index] = try home.rooms[index].placed_at(rect)
       for i, door in home.doors {
         offset = door.offset + before.span(door.side).0 - rect.span(door.side).0
         if door.room == index { after.doors[i].offset = offset.clamp(0, longest) }
@@ -100,21 +83,6 @@ pub fn stretched(home: Home, item: Item, rect: Rect) -> Home? {
       with_obstacles_from(home, after)
     }
   }
-}
-
-pub fn shifted(area: Area, east: Int, south: Int) -> Area? {
-  placed(area, area.rect().moved(east, south))
-}
-
-pub spec fn stays_on_plan(area: Area, by: (Int, Int)) -> Bool {
-  (area.x + by.0).abs() <= 3000 and (area.y + by.1).abs() <= 3000
-}
-
-pub spec fn is_moved(was: Area, now: Area, by: (Int, Int)) -> Bool {
-  now.x == was.x + by.0
-    and now.y == was.y + by.1
-    and now.width == was.width
-    and now.depth == was.depth
 }
 
 // Rooms take their doorways and obstacles with them.
@@ -135,7 +103,7 @@ pub fn with_rooms_moved(home: Home, rooms: [Size], east: Int, south: Int) -> Hom
 
   var moved = home
   for index in rooms {
-    moved.rooms[index] = try shifted(home.rooms[index], east, south)
+    moved.rooms[index] = try home.rooms[index].moved(east, south)
   }
 
   with_obstacles_from(home, moved)

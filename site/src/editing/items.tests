@@ -1,6 +1,7 @@
 import random
 import ../rules/examples { HomeExample }
 import ../rules/fixtures { apartment }
+import ../rules/rect { Side }
 import ./doorways { with_doorway, with_doorway_at }
 import ./drag { Drag }
 import ./remeasure { remeasured }

@@ -3,16 +3,18 @@ import ../rules/home {
   Area, Door, Home, Length, highest_level, highest_rise, longest, most_steps, thickest_wall,
 }
 import ../rules/home_and_sofa { Project }
+import ../rules/measured_home { stays_on_plan }
 import ../rules/rect { Side }
 import ../rules/sofa { largest_measure }
 import ./harms {
   Growth, is_harmless, is_true_of, leads_no_doorway_elsewhere, opens_no_wall, shifts_no_other_rooms,
   thins_no_other_wall,
 }
-import ./items { Item, stays_on_plan }
+import ./items { Item }
 import ./objections { Objection }
 import ./obstacles { holder_of, with_length, with_obstacles_from }
-import ./remeasure { leads_elsewhere, remeasured, room_behind, wall_thickness, with_wall_thickness }
+import ./openings { room_behind, wall_thickness }
+import ./remeasure { leads_elsewhere, remeasured, with_wall_thickness }
 
 pub type SofaPart = length | depth | height | height_without_legs | arm_height | back_thickness
 pub type AreaPart = height | width | depth

@@ -2,6 +2,7 @@ import ../rules/examples { HomeExample }
 import ../rules/fixtures { loveseat, two_rooms }
 import ./field_words { explanation }
 import ./flights { with_stairs }
+import ./openings { wall_thickness }
 
 fn with_loveseat(home: Home) -> Project { Project { home, sofa: loveseat } }
 

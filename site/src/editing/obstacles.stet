@@ -1,7 +1,9 @@
 // What each obstacle stands in, how it goes along with that, and how it grows there.
 import ../rules/home { Area, Home, Length, farthest, thickest_wall }
+import ../rules/measured_home { stays_on_plan }
 import ../rules/rect { Rect, Side }
-import ./items { Item, blind_doorway, shifted, stays_on_plan }
+import ./items { Item }
+import ./openings { doorway_through }
 
 // The room or the doorway that has most of an obstacle. The rest may be in a wall, even its middle.
 pub fn holder_of(obstacle: Area, home: Home) -> Item? {
@@ -17,7 +19,7 @@ pub fn holder_of(obstacle: Area, home: Home) -> Item? {
 
   for index, _ in home.doors {
     // Most doorways are nowhere near, and it's slow to find the room behind each.
-    if not blind_doorway(home, index, thickest_wall).overlaps(rect) { continue }
+    if not doorway_through(home, index, thickest_wall).overlaps(rect) { continue }
     part = reach_of_doorway(home, index).shared(rect) else continue
     share = part.without(floors).sum(it => it.width() * it.depth())
     if share >= most { (holder, most) = (some(:door(index)), share) }
@@ -28,7 +30,7 @@ pub fn holder_of(obstacle: Area, home: Home) -> Item? {
 
 // One with no room behind it reaches as far as any could, so that it keeps what's in it meanwhile.
 fn reach_of_doorway(home: Home, index: Size) -> Rect {
-  home.opening(index)?.rect else blind_doorway(home, index, thickest_wall)
+  home.opening(index)?.rect else doorway_through(home, index, thickest_wall)
 }
 
 // Puts the obstacles of one home into another, whose rooms and doorways have been moved or resized.
@@ -52,7 +54,7 @@ pub fn with_obstacles_from(before: Home, after: Home) -> Home? {
   for obstacle in before.obstacles {
     holder = holder_of(obstacle, before)
     (east, south) = travel_of(holder, before, after)
-    moved = try shifted(obstacle, east, south)
+    moved = try obstacle.moved(east, south)
     obstacles.push(match holder {
       some(:room(index)) => {
         was = before.rooms[index].rect().moved(east, south)

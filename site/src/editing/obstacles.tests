@@ -8,7 +8,7 @@ import ./drag { Drag, Grip }
 import ./items { stretched, without }
 import ./measurements { AreaPart, Measurement }
 import ./objections { Objection }
-import ./remeasure { wall_thickness }
+import ./openings { wall_thickness }
 
 fn example_or_drawn(edit rng: Rng) -> Home {
   if rng.chance(0.5) { return drawn_home(edit rng, loveseat) }

@@ -1,17 +1,18 @@
 // Typing a room's size shouldn't knock it through into the next room, thicken the wall between them
 // or rearrange the rest of the home. So there are several ways to take it, and one that does no
 // harm is chosen. If some wall has to change, a thicker one is the safer mistake.
-import ../rules/home { Area, Home, Offset, is_blind, is_first_behind, thickest_wall }
-import ../rules/measured_home { leads_to, wall_between }
-import ../rules/rect { Rect, Side }
+import ../rules/home { Area, Home, Offset }
+import ../rules/measured_home { is_moved, stays_on_plan, wall_between }
+import ../rules/rect { Side }
 import ./harms {
   can_follow, does_no_harm, growth_to, holds_for_fewer_rooms, is_harmless, is_new_size,
   is_outcome_of, is_resized, is_true_of, leads_no_doorway_elsewhere, opens_no_wall, rules_out,
   shifts_no_other_rooms, thins_no_other_wall, way_to_make,
 }
-import ./items { is_moved, shifted, stays_on_plan, with_rooms_moved }
+import ./items { with_rooms_moved }
 import ./objections { Objection }
 import ./obstacles { with_obstacles_from }
+import ./openings { Thickness, are_in_one_wall, room_behind, wall_thickness }
 
 // Which of a room's walls move for its new size, and whether the rooms beyond them move along.
 pub table Way        | moves_top_left: Bool | moves_others: Bool {
@@ -110,7 +111,7 @@ fn laid_out(home: Home, index: Size, room: Area, way: Way) -> Home? {
 
   after.rooms[index] = room
   if not way.moves_top_left { return after }
-  after.rooms[index] = try shifted(room, -wider, -deeper)
+  after.rooms[index] = try room.moved(-wider, -deeper)
   for i, door in home.doors {
     if door.room != index { continue }
     after.doors[i].offset =
@@ -119,8 +120,6 @@ fn laid_out(home: Home, index: Size, room: Area, way: Way) -> Home? {
 
   after
 }
-
-pub type Thickness = Int where 1 <= it <= thickest_wall, "Enter a whole number from 1 to 80."
 
 // Sets the thickness of the wall that a doorway goes through.
 pub fn with_wall_thickness(home: Home, index: Size, thickness: Thickness) -> Home fails Objection {
@@ -157,43 +156,6 @@ pub fn with_wall_thickness(home: Home, index: Size, thickness: Thickness) -> Hom
 // The doorway's wall is that thick, and no rooms have been joined or parted for it.
 fn has_thickness(before: Home, after: Home, door: Size, thickness: Thickness) -> Bool {
   joins(after) == joins(before) and wall_thickness(after, door) == thickness
-}
-
-pub fn wall_thickness(home: Home, door: Size) -> Thickness? {
-  require door < home.doors.size
-  spec doorway = home.doors[door]
-  claim never panics
-  claim match result {
-    some(thickness) => any beyond in home.rooms {
-      leads_to(home, doorway, beyond)
-        and thickness == wall_between(home.rooms[doorway.room], doorway.side, beyond)
-    }
-    none => is_blind(home, doorway)
-  }
-
-  (hole, side) = ((try home.opening(door)).rect, home.doors[door].side)
-  Thickness.of(if side.is_horizontal() { hole.depth() } else { hole.width() })
-}
-
-pub fn room_behind(home: Home, door: Size) -> Size? {
-  require door < home.doors.size
-  claim never panics
-  claim match result {
-    some(index) => is_first_behind(home, home.doors[door], index)
-    none => is_blind(home, home.doors[door])
-  }
-
-  home.opening(door)?.beyond
-}
-
-// Whether two doorways go through the same line of wall, so that they have one thickness.
-pub fn are_in_one_wall(home: Home, one: Size, other: Size) -> Bool {
-  faces_of_wall(home, one) == faces_of_wall(home, other)
-}
-
-fn faces_of_wall(home: Home, door: Size) -> Rect? {
-  (hole, side) = ((try home.opening(door)).rect, home.doors[door].side)
-  Rect.on_wall(side, (0, 0), (hole.edge(side), hole.edge(side.opposite())))
 }
 
 // Moves the rooms that lie beyond one wall further out, or further in if `by` is negative.

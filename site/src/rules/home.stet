@@ -52,6 +52,19 @@ pub fn Area.rect(self) -> Rect {
   Rect { left: @x, top: @y, right: @x + @width, bottom: @y + @depth }
 }
 
+// This is none if the rectangle is empty, too large or off the edge of the plan.
+pub fn Area.placed_at(self, rect: Rect) -> Area? {
+  Area {
+    ..self,
+    x: try Position.of(rect.left),
+    y: try Position.of(rect.top),
+    width: try Length.of(rect.width()),
+    depth: try Length.of(rect.depth()),
+  }
+}
+
+pub fn Area.moved(self, east: Int, south: Int) -> Area? { @placed_at(@rect().moved(east, south)) }
+
 // Which end of the doorway a door hangs from. The near end is the northern or western one.
 pub type Hinge = near | far
 

@@ -11,6 +11,18 @@ pub spec fn is_over(area: Area, x: Int, y: Int) -> Bool {
   area.x <= x < area.x + area.width and area.y <= y < area.y + area.depth
 }
 
+// `by` is how far east and south it goes. Its top left corner has to stay within 30 m each way.
+pub spec fn stays_on_plan(area: Area, by: (Int, Int)) -> Bool {
+  (area.x + by.0).abs() <= 3000 and (area.y + by.1).abs() <= 3000
+}
+
+pub spec fn is_moved(was: Area, now: Area, by: (Int, Int)) -> Bool {
+  now.x == was.x + by.0
+    and now.y == was.y + by.1
+    and now.width == was.width
+    and now.depth == was.depth
+}
+
 // How far along a room's wall a spot is, from the wall's northern or western end.
 spec fn along_wall(room: Area, side: Side, x: Int, y: Int) -> Int {
   if side is :north | :south { x - room.x } else { y - room.y }
