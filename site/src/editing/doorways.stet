@@ -2,8 +2,9 @@
 import ../rules/home { Door, Home, Level, thickest_wall, usual_wall }
 import ../rules/rect { Rect, Side }
 import ./flights { level_beside }
-import ./items { Item, with_room }
+import ./items { Item }
 import ./obstacles { with_obstacles_from }
+import ./placing { with_room }
 
 const usual_width = 80
 const usual_height = 203

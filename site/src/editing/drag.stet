@@ -2,7 +2,8 @@
 import ../rules/home { Home }
 import ../rules/rect { Rect, Side }
 import ./doorways { with_doorway, with_doorway_at }
-import ./items { Item, item_at, stretched, with_obstacle, with_room, with_rooms_moved }
+import ./items { Item, item_at }
+import ./placing { stretched, with_obstacle, with_room, with_rooms_moved }
 import ./snapping { nudge, snapped_edge }
 
 const smallest_room = 30

@@ -1,7 +1,7 @@
 import ../rules/fixtures { house }
 import ../rules/home { Door }
 import ./doorways { with_room_beside }
-import ./items { with_room }
+import ./placing { with_room }
 
 const flight_alone = Home { rooms: [Area { ..house.rooms[2], level: 10 }], start: 0, goal: 0 }
 

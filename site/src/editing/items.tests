@@ -1,9 +1,11 @@
 import random
 import ../rules/examples { HomeExample }
 import ../rules/fixtures { apartment }
+import ../rules/home { Area }
 import ../rules/rect { Side }
 import ./doorways { with_doorway, with_doorway_at }
 import ./drag { Drag }
+import ./placing { stretched, with_room }
 import ./remeasure { remeasured }
 
 test "a doorway or an obstacle is picked before the room that it's in" {
@@ -11,15 +13,6 @@ test "a doorway or an obstacle is picked before the room that it's in" {
   expect item_at(apartment, 300, 100, 6) == Item.obstacle(0)
   expect item_at(apartment, 400, 100, 6) == Item.room(2)
   expect item_at(apartment, 100, 100, 6) is none
-}
-
-test "a room takes its doorways with it when it's removed, and the rest stay put" {
-  rest = without(apartment, :room(0))
-  expect rest.doors.map(it => it.name) == ["Living room door"]
-  expect rest.opening(0)?.rect == apartment.opening(1)?.rect
-  expect rest.room_name(rest.goal) == "Living room"
-  expect without(apartment, :room(1)).doors.is_empty()
-  expect without(apartment, :room(2)).obstacles.is_empty()
 }
 
 test "stretching a room leaves its doorways where they are" {
@@ -44,24 +37,6 @@ test "a doorway goes only where there's a room on both sides" {
   (home, door) = with_doorway(apartment, 286, 300, 6) else panic("that wall is shared")
   expect door.rect(home) == Rect.between((280, 230), (292, 310))
   expect with_doorway_at(apartment, 1, 900)?.doors[1].offset == 420 - 76
-}
-
-test "whatever is removed, each thing that's left is found again, and no other" {
-  home = each(HomeExample.apartment, HomeExample.bungalow, HomeExample.cottage).home()
-  for gone in all_items(home) {
-    rest = without(home, gone)
-    for item in all_items(home) {
-      same = all_items(rest).first_where(it => it.name(rest) == item.name(home))
-      expect item.after_removing(gone, home) == same and item.counterpart(home, rest) == same
-    }
-  }
-}
-
-test "of two obstacles that are just alike, only the one that's removed goes" {
-  twins = Home { ..apartment, obstacles: apartment.obstacles + apartment.obstacles }
-  expect Item.obstacle(0).after_removing(:obstacle(0), twins) is none
-  expect Item.obstacle(1).after_removing(:obstacle(0), twins) == Item.obstacle(0)
-  expect Item.obstacle(1).counterpart(twins, twins) == Item.obstacle(1)
 }
 
 test "a room is found again after it's renamed or resized" {

@@ -5,10 +5,11 @@ import ../rules/fixtures { loveseat, two_rooms }
 import ../rules/home_and_sofa { Project }
 import ./doorways { with_doorway_at }
 import ./drag { Drag, Grip }
-import ./items { stretched, without }
 import ./measurements { AreaPart, Measurement }
 import ./objections { Objection }
 import ./openings { wall_thickness }
+import ./placing { stretched }
+import ./removing { after_removing, without }
 
 fn example_or_drawn(edit rng: Rng) -> Home {
   if rng.chance(0.5) { return drawn_home(edit rng, loveseat) }
@@ -117,7 +118,7 @@ test "an obstacle is removed with its doorway, and with a room that takes that d
     (:room(2), true),
   )
   expect without(home, gone).obstacles.is_empty() != is_kept
-  expect (Item.obstacle(0).after_removing(gone, home) is none) != is_kept
+  expect (after_removing(Item.obstacle(0), gone, home) is none) != is_kept
 }
 
 test "a doorway isn't moved if its obstacle would go off the plan" {

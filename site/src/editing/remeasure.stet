@@ -9,10 +9,10 @@ import ./harms {
   is_outcome_of, is_resized, is_true_of, leads_no_doorway_elsewhere, opens_no_wall, rules_out,
   shifts_no_other_rooms, thins_no_other_wall, way_to_make,
 }
-import ./items { with_rooms_moved }
 import ./objections { Objection }
 import ./obstacles { with_obstacles_from }
 import ./openings { Thickness, are_in_one_wall, room_behind, wall_thickness }
+import ./placing { with_rooms_moved }
 
 // Which of a room's walls move for its new size, and whether the rooms beyond them move along.
 pub table Way        | moves_top_left: Bool | moves_others: Bool {

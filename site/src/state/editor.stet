@@ -2,6 +2,7 @@
 import widgets/toasts
 import ../editing/drag { Drag, Tool }
 import ../editing/items { Item, all_items }
+import ../editing/removing { can_remove }
 import ../rules/home { Home }
 import ./entries
 import ./project
@@ -39,7 +40,7 @@ pub fn apply(change: (Home, Item)) {
 
 pub fn remove_selected() {
   item = @selected else return
-  if not item.can_remove(project.home) { return }
+  if not can_remove(project.home, item) { return }
   select(none)
   project.remove(item)
 }

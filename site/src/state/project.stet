@@ -1,7 +1,8 @@
 // The home and the sofa, which are kept in the browser.
 import storage
 import extra/undo
-import ../editing/items { Item, renamed, without }
+import ../editing/items { Item, renamed }
+import ../editing/removing { after_removing, without }
 import ../rules/examples { HomeExample, SofaExample }
 import ../rules/home { Home }
 import ../rules/home_and_sofa { Project }
@@ -63,7 +64,7 @@ pub fn rename(item: Item, name: Str) {
 }
 
 pub fn remove(gone: Item) {
-  entries.follow_items(item => item.after_removing(gone, @home))
+  entries.follow_items(item => after_removing(item, gone, @home))
   set_home(without(@home, gone))
 }
 

@@ -3,6 +3,7 @@ import ../editing/doorways { with_doorway_at, with_room_beside }
 import ../editing/flights { mismatches_at_top, with_stairs }
 import ../editing/items { Item }
 import ../editing/measurements { AreaPart, StairsPart }
+import ../editing/removing { can_remove }
 import ../rules/home { Door, Hinge, Home, leaf_thickness }
 import ../rules/levels { top_level }
 import ../rules/rect { Side }
@@ -40,7 +41,7 @@ pub view Inspector(item: Item, home: Home) {
     }
     <button
       class="whole ghost small"
-      disabled={not item.can_remove(home)}
+      disabled={not can_remove(home, item)}
       on.click={editor.remove_selected()}
     >
       "Remove from the plan"
