@@ -4,7 +4,6 @@ import ../rules/home {
 }
 import ../rules/home_and_sofa { Project }
 import ../rules/measured_home { stays_on_plan }
-import ../rules/rect { Side }
 import ../rules/sofa { largest_measure }
 import ./harms {
   Growth, is_harmless, is_true_of, leads_no_doorway_elsewhere, opens_no_wall, shifts_no_other_rooms,
@@ -12,7 +11,7 @@ import ./harms {
 }
 import ./items { Item }
 import ./objections { Objection }
-import ./obstacles { holder_of, with_length, with_obstacles_from }
+import ./obstacles { Dimension, holder_of, with_length, with_obstacles_from }
 import ./openings { room_behind, wall_thickness }
 import ./remeasure { leads_elsewhere, remeasured, with_wall_thickness }
 
@@ -208,9 +207,9 @@ pub fn Measurement.set_to(self, number: Int, before: Project) -> Project fails O
     }
     :obstacle(index, :height) => changed.home.obstacles[index].height = number
     :obstacle(index, part) => {
-      along: Side = if part == :width { :north } else { :west }
+      dimension: Dimension = if part == :width { :width } else { :depth }
       changed.home.obstacles[index] =
-        with_length(before.home.obstacles[index], before.home, along, number)
+        with_length(before.home.obstacles[index], before.home, dimension, number)
     }
     :door(index, :width) => {
       changed.home =

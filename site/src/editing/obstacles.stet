@@ -1,4 +1,5 @@
 // What each obstacle stands in, how it goes along with that, and how it grows there.
+import ../rules/blocks { floors }
 import ../rules/home { Area, Home, Length, farthest, thickest_wall }
 import ../rules/measured_home { stays_on_plan }
 import ../rules/rect { Rect, Side }
@@ -10,10 +11,10 @@ pub fn holder_of(obstacle: Area, home: Home) -> Item? {
   claim if result is some(:room(index)) { index < home.rooms.size }
   claim if result is some(:door(index)) { index < home.doors.size }
 
-  (rect, floors) = (obstacle.rect(), home.rooms.map(it => it.rect()))
+  (rect, rooms) = (obstacle.rect(), home.rooms.map(it => it.rect()))
   var holder: Item? = none, most = 1
-  for index, floor in floors {
-    share = floor.area_shared(rect)
+  for index, room in rooms {
+    share = room.area_shared(rect)
     if share >= most { (holder, most) = (some(:room(index)), share) }
   }
 
@@ -21,7 +22,7 @@ pub fn holder_of(obstacle: Area, home: Home) -> Item? {
     // Most doorways are nowhere near, and it's slow to find the room behind each.
     if not doorway_through(home, index, thickest_wall).overlaps(rect) { continue }
     part = reach_of_doorway(home, index).shared(rect) else continue
-    share = part.without(floors).sum(it => it.width() * it.depth())
+    share = part.without(rooms).sum(it => it.width() * it.depth())
     if share >= most { (holder, most) = (some(:door(index)), share) }
   }
 
@@ -115,12 +116,18 @@ fn pushed_in(obstacle: Area, before: Rect, after: Rect, sides: [Side]) -> Area {
   Area { ..obstacle, x: x.clamp(-farthest, farthest), y: y.clamp(-farthest, farthest) }
 }
 
-// Gives an obstacle a new length along the walls on this side. It keeps its back to a wall that it
-// touches. Otherwise it grows to the right or the bottom, and on the other way once it meets one.
-pub fn with_length(obstacle: Area, home: Home, along: Side, length: Length) -> Area {
-  (from, to) = obstacle.rect().span(along)
+// An obstacle's two sizes on the plan. Each has a side that runs the same way, to measure along.
+pub table Dimension | along: Side {
+  width             | Side.north
+  depth             | Side.west
+}
+
+// Gives an obstacle a new width or depth. It keeps its back to a wall that it touches. Otherwise it
+// grows to the right or the bottom, and on the other way once it meets one.
+pub fn with_length(obstacle: Area, home: Home, dimension: Dimension, length: Length) -> Area {
+  (from, to) = obstacle.rect().span(dimension.along)
   var start = from
-  if space_for(obstacle, home, along) is some((low, high)) {
+  if space_for(obstacle, home, dimension.along) is some((low, high)) {
     // If it touches both walls, its back is to the one that it isn't in, or else the first.
     backs_on_high = to >= high and (from > low or (from < low and to == high))
     start = if backs_on_high {
@@ -134,10 +141,9 @@ pub fn with_length(obstacle: Area, home: Home, along: Side, length: Length) -> A
 
   // Any size is taken, so one that would begin off the plan stops at its edge.
   start = start.clamp(-farthest, farthest)
-  if along.is_horizontal() {
-    Area { ..obstacle, x: start, width: length }
-  } else {
-    Area { ..obstacle, y: start, depth: length }
+  match dimension {
+    :width => Area { ..obstacle, x: start, width: length }
+    :depth => Area { ..obstacle, y: start, depth: length }
   }
 }
 
@@ -162,6 +168,6 @@ fn space_for(obstacle: Area, home: Home, along: Side) -> (Int, Int)? {
 fn spaces_in_line(rect: Rect, home: Home, along: Side) -> List<Rect> {
   breadth = (rect.edge(along), rect.edge(along.opposite()))
   line = Rect.on_wall(along, home.bounds().span(along), breadth)
-  walls = line.without(home.rooms.map(it => it.rect()) + home.openings().map(it => it.rect))
+  walls = line.without(floors(home))
   line.without(walls.map(it => Rect.on_wall(along, it.span(along), breadth)))
 }

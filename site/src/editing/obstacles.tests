@@ -199,13 +199,13 @@ test "a radiator that was drawn from inside the wall grows along it, past the si
   home = HomeExample.apartment.home()
   radiator = Area { name: "Radiator", x: 520, y: 315, width: 20, depth: 17, height: 70 }
   (width, x) = each((90, 520), (300, 412))
-  expect with_length(radiator, home, :north, width) == Area { ..radiator, x, width }
+  expect with_length(radiator, home, :width, width) == Area { ..radiator, x, width }
 }
 
 test "an obstacle that's wholly in a wall, or at the edge of the plan, takes any size" {
   var home = two_rooms(100)
   buried = Area { name: "Pipe", x: 20, y: 150, width: 10, depth: 10, height: 90 }
-  expect with_length(buried, home, :west, 60) == Area { ..buried, depth: 60 }
+  expect with_length(buried, home, :depth, 60) == Area { ..buried, depth: 60 }
   home.rooms[0].y = -3000
-  expect with_length(Area { ..buried, y: -2860 }, home, :west, 2000).y == -3000
+  expect with_length(Area { ..buried, y: -2860 }, home, :depth, 2000).y == -3000
 }
