@@ -1,6 +1,7 @@
 // The harms that a typed number could do to a plan, for the claims alone.
 import ../rules/home { Area, Door, Home }
 import ../rules/measured_home { is_moved, stays_on_plan }
+import ./harm_checks { Subject }
 import ./objections { Objection }
 import ./obstacles { holder_of }
 import ./openings { are_in_one_wall, room_behind, wall_thickness }
@@ -70,16 +71,22 @@ pub spec fn shifts_no_other_rooms(before: Home, after: Home, own: [Size]) -> Boo
     }
 }
 
-pub proof fn holds_for_fewer_rooms(before: Home, after: Home, own: [Size]) {
-  require shifts_no_other_rooms(before, after, [])
-  claim shifts_no_other_rooms(before, after, own)
+pub spec fn keeps_every_wall(before: Home, after: Home, subject: Subject) -> Bool {
+  opens_no_wall(before, after) and match subject {
+    :room(_) => thins_no_other_wall(before, after, none)
+    :wall(door) => thins_no_other_wall(before, after, door)
+  }
 }
 
-pub spec fn does_no_harm(before: Home, after: Home, measured: Size?, own: [Size]) -> Bool {
-  opens_no_wall(before, after)
-    and thins_no_other_wall(before, after, measured)
+pub spec fn does_no_harm(before: Home, after: Home, subject: Subject) -> Bool {
+  keeps_every_wall(before, after, subject)
     and leads_no_doorway_elsewhere(before, after)
-    and shifts_no_other_rooms(before, after, own)
+    and match subject {
+      :room(index) => shifts_no_other_rooms(before, after, [index])
+      :wall(index) => before.doors.get(index) is some(door)
+        and room_behind(before, index) is some(behind)
+        and shifts_no_other_rooms(before, after, [door.room, behind])
+    }
 }
 
 // One room is to be this much wider and deeper, or less if the number is negative.
@@ -152,7 +159,7 @@ pub spec fn is_harmless(home: Home, growth: Growth) -> Bool {
 pub spec fn is_harmless_by(home: Home, growth: Growth, way: Way) -> Bool {
   opaque
   can_follow(home, growth, way) and any after: Home {
-    is_resized(home, after, growth, way) and does_no_harm(home, after, none, [growth.room])
+    is_resized(home, after, growth, way) and does_no_harm(home, after, :room(growth.room))
   }
 }
 
@@ -196,7 +203,7 @@ pub spec fn is_outcome_of(layout: Home?, home: Home, growth: Growth, way: Way) -
 
 pub proof fn rules_out(home: Home, layout: Home?, growth: Growth, way: Way) {
   require is_outcome_of(layout, home, growth, way)
-  require if layout is some(after) { not does_no_harm(home, after, none, [growth.room]) }
+  require if layout is some(after) { not does_no_harm(home, after, :room(growth.room)) }
   claim not is_harmless_by(home, growth, way)
 
   if layout is some(after) { does_the_same_harm(home, after, growth, way) }
@@ -206,8 +213,8 @@ pub proof fn rules_out(home: Home, layout: Home?, growth: Growth, way: Way) {
 proof fn does_the_same_harm(home: Home, layout: Home, growth: Growth, way: Way) {
   require is_resized(home, layout, growth, way)
   claim every after: Home {
-    if is_resized(home, after, growth, way) and does_no_harm(home, after, none, [growth.room]) {
-      does_no_harm(home, layout, none, [growth.room])
+    if is_resized(home, after, growth, way) and does_no_harm(home, after, :room(growth.room)) {
+      does_no_harm(home, layout, :room(growth.room))
     }
   } by {
     prove every door, _ in home.doors {

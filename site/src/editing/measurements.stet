@@ -5,6 +5,7 @@ import ../rules/home {
 import ../rules/home_and_sofa { Project }
 import ../rules/measured_home { stays_on_plan }
 import ../rules/sofa { largest_measure }
+import ./harm_checks { leads_elsewhere }
 import ./harms {
   Growth, is_harmless, is_true_of, leads_no_doorway_elsewhere, opens_no_wall, shifts_no_other_rooms,
   thins_no_other_wall,
@@ -13,7 +14,7 @@ import ./items { Item }
 import ./objections { Objection }
 import ./obstacles { Dimension, holder_of, with_length, with_obstacles_from }
 import ./openings { room_behind, wall_thickness }
-import ./remeasure { leads_elsewhere, remeasured, with_wall_thickness }
+import ./remeasure { remeasured, with_wall_thickness }
 
 pub type SofaPart = length | depth | height | height_without_legs | arm_height | back_thickness
 pub type AreaPart = height | width | depth

@@ -4,15 +4,16 @@
 import ../rules/home { Area, Home, Offset }
 import ../rules/measured_home { is_moved, stays_on_plan, wall_between }
 import ../rules/rect { Side }
+import ./harm_checks { Subject, reason_against }
 import ./harms {
-  can_follow, does_no_harm, growth_to, holds_for_fewer_rooms, is_harmless, is_new_size,
-  is_outcome_of, is_resized, is_true_of, leads_no_doorway_elsewhere, opens_no_wall, rules_out,
-  shifts_no_other_rooms, thins_no_other_wall, way_to_make,
+  can_follow, does_no_harm, growth_to, is_harmless, is_new_size, is_outcome_of, is_resized,
+  is_true_of, rules_out, way_to_make,
 }
 import ./objections { Objection }
 import ./obstacles { with_obstacles_from }
-import ./openings { Thickness, are_in_one_wall, room_behind, wall_thickness }
+import ./openings { Thickness, room_behind, wall_thickness }
 import ./placing { with_rooms_moved }
+import ./preference { best_of, first_choice, joins }
 
 // Which of a room's walls move for its new size, and whether the rooms beyond them move along.
 pub table Way        | moves_top_left: Bool | moves_others: Bool {
@@ -30,7 +31,7 @@ pub fn remeasured(home: Home, index: Size, room: Area) -> Home fails Objection {
   }
 
   claim if succeeds {
-    does_no_harm(home, result, none, [index])
+    does_no_harm(home, result, :room(index))
       and result.rooms[index] == Area { ..room, x: result.rooms[index].x, y: result.rooms[index].y }
   }
 
@@ -38,8 +39,10 @@ pub fn remeasured(home: Home, index: Size, room: Area) -> Home fails Objection {
   alone = resized(home, index, room, :alone_bottom_right)
   pushed_back = resized(home, index, room, :push_top_left)
   alone_back = resized(home, index, room, :alone_top_left)
-  (usual, others) = (those_of(pushed, alone), those_of(pushed_back, alone_back))
-  if best_of(home, usual, others, none, [index]) is some(best) { return best }
+  (subject, usual) = (Subject.room(index), those_of(pushed, alone))
+  first = first_choice(home, usual, subject)
+  layouts = usual + those_of(pushed_back, alone_back)
+  if best_of(home, layouts, first, subject) is some(best) { return best }
 
   proof {
     rules_out(home, pushed, growth, :push_bottom_right)
@@ -52,7 +55,7 @@ pub fn remeasured(home: Home, index: Size, room: Area) -> Home fails Objection {
 
   if laid_out(home, index, room, :push_bottom_right) is none { fail Objection.off_the_plan }
   if alone is none { fail Objection.obstacle_off_the_plan }
-  fail objection_to(home, usual, none, [index])
+  fail reason_against(home, usual, subject)
 }
 
 fn those_of(one: Home?, other: Home?) -> List<Home> { [one, other].filter_map(it => it) }
@@ -124,9 +127,7 @@ fn laid_out(home: Home, index: Size, room: Area, way: Way) -> Home? {
 // Sets the thickness of the wall that a doorway goes through.
 pub fn with_wall_thickness(home: Home, index: Size, thickness: Thickness) -> Home fails Objection {
   claim if succeeds {
-    wall_thickness(result, index) == thickness
-      and room_behind(home, index) is some(behind)
-      and does_no_harm(home, result, index, [home.doors[index].room, behind])
+    wall_thickness(result, index) == thickness and does_no_harm(home, result, :wall(index))
   }
 
   door = home.doors[index]
@@ -136,21 +137,15 @@ pub fn with_wall_thickness(home: Home, index: Size, thickness: Thickness) -> Hom
   if moved_out(home, [behind], door.side, by) is some(alone) { usual.push(alone) }
   usual.retain(it => has_thickness(home, it, index, thickness))
   if usual.is_empty() { fail Objection.rooms_in_the_way }
-  nearest = least_changed(home, usual, index) else fail Objection.thins_another_wall
+  subject = Subject.wall(index)
+  first = first_choice(home, usual, subject) else fail Objection.thins_another_wall
 
   // If that would rearrange the home, the wall's near side can move in place of its far side.
   back = door.side.opposite()
   others = [push(home, behind, back, by), moved_out(home, [door.room], back, by)]
     .filter_map(it => it)
     .filter(it => has_thickness(home, it, index, thickness))
-  own: List<Size> = [door.room, behind]
-  if best_of(home, usual, others, index, []) is some(best) {
-    proof holds_for_fewer_rooms(home, best, own)
-    return best
-  }
-
-  // As a last resort, one of its own two rooms may slide past a neighbor.
-  best_of(home, usual, others, index, own) else fail objection_to(home, [nearest], index, own)
+  best_of(home, usual + others, first, subject) else fail reason_against(home, [first], subject)
 }
 
 // The doorway's wall is that thick, and no rooms have been joined or parted for it.
@@ -183,119 +178,4 @@ fn moved_out(home: Home, rooms: [Size], side: Side, by: Int) -> Home? {
   } else {
     with_rooms_moved(home, rooms, by * side.outward(), 0)
   }
-}
-
-// The usual layout that changes least, unless that does harm. Then it's the one of them all that
-// changes least and does none. `measured` and `own` are the doorway and the rooms that the number
-// is for.
-fn best_of(home: Home, usual: [Home], others: [Home], measured: Size?, own: [Size]) -> Home? {
-  claim match result {
-    some(best) => (usual.has(best) or others.has(best)) and does_no_harm(home, best, measured, own)
-    none => (every it in usual { not does_no_harm(home, it, measured, own) })
-      and every it in others { not does_no_harm(home, it, measured, own) }
-  }
-
-  if least_changed(home, usual, measured) is some(best) and not rearranges(home, best, own) {
-    return best
-  }
-
-  least_changed(home, (usual + others).filter(it => not rearranges(home, it, own)), measured)
-}
-
-// Why none of these layouts will do.
-fn objection_to(home: Home, layouts: [Home], measured: Size?, own: [Size]) -> Objection {
-  if layouts.any(it => thins_a_wall(home, it, measured)) { return :thins_another_wall }
-  if layouts.any(it => leads_elsewhere(home, it)) { return :leads_elsewhere }
-  if layouts.any(it => shifts_other_rooms(home, it, own)) { return :shifts_other_rooms }
-  :rooms_in_the_way
-}
-
-// Of the layouts that keep the walls, the first that parts the fewest rooms and then changes the
-// fewest doorways.
-fn least_changed(home: Home, layouts: [Home], measured: Size?) -> Home? {
-  layouts
-    .filter(it => not thins_a_wall(home, it, measured) and not opens_a_wall(home, it))
-    .min_by(it => (-joins(it).sum(row => row.count(is_open => is_open)), walls_changed(home, it)))
-}
-
-fn thins_a_wall(before: Home, after: Home, measured: Size?) -> Bool {
-  require after.doors.size == before.doors.size
-  claim result != thins_no_other_wall(before, after, measured)
-
-  for door, _ in before.doors {
-    if measured is some(own) and are_in_one_wall(before, own, door) { continue }
-    was = wall_thickness(before, door) else continue
-    if wall_thickness(after, door) is some(now) and now < was { return true }
-  }
-
-  false
-}
-
-fn opens_a_wall(before: Home, after: Home) -> Bool {
-  require after.rooms.size == before.rooms.size
-  claim result != opens_no_wall(before, after)
-
-  for i, one in after.rooms {
-    for j, other in after.rooms {
-      was_open = before.rooms[i].rect().adjoins(before.rooms[j].rect())
-      if one.rect().adjoins(other.rect()) and not was_open { return true }
-    }
-  }
-
-  false
-}
-
-fn rearranges(before: Home, after: Home, own: [Size]) -> Bool {
-  leads_elsewhere(before, after) or shifts_other_rooms(before, after, own)
-}
-
-pub fn leads_elsewhere(before: Home, after: Home) -> Bool {
-  require after.doors.size == before.doors.size
-  claim result != leads_no_doorway_elsewhere(before, after)
-
-  for door, _ in before.doors {
-    was = room_behind(before, door) else continue
-    if room_behind(after, door) is some(now) and now != was { return true }
-  }
-
-  false
-}
-
-fn shifts_other_rooms(before: Home, after: Home, own: [Size]) -> Bool {
-  require after.rooms.size == before.rooms.size and after.doors.size == before.doors.size
-  claim result != shifts_no_other_rooms(before, after, own)
-
-  for i, one in before.rooms {
-    for j, other in before.rooms {
-      if own.has(i) or own.has(j) or not one.rect().adjoins(other.rect()) { continue }
-      if shift_between(before, after, i, j) != (0, 0) { return true }
-    }
-  }
-
-  for index, door in before.doors {
-    behind = room_behind(before, index) else continue
-    if own.has(door.room) or own.has(behind) { continue }
-    (east, south) = shift_between(before, after, door.room, behind)
-    along = if door.side.is_horizontal() { east } else { south }
-    if along != 0 or room_behind(after, index) is none { return true }
-  }
-
-  false
-}
-
-// How much further east and south one room has gone than another.
-fn shift_between(before: Home, after: Home, one: Size, other: Size) -> (Int, Int) {
-  (
-    (after.rooms[one].x - before.rooms[one].x) - (after.rooms[other].x - before.rooms[other].x),
-    (after.rooms[one].y - before.rooms[one].y) - (after.rooms[other].y - before.rooms[other].y),
-  )
-}
-
-fn walls_changed(before: Home, after: Home) -> Int {
-  before.openings().count(it => wall_thickness(after, it.door) != wall_thickness(before, it.door))
-}
-
-// For each pair of rooms, whether there's no wall between them.
-fn joins(home: Home) -> List<List<Bool>> {
-  home.rooms.map(one => home.rooms.map(other => one.rect().adjoins(other.rect())))
 }
