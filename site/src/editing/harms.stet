@@ -5,7 +5,7 @@ import ./harm_checks { Subject }
 import ./objections { Objection }
 import ./obstacles { holder_of }
 import ./openings { are_in_one_wall, room_behind, wall_thickness }
-import ./remeasure { Way }
+import ./ways { Way }
 
 // They overlap, or touch along more than a corner.
 spec fn are_one_space(one: Area, other: Area) -> Bool {
@@ -103,13 +103,13 @@ pub spec fn growth_to(room: Area, home: Home, index: Size) -> Growth {
 
 // How far east and south the two walls go.
 spec fn travel_of_walls(growth: Growth, way: Way) -> (Int, Int) {
-  if way.moves_top_left { (-growth.wider, -growth.deeper) } else { (growth.wider, growth.deeper) }
+  if way.moves_near_side { (-growth.wider, -growth.deeper) } else { (growth.wider, growth.deeper) }
 }
 
 // How far east and south another room has to go, to stay as far from the walls that move.
 pub spec fn way_to_make(home: Home, growth: Growth, way: Way, other: Area) -> (Int, Int) {
   room = home.rooms.get(growth.room) else return (0, 0)
-  (is_beyond_across, is_beyond_down) = if way.moves_top_left {
+  (is_beyond_across, is_beyond_down) = if way.moves_near_side {
     (other.x + other.width <= room.x, other.y + other.depth <= room.y)
   } else {
     (other.x >= room.x + room.width, other.y >= room.y + room.depth)
@@ -122,7 +122,7 @@ pub spec fn way_to_make(home: Home, growth: Growth, way: Way, other: Area) -> (I
 // `after` has the room at its new size, and the others either making way or where they were. Each
 // doorway is where it was along its wall.
 pub spec fn is_resized(before: Home, after: Home, growth: Growth, way: Way) -> Bool {
-  (at_left, at_top) = if way.moves_top_left { (growth.wider, growth.deeper) } else { (0, 0) }
+  (at_left, at_top) = if way.moves_near_side { (growth.wider, growth.deeper) } else { (0, 0) }
   after.rooms.size == before.rooms.size
     and after.doors.size == before.doors.size
     and (every i, was in before.rooms {
@@ -168,9 +168,9 @@ pub spec fn is_true_of(objection: Objection, home: Home, growth: Growth) -> Bool
   opaque
   match objection {
     :off_the_plan => any other in home.rooms {
-      not stays_on_plan(other, way_to_make(home, growth, :push_bottom_right, other))
+      not stays_on_plan(other, way_to_make(home, growth, :far_with_others, other))
     }
-    :obstacle_off_the_plan => not can_follow(home, growth, :alone_bottom_right)
+    :obstacle_off_the_plan => not can_follow(home, growth, :far_alone)
     :thins_another_wall => any after: Home {
       is_usual(home, after, growth) and not thins_no_other_wall(home, after, none)
     }
@@ -181,15 +181,14 @@ pub spec fn is_true_of(objection: Objection, home: Home, growth: Growth) -> Bool
       is_usual(home, after, growth) and not shifts_no_other_rooms(home, after, [growth.room])
     }
     :rooms_in_the_way => any after: Home {
-      is_resized(home, after, growth, :alone_bottom_right) and not opens_no_wall(home, after)
+      is_resized(home, after, growth, :far_alone) and not opens_no_wall(home, after)
     }
     :not_in_range | :no_wall | :no_stairs => false
   }
 }
 
 spec fn is_usual(home: Home, after: Home, growth: Growth) -> Bool {
-  is_resized(home, after, growth, :push_bottom_right)
-    or is_resized(home, after, growth, :alone_bottom_right)
+  is_resized(home, after, growth, :far_with_others) or is_resized(home, after, growth, :far_alone)
 }
 
 // There's a layout for one way, unless it couldn't be drawn or some obstacle couldn't follow.

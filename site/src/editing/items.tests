@@ -6,7 +6,7 @@ import ../rules/rect { Side }
 import ./doorways { with_doorway, with_doorway_at }
 import ./drag { Drag }
 import ./placing { stretched, with_room }
-import ./remeasure { remeasured }
+import ./room_size { remeasured }
 
 test "a doorway or an obstacle is picked before the room that it's in" {
   expect item_at(apartment, 296, 370, 6) == Item.door(0)

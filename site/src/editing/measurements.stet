@@ -14,7 +14,8 @@ import ./items { Item }
 import ./objections { Objection }
 import ./obstacles { Dimension, holder_of, with_length, with_obstacles_from }
 import ./openings { room_behind, wall_thickness }
-import ./remeasure { remeasured, with_wall_thickness }
+import ./room_size { remeasured }
+import ./thickness { with_wall_thickness }
 
 pub type SofaPart = length | depth | height | height_without_legs | arm_height | back_thickness
 pub type AreaPart = height | width | depth
