@@ -3,17 +3,13 @@ import ../rules/home {
   Area, Door, Home, Length, highest_level, highest_rise, longest, most_steps, thickest_wall,
 }
 import ../rules/home_and_sofa { Project }
-import ../rules/measured_home { stays_on_plan }
 import ../rules/sofa { largest_measure }
 import ./harm_checks { leads_elsewhere }
-import ./harms {
-  Growth, is_harmless, is_true_of, leads_no_doorway_elsewhere, opens_no_wall, shifts_no_other_rooms,
-  thins_no_other_wall,
-}
 import ./items { Item }
 import ./objections { Objection }
-import ./obstacles { Dimension, holder_of, with_length, with_obstacles_from }
-import ./openings { room_behind, wall_thickness }
+import ./obstacles { Dimension, with_length, with_obstacles_from }
+import ./openings { wall_thickness }
+import ./promises { is_valid, may_be_refused, spares_the_rest }
 import ./room_size { remeasured }
 import ./thickness { with_wall_thickness }
 
@@ -116,74 +112,15 @@ fn AreaPart.amount(self, area: Area) -> Int {
   }
 }
 
-// This is none unless the measurement is a room's width or depth.
-spec fn growth_for(measurement: Measurement, number: Int, home: Home) -> Growth? {
-  :room(room, part) = measurement else return none
-  was = try home.rooms.get(room)
-  match part {
-    :width => Growth { room, wider: number - was.width, deeper: 0 }
-    :depth => Growth { room, wider: 0, deeper: number - was.depth }
-    :height => none
-  }
-}
-
 pub fn Measurement.set_to(self, number: Int, before: Project) -> Project fails Objection {
-  // A number is never dropped or altered on the quiet.
+  // A number is never dropped or altered on the quiet, and never harms the rest of the home.
   claim if succeeds { @amount(result) == number }
-  spec is_in_range = @range().0 <= number <= @range().1
-  claim if self is :door(_, :wall) | :room(_, :width | :depth) {
-    is_in_range or fails
-  } else if self is :door(index, :width) {
-    // It may fit a nearer room than it did, or no longer fit its own.
-    (is_in_range or fails)
-      and if is_in_range and fails {
-        any after: Home {
-          after.rooms == before.home.rooms
-            and after.doors.get(index) == Door { ..before.home.doors[index], width: number }
-            and room_behind(before.home, index) is some(was)
-            and room_behind(after, index) is some(now)
-            and now != was
-        }
-      }
-  } else if self is :door(index, :offset) {
-    // Only an obstacle that it would take off the plan can hold a doorway back.
-    (is_in_range or fails)
-      and if is_in_range and fails {
-        by = number - before.home.doors[index].offset
-        any obstacle in before.home.obstacles {
-          holder_of(obstacle, before.home) == Item.door(index)
-            and not (stays_on_plan(obstacle, (by, 0)) and stays_on_plan(obstacle, (0, by)))
-        }
-      }
-  } else if self is :stairs(index, _) {
-    succeeds == (is_in_range and before.home.rooms[index].stairs is not none)
-  } else {
-    succeeds == is_in_range
-  }
+  claim if succeeds { spares_the_rest(self, before.home, result.home) }
 
-  // A room's size is taken unless it would do harm, and the reason that's given is a true one.
-  claim if is_in_range and growth_for(self, number, before.home) is some(growth) {
-    (succeeds or not is_harmless(before.home, growth))
-      and if fails objection { is_true_of(objection, before.home, growth) }
-  }
-
-  // A number never makes a way for the sofa elsewhere, by opening a wall or thinning another.
-  claim if succeeds { opens_no_wall(before.home, result.home) }
-  spec measured = if self is :door(door, _) { some(door) } else { none }
-  claim if succeeds { thins_no_other_wall(before.home, result.home, measured) }
-
-  // Nor does a size rearrange the rest of the home. A doorway's place isn't a size.
-  claim if succeeds and self is not :door(_, :offset) {
-    leads_no_doorway_elsewhere(before.home, result.home)
-  }
-
-  claim if succeeds and self is :room(index, :width | :depth) {
-    shifts_no_other_rooms(before.home, result.home, [index])
-  }
-
-  claim if succeeds and self is :door(index, :wall) {
-    room_behind(before.home, index) is some(behind)
-      and shifts_no_other_rooms(before.home, result.home, [before.home.doors[index].room, behind])
+  // One that's valid is taken, unless there's a reason not to.
+  claim if not is_valid(self, number, before.home) { fails }
+  claim if is_valid(self, number, before.home) and fails objection {
+    may_be_refused(self, number, before.home, objection)
   }
 
   (least, most) = @range()
