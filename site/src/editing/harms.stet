@@ -71,22 +71,15 @@ pub spec fn shifts_no_other_rooms(before: Home, after: Home, own: [Size]) -> Boo
     }
 }
 
-pub spec fn keeps_every_wall(before: Home, after: Home, subject: Subject) -> Bool {
-  opens_no_wall(before, after) and match subject {
-    :room(_) => thins_no_other_wall(before, after, none)
-    :wall(door) => thins_no_other_wall(before, after, door)
-  }
-}
-
 pub spec fn does_no_harm(before: Home, after: Home, subject: Subject) -> Bool {
-  keeps_every_wall(before, after, subject)
-    and leads_no_doorway_elsewhere(before, after)
-    and match subject {
-      :room(index) => shifts_no_other_rooms(before, after, [index])
-      :wall(index) => before.doors.get(index) is some(door)
-        and room_behind(before, index) is some(behind)
-        and shifts_no_other_rooms(before, after, [door.room, behind])
-    }
+  opens_no_wall(before, after) and leads_no_doorway_elsewhere(before, after) and match subject {
+    :room(index) =>
+      thins_no_other_wall(before, after, none) and shifts_no_other_rooms(before, after, [index])
+    :wall(index) => thins_no_other_wall(before, after, index)
+      and before.doors.get(index) is some(door)
+      and room_behind(before, index) is some(behind)
+      and shifts_no_other_rooms(before, after, [door.room, behind])
+  }
 }
 
 // One room is to be this much wider and deeper, or less if the number is negative.

@@ -1,7 +1,7 @@
 // Chooses among the layouts that a typed size could give.
 import ../rules/home { Home }
 import ./harm_checks { Subject, keeps_walls, rearranges, slides_own_room }
-import ./harms { does_no_harm, keeps_every_wall }
+import ./harms { does_no_harm }
 import ./openings { wall_thickness }
 
 // Of the usual layouts that open and thin no wall, the one that changes least. If some wall has to
@@ -14,13 +14,15 @@ pub fn first_choice(home: Home, usual: [Home], subject: Subject) -> Home? {
 // 1. slides neither of a wall's own rooms past a neighbor,
 // 2. is the first choice,
 // 3. changes least, and
-// 4. comes first in the list.
-pub fn best_of(home: Home, layouts: [Home], first: Home?, subject: Subject) -> Home? {
-  proved require if first is some(it) { layouts.has(it) and keeps_every_wall(home, it, subject) }
+// 4. is the earliest, with the usual ones first.
+pub fn best_of(home: Home, usual: [Home], others: [Home], subject: Subject) -> Home? {
   claim match result {
-    some(best) => layouts.has(best) and does_no_harm(home, best, subject)
-    none => every it in layouts { not does_no_harm(home, it, subject) }
+    some(best) => (usual.has(best) or others.has(best)) and does_no_harm(home, best, subject)
+    none => (every it in usual { not does_no_harm(home, it, subject) })
+      and every it in others { not does_no_harm(home, it, subject) }
   }
+
+  first = first_choice(home, usual, subject)
 
   // Nothing could beat this, and it's slow to check the rest.
   if first is some(it)
@@ -29,7 +31,7 @@ pub fn best_of(home: Home, layouts: [Home], first: Home?, subject: Subject) -> H
     return it
   }
 
-  layouts
+  (usual + others)
     .filter(it => not rearranges(home, it, subject) and keeps_walls(home, it, subject))
     .min_by(it => (slides_own_room(home, it, subject), it != first, amount_of_change(home, it)))
 }

@@ -2,14 +2,14 @@
 import ../rules/home { Area, Home, Offset }
 import ../rules/measured_home { is_moved, stays_on_plan }
 import ../rules/rect { Side }
-import ./harm_checks { Subject, reason_against }
+import ./harm_checks { reason_against }
 import ./harms {
   can_follow, does_no_harm, growth_to, is_harmless, is_new_size, is_outcome_of, is_resized,
   is_true_of, rules_out, way_to_make,
 }
 import ./objections { Objection }
 import ./obstacles { with_obstacles_from }
-import ./preference { best_of, first_choice }
+import ./preference { best_of }
 import ./ways { Way, push }
 
 pub fn remeasured(home: Home, index: Size, room: Area) -> Home fails Objection {
@@ -28,10 +28,8 @@ pub fn remeasured(home: Home, index: Size, room: Area) -> Home fails Objection {
   alone = resized(home, index, room, :far_alone)
   pushed_back = resized(home, index, room, :near_with_others)
   alone_back = resized(home, index, room, :near_alone)
-  (subject, usual) = (Subject.room(index), those_of(pushed, alone))
-  first = first_choice(home, usual, subject)
-  layouts = usual + those_of(pushed_back, alone_back)
-  if best_of(home, layouts, first, subject) is some(best) { return best }
+  (usual, others) = (those_of(pushed, alone), those_of(pushed_back, alone_back))
+  if best_of(home, usual, others, :room(index)) is some(best) { return best }
 
   proof {
     rules_out(home, pushed, growth, :far_with_others)
@@ -46,7 +44,7 @@ pub fn remeasured(home: Home, index: Size, room: Area) -> Home fails Objection {
   // So it takes the layout that has no obstacles to tell which it was.
   if laid_out(home, index, room, :far_with_others) is none { fail Objection.off_the_plan }
   if alone is none { fail Objection.obstacle_off_the_plan }
-  fail reason_against(home, usual, subject)
+  fail reason_against(home, usual, :room(index))
 }
 
 fn those_of(one: Home?, other: Home?) -> List<Home> { [one, other].filter_map(it => it) }

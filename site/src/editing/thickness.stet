@@ -22,8 +22,8 @@ pub fn with_wall_thickness(home: Home, index: Size, thickness: Thickness) -> Hom
 
   pushed_back = thickened(home, index, by, :near_with_others)
   alone_back = thickened(home, index, by, :near_alone)
-  layouts = usual + those_with_thickness(home, [pushed_back, alone_back], index, thickness)
-  best_of(home, layouts, first, subject) else fail reason_against(home, [first], subject)
+  others = those_with_thickness(home, [pushed_back, alone_back], index, thickness)
+  best_of(home, usual, others, subject) else fail reason_against(home, [first], subject)
 }
 
 // The home after one way, unless that would take something off the plan.
