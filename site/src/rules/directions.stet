@@ -1,6 +1,7 @@
 // Puts a route into words.
-import ./home { Home, Opening }
-import ./lifts { Lift, Passing, lifts_in, passings_in }
+import ./home { Home }
+import ./lifts { Lift, lifts_in }
+import ./passings { Passing, doors_passed, things_carried_over }
 import ./pose { Pose, Stance, degrees_per_notch }
 import ./rect { Side }
 import ./sofa { Shape }
@@ -35,8 +36,13 @@ fn directions_while_lifted(home: Home, shape: Shape, poses: [Pose], lift: Lift) 
   var up = lift.from + 1, down = lift.to - 1
   while up < down and is_straight_above(poses[up + 1], poses[up]) { up += 1 }
   while down > up and is_straight_above(poses[down - 1], poses[down]) { down -= 1 }
-  carrying =
-    directions_between(home, poses, lift.from, lift.to, passings_in(home, shape, poses, lift))
+  carrying = directions_between(
+    home,
+    poses,
+    lift.from,
+    lift.to,
+    things_carried_over(home, shape, poses, lift),
+  )
   [Direction { start: lift.from, text: "Lift it in {place_of(home, poses[lift.from])}." }]
     + carrying.map(it => Direction { ..it, start: min(max(it.start, up), down) })
     + [Direction { start: down, text: "Set it down in {place_of(home, poses[lift.to])}." }]
@@ -58,8 +64,8 @@ fn directions_between(
   while start < to {
     end = stretch_end(poses[..to + 1], start)
     stretch = poses[start..end + 1]
-    passed = doors_passed(home, stretch).map(it => Passing { ..it, at: it.at + start })
-      + (passings else []).filter(it => start < it.at <= end)
+    passed =
+      doors_passed(home, poses, start, end) + (passings else []).filter(it => start < it.at <= end)
     if tilts_at(poses, start) or not passed.is_empty() {
       directions.push(Direction { start, text: describe(home, stretch, phrase_for(passed)) })
     } else {
@@ -208,33 +214,6 @@ fn turn_in(stretch: [Pose]) -> Text? {
 
   if degrees.abs() < least_turn { return none }
   "{degrees.abs()}° {if degrees > 0 { "clockwise" } else { "counterclockwise" }}"
-}
-
-// Going in and straight back out doesn't count as passing a door.
-fn doors_passed(home: Home, stretch: [Pose]) -> List<Passing> {
-  openings = home.openings()
-  var doors = List<Passing>()
-  for i in 1..stretch.size {
-    opening =
-      openings.first_where(it => crosses(home, it, stretch[i - 1], stretch[i])) else continue
-    name = home.door_name(opening.door)
-    if doors.last()?.name == name {
-      _ = doors.pop()
-    } else {
-      doors.push(Passing { at: i, way: "through", name })
-    }
-  }
-
-  doors
-}
-
-fn crosses(home: Home, opening: Opening, from: Pose, to: Pose) -> Bool {
-  (rect, (x, y)) = (opening.rect, opening.rect.middle())
-  if home.doors[opening.door].side.is_horizontal() {
-    rect.left <= to.x <= rect.right and (from.y < y) != (to.y < y)
-  } else {
-    rect.top <= to.y <= rect.bottom and (from.x < x) != (to.x < x)
-  }
 }
 
 // The name of the room or doorway that the sofa's middle is in.
