@@ -57,7 +57,7 @@ pub fn barriers_in(space: Space, from: Attitude, to: Attitude) -> List<Barrier> 
 
     for block in space.blocks {
       // A sofa that's lifted may get over or under anything else.
-      if space.floor is not none and block.cause != :wall { continue }
+      if space.may_lift() and block.cause != :wall { continue }
       var barrier = barrier_of(axes, shadows, block.cuboid, space.margin) else continue
       if is_slide { barrier.widen() }
       barriers.push(barrier)

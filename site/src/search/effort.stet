@@ -39,20 +39,20 @@ fn Gauge.new(space: Space, from: Attitude, to: Attitude) -> Gauge {
   var blocks = List<List<Shadow>>(), floors = List<(Int, List<Shadow>)>()
   for block in space.blocks {
     shadows = axes.map(axis => Shadow.of_block(block.cuboid, axis))
-    if block.cause.is_underfoot() and space.floor is not none {
+    if block.cause.is_underfoot() and space.may_lift() {
       floors.push((block.cuboid.high.z / mm_per_cm, shadows))
     } else {
       blocks.push(shadows)
     }
   }
 
-  holds = if space.floor is none { [] } else { holds_of(space.shape, from, to) }
+  holds = if space.may_lift() { holds_of(space.shape, from, to) } else { [] }
   Gauge { axes, before, after, blocks, floors, holds }
 }
 
 // A low estimate of the narrowest gap during a step. It's 0 if the step can't be made.
 fn Gauge.gap(self, space: Space, from: Pose, to: Pose) -> F64 {
-  if space.floor is some(floor) {
+  if space.mode is :lifting(floor) {
     (places, level) = (Rect.between((from.x, from.y), (to.x, to.y)), max(from.z, to.z))
     if not @holds.any(hold => carried(hold, places, level).is_within(arms_reach, floor)) {
       return 0.0
@@ -125,7 +125,7 @@ fn Judge.leg_effort(edit self, from: Pose, to: Pose) -> F64? {
 }
 
 fn Judge.strain_at(self, pose: Pose) -> F64 {
-  floor = @space.floor else return 1.0
+  :lifting(floor) = @space.mode else return 1.0
   if level_at(floor, pose.x, pose.y) == pose.z { 1.0 } else { strain }
 }
 

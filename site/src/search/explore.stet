@@ -110,7 +110,7 @@ fn Quest.explore(self, stride: Int) -> List<Pose>? {
     for ending in endings {
       if visit.layer == ending.layer and explorer.end_of(visit, ending) is some(end) {
         var path = explorer.path_to(visit) + [end]
-        if @space.floor is none { return path }
+        if not @space.may_lift() { return path }
         path[0].z = @starts[0].z
         return with_levels(path, @space)
       }

@@ -31,7 +31,7 @@ pub type Heights { hurdles: List<Hurdle>, holds: List<Track>, floor: List<Tile>,
 
 // This is none unless the sofa may be lifted.
 pub fn Heights.of(space: Space, from: Attitude, to: Attitude) -> Heights? {
-  floor = try space.floor
+  :lifting(floor) = space.mode else return none
   axes = axes_for(from, to)
   upright = axes.filter(axis => axis.z == 0.0)
   slanting = axes.filter(axis => axis.z != 0.0).map(axis => axis.times(axis.z.sign()))

@@ -16,7 +16,7 @@ pub fn polished(path: [Pose], space: Space) -> List<Pose> {
   for _ in 0..3 {
     waypoints = subdivided(waypoints, edit judge)
     for distance in [16, 8, 4, 2, 1] {
-      moves = nudges(distance, space.floor is not none)
+      moves = nudges(distance, space.may_lift())
       for count in [3, 2, 1] { nudge(edit waypoints, edit judge, count, moves) }
     }
 
@@ -71,12 +71,12 @@ fn Nudge.applied_to(self, pose: Pose) -> Pose {
   }
 }
 
-fn nudges(distance: Int, can_lift: Bool) -> List<Nudge> {
+fn nudges(distance: Int, may_lift: Bool) -> List<Nudge> {
   (both_ways, notches) = ([distance, -distance], distance.ceil_div(4))
   on_plan = both_ways.map(east => Nudge { east })
     + both_ways.map(south => Nudge { south })
     + [notches, -notches].map(turn => Nudge { turn })
-  if not can_lift { return on_plan }
+  if not may_lift { return on_plan }
   on_plan + both_ways.map(up => Nudge { up }) + [notches, -notches].map(tip => Nudge { tip })
 }
 

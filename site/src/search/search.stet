@@ -16,17 +16,17 @@ const margins = [10, 25, 50]
 
 pub data Proposal { legs: Legs, poses: List<Pose> }
 
-data Job { home: Home, sofa: Sofa, stances: List<Stance>, lifts: Bool }
+data Job { home: Home, sofa: Sofa, stances: List<Stance>, may_lift: Bool }
 
 // A path that works with these legs, and the doors that are in its way.
 data Find { legs: Legs, doors_off: List<Size>, path: List<Pose> }
 
 // Lifting is the last resort.
 export fn propose(home: Home, sofa: Sofa, allowed: Allowed) -> Proposal? {
-  job = Job { home, sofa, stances: stances_for(allowed), lifts: false }
+  job = Job { home, sofa, stances: stances_for(allowed), may_lift: false }
   along_floor = proposal_for(job, allowed)
   if along_floor is not none or not allowed.lift { return along_floor }
-  proposal_for(Job { ..job, lifts: true }, allowed)
+  proposal_for(Job { ..job, may_lift: true }, allowed)
 }
 
 // This starts with everything off that may come off, and puts back what it can. Doors go back
@@ -60,11 +60,13 @@ fn stances_for(allowed: Allowed) -> List<Stance> {
 
 fn Job.quest(self, legs: Legs, doors_off: [Size]) -> Quest? {
   shape = try @sofa.shape(legs)
-  if not @lifts { return Quest.along_floor(@home, shape, @stances, doors_off) }
+  if not @may_lift { return Quest.along_floor(@home, shape, @stances, doors_off) }
   quest = Quest.with_lifting(@home, shape, @stances, doors_off)
   if quest.space.has_cause_to_lift() { quest } else { none }
 }
 
+// This first looks with no margin, since any margin could lose the tightest fits. That path can
+// graze a corner and fail as a Route, and then it looks again with the margin that always passes.
 fn Job.find(self, legs: Legs, removable: [Size]) -> Find? {
   quest = try @quest(legs, removable)
   for margin in [0, safe_margin] {
@@ -89,7 +91,7 @@ fn Job.roomiest(self, take quest: Quest, take path: List<Pose>) -> List<Pose> {
   }
 
   // With lifting, this would double the wait, for a path that polishes to much the same.
-  if quest.space.floor is none and quest.good_path() is some(better) {
+  if not quest.space.may_lift() and quest.good_path() is some(better) {
     if @route(quest.space.shape, better) is not none { path = better }
   }
 

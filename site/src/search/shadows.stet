@@ -9,7 +9,8 @@ import ../rules/vector { Vector }
 // These are in millimeters.
 pub data Shadow { low: F64, high: F64 }
 
-// These are the axes that a Route tries, so a step that's clear here is clear there too.
+// These are the axes that a Route tries. Even so, a slide that's barely clear here can fail there,
+// which is what `safe_margin` is for.
 pub fn axes_for(from: Attitude, to: Attitude) -> List<Vector> {
   likely_axes(from, to).map(axis => Vector.at(axis).times(1.0 / F64(direction_length)))
 }

@@ -4,19 +4,24 @@ import ../rules/home { Home }
 import ../rules/levels { Tile, footing, whole_surface }
 import ../rules/sofa { Shape }
 
-// The sofa is to keep `margin` millimeters from every block. It stands at `level`, unless there's a
-// `floor` for it to be lifted over.
+// The sofa either stays at one level, or may be lifted while it's within reach of this floor.
+pub type Mode = along_floor | lifting(floor: List<Tile>)
+
+// The sofa is to keep `margin` millimeters from every block. It stands at `level`, unless it's
+// lifted.
 pub data Space {
   blocks: List<Block>,
   shape: Shape,
-  level: Int = 0,
-  floor: List<Tile>? = none,
+  mode: Mode,
+  level: Int,
   margin: Int = 0,
 }
 
+pub fn Space.may_lift(self) -> Bool { @mode is :lifting(_) }
+
 pub fn Space.for_lifting(home: Home, shape: Shape, doors_off: [Size]) -> Space {
-  level = home.rooms[home.start].level
-  Space { blocks: standing_blocks(home, doors_off), shape, level, floor: whole_surface(home) }
+  (blocks, level) = (standing_blocks(home, doors_off), home.rooms[home.start].level)
+  Space { blocks, shape, mode: :lifting(whole_surface(home)), level }
 }
 
 // Whether there's a second level, a door or an obstacle.
@@ -36,7 +41,7 @@ pub fn Space.on_level(home: Home, shape: Shape, doors_off: [Size], level: Int) -
     if tile.level < level { blocks.push(Block(:wall, tile.rect, -extent, extent)) }
   }
 
-  Space { blocks, shape, level }
+  Space { blocks, shape, mode: :along_floor, level }
 }
 
 // The search never goes under a door or an obstacle, so these reach all the way down.
