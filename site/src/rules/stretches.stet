@@ -13,8 +13,8 @@ const least_turn = 30
 // In a straight run, the sofa's middle strays at most `leeway` centimeters. It's less in a lift,
 // whose first and last steps are shown as lifting and setting down, which can move a run's ends.
 pub table Handling | leeway: F64 {
-  on_floor | 25.0
-  lifted | 20.0
+  on_floor         | 25.0
+  lifted           | 20.0
 }
 
 // What the sofa does in a stretch. It keeps one stance while it goes past things, and only has a
@@ -63,7 +63,14 @@ fn is_straight_above(high: Pose, low: Pose) -> Bool {
 }
 
 // `below` is what the sofa is carried over meanwhile.
-fn stretches_between(home: Home, poses: [Pose], from: Int, to: Int, handling: Handling, below: [Passing] = []) -> List<Stretch> {
+fn stretches_between(
+  home: Home,
+  poses: [Pose],
+  from: Int,
+  to: Int,
+  handling: Handling,
+  below: [Passing] = [],
+) -> List<Stretch> {
   var stretches = List<Stretch>(), start = from
   while start < to {
     end = end_of_stance_or_tilt(poses[..to + 1], start)

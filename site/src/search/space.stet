@@ -9,13 +9,7 @@ pub type Mode = along_floor | lifting(floor: List<Tile>)
 
 // The sofa is to keep `margin` millimeters from every block. It stands at `level`, unless it's
 // lifted.
-pub data Space {
-  blocks: List<Block>,
-  shape: Shape,
-  mode: Mode,
-  level: Int,
-  margin: Int = 0,
-}
+pub data Space { blocks: List<Block>, shape: Shape, mode: Mode, level: Int, margin: Int = 0 }
 
 pub fn Space.may_lift(self) -> Bool { @mode is :lifting(_) }
 
