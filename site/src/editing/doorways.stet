@@ -18,7 +18,7 @@ pub fn shared_walls(home: Home) -> List<SharedWall> {
   for room, near in home.rooms {
     for beyond, far in home.rooms {
       for side in Side.all {
-        rect = wall_between(near.rect(), side, far.rect()) else continue
+        rect = wall_shared_by(near.rect(), side, far.rect()) else continue
         walls.push(SharedWall { room, side, beyond, rect })
       }
     }
@@ -27,7 +27,8 @@ pub fn shared_walls(home: Home) -> List<SharedWall> {
   walls
 }
 
-fn wall_between(near: Rect, side: Side, far: Rect) -> Rect? {
+// Where the wall is, if it's thin enough for a doorway.
+fn wall_shared_by(near: Rect, side: Side, far: Rect) -> Rect? {
   along = (max(near.span(side).0, far.span(side).0), min(near.span(side).1, far.span(side).1))
   through = (near.edge(side), far.edge(side.opposite()))
   thickness = (through.1 - through.0) * side.outward()
@@ -75,7 +76,7 @@ pub fn with_room_beside(home: Home, room: Size, side: Side) -> (Home, Item)? {
   rect = Rect.on_wall(side, near.span(side), (face, face + usual_room * side.outward()))
   if home.rooms.any(other => other.rect().grown(1).overlaps(rect)) { return none }
   (larger, added) = try with_room(home, rect)
-  (x, y) = (try wall_between(near, side, rect)).middle()
+  (x, y) = (try wall_shared_by(near, side, rect)).middle()
   (joined, doorway) = try with_doorway(larger, x, y, 0)
   var finished = joined
   level = level_beside(home.rooms[room], side, doorway.rect(joined).span(side))

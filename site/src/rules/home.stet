@@ -19,17 +19,12 @@ pub const highest_level = 2000
 pub const most_steps = 30
 pub const highest_rise = 40
 
-pub type Position = Int
-  where -farthest <= it <= farthest, "Enter a whole number from -3000 to 3000."
-
-pub type Length = Int where 1 <= it <= longest, "Enter a whole number from 1 to 2000."
-pub type Offset = Int where 0 <= it <= longest, "Enter a whole number from 0 to 2000."
-
-pub type Level = Int
-  where -highest_level <= it <= highest_level, "Enter a whole number from -2000 to 2000."
-
-pub type Steps = Int where 1 <= it <= most_steps, "Enter a whole number from 1 to 30."
-pub type Rise = Int where 1 <= it <= highest_rise, "Enter a whole number from 1 to 40."
+pub type Position = Int where -farthest <= it <= farthest
+pub type Length = Int where 1 <= it <= longest
+pub type Offset = Int where 0 <= it <= longest
+pub type Level = Int where -highest_level <= it <= highest_level
+pub type Steps = Int where 1 <= it <= most_steps
+pub type Rise = Int where 1 <= it <= highest_rise
 
 // A straight flight that fills its room, and goes up to the side `up`.
 pub data Stairs { up: Side, steps: Steps, rise: Rise }

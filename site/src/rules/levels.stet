@@ -2,8 +2,9 @@
 import ./blocks { world }
 import ./home { Area, Home, Opening, is_cut_right, thickest_wall }
 import ./measured_home {
-  every_floor_has_ground_under_it, from_foot, touches_doorway, is_below_doorway, is_floor,
-  is_in_doorway, is_over, is_under_a_room, is_underground, level_in, is_on_its_tread, step_at,
+  every_floor_has_ground_under_it, from_foot, is_below_doorway, is_floor, is_in_doorway,
+  is_on_its_tread, is_over, is_possible_level, is_under_a_room, is_underground, level_in, step_at,
+  touches_doorway,
 }
 import ./rect { Rect, Side }
 
@@ -30,7 +31,7 @@ pub spec fn is_surface_of(tiles: [Tile], home: Home) -> Bool {
 
 // Wherever the tile is, it's the room's floor.
 pub spec fn is_part_of(tile: Tile, room: Area) -> Bool {
-  -2000 <= tile.level <= 3200 and every x: Int {
+  is_possible_level(tile.level) and every x: Int {
     every y: Int {
       if tile.rect.has(x, y) { is_over(room, x, y) and tile.level == level_in(room, x, y) }
     }
@@ -104,7 +105,7 @@ pub fn room_tiles(home: Home, area: Rect) -> List<Tile> {
     }
   }
 
-  claim every tile in result { not tile.rect.is_empty() and -2000 <= tile.level <= 3200 }
+  claim every tile in result { not tile.rect.is_empty() and is_possible_level(tile.level) }
 
   var tiles = List<Tile>()
   for done, room in home.rooms {
@@ -126,7 +127,7 @@ pub fn room_tiles(home: Home, area: Rect) -> List<Tile> {
 }
 
 fn treads_in(room: Area, area: Rect) -> List<Tile> {
-  claim every tile in result { not tile.rect.is_empty() and -2000 <= tile.level <= 3200 }
+  claim every tile in result { not tile.rect.is_empty() and is_possible_level(tile.level) }
   claim every x: Int {
     every y: Int {
       every z: Int {
@@ -156,7 +157,7 @@ fn treads_in(room: Area, area: Rect) -> List<Tile> {
 // A doorway's floor is the highest that it touches, on either side.
 pub fn doorway_level(home: Home, opening: Opening) -> Int {
   proved require is_cut_right(home, opening)
-  claim -2000 <= result <= 3200
+  claim is_possible_level(result)
   claim every z: Int {
     is_below_doorway(home, home.doors[opening.door], z) == (z < result)
   }
@@ -215,7 +216,7 @@ pub fn surface(home: Home, area: Rect) -> List<Tile> {
     }
   }
 
-  claim are_uncovered(result) and every tile in result { -2000 <= tile.level <= 3200 }
+  claim are_uncovered(result) and every tile in result { is_possible_level(tile.level) }
 
   var tiles = room_tiles(home, area)
   for door, _ in home.doors {
@@ -247,7 +248,7 @@ fn threshold_in(home: Home, door: Size, area: Rect) -> Tile? {
   }
 
   claim if result is some(tile) {
-    -2000 <= tile.level <= 3200 and every z: Int {
+    is_possible_level(tile.level) and every z: Int {
       is_below_doorway(home, home.doors[door], z) == (z < tile.level)
     }
   }

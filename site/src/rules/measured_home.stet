@@ -142,6 +142,9 @@ pub proof fn is_on_its_tread(distance: Int, length: Int, steps: Int, step: Int) 
   claim step_at(distance, length, steps) == step
 }
 
+// A room's level is from -2000 to 2000, and its stairs can add 30 steps of 40.
+pub spec fn is_possible_level(level: Int) -> Bool { -2000 <= level <= 2000 + 30 * 40 }
+
 // The level of a room's own floor or tread at a spot.
 pub spec fn level_in(room: Area, x: Int, y: Int) -> Int {
   stairs = room.stairs else return room.level

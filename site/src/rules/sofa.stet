@@ -13,7 +13,7 @@ const padding = 2
 
 pub const largest_measure = 400
 
-pub type Measure = Int where 1 <= it <= largest_measure, "Enter a whole number from 1 to 400."
+pub type Measure = Int where 1 <= it <= largest_measure
 
 // These are in centimeters. `height` and `arm_height` are from the floor, with the legs on.
 pub data Sofa {
