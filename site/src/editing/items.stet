@@ -62,6 +62,6 @@ pub fn Item.counterpart(self, before: Home, after: Home) -> Item? {
   if in_place.size == 1 { in_place[0] } else { namesake else try in_place.first() }
 }
 
-fn Item.is_same_kind(self, other: Item) -> Bool {
+pub fn Item.is_same_kind(self, other: Item) -> Bool {
   (self, other) is (:room(_), :room(_)) | (:door(_), :door(_)) | (:obstacle(_), :obstacle(_))
 }

@@ -43,7 +43,13 @@ fn amount_of_change(before: Home, after: Home) -> (Int, Int) {
 }
 
 fn walls_changed(before: Home, after: Home) -> Int {
-  before.openings().count(it => wall_thickness(after, it.door) != wall_thickness(before, it.door))
+  var changed = 0
+  for door, _ in before.doors {
+    was = wall_thickness(before, door) else continue
+    if wall_thickness(after, door) != was { changed += 1 }
+  }
+
+  changed
 }
 
 // For each pair of rooms, whether there's no wall between them.

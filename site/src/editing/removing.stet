@@ -1,5 +1,5 @@
 // Removing a thing from the plan, with all that goes with it.
-import ../rules/home { Area, Door, Home }
+import ../rules/home { Home }
 import ./items { Item, all_items }
 import ./obstacles { holder_of }
 
@@ -7,30 +7,37 @@ import ./obstacles { holder_of }
 pub fn can_remove(home: Home, item: Item) -> Bool { item is not :room(_) or home.rooms.size > 2 }
 
 pub fn without(home: Home, gone: Item) -> Home {
-  var rooms = List<Area>(), doors = List<Door>(), obstacles = List<Area>()
-  for item in items_left(home, gone) {
-    match item {
-      :room(index) => rooms.push(home.rooms[index])
-      :door(index) => {
-        door = home.doors[index]
-        doors.push(Door { ..door, room: renumbered(door.room, gone) })
-      }
-      :obstacle(index) => obstacles.push(home.obstacles[index])
-    }
+  var doors = those_left(home.doors, index => goes_with(:door(index), gone, home))
+  for edit door in doors { door.room = renumbered(door.room, gone) }
+  Home {
+    rooms: those_left(home.rooms, index => goes_with(:room(index), gone, home)),
+    doors,
+    obstacles: those_left(home.obstacles, index => goes_with(:obstacle(index), gone, home)),
+    start: renumbered(home.start, gone),
+    goal: renumbered(home.goal, gone),
+  }
+}
+
+fn those_left<T: Copy>(things: [T], goes: fn(Size) -> Bool) -> List<T> {
+  var left: List<T> = things
+  for index in reverse 0..things.size {
+    if goes(index) { _ = left.remove(index) }
   }
 
-  (start, goal) = (renumbered(home.start, gone), renumbered(home.goal, gone))
-  Home { rooms, doors, obstacles, start, goal }
+  left
 }
 
 // An item is only a position in a list, so it changes when an earlier one is removed. This is none
 // if it's removed too.
 pub fn after_removing(item: Item, gone: Item, home: Home) -> Item? {
-  all_items(without(home, gone))[try items_left(home, gone).find(item)]
-}
-
-fn items_left(home: Home, gone: Item) -> List<Item> {
-  all_items(home).filter(item => not goes_with(item, gone, home))
+  kept = all_items(home).filter(it => not goes_with(it, gone, home))
+  position = try kept.find(item)
+  index = kept[..position].count(it => it.is_same_kind(item))
+  match item {
+    :room(_) => :room(index)
+    :door(_) => :door(index)
+    :obstacle(_) => :obstacle(index)
+  }
 }
 
 // The doorways that lead into or out of a room go with it, and an obstacle goes with whichever it

@@ -1,6 +1,6 @@
 // Takes a new thickness for the wall that a doorway goes through.
 import ../rules/home { Home }
-import ./harm_checks { Subject, reason_against }
+import ./harm_checks { Subject, keeps_walls, reason_against }
 import ./harms { does_no_harm }
 import ./objections { Objection }
 import ./openings { Thickness, room_behind, wall_thickness }
@@ -18,12 +18,15 @@ pub fn with_wall_thickness(home: Home, index: Size, thickness: Thickness) -> Hom
   usual = those_with_thickness(home, [pushed, alone], index, thickness)
   if usual.is_empty() { fail Objection.rooms_in_the_way }
   subject = Subject.wall(index)
-  first = first_choice(home, usual, subject) else fail Objection.thins_another_wall
+  if not usual.any(it => keeps_walls(home, it, subject)) { fail Objection.thins_another_wall }
 
   pushed_back = thickened(home, index, by, :near_with_others)
   alone_back = thickened(home, index, by, :near_alone)
   others = those_with_thickness(home, [pushed_back, alone_back], index, thickness)
-  best_of(home, usual, others, subject) else fail reason_against(home, [first], subject)
+  if best_of(home, usual, others, subject) is some(best) { return best }
+
+  first = first_choice(home, usual, subject) else panic("one of them keeps the walls")
+  fail reason_against(home, [first], subject)
 }
 
 // The home after one way, unless that would take something off the plan.
