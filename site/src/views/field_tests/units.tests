@@ -146,7 +146,7 @@ test "a length that can't be read, or is out of range as typed, gets no verdict 
   }
 }
 
-test "steps, their rise and a level still take only whole numbers" {
+test "steps, their rise and a level take only whole numbers" {
   tab = open_first_page()
   tab.click("Examples")
   tab.click("House with stairs")
