@@ -76,7 +76,8 @@ spec fn is_held_back_by_an_obstacle(home: Home, index: Size, offset: Int) -> Boo
 // does a size rearrange the rest of the home. A doorway's place isn't a size.
 pub spec fn spares_the_rest(measurement: Measurement, before: Home, after: Home) -> Bool {
   measured = if measurement is :door(door, _) { some(door) } else { none }
-  opens_no_wall(before, after)
+  after.doors.size == before.doors.size
+    and opens_no_wall(before, after)
     and thins_no_other_wall(before, after, measured)
     and (measurement is :door(_, :offset) or leads_no_doorway_elsewhere(before, after))
     and match measurement {
